@@ -1,0 +1,9 @@
+.class-tiles {
+  display: grid;
+  grid-template-columns: repeat(auto-fill, minmax(11rem, 1fr));
+  gap: 0.75rem;
+  padding: 0;
+  list-style: none;
+}
+.class-tiles li { margin: 0 }
+.class-tiles strong { font: 600 1.5rem var(--font-heading) }
