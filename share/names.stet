@@ -7,9 +7,10 @@ pub type ClassName = Text
   where not it.is_blank() and it.char_count() <= 20,
     "Enter a name such as 9A, of up to 20 characters."
 
+const digits = ascii_set("0123456789")
+
 // A key to sort classes by, which puts 9B before 10A.
 pub fn class_order(name: Str) -> (Int, Text) {
-  digits = ascii_set("0123456789")
   standard = name.bytes[..name.bytes.skip(0, digits)].utf8()?.to_int()
   (standard else Int.max_value(), name.lower_ascii())
 }

@@ -1,9 +1,12 @@
 // Where the principal sets up the school.
 import ../../../src/classes
+import ../../../src/term
 import ../layout { Shell }
+import ./term_forms { BellsForm, ExamForm }
 
 view SetupScreen() at "/setup" in Shell {
   live all_classes = await Server.classes.list()
+  live current = await Server.term.current()
 
   <title>"Set up"</title>
   <main class="flow">
@@ -24,6 +27,10 @@ view SetupScreen() at "/setup" in Shell {
         }
       </ul>
     </section>
+    <div class="columns">
+      <ExamForm exam={@current.exam}/>
+      <BellsForm bells={@current.bells}/>
+    </div>
   </main>
 }
 

@@ -1,0 +1,31 @@
+// The exam date and the bells, which the principal sets.
+import calls { Edit }
+import time { Date }
+import server/backend { Now, Staff, Tx, User }
+import ../share/school_time { Bells, days_after, today }
+import ./state { State }
+
+pub data Term { today: Date, exam: Date?, bells: Bells }
+
+export query current(_: User, db: State, now: Now) -> Term {
+  Term { today: today(now), exam: db.exam, bells: db.bells }
+}
+
+export mutation set_exam(_: Staff, edit db: State, edit tx: Tx, exam: Edit<Date?>) -> Date? {
+  date = exam.over(db.exam) else fail calls.invalid("Enter the date of the first exam.")
+  if db.exam != date { move_exam(edit db, date, tx.now) }
+  date
+}
+
+fn move_exam(edit db: State, date: Date, now: Moment) {
+  if not today(now) < date <= days_after(today(now), 366) {
+    fail calls.invalid("Choose a date after today, and within a year.")
+  }
+
+  db.exam = date
+}
+
+export mutation set_bells(_: Staff, edit db: State, bells: Edit<Bells>) -> Bells {
+  db.bells = bells.over(db.bells)
+  db.bells
+}
