@@ -7,6 +7,9 @@ pub type ClassName = Text
   where not it.is_blank() and it.char_count() <= 20,
     "Enter a name such as 9A, of up to 20 characters."
 
+pub type SubjectName = Text
+  where not it.is_blank() and it.char_count() <= 40, "Enter a subject of up to 40 characters."
+
 const digits = ascii_set("0123456789")
 
 // A key to sort classes by, which puts 9B before 10A.

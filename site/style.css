@@ -10,6 +10,14 @@
 
 .me { color: inherit; text-decoration: none; flex-wrap: nowrap }
 
+/* Anything in a subject's color, which the markup gives as --hue. */
+.tinted {
+  --tint: light-dark(oklch(95% 0.035 var(--hue)), oklch(30% 0.045 var(--hue)));
+  --ink: light-dark(oklch(38% 0.11 var(--hue)), oklch(88% 0.08 var(--hue)));
+  background: var(--tint);
+  color: var(--ink);
+}
+
 /* Signing in */
 .welcome {
   display: grid;

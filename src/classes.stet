@@ -27,7 +27,13 @@ export mutation rename(_: Staff, edit db: State, id: Text, name: Edit<ClassName>
   new_name
 }
 
-export mutation remove(_: Staff, edit db: State, id: Text) { db.classes.remove(id) }
+export mutation remove(_: Staff, edit db: State, id: Text) {
+  if db.subjects.count_by(it => it.class, id) > 0 {
+    fail calls.invalid("Remove this class's subjects first.")
+  }
+
+  db.classes.remove(id)
+}
 
 fn unused_name(db: State, id: Str, typed: ClassName) -> ClassName {
   name = ClassName.of(unicode.trim(typed)) else fail calls.invalid("Enter a name.", field: "name")

@@ -6,6 +6,7 @@ import server/store
 import ../share/names { ClassName, UserName }
 import ../share/school_time { Bells, usual_bells }
 import ./roles { Role }
+import ./rows { Subject, SubjectIndexes }
 
 pub type State {
   // By user id. Teachers are shown these, and never each other's email addresses.
@@ -13,6 +14,7 @@ pub type State {
   pub exam: Date? = none,  // The first day of the exams, which has no lessons.
   pub bells: Bells = usual_bells,
   pub classes: store.Table<Text, ClassName> = store.Table(),  // by id
+  pub subjects: store.Table<Text, Subject, store.InMemory, SubjectIndexes> = store.Table(),
 }
 
 pub State is store.Tables
@@ -36,7 +38,7 @@ pub State is saved_state.Stored {
   // This runs after every change, and nothing is saved if a rule is broken. state.tests breaks each
   // of them on purpose.
   fn rules(before: State, after: State, edit tx: saved_state.Tx) {
-    State { names, exam, bells, classes } = after
+    State { names, exam, bells, classes, subjects } = after
     is_principal = tx.role >= Role.principal.rank()
 
     only_own_name = names.all_changes(before.names, (id, _, _) => id == tx.user_id)
@@ -45,6 +47,24 @@ pub State is saved_state.Stored {
     same_school = exam == before.exam
       and bells == before.bells
       and classes.all_changes(before.classes, (_, _, _) => false)
+      and subjects.all_changes(before.subjects, (_, _, _) => false)
     tx.guard_rule("only the principal sets up the school", same_school or is_principal)
   }
+
+  // These are about all the rows, so a new release also tests them before it starts.
+  fn invariants(before: State, after: State, edit checks: saved_state.Checks) {
+    checks.guard_rule("a subject has a class and a teacher", subjects_are_linked(before, after))
+  }
+}
+
+fn subjects_are_linked(before: State, after: State) -> Bool {
+  State { names, classes, subjects, .. } = after
+  subjects.all_new_values(before.subjects, it => it.class_id, id => classes.has(id))
+    and subjects.all_new_values(before.subjects, it => it.teacher_id, id => names.has(id))
+    and classes.all_changes(before.classes, (id, _, _) => {
+      classes.has(id) or subjects.count_by(it => it.class, id) == 0
+    })
+    and names.all_changes(before.names, (id, _, _) => {
+      names.has(id) or subjects.count_by(it => it.teacher, id) == 0
+    })
 }

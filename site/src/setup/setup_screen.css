@@ -7,3 +7,5 @@
 }
 .class-tiles li { margin: 0 }
 .class-tiles strong { font: 600 1.5rem var(--font-heading) }
+.class-tiles a { display: grid; color: inherit; text-decoration: none }
+.class-tiles a:hover { border-color: var(--primary) }

@@ -23,7 +23,7 @@ view SetupScreen() at "/setup" in Shell {
       }
       <ul class="class-tiles">
         for class in @all_classes {
-          <li class="card"><strong>{class.name}</strong></li>
+          <li><a class="card" href="/setup/{class.id}"><strong>{class.name}</strong></a></li>
         }
       </ul>
     </section>

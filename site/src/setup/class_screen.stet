@@ -1,0 +1,95 @@
+// Where the principal enters one class's subjects.
+import editing { Draft }
+import icons { Icon }
+import router
+import widgets/dialog
+import ../../../share/names { ClassName }
+import ../../../src/classes
+import ../../../src/subjects { SubjectLabel }
+import ../layout { Field, Shell }
+import ../subject_color { hue }
+import ./subject_dialog { NewSubjectDialog, SubjectDialog }
+
+view ClassScreen(class_id: Text) at "/setup/{class_id}" in Shell {
+  live class = await Server.subjects.of_class(class_id)
+  var is_adding = false
+  var is_renaming = false
+
+  <title>"Set up {@class.name}"</title>
+  <main class="flow">
+    <header>
+      <hgroup>
+        <h1>"Class {@class.name}"</h1>
+        <p><a href="/setup">"All classes"</a></p>
+      </hgroup>
+      <button class="ghost" on.click={@is_renaming = true}>"Rename"</button>
+      if @class.subjects.is_empty() {
+        <button
+          class="ghost danger"
+          on.click={
+            await Server.classes.remove(class_id)
+            router.replace("/setup")
+          }
+        >
+          "Remove class"
+        </button>
+      }
+      <button class="primary" on.click={@is_adding = true}>"Add a subject"</button>
+    </header>
+    if @class.subjects.is_empty() {
+      <p class="empty">"Add this class's subjects, and then place them in its week."</p>
+    }
+    <ul class="subjects">
+      for subject in @class.subjects { <SubjectChip subject={subject}/> }
+    </ul>
+    if @is_adding {
+      <NewSubjectDialog
+        class_id={class_id}
+        on.add={@is_adding = false}
+        on.close={@is_adding = false}
+      />
+    }
+    if @is_renaming {
+      <RenameDialog class_id={class_id} name={@class.name} on.close={@is_renaming = false}/>
+    }
+  </main>
+}
+
+view SubjectChip(subject: SubjectLabel) {
+  var is_editing = false
+
+  <li class="tinted" style.--hue="{hue(subject.color)}">
+    <div><strong>{subject.name}</strong><small>{subject.teacher}</small></div>
+    <button
+      class="ghost icon small"
+      aria-label="Change {subject.name}"
+      on.click={@is_editing = true}
+    >
+      <Icon name={icons.pencil}/>
+    </button>
+  </li>
+  if @is_editing {
+    <SubjectDialog subject={subject} on.close={@is_editing = false}/>
+  }
+}
+
+view RenameDialog(class_id: Text, name: ClassName, on.close) {
+  var draft = Draft.of(name)
+
+  <dialog.Dialog aria-label="Rename {name}" on.close={on.close()}>
+    <form
+      edits={edit @draft}
+      key={class_id}
+      on.submit={
+        await Server.classes.rename(class_id, form)
+        await on.close()
+      }
+    >
+      <Field label="Class name" value={edit @draft} required autofocus/>
+      <footer>
+        <button type="button" on.click={on.close()}>"Cancel"</button>
+        <button class="primary">"Save"</button>
+      </footer>
+    </form>
+  </dialog.Dialog>
+}

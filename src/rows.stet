@@ -1,0 +1,15 @@
+// The rows that state.stet saves.
+import server/store
+import ../share/names { SubjectName }
+
+// A subject as it's taught to one class. Those that share a name share a color.
+pub data Subject { class_id: Text, name: SubjectName, teacher_id: Text, color: Int }
+
+pub data SubjectIndexes { class: store.Index<Text>, teacher: store.Index<Text> }
+
+pub SubjectIndexes is store.Indexes<Text, Subject> {
+  fn add_keys(edit self, _id: Text, subject: Subject) {
+    @class.add(subject.class_id)
+    @teacher.add(subject.teacher_id)
+  }
+}

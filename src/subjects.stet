@@ -1,0 +1,105 @@
+// Each class's subjects, and who teaches them. The principal sets these up.
+import calls { Edit, Seen }
+import unicode
+import server/backend { Staff, Tx }
+import ../share/names { ClassName, SubjectName }
+import ./access
+import ./account
+import ./rows { Subject }
+import ./state { State }
+
+// A subject, with all that's needed to name it on a screen.
+pub data SubjectLabel {
+  key id: Text,
+  name: SubjectName,
+  class_id: Text,
+  class_name: ClassName,
+  teacher_id: Text,
+  teacher: Text,
+  color: Int,
+}
+
+pub fn label(db: State, id: Str) -> SubjectLabel {
+  subject = access.subject(db, id)
+  SubjectLabel {
+    id,
+    name: subject.name,
+    class_id: subject.class_id,
+    class_name: access.class_name(db, subject.class_id),
+    teacher_id: subject.teacher_id,
+    teacher: account.name_of(db, subject.teacher_id),
+    color: subject.color,
+  }
+}
+
+pub fn in_class(db: State, class_id: Str) -> List<SubjectLabel> {
+  db.subjects.all_with_key(it => it.class, class_id).keys().map(id => label(db, id))
+}
+
+pub data ClassSubjects { name: ClassName, subjects: List<SubjectLabel> }
+
+export query of_class(_: Staff, db: State, class_id: Text) -> ClassSubjects {
+  ClassSubjects { name: access.class_name(db, class_id), subjects: in_class(db, class_id) }
+}
+
+pub data Details { name: SubjectName, teacher_id: Text? }
+
+export mutation add(
+  _: Staff,
+  edit db: State,
+  edit tx: Tx,
+  class_id: Text,
+  details: Details,
+) -> Text {
+  _ = access.class_name(db, class_id)
+  id = tx.new_id()
+  subject = checked(db, tx, id, class_id, details)
+  db.subjects.insert(id, subject)
+  id
+}
+
+export mutation update(
+  _: Staff,
+  edit db: State,
+  edit tx: Tx,
+  id: Text,
+  change: Edit<Details>,
+) -> Details {
+  saved = access.subject(db, id)
+  subject = checked(db, tx, id, saved.class_id, change.over(details_of(saved)))
+  db.subjects.put(id, subject)
+  details_of(subject)
+}
+
+export mutation remove(_: Staff, edit db: State, seen: Seen<SubjectLabel>) {
+  id = seen.value.id
+  seen.check_unchanged(label(db, id))
+  db.subjects.remove(id)
+}
+
+fn details_of(subject: Subject) -> Details {
+  Details { name: subject.name, teacher_id: subject.teacher_id }
+}
+
+// Makes the row to save under `id`, or else says what's wrong with the details.
+fn checked(db: State, tx: Tx, id: Str, class_id: Str, details: Details) -> Subject {
+  name = SubjectName.of(unicode.trim(details.name)) else fail calls.invalid("Enter a subject.")
+  if in_class(db, class_id).any(other => other.id != id and is_same_name(other.name, name)) {
+    fail calls.invalid("This class already has {name}.", field: "name")
+  }
+
+  teacher_id = details.teacher_id else fail calls.invalid("Choose who teaches it.")
+  if not db.names.has(teacher_id) or tx.members.get(teacher_id)?.disabled != false {
+    fail calls.invalid("That teacher has left the school. Choose another.")
+  }
+
+  Subject { class_id, name, teacher_id, color: color_for(db, name) }
+}
+
+fn is_same_name(a: Str, b: Str) -> Bool { unicode.name_key(a) == unicode.name_key(b) }
+
+fn color_for(db: State, name: Str) -> Int {
+  all = db.subjects.all().values()
+  namesake = all.first_where(subject => is_same_name(subject.name, name))
+  namesake?.color else (all.map(subject => subject.color + 1).max() else 0)
+}
