@@ -5,6 +5,7 @@
 
 :root {
   --font-heading: "Iowan Old Style", Charter, Georgia, "Noto Serif", serif;
+  --hatching: repeating-linear-gradient(135deg, transparent 0 6px, var(--border) 6px 7px);
   --marigold: light-dark(#e08a00, #f6b23c);
 }
 

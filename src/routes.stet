@@ -6,6 +6,7 @@ import ./account_mail
 import ./classes
 import ./term
 import ./subjects
+import ./weekly
 import ./people
 import ./reset
 import ./state { database }
@@ -23,6 +24,7 @@ pub fn add(edit router: backend.Router) {
   classes.add_routes(edit router)
   term.add_routes(edit router)
   subjects.add_routes(edit router)
+  weekly.add_routes(edit router)
   people.add_routes(edit router)
   reset.add_routes(edit router)
   backend.add_sign_out(edit router, database)

@@ -4,9 +4,10 @@ import server/members
 import server/saved_state
 import server/store
 import ../share/names { ClassName, UserName }
-import ../share/school_time { Bells, usual_bells }
+import ../share/school_time { Bells, Period, usual_bells }
 import ./roles { Role }
 import ./rows { Subject, SubjectIndexes }
+import ./timetable { first_clash, is_well_formed }
 
 pub type State {
   // By user id. Teachers are shown these, and never each other's email addresses.
@@ -15,6 +16,9 @@ pub type State {
   pub bells: Bells = usual_bells,
   pub classes: store.Table<Text, ClassName> = store.Table(),  // by id
   pub subjects: store.Table<Text, Subject, store.InMemory, SubjectIndexes> = store.Table(),
+
+  // The id of the subject that has each weekly period, by weekday, period and class id.
+  pub timetable: store.Table<(Int, Period, Text), Text> = store.Table(),
 }
 
 pub State is store.Tables
@@ -38,7 +42,7 @@ pub State is saved_state.Stored {
   // This runs after every change, and nothing is saved if a rule is broken. state.tests breaks each
   // of them on purpose.
   fn rules(before: State, after: State, edit tx: saved_state.Tx) {
-    State { names, exam, bells, classes, subjects } = after
+    State { names, exam, bells, classes, subjects, timetable } = after
     is_principal = tx.role >= Role.principal.rank()
 
     only_own_name = names.all_changes(before.names, (id, _, _) => id == tx.user_id)
@@ -48,12 +52,15 @@ pub State is saved_state.Stored {
       and bells == before.bells
       and classes.all_changes(before.classes, (_, _, _) => false)
       and subjects.all_changes(before.subjects, (_, _, _) => false)
+      and timetable.all_changes(before.timetable, (_, _, _) => false)
     tx.guard_rule("only the principal sets up the school", same_school or is_principal)
   }
 
   // These are about all the rows, so a new release also tests them before it starts.
   fn invariants(before: State, after: State, edit checks: saved_state.Checks) {
     checks.guard_rule("a subject has a class and a teacher", subjects_are_linked(before, after))
+    checks.guard_rule("a weekly period has a bell and a subject", is_well_formed(after))
+    checks.guard_rule("the timetable gives no teacher two classes", first_clash(after) is none)
   }
 }
 

@@ -1,10 +1,11 @@
 // These tests break each rule in `State.rules` on purpose. The mutations never do, so nothing else
 // would notice if a rule were weakened or removed.
-import time { TimeOfDay }
+import ../share/school_time { bells_at }
+import ./school { small_state }
 
 // Returns the name of the rule that stops `user_id` from making this edit, or none.
 fn broken_rule(user_id: Str, make_edit: fn(edit State)) -> Text? {
-  before = State {}
+  before = small_state()
   role = if user_id == "principal" { Role.principal } else { Role.teacher }
   var after = copy before, tx = saved_state.fake_tx(user_id, Moment.epoch(), role.rank())
   make_edit(edit after)
@@ -22,13 +23,36 @@ fn set_up(edit db: State, part: Int) {
   match part {
     0 => db.classes.put("9C", "9C")
     1 => db.exam = Date.of(2027, 12, 1)
-    else => db.bells = [TimeOfDay.from_ms_since_midnight(0)]
+    2 => db.bells = bells_at(["09:00", "10:00", "11:00"])
+    3 => _ = db.subjects.update("9A Maths", subject => { subject.name = "Algebra" })
+    else => db.timetable.remove((1, 1, "9A"))
   }
 }
 
 test "only the principal sets up the school" {
-  part = each(0..3)
+  part = each(0..5)
   expect broken_rule("principal", db => set_up(edit db, part)) is none
   expect broken_rule("meera", db => set_up(edit db, part))
     == "only the principal sets up the school"
+}
+
+test "a subject has a class and a teacher" {
+  rule = "a subject has a class and a teacher"
+  expect broken_rule("principal", db => db.classes.remove("9A")) == rule
+  expect broken_rule("principal", db => db.names.remove("ravi")) == rule
+}
+
+test "a weekly period has a bell and a subject" {
+  key = each((7, 1, "9A"), (1, 9, "9A"), (1, 8, "9B"))
+  expect broken_rule("principal", db => db.timetable.put(key, "9A Maths"))
+    == "a weekly period has a bell and a subject"
+}
+
+test "the timetable gives no teacher two classes" {
+  rule = "the timetable gives no teacher two classes"
+  expect broken_rule("principal", db => db.timetable.put((1, 1, "9B"), "9B Science")) is none
+  expect broken_rule("principal", db => db.timetable.put((1, 1, "9B"), "9B Maths")) == rule
+  expect broken_rule("principal", db => {
+    _ = db.subjects.update("9A History", subject => { subject.teacher_id = "meera" })
+  }) == rule
 }

@@ -7,6 +7,7 @@ import ./access
 import ./account
 import ./rows { Subject }
 import ./state { State }
+import ./weekly
 
 // A subject, with all that's needed to name it on a screen.
 pub data SubjectLabel {
@@ -68,12 +69,17 @@ export mutation update(
   saved = access.subject(db, id)
   subject = checked(db, tx, id, saved.class_id, change.over(details_of(saved)))
   db.subjects.put(id, subject)
+  weekly.refuse_clash(db)
   details_of(subject)
 }
 
 export mutation remove(_: Staff, edit db: State, seen: Seen<SubjectLabel>) {
   id = seen.value.id
   seen.check_unchanged(label(db, id))
+  for (key, subject_id) in db.timetable.all().to_list() {
+    if subject_id == id { db.timetable.remove(key) }
+  }
+
   db.subjects.remove(id)
 }
 

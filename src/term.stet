@@ -3,6 +3,7 @@ import calls { Edit }
 import time { Date }
 import server/backend { Now, Staff, Tx, User }
 import ../share/school_time { Bells, days_after, today }
+import ./access
 import ./state { State }
 
 pub data Term { today: Date, exam: Date?, bells: Bells }
@@ -27,5 +28,12 @@ fn move_exam(edit db: State, date: Date, now: Moment) {
 
 export mutation set_bells(_: Staff, edit db: State, bells: Edit<Bells>) -> Bells {
   db.bells = bells.over(db.bells)
+  for (_, period, class_id) in db.timetable.all().keys() {
+    if period > db.bells.size {
+      class_name = access.class_name(db, class_id)
+      fail calls.invalid("{class_name} still has a subject in period {period}. Clear that first.")
+    }
+  }
+
   db.bells
 }

@@ -13,4 +13,6 @@
   padding-inline-end: 0.25rem;
   border-radius: var(--radius);
 }
-.subjects small { display: block }
+.subjects li:has([aria-pressed=true]) { box-shadow: inset 0 0 0 2px var(--ink) }
+.subjects .pick { display: grid; flex: 1; padding: 0.5rem 0.75rem; background: none; color: inherit; text-align: start }
+.subjects small { color: inherit }

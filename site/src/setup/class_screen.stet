@@ -1,4 +1,4 @@
-// Where the principal enters one class's subjects.
+// Where the principal enters one class's subjects and its weekly periods.
 import editing { Draft }
 import icons { Icon }
 import router
@@ -6,12 +6,20 @@ import widgets/dialog
 import ../../../share/names { ClassName }
 import ../../../src/classes
 import ../../../src/subjects { SubjectLabel }
+import ../../../src/term
+import ../../../src/weekly
 import ../layout { Field, Shell }
 import ../subject_color { hue }
 import ./subject_dialog { NewSubjectDialog, SubjectDialog }
+import ./week_editor { WeekEditor }
 
 view ClassScreen(class_id: Text) at "/setup/{class_id}" in Shell {
   live class = await Server.subjects.of_class(class_id)
+  live plan = await Server.weekly.plan(class_id)
+  live current = await Server.term.current()
+  var picked_id = ""
+  live picked: SubjectLabel? =
+    @class.subjects.get(@class.subjects.find_where(it => it.id == @picked_id) else 0)
   var is_adding = false
   var is_renaming = false
 
@@ -36,16 +44,28 @@ view ClassScreen(class_id: Text) at "/setup/{class_id}" in Shell {
       }
       <button class="primary" on.click={@is_adding = true}>"Add a subject"</button>
     </header>
-    if @class.subjects.is_empty() {
+    if @picked is some(picked) {
+      <ul class="subjects">
+        for subject in @class.subjects {
+          <SubjectChip
+            subject={subject}
+            per_week={@plan.cells.count(cell => cell.subject_id == subject.id)}
+            is_picked={subject.id == picked.id}
+            on.pick={@picked_id = subject.id}
+          />
+        }
+      </ul>
+      <p class="muted">
+        "Press a period to give it to " <strong>{picked.name}</strong> ", and again to clear it."
+      </p>
+      <WeekEditor plan={@plan} bells={@current.bells} subjects={@class.subjects} picked={picked}/>
+    } else {
       <p class="empty">"Add this class's subjects, and then place them in its week."</p>
     }
-    <ul class="subjects">
-      for subject in @class.subjects { <SubjectChip subject={subject}/> }
-    </ul>
     if @is_adding {
       <NewSubjectDialog
         class_id={class_id}
-        on.add={@is_adding = false}
+        on.add={(@picked_id, @is_adding) = (value, false)}
         on.close={@is_adding = false}
       />
     }
@@ -55,11 +75,19 @@ view ClassScreen(class_id: Text) at "/setup/{class_id}" in Shell {
   </main>
 }
 
-view SubjectChip(subject: SubjectLabel) {
+view SubjectChip(subject: SubjectLabel, per_week: Int, is_picked: Bool, on.pick) {
   var is_editing = false
 
   <li class="tinted" style.--hue="{hue(subject.color)}">
-    <div><strong>{subject.name}</strong><small>{subject.teacher}</small></div>
+    <button
+      class="plain pick"
+      aria-label="Place {subject.name}"
+      aria-pressed={is_picked}
+      on.click={on.pick()}
+    >
+      <strong>{subject.name}</strong>
+      <small>"{subject.teacher} · {per_week} a week"</small>
+    </button>
     <button
       class="ghost icon small"
       aria-label="Change {subject.name}"

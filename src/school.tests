@@ -1,0 +1,110 @@
+// A school that's small enough to work out by hand. Scenes begin after the last period of Monday
+// 1 March, and its exams begin on Monday 29 March. That leaves three Mondays, and four of each
+// other day.
+//
+//     Subject      Teacher   Weekly periods        Before the exam
+//     9A Maths     Meera     Mon 1, Tue 1           7
+//     9A History   Ravi      Tue 2, Thu 2, Fri 3   12
+//     9A Science   Anjali    Wed 1                  4
+//     9B Maths     Meera     Tue 2                  4
+//     9B Science   Anjali    Tue 1, Thu 2           8
+import calls { Edit, Seen }
+import server/scenarios { TestClient }
+import ../share/school_time { Period, Weekday, march }
+import ./account { principal }
+import ./classes
+import ./people { invited }
+import ./rows { Subject }
+import ./state { State }
+import ./subjects { Details }
+import ./term
+import ./weekly { Cell }
+
+const maths_a: [(Weekday, Period)] = [(1, 1), (2, 1)]
+const history_a: [(Weekday, Period)] = [(2, 2), (4, 2), (5, 3)]
+const science_a: [(Weekday, Period)] = [(3, 1)]
+const maths_b: [(Weekday, Period)] = [(2, 2)]
+const science_b: [(Weekday, Period)] = [(2, 1), (4, 2)]
+
+// ## As saved rows, whose ids are "meera", "9A", "9A Maths" and so on
+
+pub fn small_state() -> State {
+  var db = State { exam: march(29) }
+  for name in ["meera", "ravi", "anjali"] { db.names.put(name, name) }
+  for name in ["9A", "9B"] { db.classes.put(name, name) }
+  put_subject(edit db, "9A", "Maths", "meera", maths_a)
+  put_subject(edit db, "9A", "History", "ravi", history_a)
+  put_subject(edit db, "9A", "Science", "anjali", science_a)
+  put_subject(edit db, "9B", "Maths", "meera", maths_b)
+  put_subject(edit db, "9B", "Science", "anjali", science_b)
+  db
+}
+
+fn put_subject(
+  edit db: State,
+  class_id: Str,
+  name: Str,
+  teacher_id: Str,
+  weekly: [(Weekday, Period)],
+) {
+  id: Text = "{class_id} {name}"
+  db.subjects.put(id, Subject { class_id, name, teacher_id, color: 0 })
+  for (weekday, period) in weekly { db.timetable.put((weekday, period, class_id), id) }
+}
+
+// ## In a scene
+
+pub data School {
+  head: TestClient,
+  meera: TestClient,
+  ravi: TestClient,
+  anjali: TestClient,
+  class_a: Text,
+  class_b: Text,
+  maths: Text,  // This and the next two are 9A's.
+  history: Text,
+  science: Text,
+  maths_b: Text,
+  science_b: Text,
+}
+
+pub fn small_school() -> School {
+  head = principal()
+  (meera, meera_id) = invited("Meera Iyer")
+  (ravi, ravi_id) = invited("Ravi Nair")
+  (anjali, anjali_id) = invited("Anjali Das")
+  _ = head.send(Server.term.set_exam(Edit.of(none, march(29))))
+  (class_a, class_b) = (head.send(Server.classes.add("9A")), head.send(Server.classes.add("9B")))
+  School {
+    maths: add_subject(head, class_a, "Maths", meera_id, maths_a),
+    history: add_subject(head, class_a, "History", ravi_id, history_a),
+    science: add_subject(head, class_a, "Science", anjali_id, science_a),
+    maths_b: add_subject(head, class_b, "Maths", meera_id, maths_b),
+    science_b: add_subject(head, class_b, "Science", anjali_id, science_b),
+    head,
+    meera,
+    ravi,
+    anjali,
+    class_a,
+    class_b,
+  }
+}
+
+pub fn add_subject(
+  head: TestClient,
+  class_id: Str,
+  name: Str,
+  teacher_id: Str,
+  weekly: [(Weekday, Period)],
+) -> Text {
+  id = head.send(Server.subjects.add(class_id, Details { name, teacher_id }))
+  for (weekday, period) in weekly {
+    assign(head, Cell { class_id, weekday, period, subject_id: none }, id)
+  }
+
+  id
+}
+
+pub fn assign(head: TestClient, cell: Cell, subject_id: Text?) {
+  head.send(Server.weekly.assign(Seen.of(cell), subject_id))
+}

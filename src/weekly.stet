@@ -1,0 +1,69 @@
+// The principal places each class's subjects in its week.
+import calls { Seen }
+import server/backend { Staff }
+import ../share/school_time { Period, Weekday }
+import ../share/wording { weekday_name }
+import ./access
+import ./account
+import ./state { State }
+import ./timetable
+
+// A period in a class's week, and the subject that has it.
+pub data Cell { class_id: Text, weekday: Weekday, period: Period, subject_id: Text? }
+
+// A period in which a teacher has another class.
+pub data Elsewhere { teacher_id: Text, weekday: Int, period: Period, class_name: Text }
+
+pub data Plan { cells: List<Cell>, elsewhere: List<Elsewhere> }
+
+export query plan(_: Staff, db: State, class_id: Text) -> Plan {
+  var cells = List<Cell>()
+  for weekday in 1..=6 {
+    for period in 1..=db.bells.size { cells.push(cell_at(db, class_id, weekday, period)) }
+  }
+
+  Plan { cells, elsewhere: teachers_elsewhere(db, class_id) }
+}
+
+fn cell_at(db: State, class_id: Str, weekday: Weekday, period: Period) -> Cell {
+  Cell { class_id, weekday, period, subject_id: db.timetable.get((weekday, period, class_id)) }
+}
+
+fn teachers_elsewhere(db: State, class_id: Str) -> List<Elsewhere> {
+  teacher_ids =
+    db.subjects.all_with_key(it => it.class, class_id).map(row => row.value().teacher_id)
+  db.timetable.all().keys().filter_map(((weekday, period, other_id)) => {
+    teacher_id = try timetable.weekly_teacher(db, weekday, period, other_id)
+    if other_id == class_id or not teacher_ids.has(teacher_id) { return none }
+    some(Elsewhere { teacher_id, weekday, period, class_name: try db.classes.get(other_id) })
+  })
+}
+
+// Gives a period to a subject, or clears it.
+export mutation assign(_: Staff, edit db: State, seen: Seen<Cell>, subject_id: Text?) {
+  Cell { class_id, weekday, period, .. } = seen.value
+  seen.check_unchanged(cell_at(db, class_id, weekday, period))
+  if period > db.bells.size {
+    fail calls.invalid("The day no longer has a period {period}.")
+  }
+
+  if subject_id is some(id) {
+    if access.subject(db, id).class_id != class_id {
+      fail calls.invalid("That subject belongs to another class.")
+    }
+
+    db.timetable.put((weekday, period, class_id), id)
+    refuse_clash(db)
+  } else {
+    db.timetable.remove((weekday, period, class_id))
+  }
+}
+
+// Call this after an edit that could give a teacher two classes at once. Failing undoes the edit.
+pub fn refuse_clash(db: State) {
+  clash = timetable.first_clash(db) else return
+  teacher = account.name_of(db, clash.teacher_id)
+  both = "{access.class_name(db, clash.class_ids.0)} and {access.class_name(db, clash.class_ids.1)}"
+  at = "{weekday_name(clash.weekday)} in period {clash.period}"
+  fail calls.invalid("That would give {teacher} both {both} on {at}.")
+}
