@@ -10,6 +10,9 @@ pub type ClassName = Text
 pub type SubjectName = Text
   where not it.is_blank() and it.char_count() <= 40, "Enter a subject of up to 40 characters."
 
+pub type Occasion = Text
+  where not it.is_blank() and it.char_count() <= 60, "Name the occasion in up to 60 characters."
+
 const digits = ascii_set("0123456789")
 
 // A key to sort classes by, which puts 9B before 10A.

@@ -4,6 +4,7 @@ import unicode
 import server/backend { Staff, Tx, User }
 import ../share/names { ClassName, class_order }
 import ./access
+import ./calendar
 import ./state { State }
 
 pub data Class { key id: Text, name: ClassName }
@@ -32,6 +33,7 @@ export mutation remove(_: Staff, edit db: State, id: Text) {
     fail calls.invalid("Remove this class's subjects first.")
   }
 
+  calendar.forget_class(edit db, id)
   db.classes.remove(id)
 }
 

@@ -7,6 +7,7 @@ import ./classes
 import ./term
 import ./subjects
 import ./weekly
+import ./calendar
 import ./people
 import ./reset
 import ./state { database }
@@ -25,6 +26,7 @@ pub fn add(edit router: backend.Router) {
   term.add_routes(edit router)
   subjects.add_routes(edit router)
   weekly.add_routes(edit router)
+  calendar.add_routes(edit router)
   people.add_routes(edit router)
   reset.add_routes(edit router)
   backend.add_sign_out(edit router, database)

@@ -1,5 +1,7 @@
 // The rows that state.stet saves.
+import time { Date }
 import server/store
+import ../share/lost_days { LostDays }
 import ../share/names { SubjectName }
 
 // A subject as it's taught to one class. Those that share a name share a color.
@@ -11,5 +13,13 @@ pub SubjectIndexes is store.Indexes<Text, Subject> {
   fn add_keys(edit self, _id: Text, subject: Subject) {
     @class.add(subject.class_id)
     @teacher.add(subject.teacher_id)
+  }
+}
+
+pub data LostDayIndexes { date: store.Index<Date> }
+
+pub LostDayIndexes is store.Indexes<Text, LostDays> {
+  fn add_keys(edit self, _id: Text, lost: LostDays) {
+    for date in lost.first_day.through(lost.last_day) { @date.add(date) }
   }
 }

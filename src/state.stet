@@ -3,10 +3,11 @@ import time { Date }
 import server/members
 import server/saved_state
 import server/store
+import ../share/lost_days { LostDays }
 import ../share/names { ClassName, UserName }
 import ../share/school_time { Bells, Period, usual_bells }
 import ./roles { Role }
-import ./rows { Subject, SubjectIndexes }
+import ./rows { LostDayIndexes, Subject, SubjectIndexes }
 import ./timetable { first_clash, is_well_formed }
 
 pub type State {
@@ -19,6 +20,7 @@ pub type State {
 
   // The id of the subject that has each weekly period, by weekday, period and class id.
   pub timetable: store.Table<(Int, Period, Text), Text> = store.Table(),
+  pub lost_days: store.Table<Text, LostDays, store.InMemory, LostDayIndexes> = store.Table(),
 }
 
 pub State is store.Tables
@@ -42,7 +44,7 @@ pub State is saved_state.Stored {
   // This runs after every change, and nothing is saved if a rule is broken. state.tests breaks each
   // of them on purpose.
   fn rules(before: State, after: State, edit tx: saved_state.Tx) {
-    State { names, exam, bells, classes, subjects, timetable } = after
+    State { names, exam, bells, classes, subjects, timetable, lost_days } = after
     is_principal = tx.role >= Role.principal.rank()
 
     only_own_name = names.all_changes(before.names, (id, _, _) => id == tx.user_id)
@@ -53,6 +55,7 @@ pub State is saved_state.Stored {
       and classes.all_changes(before.classes, (_, _, _) => false)
       and subjects.all_changes(before.subjects, (_, _, _) => false)
       and timetable.all_changes(before.timetable, (_, _, _) => false)
+      and lost_days.all_changes(before.lost_days, (_, _, _) => false)
     tx.guard_rule("only the principal sets up the school", same_school or is_principal)
   }
 

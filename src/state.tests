@@ -1,6 +1,7 @@
 // These tests break each rule in `State.rules` on purpose. The mutations never do, so nothing else
 // would notice if a rule were weakened or removed.
 import ../share/school_time { bells_at }
+import ./calendar { holiday }
 import ./school { small_state }
 
 // Returns the name of the rule that stops `user_id` from making this edit, or none.
@@ -25,12 +26,13 @@ fn set_up(edit db: State, part: Int) {
     1 => db.exam = Date.of(2027, 12, 1)
     2 => db.bells = bells_at(["09:00", "10:00", "11:00"])
     3 => _ = db.subjects.update("9A Maths", subject => { subject.name = "Algebra" })
+    4 => db.lost_days.put("holi", holiday(22))
     else => db.timetable.remove((1, 1, "9A"))
   }
 }
 
 test "only the principal sets up the school" {
-  part = each(0..5)
+  part = each(0..6)
   expect broken_rule("principal", db => set_up(edit db, part)) is none
   expect broken_rule("meera", db => set_up(edit db, part))
     == "only the principal sets up the school"

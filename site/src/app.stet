@@ -4,6 +4,7 @@ import site
 import ./layout { Layout, Shell }
 import ./account_screen
 import ./setup/class_screen
+import ./calendar/calendar_screen
 import ./people_screen
 import ./reset_screens
 import ./setup/setup_screen

@@ -34,6 +34,7 @@ pub view Shell(children: view()) in Layout {
     <header>
       <a class="brand" href="/"><Icon name={icons.bell_ring}/>"Borrowed Periods"</a>
       <nav>
+        <NavLink section="calendar"><Icon name={icons.calendar_days}/>"Calendar"</NavLink>
         if @me.is_principal {
           <NavLink section="setup"><Icon name={icons.school}/>"Set up"</NavLink>
           <NavLink section="people"><Icon name={icons.users}/>"People"</NavLink>

@@ -1,0 +1,144 @@
+// The days until the exam, and which of them are lost.
+import icons { Icon }
+import time { Date }
+import widgets/dialog
+import ../../../share/lost_days { LostDays }
+import ../../../share/school_time { days_after }
+import ../../../share/wording { date_text, weekday_name }
+import ../../../src/account
+import ../../../src/calendar { Entry }
+import ../../../src/term { Term }
+import ../layout { Shell }
+import ./lost_days_dialog { LostDaysDialog }
+import ./month { Month }
+
+view CalendarScreen() at "/calendar" in Shell {
+  live me = await Server.account.me()
+  live current = await Server.term.current()
+  live entries = await Server.calendar.list()
+  live last_day = max(@current.today, @current.exam else @current.today)
+  var adding_on: Date? = none
+
+  <title>"Calendar"</title>
+  <main class="flow">
+    <header>
+      <hgroup>
+        <h1>"Calendar"</h1>
+        <p>
+          if @current.exam is some(exam) {
+            "Exams from {date_text(exam)}"
+          } else {
+            "No exam date yet"
+          }
+        </p>
+      </hgroup>
+      if @me.is_principal {
+        <button class="primary" on.click={@adding_on = @current.today}>"Add lost days"</button>
+      }
+    </header>
+    if @current.today < @last_day {
+      <DaysLeft current={@current} exam={@last_day} entries={@entries}/>
+    }
+    <div class="columns">
+      <section class="wide">
+        <div class="months">
+          for month in @current.today.year_month().through(@last_day.year_month()) key "{month}" {
+            <Month
+              month={month}
+              current={@current}
+              entries={@entries}
+              may_pick={@me.is_principal}
+              on.pick={@adding_on = value}
+            />
+          }
+        </div>
+      </section>
+      <EntryList current={@current} entries={@entries} may_remove={@me.is_principal}/>
+    </div>
+    if @adding_on is some(date) {
+      <LostDaysDialog date={date} periods_a_day={@current.bells.size} on.close={@adding_on = none}/>
+    }
+  </main>
+}
+
+// Shows how unevenly the weekdays have fared, from tomorrow until the exam.
+view DaysLeft(current: Term, exam: Date, entries: List<Entry>) {
+  live dates = days_after(current.today, 1).through(days_after(exam, -1))
+  live closures = entries.filter(entry => entry.lost.closes_school(current.bells.size))
+
+  <dl class="stats days-left">
+    for weekday in 1..=6 {
+      days = @dates.filter(date => date.weekday() == weekday)
+      lost = days.count(date => @closures.any(entry => entry.lost.has_day(date)))
+      <div>
+        <dt>"{weekday_name(weekday)}s left"</dt>
+        <dd>"{days.size - lost}"</dd>
+        <dd class.danger={lost > 0}>
+          if lost > 0 { "{lost} lost" } else { "None lost" }
+        </dd>
+      </div>
+    }
+  </dl>
+}
+
+view EntryList(current: Term, entries: List<Entry>, may_remove: Bool) {
+  live coming = entries.filter(entry => entry.lost.last_day >= current.today)
+  live past = entries.filter(entry => entry.lost.last_day < current.today).reversed()
+
+  <section>
+    <h2>"Lost days"</h2>
+    if @coming.is_empty() { <p class="empty">"No festivals or events are coming up."</p> }
+    <ul class="list">
+      for entry in @coming {
+        <EntryRow entry={entry} periods_a_day={current.bells.size} may_remove={may_remove}/>
+      }
+    </ul>
+    if not @past.is_empty() {
+      <details>
+        <summary>"Earlier"</summary>
+        <ul class="list">
+          for entry in @past {
+            <EntryRow entry={entry} periods_a_day={current.bells.size} may_remove={may_remove}/>
+          }
+        </ul>
+      </details>
+    }
+  </section>
+}
+
+view EntryRow(entry: Entry, periods_a_day: Int, may_remove: Bool) {
+  <li>
+    <div>{entry.lost.occasion} <small>{extent(entry, periods_a_day)}</small></div>
+    if may_remove {
+      <button
+        class="ghost icon"
+        aria-label="Remove {entry.lost.occasion}"
+        on.click={
+          if await dialog.confirm(
+            "Hold lessons on {entry.lost.occasion} after all?",
+            accept: "Remove",
+          ) {
+            await Server.calendar.remove(entry.id)
+          }
+        }
+      >
+        <Icon name={icons.trash_2}/>
+      </button>
+    }
+  </li>
+}
+
+// As in "Thu 4 Mar to Fri 5 Mar · periods 5 to 8 · 9A, 9B".
+fn extent(entry: Entry, periods_a_day: Int) -> Text {
+  LostDays { first_day, last_day, first_period, last_period, .. } = entry.lost
+  var text = date_text(first_day)
+  if last_day != first_day { text.add(" to {date_text(last_day)}") }
+  if first_period == last_period {
+    text.add(" · period {first_period}")
+  } else if not entry.lost.is_all_day(periods_a_day) {
+    text.add(" · periods {first_period} to {last_period}")
+  }
+
+  if not entry.class_names.is_empty() { text.add(" · {entry.class_names.join(", ")}") }
+  text
+}

@@ -1,0 +1,99 @@
+// The form in which the principal enters lost days.
+import calls
+import text_search
+import time { Date }
+import widgets/combobox { Option }
+import widgets/dialog
+import ../../../share/lost_days { LostDays }
+import ../../../share/names { Occasion }
+import ../../../share/school_time { Period, max_periods }
+import ../../../src/calendar
+import ../../../src/classes
+import ../layout { Field }
+
+pub view LostDaysDialog(date: Date, periods_a_day: Int, on.close) {
+  var occasion = ""
+  var first_day: Date? = date
+  var last_day: Date? = none
+  var is_all_day = true
+  var first_period: Period = 1
+  var last_period: Period = Period.of(periods_a_day) else max_periods
+  var only: List<Option> = []
+  live lost = @first_day.map(first_day => LostDays {
+    occasion: Occasion.of(@occasion.trim()) else "No lessons",
+    first_day,
+    last_day: @last_day else first_day,
+    first_period: if @is_all_day { 1 } else { @first_period },
+    last_period: if @is_all_day { max_periods } else { @last_period },
+    class_ids: @only.map(class => class.value),
+  })
+
+  <dialog.Dialog aria-label="Add lost days" on.close={on.close()}>
+    <h2>"Add lost days"</h2>
+    <form
+      on.submit={
+        await Server.calendar.add(@lost else fail calls.invalid("Enter the first day."))
+        await on.close()
+      }
+    >
+      <Field
+        label="Occasion"
+        value={edit @occasion}
+        maxlength="60"
+        placeholder="Such as Holi"
+        required
+        autofocus
+      />
+      <div class="pair">
+        <Field label="First day" type="date" value={edit @first_day} required/>
+        <Field label="Last day, if more than one" type="date" value={edit @last_day}/>
+      </div>
+      <label><input type="checkbox" role="switch" checked={edit @is_all_day}/>"All day"</label>
+      if not @is_all_day {
+        <div class="pair">
+          <Field
+            label="From period"
+            type="number"
+            min="1"
+            max="{periods_a_day}"
+            value={edit @first_period}
+            required
+          />
+          <Field
+            label="To period"
+            type="number"
+            min="1"
+            max="{periods_a_day}"
+            value={edit @last_period}
+            required
+          />
+        </div>
+      }
+      <ClassPicker chosen={edit @only}/>
+      <footer>
+        <button type="button" on.click={on.close()}>"Cancel"</button>
+        <button class="primary">"Add"</button>
+      </footer>
+    </form>
+  </dialog.Dialog>
+}
+
+view ClassPicker(edit chosen: List<Option>) {
+  var search = ""
+  live all_classes = Server.classes.list()
+  live options = @all_classes.map(listed => {
+    listed
+      .filter(class => text_search.contains(class.name, @search))
+      .map(class => Option { value: class.id, label: class.name })
+  })
+
+  <label for="only-classes">"Only these classes"</label>
+  <combobox.MultiSelect
+    id="only-classes"
+    placeholder={if @chosen.is_empty() { "The whole school" }}
+    chosen={@chosen}
+    options={@options}
+    on.search={@search = value}
+    on.change={@chosen = value}
+  />
+}

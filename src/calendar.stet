@@ -1,0 +1,58 @@
+// The lost days, which everyone can see and the principal enters.
+import calls
+import time
+import server/backend { Staff, Tx, User }
+import ../share/lost_days { LostDays }
+import ../share/school_time { today }
+import ./access
+import ./classes
+import ./state { State }
+
+pub data Entry { key id: Text, lost: LostDays, class_names: List<Text> }
+
+// Gives the earliest first.
+export query list(_: User, db: State) -> List<Entry> {
+  all_classes = classes.in_order(db)
+  entries = db.lost_days.all().map(row => {
+    lost = row.value()
+    named = all_classes.filter(class => lost.class_ids.has(class.id))
+    Entry { id: row.key(), lost, class_names: named.map(class => Text(class.name)) }
+  })
+
+  entries.sorted_by(entry => entry.lost.first_day)
+}
+
+// The days may have passed already, since a closure is often entered afterward.
+// allow(mass-assignment): the principal chooses every field of the row.
+export mutation add(_: Staff, edit db: State, edit tx: Tx, lost: LostDays) {
+  check(db, lost, tx.now)
+  db.lost_days.insert(tx.new_id(), lost)
+}
+
+export mutation remove(_: Staff, edit db: State, id: Text) { db.lost_days.remove(id) }
+
+fn check(db: State, lost: LostDays, now: Moment) {
+  if lost.last_day < lost.first_day { fail calls.invalid("The last day is before the first.") }
+  if lost.last_period < lost.first_period {
+    fail calls.invalid("The last period is before the first.")
+  }
+
+  if [lost.first_day, lost.last_day].any(day => time.days_between(today(now), day).abs() > 366) {
+    fail calls.invalid("Choose dates within a year of today.")
+  }
+
+  for class_id in lost.class_ids { _ = access.class_name(db, class_id) }
+}
+
+// Without this, days that only this class had lost would be taken for the whole school's.
+pub fn forget_class(edit db: State, class_id: Str) {
+  for (id, lost) in db.lost_days.all().to_list() {
+    if not lost.class_ids.has(class_id) { continue }
+    class_ids = lost.class_ids.filter(other => other != class_id)
+    if class_ids.is_empty() {
+      db.lost_days.remove(id)
+    } else {
+      db.lost_days.put(id, LostDays { ..lost, class_ids })
+    }
+  }
+}

@@ -1,0 +1,73 @@
+import test_tabs { css }
+import server/scenarios { wait }
+import ../share/school_time { march }
+import ./account { principal }
+import ./main { play }
+import ./school { small_school }
+
+pub fn holiday(day: Int) -> LostDays {
+  LostDays { occasion: "Holiday", first_day: march(day), last_day: march(day) }
+}
+
+test "the calendar lists lost days, and counts the weekdays that are left"
+    with scenarios, test_tabs {
+  play(() => {
+    school = small_school()
+    (office, staffroom) = (school.head.open_tab("/calendar"), school.ravi.open_tab("/calendar"))
+    office.click("Lose Mon 22 Mar")
+    office.type("Occasion", "Holi")
+    office.type("Last day, if more than one", "2027-03-23")
+    office.click("Add")
+
+    office.click("Lose Thu 4 Mar")
+    office.type("Occasion", "Sports heats")
+    office.click("All day")
+    office.type("From period", "5")
+    office.type("Only these classes", "9b")
+    office.click(css("[role=option]", text: "9B"))
+    office.click("Add")
+
+    wait(2s)
+    expect staffroom.texts(css(".list small"))
+      == ["Thu 4 Mar · periods 5 to 8 · 9B", "Mon 22 Mar to Tue 23 Mar"]
+    expect staffroom.texts(css(".stats dd:first-of-type")) == ["2", "3", "4", "4", "4", "4"]
+    expect staffroom.texts(css(".closed span")) == ["22", "23"]
+    expect not staffroom.is_visible("Add lost days") and not staffroom.is_visible("Remove Holi")
+
+    office.click("Remove Holi")
+    office.click("Remove")
+    expect office.texts(css(".stats dd:first-of-type")) == ["3", "4", "4", "4", "4", "4"]
+  })
+}
+
+test "lost days have to make sense" with scenarios {
+  play(() => {
+    mistakes = [
+      (LostDays { ..holiday(9), last_day: march(8) }, "The last day is before the first."),
+      (
+        LostDays { ..holiday(9), first_period: 3, last_period: 2 },
+        "The last period is before the first.",
+      ),
+      (
+        LostDays { ..holiday(9), last_day: time.Date { year: 9999, month: 3, day: 9 } },
+        "Choose dates within a year of today.",
+      ),
+      (LostDays { ..holiday(9), class_ids: ["gone"] }, "That class has been removed."),
+    ]
+
+    for (lost, message) in mistakes {
+      expect principal().send(Server.calendar.add(lost)) fails e and e.message == message
+    }
+  })
+}
+
+test "a removed class's trip doesn't become the whole school's" with scenarios {
+  play(() => {
+    head = principal()
+    (a, b) = (head.send(Server.classes.add("9A")), head.send(Server.classes.add("9B")))
+    _ = head.send(Server.calendar.add(LostDays { ..holiday(8), class_ids: [a] }))
+    _ = head.send(Server.calendar.add(LostDays { ..holiday(9), class_ids: [a, b] }))
+    head.send(Server.classes.remove(a))
+    expect head.send(Server.calendar.list()).map(entry => entry.lost.class_ids) == [[b]]
+  })
+}
