@@ -8,6 +8,7 @@ import ./term
 import ./subjects
 import ./weekly
 import ./calendar
+import ./progress
 import ./people
 import ./reset
 import ./state { database }
@@ -27,6 +28,7 @@ pub fn add(edit router: backend.Router) {
   subjects.add_routes(edit router)
   weekly.add_routes(edit router)
   calendar.add_routes(edit router)
+  progress.add_routes(edit router)
   people.add_routes(edit router)
   reset.add_routes(edit router)
   backend.add_sign_out(edit router, database)

@@ -3,6 +3,8 @@ import time { Date }
 import server/store
 import ../share/lost_days { LostDays }
 import ../share/names { SubjectName }
+import ../share/outlook { PeriodCount }
+import ../share/school_time { Slot }
 
 // A subject as it's taught to one class. Those that share a name share a color.
 pub data Subject { class_id: Text, name: SubjectName, teacher_id: Text, color: Int }
@@ -23,3 +25,7 @@ pub LostDayIndexes is store.Indexes<Text, LostDays> {
     for date in lost.first_day.through(lost.last_day) { @date.add(date) }
   }
 }
+
+// How many periods a subject needs, beginning at `start`. Its teacher last gave the number on
+// `counted_on`.
+pub data Count { periods: PeriodCount, start: Slot, counted_on: Date }

@@ -9,12 +9,14 @@
 //     9B Maths     Meera     Tue 2                  4
 //     9B Science   Anjali    Tue 1, Thu 2           8
 import calls { Edit, Seen }
-import server/scenarios { TestClient }
-import ../share/school_time { Period, Weekday, march }
+import server/scenarios { TestClient, day, move_clock }
+import ../share/outlook { Outlook, PeriodCount }
+import ../share/school_time { Period, Weekday, march, moment, slot }
 import ./account { principal }
 import ./classes
 import ./people { invited }
-import ./rows { Subject }
+import ./progress
+import ./rows { Count, Subject }
 import ./state { State }
 import ./subjects { Details }
 import ./term
@@ -37,6 +39,15 @@ pub fn small_state() -> State {
   put_subject(edit db, "9A", "Science", "anjali", science_a)
   put_subject(edit db, "9B", "Maths", "meera", maths_b)
   put_subject(edit db, "9B", "Science", "anjali", science_b)
+  db
+}
+
+pub const monday_afternoon = moment(1, "14:30")
+
+// The same, with one subject's count given as the scene begins.
+pub fn counted(subject_id: Str, periods: PeriodCount) -> State {
+  var db = small_state()
+  db.counts.put(subject_id, Count { periods, start: slot(2, 1), counted_on: march(1) })
   db
 }
 
@@ -108,3 +119,15 @@ pub fn add_subject(
 pub fn assign(head: TestClient, cell: Cell, subject_id: Text?) {
   head.send(Server.weekly.assign(Seen.of(cell), subject_id))
 }
+
+pub fn set_count(teacher: TestClient, subject_id: Str, periods: PeriodCount) {
+  shown = teacher.send(Server.progress.mine()).first_where(it => it.subject.id == subject_id)
+  _ = teacher.send(Server.progress.set_count(subject_id, Edit.of(shown?.outlook?.needed, periods)))
+}
+
+pub fn School.outlook(self, subject_id: Str) -> Outlook {
+  found = @head.send(Server.progress.of_school()).first_where(it => it.subject.id == subject_id)
+  found?.outlook else panic("it has no count")
+}
+
+pub fn skip_days(days: Int) { move_clock(day * days) }

@@ -6,8 +6,9 @@ import server/store
 import ../share/lost_days { LostDays }
 import ../share/names { ClassName, UserName }
 import ../share/school_time { Bells, Period, usual_bells }
+import ./projection
 import ./roles { Role }
-import ./rows { LostDayIndexes, Subject, SubjectIndexes }
+import ./rows { Count, LostDayIndexes, Subject, SubjectIndexes }
 import ./timetable { first_clash, is_well_formed }
 
 pub type State {
@@ -21,6 +22,7 @@ pub type State {
   // The id of the subject that has each weekly period, by weekday, period and class id.
   pub timetable: store.Table<(Int, Period, Text), Text> = store.Table(),
   pub lost_days: store.Table<Text, LostDays, store.InMemory, LostDayIndexes> = store.Table(),
+  pub counts: store.Table<Text, Count> = store.Table(),  // by subject id
 }
 
 pub State is store.Tables
@@ -44,7 +46,7 @@ pub State is saved_state.Stored {
   // This runs after every change, and nothing is saved if a rule is broken. state.tests breaks each
   // of them on purpose.
   fn rules(before: State, after: State, edit tx: saved_state.Tx) {
-    State { names, exam, bells, classes, subjects, timetable, lost_days } = after
+    State { names, exam, bells, classes, subjects, timetable, lost_days, counts } = after
     is_principal = tx.role >= Role.principal.rank()
 
     only_own_name = names.all_changes(before.names, (id, _, _) => id == tx.user_id)
@@ -57,6 +59,14 @@ pub State is saved_state.Stored {
       and timetable.all_changes(before.timetable, (_, _, _) => false)
       and lost_days.all_changes(before.lost_days, (_, _, _) => false)
     tx.guard_rule("only the principal sets up the school", same_school or is_principal)
+
+    only_own_counts = counts.all_changes(before.counts, (id, _, count) => {
+      before.subjects.get(id)?.teacher_id == tx.user_id
+        or (is_principal and count == projection.count_at(before, id, tx.now))
+        or (count is none and not subjects.has(id))
+    })
+
+    tx.guard_rule("only its teacher says how many periods a subject needs", only_own_counts)
   }
 
   // These are about all the rows, so a new release also tests them before it starts.

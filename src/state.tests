@@ -1,14 +1,14 @@
 // These tests break each rule in `State.rules` on purpose. The mutations never do, so nothing else
 // would notice if a rule were weakened or removed.
-import ../share/school_time { bells_at }
+import ../share/school_time { bells_at, march, moment, slot }
 import ./calendar { holiday }
-import ./school { small_state }
+import ./school { counted }
 
 // Returns the name of the rule that stops `user_id` from making this edit, or none.
 fn broken_rule(user_id: Str, make_edit: fn(edit State)) -> Text? {
-  before = small_state()
+  before = counted("9A History", 10)
   role = if user_id == "principal" { Role.principal } else { Role.teacher }
-  var after = copy before, tx = saved_state.fake_tx(user_id, Moment.epoch(), role.rank())
+  var after = copy before, tx = saved_state.fake_tx(user_id, moment(2, "15:00"), role.rank())
   make_edit(edit after)
   saved_state.run_rules(before, after, edit tx)
   (tx.broken_rule?.text()).map(line => copy Str(line))
@@ -57,4 +57,16 @@ test "the timetable gives no teacher two classes" {
   expect broken_rule("principal", db => {
     _ = db.subjects.update("9A History", subject => { subject.teacher_id = "meera" })
   }) == rule
+}
+
+test "only its teacher says how many periods a subject needs" {
+  rule = "only its teacher says how many periods a subject needs"
+  up_to_date = Count { periods: 9, start: slot(3, 1), counted_on: march(1) }
+  lower = Count { ..up_to_date, periods: 2 }
+  expect broken_rule("ravi", db => db.counts.put("9A History", lower)) is none
+  expect broken_rule("principal", db => db.counts.put("9A History", up_to_date)) is none
+
+  other = each("meera", "principal")
+  expect broken_rule(other, db => db.counts.put("9A History", lower)) == rule
+  expect broken_rule(other, db => db.counts.remove("9A History")) == rule
 }

@@ -33,8 +33,12 @@ pub fn label(db: State, id: Str) -> SubjectLabel {
   }
 }
 
+pub fn ids_in_class(db: State, class_id: Str) -> List<Text> {
+  db.subjects.all_with_key(it => it.class, class_id).keys()
+}
+
 pub fn in_class(db: State, class_id: Str) -> List<SubjectLabel> {
-  db.subjects.all_with_key(it => it.class, class_id).keys().map(id => label(db, id))
+  ids_in_class(db, class_id).map(id => label(db, id))
 }
 
 pub data ClassSubjects { name: ClassName, subjects: List<SubjectLabel> }
@@ -80,6 +84,7 @@ export mutation remove(_: Staff, edit db: State, seen: Seen<SubjectLabel>) {
     if subject_id == id { db.timetable.remove(key) }
   }
 
+  db.counts.remove(id)
   db.subjects.remove(id)
 }
 

@@ -4,6 +4,7 @@ import time { Date }
 import server/backend { Now, Staff, Tx, User }
 import ../share/school_time { Bells, days_after, today }
 import ./access
+import ./projection
 import ./state { State }
 
 pub data Term { today: Date, exam: Date?, bells: Bells }
@@ -23,6 +24,7 @@ fn move_exam(edit db: State, date: Date, now: Moment) {
     fail calls.invalid("Choose a date after today, and within a year.")
   }
 
+  projection.bring_counts_up_to_date(edit db, db.subjects.all().keys(), now)
   db.exam = date
 }
 

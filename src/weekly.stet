@@ -1,11 +1,13 @@
 // The principal places each class's subjects in its week.
 import calls { Seen }
-import server/backend { Staff }
+import server/backend { Staff, Tx }
 import ../share/school_time { Period, Weekday }
 import ../share/wording { weekday_name }
 import ./access
 import ./account
+import ./projection
 import ./state { State }
+import ./subjects
 import ./timetable
 
 // A period in a class's week, and the subject that has it.
@@ -40,13 +42,14 @@ fn teachers_elsewhere(db: State, class_id: Str) -> List<Elsewhere> {
 }
 
 // Gives a period to a subject, or clears it.
-export mutation assign(_: Staff, edit db: State, seen: Seen<Cell>, subject_id: Text?) {
+export mutation assign(_: Staff, edit db: State, edit tx: Tx, seen: Seen<Cell>, subject_id: Text?) {
   Cell { class_id, weekday, period, .. } = seen.value
   seen.check_unchanged(cell_at(db, class_id, weekday, period))
   if period > db.bells.size {
     fail calls.invalid("The day no longer has a period {period}.")
   }
 
+  projection.bring_counts_up_to_date(edit db, subjects.ids_in_class(db, class_id), tx.now)
   if subject_id is some(id) {
     if access.subject(db, id).class_id != class_id {
       fail calls.invalid("That subject belongs to another class.")

@@ -1,0 +1,54 @@
+// Teachers keep their counts, and everyone sees which subjects are behind.
+import calls { Edit }
+import time { Date }
+import server/backend { Now, Tx, User }
+import ../share/outlook { Outlook, PeriodCount }
+import ../share/school_time { next_slot, today }
+import ./access
+import ./classes
+import ./projection
+import ./rows { Count }
+import ./state { State }
+import ./subjects { SubjectLabel }
+
+pub data Progress { subject: SubjectLabel, outlook: Outlook?, counted_on: Date? }
+
+pub fn progress_of(db: State, subject: SubjectLabel, now: Moment) -> Progress {
+  Progress {
+    subject,
+    outlook: projection.outlook(db, subject.id, now),
+    counted_on: db.counts.get(subject.id)?.counted_on,
+  }
+}
+
+fn all_subjects(db: State) -> List<SubjectLabel> {
+  classes.in_order(db).flat_map(class => subjects.in_class(db, class.id))
+}
+
+export query of_school(_: User, db: State, now: Now) -> List<Progress> {
+  all_subjects(db).map(subject => progress_of(db, subject, now))
+}
+
+export query mine(user: User, db: State, now: Now) -> List<Progress> {
+  taught = all_subjects(db).filter(subject => subject.teacher_id == user.id)
+  taught.map(subject => progress_of(db, subject, now))
+}
+
+export mutation set_count(
+  user: User,
+  edit db: State,
+  edit tx: Tx,
+  subject_id: Text,
+  needed: Edit<PeriodCount?>,
+) -> PeriodCount? {
+  _ = access.own_subject(db, user, subject_id)
+  if db.exam is none {
+    fail calls.invalid("The principal has to set the exam date first.")
+  }
+
+  periods = needed.over(projection.count_at(db, subject_id, tx.now)?.periods)
+    else fail calls.invalid("Enter how many periods you still need.")
+  start = next_slot(db.bells, tx.now)
+  db.counts.put(subject_id, Count { periods, start, counted_on: today(tx.now) })
+  periods
+}

@@ -1,0 +1,52 @@
+// Works out when each subject will finish its syllabus.
+import time { Date }
+import ../share/outlook { Finish, Outlook, PeriodCount }
+import ../share/school_time { Slot, days_after, first_slot, next_slot }
+import ./rows { Count }
+import ./schedule { periods_of }
+import ./state { State }
+
+// Returns none until the subject has a count.
+pub fn outlook(db: State, subject_id: Str, now: Moment) -> Outlook? {
+  needed = (try count_at(db, subject_id, now)).periods
+  (next, exam) = (next_slot(db.bells, now), first_slot(try db.exam))
+  coming = periods_of(db, subject_id, next, exam)
+  finish: Finish = if needed == 0 {
+    :done
+  } else if needed <= coming.size {
+    :on(coming[needed - 1].date)
+  } else {
+    late_finish(db, subject_id, max(next, exam), needed - coming.size)
+  }
+
+  Outlook { needed, available: coming.size, finish }
+}
+
+// When a subject that's short of periods would finish, if the timetable ran on from `start`.
+fn late_finish(db: State, subject_id: Str, start: Slot, short_by: Int) -> Finish {
+  var left = short_by
+  for date in start.date.through(days_after(start.date, 365)) {
+    (morning, next_morning) = (first_slot(date), first_slot(days_after(date, 1)))
+    left -= periods_of(db, subject_id, max(start, morning), next_morning).size
+    if left <= 0 { return :on(date) }
+  }
+
+  :not_in_sight
+}
+
+// A subject's count, less the periods that it has had since. It has none once the exams begin.
+pub fn count_at(db: State, subject_id: Str, now: Moment) -> Count? {
+  count = try db.counts.get(subject_id)
+  next = max(count.start, next_slot(db.bells, now))
+  held = periods_of(db, subject_id, count.start, min(next, first_slot(try db.exam))).size
+  Count { ..count, periods: PeriodCount.of(count.periods - held) else 0, start: next }
+}
+
+// Only the present timetable and exam date are saved. So before either changes, call this to take
+// off the periods that a class has had under the old ones.
+pub fn bring_counts_up_to_date(edit db: State, subject_ids: [Text], now: Moment) {
+  before = copy db
+  for id in subject_ids {
+    if count_at(before, id, now) is some(count) { db.counts.put(id, count) }
+  }
+}
