@@ -1,3 +1,4 @@
+import test_tabs { css }
 import server/scenarios { kill, start }
 import ../share/school_time { days_after, march }
 import ./main { play }
@@ -42,5 +43,49 @@ test "the days of the last exams aren't counted as taught when the next are set"
     skip_days(7)
     _ = school.head.send(Server.term.set_exam(Edit.of(march(23), days_after(march(31), 60))))
     expect school.outlook(school.history).needed == 11
+  })
+}
+
+// ## Through the page
+
+test "a teacher enters a count, and sees when they'll finish" with scenarios, test_tabs {
+  play(() => {
+    tab = small_school().meera.open_tab("/")
+    expect tab.texts(css("article .badge")) == ["Not counted", "Not counted"]
+    tab.click("Update the count for 9A Maths")
+    tab.type("Periods you still need", "-1")
+    tab.click("Save")
+    expect tab.is_visible("Enter a number of periods from 0 to 999.")
+    tab.type("Periods you still need", "9")
+    tab.click("Save")
+    expect tab.texts(css("article .badge")) == ["2 periods short", "Not counted"]
+    expect tab.texts(css("article dd")) == ["9", "7", "Tue 30 Mar"]
+
+    skip_days(15)
+    tab.reload()
+    expect tab.texts(css("article dd")) == ["4", "2", "Tue 30 Mar"]
+    expect tab.is_visible("You last counted on Mon 1 Mar. Is it still right?")
+  })
+}
+
+test "the subjects that are furthest behind are listed first" with scenarios, test_tabs {
+  play(() => {
+    school = small_school()
+    set_count(school.meera, school.maths, 9)
+    set_count(school.meera, school.maths_b, 4)
+    set_count(school.ravi, school.history, 6)
+    set_count(school.anjali, school.science_b, 9)
+    tab = school.head.open_tab("/progress")
+    expect tab.is_visible("Exams begin on Mon 29 Mar, in 28 days.")
+    expect tab.texts(css(".stats dd")) == ["2", "1", "1", "0", "1"]
+    expect tab.texts(css("tbody strong")) == ["Maths", "Science", "Maths", "History", "Science"]
+    expect tab.texts(css("tbody .badge"))
+      == ["2 periods short", "1 period short", "None to spare", "6 to spare", "Not counted"]
+    expect tab.texts(css(".finish > span"))
+      == ["Tue 30 Mar", "Tue 30 Mar", "Tue 23 Mar", "Fri 12 Mar"]
+
+    // The 28 days until the exam take 75% of a bar. History needs 12 of them, and 9A Maths 30.
+    expect tab.attribute(css("tr:nth-child(4) .before-exam"), "style") == "width: 33%;"
+    expect tab.attribute(css("tr:nth-child(1) .after-exam"), "style") == "width: 6%;"
   })
 }

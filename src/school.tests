@@ -9,7 +9,7 @@
 //     9B Maths     Meera     Tue 2                  4
 //     9B Science   Anjali    Tue 1, Thu 2           8
 import calls { Edit, Seen }
-import server/scenarios { TestClient, day, move_clock }
+import server/scenarios { TestClient, day, move_clock, wait }
 import ../share/outlook { Outlook, PeriodCount }
 import ../share/school_time { Period, Weekday, march, moment, slot }
 import ./account { principal }
@@ -130,4 +130,8 @@ pub fn School.outlook(self, subject_id: Str) -> Outlook {
   found?.outlook else panic("it has no count")
 }
 
-pub fn skip_days(days: Int) { move_clock(day * days) }
+// The server takes a moment to notice that its clock has been moved.
+pub fn skip_days(days: Int) {
+  move_clock(day * days)
+  wait(3s)
+}

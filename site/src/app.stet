@@ -1,18 +1,18 @@
 // The page. Each screen is a view with an address, in one of the files that's imported here.
 import calls { CallError }
 import site
-import ./layout { Layout, Shell }
+import ./layout { Layout }
 import ./account_screen
 import ./setup/class_screen
 import ./calendar/calendar_screen
+import ./progress_screen
+import ./home/home_screen
 import ./people_screen
 import ./reset_screens
 import ./setup/setup_screen
 import ./sign_in { Welcome }
 
 const config = site.Config {}
-
-view Home() at "/" in Shell { <main class="flow"><h1>"Welcome"</h1></main> }
 
 // This takes a screen's place if there's no such address, or if a query that the screen awaits is
 // refused.

@@ -34,6 +34,8 @@ pub view Shell(children: view()) in Layout {
     <header>
       <a class="brand" href="/"><Icon name={icons.bell_ring}/>"Borrowed Periods"</a>
       <nav>
+        <NavLink section=""><Icon name={icons.house}/>"My week"</NavLink>
+        <NavLink section="progress"><Icon name={icons.chart_no_axes_gantt}/>"Progress"</NavLink>
         <NavLink section="calendar"><Icon name={icons.calendar_days}/>"Calendar"</NavLink>
         if @me.is_principal {
           <NavLink section="setup"><Icon name={icons.school}/>"Set up"</NavLink>
