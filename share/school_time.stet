@@ -48,4 +48,9 @@ pub fn next_slot(bells: Bells, now: Moment) -> Slot {
 pub fn first_slot(date: Date) -> Slot { Slot { date, period: 1 } }
 
 // This stops at either end of the calendar, so that no date in an address can make it fail.
-pub fn days_after(date: Date, days: Int) -> Date { date.plus_days(days) else date }
+pub fn days_after(date: Date, days: Int) -> Date {
+  date.plus_days(days) else if days < 0 { first_date } else { last_date }
+}
+
+const first_date = Date { year: 0, month: 1, day: 1 }
+const last_date = Date { year: 9999, month: 12, day: 31 }

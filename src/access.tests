@@ -31,7 +31,7 @@ test "only the principal can tell what a teacher's email address is" with scenar
 // What a teacher may use comes after `except`, so that a route that's added later is refused too.
 const not_for_teachers = """
   /_calls/* except /_calls/session /_calls/sign_out /_calls/account/* /_calls/reset/*
-  /_calls/classes/list /_calls/term/current /_calls/calendar/list /_calls/progress/*
+  /_calls/classes/list /_calls/term/current /_calls/calendar/list /_calls/progress/* /_calls/weeks/*
   """
 
 const not_for_visitors = """

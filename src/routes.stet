@@ -9,6 +9,7 @@ import ./subjects
 import ./weekly
 import ./calendar
 import ./progress
+import ./weeks
 import ./people
 import ./reset
 import ./state { database }
@@ -29,6 +30,7 @@ pub fn add(edit router: backend.Router) {
   weekly.add_routes(edit router)
   calendar.add_routes(edit router)
   progress.add_routes(edit router)
+  weeks.add_routes(edit router)
   people.add_routes(edit router)
   reset.add_routes(edit router)
   backend.add_sign_out(edit router, database)

@@ -24,7 +24,7 @@ pub fn periods_of(db: State, subject_id: Str, start: Slot, end: Slot) -> List<Sl
   })
 }
 
-fn slots_of_days(first: Date, last: Date) -> List<Slot> {
+pub fn slots_of_days(first: Date, last: Date) -> List<Slot> {
   var slots = List<Slot>()
   for date in first.through(last) {
     for period in 1..=max_periods { slots.push(Slot { date, period }) }

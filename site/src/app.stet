@@ -7,6 +7,7 @@ import ./setup/class_screen
 import ./calendar/calendar_screen
 import ./progress_screen
 import ./home/home_screen
+import ./timetable_screen
 import ./people_screen
 import ./reset_screens
 import ./setup/setup_screen

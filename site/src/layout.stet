@@ -36,6 +36,7 @@ pub view Shell(children: view()) in Layout {
       <nav>
         <NavLink section=""><Icon name={icons.house}/>"My week"</NavLink>
         <NavLink section="progress"><Icon name={icons.chart_no_axes_gantt}/>"Progress"</NavLink>
+        <NavLink section="timetable"><Icon name={icons.table_2}/>"Timetable"</NavLink>
         <NavLink section="calendar"><Icon name={icons.calendar_days}/>"Calendar"</NavLink>
         if @me.is_principal {
           <NavLink section="setup"><Icon name={icons.school}/>"Set up"</NavLink>

@@ -1,15 +1,19 @@
 // A teacher's first screen.
+import time { Date }
 import ../../../src/account
 import ../../../src/progress
 import ../../../src/term
+import ../../../src/weeks
 import ../exam_line { ExamLine }
 import ../layout { Shell }
+import ../week_view { LessonTile, WeekGrid, WeekPicker }
 import ./subject_card { SubjectCard }
 
-view HomeScreen() at "/" in Shell {
+view HomeScreen(edit week: Date? = none) at "/" in Shell {
   live me = await Server.account.me()
   live current = await Server.term.current()
   live taught = await Server.progress.mine()
+  live my_week = await Server.weeks.mine(@week)
 
   <main class="flow">
     <header>
@@ -25,6 +29,15 @@ view HomeScreen() at "/" in Shell {
             <SubjectCard progress={progress} current={@current}/>
           }
         </div>
+      </section>
+      <section>
+        <header>
+          <h2>"Your week"</h2>
+          <WeekPicker week={@my_week} on.choose={@week = value}/>
+        </header>
+        <WeekGrid label="Your week" week={@my_week}>
+          view tile(lesson) { <LessonTile lesson={lesson} viewpoint={:teacher}/> }
+        </WeekGrid>
       </section>
     }
   </main>

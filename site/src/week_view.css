@@ -1,0 +1,7 @@
+.today, .today small { color: var(--primary-text) }
+.lessons { display: grid; gap: 2px; height: 100% }
+.over { filter: saturate(0.35); opacity: 0.8 }
+.period.lost { background: var(--hatching); border-color: var(--border); color: var(--muted-foreground) }
+.period.lost strong { font-weight: 400; text-decoration: line-through }
+.picker { --gap: 0.25rem; flex-wrap: nowrap }
+.dates { min-width: 8.5rem; text-align: center; font-weight: 500 }

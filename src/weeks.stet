@@ -1,0 +1,44 @@
+// One dated week, for a class or for a teacher.
+import time { Date }
+import server/backend { Now, User }
+import ../share/school_time { Bells, Slot, days_after, next_slot, today }
+import ./access
+import ./schedule
+import ./state { State }
+import ./subjects { SubjectLabel }
+
+pub data Lesson { slot: Slot, subject: SubjectLabel, lost_to: Text? }
+
+// `next` is the first period that hasn't begun.
+pub data Week { monday: Date, today: Date, next: Slot, bells: Bells, lessons: List<Lesson> }
+
+// Each of these gives the week that has `day`, or else the one that has the next period.
+
+export query of_class(_: User, db: State, now: Now, class_id: Text, day: Date?) -> Week {
+  _ = access.class_name(db, class_id)
+  week_of(db, [class_id], day, now)
+}
+
+export query mine(user: User, db: State, now: Now, day: Date?) -> Week {
+  class_ids = db.subjects.all_with_key(it => it.teacher, user.id).map(row => row.value().class_id)
+  var week = week_of(db, db.classes.all().keys().filter(id => class_ids.has(id)), day, now)
+  week.lessons.retain(lesson => lesson.subject.teacher_id == user.id)
+  week
+}
+
+pub fn week_of(db: State, class_ids: [Text], day: Date?, now: Moment) -> Week {
+  next = next_slot(db.bells, now)
+
+  // Counting from the day after puts a Sunday with the week that's about to begin.
+  monday = days_after(day else next.date, 1).monday()
+  slots = schedule.slots_of_days(monday, days_after(monday, 5))
+  lessons = class_ids.flat_map(class_id => slots.filter_map(slot => lesson_at(db, class_id, slot)))
+  Week { monday, today: today(now), next, bells: db.bells, lessons }
+}
+
+fn lesson_at(db: State, class_id: Str, slot: Slot) -> Lesson? {
+  subject = subjects.label(db, try schedule.owner_of(db, class_id, slot))
+  is_exam_time = db.exam is some(exam) and slot.date >= exam
+  lost_to: Text? = if is_exam_time { "Exams" } else { schedule.lost_to(db, class_id, slot) }
+  Lesson { slot, subject, lost_to }
+}
