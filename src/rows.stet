@@ -1,6 +1,7 @@
 // The rows that state.stet saves.
 import time { Date }
 import server/store
+import ../share/loan_status { Status }
 import ../share/lost_days { LostDays }
 import ../share/names { SubjectName }
 import ../share/outlook { PeriodCount }
@@ -29,3 +30,32 @@ pub LostDayIndexes is store.Indexes<Text, LostDays> {
 // How many periods a subject needs, beginning at `start`. Its teacher last gave the number on
 // `counted_on`.
 pub data Count { periods: PeriodCount, start: Slot, counted_on: Date }
+
+// One side of a loan. The teacher is kept too, so that nobody inherits another's promise.
+pub data Party { subject_id: Text, teacher_id: Text }
+
+// A loan of one period, from the moment that it's asked for.
+pub data Loan {
+  class_id: Text,
+  slot: Slot,
+  lender: Party,
+  borrower: Party,
+  status: Status,
+  changed_at: Moment,
+}
+
+pub data LoanIndexes {
+  lent: store.Index<(Slot, Text)>,  // the accepted ones, by period and class id
+  open: store.Index<Slot>,
+  teacher: store.Index<Text>,
+}
+
+pub LoanIndexes is store.Indexes<Text, Loan> {
+  fn add_keys(edit self, _id: Text, loan: Loan) {
+    // The store refuses any change that would lend a period to a second borrower.
+    if loan.status == :accepted { @lent.add_unique((loan.slot, loan.class_id)) }
+    if loan.status.is_open() { @open.add(loan.slot) }
+    @teacher.add(loan.lender.teacher_id)
+    @teacher.add(loan.borrower.teacher_id)
+  }
+}

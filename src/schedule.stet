@@ -1,6 +1,7 @@
-// What's taught on a particular day, once lost days are taken out of the weekly timetable.
+// What's taught on a particular day, once lost days and loans are laid over the weekly timetable.
 import time { Date }
 import ../share/school_time { Slot, max_periods }
+import ./rows { Loan }
 import ./state { State }
 
 // The occasion for which a class loses this period, if it does.
@@ -14,12 +15,36 @@ pub fn owner_of(db: State, class_id: Str, slot: Slot) -> Text? {
   db.timetable.get((slot.date.weekday(), slot.period, class_id))
 }
 
+// The accepted loan of this period, if there is one.
+pub fn loan_of(db: State, class_id: Str, slot: Slot) -> Loan? {
+  (try db.loans.find(it => it.lent, (slot, class_id))).1
+}
+
+// The subject that has this period, unless it's lost.
+pub fn holder_of(db: State, class_id: Str, slot: Slot) -> Text? {
+  owner = try owner_of(db, class_id, slot)
+  loan_of(db, class_id, slot)?.borrower.subject_id else owner
+}
+
+// Who has to be with a class in this period.
+pub fn teacher_of(db: State, class_id: Str, slot: Slot) -> Text? {
+  subject = try db.subjects.get(try holder_of(db, class_id, slot))
+  if lost_to(db, class_id, slot) is none { subject.teacher_id } else { none }
+}
+
+// A class other than `class_id` that a teacher has in this period.
+pub fn other_class(db: State, teacher_id: Str, class_id: Str, slot: Slot) -> Text? {
+  db.classes.all()
+    .keys()
+    .first_where(id => id != class_id and teacher_of(db, id, slot) == teacher_id)
+}
+
 // The periods in which a subject is taught, in order, beginning at `start` and ending before `end`.
 pub fn periods_of(db: State, subject_id: Str, start: Slot, end: Slot) -> List<Slot> {
   subject = db.subjects.get(subject_id) else return []
   slots_of_days(start.date, end.date).filter(slot => {
     start <= slot < end
-      and owner_of(db, subject.class_id, slot) == subject_id
+      and holder_of(db, subject.class_id, slot) == subject_id
       and lost_to(db, subject.class_id, slot) is none
   })
 }

@@ -11,12 +11,12 @@
 import calls { Edit, Seen }
 import server/scenarios { TestClient, day, move_clock, wait }
 import ../share/outlook { Outlook, PeriodCount }
-import ../share/school_time { Period, Weekday, march, moment, slot }
+import ../share/school_time { Period, Slot, Weekday, march, moment, slot }
 import ./account { principal }
 import ./classes
 import ./people { invited }
 import ./progress
-import ./rows { Count, Subject }
+import ./rows { Count, Loan, Party, Subject }
 import ./state { State }
 import ./subjects { Details }
 import ./term
@@ -47,8 +47,37 @@ pub const monday_afternoon = moment(1, "14:30")
 // The same, with one subject's count given as the scene begins.
 pub fn counted(subject_id: Str, periods: PeriodCount) -> State {
   var db = small_state()
-  db.counts.put(subject_id, Count { periods, start: slot(2, 1), counted_on: march(1) })
+  put_count(edit db, subject_id, periods)
   db
+}
+
+pub fn put_count(edit db: State, subject_id: Str, periods: PeriodCount) {
+  db.counts.put(subject_id, Count { periods, start: slot(2, 1), counted_on: march(1) })
+}
+
+// A request between two subjects, which is later than every loan so far.
+pub fn loan(db: State, lender_id: Str, borrower_id: Str, at: Slot) -> Loan {
+  Loan {
+    class_id: lender_id.cut(' ').0,
+    slot: at,
+    lender: party(db, lender_id),
+    borrower: party(db, borrower_id),
+    status: :asked,
+    changed_at: moment(1, "08:00") + 1s * db.loans.size(),
+  }
+}
+
+fn party(db: State, subject_id: Str) -> Party {
+  Party {
+    subject_id,
+    teacher_id: db.subjects.get(subject_id)?.teacher_id else panic("no such subject"),
+  }
+}
+
+// Saves an accepted loan, without asking whether it's possible.
+pub fn put_loan(edit db: State, lender_id: Str, borrower_id: Str, at: Slot) {
+  accepted = Loan { ..loan(db, lender_id, borrower_id, at), status: :accepted }
+  db.loans.put("loan {db.loans.size()}", accepted)
 }
 
 fn put_subject(

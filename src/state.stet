@@ -6,9 +6,10 @@ import server/store
 import ../share/lost_days { LostDays }
 import ../share/names { ClassName, UserName }
 import ../share/school_time { Bells, Period, usual_bells }
+import ./lending
 import ./projection
 import ./roles { Role }
-import ./rows { Count, LostDayIndexes, Subject, SubjectIndexes }
+import ./rows { Count, Loan, LoanIndexes, LostDayIndexes, Subject, SubjectIndexes }
 import ./timetable { first_clash, is_well_formed }
 
 pub type State {
@@ -23,6 +24,7 @@ pub type State {
   pub timetable: store.Table<(Int, Period, Text), Text> = store.Table(),
   pub lost_days: store.Table<Text, LostDays, store.InMemory, LostDayIndexes> = store.Table(),
   pub counts: store.Table<Text, Count> = store.Table(),  // by subject id
+  pub loans: store.Table<Text, Loan, store.InMemory, LoanIndexes> = store.Table(),
 }
 
 pub State is store.Tables
@@ -43,10 +45,15 @@ pub State is saved_state.Stored {
   keeps_jobs = true
   staff_role = Role.principal.rank()
 
+  // Whatever a change was for, it ends by cancelling any loan that it has made impossible.
+  fn add_to_change(_before: State, edit after: State, edit tx: saved_state.Tx) {
+    lending.cancel_impossible_loans(edit after, tx.now)
+  }
+
   // This runs after every change, and nothing is saved if a rule is broken. state.tests breaks each
   // of them on purpose.
   fn rules(before: State, after: State, edit tx: saved_state.Tx) {
-    State { names, exam, bells, classes, subjects, timetable, lost_days, counts } = after
+    State { names, exam, bells, classes, subjects, timetable, lost_days, counts, loans: _ } = after
     is_principal = tx.role >= Role.principal.rank()
 
     only_own_name = names.all_changes(before.names, (id, _, _) => id == tx.user_id)
@@ -67,6 +74,9 @@ pub State is saved_state.Stored {
     })
 
     tx.guard_rule("only its teacher says how many periods a subject needs", only_own_counts)
+
+    all_stand = lending.all_loans_stand(after, tx.now)
+    tx.guard_rule("no loan makes its lender late, or gives anyone two classes", all_stand)
   }
 
   // These are about all the rows, so a new release also tests them before it starts.

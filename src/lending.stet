@@ -1,0 +1,83 @@
+// When a period may be lent, and what becomes of a loan that stops being possible.
+import ../share/loan_status { Obstacle }
+import ../share/school_time { next_slot }
+import ./projection
+import ./rows { Loan, Party }
+import ./schedule
+import ./state { State }
+
+// Why a request can't be accepted, or an accepted loan can't stand. It's none if all is well.
+pub fn obstacle(db: State, loan: Loan, now: Moment) -> Obstacle? {
+  if conflict(db, loan, now) is some(found) { return found }
+  shortfall(db, loan, now)
+}
+
+// The obstacles that no count could remove.
+fn conflict(db: State, loan: Loan, now: Moment) -> Obstacle? {
+  Loan { class_id, slot, lender, borrower, status, .. } = loan
+  if slot < next_slot(db.bells, now) { return :begun }
+  if not (db.exam is some(exam) and slot.date < exam) { return :exam_time }
+  if schedule.lost_to(db, class_id, slot) is not none { return :period_lost }
+  if schedule.owner_of(db, class_id, slot) != lender.subject_id { return :timetable_changed }
+  if not (still_teaches(db, lender, class_id) and still_teaches(db, borrower, class_id)) {
+    return :teacher_changed
+  }
+
+  if status != :accepted and schedule.loan_of(db, class_id, slot) is not none {
+    return :already_lent
+  }
+
+  if schedule.other_class(db, borrower.teacher_id, class_id, slot) is not none {
+    return :borrower_busy
+  }
+
+  none
+}
+
+fn still_teaches(db: State, party: Party, class_id: Str) -> Bool {
+  db.subjects.get(party.subject_id) is some(subject)
+    and subject.teacher_id == party.teacher_id
+    and subject.class_id == class_id
+}
+
+fn shortfall(db: State, loan: Loan, now: Moment) -> Obstacle? {
+  outlook = projection.outlook(db, loan.lender.subject_id, now) else return :lender_not_counted
+
+  // The outlook already leaves out the period of a loan that's accepted.
+  to_give = if loan.status == :accepted { 0 } else { 1 }
+  if outlook.spare() < to_give { :lender_cannot_spare } else { none }
+}
+
+// The requests and the accepted loans whose periods haven't begun, with their ids.
+pub fn open_loans(db: State, now: Moment) -> List<(Text, Loan)> {
+  db.loans.all_by(it => it.open).from(next_slot(db.bells, now)).to_list()
+}
+
+// A request that the lender can't spare stays open, since they may yet lower their count.
+fn reason_to_cancel(db: State, loan: Loan, now: Moment) -> Obstacle? {
+  if loan.status == :accepted { obstacle(db, loan, now) } else { conflict(db, loan, now) }
+}
+
+pub fn all_loans_stand(db: State, now: Moment) -> Bool {
+  open_loans(db, now).all(((_, loan)) => reason_to_cancel(db, loan, now) is none)
+}
+
+// This runs at the end of every change. Cancelling one loan can undo another, as when its borrower
+// had counted on that period to spare one of their own, so it goes on until the rest all stand.
+pub fn cancel_impossible_loans(edit db: State, now: Moment) {
+  while not all_loans_stand(db, now) {
+    // Conflicts go first, since the periods that they give back may be all that a lender needs.
+    for (id, loan) in open_loans(db, now) {
+      if conflict(db, loan, now) is some(reason) { cancel(edit db, id, reason, now) }
+    }
+
+    for (id, loan) in open_loans(db, now).sorted_by(((_, it)) => it.changed_at).reversed() {
+      if reason_to_cancel(db, loan, now) is some(reason) { cancel(edit db, id, reason, now) }
+    }
+  }
+}
+
+fn cancel(edit db: State, id: Str, reason: Obstacle, now: Moment) {
+  loan = db.loans.get(id) else return
+  db.loans.put(id, Loan { ..loan, status: :cancelled(reason), changed_at: now })
+}

@@ -1,0 +1,110 @@
+import ../share/loan_status { Status }
+import ../share/lost_days { LostDays }
+import ../share/outlook { PeriodCount }
+import ../share/school_time { march, moment, slot }
+import ./calendar { holiday }
+import ./school { counted, loan, monday_afternoon, put_count, put_loan }
+
+fn obstacle_to(db: State, asked: Loan) -> Obstacle? { obstacle(db, asked, monday_afternoon) }
+
+// Ravi has twelve periods of History before the exam.
+fn ravi_needs(periods: PeriodCount) -> State { counted("9A History", periods) }
+
+// The status of each loan once the impossible ones are cancelled, in the order they were accepted.
+fn settled(before: State) -> List<Status> {
+  var db = copy before
+  cancel_impossible_loans(edit db, monday_afternoon)
+  db.loans.all().map(row => row.value().status)
+}
+
+test "a lender can give up their last spare period, and no more" {
+  var db = ravi_needs(10)
+  put_loan(edit db, "9A History", "9A Maths", slot(5, 3))
+  expect obstacle_to(db, loan(db, "9A History", "9A Maths", slot(12, 3))) is none
+  put_loan(edit db, "9A History", "9A Science", slot(12, 3))
+  expect obstacle_to(db, loan(db, "9A History", "9A Maths", slot(19, 3))) == :lender_cannot_spare
+  expect projection.outlook(db, "9A History", monday_afternoon)?.finish == :on(march(26))
+}
+
+test "a borrowed period counts toward what its borrower can spare" {
+  var db = ravi_needs(10)
+  put_count(edit db, "9A Maths", 7)
+  from_meera = loan(db, "9A Maths", "9A Science", slot(8, 1))
+  expect obstacle_to(db, from_meera) == :lender_cannot_spare
+  put_loan(edit db, "9A History", "9A Maths", slot(5, 3))
+  expect obstacle_to(db, from_meera) is none
+}
+
+test "each obstacle stops a request" {
+  var db = ravi_needs(1)
+  db.lost_days.put("holi", holiday(19))
+  put_loan(edit db, "9A History", "9A Science", slot(12, 3))
+  (lender, at, expected) = each(
+    ("9A Maths", slot(1, 1), Obstacle.begun),
+    ("9A Maths", slot(29, 1), Obstacle.exam_time),
+    ("9A History", slot(19, 3), Obstacle.period_lost),
+    ("9A History", slot(3, 1), Obstacle.timetable_changed),
+    ("9A History", slot(12, 3), Obstacle.already_lent),
+    ("9A History", slot(2, 2), Obstacle.borrower_busy),
+    ("9A Science", slot(3, 1), Obstacle.lender_not_counted),
+  )
+  expect obstacle_to(db, loan(db, lender, "9A Maths", at)) == expected
+}
+
+test "a borrower is busy in a period that they've borrowed, and free in one that they've lent" {
+  var db = ravi_needs(1)
+  put_loan(edit db, "9B Science", "9B Maths", slot(4, 2))
+  expect obstacle_to(db, loan(db, "9A History", "9A Maths", slot(4, 2))) == :borrower_busy
+  expect obstacle_to(db, loan(db, "9A History", "9A Science", slot(4, 2))) is none
+  expect obstacle_to(db, loan(db, "9A History", "9A Science", slot(11, 2))) == :borrower_busy
+}
+
+test "a lender who falls behind gets back just what they need, the last accepted first" {
+  var db = ravi_needs(9)
+  for day in [26, 5, 12] { put_loan(edit db, "9A History", "9A Maths", slot(day, 3)) }
+  expect settled(db) == [:accepted, :accepted, :accepted]
+  db.lost_days.put("holiday", holiday(2))
+  expect settled(db) == [:accepted, :accepted, :cancelled(:lender_cannot_spare)]
+}
+
+test "a loan on a lost day is cancelled, and doesn't cost its lender another" {
+  var db = ravi_needs(10)
+  for day in [5, 12] { put_loan(edit db, "9A History", "9A Maths", slot(day, 3)) }
+  db.lost_days.put("holiday", holiday(5))
+  expect settled(db) == [:cancelled(:period_lost), :accepted]
+}
+
+test "a loan that depended on a cancelled one is cancelled too" {
+  var db = ravi_needs(11)
+  put_count(edit db, "9A Maths", 7)
+  put_loan(edit db, "9A History", "9A Maths", slot(5, 3))
+  put_loan(edit db, "9A Maths", "9A Science", slot(8, 1))
+  put_count(edit db, "9A History", 12)
+  expect settled(db) == [:cancelled(:lender_cannot_spare), :cancelled(:lender_cannot_spare)]
+}
+
+test "a lender who gets a period back gives up what they'd borrowed at that time" {
+  var db = ravi_needs(1)
+  put_count(edit db, "9B Maths", 3)
+  put_loan(edit db, "9B Maths", "9B Science", slot(2, 2))
+  put_loan(edit db, "9A History", "9A Maths", slot(2, 2))
+  expect settled(db) == [:accepted, :accepted]
+  put_count(edit db, "9B Maths", 4)
+  expect settled(db) == [:cancelled(:lender_cannot_spare), :cancelled(:borrower_busy)]
+}
+
+test "a loan ends if the trip that freed its borrower is called off" {
+  var db = ravi_needs(1)
+  db.lost_days.put("trip", LostDays { ..holiday(2), class_ids: ["9B"] })
+  put_loan(edit db, "9A History", "9A Maths", slot(2, 2))
+  expect settled(db) == [:accepted]
+  db.lost_days.remove("trip")
+  expect settled(db) == [:cancelled(:borrower_busy)]
+}
+
+test "a loan whose period has begun is left as it is" {
+  var db = ravi_needs(99)
+  put_loan(edit db, "9A History", "9A Maths", slot(5, 3))
+  cancel_impossible_loans(edit db, moment(5, "09:50"))
+  expect db.loans.all().values()[0].status == :accepted
+}
