@@ -13,6 +13,8 @@ pub type SubjectName = Text
 pub type Occasion = Text
   where not it.is_blank() and it.char_count() <= 60, "Name the occasion in up to 60 characters."
 
+pub type NoteText = Text where it.char_count() <= 300, "Keep the note to 300 characters."
+
 const digits = ascii_set("0123456789")
 
 // A key to sort classes by, which puts 9B before 10A.

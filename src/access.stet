@@ -5,7 +5,7 @@ import server/backend { User }
 import ../share/names { ClassName }
 import ./account
 import ./roles
-import ./rows { Subject }
+import ./rows { Loan, Subject }
 import ./state { State }
 
 pub fn is_principal(user: User) -> Bool { roles.with_rank(user.role) is :principal }
@@ -20,7 +20,7 @@ pub fn subject(db: State, id: Str) -> Subject {
   db.subjects.get(id) else fail calls.not_found("That subject has been removed.")
 }
 
-// Only a subject's teacher may keep its count.
+// Only a subject's teacher may keep its count, or borrow for it.
 pub fn own_subject(db: State, user: User, id: Str) -> Subject {
   found = subject(db, id)
   if found.teacher_id != user.id {
@@ -29,4 +29,32 @@ pub fn own_subject(db: State, user: User, id: Str) -> Subject {
   }
 
   found
+}
+
+pub fn is_party(loan: Loan, user_id: Str) -> Bool {
+  loan.lender.teacher_id == user_id or loan.borrower.teacher_id == user_id
+}
+
+// Anyone but its two teachers is told that there's no such request.
+fn own_loan(db: State, user_id: Str, id: Str) -> Loan {
+  if db.loans.get(id) is some(loan) and is_party(loan, user_id) { return loan }
+  fail calls.not_found("There's no such request.")
+}
+
+pub fn loan_as_lender(db: State, user_id: Str, id: Str) -> Loan {
+  loan = own_loan(db, user_id, id)
+  if loan.lender.teacher_id != user_id {
+    fail calls.forbidden("Only the period's own teacher can answer that.")
+  }
+
+  loan
+}
+
+pub fn loan_as_borrower(db: State, user_id: Str, id: Str) -> Loan {
+  loan = own_loan(db, user_id, id)
+  if loan.borrower.teacher_id != user_id {
+    fail calls.forbidden("Only the teacher who asked for the period can do that.")
+  }
+
+  loan
 }

@@ -10,6 +10,7 @@ import ./weekly
 import ./calendar
 import ./progress
 import ./weeks
+import ./loans
 import ./people
 import ./reset
 import ./state { database }
@@ -31,6 +32,7 @@ pub fn add(edit router: backend.Router) {
   calendar.add_routes(edit router)
   progress.add_routes(edit router)
   weeks.add_routes(edit router)
+  loans.add_routes(edit router)
   people.add_routes(edit router)
   reset.add_routes(edit router)
   backend.add_sign_out(edit router, database)

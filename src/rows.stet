@@ -3,7 +3,7 @@ import time { Date }
 import server/store
 import ../share/loan_status { Status }
 import ../share/lost_days { LostDays }
-import ../share/names { SubjectName }
+import ../share/names { NoteText, SubjectName }
 import ../share/outlook { PeriodCount }
 import ../share/school_time { Slot }
 
@@ -59,3 +59,6 @@ pub LoanIndexes is store.Indexes<Text, Loan> {
     @teacher.add(loan.borrower.teacher_id)
   }
 }
+
+// What one teacher wrote to the other, when asking or declining.
+pub data Note { text: NoteText }

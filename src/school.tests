@@ -159,6 +159,11 @@ pub fn School.outlook(self, subject_id: Str) -> Outlook {
   found?.outlook else panic("it has no count")
 }
 
+// How many periods 9A's Maths and History have before the exam.
+pub fn School.available(self) -> (Int, Int) {
+  (@outlook(@maths).available, @outlook(@history).available)
+}
+
 // The server takes a moment to notice that its clock has been moved.
 pub fn skip_days(days: Int) {
   move_clock(day * days)

@@ -1,6 +1,7 @@
 // What the server saves, and the rules that every change has to follow.
 import time { Date }
 import server/members
+import server/private_rows { Private }
 import server/saved_state
 import server/store
 import ../share/lost_days { LostDays }
@@ -9,7 +10,7 @@ import ../share/school_time { Bells, Period, usual_bells }
 import ./lending
 import ./projection
 import ./roles { Role }
-import ./rows { Count, Loan, LoanIndexes, LostDayIndexes, Subject, SubjectIndexes }
+import ./rows { Count, Loan, LoanIndexes, LostDayIndexes, Note, Subject, SubjectIndexes }
 import ./timetable { first_clash, is_well_formed }
 
 pub type State {
@@ -25,6 +26,9 @@ pub type State {
   pub lost_days: store.Table<Text, LostDays, store.InMemory, LostDayIndexes> = store.Table(),
   pub counts: store.Table<Text, Count> = store.Table(),  // by subject id
   pub loans: store.Table<Text, Loan, store.InMemory, LoanIndexes> = store.Table(),
+
+  // By loan id and author. Each is owned by its loan, and only access.note can look inside.
+  pub notes: store.Table<(Text, Text), Private<Note>> = store.Table(),
 }
 
 pub State is store.Tables
@@ -53,7 +57,19 @@ pub State is saved_state.Stored {
   // This runs after every change, and nothing is saved if a rule is broken. state.tests breaks each
   // of them on purpose.
   fn rules(before: State, after: State, edit tx: saved_state.Tx) {
-    State { names, exam, bells, classes, subjects, timetable, lost_days, counts, loans: _ } = after
+    State {
+      names,
+      exam,
+      bells,
+      classes,
+      subjects,
+      timetable,
+      lost_days,
+      counts,
+      loans: _,
+      notes: _,
+    } = after
+
     is_principal = tx.role >= Role.principal.rank()
 
     only_own_name = names.all_changes(before.names, (id, _, _) => id == tx.user_id)

@@ -5,6 +5,7 @@ import server/backend { Staff, Tx }
 import ../share/names { ClassName, SubjectName }
 import ./access
 import ./account
+import ./projection
 import ./rows { Subject }
 import ./state { State }
 import ./weekly
@@ -77,9 +78,11 @@ export mutation update(
   details_of(subject)
 }
 
-export mutation remove(_: Staff, edit db: State, seen: Seen<SubjectLabel>) {
+export mutation remove(_: Staff, edit db: State, edit tx: Tx, seen: Seen<SubjectLabel>) {
   id = seen.value.id
   seen.check_unchanged(label(db, id))
+  class_id = access.subject(db, id).class_id
+  projection.bring_counts_up_to_date(edit db, ids_in_class(db, class_id), tx.now)
   for (key, subject_id) in db.timetable.all().to_list() {
     if subject_id == id { db.timetable.remove(key) }
   }

@@ -67,7 +67,7 @@ pub view SubjectDialog(subject: SubjectLabel, on.close) {
 }
 
 fn confirm_removal(name: Text) -> Bool {
-  detail = "Its periods, its count and its loans go too."
+  detail = "Its periods and its count go too, and its loans are cancelled."
   await dialog.confirm("Remove {name}?", detail: detail, accept: "Remove", is_destructive: true)
 }
 

@@ -1,0 +1,44 @@
+// Puts a loan into words. A loan outlasts its class and its subjects, so these may be gone.
+import ../share/loan_status { Obstacle }
+import ./account
+import ./rows { Loan, Party }
+import ./schedule
+import ./state { State }
+
+pub fn class_name(db: State, loan: Loan) -> Text {
+  db.classes.get(loan.class_id) else "a removed class"
+}
+
+pub fn subject_name(db: State, party: Party) -> Text {
+  db.subjects.get(party.subject_id)?.name else "a removed subject"
+}
+
+// Tells `reader_id` what's in a loan's way.
+pub fn explain(db: State, loan: Loan, obstacle: Obstacle, reader_id: Str) -> Text {
+  subject = subject_name(db, loan.lender)
+  match obstacle {
+    :begun => "That period has already begun."
+    :exam_time => "That period isn't before the exam."
+    :period_lost => {
+      "That period is lost to {schedule.lost_to(db, loan.class_id, loan.slot) else "an event"}."
+    }
+    :timetable_changed => "The timetable has changed, and {subject} no longer has that period."
+    :teacher_changed => "One of the two subjects has been removed or given to another teacher."
+    :already_lent => "That period has been lent to someone else."
+    :borrower_busy => {
+      "{who(db, loan.borrower, reader_id, "have", "has")} another class in that period."
+    }
+    :lender_not_counted => {
+      "{who(db, loan.lender, reader_id, "haven't", "hasn't")} said how many periods {subject} still needs."
+    }
+    :lender_cannot_spare => {
+      "{who(db, loan.lender, reader_id, "need", "needs")} that period to finish {subject} before the exam."
+    }
+  }
+}
+
+// The start of a sentence, such as "You need" or "Ravi Nair needs".
+fn who(db: State, party: Party, reader_id: Str, verb_for_you: Str, verb: Str) -> Text {
+  if party.teacher_id == reader_id { return "You {verb_for_you}" }
+  "{account.name_of(db, party.teacher_id)} {verb}"
+}

@@ -1,0 +1,116 @@
+// Asking for a period, and all that the two teachers can do after that.
+import calls
+import server/backend { Tx, User }
+import server/private_rows { Private }
+import ../share/loan_status { Status }
+import ../share/names { NoteText }
+import ../share/school_time { Slot, next_slot }
+import ./access
+import ./account
+import ./lending
+import ./loan_text
+import ./rows { Loan, Note, Party }
+import ./schedule
+import ./state { State }
+
+// A period that someone would like. `lender_id` is the subject that their screen showed in it.
+pub data Wish { borrower_id: Text, lender_id: Text, slot: Slot }
+
+// The request that `user` would be making. Whether it's possible is up to lending.stet.
+pub fn request_for(db: State, user: User, wish: Wish, now: Moment) -> Loan {
+  borrower = access.own_subject(db, user, wish.borrower_id)
+  lender = access.subject(db, wish.lender_id)
+  if lender.class_id != borrower.class_id {
+    fail calls.invalid("You can only borrow a period with the same class.")
+  }
+
+  if lender.teacher_id == user.id { fail calls.invalid("That period is already yours.") }
+  Loan {
+    class_id: borrower.class_id,
+    slot: wish.slot,
+    lender: Party { subject_id: wish.lender_id, teacher_id: lender.teacher_id },
+    borrower: Party { subject_id: wish.borrower_id, teacher_id: user.id },
+    status: :asked,
+    changed_at: now,
+  }
+}
+
+// Whether its borrower is already waiting to hear about that period, or has been lent it.
+pub fn is_repeat(db: State, request: Loan) -> Bool {
+  db.loans.all_with_key(it => it.open, request.slot).values().any(other => {
+    other.class_id == request.class_id and other.borrower.teacher_id == request.borrower.teacher_id
+  })
+}
+
+export mutation ask(user: User, edit db: State, edit tx: Tx, wish: Wish, note: NoteText?) -> Text {
+  request = request_for(db, user, wish, tx.now)
+  if is_repeat(db, request) { fail calls.invalid("You've already asked for that period.") }
+  refuse_obstacle(db, tx, request)
+
+  id = tx.new_id()
+  db.loans.insert(id, request)
+  save_note(edit db, tx, id, note)
+  id
+}
+
+export mutation accept(edit db: State, edit tx: Tx, id: Text) {
+  request = access.loan_as_lender(db, tx.user_id, id)
+  check_status(db, tx, request, :asked)
+  refuse_obstacle(db, tx, request)
+  db.loans.put(id, Loan { ..request, status: :accepted, changed_at: tx.now })
+}
+
+export mutation decline(edit db: State, edit tx: Tx, id: Text, note: NoteText?) {
+  request = access.loan_as_lender(db, tx.user_id, id)
+  check_status(db, tx, request, :asked)
+  db.loans.put(id, Loan { ..request, status: :declined, changed_at: tx.now })
+  save_note(edit db, tx, id, note)
+}
+
+export mutation withdraw(edit db: State, edit tx: Tx, id: Text) {
+  request = access.loan_as_borrower(db, tx.user_id, id)
+  check_status(db, tx, request, :asked)
+  db.loans.put(id, Loan { ..request, status: :withdrawn, changed_at: tx.now })
+}
+
+export mutation give_back(edit db: State, edit tx: Tx, id: Text) {
+  loan = access.loan_as_borrower(db, tx.user_id, id)
+  check_status(db, tx, loan, :accepted)
+  if schedule.other_class(db, loan.lender.teacher_id, loan.class_id, loan.slot) is not none {
+    lender = account.name_of(db, loan.lender.teacher_id)
+    fail calls.invalid("{lender} has taken another class in that period, so can't have it back.")
+  }
+
+  db.loans.put(id, Loan { ..loan, status: :given_back, changed_at: tx.now })
+}
+
+fn refuse_obstacle(db: State, tx: Tx, request: Loan) {
+  if lending.obstacle(db, request, tx.now) is some(obstacle) {
+    fail calls.invalid(loan_text.explain(db, request, obstacle, tx.user_id))
+  }
+}
+
+// A screen may be out of date, so this says what has happened to the loan since.
+fn check_status(db: State, tx: Tx, loan: Loan, expected: Status) {
+  if loan.status != expected { fail calls.invalid(what_happened(db, loan, tx.user_id)) }
+  if loan.slot < next_slot(db.bells, tx.now) {
+    fail calls.invalid(loan_text.explain(db, loan, :begun, tx.user_id))
+  }
+}
+
+fn what_happened(db: State, loan: Loan, reader_id: Str) -> Text {
+  match loan.status {
+    :asked => "That request hasn't been answered yet."
+    :accepted => "That request has already been accepted."
+    :declined => "That request has already been declined."
+    :withdrawn => "That request has been withdrawn."
+    :given_back => "That period has been given back."
+    :cancelled(reason) =>
+      "That has been cancelled. {loan_text.explain(db, loan, reason, reader_id)}"
+  }
+}
+
+fn save_note(edit db: State, tx: Tx, loan_id: Str, note: NoteText?) {
+  text = note else return
+  db.notes.put((loan_id, tx.user_id), Private(loan_id, Note { text }))
+}

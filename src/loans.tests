@@ -1,0 +1,177 @@
+import server/scenarios { kill, start }
+import ../share/school_time { march, slot }
+import ./calendar { holiday }
+import ./main { play }
+import ./school { School, set_count, skip_days, small_school }
+
+// Meera needs 9 periods of 9A Maths and has 7. Ravi can spare two of his 12.
+pub fn school_in_need() -> School {
+  school = small_school()
+  set_count(school.meera, school.maths, 9)
+  set_count(school.ravi, school.history, 10)
+  school
+}
+
+// Each of these asks for Ravi's third period on a Friday, and returns the request's id.
+
+pub fn meera_asks(school: School, day: Int, note: NoteText? = none) -> Text {
+  wish = Wish { borrower_id: school.maths, lender_id: school.history, slot: slot(day, 3) }
+  school.meera.send(Server.loans.ask(wish, note))
+}
+
+pub fn anjali_asks(school: School, day: Int) -> Text {
+  wish = Wish { borrower_id: school.science, lender_id: school.history, slot: slot(day, 3) }
+  school.anjali.send(Server.loans.ask(wish, none))
+}
+
+test "a period changes hands when it's accepted, and again when it's given back" with scenarios {
+  play(() => {
+    school = school_in_need()
+    id = meera_asks(school, 5)
+    expect school.available() == (7, 12)
+    school.ravi.send(Server.loans.accept(id))
+    expect school.available() == (8, 11) and school.outlook(school.history).finish == :on(march(25))
+    school.meera.send(Server.loans.give_back(id))
+    expect school.available() == (7, 12)
+  })
+}
+
+test "a lender can't accept more than they can spare, until they need fewer" with scenarios {
+  play(() => {
+    school = school_in_need()
+    ids = [5, 12, 19].map(day => meera_asks(school, day))
+    for id in ids[..2] { school.ravi.send(Server.loans.accept(id)) }
+    expect school.ravi.send(Server.loans.accept(ids[2])) fails e
+      and e.message == "You need that period to finish History before the exam."
+    expect meera_asks(school, 26) fails e
+      and e.message == "Ravi Nair needs that period to finish History before the exam."
+
+    set_count(school.ravi, school.history, 9)
+    school.ravi.send(Server.loans.accept(ids[2]))
+    expect school.available() == (10, 9)
+  })
+}
+
+test "only the lender answers, and only the borrower withdraws or gives back" with scenarios {
+  play(() => {
+    school = school_in_need()
+    id = meera_asks(school, 5)
+    for outsider in [school.head, school.anjali] {
+      for call in [
+        Server.loans.accept(id),
+        Server.loans.decline(id, none),
+        Server.loans.withdraw(id),
+        Server.loans.give_back(id),
+      ] {
+        expect outsider.send(call) fails e and e.kind is :not_found
+      }
+    }
+
+    expect school.meera.send(Server.loans.accept(id)) fails e and e.kind is :forbidden
+    expect school.meera.send(Server.loans.decline(id, none)) fails e and e.kind is :forbidden
+    expect school.ravi.send(Server.loans.withdraw(id)) fails e and e.kind is :forbidden
+    school.ravi.send(Server.loans.accept(id))
+    expect school.ravi.send(Server.loans.give_back(id)) fails e and e.kind is :forbidden
+  })
+}
+
+test "a request that makes no sense is refused, with the reason" with scenarios {
+  play(() => {
+    school = school_in_need()
+    school.ravi.send(Server.loans.accept(anjali_asks(school, 12)))
+    _ = meera_asks(school, 5)
+    wish = Wish { borrower_id: school.maths, lender_id: school.history, slot: slot(5, 3) }
+    mistakes = [
+      (wish, "You've already asked for that period."),
+      (Wish { ..wish, borrower_id: school.science }, "Science in 9A is taught by Anjali Das."),
+      (
+        Wish { ..wish, borrower_id: school.maths_b },
+        "You can only borrow a period with the same class.",
+      ),
+      (Wish { ..wish, lender_id: school.maths }, "That period is already yours."),
+      (Wish { ..wish, slot: slot(2, 2) }, "You have another class in that period."),
+      (Wish { ..wish, slot: slot(12, 3) }, "That period has been lent to someone else."),
+      (Wish { ..wish, slot: slot(30, 2) }, "That period isn't before the exam."),
+
+      // Anjali has borrowed this period, and can't lend it on.
+      (
+        Wish { ..wish, lender_id: school.science, slot: slot(12, 3) },
+        "The timetable has changed, and Science no longer has that period.",
+      ),
+    ]
+
+    for (mistake, message) in mistakes {
+      expect school.meera.send(Server.loans.ask(mistake, none)) fails e and e.message == message
+    }
+  })
+}
+
+test "someone whose screen is out of date is told what has happened" with scenarios {
+  play(() => {
+    school = school_in_need()
+    (first, rival, withdrawn) =
+      (meera_asks(school, 5), anjali_asks(school, 5), meera_asks(school, 12))
+    school.ravi.send(Server.loans.accept(first))
+    school.meera.send(Server.loans.withdraw(withdrawn))
+    expect school.ravi.send(Server.loans.accept(rival)) fails e
+      and e.message == "That has been cancelled. That period has been lent to someone else."
+    expect school.ravi.send(Server.loans.accept(withdrawn)) fails e
+      and e.message == "That request has been withdrawn."
+    expect school.meera.send(Server.loans.withdraw(first)) fails e
+      and e.message == "That request has already been accepted."
+  })
+}
+
+test "nothing can be done about a period that has begun" with scenarios {
+  play(() => {
+    school = school_in_need()
+    (lent, unanswered) = (meera_asks(school, 5), meera_asks(school, 12))
+    school.ravi.send(Server.loans.accept(lent))
+    skip_days(11)
+    begun = "That period has already begun."
+    expect school.ravi.send(Server.loans.accept(unanswered)) fails e and e.message == begun
+    expect school.meera.send(Server.loans.give_back(lent)) fails e and e.message == begun
+    expect anjali_asks(school, 12) fails e and e.message == begun
+
+    // Meera has had her three periods and the borrowed one, and Ravi five of his six.
+    expect (school.outlook(school.maths).needed, school.outlook(school.history).needed) == (5, 5)
+  })
+}
+
+test "a period can't be given back to a lender who has taken another class" with scenarios {
+  play(() => {
+    school = school_in_need()
+    set_count(school.meera, school.maths_b, 1)
+    wish = Wish { borrower_id: school.science_b, lender_id: school.maths_b, slot: slot(2, 2) }
+    lent = school.anjali.send(Server.loans.ask(wish, none))
+    school.meera.send(Server.loans.accept(lent))
+    borrowed = Wish { ..wish, borrower_id: school.maths, lender_id: school.history }
+    school.ravi.send(Server.loans.accept(school.meera.send(Server.loans.ask(borrowed, none))))
+    expect school.anjali.send(Server.loans.give_back(lent)) fails e
+      and e.message == "Meera Iyer has taken another class in that period, so can't have it back."
+  })
+}
+
+test "a new holiday takes back the loan that its lender now needs" with scenarios {
+  play(() => {
+    school = school_in_need()
+    for day in [5, 12] {
+      school.ravi.send(Server.loans.accept(meera_asks(school, day)))
+    }
+
+    _ = school.head.send(Server.calendar.add(holiday(4)))
+    expect school.available() == (8, 10) and school.outlook(school.history).finish == :on(march(26))
+  })
+}
+
+test "a loan is made once, even if it's sent again after the server is killed" with scenarios {
+  play(() => {
+    school = school_in_need()
+    (id, same_call) = (meera_asks(school, 5), school.ravi.with_header("idempotency-key", "k1"))
+    same_call.send(Server.loans.accept(id))
+    kill()
+    start([])
+    same_call.send(Server.loans.accept(id))
+    expect school.available() == (8, 11)
+  })
+}
