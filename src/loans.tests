@@ -1,4 +1,6 @@
-import server/scenarios { kill, start }
+import calls { ExportCall }
+import tasks
+import server/scenarios { TestClient, kill, start }
 import ../share/school_time { march, slot }
 import ./calendar { holiday }
 import ./main { play }
@@ -173,5 +175,51 @@ test "a loan is made once, even if it's sent again after the server is killed" w
     start([])
     same_call.send(Server.loans.accept(id))
     expect school.available() == (8, 11)
+  })
+}
+
+// ## At the same time
+
+// Sends the calls together, and returns how many were refused.
+fn refusals(sends: [(TestClient, ExportCall<()>)]) -> Int {
+  replies = tasks.map_index(sends.size, i => sends[i].0.post_call(sends[i].1))
+  expect replies.all(reply => reply.status() < 500)
+  replies.count(reply => reply.status() != 200)
+}
+
+test "of four acceptances at once, only the two that the lender can spare are saved"
+    with scenarios {
+  play(() => {
+    school = school_in_need()
+    accepting =
+      [5, 12, 19, 26].map(day => (school.ravi, Server.loans.accept(meera_asks(school, day))))
+    simulate(only: [], () => {
+      expect refusals(accepting) == 2 and school.available() == (9, 10)
+    })
+  })
+}
+
+test "a period that's accepted for two borrowers at once goes to one" with scenarios {
+  play(() => {
+    school = school_in_need()
+    ids = [meera_asks(school, 5), anjali_asks(school, 5)]
+    simulate(only: [], () => {
+      expect refusals(ids.map(id => (school.ravi, Server.loans.accept(id)))) == 1
+      expect school.outlook(school.history).available == 11
+    })
+  })
+}
+
+test "two lenders can't both give one teacher the same period" with scenarios {
+  play(() => {
+    school = school_in_need()
+    set_count(school.anjali, school.science_b, 1)
+    for_a = Wish { borrower_id: school.maths, lender_id: school.history, slot: slot(4, 2) }
+    for_b = Wish { ..for_a, borrower_id: school.maths_b, lender_id: school.science_b }
+    accepting = [
+      (school.ravi, Server.loans.accept(school.meera.send(Server.loans.ask(for_a, none)))),
+      (school.anjali, Server.loans.accept(school.meera.send(Server.loans.ask(for_b, none)))),
+    ]
+    simulate(only: [], () => { expect refusals(accepting) == 1 })
   })
 }

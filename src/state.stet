@@ -6,8 +6,9 @@ import server/saved_state
 import server/store
 import ../share/lost_days { LostDays }
 import ../share/names { ClassName, UserName }
-import ../share/school_time { Bells, Period, usual_bells }
+import ../share/school_time { Bells, Period, next_slot, usual_bells }
 import ./lending
+import ./loan_rules
 import ./projection
 import ./roles { Role }
 import ./rows { Count, Loan, LoanIndexes, LostDayIndexes, Note, Subject, SubjectIndexes }
@@ -57,18 +58,8 @@ pub State is saved_state.Stored {
   // This runs after every change, and nothing is saved if a rule is broken. state.tests breaks each
   // of them on purpose.
   fn rules(before: State, after: State, edit tx: saved_state.Tx) {
-    State {
-      names,
-      exam,
-      bells,
-      classes,
-      subjects,
-      timetable,
-      lost_days,
-      counts,
-      loans: _,
-      notes: _,
-    } = after
+    State { names, exam, bells, classes, subjects, timetable, lost_days, counts, loans, notes } =
+      after
 
     is_principal = tx.role >= Role.principal.rank()
 
@@ -93,6 +84,36 @@ pub State is saved_state.Stored {
 
     all_stand = lending.all_loans_stand(after, tx.now)
     tx.guard_rule("no loan makes its lender late, or gives anyone two classes", all_stand)
+
+    lent_by_owner = loans.all_changes(before.loans, (_, was, saved) => {
+      loan_rules.is_lent_by_its_teacher(before, tx.user_id, was, saved)
+    })
+
+    tx.guard_rule("only a period's own teacher can lend it", lent_by_owner)
+
+    asked_by_borrower = loans.all_changes(before.loans, (_, was, saved) => {
+      loan_rules.is_asked_for_by_its_borrower(before, tx.user_id, was, saved)
+    })
+
+    tx.guard_rule("a teacher borrows only for their own subject", asked_by_borrower)
+
+    same_terms =
+      loans.all_changes(before.loans, (_, was, saved) => loan_rules.keeps_its_terms(was, saved))
+    tx.guard_rule("a loan's period and teachers never change", same_terms)
+
+    ended_by_party = loans.all_changes(before.loans, (_, _, saved) => {
+      loan_rules.is_ended_by_its_teachers(tx.user_id, saved)
+    })
+
+    tx.guard_rule("nobody declines or gives back for someone else", ended_by_party)
+
+    next = next_slot(bells, tx.now)
+    in_time =
+      loans.all_changes(before.loans, (_, _, saved) => loan_rules.is_still_to_come(next, saved))
+    tx.guard_rule("a loan is fixed once its period has begun", in_time)
+
+    own_notes = notes.all_changes(before.notes, (key, _, _) => key.1 == tx.user_id)
+    tx.guard_rule("nobody writes a note in someone else's name", own_notes)
   }
 
   // These are about all the rows, so a new release also tests them before it starts.

@@ -1,12 +1,16 @@
 // These tests break each rule in `State.rules` on purpose. The mutations never do, so nothing else
 // would notice if a rule were weakened or removed.
+import ../share/loan_status { Status }
 import ../share/school_time { bells_at, march, moment, slot }
 import ./calendar { holiday }
-import ./school { counted }
+import ./school { counted, loan, monday_afternoon, put_loan, small_state }
 
-// Returns the name of the rule that stops `user_id` from making this edit, or none.
+// Returns the name of the rule that stops `user_id` from making this edit, or none. Meera has asked
+// Ravi for a period that's still to come, and for one that's over.
 fn broken_rule(user_id: Str, make_edit: fn(edit State)) -> Text? {
-  before = counted("9A History", 10)
+  var before = counted("9A History", 10)
+  before.loans.put("asked", loan(before, "9A History", "9A Maths", slot(5, 3)))
+  before.loans.put("lapsed", loan(before, "9A History", "9A Maths", slot(2, 2)))
   role = if user_id == "principal" { Role.principal } else { Role.teacher }
   var after = copy before, tx = saved_state.fake_tx(user_id, moment(2, "15:00"), role.rank())
   make_edit(edit after)
@@ -69,4 +73,63 @@ test "only its teacher says how many periods a subject needs" {
   other = each("meera", "principal")
   expect broken_rule(other, db => db.counts.put("9A History", lower)) == rule
   expect broken_rule(other, db => db.counts.remove("9A History")) == rule
+}
+
+fn set_status(edit db: State, id: Str, status: Status) {
+  _ = db.loans.update(id, saved => { saved.status = status })
+}
+
+test "only a period's own teacher can lend it" {
+  rule = "only a period's own teacher can lend it"
+  expect broken_rule("ravi", db => set_status(edit db, "asked", :accepted)) is none
+  other = each("meera", "anjali", "principal")
+  expect broken_rule(other, db => set_status(edit db, "asked", :accepted)) == rule
+}
+
+test "a teacher borrows only for their own subject" {
+  request = loan(small_state(), "9A History", "9A Science", slot(12, 3))
+  expect broken_rule("anjali", db => db.loans.put("new", request)) is none
+  expect broken_rule(each("ravi", "principal"), db => db.loans.put("new", request))
+    == "a teacher borrows only for their own subject"
+}
+
+test "a loan's period and teachers never change" {
+  rule = "a loan's period and teachers never change"
+  expect broken_rule("meera", db => db.loans.remove("asked")) == rule
+  expect broken_rule("meera", db => {
+    _ = db.loans.update("asked", it => { it.slot = slot(12, 3) })
+  }) == rule
+}
+
+test "nobody declines or gives back for someone else" {
+  (status, user_id) =
+    each((Status.declined, "meera"), (Status.withdrawn, "ravi"), (Status.given_back, "ravi"))
+  expect broken_rule(user_id, db => set_status(edit db, "asked", status))
+    == "nobody declines or gives back for someone else"
+}
+
+test "a loan is fixed once its period has begun" {
+  expect broken_rule("ravi", db => set_status(edit db, "lapsed", :accepted))
+    == "a loan is fixed once its period has begun"
+}
+
+// A change can't break this rule, since it ends by cancelling such a loan. So this asks what the
+// rule does.
+test "no loan makes its lender late, or gives anyone two classes" {
+  var db = counted("9A History", 10)
+  put_loan(edit db, "9A History", "9A Maths", slot(5, 3))
+  expect lending.all_loans_stand(db, monday_afternoon)
+
+  var late = copy db, clashing = copy db
+  for day in [12, 19] { put_loan(edit late, "9A History", "9A Maths", slot(day, 3)) }
+  put_loan(edit clashing, "9A History", "9A Maths", slot(2, 2))
+  expect not lending.all_loans_stand(late, monday_afternoon)
+  expect not lending.all_loans_stand(clashing, monday_afternoon)
+}
+
+test "nobody writes a note in someone else's name" {
+  note = Private("asked", Note { text: "Please" })
+  expect broken_rule("meera", db => db.notes.put(("asked", "meera"), note)) is none
+  expect broken_rule("ravi", db => db.notes.put(("asked", "meera"), note))
+    == "nobody writes a note in someone else's name"
 }
