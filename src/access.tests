@@ -32,7 +32,7 @@ test "only the principal can tell what a teacher's email address is" with scenar
 const not_for_teachers = """
   /_calls/* except /_calls/session /_calls/sign_out /_calls/account/* /_calls/reset/*
   /_calls/classes/list /_calls/term/current /_calls/calendar/list /_calls/progress/* /_calls/weeks/*
-  /_calls/loans/*
+  /_calls/loans/* /_calls/borrowing/*
   """
 
 const not_for_visitors = """

@@ -11,6 +11,7 @@ import ./calendar
 import ./progress
 import ./weeks
 import ./loans
+import ./borrowing
 import ./people
 import ./reset
 import ./state { database }
@@ -33,6 +34,7 @@ pub fn add(edit router: backend.Router) {
   progress.add_routes(edit router)
   weeks.add_routes(edit router)
   loans.add_routes(edit router)
+  borrowing.add_routes(edit router)
   people.add_routes(edit router)
   reset.add_routes(edit router)
   backend.add_sign_out(edit router, database)

@@ -7,7 +7,8 @@ import ./schedule
 import ./state { State }
 import ./subjects { SubjectLabel }
 
-pub data Lesson { slot: Slot, subject: SubjectLabel, lost_to: Text? }
+// `subject` is the one that has the period, which it may have borrowed.
+pub data Lesson { slot: Slot, subject: SubjectLabel, lent_by: SubjectLabel?, lost_to: Text? }
 
 // `next` is the first period that hasn't begun.
 pub data Week { monday: Date, today: Date, next: Slot, bells: Bells, lessons: List<Lesson> }
@@ -22,7 +23,7 @@ export query of_class(_: User, db: State, now: Now, class_id: Text, day: Date?) 
 export query mine(user: User, db: State, now: Now, day: Date?) -> Week {
   class_ids = db.subjects.all_with_key(it => it.teacher, user.id).map(row => row.value().class_id)
   var week = week_of(db, db.classes.all().keys().filter(id => class_ids.has(id)), day, now)
-  week.lessons.retain(lesson => lesson.subject.teacher_id == user.id)
+  week.lessons.retain(it => it.subject.teacher_id == user.id or it.lent_by?.teacher_id == user.id)
   week
 }
 
@@ -37,8 +38,14 @@ pub fn week_of(db: State, class_ids: [Text], day: Date?, now: Moment) -> Week {
 }
 
 fn lesson_at(db: State, class_id: Str, slot: Slot) -> Lesson? {
-  subject = subjects.label(db, try schedule.owner_of(db, class_id, slot))
+  holder_id = try schedule.holder_of(db, class_id, slot)
+
+  // It borrowed this, and has since been removed.
+  if not db.subjects.has(holder_id) { return none }
+
+  owner_id = try schedule.owner_of(db, class_id, slot)
+  lent_by = if owner_id != holder_id { some(subjects.label(db, owner_id)) } else { none }
   is_exam_time = db.exam is some(exam) and slot.date >= exam
   lost_to: Text? = if is_exam_time { "Exams" } else { schedule.lost_to(db, class_id, slot) }
-  Lesson { slot, subject, lost_to }
+  Lesson { slot, subject: subjects.label(db, holder_id), lent_by, lost_to }
 }

@@ -8,6 +8,7 @@ import ./calendar/calendar_screen
 import ./progress_screen
 import ./home/home_screen
 import ./timetable_screen
+import ./loans/borrow_screen
 import ./people_screen
 import ./reset_screens
 import ./setup/setup_screen

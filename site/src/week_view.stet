@@ -30,16 +30,18 @@ pub view WeekGrid(label: Str, week: Week, tile: view(Lesson)) {
   </PeriodGrid>
 }
 
-// A class's week names the subject and its teacher, and a teacher's names the class and the
-// subject.
-pub type Viewpoint = class | teacher
+// A class's week names each subject and its teacher, and a teacher's names each class and subject.
+pub type Viewpoint = class | teacher(id: Text)
 
 pub view LessonTile(lesson: Lesson, viewpoint: Viewpoint) {
   live subject = lesson.subject
+  live is_lent_out = viewpoint is :teacher(id) and id != @subject.teacher_id
 
   <div
     class="period tinted"
     class.lost={lesson.lost_to is not none}
+    class.borrowed={lesson.lent_by is not none and not @is_lent_out}
+    class.lent-out={@is_lent_out}
     style.--hue="{hue(@subject.color)}"
   >
     <strong>
@@ -50,8 +52,15 @@ pub view LessonTile(lesson: Lesson, viewpoint: Viewpoint) {
 }
 
 fn caption(lesson: Lesson, viewpoint: Viewpoint) -> Text {
-  if lesson.lost_to is some(occasion) { return occasion }
-  if viewpoint is :class { lesson.subject.teacher } else { lesson.subject.name }
+  Lesson { subject, lent_by, lost_to, .. } = lesson
+  if lost_to is some(occasion) { return occasion }
+  match (viewpoint, lent_by) {
+    (:class, none) => subject.teacher
+    (:class, some(lender)) => "{subject.teacher}, from {lender.name}"
+    (:teacher(id), _) if id != subject.teacher_id => "Lent to {subject.teacher}"
+    (:teacher(_), none) => subject.name
+    (:teacher(_), some(lender)) => "{subject.name}, from {lender.teacher}"
+  }
 }
 
 // `on.choose` is sent a day of the week to show, or none for the present one.

@@ -36,7 +36,9 @@ view HomeScreen(edit week: Date? = none) at "/" in Shell {
           <WeekPicker week={@my_week} on.choose={@week = value}/>
         </header>
         <WeekGrid label="Your week" week={@my_week}>
-          view tile(lesson) { <LessonTile lesson={lesson} viewpoint={:teacher}/> }
+          view tile(lesson) {
+            <LessonTile lesson={lesson} viewpoint={:teacher(@me.id)}/>
+          }
         </WeekGrid>
       </section>
     }

@@ -2,7 +2,7 @@
 import editing { Draft }
 import time
 import widgets/dialog
-import ../../../share/outlook { Outlook, PeriodCount }
+import ../../../share/outlook { Outlook, PeriodCount, standing }
 import ../../../share/wording { date_text }
 import ../../../src/progress { Progress }
 import ../../../src/term { Term }
@@ -44,6 +44,14 @@ pub view SubjectCard(progress: Progress, current: Term) {
       >
         "Update count"
       </button>
+      <a
+        class="button"
+        class.primary={standing(progress.outlook) is :behind}
+        href="/borrow/{progress.subject.id}"
+        aria-label="Borrow a period for {@title}"
+      >
+        "Borrow a period"
+      </a>
     </div>
   </article>
   if @is_counting {

@@ -1,0 +1,72 @@
+// Helps a teacher to choose a period to ask for.
+import time { Date }
+import server/backend { Now, User }
+import ../share/outlook { Outlook }
+import ../share/loan_status { Obstacle }
+import ../share/school_time { Slot }
+import ./access
+import ./lending
+import ./loans { Wish }
+import ./progress { Progress }
+import ./projection
+import ./rows { Loan }
+import ./state { State }
+import ./subjects
+import ./weeks { Lesson, Week }
+
+pub type Chance = open(spare: Int) | asked | blocked(Obstacle)
+
+// Whether the teacher can ask for a colleague's period.
+pub data Offer { slot: Slot, chance: Chance }
+
+pub data Choices { own: Progress, colleagues: List<Progress>, week: Week, offers: List<Offer> }
+
+export query choices(user: User, db: State, now: Now, subject_id: Text, day: Date?) -> Choices {
+  class_id = access.own_subject(db, user, subject_id).class_id
+  others = subjects.in_class(db, class_id).filter(subject => subject.teacher_id != user.id)
+  colleagues = others.map(subject => progress.progress_of(db, subject, now))
+  week = weeks.week_of(db, [class_id], day, now)
+
+  var offers = List<Offer>()
+  for lesson in week.lessons {
+    if lesson.lent_by is not none { continue }
+    lender = colleagues.first_where(it => it.subject.id == lesson.subject.id) else continue
+    wish = Wish { borrower_id: subject_id, lender_id: lender.subject.id, slot: lesson.slot }
+    request = loans.request_for(db, user, wish, now)
+    offers.push(Offer { slot: lesson.slot, chance: chance_of(db, request, lender, now) })
+  }
+
+  own = progress.progress_of(db, subjects.label(db, subject_id), now)
+  Choices { own, colleagues, week, offers }
+}
+
+fn chance_of(db: State, request: Loan, lender: Progress, now: Moment) -> Chance {
+  if lending.obstacle(db, request, now) is some(obstacle) { return :blocked(obstacle) }
+  if loans.is_repeat(db, request) { :asked } else { :open(lender.outlook?.spare() else 0) }
+}
+
+// A subject's outlook as it is, and as it would be after a loan.
+pub data Shift { before: Outlook?, after: Outlook? }
+pub data Effect { lender: Shift, borrower: Shift }
+
+// Returns none if the loan can't be made.
+pub fn effect_of(db: State, request: Loan, now: Moment) -> Effect? {
+  if lending.obstacle(db, request, now) is not none { return none }
+  var trial = copy db
+  trial.loans.put("trial", Loan { ..request, status: :accepted })
+  Effect {
+    lender: shift(db, trial, request.lender.subject_id, now),
+    borrower: shift(db, trial, request.borrower.subject_id, now),
+  }
+}
+
+fn shift(db: State, trial: State, subject_id: Str, now: Moment) -> Shift {
+  Shift {
+    before: projection.outlook(db, subject_id, now),
+    after: projection.outlook(trial, subject_id, now),
+  }
+}
+
+export query preview(user: User, db: State, now: Now, wish: Wish) -> Effect? {
+  effect_of(db, loans.request_for(db, user, wish, now), now)
+}

@@ -1,0 +1,63 @@
+import test_tabs { css }
+import server/scenarios { wait }
+import ./loans { anjali_asks, school_in_need }
+import ./main { play }
+import ./school { set_count }
+import ./weeks { cell_text }
+
+test "a teacher sees what they can borrow and what it would do, and asks"
+    with scenarios, test_tabs {
+  play(() => {
+    school = school_in_need()
+    tab = school.meera.open_tab("/")
+    tab.click("Borrow a period for 9A Maths")
+    expect cell_text(tab, 2, 1) == "Maths / Meera Iyer"
+    expect cell_text(tab, 2, 2) == "History / You're teaching"
+    expect cell_text(tab, 3, 1) == "Science / Not counted"
+    expect tab.texts(css("button.open small")) == ["2 to spare", "2 to spare"]
+
+    // History's tenth period moves from Tuesday to Thursday, and Maths's ninth comes a day sooner.
+    tab.click("Ask for Fri 5 Mar, period 3")
+    expect tab.texts(css(".effect dd .muted")) == ["Tue 23 Mar", "Tue 30 Mar"]
+    expect tab.texts(css(".effect strong")) == ["Thu 25 Mar", "Mon 29 Mar"]
+    expect tab.texts(css(".effect .badge")) == ["1 to spare", "1 period short"]
+    tab.click("Send request")
+    expect cell_text(tab, 5, 3) == "History / You've asked"
+  })
+}
+
+test "a request from an old screen is refused in words" with scenarios, test_tabs {
+  play(() => {
+    school = school_in_need()
+    tab = school.meera.open_tab("/borrow/{school.maths}")
+    tab.click("Ask for Fri 5 Mar, period 3")
+    set_count(school.ravi, school.history, 12)
+    tab.click("Send request")
+    expect tab.is_visible("Ravi Nair needs that period to finish History before the exam.")
+    tab.click("Cancel")
+    wait(2s)
+    expect cell_text(tab, 5, 3) == "History / None to spare"
+    expect tab.is_visible("There's no period to ask for in this week. Try another.")
+  })
+}
+
+test "a loan shows in the class's week, and in both teachers'" with scenarios, test_tabs {
+  play(() => {
+    school = school_in_need()
+    school.ravi.send(Server.loans.accept(anjali_asks(school, 5)))
+    expect cell_text(school.head.open_tab("/timetable"), 5, 3)
+      == "Science / Anjali Das, from History"
+    expect cell_text(school.anjali.open_tab("/"), 5, 3) == "9A / Science, from Ravi Nair"
+    expect cell_text(school.ravi.open_tab("/"), 5, 3) == "9A / Lent to Anjali Das"
+    expect cell_text(school.meera.open_tab("/"), 5, 3) == ""
+    expect school.meera.open_tab("/borrow/{school.maths}").count(css("button.open")) == 1
+  })
+}
+
+test "nobody sees the choices for someone else's subject" with scenarios, test_tabs {
+  play(() => {
+    school = school_in_need()
+    expect school.ravi.open_tab("/borrow/{school.maths}")
+      .is_visible("Maths in 9A is taught by Meera Iyer.")
+  })
+}
