@@ -9,6 +9,7 @@
   --marigold: light-dark(#e08a00, #f6b23c);
 }
 
+nav .badge.waiting { margin-inline-start: auto; background: var(--marigold); color: #231500 }
 .me { color: inherit; text-decoration: none; flex-wrap: nowrap }
 
 /* Anything in a subject's color, which the markup gives as --hue. */

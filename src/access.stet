@@ -2,7 +2,9 @@
 // themselves. One that's only for the principal says so by taking `Staff`.
 import calls
 import server/backend { User }
+import server/private_rows
 import ../share/names { ClassName }
+import ../share/school_time { Slot }
 import ./account
 import ./roles
 import ./rows { Loan, Subject }
@@ -57,4 +59,25 @@ pub fn loan_as_borrower(db: State, user_id: Str, id: Str) -> Loan {
   }
 
   loan
+}
+
+// A teacher sees every request that they've made or been sent.
+pub fn loans_of(db: State, user: User) -> List<(Text, Loan)> {
+  db.loans.all_with_key(it => it.teacher, user.id).to_list()
+}
+
+// Everyone sees the loans that were accepted, since those are part of the timetable.
+pub fn accepted_loans(db: State, since: Slot) -> List<Loan> {
+  db.loans.all_by(it => it.open).from(since).values().filter(loan => loan.status == :accepted)
+}
+
+// What one of a loan's teachers wrote, which only the two of them may read.
+pub fn note(db: State, user: User, loan_id: Str, author_id: Str) -> Text? {
+  claim if result is not none {
+    db.loans.row(loan_id) is some(loan) and is_party(loan, user.id)
+  }
+
+  if not is_party(try db.loans.get(loan_id), user.id) { return none }
+  stored = try db.notes.get((loan_id, author_id))
+  stored.read(private_rows.read_as(loan_id))?.text
 }

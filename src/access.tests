@@ -2,6 +2,8 @@ import server/access_test { Customer }
 import server/scenarios { anonymous }
 import server/two_worlds
 import ./account { principal }
+import ../share/school_time { slot }
+import ./loans { Wish, school_in_need }
 import ./main { play }
 import ./people { invited }
 
@@ -28,11 +30,39 @@ test "only the principal can tell what a teacher's email address is" with scenar
   })
 }
 
+test "only its two teachers can tell what a request's note says" with scenarios {
+  set_time_limit(5m)
+  two_worlds.run(play, worlds => {
+    school = school_in_need()
+    wish = Wish { borrower_id: school.maths, lender_id: school.history, slot: slot(5, 3) }
+    _ = worlds.secretly_either(
+      owner: school.meera,
+      outsiders: [school.head, school.anjali, anonymous()],
+      () => school.meera.post_call(Server.loans.ask(wish, "I was ill")),
+      () => school.meera.post_call(Server.loans.ask(wish, "They are slow")),
+    )
+  })
+}
+
+test "only its two teachers can tell which period was asked for" with scenarios {
+  set_time_limit(5m)
+  two_worlds.run(play, worlds => {
+    school = school_in_need()
+    wish = Wish { borrower_id: school.maths, lender_id: school.history, slot: slot(5, 3) }
+    _ = worlds.secretly_either(
+      owner: school.meera,
+      outsiders: [school.head, school.anjali, anonymous()],
+      () => school.meera.post_call(Server.loans.ask(wish, none)),
+      () => school.meera.post_call(Server.loans.ask(Wish { ..wish, slot: slot(4, 2) }, none)),
+    )
+  })
+}
+
 // What a teacher may use comes after `except`, so that a route that's added later is refused too.
 const not_for_teachers = """
   /_calls/* except /_calls/session /_calls/sign_out /_calls/account/* /_calls/reset/*
   /_calls/classes/list /_calls/term/current /_calls/calendar/list /_calls/progress/* /_calls/weeks/*
-  /_calls/loans/* /_calls/borrowing/*
+  /_calls/loans/* /_calls/borrowing/* /_calls/loan_lists/*
   """
 
 const not_for_visitors = """

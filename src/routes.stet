@@ -12,6 +12,7 @@ import ./progress
 import ./weeks
 import ./loans
 import ./borrowing
+import ./loan_lists
 import ./people
 import ./reset
 import ./state { database }
@@ -35,6 +36,7 @@ pub fn add(edit router: backend.Router) {
   weeks.add_routes(edit router)
   loans.add_routes(edit router)
   borrowing.add_routes(edit router)
+  loan_lists.add_routes(edit router)
   people.add_routes(edit router)
   reset.add_routes(edit router)
   backend.add_sign_out(edit router, database)

@@ -5,6 +5,7 @@ import router
 import widgets/dialog
 import widgets/toasts
 import ../../src/account
+import ../../src/loan_lists
 import ./sign_in { SignInAgain }
 
 // Goes around every screen.
@@ -27,6 +28,7 @@ pub view Plain(children: view()) in Layout { <main class="flow narrow">children(
 // Goes around the screens that need one.
 pub view Shell(children: view()) in Layout {
   live me = await Server.account.me()
+  live to_answer = await Server.loan_lists.to_answer()
 
   task live { await Server.follow_changes() }
 
@@ -35,6 +37,13 @@ pub view Shell(children: view()) in Layout {
       <a class="brand" href="/"><Icon name={icons.bell_ring}/>"Borrowed Periods"</a>
       <nav>
         <NavLink section=""><Icon name={icons.house}/>"My week"</NavLink>
+        <NavLink section="loans">
+          <Icon name={icons.arrow_left_right}/>
+          "Loans"
+          if not @to_answer.is_empty() {
+            <span class="badge waiting" title="Waiting for your answer">"{@to_answer.size}"</span>
+          }
+        </NavLink>
         <NavLink section="progress"><Icon name={icons.chart_no_axes_gantt}/>"Progress"</NavLink>
         <NavLink section="timetable"><Icon name={icons.table_2}/>"Timetable"</NavLink>
         <NavLink section="calendar"><Icon name={icons.calendar_days}/>"Calendar"</NavLink>

@@ -1,17 +1,20 @@
 // A teacher's first screen.
 import time { Date }
 import ../../../src/account
+import ../../../src/loan_lists
 import ../../../src/progress
 import ../../../src/term
 import ../../../src/weeks
 import ../exam_line { ExamLine }
 import ../layout { Shell }
+import ../loans/loan_card { LoanView }
 import ../week_view { LessonTile, WeekGrid, WeekPicker }
 import ./subject_card { SubjectCard }
 
 view HomeScreen(edit week: Date? = none) at "/" in Shell {
   live me = await Server.account.me()
   live current = await Server.term.current()
+  live to_answer = await Server.loan_lists.to_answer()
   live taught = await Server.progress.mine()
   live my_week = await Server.weeks.mine(@week)
 
@@ -19,6 +22,12 @@ view HomeScreen(edit week: Date? = none) at "/" in Shell {
     <header>
       <hgroup><h1>"Namaste, {@me.name}"</h1><ExamLine current={@current}/></hgroup>
     </header>
+    if not @to_answer.is_empty() {
+      <section>
+        <h2>"Waiting for your answer"</h2>
+        for loan in @to_answer { <LoanView loan={loan}/> }
+      </section>
+    }
     if @taught.is_empty() {
       <p class="empty">"Your subjects will be here once the principal has given you some."</p>
     } else {

@@ -1,0 +1,121 @@
+// The lists of requests and loans.
+import fields
+import time { Date }
+import server/backend { Now, User }
+import ../share/school_time { Slot, days_after, first_slot, next_slot, today }
+import ./access
+import ./account
+import ./borrowing { Effect }
+import ./lending
+import ./loan_text
+import ./rows { Loan, Party }
+import ./state { State }
+
+// A loan's status, and whether its period has begun.
+pub type Stage =
+  | waiting
+  | unanswered
+  | agreed
+  | held
+  | declined
+  | withdrawn
+  | given_back
+  | cancelled
+
+pub data Side { subject: Text, teacher: Text, note: Text? }
+
+// A loan as one of its two teachers sees it. While it's waiting, it has either the `effect` that
+// accepting would have, or a `problem`.
+pub data LoanCard {
+  key id: Text,
+  class_name: Text,
+  slot: Slot,
+  stage: Stage,
+  is_lender: Bool,
+  lender: Side,
+  borrower: Side,
+  effect: Effect?,
+  problem: Text?,
+}
+
+// Gives the earliest period first, and goes back a year.
+export query mine(user: User, db: State, now: Now) -> List<LoanCard> {
+  recent = access.loans_of(db, user).filter(((_, loan)) => loan.slot >= a_year_ago(now))
+  recent.map(((id, loan)) => card(db, user, id, loan, now)).sorted_by(it => it.slot)
+}
+
+// The requests that are waiting for this teacher's answer.
+export query to_answer(user: User, db: State, now: Now) -> List<LoanCard> {
+  waiting = access.loans_of(db, user).filter(((_, loan)) => {
+    loan.lender.teacher_id == user.id and stage_of(db, loan, now) is :waiting
+  })
+
+  waiting.map(((id, loan)) => card(db, user, id, loan, now)).sorted_by(it => it.slot)
+}
+
+fn card(db: State, user: User, id: Str, loan: Loan, now: Moment) -> LoanCard {
+  stage = stage_of(db, loan, now)
+  obstacle = match loan.status {
+    :cancelled(reason) => some(reason)
+    else => if stage is :waiting { lending.obstacle(db, loan, now) } else { none }
+  }
+
+  LoanCard {
+    id,
+    class_name: loan_text.class_name(db, loan),
+    slot: loan.slot,
+    stage,
+    is_lender: loan.lender.teacher_id == user.id,
+    lender: side(db, user, id, loan.lender),
+    borrower: side(db, user, id, loan.borrower),
+    effect: if stage is :waiting { borrowing.effect_of(db, loan, now) } else { none },
+    problem: obstacle.map(found => loan_text.explain(db, loan, found, user.id)),
+  }
+}
+
+fn side(db: State, user: User, loan_id: Str, party: Party) -> Side {
+  Side {
+    subject: loan_text.subject_name(db, party),
+    teacher: account.name_of(db, party.teacher_id),
+    note: access.note(db, user, loan_id, party.teacher_id),
+  }
+}
+
+fn stage_of(db: State, loan: Loan, now: Moment) -> Stage {
+  has_begun = loan.slot < next_slot(db.bells, now)
+  match loan.status {
+    :asked => if has_begun { :unanswered } else { :waiting }
+    :accepted => if has_begun { :held } else { :agreed }
+    :declined => :declined
+    :withdrawn => :withdrawn
+    :given_back => :given_back
+    :cancelled(_) => :cancelled
+  }
+}
+
+fn a_year_ago(now: Moment) -> Slot { first_slot(days_after(today(now), -365)) }
+
+// An accepted loan, as the whole school sees it.
+pub data RegisterLine {
+  date: Date,
+  period: Int,
+  class_name: Text,
+  lender: Text,
+  lender_subject: Text,
+  borrower: Text,
+  borrower_subject: Text,
+}
+
+pub RegisterLine is fields.Fields
+
+export query register(_: User, db: State, now: Now) -> List<RegisterLine> {
+  access.accepted_loans(db, a_year_ago(now)).map(loan => RegisterLine {
+    date: loan.slot.date,
+    period: loan.slot.period,
+    class_name: loan_text.class_name(db, loan),
+    lender: account.name_of(db, loan.lender.teacher_id),
+    lender_subject: loan_text.subject_name(db, loan.lender),
+    borrower: account.name_of(db, loan.borrower.teacher_id),
+    borrower_subject: loan_text.subject_name(db, loan.borrower),
+  })
+}
