@@ -9,6 +9,7 @@
   --marigold: light-dark(#e08a00, #f6b23c);
 }
 
+.flow section { border-top: 1px solid var(--border) }
 nav .badge.waiting { margin-inline-start: auto; background: var(--marigold); color: #231500 }
 .me { color: inherit; text-decoration: none; flex-wrap: nowrap }
 

@@ -53,6 +53,8 @@ pub data Effect { lender: Shift, borrower: Shift }
 pub fn effect_of(db: State, request: Loan, now: Moment) -> Effect? {
   if lending.obstacle(db, request, now) is not none { return none }
   var trial = copy db
+
+  // allow(lost-edit): this is a dry run.
   trial.loans.put("trial", Loan { ..request, status: :accepted })
   Effect {
     lender: shift(db, trial, request.lender.subject_id, now),

@@ -10,7 +10,7 @@ test "a teacher sees what they can borrow and what it would do, and asks"
   play(() => {
     school = school_in_need()
     tab = school.meera.open_tab("/")
-    tab.click("Borrow a period for 9A Maths")
+    tab.click("Borrow for 9A Maths")
     expect cell_text(tab, 2, 1) == "Maths / Meera Iyer"
     expect cell_text(tab, 2, 2) == "History / You're teaching"
     expect cell_text(tab, 3, 1) == "Science / Not counted"

@@ -16,6 +16,18 @@ pub fn in_order(db: State) -> List<Class> {
 
 export query list(_: User, db: State) -> List<Class> { in_order(db) }
 
+// How far the principal has got with a class.
+pub data Summary { class: Class, subjects: Int, weekly_periods: Int }
+
+export query summaries(_: Staff, db: State) -> List<Summary> {
+  placed = db.timetable.all().keys()
+  in_order(db).map(class => Summary {
+    class,
+    subjects: db.subjects.count_by(it => it.class, class.id),
+    weekly_periods: placed.count(((_, _, class_id)) => class_id == class.id),
+  })
+}
+
 export mutation add(_: Staff, edit db: State, edit tx: Tx, name: ClassName) -> Text {
   id = tx.new_id()
   db.classes.insert(id, unused_name(db, id, name))

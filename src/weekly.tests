@@ -22,7 +22,7 @@ test "the principal picks a subject, and presses periods to place or clear it"
       and tab.is_visible("Thursday, period 2: free")
     expect tab.texts(css(".subjects small")) == ["Meera Iyer · 0 a week", "Anjali Das · 3 a week"]
 
-    expect tab.texts(css("tbody small")) == ["Busy with 9A"]
+    expect tab.texts(css("tbody small")) == ["Anjali Das has 9A"]
     expect tab.is_disabled("Wednesday, period 1: free")
   })
 }

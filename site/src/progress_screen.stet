@@ -95,7 +95,7 @@ view ProgressScreen() at "/progress" in Shell {
 view Teacher(progress: Progress) {
   {progress.subject.teacher}
   if progress.counted_on is some(date) {
-    <small class="muted">" · counted {day_and_month(date)}"</small>
+    <small class="muted">"Counted {day_and_month(date)}"</small>
   }
 }
 

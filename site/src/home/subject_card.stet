@@ -17,15 +17,13 @@ pub view SubjectCard(progress: Progress, current: Term) {
   var is_counting = false
 
   <article class="card stack subject" aria-label={@title}>
-    <div class="row">
-      <h3>
-        <span class="tinted" style.--hue="{hue(progress.subject.color)}">
-          {progress.subject.class_name}
-        </span>
-        {progress.subject.name}
-      </h3>
-      <span class="end"><StandingBadge outlook={progress.outlook}/></span>
-    </div>
+    <h3>
+      <span class="tinted" style.--hue="{hue(progress.subject.color)}">
+        {progress.subject.class_name}
+      </span>
+      {progress.subject.name}
+    </h3>
+    <div><StandingBadge outlook={progress.outlook}/></div>
     if (progress.outlook, current.exam) is (some(outlook), some(exam)) {
       <Figures outlook={outlook}/>
       <Timeline finish={outlook.finish} today={current.today} exam={exam}/>
@@ -48,9 +46,9 @@ pub view SubjectCard(progress: Progress, current: Term) {
         class="button"
         class.primary={standing(progress.outlook) is :behind}
         href="/borrow/{progress.subject.id}"
-        aria-label="Borrow a period for {@title}"
+        aria-label="Borrow for {@title}"
       >
-        "Borrow a period"
+        "Borrow"
       </a>
     </div>
   </article>

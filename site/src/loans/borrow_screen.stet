@@ -36,7 +36,7 @@ view BorrowScreen(subject_id: Text, edit week: Date? = none) at "/borrow/{subjec
     </header>
     if @choices.offers.any(offer => offer.chance is :open(_)) {
       <p>
-        "The colored periods are those that a colleague can spare, and that you're free to take."
+        "The coloured periods are those that a colleague can spare, and that you're free to take."
       </p>
     } else {
       <p class="alert">"There's no period to ask for in this week. Try another."</p>

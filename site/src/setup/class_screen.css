@@ -1,6 +1,6 @@
 .subjects {
   display: grid;
-  grid-template-columns: repeat(auto-fill, minmax(12.5rem, 1fr));
+  grid-template-columns: repeat(auto-fill, minmax(15rem, 1fr));
   gap: 0.5rem;
   padding: 0;
   list-style: none;
@@ -14,5 +14,5 @@
   border-radius: var(--radius);
 }
 .subjects li:has([aria-pressed=true]) { box-shadow: inset 0 0 0 2px var(--ink) }
-.subjects .pick { display: grid; flex: 1; padding: 0.5rem 0.75rem; background: none; color: inherit; text-align: start }
+.subjects .pick { display: grid; flex: 1; justify-content: start; gap: 0; padding: 0.5rem 0.75rem; background: none; color: inherit; text-align: start }
 .subjects small { color: inherit }

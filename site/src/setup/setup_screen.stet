@@ -1,11 +1,12 @@
 // Where the principal sets up the school.
+import ../../../share/wording { periods }
 import ../../../src/classes
 import ../../../src/term
 import ../layout { Shell }
 import ./term_forms { BellsForm, ExamForm }
 
 view SetupScreen() at "/setup" in Shell {
-  live all_classes = await Server.classes.list()
+  live all_classes = await Server.classes.summaries()
   live current = await Server.term.current()
 
   <title>"Set up"</title>
@@ -22,9 +23,7 @@ view SetupScreen() at "/setup" in Shell {
         </p>
       }
       <ul class="class-tiles">
-        for class in @all_classes {
-          <li><a class="card" href="/setup/{class.id}"><strong>{class.name}</strong></a></li>
-        }
+        for summary in @all_classes key summary.class.id { <ClassTile summary={summary}/> }
       </ul>
     </section>
     <div class="columns">
@@ -32,6 +31,21 @@ view SetupScreen() at "/setup" in Shell {
       <BellsForm bells={@current.bells}/>
     </div>
   </main>
+}
+
+view ClassTile(summary: classes.Summary) {
+  <li>
+    <a class="card" href="/setup/{summary.class.id}">
+      <strong>{summary.class.name}</strong>
+      <small class="muted">
+        if summary.subjects == 0 {
+          "Open to add its subjects"
+        } else {
+          "{summary.subjects.with_noun("subject", "subjects")}, {periods(summary.weekly_periods)} a week"
+        }
+      </small>
+    </a>
+  </li>
 }
 
 view NewClassForm() {

@@ -1,3 +1,4 @@
+form { max-width: none }
 .bells {
   display: grid;
   grid-template-columns: repeat(auto-fill, minmax(8rem, 1fr));

@@ -42,6 +42,6 @@ view CellButton(cell: Cell, holder: SubjectLabel?, picked: SubjectLabel, elsewhe
     on.click={await Server.weekly.assign(@decision.seen, if @is_picked { none } else { picked.id })}
   >
     if holder is some(subject) { <strong>{subject.name}</strong> }
-    if elsewhere is some(busy) { <small>"Busy with {busy.class_name}"</small> }
+    if elsewhere is some(busy) { <small>"{picked.teacher} has {busy.class_name}"</small> }
   </button>
 }
