@@ -13,6 +13,8 @@ import ./weeks
 import ./loans
 import ./borrowing
 import ./loan_lists
+import ./news
+import ./notices
 import ./people
 import ./reset
 import ./state { database }
@@ -37,10 +39,12 @@ pub fn add(edit router: backend.Router) {
   loans.add_routes(edit router)
   borrowing.add_routes(edit router)
   loan_lists.add_routes(edit router)
+  news.add_routes(edit router)
   people.add_routes(edit router)
   reset.add_routes(edit router)
   backend.add_sign_out(edit router, database)
   router.background(() => account_mail.send_links(database))
+  router.background(() => notices.send_mail())
 }
 
 // Says who sent each request.

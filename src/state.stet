@@ -4,11 +4,13 @@ import server/members
 import server/private_rows { Private }
 import server/saved_state
 import server/store
+import ../share/loan_status { Status }
 import ../share/lost_days { LostDays }
 import ../share/names { ClassName, UserName }
 import ../share/school_time { Bells, Period, next_slot, usual_bells }
 import ./lending
 import ./loan_rules
+import ./notices
 import ./projection
 import ./roles { Role }
 import ./rows { Count, Loan, LoanIndexes, LostDayIndexes, Note, Subject, SubjectIndexes }
@@ -30,6 +32,9 @@ pub type State {
 
   // By loan id and author. Each is owned by its loan, and only access.note can look inside.
   pub notes: store.Table<(Text, Text), Private<Note>> = store.Table(),
+
+  // The status that a teacher has yet to read about, by their id and the loan's.
+  pub notices: store.Table<(Text, Text), Status> = store.Table(),
 }
 
 pub State is store.Tables
@@ -51,15 +56,27 @@ pub State is saved_state.Stored {
   staff_role = Role.principal.rank()
 
   // Whatever a change was for, it ends by cancelling any loan that it has made impossible.
-  fn add_to_change(_before: State, edit after: State, edit tx: saved_state.Tx) {
+  fn add_to_change(before: State, edit after: State, edit tx: saved_state.Tx) {
     lending.cancel_impossible_loans(edit after, tx.now)
+    notices.tell_teachers(before, edit after, edit tx)
   }
 
   // This runs after every change, and nothing is saved if a rule is broken. state.tests breaks each
   // of them on purpose.
   fn rules(before: State, after: State, edit tx: saved_state.Tx) {
-    State { names, exam, bells, classes, subjects, timetable, lost_days, counts, loans, notes } =
-      after
+    State {
+      names,
+      exam,
+      bells,
+      classes,
+      subjects,
+      timetable,
+      lost_days,
+      counts,
+      loans,
+      notes,
+      notices: _,
+    } = after
 
     is_principal = tx.role >= Role.principal.rank()
 

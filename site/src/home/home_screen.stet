@@ -2,6 +2,7 @@
 import time { Date }
 import ../../../src/account
 import ../../../src/loan_lists
+import ../../../src/news
 import ../../../src/progress
 import ../../../src/term
 import ../../../src/weeks
@@ -9,12 +10,14 @@ import ../exam_line { ExamLine }
 import ../layout { Shell }
 import ../loans/loan_card { LoanView }
 import ../week_view { LessonTile, WeekGrid, WeekPicker }
+import ./notice_list { NoticeList }
 import ./subject_card { SubjectCard }
 
 view HomeScreen(edit week: Date? = none) at "/" in Shell {
   live me = await Server.account.me()
   live current = await Server.term.current()
   live to_answer = await Server.loan_lists.to_answer()
+  live notices = await Server.news.mine()
   live taught = await Server.progress.mine()
   live my_week = await Server.weeks.mine(@week)
 
@@ -22,6 +25,7 @@ view HomeScreen(edit week: Date? = none) at "/" in Shell {
     <header>
       <hgroup><h1>"Namaste, {@me.name}"</h1><ExamLine current={@current}/></hgroup>
     </header>
+    <NoticeList notices={@notices}/>
     if not @to_answer.is_empty() {
       <section>
         <h2>"Waiting for your answer"</h2>
