@@ -25,13 +25,12 @@ export query list(_: User, db: State) -> List<Entry> {
 // The days may have passed already, since a closure is often entered afterward.
 // allow(mass-assignment): the principal chooses every field of the row.
 export mutation add(_: Staff, edit db: State, edit tx: Tx, lost: LostDays) {
-  check(db, lost, tx.now)
-  db.lost_days.insert(tx.new_id(), lost)
+  lose_days(edit db, tx.new_id(), lost, tx.now)
 }
 
 export mutation remove(_: Staff, edit db: State, id: Text) { db.lost_days.remove(id) }
 
-fn check(db: State, lost: LostDays, now: Moment) {
+pub fn lose_days(edit db: State, id: Str, lost: LostDays, now: Moment) {
   if lost.last_day < lost.first_day { fail calls.invalid("The last day is before the first.") }
   if lost.last_period < lost.first_period {
     fail calls.invalid("The last period is before the first.")
@@ -42,6 +41,7 @@ fn check(db: State, lost: LostDays, now: Moment) {
   }
 
   for class_id in lost.class_ids { _ = access.class_name(db, class_id) }
+  db.lost_days.insert(id, lost)
 }
 
 // Without this, days that only this class had lost would be taken for the whole school's.

@@ -48,7 +48,14 @@ export mutation set_count(
 
   periods = needed.over(projection.count_at(db, subject_id, tx.now)?.periods)
     else fail calls.invalid("Enter how many periods you still need.")
-  start = next_slot(db.bells, tx.now)
-  db.counts.put(subject_id, Count { periods, start, counted_on: today(tx.now) })
+  save_count(edit db, subject_id, periods, tx.now)
   periods
+}
+
+pub fn save_count(edit db: State, subject_id: Str, periods: PeriodCount, now: Moment) {
+  db.counts.put(subject_id, Count {
+    periods,
+    start: next_slot(db.bells, now),
+    counted_on: today(now),
+  })
 }

@@ -15,6 +15,7 @@ import ./borrowing
 import ./loan_lists
 import ./news
 import ./notices
+import ./dry_runs
 import ./people
 import ./reset
 import ./state { database }
@@ -40,6 +41,7 @@ pub fn add(edit router: backend.Router) {
   borrowing.add_routes(edit router)
   loan_lists.add_routes(edit router)
   news.add_routes(edit router)
+  dry_runs.add_routes(edit router)
   people.add_routes(edit router)
   reset.add_routes(edit router)
   backend.add_sign_out(edit router, database)

@@ -19,7 +19,7 @@ export mutation set_exam(_: Staff, edit db: State, edit tx: Tx, exam: Edit<Date?
   date
 }
 
-fn move_exam(edit db: State, date: Date, now: Moment) {
+pub fn move_exam(edit db: State, date: Date, now: Moment) {
   if not today(now) < date <= days_after(today(now), 366) {
     fail calls.invalid("Choose a date after today, and within a year.")
   }

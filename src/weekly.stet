@@ -45,11 +45,16 @@ fn teachers_elsewhere(db: State, class_id: Str) -> List<Elsewhere> {
 export mutation assign(_: Staff, edit db: State, edit tx: Tx, seen: Seen<Cell>, subject_id: Text?) {
   Cell { class_id, weekday, period, .. } = seen.value
   seen.check_unchanged(cell_at(db, class_id, weekday, period))
+  place(edit db, seen.value, subject_id, tx.now)
+}
+
+pub fn place(edit db: State, cell: Cell, subject_id: Text?, now: Moment) {
+  Cell { class_id, weekday, period, .. } = cell
   if period > db.bells.size {
     fail calls.invalid("The day no longer has a period {period}.")
   }
 
-  projection.bring_counts_up_to_date(edit db, subjects.ids_in_class(db, class_id), tx.now)
+  projection.bring_counts_up_to_date(edit db, subjects.ids_in_class(db, class_id), now)
   if subject_id is some(id) {
     if access.subject(db, id).class_id != class_id {
       fail calls.invalid("That subject belongs to another class.")

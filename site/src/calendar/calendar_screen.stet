@@ -8,6 +8,7 @@ import ../../../share/wording { date_text, weekday_name }
 import ../../../src/account
 import ../../../src/calendar { Entry }
 import ../../../src/term { Term }
+import ../cancelling { confirm_proposal }
 import ../layout { Shell }
 import ./lost_days_dialog { LostDaysDialog }
 import ./month { Month }
@@ -114,10 +115,14 @@ view EntryRow(entry: Entry, periods_a_day: Int, may_remove: Bool) {
         class="ghost icon"
         aria-label="Remove {entry.lost.occasion}"
         on.click={
-          if await dialog.confirm(
-            "Hold lessons on {entry.lost.occasion} after all?",
+          if not await dialog.confirm(
+            "Remove {entry.lost.occasion}?",
+            detail: "Its lessons go back in the timetable.",
             accept: "Remove",
           ) {
+            return
+          }
+          if await confirm_proposal(:remove_lost_days(entry.id)) {
             await Server.calendar.remove(entry.id)
           }
         }

@@ -9,6 +9,7 @@ import ../../../share/names { Occasion }
 import ../../../share/school_time { Period, max_periods }
 import ../../../src/calendar
 import ../../../src/classes
+import ../cancelling { confirm_proposal }
 import ../layout { Field }
 
 pub view LostDaysDialog(date: Date, periods_a_day: Int, on.close) {
@@ -32,7 +33,9 @@ pub view LostDaysDialog(date: Date, periods_a_day: Int, on.close) {
     <h2>"Add lost days"</h2>
     <form
       on.submit={
-        await Server.calendar.add(@lost else fail calls.invalid("Enter the first day."))
+        entered = copy (@lost else fail calls.invalid("Enter the first day."))
+        if not await confirm_proposal(:add_lost_days(entered)) { return }
+        await Server.calendar.add(entered)
         await on.close()
       }
     >

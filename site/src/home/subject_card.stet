@@ -1,4 +1,5 @@
 // One of a teacher's own subjects, with its count.
+import calls { Edit }
 import editing { Draft }
 import time
 import widgets/dialog
@@ -6,6 +7,8 @@ import ../../../share/outlook { Outlook, PeriodCount, standing }
 import ../../../share/wording { date_text }
 import ../../../src/progress { Progress }
 import ../../../src/term { Term }
+import ../../../src/dry_runs
+import ../cancelling { confirm_cancelling }
 import ../outlook_views { StandingBadge, Timeline, finish_text }
 import ../subject_color { hue }
 
@@ -70,16 +73,19 @@ view Figures(outlook: Outlook) {
 view CountDialog(progress: Progress, title: Str, on.close) {
   var draft = Draft<PeriodCount?>.of(progress.outlook?.needed)
 
+  fn save(needed: Edit<PeriodCount?>) {
+    if @draft.value() is some(periods) {
+      loans = await Server.dry_runs.of_count(progress.subject.id, periods)
+      if not await confirm_cancelling(loans) { return }
+    }
+
+    _ = await Server.progress.set_count(progress.subject.id, needed)
+    await on.close()
+  }
+
   <dialog.Dialog aria-label="Count for {title}" on.close={on.close()}>
     <h2>{title}</h2>
-    <form
-      edits={edit @draft}
-      key={progress.subject.id}
-      on.submit={
-        await Server.progress.set_count(progress.subject.id, form)
-        await on.close()
-      }
-    >
+    <form edits={edit @draft} key={progress.subject.id} on.submit={await save(form)}>
       <div>
         <label>
           "Periods you still need"

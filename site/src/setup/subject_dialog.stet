@@ -6,6 +6,7 @@ import widgets/combobox { Option }
 import widgets/dialog
 import ../../../src/people
 import ../../../src/subjects { Details, SubjectLabel }
+import ../cancelling { confirm_proposal }
 import ../layout { Field }
 
 pub view NewSubjectDialog(class_id: Text, on.add: Text, on.close) {
@@ -41,6 +42,10 @@ pub view SubjectDialog(subject: SubjectLabel, on.close) {
       edits={edit @draft}
       key={subject.id}
       on.submit={
+        if @draft.teacher_id.value() is some(id)
+            and not await confirm_proposal(:hand_over(subject.id, id)) {
+          return
+        }
         await Server.subjects.update(subject.id, form)
         await on.close()
       }

@@ -4,6 +4,7 @@ import time { Date }
 import widgets/toasts
 import ../../../share/school_time { Bells, max_periods }
 import ../../../src/term
+import ../cancelling { confirm_proposal }
 import ../layout { Field }
 
 pub view ExamForm(exam: Date?) {
@@ -16,6 +17,7 @@ pub view ExamForm(exam: Date?) {
       edits={edit @draft}
       key="exam"
       on.submit={
+        if @draft.value() is some(date) and not await confirm_proposal(:move_exam(date)) { return }
         await Server.term.set_exam(form)
         toasts.show("The exam date has been saved.", kind: :success)
       }

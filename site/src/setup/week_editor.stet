@@ -5,6 +5,7 @@ import ../../../share/school_time { Bells }
 import ../../../share/wording { short_weekday, weekday_name }
 import ../../../src/subjects { SubjectLabel }
 import ../../../src/weekly { Cell, Elsewhere, Plan }
+import ../cancelling { confirm_proposal }
 import ../period_grid { PeriodGrid }
 import ../subject_color { hue }
 
@@ -39,7 +40,12 @@ view CellButton(cell: Cell, holder: SubjectLabel?, picked: SubjectLabel, elsewhe
     aria-label="{weekday_name(cell.weekday)}, period {cell.period}: {holder?.name else "free"}"
     aria-pressed={@is_picked}
     disabled={elsewhere is not none}
-    on.click={await Server.weekly.assign(@decision.seen, if @is_picked { none } else { picked.id })}
+    on.click={
+      subject_id = if @is_picked { none } else { some(picked.id) }
+      if await confirm_proposal(:assign(cell, subject_id)) {
+        await Server.weekly.assign(@decision.seen, subject_id)
+      }
+    }
   >
     if holder is some(subject) { <strong>{subject.name}</strong> }
     if elsewhere is some(busy) { <small>"{picked.teacher} has {busy.class_name}"</small> }

@@ -1,0 +1,71 @@
+// A cancelled loan can't be brought back. So before someone makes a change, the page asks here
+// which accepted loans it would cancel. Nothing is saved.
+import time { Date }
+import server/backend { Now, Staff, User }
+import ../share/lost_days { LostDays }
+import ../share/outlook { PeriodCount }
+
+import ../share/wording { slot_text }
+import ./access
+import ./account
+import ./calendar
+import ./lending
+import ./loan_text
+import ./progress
+import ./rows { Loan, Subject }
+import ./state { State }
+import ./term
+import ./weekly { Cell }
+
+pub type Proposal =
+  | add_lost_days(LostDays)
+  | remove_lost_days(id: Text)
+  | move_exam(Date)
+  | assign(cell: Cell, subject_id: Text?)
+  | hand_over(subject_id: Text, teacher_id: Text)
+
+// allow(mass-assignment): the principal chooses every field of the row.
+export query of_proposal(_: Staff, db: State, now: Now, proposal: Proposal) -> List<Text> {
+  var trial = copy db
+  apply(edit trial, proposal, now)
+  cancelled_in(db, trial, now)
+}
+
+fn apply(edit trial: State, proposal: Proposal, now: Moment) {
+  match proposal {
+    :add_lost_days(lost) => calendar.lose_days(edit trial, "trial", lost, now)
+    :remove_lost_days(id) => trial.lost_days.remove(id)
+    :move_exam(date) => term.move_exam(edit trial, date, now)
+    :assign(cell, subject_id) => weekly.place(edit trial, cell, subject_id, now)
+    :hand_over(id, teacher_id) => {
+      subject = access.subject(trial, id)
+      trial.subjects.put(id, Subject { ..subject, teacher_id })
+    }
+  }
+}
+
+export query of_count(
+  user: User,
+  db: State,
+  now: Now,
+  subject_id: Text,
+  periods: PeriodCount,
+) -> List<Text> {
+  _ = access.own_subject(db, user, subject_id)
+  var trial = copy db
+  progress.save_count(edit trial, subject_id, periods, now)
+  cancelled_in(db, trial, now)
+}
+
+fn cancelled_in(db: State, take trial: State, now: Moment) -> List<Text> {
+  lending.cancel_impossible_loans(edit trial, now)
+  lending.open_loans(db, now).filter_map(((id, loan)) => {
+    is_cancelled = loan.status == :accepted and trial.loans.get(id)?.status != :accepted
+    if is_cancelled { some(describe(db, loan)) } else { none }
+  })
+}
+
+fn describe(db: State, loan: Loan) -> Text {
+  borrower = account.name_of(db, loan.borrower.teacher_id)
+  "{loan_text.class_name(db, loan)} on {slot_text(loan.slot)}, lent to {borrower}"
+}

@@ -1,0 +1,68 @@
+import test_tabs { BrowserTab, css }
+import server/scenarios
+import ./loans { meera_asks, school_in_need }
+import ./main { play }
+import ./school { School }
+
+// Ravi has lent Meera both of his spare periods, and she has asked for a third.
+fn school_with_loans() -> School {
+  school = school_in_need()
+  ids = [5, 12, 19].map(day => meera_asks(school, day))
+  for id in ids[..2] { school.ravi.send(Server.loans.accept(id)) }
+  school
+}
+
+fn warns(tab: BrowserTab, days: [Int]) -> Bool {
+  listed = days.map(day => "9A on Fri {day} Mar, period 3, lent to Meera Iyer").join("; ")
+  tab.is_visible("{listed}. The teachers will be told.")
+}
+
+test "a teacher is warned before a higher count takes a loan back" with scenarios, test_tabs {
+  play(() => {
+    school = school_with_loans()
+    tab = school.ravi.open_tab("/")
+    tab.click("Update the count for 9A History")
+    tab.type("Periods you still need", "100")
+    tab.click("Save")
+    expect tab.is_visible("This would cancel 2 loans") and warns(tab, [5, 12])
+    tab.click("Go back")
+    expect school.available() == (9, 10)
+
+    tab.type("Periods you still need", "11")
+    tab.click("Save")
+    expect warns(tab, [12])
+    tab.click("Go ahead")
+    expect school.available() == (8, 11) and school.outlook(school.history).needed == 11
+  })
+}
+
+test "the principal is warned before each change that cancels a loan" with scenarios, test_tabs {
+  play(() => {
+    school = school_with_loans()
+    tab = school.head.open_tab("/setup")
+    tab.type("Exams begin on", "2027-03-26")
+    tab.click("Save exam date")
+    expect warns(tab, [12])
+    tab.click("Go back")
+
+    tab.visit("/setup/{school.class_a}")
+    tab.click("Friday, period 3: History")
+    expect warns(tab, [5, 12])
+    tab.click("Go back")
+    tab.click("Change History")
+    tab.type("Teacher", "princ")
+    tab.click(css("[role=option]", text: "Principal"))
+    tab.click("Save")
+    expect warns(tab, [5, 12])
+    tab.click("Go back")
+    expect school.available() == (9, 10)
+
+    tab.visit("/calendar")
+    tab.click("Lose Fri 5 Mar")
+    tab.type("Occasion", "Bandh")
+    tab.click("Add")
+    expect warns(tab, [5])
+    tab.click("Go ahead")
+    expect school.available() == (8, 10)
+  })
+}
