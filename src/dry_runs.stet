@@ -58,6 +58,7 @@ export query of_count(
 }
 
 fn cancelled_in(db: State, take trial: State, now: Moment) -> List<Text> {
+  // allow(lost-edit): this is a dry run.
   lending.cancel_impossible_loans(edit trial, now)
   lending.open_loans(db, now).filter_map(((id, loan)) => {
     is_cancelled = loan.status == :accepted and trial.loans.get(id)?.status != :accepted

@@ -1,6 +1,9 @@
 import test_tabs { css }
-import server/scenarios { kill, start }
+import server/scenarios { kill, start, wait }
 import ../share/school_time { days_after, march }
+import ./account { principal }
+import ./calendar { holiday }
+import ./loans { anjali_asks, school_in_need }
 import ./main { play }
 import ./school { assign, set_count, skip_days, small_school }
 import ./weekly { Cell }
@@ -87,5 +90,43 @@ test "the subjects that are furthest behind are listed first" with scenarios, te
     // The 28 days until the exam take 75% of a bar. History needs 12 of them, and 9A Maths 30.
     expect tab.attribute(css("tr:nth-child(4) .before-exam"), "style") == "width: 33%;"
     expect tab.attribute(css("tr:nth-child(1) .after-exam"), "style") == "width: 6%;"
+  })
+}
+
+test "a new principal is shown what's left to set up" with scenarios, test_tabs {
+  play(() => {
+    tab = principal().open_tab("/")
+    expect tab.count(css(".checklist li")) == 4 and tab.count(css(".done")) == 0
+    for address in ["/progress", "/timetable", "/calendar", "/loans"] {
+      tab.visit(address)
+      expect tab.screen().contains(" yet") or tab.screen().contains("No request is waiting")
+    }
+
+    school = small_school()
+    tab.visit("/")
+    expect tab.texts(css(".checklist li:not(.done) a"))
+      == ["Enter the festivals and other lost days"]
+    school.head.send(Server.calendar.add(holiday(6)))
+    wait(2s)
+    expect not tab.is_visible("Get the term ready")
+  })
+}
+
+test "the principal's first screen has who is behind, and the loans to come"
+    with scenarios, test_tabs {
+  play(() => {
+    school = school_in_need()
+    set_count(school.anjali, school.science_b, 11)
+    for day in [12, 5] {
+      school.ravi.send(Server.loans.accept(anjali_asks(school, day)))
+    }
+
+    skip_days(5)
+    tab = school.head.open_tab("/")
+    expect tab.is_visible("Behind: 2 of 5 subjects")
+      and tab.is_visible("2 subjects have no count yet.")
+    expect tab.texts(css(".behind .badge")) == ["3 periods short", "2 periods short"]
+    expect tab.texts(css(".coming small")) == ["Fri 12 Mar, period 3 · Anjali Das"]
+    expect tab.has_text(css(".coming li"), "9A has Science in place of History")
   })
 }

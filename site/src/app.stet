@@ -26,7 +26,7 @@ view ErrorPage(error: CallError) at else in Layout {
   } else {
     <main class="flow narrow">
       <h1>{error.message}</h1>
-      <a href="/">"Back to your week"</a>
+      <a href="/">"Back to Home"</a>
     </main>
   }
 }

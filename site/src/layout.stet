@@ -36,7 +36,7 @@ pub view Shell(children: view()) in Layout {
     <header>
       <a class="brand" href="/"><Icon name={icons.bell_ring}/>"Borrowed Periods"</a>
       <nav>
-        <NavLink section=""><Icon name={icons.house}/>"My week"</NavLink>
+        <NavLink section=""><Icon name={icons.house}/>"Home"</NavLink>
         <NavLink section="loans">
           <Icon name={icons.arrow_left_right}/>
           "Loans"

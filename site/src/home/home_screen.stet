@@ -1,4 +1,4 @@
-// A teacher's first screen.
+// Everyone's first screen.
 import time { Date }
 import ../../../src/account
 import ../../../src/loan_lists
@@ -11,6 +11,7 @@ import ../layout { Shell }
 import ../loans/loan_card { LoanView }
 import ../week_view { LessonTile, WeekGrid, WeekPicker }
 import ./notice_list { NoticeList }
+import ./principal_desk { PrincipalDesk }
 import ./subject_card { SubjectCard }
 
 view HomeScreen(edit week: Date? = none) at "/" in Shell {
@@ -32,9 +33,12 @@ view HomeScreen(edit week: Date? = none) at "/" in Shell {
         for loan in @to_answer { <LoanView loan={loan}/> }
       </section>
     }
-    if @taught.is_empty() {
+    if @me.is_principal {
+      <PrincipalDesk current={@current}/>
+    } else if @taught.is_empty() {
       <p class="empty">"Your subjects will be here once the principal has given you some."</p>
-    } else {
+    }
+    if not @taught.is_empty() {
       <section>
         <h2>"Your subjects"</h2>
         <div class="subject-cards">

@@ -7,7 +7,7 @@ import ../layout { Shell }
 import ./loan_card { LoanView }
 
 table Shelf | title: Str     | when_empty: Str {
-  waiting   | "Waiting"      | "No request is waiting. To make one, choose Borrow under My week."
+  waiting   | "Waiting"      | "No request is waiting. To make one, go to Home and choose Borrow."
   agreed    | "Agreed"       | "You have no loans coming up."
   earlier   | "Earlier"      | "Loans that are over, declined or cancelled will be kept here."
   school    | "Whole school" | "No period has been lent yet."
