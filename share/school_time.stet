@@ -47,6 +47,15 @@ pub fn next_slot(bells: Bells, now: Moment) -> Slot {
 
 pub fn first_slot(date: Date) -> Slot { Slot { date, period: 1 } }
 
+pub fn slots_of_days(first: Date, last: Date) -> List<Slot> {
+  var slots = List<Slot>()
+  for date in first.through(last) {
+    for period in 1..=max_periods { slots.push(Slot { date, period }) }
+  }
+
+  slots
+}
+
 // This stops at either end of the calendar, so that no date in an address can make it fail.
 pub fn days_after(date: Date, days: Int) -> Date {
   date.plus_days(days) else if days < 0 { first_date } else { last_date }

@@ -1,5 +1,4 @@
 // Works out when each subject will finish its syllabus.
-import time { Date }
 import ../share/outlook { Finish, Outlook, PeriodCount }
 import ../share/school_time { Slot, days_after, first_slot, next_slot }
 import ./rows { Count }
@@ -24,14 +23,8 @@ pub fn outlook(db: State, subject_id: Str, now: Moment) -> Outlook? {
 
 // When a subject that's short of periods would finish, if the timetable ran on from `start`.
 fn late_finish(db: State, subject_id: Str, start: Slot, short_by: Int) -> Finish {
-  var left = short_by
-  for date in start.date.through(days_after(start.date, 365)) {
-    (morning, next_morning) = (first_slot(date), first_slot(days_after(date, 1)))
-    left -= periods_of(db, subject_id, max(start, morning), next_morning).size
-    if left <= 0 { return :on(date) }
-  }
-
-  :not_in_sight
+  later = periods_of(db, subject_id, start, first_slot(days_after(start.date, 365)))
+  if later.get(short_by - 1) is some(last) { :on(last.date) } else { :not_in_sight }
 }
 
 // A subject's count, less the periods that it has had since. It has none once the exams begin.

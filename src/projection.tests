@@ -1,3 +1,4 @@
+import time { Date }
 import ../share/lost_days { LostDays }
 import ../share/school_time { march, moment, slot }
 import ./calendar { holiday }

@@ -45,15 +45,20 @@ pub data Loan {
 }
 
 pub data LoanIndexes {
-  lent: store.Index<(Slot, Text)>,  // the accepted ones, by period and class id
+  lent: store.Index<(Slot, Text)>,      // the accepted ones, by period and class id
+  borrowed: store.Index<(Text, Slot)>,  // the same, by the borrowing subject's id and period
   open: store.Index<Slot>,
   teacher: store.Index<Text>,
 }
 
 pub LoanIndexes is store.Indexes<Text, Loan> {
   fn add_keys(edit self, _id: Text, loan: Loan) {
-    // The store refuses any change that would lend a period to a second borrower.
-    if loan.status == :accepted { @lent.add_unique((loan.slot, loan.class_id)) }
+    if loan.status == :accepted {
+      // The store refuses any change that would lend a period to a second borrower.
+      @lent.add_unique((loan.slot, loan.class_id))
+      @borrowed.add((loan.borrower.subject_id, loan.slot))
+    }
+
     if loan.status.is_open() { @open.add(loan.slot) }
     @teacher.add(loan.lender.teacher_id)
     @teacher.add(loan.borrower.teacher_id)

@@ -1,6 +1,5 @@
 // What's taught on a particular day, once lost days and loans are laid over the weekly timetable.
-import time { Date }
-import ../share/school_time { Slot, max_periods }
+import ../share/school_time { Period, Slot, max_periods }
 import ./rows { Loan }
 import ./state { State }
 
@@ -42,18 +41,35 @@ pub fn other_class(db: State, teacher_id: Str, class_id: Str, slot: Slot) -> Tex
 // The periods in which a subject is taught, in order, beginning at `start` and ending before `end`.
 pub fn periods_of(db: State, subject_id: Str, start: Slot, end: Slot) -> List<Slot> {
   subject = db.subjects.get(subject_id) else return []
-  slots_of_days(start.date, end.date).filter(slot => {
+  candidates(db, subject_id, subject.class_id, start, end).filter(slot => {
     start <= slot < end
       and holder_of(db, subject.class_id, slot) == subject_id
       and lost_to(db, subject.class_id, slot) is none
   })
 }
 
-pub fn slots_of_days(first: Date, last: Date) -> List<Slot> {
+// A subject's own periods and those that it has borrowed, in order. Every change projects every
+// lender's finishing date, and trying just these is several times quicker than trying them all.
+fn candidates(db: State, subject_id: Str, class_id: Str, start: Slot, end: Slot) -> List<Slot> {
+  by_weekday = List.filled_by(7, index => weekly_periods(db, subject_id, class_id, index + 1))
   var slots = List<Slot>()
-  for date in first.through(last) {
-    for period in 1..=max_periods { slots.push(Slot { date, period }) }
+  for date in start.date.through(end.date) {
+    for period in by_weekday[date.weekday() - 1] { slots.push(Slot { date, period }) }
   }
 
-  slots
+  borrowed = db.loans.all_by(it => it.borrowed).from((subject_id, start)).before((subject_id, end))
+  for loan in borrowed.values() {
+    if owner_of(db, class_id, loan.slot) != subject_id { slots.push(loan.slot) }
+  }
+
+  slots.sorted()
+}
+
+fn weekly_periods(db: State, subject_id: Str, class_id: Str, weekday: Int) -> List<Period> {
+  var periods = List<Period>()
+  for period in 1..=max_periods {
+    if db.timetable.get((weekday, period, class_id)) == subject_id { periods.push(period) }
+  }
+
+  periods
 }

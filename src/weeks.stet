@@ -1,7 +1,7 @@
 // One dated week, for a class or for a teacher.
 import time { Date }
 import server/backend { Now, User }
-import ../share/school_time { Bells, Slot, days_after, next_slot, today }
+import ../share/school_time { Bells, Slot, days_after, next_slot, slots_of_days, today }
 import ./access
 import ./schedule
 import ./state { State }
@@ -32,7 +32,7 @@ pub fn week_of(db: State, class_ids: [Text], day: Date?, now: Moment) -> Week {
 
   // Counting from the day after puts a Sunday with the week that's about to begin.
   monday = days_after(day else next.date, 1).monday()
-  slots = schedule.slots_of_days(monday, days_after(monday, 5))
+  slots = slots_of_days(monday, days_after(monday, 5))
   lessons = class_ids.flat_map(class_id => slots.filter_map(slot => lesson_at(db, class_id, slot)))
   Week { monday, today: today(now), next, bells: db.bells, lessons }
 }

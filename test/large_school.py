@@ -1,0 +1,134 @@
+#!/usr/bin/env python3
+"""Runs a very large school through the built server: 40 classes with full weeks, a year until the
+exam, and 200 loans. Then it brings the exam forward, which cancels them all in one change."""
+import datetime, http.client, json, os, re, subprocess, sys, time, uuid
+
+CLASSES, SUBJECTS, PERIODS = 40, 10, 10
+PORT = int(os.environ["PORT"])
+PASSWORD = "a-long-password"
+slowest = {}
+
+
+class Client:
+    def __init__(self):
+        self.cookie = ""
+
+    def call(self, route, **arguments):
+        headers = {
+            "content-type": "application/json",
+            "cookie": self.cookie,
+            "idempotency-key": str(uuid.uuid4()),
+            "origin": f"http://127.0.0.1:{PORT}",
+        }
+        connection = http.client.HTTPConnection("127.0.0.1", PORT, timeout=60)
+        began = time.monotonic()
+        connection.request("POST", f"/_calls/{route}", json.dumps(arguments, default=str), headers)
+        reply = connection.getresponse()
+        body = reply.read()
+        slowest[route] = max(slowest.get(route, 0), time.monotonic() - began)
+        assert reply.status < 300, (route, reply.status, body)
+        self.cookie = reply.getheader("set-cookie", self.cookie).split(";")[0]
+        return json.loads(body or "null")
+
+
+def wait_for(find):
+    for _ in range(600):
+        if found := find():
+            return found
+        time.sleep(0.05)
+    sys.exit("The server didn't do what was awaited. Its log ends:\n" + server_log()[-2000:])
+
+
+def server_log():
+    with open("server.log") as log:
+        return log.read()
+
+
+def is_serving():
+    try:
+        http.client.HTTPConnection("127.0.0.1", PORT).connect()
+        return True
+    except OSError:
+        return False
+
+
+def signed_in(email):
+    client = Client()
+    client.call("account/sign_in", email=email, password=PASSWORD)
+    return client
+
+
+def invited(head, number):
+    """Invites a teacher, who follows the link in the mail that the server prints."""
+    email, earlier = f"teacher{number}@example.com", len(server_log())
+    head.call("people/invite", name=f"Teacher {number}", email=email, role="teacher")
+    code = wait_for(lambda: re.search(r"/reset#([\w.-]+)", server_log()[earlier:]))[1]
+    Client().call("reset/set_password", code=code, password=PASSWORD)
+    return signed_in(email)
+
+
+def add_class(head, number, teacher_ids):
+    """Each teacher has four classes, a period apart. Returns the ids of the class's subjects."""
+    class_id = head.call("classes/add", name=f"{6 + number // 8}{'ABCDEFGH'[number % 8]}")
+    subject_ids = [
+        head.call("subjects/add", class_id=class_id, details={"name": f"Subject {i}", "teacher_id": id})
+        for i, id in enumerate(teacher_ids)
+    ]
+    for weekday in range(1, 7):
+        for period in range(1, PERIODS + 1):
+            cell = {"class_id": class_id, "weekday": weekday, "period": period, "subject_id": None}
+            subject_id = subject_ids[(weekday + period + number % 4) % SUBJECTS]
+            head.call("weekly/assign", seen=cell, subject_id=subject_id)
+    return subject_ids
+
+
+def lend(teachers, subject_ids, day):
+    """The first subject borrows five periods in the week of `day`."""
+    choices = teachers[0].call("borrowing/choices", subject_id=subject_ids[0], day=day)
+    free = [offer["slot"] for offer in choices["offers"] if "open" in json.dumps(offer["chance"])]
+    for lesson in [it for it in choices["week"]["lessons"] if it["slot"] in free][:5]:
+        lender_id = lesson["subject"]["id"]
+        wish = {"borrower_id": subject_ids[0], "lender_id": lender_id, "slot": lesson["slot"]}
+        loan_id = teachers[0].call("loans/ask", wish=wish, note=None)
+        teachers[subject_ids.index(lender_id)].call("loans/accept", id=loan_id)
+
+
+def run_school():
+    head = signed_in("principal@example.com")
+    term = head.call("term/current")
+    today = datetime.date.fromisoformat(term["today"])
+    exam = today + datetime.timedelta(365)
+    head.call("term/set_exam", exam={"was": None, "now": exam})
+    bells = [f"{8 + i:02}:00:00" for i in range(PERIODS)]
+    head.call("term/set_bells", bells={"was": term["bells"], "now": bells})
+
+    teachers = [invited(head, number) for number in range(CLASSES // 4 * SUBJECTS)]
+    teacher_ids = [teacher.call("account/me")["id"] for teacher in teachers]
+    teams = [slice(number // 4 * SUBJECTS, (number // 4 + 1) * SUBJECTS) for number in range(CLASSES)]
+    classes = [add_class(head, number, teacher_ids[team]) for number, team in enumerate(teams)]
+    for team, subject_ids in zip(teams, classes):
+        for teacher, id in zip(teachers[team], subject_ids):
+            teacher.call("progress/set_count", subject_id=id, needed={"was": None, "now": 250})
+    for number, (team, subject_ids) in enumerate(zip(teams, classes)):
+        lend(teachers[team], subject_ids, today + datetime.timedelta(14 + 7 * (number % 4)))
+
+    assert len(head.call("loan_lists/register")) == CLASSES * 5
+    assert len(head.call("progress/of_school")) == CLASSES * SUBJECTS
+    for route in ["progress/mine", "weeks/mine", "loan_lists/mine"]:
+        teachers[0].call(route)
+
+    head.call("term/set_exam", exam={"was": exam, "now": today + datetime.timedelta(90)})
+    assert head.call("loan_lists/register") == []
+    assert all(it["outlook"]["available"] < 250 for it in head.call("progress/of_school"))
+
+
+settings = {"DATA": "data", "SMTP": "log", "ADMIN_EMAIL": "principal@example.com", "ADMIN_PASSWORD": PASSWORD}
+with open("server.log", "w") as log:
+    server = subprocess.Popen([os.environ["PROGRAM"]], env=os.environ | settings, stdout=log, stderr=log)
+try:
+    wait_for(is_serving)
+    run_school()
+finally:
+    server.kill()
+    for route, seconds in sorted(slowest.items(), key=lambda item: -item[1]):
+        print(f"{seconds * 1000:6.0f} ms at most for {route}")
