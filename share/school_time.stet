@@ -11,6 +11,12 @@ pub data Slot { date: Date, period: Period }
 
 pub Slot is Ordered
 
+// A number that sorts as the slots do. A proof can follow a walk through an index of numbers, but
+// not through one of dates.
+pub fn Slot.rank(self) -> Int {
+  ((@date.year * 100 + @date.month) * 100 + @date.day) * 100 + @period
+}
+
 // When each period of the day begins.
 pub type Bells = List<TimeOfDay>
   where 1 <= it.size <= max_periods and is_rising(it),

@@ -68,7 +68,11 @@ pub fn loans_of(db: State, user: User) -> List<(Text, Loan)> {
 
 // Everyone sees the loans that were accepted, since those are part of the timetable.
 pub fn accepted_loans(db: State, since: Slot) -> List<Loan> {
-  db.loans.all_by(it => it.open).from(since).values().filter(loan => loan.status == :accepted)
+  db.loans
+    .all_by(it => it.open)
+    .from(since.rank())
+    .values()
+    .filter(loan => loan.status == :accepted)
 }
 
 // What one of a loan's teachers wrote, which only the two of them may read.

@@ -50,7 +50,16 @@ fn shortfall(db: State, loan: Loan, now: Moment) -> Obstacle? {
 
 // The requests and the accepted loans whose periods haven't begun, with their ids.
 pub fn open_loans(db: State, now: Moment) -> List<(Text, Loan)> {
-  db.loans.all_by(it => it.open).from(next_slot(db.bells, now)).to_list()
+  claim every (id, loan) in result { db.loans.row(id) == loan }
+  claim every id: Text {
+    if db.loans.row(id) is some(loan)
+        and loan.status.is_open()
+        and loan.slot >= next_slot(db.bells, now) {
+      result.has((id, loan))
+    }
+  }
+
+  db.loans.all_by(it => it.open).from(next_slot(db.bells, now).rank()).to_list()
 }
 
 // A request that the lender can't spare stays open, since they may yet lower their count.
@@ -65,13 +74,21 @@ pub fn all_loans_stand(db: State, now: Moment) -> Bool {
 // This runs at the end of every change. Cancelling one loan can undo another, as when its borrower
 // had counted on that period to spare one of their own, so it goes on until the rest all stand.
 pub fn cancel_impossible_loans(edit db: State, now: Moment) {
+  claim only_cancels(old db, db)
+
   while not all_loans_stand(db, now) {
+    invariant only_cancels(old db, db)
+
     // Conflicts go first, since the periods that they give back may be all that a lender needs.
     for (id, loan) in open_loans(db, now) {
+      invariant only_cancels(old db, db)
+
       if conflict(db, loan, now) is some(reason) { cancel(edit db, id, reason, now) }
     }
 
     for (id, loan) in open_loans(db, now).sorted_by(((_, it)) => it.changed_at).reversed() {
+      invariant only_cancels(old db, db)
+
       if reason_to_cancel(db, loan, now) is some(reason) { cancel(edit db, id, reason, now) }
     }
   }
@@ -80,4 +97,16 @@ pub fn cancel_impossible_loans(edit db: State, now: Moment) {
 fn cancel(edit db: State, id: Str, reason: Obstacle, now: Moment) {
   loan = db.loans.get(id) else return
   db.loans.put(id, Loan { ..loan, status: :cancelled(reason), changed_at: now })
+}
+
+spec fn only_cancels(before: State, after: State) -> Bool {
+  identical(after, State { ..before, loans: after.loans }) and every id: Text {
+    match (before.loans.row(id), after.loans.row(id)) {
+      (some(was), some(loan)) => loan == was
+        or (loan.status is :cancelled(_)
+          and loan == Loan { ..was, status: loan.status, changed_at: loan.changed_at })
+      (none, none) => true
+      else => false
+    }
+  }
 }

@@ -37,7 +37,7 @@ pub fn request_for(db: State, user: User, wish: Wish, now: Moment) -> Loan {
 
 // Whether its borrower is already waiting to hear about that period, or has been lent it.
 pub fn is_repeat(db: State, request: Loan) -> Bool {
-  db.loans.all_with_key(it => it.open, request.slot).values().any(other => {
+  db.loans.all_with_key(it => it.open, request.slot.rank()).values().any(other => {
     other.class_id == request.class_id and other.borrower.teacher_id == request.borrower.teacher_id
   })
 }

@@ -7,6 +7,10 @@ import ./state { State }
 
 // Returns none until the subject has a count.
 pub fn outlook(db: State, subject_id: Str, now: Moment) -> Outlook? {
+  claim if result is some(known) and known.spare() >= 0 {
+    known.finish is :done or (known.finish is :on(date) and db.exam is some(exam) and date < exam)
+  }
+
   needed = (try count_at(db, subject_id, now)).periods
   (next, exam) = (next_slot(db.bells, now), first_slot(try db.exam))
   coming = periods_of(db, subject_id, next, exam)

@@ -45,9 +45,9 @@ pub data Loan {
 }
 
 pub data LoanIndexes {
-  lent: store.Index<(Slot, Text)>,      // the accepted ones, by period and class id
+  lent: store.Index<(Slot, Text)>,  // the accepted ones, by period and class id
   borrowed: store.Index<(Text, Slot)>,  // the same, by the borrowing subject's id and period
-  open: store.Index<Slot>,
+  open: store.Index<Int>,  // those that are asked for or accepted, by their period's rank
   teacher: store.Index<Text>,
 }
 
@@ -59,7 +59,7 @@ pub LoanIndexes is store.Indexes<Text, Loan> {
       @borrowed.add((loan.borrower.subject_id, loan.slot))
     }
 
-    if loan.status.is_open() { @open.add(loan.slot) }
+    if loan.status.is_open() { @open.add(loan.slot.rank()) }
     @teacher.add(loan.lender.teacher_id)
     @teacher.add(loan.borrower.teacher_id)
   }

@@ -16,6 +16,22 @@ pub fn owner_of(db: State, class_id: Str, slot: Slot) -> Text? {
 
 // The accepted loan of this period, if there is one.
 pub fn loan_of(db: State, class_id: Str, slot: Slot) -> Loan? {
+  claim if result is some(loan) {
+    loan.status == :accepted
+      and loan.slot == slot
+      and loan.class_id == class_id
+      and any id: Text { db.loans.row(id) == loan }
+  }
+
+  claim every id: Text {
+    if db.loans.row(id) is some(loan)
+        and loan.status == :accepted
+        and loan.slot == slot
+        and loan.class_id == class_id {
+      result == loan
+    }
+  }
+
   (try db.loans.find(it => it.lent, (slot, class_id))).1
 }
 
@@ -33,6 +49,12 @@ pub fn teacher_of(db: State, class_id: Str, slot: Slot) -> Text? {
 
 // A class other than `class_id` that a teacher has in this period.
 pub fn other_class(db: State, teacher_id: Str, class_id: Str, slot: Slot) -> Text? {
+  claim if result is none {
+    every id: Text {
+      if db.classes.has(id) and id != class_id { teacher_of(db, id, slot) != teacher_id }
+    }
+  }
+
   db.classes.all()
     .keys()
     .first_where(id => id != class_id and teacher_of(db, id, slot) == teacher_id)
@@ -40,6 +62,18 @@ pub fn other_class(db: State, teacher_id: Str, class_id: Str, slot: Slot) -> Tex
 
 // The periods in which a subject is taught, in order, beginning at `start` and ending before `end`.
 pub fn periods_of(db: State, subject_id: Str, start: Slot, end: Slot) -> List<Slot> {
+  claim every slot in result { start <= slot < end }
+
+  // A period that has been lent never counts for anyone but its borrower.
+  claim every id: Text {
+    if db.loans.row(id) is some(loan)
+        and loan.status == :accepted
+        and db.subjects.row(subject_id)?.class_id == loan.class_id
+        and result.has(loan.slot) {
+      loan.borrower.subject_id == subject_id
+    }
+  }
+
   subject = db.subjects.get(subject_id) else return []
   candidates(db, subject_id, subject.class_id, start, end).filter(slot => {
     start <= slot < end

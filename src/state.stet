@@ -7,11 +7,10 @@ import server/store
 import ../share/loan_status { Status }
 import ../share/lost_days { LostDays }
 import ../share/names { ClassName, UserName }
-import ../share/school_time { Bells, Period, next_slot, usual_bells }
+import ../share/school_time { Bells, Period, usual_bells }
+import ./changes
 import ./lending
-import ./loan_rules
 import ./notices
-import ./projection
 import ./roles { Role }
 import ./rows { Count, Loan, LoanIndexes, LostDayIndexes, Note, Subject, SubjectIndexes }
 import ./timetable { first_clash, is_well_formed }
@@ -62,75 +61,49 @@ pub State is saved_state.Stored {
   }
 
   // This runs after every change, and nothing is saved if a rule is broken. state.tests breaks each
-  // of them on purpose.
+  // of them on purpose. It's also proved that no mutation breaks those that say `keeps_rule`.
   fn rules(before: State, after: State, edit tx: saved_state.Tx) {
-    State {
-      names,
-      exam,
-      bells,
-      classes,
-      subjects,
-      timetable,
-      lost_days,
-      counts,
-      loans,
-      notes,
-      notices: _,
-    } = after
+    setup = changes.setup_is_by_principal(before, after, tx)
+    kept_setup = tx.keeps_rule("only the principal sets up the school", setup)
+    proved require kept_setup
 
-    is_principal = tx.role >= Role.principal.rank()
+    names = changes.names_are_own(before, after, tx)
+    kept_names = tx.keeps_rule("only the principal names someone else", names)
+    proved require kept_names
 
-    only_own_name = names.all_changes(before.names, (id, _, _) => id == tx.user_id)
-    tx.guard_rule("only the principal names someone else", only_own_name or is_principal)
+    notes = changes.notes_are_own(before, after, tx)
+    kept_notes = tx.keeps_rule("nobody writes a note in someone else's name", notes)
+    proved require kept_notes
 
-    same_school = exam == before.exam
-      and bells == before.bells
-      and classes.all_changes(before.classes, (_, _, _) => false)
-      and subjects.all_changes(before.subjects, (_, _, _) => false)
-      and timetable.all_changes(before.timetable, (_, _, _) => false)
-      and lost_days.all_changes(before.lost_days, (_, _, _) => false)
-    tx.guard_rule("only the principal sets up the school", same_school or is_principal)
+    lenders = changes.lenders_own_the_period(before, after, tx)
+    kept_lenders = tx.keeps_rule("only a period's own teacher can lend it", lenders)
+    proved require kept_lenders
 
-    only_own_counts = counts.all_changes(before.counts, (id, _, count) => {
-      before.subjects.get(id)?.teacher_id == tx.user_id
-        or (is_principal and count == projection.count_at(before, id, tx.now))
-        or (count is none and not subjects.has(id))
-    })
+    unlent = changes.periods_were_unlent(before, after)
+    kept_unlent = tx.keeps_rule("a period that's lent isn't lent again", unlent)
+    proved require kept_unlent
 
-    tx.guard_rule("only its teacher says how many periods a subject needs", only_own_counts)
+    borrowers = changes.borrowers_ask_for_themselves(before, after, tx)
+    kept_borrowers = tx.keeps_rule("a teacher borrows only for their own subject", borrowers)
+    proved require kept_borrowers
 
-    all_stand = lending.all_loans_stand(after, tx.now)
-    tx.guard_rule("no loan makes its lender late, or gives anyone two classes", all_stand)
+    terms = changes.loans_keep_their_terms(before, after)
+    kept_terms = tx.keeps_rule("a loan's period and teachers never change", terms)
+    proved require kept_terms
 
-    lent_by_owner = loans.all_changes(before.loans, (_, was, saved) => {
-      loan_rules.is_lent_by_its_teacher(before, tx.user_id, was, saved)
-    })
+    endings = changes.loans_are_ended_by_their_teachers(before, after, tx)
+    kept_endings = tx.keeps_rule("nobody declines or gives back for someone else", endings)
+    proved require kept_endings
 
-    tx.guard_rule("only a period's own teacher can lend it", lent_by_owner)
+    counts = changes.counts_are_own(before, after, tx)
+    tx.guard_rule("only its teacher says how many periods a subject needs", counts)
 
-    asked_by_borrower = loans.all_changes(before.loans, (_, was, saved) => {
-      loan_rules.is_asked_for_by_its_borrower(before, tx.user_id, was, saved)
-    })
-
-    tx.guard_rule("a teacher borrows only for their own subject", asked_by_borrower)
-
-    same_terms =
-      loans.all_changes(before.loans, (_, was, saved) => loan_rules.keeps_its_terms(was, saved))
-    tx.guard_rule("a loan's period and teachers never change", same_terms)
-
-    ended_by_party = loans.all_changes(before.loans, (_, _, saved) => {
-      loan_rules.is_ended_by_its_teachers(tx.user_id, saved)
-    })
-
-    tx.guard_rule("nobody declines or gives back for someone else", ended_by_party)
-
-    next = next_slot(bells, tx.now)
-    in_time =
-      loans.all_changes(before.loans, (_, _, saved) => loan_rules.is_still_to_come(next, saved))
+    in_time = changes.loans_are_still_to_come(before, after, tx)
     tx.guard_rule("a loan is fixed once its period has begun", in_time)
 
-    own_notes = notes.all_changes(before.notes, (key, _, _) => key.1 == tx.user_id)
-    tx.guard_rule("nobody writes a note in someone else's name", own_notes)
+    // guarantees.stet proves that this test is enough.
+    all_stand = lending.all_loans_stand(after, tx.now)
+    tx.guard_rule("no loan makes its lender late, or gives anyone two classes", all_stand)
   }
 
   // These are about all the rows, so a new release also tests them before it starts.

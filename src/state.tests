@@ -86,6 +86,21 @@ test "only a period's own teacher can lend it" {
   expect broken_rule(other, db => set_status(edit db, "asked", :accepted)) == rule
 }
 
+test "a period that's lent isn't lent again" {
+  var before = counted("9A History", 1), tx = saved_state.fake_tx("ravi", monday_afternoon, 0)
+  put_loan(edit before, "9A History", "9A Science", slot(5, 3))
+  second = loan(before, "9A History", "9A Maths", slot(5, 3))
+  before.loans.put("asked", second)
+
+  // The store's index wouldn't take the second loan beside the first, so this swaps them.
+  expect before.loans.has_conflict("asked", Loan { ..second, status: :accepted })
+  var after = copy before
+  set_status(edit after, "loan 0", :cancelled(:already_lent))
+  set_status(edit after, "asked", :accepted)
+  saved_state.run_rules(before, after, edit tx)
+  expect tx.broken_rule?.text() == "a period that's lent isn't lent again"
+}
+
 test "a teacher borrows only for their own subject" {
   request = loan(small_state(), "9A History", "9A Science", slot(12, 3))
   expect broken_rule("anjali", db => db.loans.put("new", request)) is none

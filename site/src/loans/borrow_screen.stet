@@ -115,6 +115,7 @@ view AskDialog(own: SubjectLabel, lesson: Lesson, on.close) {
       <h2>"Ask {lesson.subject.teacher}"</h2>
       <p>"For {lesson.subject.name} with {own.class_name} on {slot_text(lesson.slot)}"</p>
     </hgroup>
+    // allow(unchecked-edit): this makes a new request, and its note starts out blank.
     <form
       key="{slot_text(lesson.slot)}"
       on.submit={

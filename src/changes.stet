@@ -1,0 +1,100 @@
+// The tests that `State.rules` puts to each change, by comparing the rows before and after it.
+import server/saved_state { Tx }
+import ../share/school_time { next_slot }
+import ./projection
+import ./roles { Role }
+import ./rows { Loan }
+import ./schedule
+import ./state { State }
+import ./timetable { weekly_teacher }
+
+fn is_by_principal(tx: Tx) -> Bool { tx.role >= Role.principal.rank() }
+
+pub fn names_are_own(before: State, after: State, tx: Tx) -> Bool {
+  is_by_principal(tx) or after.names.all_changes(before.names, (id, _, _) => id == tx.user_id)
+}
+
+pub fn setup_is_by_principal(before: State, after: State, tx: Tx) -> Bool {
+  is_untouched = after.exam == before.exam
+    and after.bells == before.bells
+    and after.classes.all_changes(before.classes, (_, _, _) => false)
+    and after.subjects.all_changes(before.subjects, (_, _, _) => false)
+    and after.timetable.all_changes(before.timetable, (_, _, _) => false)
+    and after.lost_days.all_changes(before.lost_days, (_, _, _) => false)
+
+  is_untouched or is_by_principal(tx)
+}
+
+// The principal's changes may bring a count up to date, or remove it with its subject.
+pub fn counts_are_own(before: State, after: State, tx: Tx) -> Bool {
+  after.counts.all_changes(before.counts, (id, _, count) => {
+    before.subjects.get(id)?.teacher_id == tx.user_id
+      or (is_by_principal(tx) and count == projection.count_at(before, id, tx.now))
+      or (count is none and not after.subjects.has(id))
+  })
+}
+
+pub fn notes_are_own(before: State, after: State, tx: Tx) -> Bool {
+  after.notes.all_changes(before.notes, (key, _, _) => key.1 == tx.user_id)
+}
+
+// ## Loans
+// In each of these, `was` is none for a new loan, and `saved` for one that's being removed.
+
+// It goes by the weekly timetable, so that a borrowed period can't be lent on.
+pub fn lenders_own_the_period(before: State, after: State, tx: Tx) -> Bool {
+  after.loans.all_changes(before.loans, (_, was, saved) => {
+    loan = newly_accepted(was, saved) else return true
+    owner_id = weekly_teacher(before, loan.slot.date.weekday(), loan.slot.period, loan.class_id)
+    was?.status == :asked and owner_id == tx.user_id and loan.lender.teacher_id == tx.user_id
+  })
+}
+
+pub fn periods_were_unlent(before: State, after: State) -> Bool {
+  after.loans.all_changes(before.loans, (_, was, saved) => {
+    loan = newly_accepted(was, saved) else return true
+    schedule.loan_of(before, loan.class_id, loan.slot) is none
+  })
+}
+
+fn newly_accepted(was: Loan?, saved: Loan?) -> Loan? {
+  if saved?.status == :accepted and was?.status != :accepted { saved } else { none }
+}
+
+pub fn borrowers_ask_for_themselves(before: State, after: State, tx: Tx) -> Bool {
+  after.loans.all_changes(before.loans, (_, was, saved) => {
+    (none, some(loan)) = (was, saved) else return true
+    subject = before.subjects.get(loan.borrower.subject_id) else return false
+    subject.teacher_id == tx.user_id
+      and subject.class_id == loan.class_id
+      and loan.borrower.teacher_id == tx.user_id
+      and loan.lender.teacher_id != tx.user_id
+  })
+}
+
+pub fn loans_keep_their_terms(before: State, after: State) -> Bool {
+  after.loans.all_changes(before.loans, (_, was, saved) => {
+    earlier = was else return true
+    loan = saved else return false
+    loan == Loan { ..earlier, status: loan.status, changed_at: loan.changed_at }
+  })
+}
+
+// Anyone's change may cancel a loan, by making it impossible.
+pub fn loans_are_ended_by_their_teachers(before: State, after: State, tx: Tx) -> Bool {
+  after.loans.all_changes(before.loans, (_, _, saved) => {
+    loan = saved else return true
+    match loan.status {
+      :declined => loan.lender.teacher_id == tx.user_id
+      :withdrawn | :given_back => loan.borrower.teacher_id == tx.user_id
+      :asked | :accepted | :cancelled(_) => true
+    }
+  })
+}
+
+pub fn loans_are_still_to_come(before: State, after: State, tx: Tx) -> Bool {
+  after.loans.all_changes(before.loans, (_, _, saved) => {
+    loan = saved else return true
+    loan.slot >= next_slot(after.bells, tx.now)
+  })
+}
