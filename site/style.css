@@ -10,6 +10,7 @@
 }
 
 .flow section { border-top: 1px solid var(--border) }
+dialog label input[role=combobox] { width: 100% }
 nav .badge.waiting { margin-inline-start: auto; background: var(--marigold); color: #231500 }
 .me { color: inherit; text-decoration: none; flex-wrap: nowrap }
 

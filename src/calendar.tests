@@ -30,13 +30,15 @@ test "the calendar lists lost days, and counts the weekdays that are left"
     wait(2s)
     expect staffroom.texts(css(".list small"))
       == ["Thu 4 Mar · periods 5 to 8 · 9B", "Mon 22 Mar to Tue 23 Mar"]
-    expect staffroom.texts(css(".stats dd:first-of-type")) == ["2", "3", "4", "4", "4", "4"]
+    expect staffroom.texts(css(".stats dd:first-of-type"))
+      == ["2 left", "3 left", "4 left", "4 left", "4 left", "4 left"]
     expect staffroom.texts(css(".closed span")) == ["22", "23"]
     expect not staffroom.is_visible("Add lost days") and not staffroom.is_visible("Remove Holi")
 
     office.click("Remove Holi")
     office.click("Remove")
-    expect office.texts(css(".stats dd:first-of-type")) == ["3", "4", "4", "4", "4", "4"]
+    expect office.texts(css(".stats dd:first-of-type"))
+      == ["3 left", "4 left", "4 left", "4 left", "4 left", "4 left"]
   })
 }
 

@@ -1,7 +1,6 @@
 .timeline {
   position: relative;
   display: flex;
-  min-width: 9rem;
   height: 0.5rem;
   margin-block: 0.35rem;
   border-radius: 1rem;

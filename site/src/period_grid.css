@@ -49,5 +49,6 @@
     font-size: 0.65rem;
     color: var(--muted-foreground);
   }
-  .period-grid :global(.period) { padding: 0.8rem 0.35rem 0.3rem; font-size: 0.78rem }
+  .period-grid :global(.period) { padding: 0.9rem 0.3rem 0.3rem; font-size: clamp(0.68rem, 3vw, 0.875rem) }
+  .period-grid :global(.period small) { font-size: inherit }
 }

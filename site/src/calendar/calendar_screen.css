@@ -3,4 +3,4 @@
   grid-template-columns: repeat(auto-fill, minmax(min(24rem, 100%), 1fr));
   gap: 1.5rem;
 }
-.days-left { grid-template-columns: repeat(auto-fit, minmax(6.5rem, 1fr)) }
+.days-left { grid-template-columns: repeat(auto-fit, minmax(6rem, 1fr)) }

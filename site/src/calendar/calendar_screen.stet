@@ -72,8 +72,8 @@ view DaysLeft(current: Term, exam: Date, entries: List<Entry>) {
       days = @dates.filter(date => date.weekday() == weekday)
       lost = days.count(date => @closures.any(entry => entry.lost.has_day(date)))
       <div>
-        <dt>"{weekday_name(weekday)}s left"</dt>
-        <dd>"{days.size - lost}"</dd>
+        <dt>"{weekday_name(weekday)}s"</dt>
+        <dd>"{days.size - lost} left"</dd>
         <dd class.danger={lost > 0}>
           if lost > 0 { "{lost} lost" } else { "None lost" }
         </dd>

@@ -28,3 +28,8 @@
 }
 .today { box-shadow: inset 0 0 0 2px var(--primary); font-weight: 600 }
 .exam { border-color: transparent; background: var(--primary); color: var(--primary-foreground) }
+
+@media (max-width: 40rem) {
+  .day { padding-inline: 0.25rem }
+  .day small { white-space: nowrap }
+}

@@ -40,7 +40,10 @@ view HomeScreen(edit week: Date? = none) at "/" in Shell {
     }
     if not @taught.is_empty() {
       <section>
-        <h2>"Your subjects"</h2>
+        <hgroup>
+          <h2>"Your subjects"</h2>
+          <p>"The periods that each still needs, and has before the exam."</p>
+        </hgroup>
         <div class="subject-cards">
           for progress in @taught key progress.subject.id {
             <SubjectCard progress={progress} current={@current}/>

@@ -62,8 +62,8 @@ pub view SubjectCard(progress: Progress, current: Term) {
 
 view Figures(outlook: Outlook) {
   <dl class="figures">
-    <div><dt>"Still needs"</dt><dd>"{outlook.needed}"</dd></div>
-    <div><dt>"Has left"</dt><dd>"{outlook.available}"</dd></div>
+    <div><dt>"Needs"</dt><dd>"{outlook.needed}"</dd></div>
+    <div><dt>"Has"</dt><dd>"{outlook.available}"</dd></div>
     <div>
       <dt>"Finishes"</dt><dd class.danger={outlook.spare() < 0}>{finish_text(outlook.finish)}</dd>
     </div>
