@@ -37,15 +37,16 @@ pub fn week_of(db: State, class_ids: [Text], day: Date?, now: Moment) -> Week {
   Week { monday, today: today(now), next, bells: db.bells, lessons }
 }
 
+// A loan that's over may name a subject that has since been removed.
 fn lesson_at(db: State, class_id: Str, slot: Slot) -> Lesson? {
-  holder_id = try schedule.holder_of(db, class_id, slot)
-
-  // It borrowed this, and has since been removed.
-  if not db.subjects.has(holder_id) { return none }
-
-  owner_id = try schedule.owner_of(db, class_id, slot)
-  lent_by = if owner_id != holder_id { some(subjects.label(db, owner_id)) } else { none }
+  subject = try label_if_there(db, schedule.holder_of(db, class_id, slot))
+  lent_by = label_if_there(db, schedule.loan_of(db, class_id, slot)?.lender.subject_id)
   is_exam_time = db.exam is some(exam) and slot.date >= exam
   lost_to: Text? = if is_exam_time { "Exams" } else { schedule.lost_to(db, class_id, slot) }
-  Lesson { slot, subject: subjects.label(db, holder_id), lent_by, lost_to }
+  Lesson { slot, subject, lent_by, lost_to }
+}
+
+fn label_if_there(db: State, subject_id: Text?) -> SubjectLabel? {
+  id = try subject_id
+  if db.subjects.has(id) { subjects.label(db, id) } else { none }
 }

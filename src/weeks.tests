@@ -1,10 +1,14 @@
+import calls { Seen }
 import test_tabs { BrowserTab, css }
-import server/scenarios
+import server/scenarios { wait }
 import ../share/lost_days { LostDays }
 import ../share/school_time { march }
 import ./calendar { holiday }
 import ./main { play }
-import ./school { skip_days, small_school }
+import ./school { assign, skip_days, small_school }
+import ./weekly { Cell }
+import ./loans
+import ./loan_lists
 
 // What a week's grid shows in one period.
 pub fn cell_text(tab: BrowserTab, weekday: Int, period: Int) -> Text {
@@ -45,5 +49,45 @@ test "once Saturday's last period has begun, this week is the next" with scenari
     skip_days(1)
     expect ravi.send(Server.weeks.mine(none)).monday == march(8)
     expect ravi.send(Server.weeks.mine(Date { year: 9999, month: 12, day: 31 })).lessons.size == 3
+  })
+}
+
+test "a screen that's left open overnight moves on to the new day" with scenarios, test_tabs {
+  play(() => {
+    school = loans.school_in_need()
+    tab = school.ravi.open_tab("/")
+    skip_days(1)
+    wait(2m)
+    expect tab.is_visible("Exams begin on Mon 29 Mar, in 27 days.")
+    expect tab.texts(css(".figures dd")) == ["9", "11", "Tue 23 Mar"]
+  })
+}
+
+test "a loan that was held keeps its lender when the timetable changes" with scenarios {
+  play(() => {
+    school = loans.school_in_need()
+    school.ravi.send(Server.loans.accept(loans.meera_asks(school, 5)))
+    skip_days(5)
+    friday = Cell { class_id: school.class_a, weekday: 5, period: 3, subject_id: school.history }
+    assign(school.head, friday, school.science)
+    lessons = school.head.send(Server.weeks.of_class(school.class_a, march(5))).lessons
+    expect lessons.filter_map(lesson => lesson.lent_by?.name) == ["History"]
+  })
+}
+
+test "a removed subject's loans are cancelled, and those that were held stay counted"
+    with scenarios {
+  play(() => {
+    school = loans.school_in_need()
+    for day in [5, 12] {
+      school.ravi.send(Server.loans.accept(loans.meera_asks(school, day)))
+    }
+
+    skip_days(5)
+    history = school.head.send(Server.subjects.of_class(school.class_a)).subjects[1]
+    school.head.send(Server.subjects.remove(Seen.of(history)))
+    expect school.meera.send(Server.loan_lists.mine()).map(it => it.stage) == [:held, :cancelled]
+    expect (school.outlook(school.maths).needed, school.outlook(school.maths).available) == (7, 6)
+    expect school.meera.send(Server.weeks.mine(march(12))).lessons.size == 3
   })
 }
