@@ -2,7 +2,14 @@ import server/access_test { Customer }
 import server/scenarios { anonymous }
 import server/two_worlds
 import ./account { principal }
-import ../share/school_time { slot }
+import ../share/names { NoteText }
+import ../share/school_time { Slot, march, slot }
+import ./calendar { holiday }
+import ./classes
+import ./dry_runs
+import ./loan_lists
+import ./school { add_subject }
+import ./weekly { Cell }
 import ./loans { Wish, school_in_need }
 import ./main { play }
 import ./people { invited }
@@ -27,34 +34,42 @@ test "only the principal can tell what a teacher's email address is" with scenar
       () => head.post_call(Server.people.invite("Ann", "ann@example.com", :teacher)),
       () => head.post_call(Server.people.invite("Ann", "amy@example.com", :teacher)),
     )
+
+    for outsider in [bo, anonymous()] {
+      _ = outsider.post_call(Server.dry_runs.of_proposal(:add_lost_days(holiday(5))))
+    }
   })
 }
 
 test "only its two teachers can tell what a request's note says" with scenarios {
   set_time_limit(5m)
-  two_worlds.run(play, worlds => {
-    school = school_in_need()
-    wish = Wish { borrower_id: school.maths, lender_id: school.history, slot: slot(5, 3) }
-    _ = worlds.secretly_either(
-      owner: school.meera,
-      outsiders: [school.head, school.anjali, anonymous()],
-      () => school.meera.post_call(Server.loans.ask(wish, "I was ill")),
-      () => school.meera.post_call(Server.loans.ask(wish, "They are slow")),
-    )
-  })
+  compare_requests((slot(5, 3), "I was ill"), (slot(5, 3), "They are slow"))
 }
 
 test "only its two teachers can tell which period was asked for" with scenarios {
   set_time_limit(5m)
+  compare_requests((slot(5, 3), "Please"), (slot(4, 2), "Please"))
+}
+
+// Meera asks Ravi for one period or the other, with its note.
+fn compare_requests(one: (Slot, NoteText), other: (Slot, NoteText)) {
   two_worlds.run(play, worlds => {
     school = school_in_need()
-    wish = Wish { borrower_id: school.maths, lender_id: school.history, slot: slot(5, 3) }
+    wish = Wish { borrower_id: school.maths, lender_id: school.history, slot: one.0 }
+    outsiders = [school.head, school.anjali, anonymous()]
     _ = worlds.secretly_either(
       owner: school.meera,
-      outsiders: [school.head, school.anjali, anonymous()],
-      () => school.meera.post_call(Server.loans.ask(wish, none)),
-      () => school.meera.post_call(Server.loans.ask(Wish { ..wish, slot: slot(4, 2) }, none)),
+      outsiders: outsiders,
+      () => school.meera.post_call(Server.loans.ask(wish, one.1)),
+      () => school.meera.post_call(Server.loans.ask(Wish { ..wish, slot: other.0 }, other.1)),
     )
+
+    // These are the calls that would find the secret, and that the test can't make up.
+    id = copy school.meera.send(Server.loan_lists.mine())[0].id
+    for outsider in outsiders {
+      _ = outsider.post_call(Server.loans.give_back(id))
+      _ = outsider.post_call(Server.dry_runs.of_proposal(:add_lost_days(holiday(5))))
+    }
   })
 }
 
@@ -72,10 +87,17 @@ const not_for_visitors = """
 // This is called for each of two teachers, on one server.
 fn set_up_users(name: Str) -> Customer {
   head = principal()
-  ((teacher, _), (signed_out, _)) = (invited(name), invited("old-{name}"))
+  ((teacher, teacher_id), (signed_out, _)) = (invited(name), invited("old-{name}"))
   (leaver, leaver_id) = invited("left-{name}")
   expect signed_out.post("/_calls/sign_out", "").status() == 204
   head.send(Server.people.set_disabled(leaver_id, true))
+  class_id = head.send(Server.classes.add(name))
+  subject_id = add_subject(head, class_id, "Maths", teacher_id, [(1, 1)])
+  cell = Cell { class_id, weekday: 1, period: 1, subject_id }
+  _ = head.send(Server.dry_runs.of_proposal(:assign(cell, subject_id)))
+  _ = head.send(Server.dry_runs.of_proposal(:hand_over(subject_id, teacher_id)))
+  _ = head.send(Server.dry_runs.of_proposal(:add_lost_days(holiday(5))))
+  _ = head.send(Server.dry_runs.of_proposal(:move_exam(march(29))))
   Customer {
     people: [copy teacher],
     staff: [head],

@@ -15,12 +15,27 @@ pub fn names_are_own(before: State, after: State, tx: Tx) -> Bool {
 }
 
 pub fn setup_is_by_principal(before: State, after: State, tx: Tx) -> Bool {
-  is_untouched = after.exam == before.exam
-    and after.bells == before.bells
-    and after.classes.all_changes(before.classes, (_, _, _) => false)
-    and after.subjects.all_changes(before.subjects, (_, _, _) => false)
-    and after.timetable.all_changes(before.timetable, (_, _, _) => false)
-    and after.lost_days.all_changes(before.lost_days, (_, _, _) => false)
+  // A new table won't compile until it's listed here, so that someone decides who may change it.
+  State {
+    exam,
+    bells,
+    classes,
+    subjects,
+    timetable,
+    lost_days,
+    names: _,
+    counts: _,
+    loans: _,
+    notes: _,
+    notices: _,
+  } = after
+
+  is_untouched = exam == before.exam
+    and bells == before.bells
+    and classes.all_changes(before.classes, (_, _, _) => false)
+    and subjects.all_changes(before.subjects, (_, _, _) => false)
+    and timetable.all_changes(before.timetable, (_, _, _) => false)
+    and lost_days.all_changes(before.lost_days, (_, _, _) => false)
 
   is_untouched or is_by_principal(tx)
 }
