@@ -15,6 +15,7 @@ test "a teacher sees what they can borrow and what it would do, and asks"
     expect cell_text(tab, 2, 2) == "History / You're teaching"
     expect cell_text(tab, 3, 1) == "Science / Not counted"
     expect tab.texts(css("button.open small")) == ["2 to spare", "2 to spare"]
+    expect tab.texts(css(".colleagues .badge")) == ["2 to spare", "Not counted"]
 
     // History's tenth period moves from Tuesday to Thursday, and Maths's ninth comes a day sooner.
     tab.click("Ask for Fri 5 Mar, period 3")

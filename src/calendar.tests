@@ -33,6 +33,9 @@ test "the calendar lists lost days, and counts the weekdays that are left"
     expect staffroom.texts(css(".stats dd:first-of-type"))
       == ["2 left", "3 left", "4 left", "4 left", "4 left", "4 left"]
     expect staffroom.texts(css(".closed span")) == ["22", "23"]
+    expect staffroom.texts(css(".cut-short:not(.closed) span")) == ["4"]
+    expect staffroom.texts(css(".exam span")) == ["29"]
+    expect staffroom.attribute(css(".exam"), "style") == "grid-column-start: 1;"
     expect not staffroom.is_visible("Add lost days") and not staffroom.is_visible("Remove Holi")
 
     office.click("Remove Holi")

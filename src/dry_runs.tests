@@ -1,6 +1,8 @@
 import test_tabs { BrowserTab, css }
 import server/scenarios
-import ./loans { meera_asks, school_in_need }
+import ../share/school_time { slot }
+import ./calendar { holiday }
+import ./loans { Wish, meera_asks, school_in_need }
 import ./main { play }
 import ./school { School }
 
@@ -64,5 +66,21 @@ test "the principal is warned before each change that cancels a loan" with scena
     expect warns(tab, [5])
     tab.click("Go ahead")
     expect school.available() == (8, 10)
+  })
+}
+
+test "the principal is warned before calling off a trip that freed a borrower"
+    with scenarios, test_tabs {
+  play(() => {
+    school = school_in_need()
+    school.head.send(Server.calendar.add(LostDays { ..holiday(2), class_ids: [school.class_b] }))
+    wish = Wish { borrower_id: school.maths, lender_id: school.history, slot: slot(2, 2) }
+    school.ravi.send(Server.loans.accept(school.meera.send(Server.loans.ask(wish, none))))
+    tab = school.head.open_tab("/calendar")
+    tab.click("Remove Holiday")
+    tab.click("Remove")
+    expect tab.is_visible("This would cancel 1 loan")
+    tab.click("Go ahead")
+    expect school.available() == (7, 12)
   })
 }

@@ -62,3 +62,14 @@ test "a teacher reads why they were declined, and dismisses it" with scenarios, 
     expect tab.count(css(".notices p")) == 0
   })
 }
+
+test "a lender hears that a period is theirs again" with scenarios {
+  play(() => {
+    school = school_in_need()
+    id = meera_asks(school, 5)
+    school.ravi.send(Server.loans.accept(id))
+    school.meera.send(Server.loans.give_back(id))
+    expect news_for(school.ravi) == ["Meera Iyer has given back 9A on Fri 5 Mar, period 3."]
+    expect news_for(school.meera).is_empty()
+  })
+}

@@ -82,6 +82,9 @@ test "the subjects that are furthest behind are listed first" with scenarios, te
     expect tab.is_visible("Exams begin on Mon 29 Mar, in 28 days.")
     expect tab.texts(css(".stats dd")) == ["2", "1", "1", "0", "1"]
     expect tab.texts(css("tbody strong")) == ["Maths", "Science", "Maths", "History", "Science"]
+    expect tab.texts(css("tbody td:nth-of-type(2)")) == ["9A", "9B", "9B", "9A", "9A"]
+    expect tab.texts(css("tbody td:nth-of-type(4)")) == ["9", "9", "4", "6", ""]
+    expect tab.texts(css("tbody td:nth-of-type(5)")) == ["7", "8", "4", "12", ""]
     expect tab.texts(css("tbody .badge"))
       == ["2 periods short", "1 period short", "None to spare", "6 to spare", "Not counted"]
     expect tab.texts(css(".finish > span"))

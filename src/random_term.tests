@@ -32,7 +32,7 @@ type Step =
   | lose(Subject, Ahead, from: Hour)
   | place(Subject, Weekday, Hour)
   | move_exam(Ahead)
-  | sleep
+  | sleep(nights: Weekday)
 
 fn class_of(subject: Int) -> Text { subject_ids[subject].cut(' ').0 }
 fn date_of(day: Int) -> Date { days_after(march(1), day - 1) }
@@ -144,14 +144,14 @@ fn take_step(edit db: State, edit model: Model, step: Step) {
       model.exam = model.today + ahead + 10
       term.move_exam(edit db, date_of(model.exam), model.now())
     }
-    :sleep => {
-      if model.today + 2 >= model.exam { return }
+    :sleep(nights) => {
+      if model.today + nights >= model.exam { return }
       for subject in model.needed.keys() {
-        held = model.lessons(subject, model.today + 2).size
+        held = model.lessons(subject, model.today + nights + 1).size
         model.needed[subject] = max(0, (model.needed.get(subject) else 0) - held)
       }
 
-      model.today += 1
+      model.today += nights
     }
   }
 }

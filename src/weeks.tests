@@ -38,6 +38,8 @@ test "a teacher's week has their own lessons with every class" with scenarios, t
     expect tab.texts(css("tbody strong")) == ["9A", "9A", "9B"]
       and cell_text(tab, 2, 2) == "9B / Maths"
     expect tab.count(css(".over")) == 1
+    expect tab.texts(css("tbody th small"))
+      == ["Today", "2 Mar", "3 Mar", "4 Mar", "5 Mar", "6 Mar"]
   })
 }
 
