@@ -11,7 +11,7 @@ It's written in Stet, and needs Node 22.15 or later.
 
     ADMIN_EMAIL=you@example.com ADMIN_PASSWORD=a-long-password stet run
 
-Open http://127.0.0.1:8081 and sign in with those, as the principal. The first screen lists what to set up. Until a mail relay is set, invitations and other mail are printed by the server. Nobody can join without an invitation, and any principal can demote or disable another.
+Open http://127.0.0.1:8080 and sign in with those, as the principal. The first screen lists what to set up. Until a mail relay is set, invitations and other mail are printed by the server. Nobody can join without an invitation, and any principal can demote or disable another.
 
 ## What's proved, and what's tested
 NOTES.md has the rules. `stet prove` checks the proofs, and `stet test --scripts` runs the tests.

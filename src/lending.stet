@@ -99,6 +99,7 @@ fn cancel(edit db: State, id: Str, reason: Obstacle, now: Moment) {
   db.loans.put(id, Loan { ..loan, status: :cancelled(reason), changed_at: now })
 }
 
+// Nothing differs but that some loans are cancelled, which the proofs of `State.rules` rely on.
 spec fn only_cancels(before: State, after: State) -> Bool {
   identical(after, State { ..before, loans: after.loans }) and every id: Text {
     match (before.loans.row(id), after.loans.row(id)) {

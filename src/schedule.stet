@@ -35,7 +35,7 @@ pub fn loan_of(db: State, class_id: Str, slot: Slot) -> Loan? {
   (try db.loans.find(it => it.lent, (slot, class_id))).1
 }
 
-// The subject that has this period, unless it's lost.
+// The subject that has this period once loans are counted, whether or not it's lost.
 pub fn holder_of(db: State, class_id: Str, slot: Slot) -> Text? {
   owner = try owner_of(db, class_id, slot)
   loan_of(db, class_id, slot)?.borrower.subject_id else owner

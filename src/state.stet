@@ -60,8 +60,8 @@ pub State is saved_state.Stored {
     notices.tell_teachers(before, edit after, edit tx)
   }
 
-  // This runs after every change, and nothing is saved if a rule is broken. state.tests breaks each
-  // of them on purpose. It's also proved that no mutation breaks those that say `keeps_rule`.
+  // This runs after every change, and nothing is saved if a rule is broken. state.tests tries each
+  // on a bad change. It's also proved that no mutation breaks those that say `keeps_rule`.
   fn rules(before: State, after: State, edit tx: saved_state.Tx) {
     setup = changes.setup_is_by_principal(before, after, tx)
     kept_setup = tx.keeps_rule("only the principal sets up the school", setup)

@@ -71,7 +71,7 @@ def add_class(head, number, teacher_ids):
     """Each teacher has four classes, a period apart. Returns the ids of the class's subjects."""
     class_id = head.call("classes/add", name=f"{6 + number // 8}{'ABCDEFGH'[number % 8]}")
     subject_ids = [
-        head.call("subjects/add", class_id=class_id, details={"name": f"Subject {i}", "teacher_id": id})
+        head.call("subjects/add", class_id=class_id, details={"name": str(i), "teacher_id": id})
         for i, id in enumerate(teacher_ids)
     ]
     for weekday in range(1, 7):
@@ -104,7 +104,7 @@ def run_school():
 
     teachers = [invited(head, number) for number in range(CLASSES // 4 * SUBJECTS)]
     teacher_ids = [teacher.call("account/me")["id"] for teacher in teachers]
-    teams = [slice(number // 4 * SUBJECTS, (number // 4 + 1) * SUBJECTS) for number in range(CLASSES)]
+    teams = [slice(n // 4 * SUBJECTS, (n // 4 + 1) * SUBJECTS) for n in range(CLASSES)]
     classes = [add_class(head, number, teacher_ids[team]) for number, team in enumerate(teams)]
     for team, subject_ids in zip(teams, classes):
         for teacher, id in zip(teachers[team], subject_ids):
@@ -122,9 +122,14 @@ def run_school():
     assert all(it["outlook"]["available"] < 250 for it in head.call("progress/of_school"))
 
 
-settings = {"DATA": "data", "SMTP": "log", "ADMIN_EMAIL": "principal@example.com", "ADMIN_PASSWORD": PASSWORD}
+settings = os.environ | {
+    "DATA": "data",
+    "SMTP": "log",
+    "ADMIN_EMAIL": "principal@example.com",
+    "ADMIN_PASSWORD": PASSWORD,
+}
 with open("server.log", "w") as log:
-    server = subprocess.Popen([os.environ["PROGRAM"]], env=os.environ | settings, stdout=log, stderr=log)
+    server = subprocess.Popen([os.environ["PROGRAM"]], env=settings, stdout=log, stderr=log)
 try:
     wait_for(is_serving)
     run_school()

@@ -38,7 +38,12 @@
 @media screen and (max-width: 60rem) {
   .period-grid, .period-grid tbody { display: block; height: auto }
   .period-grid thead { display: none }
-  .period-grid tr { display: grid; grid-template-columns: repeat(4, 1fr); gap: 4px; margin-bottom: 1rem }
+  .period-grid tr {
+    display: grid;
+    grid-template-columns: repeat(4, 1fr);
+    gap: 4px;
+    margin-bottom: 1rem;
+  }
   .period-grid tbody th { grid-column: 1 / -1 }
   .period-grid th :global(small) { display: inline; margin-inline-start: 0.5rem }
   .period-grid tbody td { position: relative; min-width: 0 }
@@ -49,6 +54,9 @@
     font-size: 0.65rem;
     color: var(--muted-foreground);
   }
-  .period-grid :global(.period) { padding: 0.9rem 0.3rem 0.3rem; font-size: clamp(0.68rem, 3vw, 0.875rem) }
+  .period-grid :global(.period) {
+    padding: 0.9rem 0.3rem 0.3rem;
+    font-size: clamp(0.68rem, 3vw, 0.875rem);
+  }
   .period-grid :global(.period small) { font-size: inherit }
 }

@@ -18,5 +18,11 @@ h3 { margin: 0; font: inherit; font-weight: 600 }
 
 @media (max-width: 40rem) {
   .loan { display: grid; gap: 0.5rem }
-  .when { display: flex; align-items: baseline; gap: 0.5rem; width: fit-content; padding-inline: 0.6rem }
+  .when {
+    display: flex;
+    align-items: baseline;
+    gap: 0.5rem;
+    width: fit-content;
+    padding-inline: 0.6rem;
+  }
 }

@@ -14,5 +14,14 @@
   border-radius: var(--radius);
 }
 .subjects li:has([aria-pressed=true]) { box-shadow: inset 0 0 0 2px var(--ink) }
-.subjects .pick { display: grid; flex: 1; justify-content: start; gap: 0; padding: 0.5rem 0.75rem; background: none; color: inherit; text-align: start }
+.subjects .pick {
+  display: grid;
+  flex: 1;
+  justify-content: start;
+  gap: 0;
+  padding: 0.5rem 0.75rem;
+  background: none;
+  color: inherit;
+  text-align: start;
+}
 .subjects small { color: inherit }
