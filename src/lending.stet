@@ -86,10 +86,33 @@ pub fn cancel_impossible_loans(edit db: State, now: Moment) {
       if conflict(db, loan, now) is some(reason) { cancel(edit db, id, reason, now) }
     }
 
+    take_back_needed_periods(edit db, now)
+  }
+}
+
+// Gives each lender who is behind their periods back, the last accepted first, until they're on
+// time. That may put a borrower behind in turn.
+fn take_back_needed_periods(edit db: State, now: Moment) {
+  claim only_cancels(old db, db)
+
+  var is_settled = false
+  while not is_settled {
+    invariant only_cancels(old db, db)
+
+    is_settled = true
+
+    // If one of these falls behind, the next round starts again from the loan that they made last.
+    var on_time = Set<Text>()
     for (id, loan) in open_loans(db, now).sorted_by(((_, it)) => it.changed_at).reversed() {
       invariant only_cancels(old db, db)
 
-      if reason_to_cancel(db, loan, now) is some(reason) { cancel(edit db, id, reason, now) }
+      if loan.status != :accepted or on_time.has(loan.lender.subject_id) { continue }
+      if shortfall(db, loan, now) is some(reason) {
+        cancel(edit db, id, reason, now)
+        is_settled = false
+      } else {
+        on_time.add(loan.lender.subject_id)
+      }
     }
   }
 }

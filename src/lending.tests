@@ -83,6 +83,18 @@ test "a loan that depended on a cancelled one is cancelled too" {
   expect settled(db) == [:cancelled(:lender_cannot_spare), :cancelled(:lender_cannot_spare)]
 }
 
+test "a lender whom a cancellation puts behind also gets the last accepted back first" {
+  var db = ravi_needs(11)
+  put_count(edit db, "9A Maths", 6)
+  put_loan(edit db, "9A Maths", "9A Science", slot(8, 1))
+  put_loan(edit db, "9A History", "9A Maths", slot(5, 3))
+  put_loan(edit db, "9A Maths", "9A Science", slot(15, 1))
+  expect settled(db) == [:accepted, :accepted, :accepted]
+  put_count(edit db, "9A History", 12)
+  expect settled(db)
+    == [:accepted, :cancelled(:lender_cannot_spare), :cancelled(:lender_cannot_spare)]
+}
+
 test "a lender who gets a period back gives up what they'd borrowed at that time" {
   var db = ravi_needs(1)
   put_count(edit db, "9B Maths", 3)
