@@ -14,21 +14,28 @@ pub fn obstacle(db: State, loan: Loan, now: Moment) -> Obstacle? {
 
 // The obstacles that no count could remove.
 fn conflict(db: State, loan: Loan, now: Moment) -> Obstacle? {
-  Loan { class_id, slot, lender, borrower, status, .. } = loan
-  if slot < next_slot(db.bells, now) { return :begun }
-  if not (db.exam is some(exam) and slot.date < exam) { return :exam_time }
-  if schedule.lost_to(db, class_id, slot) is not none { return :period_lost }
-  if schedule.owner_of(db, class_id, slot) != lender.subject_id { return :timetable_changed }
-  if not (still_teaches(db, lender, class_id) and still_teaches(db, borrower, class_id)) {
-    return :teacher_changed
-  }
-
+  if lapse(db, loan, now) is some(found) { return found }
+  Loan { class_id, slot, borrower, status, .. } = loan
   if status != :accepted and schedule.loan_of(db, class_id, slot) is not none {
     return :already_lent
   }
 
   if schedule.other_class(db, borrower.teacher_id, class_id, slot) is not none {
     return :borrower_busy
+  }
+
+  none
+}
+
+// The obstacles that don't depend on any other loan.
+fn lapse(db: State, loan: Loan, now: Moment) -> Obstacle? {
+  Loan { class_id, slot, lender, borrower, .. } = loan
+  if slot < next_slot(db.bells, now) { return :begun }
+  if not (db.exam is some(exam) and slot.date < exam) { return :exam_time }
+  if schedule.lost_to(db, class_id, slot) is not none { return :period_lost }
+  if schedule.owner_of(db, class_id, slot) != lender.subject_id { return :timetable_changed }
+  if not (still_teaches(db, lender, class_id) and still_teaches(db, borrower, class_id)) {
+    return :teacher_changed
   }
 
   none
@@ -76,18 +83,34 @@ pub fn all_loans_stand(db: State, now: Moment) -> Bool {
 pub fn cancel_impossible_loans(edit db: State, now: Moment) {
   claim only_cancels(old db, db)
 
+  // These go before the rest. Until then, whoever has taken a subject over would look busy in the
+  // periods that it had borrowed.
+  for (id, loan) in open_loans(db, now) {
+    invariant only_cancels(old db, db)
+
+    if lapse(db, loan, now) is some(reason) { cancel(edit db, id, reason, now) }
+  }
+
   while not all_loans_stand(db, now) {
     invariant only_cancels(old db, db)
 
     // Conflicts go first, since the periods that they give back may be all that a lender needs.
-    for (id, loan) in open_loans(db, now) {
+    while first_conflict(db, now) is some((id, reason)) {
       invariant only_cancels(old db, db)
 
-      if conflict(db, loan, now) is some(reason) { cancel(edit db, id, reason, now) }
+      cancel(edit db, id, reason, now)
     }
 
     take_back_needed_periods(edit db, now)
   }
+}
+
+fn first_conflict(db: State, now: Moment) -> (Text, Obstacle)? {
+  for (id, loan) in open_loans(db, now) {
+    if conflict(db, loan, now) is some(reason) { return (id, reason) }
+  }
+
+  none
 }
 
 // Gives each lender who is behind their periods back, the last accepted first, until they're on

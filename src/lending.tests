@@ -114,6 +114,16 @@ test "a loan ends if the trip that freed its borrower is called off" {
   expect settled(db) == [:cancelled(:borrower_busy)]
 }
 
+test "a teacher who takes a subject over isn't busy in the periods that it had borrowed" {
+  var db = ravi_needs(1)
+  put_count(edit db, "9B Maths", 1)
+  db.timetable.put((5, 3, "9B"), "9B Maths")
+  put_loan(edit db, "9B Maths", "9B Science", slot(5, 3))
+  put_loan(edit db, "9A History", "9A Maths", slot(5, 3))
+  _ = db.subjects.update("9A Maths", subject => { subject.teacher_id = "anjali" })
+  expect settled(db) == [:accepted, :cancelled(:teacher_changed)]
+}
+
 test "a loan whose period has begun is left as it is" {
   var db = ravi_needs(99)
   put_loan(edit db, "9A History", "9A Maths", slot(5, 3))
