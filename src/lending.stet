@@ -83,9 +83,11 @@ pub fn all_loans_stand(db: State, now: Moment) -> Bool {
 pub fn cancel_impossible_loans(edit db: State, now: Moment) {
   claim only_cancels(old db, db)
 
+  at_first = open_loans(db, now).sorted_by(((_, it)) => it.changed_at)
+
   // These go before the rest. Until then, whoever has taken a subject over would look busy in the
   // periods that it had borrowed.
-  for (id, loan) in open_loans(db, now) {
+  for (id, loan) in at_first {
     invariant only_cancels(old db, db)
 
     if lapse(db, loan, now) is some(reason) { cancel(edit db, id, reason, now) }
@@ -103,6 +105,28 @@ pub fn cancel_impossible_loans(edit db: State, now: Moment) {
 
     take_back_needed_periods(edit db, now)
   }
+
+  // A later cancellation may have removed the need for an earlier one.
+  while first_misjudged(db, at_first, now) is some((id, loan)) { db.loans.put(id, loan) }
+}
+
+// The first of these loans that was cancelled for a reason that no longer holds, as it should be.
+fn first_misjudged(db: State, at_first: [(Text, Loan)], now: Moment) -> (Text, Loan)? {
+  for (id, was) in at_first {
+    some(:cancelled(given)) = db.loans.get(id)?.status else continue
+    reason = reason_not_to_restore(db, was, now) else return (id, was)
+    if reason != given {
+      return (id, Loan { ..was, status: :cancelled(reason), changed_at: now })
+    }
+  }
+
+  none
+}
+
+// An accepted loan is only put back if it could be accepted afresh.
+fn reason_not_to_restore(db: State, was: Loan, now: Moment) -> Obstacle? {
+  request = Loan { ..was, status: :asked }
+  if was.status == :accepted { obstacle(db, request, now) } else { conflict(db, request, now) }
 }
 
 fn first_conflict(db: State, now: Moment) -> (Text, Obstacle)? {

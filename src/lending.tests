@@ -105,6 +105,19 @@ test "a lender who gets a period back gives up what they'd borrowed at that time
   expect settled(db) == [:cancelled(:lender_cannot_spare), :cancelled(:borrower_busy)]
 }
 
+test "a loan is spared if another cancellation gives its lender the period that they need" {
+  var db = ravi_needs(10)
+  put_count(edit db, "9B Maths", 3)
+  put_loan(edit db, "9B Maths", "9B Science", slot(2, 2))
+  put_loan(edit db, "9A History", "9A Maths", slot(2, 2))
+  put_loan(edit db, "9A History", "9A Science", slot(5, 3))
+  expect settled(db) == [:accepted, :accepted, :accepted]
+
+  // Meera and Ravi each lose a period. Once she has 9B back, she can't take his class as well.
+  db.lost_days.put("holiday", holiday(9))
+  expect settled(db) == [:cancelled(:lender_cannot_spare), :cancelled(:borrower_busy), :accepted]
+}
+
 test "a loan ends if the trip that freed its borrower is called off" {
   var db = ravi_needs(1)
   db.lost_days.put("trip", LostDays { ..holiday(2), class_ids: ["9B"] })
