@@ -14,7 +14,7 @@
 5. A teacher borrows only for their own subject, and only from a colleague who teaches the same class.
 6. Only the principal changes the exam date, the bells, the lost days, the classes, their subjects and the weekly timetable.
 7. Only a subject's teacher says how many periods it still needs.
-8. Once a period has begun, nobody can ask for it, lend it or give it back.
+8. Once a period has begun, nobody can ask for it, lend it or give it back, and its loan isn't cancelled. Changing the bells doesn't reopen it.
 9. Who may see what:
    - A visitor sees only the sign-in form. Nobody joins without the principal's invitation.
    - Every teacher sees the timetables, the calendar, each subject's progress, and who has been lent a period.
@@ -24,6 +24,7 @@
 ## Other rules that a user would notice
 - Dates and times are India's, wherever the server or the browser is.
 - The week runs from Monday to Saturday, with up to ten periods a day.
+- New bells apply at once to the periods that haven't begun. A period that's added after the day's last bell can be lent from the next day.
 - The principal may teach too, and then lends and borrows as anyone does.
 - Lost days may be for the whole school or some classes, and for all day or some periods. A teacher whose class has lost a period is free to borrow another class then.
 - The exam date has to be after today and within a year. Once it has come, counts stop going down and nothing can be lent until the principal sets the next.

@@ -1,6 +1,5 @@
 // The tests that `State.rules` puts to each change, by comparing the rows before and after it.
 import server/saved_state { Tx }
-import ../share/school_time { next_slot }
 import ./projection
 import ./roles { Role }
 import ./rows { Loan }
@@ -19,6 +18,7 @@ pub fn setup_is_by_principal(before: State, after: State, tx: Tx) -> Bool {
   State {
     exam,
     bells,
+    last_bell_change,
     classes,
     subjects,
     timetable,
@@ -32,6 +32,7 @@ pub fn setup_is_by_principal(before: State, after: State, tx: Tx) -> Bool {
 
   is_untouched = exam == before.exam
     and bells == before.bells
+    and last_bell_change == before.last_bell_change
     and classes.all_changes(before.classes, (_, _, _) => false)
     and subjects.all_changes(before.subjects, (_, _, _) => false)
     and timetable.all_changes(before.timetable, (_, _, _) => false)
@@ -110,6 +111,6 @@ pub fn loans_are_ended_by_their_teachers(before: State, after: State, tx: Tx) ->
 pub fn loans_are_still_to_come(before: State, after: State, tx: Tx) -> Bool {
   after.loans.all_changes(before.loans, (_, _, saved) => {
     loan = saved else return true
-    loan.slot >= next_slot(after.bells, tx.now)
+    loan.slot >= after.next_slot(tx.now)
   })
 }

@@ -1,6 +1,6 @@
 // What the rules in state.stet come to for a teacher. Nothing here runs. Each is proved of any
 // saved rows that those rules let through.
-import ../share/school_time { Slot, next_slot }
+import ../share/school_time { Slot }
 import ./lending
 import ./projection
 import ./schedule
@@ -12,7 +12,7 @@ pub proof fn no_lender_is_late(db: State, now: Moment, loan_id: Text) {
   require lending.all_loans_stand(db, now)
   claim if db.loans.row(loan_id) is some(loan)
       and loan.status == :accepted
-      and loan.slot >= next_slot(db.bells, now) {
+      and loan.slot >= db.next_slot(now) {
     projection.outlook(db, loan.lender.subject_id, now) is some(outlook)
       and db.exam is some(exam)
       and (outlook.finish is :done or (outlook.finish is :on(date) and date < exam))
@@ -22,7 +22,7 @@ pub proof fn no_lender_is_late(db: State, now: Moment, loan_id: Text) {
 // In no period that's still to come do two classes have the same teacher.
 pub proof fn no_teacher_has_two_classes(db: State, now: Moment, slot: Slot, a: Text, b: Text) {
   require lending.all_loans_stand(db, now) and timetable.first_clash(db) is none
-  require slot >= next_slot(db.bells, now) and db.classes.has(a) and db.classes.has(b) and a != b
+  require slot >= db.next_slot(now) and db.classes.has(a) and db.classes.has(b) and a != b
   claim if schedule.teacher_of(db, a, slot) is some(teacher_id) {
     schedule.teacher_of(db, b, slot) != teacher_id
   }

@@ -1,6 +1,5 @@
 // When a period may be lent, and what becomes of a loan that stops being possible.
 import ../share/loan_status { Obstacle }
-import ../share/school_time { next_slot }
 import ./projection
 import ./rows { Loan, Party }
 import ./schedule
@@ -30,7 +29,7 @@ fn conflict(db: State, loan: Loan, now: Moment) -> Obstacle? {
 // The obstacles that don't depend on any other loan.
 fn lapse(db: State, loan: Loan, now: Moment) -> Obstacle? {
   Loan { class_id, slot, lender, borrower, .. } = loan
-  if slot < next_slot(db.bells, now) { return :begun }
+  if slot < db.next_slot(now) { return :begun }
   if not (db.exam is some(exam) and slot.date < exam) { return :exam_time }
   if schedule.lost_to(db, class_id, slot) is not none { return :period_lost }
   if schedule.owner_of(db, class_id, slot) != lender.subject_id { return :timetable_changed }
@@ -59,14 +58,12 @@ fn shortfall(db: State, loan: Loan, now: Moment) -> Obstacle? {
 pub fn open_loans(db: State, now: Moment) -> List<(Text, Loan)> {
   claim every (id, loan) in result { db.loans.row(id) == loan }
   claim every id: Text {
-    if db.loans.row(id) is some(loan)
-        and loan.status.is_open()
-        and loan.slot >= next_slot(db.bells, now) {
+    if db.loans.row(id) is some(loan) and loan.status.is_open() and loan.slot >= db.next_slot(now) {
       result.has((id, loan))
     }
   }
 
-  db.loans.all_by(it => it.open).from(next_slot(db.bells, now).rank()).to_list()
+  db.loans.all_by(it => it.open).from(db.next_slot(now).rank()).to_list()
 }
 
 // A request that the lender can't spare stays open, since they may yet lower their count.

@@ -2,7 +2,7 @@
 import fields
 import time { Date }
 import server/backend { Now, User }
-import ../share/school_time { Slot, days_after, first_slot, next_slot, today }
+import ../share/school_time { Slot, days_after, first_slot, today }
 import ./access
 import ./account
 import ./borrowing { Effect }
@@ -82,7 +82,7 @@ fn side(db: State, user: User, loan_id: Str, party: Party) -> Side {
 }
 
 fn stage_of(db: State, loan: Loan, now: Moment) -> Stage {
-  has_begun = loan.slot < next_slot(db.bells, now)
+  has_begun = loan.slot < db.next_slot(now)
   match loan.status {
     :asked => if has_begun { :unanswered } else { :waiting }
     :accepted => if has_begun { :held } else { :agreed }

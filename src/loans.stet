@@ -4,7 +4,7 @@ import server/backend { Tx, User }
 import server/private_rows { Private }
 import ../share/loan_status { Status }
 import ../share/names { NoteText }
-import ../share/school_time { Slot, next_slot }
+import ../share/school_time { Slot }
 import ./access
 import ./account
 import ./lending
@@ -93,7 +93,7 @@ fn refuse_obstacle(db: State, tx: Tx, request: Loan) {
 // A screen may be out of date, so this says what has happened to the loan since.
 fn check_status(db: State, tx: Tx, loan: Loan, expected: Status) {
   if loan.status != expected { fail calls.invalid(what_happened(db, loan, tx.user_id)) }
-  if loan.slot < next_slot(db.bells, tx.now) {
+  if loan.slot < db.next_slot(tx.now) {
     fail calls.invalid(loan_text.explain(db, loan, :begun, tx.user_id))
   }
 }

@@ -3,7 +3,7 @@ import calls { Edit }
 import time { Date }
 import server/backend { Now, Tx, User }
 import ../share/outlook { Outlook, PeriodCount }
-import ../share/school_time { next_slot, today }
+import ../share/school_time { today }
 import ./access
 import ./classes
 import ./projection
@@ -53,9 +53,5 @@ export mutation set_count(
 }
 
 pub fn save_count(edit db: State, subject_id: Str, periods: PeriodCount, now: Moment) {
-  db.counts.put(subject_id, Count {
-    periods,
-    start: next_slot(db.bells, now),
-    counted_on: today(now),
-  })
+  db.counts.put(subject_id, Count { periods, start: db.next_slot(now), counted_on: today(now) })
 }

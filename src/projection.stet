@@ -1,6 +1,6 @@
 // Works out when each subject will finish its syllabus.
 import ../share/outlook { Finish, Outlook, PeriodCount }
-import ../share/school_time { Slot, days_after, first_slot, next_slot }
+import ../share/school_time { Slot, days_after, first_slot }
 import ./rows { Count }
 import ./schedule { periods_of }
 import ./state { State }
@@ -12,7 +12,7 @@ pub fn outlook(db: State, subject_id: Str, now: Moment) -> Outlook? {
   }
 
   needed = (try count_at(db, subject_id, now)).periods
-  (next, exam) = (next_slot(db.bells, now), first_slot(try db.exam))
+  (next, exam) = (db.next_slot(now), first_slot(try db.exam))
   coming = periods_of(db, subject_id, next, exam)
   finish: Finish = if needed == 0 {
     :done
@@ -34,7 +34,7 @@ fn late_finish(db: State, subject_id: Str, start: Slot, short_by: Int) -> Finish
 // A subject's count, less the periods that it has had since. It has none once the exams begin.
 pub fn count_at(db: State, subject_id: Str, now: Moment) -> Count? {
   count = try db.counts.get(subject_id)
-  next = max(count.start, next_slot(db.bells, now))
+  next = max(count.start, db.next_slot(now))
   held = periods_of(db, subject_id, count.start, min(next, first_slot(try db.exam))).size
   Count { ..count, periods: PeriodCount.of(count.periods - held) else 0, start: next }
 }

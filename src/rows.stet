@@ -7,6 +7,9 @@ import ../share/names { NoteText, SubjectName }
 import ../share/outlook { PeriodCount }
 import ../share/school_time { Slot }
 
+// `next` is the first period that hadn't begun when the bells were changed.
+pub data BellChange { made_on: Date, next: Slot }
+
 // A subject as it's taught to one class. Those that share a name share a color.
 pub data Subject { class_id: Text, name: SubjectName, teacher_id: Text, color: Int }
 

@@ -7,12 +7,14 @@ import server/store
 import ../share/loan_status { Status }
 import ../share/lost_days { LostDays }
 import ../share/names { ClassName, UserName }
-import ../share/school_time { Bells, Period, usual_bells }
+import ../share/school_time { Bells, Period, Slot, today, usual_bells }
 import ./changes
 import ./lending
 import ./notices
 import ./roles { Role }
-import ./rows { Count, Loan, LoanIndexes, LostDayIndexes, Note, Subject, SubjectIndexes }
+import ./rows {
+  BellChange, Count, Loan, LoanIndexes, LostDayIndexes, Note, Subject, SubjectIndexes,
+}
 import ./timetable { first_clash, is_well_formed }
 
 pub type State {
@@ -20,6 +22,7 @@ pub type State {
   pub names: store.Table<Text, UserName> = store.Table(),
   pub exam: Date? = none,  // The first day of the exams, which has no lessons.
   pub bells: Bells = usual_bells,
+  pub last_bell_change: BellChange? = none,
   pub classes: store.Table<Text, ClassName> = store.Table(),  // by id
   pub subjects: store.Table<Text, Subject, store.InMemory, SubjectIndexes> = store.Table(),
 
@@ -37,6 +40,15 @@ pub type State {
 }
 
 pub State is store.Tables
+
+// The first period that hasn't begun. One that began by earlier bells doesn't begin again.
+pub fn State.next_slot(self, now: Moment) -> Slot {
+  by_bells = school_time.next_slot(@bells, now)
+  change = @last_bell_change else return by_bells
+
+  // A change from the future was made while the clock was wrong, and mustn't stop all lending.
+  if change.made_on <= today(now) { max(by_bells, change.next) } else { by_bells }
+}
 
 pub const database = saved_state.Database<State>.new()
 
@@ -100,6 +112,9 @@ pub State is saved_state.Stored {
 
     in_time = changes.loans_are_still_to_come(before, after, tx)
     tx.guard_rule("a loan is fixed once its period has begun", in_time)
+
+    stays_begun = after.next_slot(tx.now) >= before.next_slot(tx.now)
+    tx.guard_rule("a period that has begun stays begun", stays_begun)
 
     // guarantees.stet proves that this test is enough.
     all_stand = lending.all_loans_stand(after, tx.now)

@@ -31,12 +31,13 @@ fn set_up(edit db: State, part: Int) {
     2 => db.bells = bells_at(["09:00", "10:00", "11:00"])
     3 => _ = db.subjects.update("9A Maths", subject => { subject.name = "Algebra" })
     4 => db.lost_days.put("holi", holiday(22))
+    5 => db.last_bell_change = BellChange { made_on: march(2), next: slot(3, 1) }
     else => db.timetable.remove((1, 1, "9A"))
   }
 }
 
 test "only the principal sets up the school" {
-  part = each(0..6)
+  part = each(0..7)
   expect broken_rule("principal", db => set_up(edit db, part)) is none
   expect broken_rule("meera", db => set_up(edit db, part))
     == "only the principal sets up the school"
@@ -126,6 +127,15 @@ test "nobody declines or gives back for someone else" {
 test "a loan is fixed once its period has begun" {
   expect broken_rule("ravi", db => set_status(edit db, "lapsed", :accepted))
     == "a loan is fixed once its period has begun"
+}
+
+test "a period that has begun stays begun" {
+  evening = bells_at(["17:00", "17:40", "18:20"])
+  expect broken_rule("principal", db => db.bells = evening) == "a period that has begun stays begun"
+  expect broken_rule("principal", db => {
+    db.bells = evening
+    db.last_bell_change = BellChange { made_on: march(2), next: slot(3, 1) }
+  }) is none
 }
 
 // A change can't break this rule, since it ends by cancelling such a loan. So this asks what the

@@ -5,6 +5,7 @@ import server/backend { Now, Staff, Tx, User }
 import ../share/school_time { Bells, days_after, today }
 import ./access
 import ./projection
+import ./rows { BellChange }
 import ./state { State }
 
 pub data Term { today: Date, exam: Date?, bells: Bells }
@@ -28,14 +29,19 @@ pub fn move_exam(edit db: State, date: Date, now: Moment) {
   db.exam = date
 }
 
-export mutation set_bells(_: Staff, edit db: State, bells: Edit<Bells>) -> Bells {
-  db.bells = bells.over(db.bells)
+export mutation set_bells(_: Staff, edit db: State, edit tx: Tx, bells: Edit<Bells>) -> Bells {
+  change_bells(edit db, bells.over(db.bells), tx.now)
+  db.bells
+}
+
+pub fn change_bells(edit db: State, bells: Bells, now: Moment) {
   for (_, period, class_id) in db.timetable.all().keys() {
-    if period > db.bells.size {
+    if period > bells.size {
       class_name = access.class_name(db, class_id)
       fail calls.invalid("{class_name} still has a subject in period {period}. Clear that first.")
     }
   }
 
-  db.bells
+  db.last_bell_change = BellChange { made_on: today(now), next: db.next_slot(now) }
+  db.bells = bells
 }

@@ -1,8 +1,11 @@
 import test_tabs
 import server/scenarios
-import ../share/school_time { bells_at, march }
+import ../share/school_time { bells_at, march, moment, slot, usual_bells }
 import ./account { principal }
+import ./loan_lists
+import ./loans { Wish, meera_asks, school_in_need }
 import ./main { play }
+import ./school { set_count, skip_days, small_state }
 
 test "the exam has to be after today, and within a year" with scenarios, test_tabs {
   play(() => {
@@ -39,4 +42,35 @@ test "the principal adds a period, whose bell has to come last" with scenarios, 
     tab.click("Save bells")
     expect principal().send(Server.term.current()).bells[7..] == bells_at(["14:00", "14:40"])
   })
+}
+
+test "a period that has begun stays begun when its bell is put back" with scenarios {
+  play(() => {
+    school = school_in_need()
+    lent = meera_asks(school, 5)
+    school.ravi.send(Server.loans.accept(lent))
+    wish = Wish { borrower_id: school.maths, lender_id: school.history, slot: slot(4, 2) }
+    unanswered = school.meera.send(Server.loans.ask(wish, none))
+
+    // Each time, the day's lessons are over when the principal moves them all to the evening.
+    (morning, evening) = (usual_bells, bells_at(["17:00", "17:40", "18:20"]))
+    begun = "That period has already begun."
+    skip_days(3)
+    _ = school.head.send(Server.term.set_bells(Edit.of(morning, evening)))
+    expect school.ravi.send(Server.loans.accept(unanswered)) fails e and e.message == begun
+    _ = school.head.send(Server.term.set_bells(Edit.of(evening, morning)))
+
+    skip_days(1)
+    _ = school.head.send(Server.term.set_bells(Edit.of(morning, evening)))
+    expect school.meera.send(Server.loans.give_back(lent)) fails e and e.message == begun
+    expect (school.outlook(school.maths).needed, school.outlook(school.history).needed) == (7, 8)
+    set_count(school.ravi, school.history, 99)
+    expect school.head.send(Server.loan_lists.register()).size == 1
+  })
+}
+
+test "bells that were changed while the clock was fast don't close the days in between" {
+  var db = small_state()
+  change_bells(edit db, usual_bells, moment(20, "09:00"))
+  expect db.next_slot(moment(2, "09:00")) == slot(2, 2)
 }

@@ -1,7 +1,7 @@
 // One dated week, for a class or for a teacher.
 import time { Date }
 import server/backend { Now, User }
-import ../share/school_time { Bells, Slot, days_after, next_slot, slots_of_days, today }
+import ../share/school_time { Bells, Slot, days_after, slots_of_days, today }
 import ./access
 import ./schedule
 import ./state { State }
@@ -28,7 +28,7 @@ export query mine(user: User, db: State, now: Now, day: Date?) -> Week {
 }
 
 pub fn week_of(db: State, class_ids: [Text], day: Date?, now: Moment) -> Week {
-  next = next_slot(db.bells, now)
+  next = db.next_slot(now)
 
   // Counting from the day after puts a Sunday with the week that's about to begin.
   monday = days_after(day else next.date, 1).monday()
