@@ -1,204 +1,304 @@
-// Plays random terms at the small school, beside a slow model that shares no code with the app's.
-// The model numbers days from Monday 1 March, and takes each lesson off its count as it's held.
+// Plays random terms on the app and on a slow model, and compares the two after every change. The
+// model works out for itself which calls are allowed, and which loans are cancelled.
+import calls { Edit }
 import time { Date }
+import server/backend { Tx }
 import server/saved_state
+import ../share/loan_status { Status }
 import ../share/lost_days { LostDays }
-import ../share/outlook { Finish, Outlook }
+import ../share/outlook { Finish, Outlook, PeriodCount }
 import ../share/school_time { Slot, days_after, march }
 import ./calendar
 import ./lending
-import ./loans
+import ./loans { Wish }
 import ./progress
 import ./projection
-import ./school { loan, monday_afternoon, small_state }
+import ./roles { Role }
+import ./rows
+import ./schedule
+import ./school { monday_afternoon }
+import ./slow_model { Deal, Lesson, Model, Stage, class_of, lessons_of_days }
 import ./state { State }
 import ./term
 import ./weekly { Cell }
 
-const subject_ids: [Str] = ["9A Maths", "9A History", "9A Science", "9B Maths", "9B Science"]
-const teacher_ids: [Str] = ["meera", "ravi", "anjali", "meera", "anjali"]
+const class_ids: [Str] = ["9A", "9B"]
+const teacher_ids: [Str] = ["meera", "ravi", "anjali"]
 
-type Subject = Int where 0 <= it < 5
-type Ahead = Int where 1 <= it <= 14
-type Hour = Int where 1 <= it <= 3
+type Subject = Int where 0 <= it < 6
+type Ahead = Int where 0 <= it <= 14
+type Hour = Int where 1 <= it <= slow_model.max_hours
 type Spare = Int where -1 <= it <= 2
 type Weekday = Int where 1 <= it <= 6
+type Choice = Int where 0 <= it < 12
 
 // A subject stands for its class where a step needs one. A count is given as how many it leaves
 // spare, so that lenders are often close to their limit.
 type Step =
-  | borrow(borrower: Subject, first_choice: Ahead)
+  | borrow(Borrowing)
+  | ask(borrower: Subject, Ahead)
+  | accept(Choice)
   | count(Subject, Spare)
   | lose(Subject, Ahead, from: Hour)
   | place(Subject, Weekday, Hour)
   | move_exam(Ahead)
   | sleep(nights: Weekday)
 
-fn class_of(subject: Int) -> Text { subject_ids[subject].cut(' ').0 }
+// With `is_chained`, the lender then tries to borrow the other class in the period that they lent.
+data Borrowing { borrower: Subject, ahead: Ahead, is_chained: Bool }
+
+type Term { db: State, model: Model, subject_ids: List<Text>, changes: Int = 0 }
+
+// Three teachers each take both classes. Those have two or three periods a day, so most periods
+// have one teacher free.
+fn new_term() -> Term {
+  var db = State { exam: date_of(17) }, model = Model { exam: 17, teachers: [] }
+  subject_ids = List.filled_by(6, subject => Text("subject {subject}"))
+  for name in teacher_ids { db.names.put(name, name) }
+  for name in class_ids { db.classes.put(name, name) }
+  for subject, id in subject_ids {
+    (class_id, teacher_id) = (class_ids[class_of(subject)], teacher_ids[subject % 3])
+    db.subjects.put(id, rows.Subject { class_id, name: id, teacher_id, color: 0 })
+    model.teachers.push(teacher_id)
+  }
+
+  for class in 0..2 {
+    for Lesson { day, hour, .. } in lessons_of_days(class, 1, 6) {
+      if hour == 3 and day % 2 == class { continue }
+      subject = 3 * class + (day + hour + class * (1 + day % 2)) % 3
+      db.timetable.put((day, hour, class_ids[class]), subject_ids[subject])
+      model.weekly[(day, hour, class)] = subject
+    }
+  }
+
+  Term { db, model, subject_ids }
+}
+
 fn date_of(day: Int) -> Date { days_after(march(1), day - 1) }
+fn slot_of(lesson: Lesson) -> Slot { Slot { date: date_of(lesson.day), period: lesson.hour } }
 
-type Model {
-  today: Int = 1,
-  exam: Int = 29,
-  weekly: Map<(Int, Int, Text), Int> = Map(),  // by weekday, period and class
-  lost: Set<(Int, Int, Text)> = Set(),         // by day, period and class
-  lent_to: Map<(Int, Int, Text), Int> = Map(),
-  needed: Map<Int, Int> = Map(),
+// No two changes are made in the same millisecond, so it's clear which was accepted last.
+fn Term.now(self) -> Moment { monday_afternoon + 24h * (@model.today - 1) + 1ms * @changes }
+
+// Makes a change as the store does, and returns whether it was saved.
+fn Term.saves<E>(edit self, user_id: Str, change: fn(edit State, edit Tx) fails E) -> Bool {
+  @changes += 1
+  role = if user_id == "principal" { Role.principal } else { Role.teacher }
+  var after = copy @db, tx = saved_state.fake_tx(user_id, @now(), role.rank())
+  change(edit after, edit tx) catch _ { return false }
+  lending.cancel_impossible_loans(edit after, tx.now)
+  saved_state.run_rules(@db, after, edit tx)
+  expect tx.broken_rule is none
+  @db = after
+  true
 }
 
-fn Model.now(self) -> Moment { monday_afternoon + 24h * (@today - 1) }
+// ## Loans
 
-fn Model.owner(self, day: Int, hour: Int, class: Str) -> Int? {
-  if @lost.has((day, hour, class)) { none } else { @weekly.get(((day - 1) % 7 + 1, hour, class)) }
-}
+// Returns whether a request was made.
+fn Term.ask(edit self, borrower: Int, lesson: Lesson) -> Bool {
+  lender = @model.owner(lesson) else return false
+  var deal = Deal { id: "", lesson, lender, borrower, stage: :asked }
+  teacher_id = copy @model.teachers[borrower]
+  is_repeat = @model.deals.any(other => {
+    other.lesson == lesson
+      and other.stage is :asked
+      and @model.teachers[other.borrower] == teacher_id
+  })
 
-fn Model.taught(self, day: Int, hour: Int, class: Str) -> Int? {
-  owner = try @owner(day, hour, class)
-  @lent_to.get((day, hour, class)) else owner
-}
-
-// The day of each of a subject's lessons, after today and before `end`.
-fn Model.lessons(self, subject: Int, end: Int) -> List<Int> {
-  var days = List<Int>()
-  for day in @today + 1..end {
-    for hour in 1..=3 {
-      if @taught(day, hour, class_of(subject)) == subject { days.push(day) }
-    }
+  is_allowed =
+    @model.teachers[lender] != teacher_id and not is_repeat and @model.obstacles(deal).is_empty()
+  wish = Wish {
+    borrower_id: @subject_ids[borrower],
+    lender_id: @subject_ids[lender],
+    slot: slot_of(lesson),
   }
 
-  days
+  expect is_allowed == @saves(teacher_id, (edit db, edit tx) => {
+    deal.id = loans.ask(backend.fake_user(teacher_id), edit db, edit tx, wish, none)
+  })
+
+  if is_allowed { @model.deals.push(deal) }
+  is_allowed
 }
 
-fn Model.spare(self, subject: Int) -> Int? {
-  @lessons(subject, @exam).size - (try @needed.get(subject))
+// Tries each of the class's periods from that day on, until one can be asked for.
+fn Term.ask_from(edit self, borrower: Int, ahead: Int) -> Bool {
+  for lesson in lessons_of_days(class_of(borrower), @model.today + ahead, @model.exam) {
+    if @ask(borrower, lesson) { return true }
+  }
+
+  false
 }
 
-fn Model.finish(self, subject: Int, needed: Int) -> Finish {
-  if needed == 0 { return :done }
-  end = if needed <= @lessons(subject, @exam).size { @exam } else { @exam + 365 }
-  day = @lessons(subject, end).get(needed - 1) else return :not_in_sight
-  :on(date_of(day))
+fn Term.accept(edit self, position: Int) {
+  deal = copy @model.deals[position]
+  is_allowed = deal.stage is :asked and @model.obstacles(deal).is_empty()
+  expect is_allowed == @saves(copy @model.teachers[deal.lender], (edit db, edit tx) => {
+    loans.accept(edit db, edit tx, deal.id)
+  })
+
+  if not is_allowed { return }
+  _ = @model.deals.remove(position)
+  @model.deals.push(Deal { ..deal, stage: :accepted })
+  @settle()
 }
 
-fn Model.classes_of(self, teacher: Str, day: Int, hour: Int) -> Int {
-  ["9A", "9B"].count(class => @taught(day, hour, class) is some(it) and teacher_ids[it] == teacher)
-}
-
-// Tries each period from `first_choice` on, until one can be borrowed.
-fn borrow(edit db: State, model: Model, borrower: Int, first_choice: Int) {
-  class = class_of(borrower)
-  for day in first_choice..=model.exam {
-    for hour in 1..=3 {
-      lender = model.owner(day, hour, class) else continue
-      if teacher_ids[lender] == teacher_ids[borrower] { continue }
-      is_possible = day < model.exam
-        and not model.lent_to.has((day, hour, class))
-        and model.classes_of(teacher_ids[borrower], day, hour) == 0
-        and (model.spare(lender) else 0) >= 1
-
-      id: Text = "{db.loans.size()}"
-      slot = Slot { date: date_of(day), period: hour }
-      db.loans.put(id, loan(db, subject_ids[lender], subject_ids[borrower], slot))
-      var tx = saved_state.fake_tx(teacher_ids[lender], model.now(), 0)
-      expect (loans.accept(edit db, edit tx, id) fails _) != is_possible
-      if is_possible {
-        expect lending.obstacle(db, db.loans.get(id) else panic("it's saved"), model.now()) is none
-        return
-      }
-
-      db.loans.remove(id)
-    }
+fn Term.borrow(edit self, borrowing: Borrowing) {
+  if not @ask_from(borrowing.borrower, borrowing.ahead) { return }
+  Deal { lesson, lender, .. } = copy @model.deals[@model.deals.size - 1]
+  @accept(@model.deals.size - 1)
+  if borrowing.is_chained and @ask((lender + 3) % 6, Lesson { ..lesson, class: 1 - lesson.class }) {
+    @accept(@model.deals.size - 1)
   }
 }
 
-fn take_step(edit db: State, edit model: Model, step: Step) {
+// ## Counts, and the principal's changes
+
+fn Term.count(edit self, subject: Int, spare: Int) {
+  needed = max(0, @model.coming(subject, @model.exam).size - spare)
+  (teacher_id, id) = (copy @model.teachers[subject], copy @subject_ids[subject])
+  typed = Edit.of(@model.needed.get(subject).map(it => PeriodCount(it)), some(PeriodCount(needed)))
+  expect @saves(teacher_id, (edit db, edit tx) => {
+    _ = progress.set_count(backend.fake_user(teacher_id), edit db, edit tx, id, typed)
+  })
+
+  @model.needed[subject] = needed
+}
+
+fn Term.lose(edit self, class: Int, day: Int, first_period: Hour) {
+  lost = LostDays {
+    occasion: "Event",
+    first_day: date_of(day),
+    last_day: date_of(day),
+    first_period,
+    class_ids: [class_ids[class]],
+  }
+
+  expect @saves("principal", (edit db, edit tx) => {
+    calendar.lose_days(edit db, tx.new_id(), lost, tx.now)
+  })
+
+  for lesson in lessons_of_days(class, day, day) {
+    if lesson.hour >= first_period { @model.lost.add(lesson) }
+  }
+}
+
+fn Term.place(edit self, subject: Int, weekday: Weekday, period: Hour) {
+  (class, id) = (class_of(subject), copy @subject_ids[subject])
+  other = @model.weekly.get((weekday, period, 1 - class))
+  is_allowed = other.map(it => @model.teachers[it]) != @model.teachers[subject]
+  cell = Cell { class_id: class_ids[class], weekday, period, subject_id: none }
+  expect is_allowed
+    == @saves("principal", (edit db, edit tx) => { weekly.place(edit db, cell, id, tx.now) })
+
+  if is_allowed { @model.weekly[(weekday, period, class)] = subject }
+}
+
+fn Term.move_exam(edit self, day: Int) {
+  expect @saves("principal", (edit db, edit tx) => term.move_exam(edit db, date_of(day), tx.now))
+  @model.exam = day
+}
+
+fn Term.take_step(edit self, step: Step) {
   match step {
-    :borrow(borrower, ahead) => borrow(edit db, model, borrower, model.today + ahead)
-    :count(subject, spare) => {
-      needed = max(0, model.lessons(subject, model.exam).size - spare)
-      progress.save_count(edit db, subject_ids[subject], needed, model.now())
-      model.needed[subject] = needed
+    :borrow(borrowing) => @borrow(borrowing)
+    :ask(borrower, ahead) => _ = @ask_from(borrower, ahead)
+    :accept(choice) => {
+      waiting = @model.deals_at(:asked)
+      if not waiting.is_empty() { @accept(waiting[choice % waiting.size]) }
     }
-    :lose(subject, ahead, first_period) => {
-      (day, class) = (model.today + ahead, class_of(subject))
-      lost = LostDays {
-        occasion: "Event",
-        first_day: date_of(day),
-        last_day: date_of(day),
-        first_period,
-        class_ids: [class],
-      }
+    :count(subject, spare) => @count(subject, spare)
+    :lose(subject, ahead, from) => @lose(class_of(subject), @model.today + ahead + 1, from)
+    :place(subject, weekday, period) => @place(subject, weekday, period)
+    :move_exam(ahead) => @move_exam(@model.today + ahead + 8)
+    :sleep(nights) => if @model.today + nights < @model.exam { @model.sleep(nights) }
+  }
 
-      calendar.lose_days(edit db, "{db.lost_days.size()}", lost, model.now())
-      for hour in first_period..=3 { model.lost.add((day, hour, class)) }
-    }
-    :place(subject, weekday, period) => {
-      class_id = class_of(subject)
-      other = model.weekly.get((weekday, period, if class_id == "9A" { "9B" } else { "9A" }))
-      if other is some(it) and teacher_ids[it] == teacher_ids[subject] { return }
-      cell = Cell { class_id, weekday, period, subject_id: none }
-      weekly.place(edit db, cell, Text(subject_ids[subject]), model.now())
-      model.weekly[(weekday, period, class_id)] = subject
-    }
-    :move_exam(ahead) => {
-      model.exam = model.today + ahead + 10
-      term.move_exam(edit db, date_of(model.exam), model.now())
-    }
-    :sleep(nights) => {
-      if model.today + nights >= model.exam { return }
-      for subject in model.needed.keys() {
-        held = model.lessons(subject, model.today + nights + 1).size
-        model.needed[subject] = max(0, (model.needed.get(subject) else 0) - held)
-      }
+  @settle()
+  @check_for_harm()
+  @compare_figures()
+}
 
-      model.today += nights
+// ## Comparing the two
+
+table stage_of(status: Status) -> Stage {
+  :asked        => :asked
+  :accepted     => :accepted
+  :declined     => :declined
+  :withdrawn    => :withdrawn
+  :given_back   => :given_back
+  :cancelled(_) => :cancelled
+}
+
+// The app has to have cancelled just what the model does, each for a reason that's true.
+fn Term.settle(edit self) {
+  was_open = @model.deals_at(:asked) + @model.deals_at(:accepted)
+  @model.settle()
+  expect @db.loans.size() == @model.deals.size
+  for position, deal in @model.deals {
+    status = @db.loans.get(deal.id)?.status else panic("the loan is gone")
+    expect stage_of(status) == deal.stage
+    if status is :cancelled(reason) and was_open.has(position) {
+      expect @model.obstacles(deal).has(reason)
     }
   }
 }
 
-fn position_of(subject_id: Str) -> Int {
-  subject_ids.find(subject_id) else panic("no such subject")
-}
-
-// The model goes by the app for which loans are left, and then looks for the harm in them.
-fn check(db: State, edit model: Model) {
-  model.lent_to.clear()
-  var lenders = List<Int>()
-  for saved in db.loans.all().values().filter(it => it.status == :accepted) {
-    key = (time.days_between(march(1), saved.slot.date) + 1, Int(saved.slot.period), saved.class_id)
-    expect not model.lent_to.has(key)
-    model.lent_to[key] = position_of(saved.borrower.subject_id)
-    if key.0 > model.today { lenders.push(position_of(saved.lender.subject_id)) }
+// These hold whatever the order of cancelling should be.
+fn Term.check_for_harm(self) {
+  lent = @model.deals_at(:accepted).map(position => @model.deals[position])
+  for deal in lent {
+    expect @model.spare(deal.lender) is some(spare) and spare >= 0
+    expect lent.count(other => other.lesson == deal.lesson) == 1
   }
 
-  for lender in lenders { expect model.spare(lender) is some(spare) and spare >= 0 }
-  for day in model.today + 1..model.exam {
-    for hour in 1..=3 {
-      expect teacher_ids.all(teacher => model.classes_of(teacher, day, hour) <= 1)
+  for lesson in lessons_of_days(0, @model.today, @model.exam - 1) {
+    if @model.is_to_come(lesson) and @model.teacher_in(lesson) is some(teacher_id) {
+      expect @model.teacher_in(Lesson { ..lesson, class: 1 }) != teacher_id
     }
   }
+}
 
-  for subject, needed in model.needed {
-    available = model.lessons(subject, model.exam).size
-    expect projection.outlook(db, subject_ids[subject], model.now())
-      == Outlook { needed, available, finish: model.finish(subject, needed) }
+fn Term.compare_figures(self) {
+  for subject, id in @subject_ids {
+    expect projection.outlook(@db, id, @now()) == outlook_in(@model, subject)
+  }
+
+  for class, class_id in class_ids {
+    for lesson in lessons_of_days(class, @model.today, @model.exam - 1) {
+      if not @model.is_to_come(lesson) { continue }
+      expect schedule.teacher_of(@db, class_id, slot_of(lesson)) == @model.teacher_in(lesson)
+    }
   }
 }
 
-test "whatever happens in a term, every figure and every answer matches the model" (
+fn outlook_in(model: Model, subject: Int) -> Outlook? {
+  needed = try model.needed.get(subject)
+  available = model.coming(subject, model.exam).size
+  if needed == 0 { return Outlook { needed, available, finish: :done } }
+  end = if needed <= available { model.exam } else { model.exam + 365 }
+  finish: Finish = match model.coming(subject, end).get(needed - 1) {
+    some(last) => :on(date_of(last.day))
+    none => :not_in_sight
+  }
+
+  Outlook { needed, available, finish }
+}
+
+// It begins with many loans, and then leaves their lenders with little or nothing to spare.
+test "whatever happens in a term, every figure, answer and cancellation matches the model" (
+  opening: [Borrowing; 10],
+  tight: [Bool; 5],
   steps: [Step; 30],
 ) {
   set_time_limit(120s)
-  var db = small_state(), model = Model {}
-  for (key, id) in db.timetable.all().to_list() {
-    model.weekly[(key.0, Int(key.1), key.2)] = position_of(id)
+  var played = new_term()
+  for subject in 0..5 { played.take_step(:count(subject, 2)) }
+  for borrowing in opening { played.take_step(:borrow(borrowing)) }
+  for subject in 0..5 {
+    played.take_step(:count(subject, if tight[subject] { 0 } else { 1 }))
   }
 
-  for subject in 0..4 { take_step(edit db, edit model, :count(subject, 2)) }
-
-  for step in steps {
-    take_step(edit db, edit model, step)
-    lending.cancel_impossible_loans(edit db, model.now())
-    check(db, edit model)
-  }
+  for step in steps { played.take_step(step) }
 }
