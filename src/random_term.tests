@@ -1,14 +1,15 @@
 // Plays random terms on the app and on a slow model, and compares the two after every change. The
 // model works out for itself which calls are allowed, and which loans are cancelled.
 import calls { Edit }
-import time { Date }
+import time { Date, TimeOfDay }
 import server/backend { Tx }
 import server/saved_state
 import ../share/loan_status { Status }
 import ../share/lost_days { LostDays }
 import ../share/outlook { Finish, Outlook, PeriodCount }
-import ../share/school_time { Slot, days_after, march }
+import ../share/school_time { Bells, Slot, days_after, march, moment }
 import ./calendar
+import ./dry_runs
 import ./lending
 import ./loans { Wish }
 import ./progress
@@ -16,9 +17,9 @@ import ./projection
 import ./roles { Role }
 import ./rows
 import ./schedule
-import ./school { monday_afternoon }
-import ./slow_model { Deal, Lesson, Model, Stage, class_of, lessons_of_days }
+import ./slow_model { Closure, Deal, Lesson, Model, Stage, class_of, lessons_of_days }
 import ./state { State }
+import ./subjects
 import ./term
 import ./weekly { Cell }
 
@@ -31,18 +32,30 @@ type Hour = Int where 1 <= it <= slow_model.max_hours
 type Spare = Int where -1 <= it <= 2
 type Weekday = Int where 1 <= it <= 6
 type Choice = Int where 0 <= it < 12
+type Teacher = Int where 0 <= it < 3
+type HalfHours = Int where 0 <= it <= 8
 
 // A subject stands for its class where a step needs one. A count is given as how many it leaves
 // spare, so that lenders are often close to their limit.
 type Step =
   | borrow(Borrowing)
   | ask(borrower: Subject, Ahead)
-  | accept(Choice)
+  | act(Action, Choice)
   | count(Subject, Spare)
-  | lose(Subject, Ahead, from: Hour)
-  | place(Subject, Weekday, Hour)
+  | lose(Closing)
+  | reopen(Choice)
+  | place(Subject, Weekday, Hour, is_cleared: Bool)
+  | hand_over(Subject, Teacher)
+  | replace(Subject)
   | move_exam(Ahead)
-  | sleep(nights: Weekday)
+  | set_bells(after_eight: HalfHours, has_fourth: Bool)
+  | wait(HalfHours)
+  | sleep(nights: Weekday, until_after_eight: HalfHours)
+
+type Action = accept | decline | withdraw | give_back
+
+// It begins up to three days ago, and is for the whole school if it has no subject.
+data Closing { subject: Subject?, ahead: Ahead, is_two_days: Bool, hours: (Hour, Hour) }
 
 // With `is_chained`, the lender then tries to borrow the other class in the period that they lent.
 data Borrowing { borrower: Subject, ahead: Ahead, is_chained: Bool }
@@ -52,19 +65,19 @@ type Term { db: State, model: Model, subject_ids: List<Text>, changes: Int = 0 }
 // Three teachers each take both classes. Those have two or three periods a day, so most periods
 // have one teacher free.
 fn new_term() -> Term {
-  var db = State { exam: date_of(17) }, model = Model { exam: 17, teachers: [] }
+  var model = Model { clock: 540, bells: [540, 600, 660], hours_begun: 1, exam: 17, teachers: [] }
+  var db = State { exam: date_of(model.exam), bells: bells_of(model.bells) }
   subject_ids = List.filled_by(6, subject => Text("subject {subject}"))
   for name in teacher_ids { db.names.put(name, name) }
   for name in class_ids { db.classes.put(name, name) }
   for subject, id in subject_ids {
-    (class_id, teacher_id) = (class_ids[class_of(subject)], teacher_ids[subject % 3])
-    db.subjects.put(id, rows.Subject { class_id, name: id, teacher_id, color: 0 })
-    model.teachers.push(teacher_id)
+    db.subjects.put(id, subject_row(subject, teacher_ids[subject % 3]))
+    model.teachers.push(teacher_ids[subject % 3])
   }
 
   for class in 0..2 {
     for Lesson { day, hour, .. } in lessons_of_days(class, 1, 6) {
-      if hour == 3 and day % 2 == class { continue }
+      if hour > 3 or (hour == 3 and day % 2 == class) { continue }
       subject = 3 * class + (day + hour + class * (1 + day % 2)) % 3
       db.timetable.put((day, hour, class_ids[class]), subject_ids[subject])
       model.weekly[(day, hour, class)] = subject
@@ -74,11 +87,21 @@ fn new_term() -> Term {
   Term { db, model, subject_ids }
 }
 
+fn subject_row(subject: Int, teacher_id: Str) -> rows.Subject {
+  rows.Subject { class_id: class_ids[class_of(subject)], name: "Subject", teacher_id, color: 0 }
+}
+
 fn date_of(day: Int) -> Date { days_after(march(1), day - 1) }
 fn slot_of(lesson: Lesson) -> Slot { Slot { date: date_of(lesson.day), period: lesson.hour } }
 
+fn bells_of(minutes: [Int]) -> Bells {
+  Bells.of(minutes.filter_map(it => TimeOfDay.of(it / 60, it % 60, 0))) else panic("not rising")
+}
+
 // No two changes are made in the same millisecond, so it's clear which was accepted last.
-fn Term.now(self) -> Moment { monday_afternoon + 24h * (@model.today - 1) + 1ms * @changes }
+fn Term.now(self) -> Moment {
+  moment(1, "00:00") + 24h * (@model.today - 1) + 1m * @model.clock + 1ms * @changes
+}
 
 // Makes a change as the store does, and returns whether it was saved.
 fn Term.saves<E>(edit self, user_id: Str, change: fn(edit State, edit Tx) fails E) -> Bool {
@@ -131,88 +154,181 @@ fn Term.ask_from(edit self, borrower: Int, ahead: Int) -> Bool {
   false
 }
 
-fn Term.accept(edit self, position: Int) {
-  deal = copy @model.deals[position]
-  is_allowed = deal.stage is :asked and @model.obstacles(deal).is_empty()
-  expect is_allowed == @saves(copy @model.teachers[deal.lender], (edit db, edit tx) => {
-    loans.accept(edit db, edit tx, deal.id)
+table Action.stages(self) -> (Stage, Stage) {
+  :accept    => (:asked, :accepted)
+  :decline   => (:asked, :declined)
+  :withdraw  => (:asked, :withdrawn)
+  :give_back => (:accepted, :given_back)
+}
+
+fn Term.act(edit self, action: Action, position: Int) {
+  (deal, (from, to)) = (copy @model.deals[position], action.stages())
+  is_allowed = deal.stage == from and @model.is_to_come(deal.lesson) and match action {
+    :accept => @model.obstacles(deal).is_empty()
+    :give_back => not @model.has_other_class(deal.lender, deal.lesson)
+    :decline | :withdraw => true
+  }
+
+  subject = if action is :accept | :decline { deal.lender } else { deal.borrower }
+  expect is_allowed == @saves(copy @model.teachers[subject], (edit db, edit tx) => match action {
+    :accept => loans.accept(edit db, edit tx, deal.id)
+    :decline => loans.decline(edit db, edit tx, deal.id, none)
+    :withdraw => loans.withdraw(edit db, edit tx, deal.id)
+    :give_back => loans.give_back(edit db, edit tx, deal.id)
   })
 
   if not is_allowed { return }
   _ = @model.deals.remove(position)
-  @model.deals.push(Deal { ..deal, stage: :accepted })
+  @model.deals.push(Deal { ..deal, stage: to })
   @settle()
+}
+
+// Acts on a deal that's at the right stage, even if its period has begun, or now and then on any.
+fn Term.act_on_one(edit self, action: Action, choice: Int) {
+  positions = List
+    .filled_by(@model.deals.size, i => i)
+    .filter(i => choice >= 10 or @model.deals[i].stage == action.stages().0)
+  if not positions.is_empty() { @act(action, positions[choice % positions.size]) }
 }
 
 fn Term.borrow(edit self, borrowing: Borrowing) {
   if not @ask_from(borrowing.borrower, borrowing.ahead) { return }
   Deal { lesson, lender, .. } = copy @model.deals[@model.deals.size - 1]
-  @accept(@model.deals.size - 1)
+  @act(:accept, @model.deals.size - 1)
   if borrowing.is_chained and @ask((lender + 3) % 6, Lesson { ..lesson, class: 1 - lesson.class }) {
-    @accept(@model.deals.size - 1)
+    @act(:accept, @model.deals.size - 1)
   }
 }
 
 // ## Counts, and the principal's changes
 
 fn Term.count(edit self, subject: Int, spare: Int) {
-  needed = max(0, @model.coming(subject, @model.exam).size - spare)
+  needed = PeriodCount(max(0, @model.coming(subject, @model.exam).size - spare))
   (teacher_id, id) = (copy @model.teachers[subject], copy @subject_ids[subject])
-  typed = Edit.of(@model.needed.get(subject).map(it => PeriodCount(it)), some(PeriodCount(needed)))
+  (user, lent) = (backend.fake_user(teacher_id), @model.deals_at(:accepted).size)
+  warnings = dry_runs.of_count(user, @db, @now(), id, needed)
+  typed = Edit.of(@model.needed(subject).map(it => PeriodCount(it)), some(needed))
   expect @saves(teacher_id, (edit db, edit tx) => {
-    _ = progress.set_count(backend.fake_user(teacher_id), edit db, edit tx, id, typed)
+    _ = progress.set_count(user, edit db, edit tx, id, typed)
   })
 
-  @model.needed[subject] = needed
+  @model.set_count(subject, needed)
+  @settle()
+  expect warnings.size == lent - @model.deals_at(:accepted).size
 }
 
-fn Term.lose(edit self, class: Int, day: Int, first_period: Hour) {
+fn Term.lose(edit self, closing: Closing) {
+  first = @model.today + closing.ahead - 3
+  last = if closing.is_two_days { first + 1 } else { first }
+  (a, b) = closing.hours
+  class = closing.subject.map(subject => class_of(subject))
   lost = LostDays {
     occasion: "Event",
-    first_day: date_of(day),
-    last_day: date_of(day),
-    first_period,
-    class_ids: [class_ids[class]],
+    first_day: date_of(first),
+    last_day: date_of(last),
+    first_period: min(a, b),
+    last_period: max(a, b),
+    class_ids: if class is some(only) { [class_ids[only]] } else { [] },
   }
 
-  expect @saves("principal", (edit db, edit tx) => {
-    calendar.lose_days(edit db, tx.new_id(), lost, tx.now)
+  id: Text = "closure {@changes}"
+  expect @saves("principal", (edit db, edit tx) => calendar.lose_days(edit db, id, lost, tx.now))
+  lessons = (lessons_of_days(0, first, last) + lessons_of_days(1, first, last)).filter(lesson => {
+    min(a, b) <= lesson.hour <= max(a, b) and (class is none or class == lesson.class)
   })
 
-  for lesson in lessons_of_days(class, day, day) {
-    if lesson.hour >= first_period { @model.lost.add(lesson) }
-  }
+  @model.closures.push(Closure { id, lessons })
 }
 
-fn Term.place(edit self, subject: Int, weekday: Weekday, period: Hour) {
-  (class, id) = (class_of(subject), copy @subject_ids[subject])
+fn Term.reopen(edit self, choice: Int) {
+  if @model.closures.is_empty() { return }
+  closure = @model.closures.remove(choice % @model.closures.size)
+  expect @saves("principal", (edit db, edit _tx) => db.lost_days.remove(closure.id))
+}
+
+fn Term.place(edit self, class: Int, weekday: Weekday, period: Hour, subject: Int?) {
   other = @model.weekly.get((weekday, period, 1 - class))
-  is_allowed = other.map(it => @model.teachers[it]) != @model.teachers[subject]
+  would_clash = (subject, other) is (some(a), some(b)) and @model.teachers[a] == @model.teachers[b]
+  is_allowed = period <= @model.bells.size and not would_clash
   cell = Cell { class_id: class_ids[class], weekday, period, subject_id: none }
+  id = subject.map(it => copy @subject_ids[it])
   expect is_allowed
     == @saves("principal", (edit db, edit tx) => { weekly.place(edit db, cell, id, tx.now) })
 
-  if is_allowed { @model.weekly[(weekday, period, class)] = subject }
+  if not is_allowed { return }
+  @model.forget_lessons(class)
+  _ = @model.weekly.swap_remove((weekday, period, class))
+  if subject is some(placed) { @model.weekly[(weekday, period, class)] = placed }
+}
+
+fn Term.hand_over(edit self, subject: Int, teacher_id: Str) {
+  would_clash = @model.weekly.any(((weekday, hour, class), owner) => {
+    other = @model.weekly.get((weekday, hour, 1 - class))
+    owner == subject and other.map(it => @model.teachers[it]) == teacher_id
+  })
+
+  id = copy @subject_ids[subject]
+  expect would_clash != @saves("principal", (edit db, edit _tx) => {
+    subjects.save_over(edit db, id, subject_row(subject, teacher_id))
+  })
+
+  if would_clash or @model.teachers[subject] == teacher_id { return }
+  @model.teachers[subject] = teacher_id
+  @model.void_deals_of(subject)
+}
+
+// Removes a subject, and gives its teacher a new one that has no periods and no count.
+fn Term.replace(edit self, subject: Int) {
+  (id, new_id) = (copy @subject_ids[subject], Text("subject from {@changes}"))
+  expect @saves(
+    "principal",
+    (edit db, edit tx) => subjects.remove_with_periods(edit db, id, tx.now),
+  )
+  row = subject_row(subject, @model.teachers[subject])
+  expect @saves("principal", (edit db, edit _tx) => db.subjects.insert(new_id, row))
+  @subject_ids[subject] = new_id
+
+  @model.forget_lessons(class_of(subject))
+  @model.weekly.retain((_, owner) => owner != subject)
+  _ = @model.counts.swap_remove(subject)
+  @model.void_deals_of(subject)
 }
 
 fn Term.move_exam(edit self, day: Int) {
   expect @saves("principal", (edit db, edit tx) => term.move_exam(edit db, date_of(day), tx.now))
+  for class in 0..2 { @model.forget_lessons(class) }
   @model.exam = day
+}
+
+fn Term.set_bells(edit self, first: Int, size: Int) {
+  bells = List.filled_by(size, i => first + 60 * i)
+  is_allowed = @model.weekly.all(((_, hour, _), _) => hour <= size)
+  expect is_allowed == @saves("principal", (edit db, edit tx) => {
+    term.change_bells(edit db, bells_of(bells), tx.now)
+  })
+
+  if not is_allowed { return }
+  @model.bells = bells
+  @model.ring_bells()
 }
 
 fn Term.take_step(edit self, step: Step) {
   match step {
     :borrow(borrowing) => @borrow(borrowing)
     :ask(borrower, ahead) => _ = @ask_from(borrower, ahead)
-    :accept(choice) => {
-      waiting = @model.deals_at(:asked)
-      if not waiting.is_empty() { @accept(waiting[choice % waiting.size]) }
-    }
+    :act(action, choice) => @act_on_one(action, choice)
     :count(subject, spare) => @count(subject, spare)
-    :lose(subject, ahead, from) => @lose(class_of(subject), @model.today + ahead + 1, from)
-    :place(subject, weekday, period) => @place(subject, weekday, period)
+    :lose(closing) => @lose(closing)
+    :reopen(choice) => @reopen(choice)
+    :place(subject, weekday, period, is_cleared) => {
+      @place(class_of(subject), weekday, period, if is_cleared { none } else { subject })
+    }
+    :hand_over(subject, teacher) => @hand_over(subject, teacher_ids[teacher])
+    :replace(subject) => @replace(subject)
     :move_exam(ahead) => @move_exam(@model.today + ahead + 8)
-    :sleep(nights) => if @model.today + nights < @model.exam { @model.sleep(nights) }
+    :set_bells(start, has_fourth) => @set_bells(480 + 30 * start, if has_fourth { 4 } else { 3 })
+    :wait(half_hours) => @model.pass_time(30 * half_hours)
+    :sleep(nights, until) => @model.pass_time(nights * 24 * 60 + 480 + 30 * until - @model.clock)
   }
 
   @settle()
@@ -274,10 +390,15 @@ fn Term.compare_figures(self) {
 }
 
 fn outlook_in(model: Model, subject: Int) -> Outlook? {
-  needed = try model.needed.get(subject)
+  needed = try model.needed(subject)
   available = model.coming(subject, model.exam).size
   if needed == 0 { return Outlook { needed, available, finish: :done } }
-  end = if needed <= available { model.exam } else { model.exam + 365 }
+  end = if needed <= available {
+    model.exam
+  } else {
+    max(model.exam, model.first_day_to_come()) + 365
+  }
+
   finish: Finish = match model.coming(subject, end).get(needed - 1) {
     some(last) => :on(date_of(last.day))
     none => :not_in_sight

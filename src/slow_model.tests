@@ -2,22 +2,39 @@
 // code. Days are numbered from Monday 1 March, and subjects and classes from 0.
 import ../share/loan_status { Obstacle }
 
-pub const max_hours = 3
+pub const max_hours = 4
 
 pub data Lesson { day: Int, hour: Int, class: Int }
 
 // It doesn't say why a loan was cancelled, since several reasons may be true at once.
 pub type Stage = asked | accepted | declined | withdrawn | given_back | cancelled
 
-pub data Deal { id: Text, lesson: Lesson, lender: Int, borrower: Int, stage: Stage }
+// A deal is void once either of its subjects has been removed or handed over.
+pub data Deal {
+  id: Text,
+  lesson: Lesson,
+  lender: Int,
+  borrower: Int,
+  stage: Stage,
+  is_void: Bool = false,
+}
 
+pub data Closure { id: Text, lessons: List<Lesson> }
+
+// `since` has the subject's lessons that have gone by since it needed `given`, even lost ones.
+pub data Count { given: Int, since: List<Lesson> = [] }
+
+// Times of day are in minutes since midnight.
 pub data Model {
   today: Int = 1,
+  clock: Int,
+  bells: List<Int>,
+  hours_begun: Int,  // of today's
   exam: Int,
-  teachers: List<Text>,  // by subject
+  teachers: List<Text>,                       // by subject
   weekly: Map<(Int, Int, Int), Int> = Map(),  // by weekday, hour and class
-  lost: Set<Lesson> = Set(),
-  needed: Map<Int, Int> = Map(),
+  closures: List<Closure> = [],
+  counts: Map<Int, Count> = Map(),
   deals: List<Deal> = [],  // A deal moves to the end when it's accepted.
 }
 
@@ -25,7 +42,17 @@ pub fn class_of(subject: Int) -> Int { subject / 3 }
 
 // ## Who has which lesson
 
-pub fn Model.is_to_come(self, lesson: Lesson) -> Bool { lesson.day > @today }
+pub fn Model.is_to_come(self, lesson: Lesson) -> Bool {
+  (lesson.day, lesson.hour) > (@today, @hours_begun)
+}
+
+pub fn Model.first_day_to_come(self) -> Int {
+  if @hours_begun == max_hours { @today + 1 } else { @today }
+}
+
+fn Model.is_lost(self, lesson: Lesson) -> Bool {
+  @closures.any(closure => closure.lessons.has(lesson))
+}
 
 pub fn Model.owner(self, lesson: Lesson) -> Int? {
   @weekly.get(((lesson.day - 1) % 7 + 1, lesson.hour, lesson.class))
@@ -37,7 +64,7 @@ fn Model.borrower(self, lesson: Lesson) -> Int? {
 
 fn Model.subject_in(self, lesson: Lesson) -> Int? {
   owner = try @owner(lesson)
-  if @lost.has(lesson) { none } else { @borrower(lesson) else owner }
+  if @is_lost(lesson) { none } else { @borrower(lesson) else owner }
 }
 
 pub fn Model.teacher_in(self, lesson: Lesson) -> Text? { @teachers[try @subject_in(lesson)] }
@@ -61,20 +88,52 @@ pub fn Model.coming(self, subject: Int, end: Int) -> List<Lesson> {
     .filter(lesson => @is_to_come(lesson) and @subject_in(lesson) == subject)
 }
 
-// ## Counts
+// ## Counts and time
 
-pub fn Model.spare(self, subject: Int) -> Int? {
-  @coming(subject, @exam).size - (try @needed.get(subject))
+pub fn Model.needed(self, subject: Int) -> Int? {
+  count = try @counts.get(subject)
+  max(0, count.given - count.since.count(lesson => not @is_lost(lesson)))
 }
 
-// Each lesson comes off its subject's count as it's held.
-pub fn Model.sleep(edit self, nights: Int) {
-  for subject in @needed.keys() {
-    held = @coming(subject, @today + nights + 1).size
-    @needed[subject] = max(0, (@needed.get(subject) else 0) - held)
-  }
+pub fn Model.spare(self, subject: Int) -> Int? {
+  @coming(subject, @exam).size - (try @needed(subject))
+}
 
-  @today += nights
+pub fn Model.set_count(edit self, subject: Int, given: Int) { @counts[subject] = Count { given } }
+
+// A closure that's entered after this can't put this class's earlier lessons back on its counts.
+pub fn Model.forget_lessons(edit self, class: Int) {
+  for subject in @counts.keys() {
+    if class_of(subject) == class and @needed(subject) is some(needed) {
+      @set_count(subject, needed)
+    }
+  }
+}
+
+// Begins today's lessons, one by one, as far as the clock has got. The last bell ends the day.
+pub fn Model.ring_bells(edit self) {
+  rung = @bells.count(bell => bell <= @clock)
+  while @hours_begun < if rung == @bells.size { max_hours } else { rung } {
+    @hours_begun += 1
+    if @today >= @exam { continue }
+    for class in 0..2 {
+      lesson = Lesson { day: @today, hour: @hours_begun, class }
+      owner = @owner(lesson) else continue
+      subject = @borrower(lesson) else owner
+      if edit @counts.get(subject) is some(count) { count.since.push(lesson) }
+    }
+  }
+}
+
+pub fn Model.pass_time(edit self, minutes: Int) {
+  @clock += minutes
+  @ring_bells()
+  while @clock >= 24 * 60 {
+    @clock -= 24 * 60
+    @today += 1
+    @hours_begun = 0
+    @ring_bells()
+  }
 }
 
 // ## Loans
@@ -96,14 +155,22 @@ fn Model.lapses(self, deal: Deal) -> List<Obstacle> {
   var found = List<Obstacle>()
   if not @is_to_come(deal.lesson) { found.push(:begun) }
   if deal.lesson.day >= @exam { found.push(:exam_time) }
-  if @lost.has(deal.lesson) { found.push(:period_lost) }
+  if @is_lost(deal.lesson) { found.push(:period_lost) }
   if @owner(deal.lesson) != deal.lender { found.push(:timetable_changed) }
+  if deal.is_void { found.push(:teacher_changed) }
   found
+}
+
+pub fn Model.void_deals_of(edit self, subject: Int) {
+  for edit deal in @deals {
+    if deal.lender == subject or deal.borrower == subject { deal.is_void = true }
+  }
 }
 
 // The positions of the deals at this stage whose lessons are still to come.
 pub fn Model.deals_at(self, stage: Stage) -> List<Int> {
-  List.filled_by(@deals.size, i => i)
+  List
+    .filled_by(@deals.size, i => i)
     .filter(i => @deals[i].stage == stage and @is_to_come(@deals[i].lesson))
 }
 

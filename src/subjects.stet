@@ -73,16 +73,23 @@ export mutation update(
 ) -> Details {
   saved = access.subject(db, id)
   subject = checked(db, tx, id, saved.class_id, change.over(details_of(saved)))
-  db.subjects.put(id, subject)
-  weekly.refuse_clash(db)
+  save_over(edit db, id, subject)
   details_of(subject)
 }
 
+pub fn save_over(edit db: State, id: Str, subject: Subject) {
+  db.subjects.put(id, subject)
+  weekly.refuse_clash(db)
+}
+
 export mutation remove(_: Staff, edit db: State, edit tx: Tx, seen: Seen<SubjectLabel>) {
-  id = seen.value.id
-  seen.check_unchanged(label(db, id))
+  seen.check_unchanged(label(db, seen.value.id))
+  remove_with_periods(edit db, seen.value.id, tx.now)
+}
+
+pub fn remove_with_periods(edit db: State, id: Str, now: Moment) {
   class_id = access.subject(db, id).class_id
-  projection.bring_counts_up_to_date(edit db, ids_in_class(db, class_id), tx.now)
+  projection.bring_counts_up_to_date(edit db, ids_in_class(db, class_id), now)
   for (key, subject_id) in db.timetable.all().to_list() {
     if subject_id == id { db.timetable.remove(key) }
   }
