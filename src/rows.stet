@@ -26,7 +26,18 @@ pub data LostDayIndexes { date: store.Index<Date> }
 
 pub LostDayIndexes is store.Indexes<Text, LostDays> {
   fn add_keys(edit self, _id: Text, lost: LostDays) {
-    for date in lost.first_day.through(lost.last_day) { @date.add(date) }
+    claim every date: Date {
+      @date.has(date) == ((old @date).has(date) or lost.first_day <= date <= lost.last_day)
+    }
+
+    dates = lost.first_day.through(lost.last_day)
+    for done, date in dates {
+      invariant every day: Date {
+        @date.has(day) == ((old @date).has(day) or dates[..done].has(day))
+      }
+
+      @date.add(date)
+    }
   }
 }
 

@@ -1,10 +1,13 @@
 // What's taught on a particular day, once lost days and loans are laid over the weekly timetable.
 import ../share/school_time { Period, Slot, max_periods }
+import ./meaning
 import ./rows { Loan }
 import ./state { State }
 
 // The occasion for which a class loses this period, if it does.
 pub fn lost_to(db: State, class_id: Str, slot: Slot) -> Text? {
+  claim (result is not none) == meaning.is_lost(db, class_id, slot)
+
   on_day = db.lost_days.all_with_key(it => it.date, slot.date).values()
   on_day.first_where(lost => lost.covers(class_id, slot))?.occasion
 }

@@ -1,0 +1,40 @@
+// What the saved rows say about a period, in the spec's words. Nothing here runs, or uses the
+// app's own lookups and indexes, so claims can judge those by it.
+import ../share/school_time { Slot }
+import ./rows { Loan }
+import ./state { State }
+
+pub spec fn is_lost(db: State, class_id: Str, slot: Slot) -> Bool {
+  any id: Text {
+    db.lost_days.row(id) is some(lost)
+      and lost.first_day <= slot.date <= lost.last_day
+      and lost.first_period <= slot.period <= lost.last_period
+      and (lost.class_ids.is_empty() or lost.class_ids.has(class_id))
+  }
+}
+
+pub spec fn lends(loan: Loan, class_id: Str, slot: Slot) -> Bool {
+  loan.status == :accepted and loan.class_id == class_id and loan.slot == slot
+}
+
+pub spec fn is_lent(db: State, class_id: Str, slot: Slot) -> Bool {
+  any id: Text {
+    db.loans.row(id) is some(loan) and lends(loan, class_id, slot)
+  }
+}
+
+// A class expects a teacher in a period that isn't lost, if they've borrowed it, or if it's theirs
+// each week and they haven't lent it.
+pub spec fn expects(db: State, class_id: Str, teacher_id: Str, slot: Slot) -> Bool {
+  has_borrowed = any id: Text {
+    db.loans.row(id) is some(loan)
+      and lends(loan, class_id, slot)
+      and loan.borrower.teacher_id == teacher_id
+  }
+
+  is_theirs = db.timetable.row((slot.date.weekday(), slot.period, class_id)) is some(subject_id)
+    and db.subjects.row(subject_id)?.teacher_id == teacher_id
+
+  not is_lost(db, class_id, slot)
+    and (has_borrowed or (is_theirs and not is_lent(db, class_id, slot)))
+}
