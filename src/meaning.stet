@@ -4,6 +4,11 @@ import ../share/school_time { Slot }
 import ./rows { Loan }
 import ./state { State }
 
+// The subject that has this period each week.
+pub spec fn owner(db: State, class_id: Str, slot: Slot) -> Text? {
+  db.timetable.row((slot.date.weekday(), slot.period, class_id))
+}
+
 pub spec fn is_lost(db: State, class_id: Str, slot: Slot) -> Bool {
   any id: Text {
     db.lost_days.row(id) is some(lost)
@@ -32,9 +37,26 @@ pub spec fn expects(db: State, class_id: Str, teacher_id: Str, slot: Slot) -> Bo
       and loan.borrower.teacher_id == teacher_id
   }
 
-  is_theirs = db.timetable.row((slot.date.weekday(), slot.period, class_id)) is some(subject_id)
+  is_theirs = owner(db, class_id, slot) is some(subject_id)
     and db.subjects.row(subject_id)?.teacher_id == teacher_id
 
   not is_lost(db, class_id, slot)
     and (has_borrowed or (is_theirs and not is_lent(db, class_id, slot)))
+}
+
+pub spec fn is_lent_to(db: State, subject_id: Str, class_id: Str, slot: Slot) -> Bool {
+  any id: Text {
+    db.loans.row(id) is some(loan)
+      and lends(loan, class_id, slot)
+      and loan.borrower.subject_id == subject_id
+  }
+}
+
+// A subject is taught in a period of its class's week that isn't lost, if it has borrowed it, or
+// if it's its own and isn't lent.
+pub spec fn is_taught(db: State, subject_id: Str, slot: Slot) -> Bool {
+  class_id = db.subjects.row(subject_id)?.class_id else return false
+  owner_id = owner(db, class_id, slot) else return false
+  is_kept = owner_id == subject_id and not is_lent(db, class_id, slot)
+  (is_kept or is_lent_to(db, subject_id, class_id, slot)) and not is_lost(db, class_id, slot)
 }

@@ -60,8 +60,8 @@ pub data Loan {
 
 pub data LoanIndexes {
   lent: store.Index<(Slot, Text)>,  // the accepted ones, by period and class id
-  borrowed: store.Index<(Text, Slot)>,  // the same, by the borrowing subject's id and period
-  open: store.Index<Int>,  // those that are asked for or accepted, by their period's rank
+  borrowed: store.Index<Text>,      // the same, by the borrowing subject's id
+  open: store.Index<Int>,           // those that are asked for or accepted, by their period's rank
   teacher: store.Index<Text>,
 }
 
@@ -70,7 +70,7 @@ pub LoanIndexes is store.Indexes<Text, Loan> {
     if loan.status == :accepted {
       // The store refuses any change that would lend a period to a second borrower.
       @lent.add_unique((loan.slot, loan.class_id))
-      @borrowed.add((loan.borrower.subject_id, loan.slot))
+      @borrowed.add(loan.borrower.subject_id)
     }
 
     if loan.status.is_open() { @open.add(loan.slot.rank()) }

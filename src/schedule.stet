@@ -1,4 +1,5 @@
 // What's taught on a particular day, once lost days and loans are laid over the weekly timetable.
+import time { Date }
 import ../share/school_time { Period, Slot, max_periods }
 import ./meaning
 import ./rows { Loan }
@@ -65,7 +66,12 @@ pub fn other_class(db: State, teacher_id: Str, class_id: Str, slot: Slot) -> Tex
 
 // The periods in which a subject is taught, in order, beginning at `start` and ending before `end`.
 pub fn periods_of(db: State, subject_id: Str, start: Slot, end: Slot) -> List<Slot> {
-  claim every slot in result { start <= slot < end }
+  claim every slot: Slot {
+    result.has(slot) == (start <= slot < end and meaning.is_taught(db, subject_id, slot))
+  }
+
+  // None is counted twice.
+  claim every i in 1..result.size { result[i - 1] < result[i] }
 
   // A period that has been lent never counts for anyone but its borrower.
   claim every id: Text {
@@ -77,36 +83,121 @@ pub fn periods_of(db: State, subject_id: Str, start: Slot, end: Slot) -> List<Sl
     }
   }
 
-  subject = db.subjects.get(subject_id) else return []
-  candidates(db, subject_id, subject.class_id, start, end).filter(slot => {
-    start <= slot < end
-      and holder_of(db, subject.class_id, slot) == subject_id
-      and lost_to(db, subject.class_id, slot) is none
-  })
+  class_id = db.subjects.get(subject_id)?.class_id else return []
+  tried = candidates(db, subject_id, class_id, start, end)
+  var slots = List<Slot>()
+  for done, slot in tried {
+    invariant every it: Slot {
+      slots.has(it)
+        == (tried[..done].has(it) and start <= it < end and meaning.is_taught(db, subject_id, it))
+    }
+
+    invariant every i in 1..slots.size { slots[i - 1] < slots[i] }
+    invariant if slots.size > 0 { done > 0 and slots[slots.size - 1] <= tried[done - 1] }
+
+    if start <= slot < end and is_taught(db, subject_id, class_id, slot) { slots.push(slot) }
+  }
+
+  slots
+}
+
+fn is_taught(db: State, subject_id: Str, class_id: Str, slot: Slot) -> Bool {
+  proved require db.subjects.row(subject_id)?.class_id == class_id
+  claim result == meaning.is_taught(db, subject_id, slot)
+
+  holder_of(db, class_id, slot) == subject_id and lost_to(db, class_id, slot) is none
 }
 
 // A subject's own periods and those that it has borrowed, in order. Every change projects every
 // lender's finishing date, and trying just these is several times quicker than trying them all.
 fn candidates(db: State, subject_id: Str, class_id: Str, start: Slot, end: Slot) -> List<Slot> {
+  claim every i in 1..result.size { result[i - 1] < result[i] }
+  claim every slot: Slot {
+    if start <= slot < end
+        and (meaning.owner(db, class_id, slot) == subject_id
+          or meaning.is_lent_to(db, subject_id, class_id, slot)) {
+      result.has(slot)
+    }
+  }
+
+  own = own_periods(db, subject_id, class_id, start.date, end.date)
+  (own + borrowed_periods(db, subject_id, class_id)).sorted()
+}
+
+fn own_periods(db: State, subject_id: Str, class_id: Str, first: Date, last: Date) -> List<Slot> {
+  claim result.all_distinct(slot => slot)
+  claim every slot: Slot {
+    result.has(slot)
+      == (first <= slot.date <= last and meaning.owner(db, class_id, slot) == subject_id)
+  }
+
   by_weekday = List.filled_by(7, index => weekly_periods(db, subject_id, class_id, index + 1))
   var slots = List<Slot>()
-  for date in start.date.through(end.date) {
-    for period in by_weekday[date.weekday() - 1] { slots.push(Slot { date, period }) }
+  dates = first.through(last)
+  for done, date in dates {
+    invariant slots.all_distinct(slot => slot)
+    invariant every slot: Slot {
+      slots.has(slot)
+        == (dates[..done].has(slot.date) and meaning.owner(db, class_id, slot) == subject_id)
+    }
+
+    spec earlier = slots
+    periods = by_weekday[date.weekday() - 1]
+    prove not dates[..done].has(date)
+    prove periods.all_distinct(period => period)
+    prove every period: Period {
+      periods.has(period) == (meaning.owner(db, class_id, Slot { date, period }) == subject_id)
+    }
+
+    for at, period in periods {
+      invariant slots.all_distinct(slot => slot)
+      invariant every slot: Slot {
+        slots.has(slot)
+          == (earlier.has(slot) or (slot.date == date and periods[..at].has(slot.period)))
+      }
+
+      slots.push(Slot { date, period })
+    }
   }
 
-  borrowed = db.loans.all_by(it => it.borrowed).from((subject_id, start)).before((subject_id, end))
-  for loan in borrowed.values() {
-    if owner_of(db, class_id, loan.slot) != subject_id { slots.push(loan.slot) }
-  }
-
-  slots.sorted()
+  slots
 }
 
 fn weekly_periods(db: State, subject_id: Str, class_id: Str, weekday: Int) -> List<Period> {
+  claim result.all_distinct(period => period)
+  claim every period: Period {
+    result.has(period) == (db.timetable.row((weekday, period, class_id)) == subject_id)
+  }
+
   var periods = List<Period>()
   for period in 1..=max_periods {
     if db.timetable.get((weekday, period, class_id)) == subject_id { periods.push(period) }
   }
 
   periods
+}
+
+// It leaves out any that the timetable has since given to this subject.
+fn borrowed_periods(db: State, subject_id: Str, class_id: Str) -> List<Slot> {
+  claim result.all_distinct(slot => slot)
+  claim every slot in result { meaning.owner(db, class_id, slot) != subject_id }
+  claim every slot: Slot {
+    if meaning.is_lent_to(db, subject_id, class_id, slot) {
+      result.has(slot) or meaning.owner(db, class_id, slot) == subject_id
+    }
+  }
+
+  loans = db.loans.all_with_key(it => it.borrowed, subject_id).values()
+  var slots = List<Slot>()
+  for done, loan in loans {
+    invariant every earlier in loans[..done] {
+      slots.has(earlier.slot) or meaning.owner(db, class_id, earlier.slot) == subject_id
+    }
+
+    if owner_of(db, class_id, loan.slot) != subject_id and not slots.has(loan.slot) {
+      slots.push(loan.slot)
+    }
+  }
+
+  slots
 }
