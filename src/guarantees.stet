@@ -1,9 +1,11 @@
 // What the rules in state.stet come to for a teacher. Nothing here runs. Each is proved of any
 // saved rows that those rules let through.
-import ../share/school_time { Slot }
+import time { Date }
+import ../share/school_time { Slot, first_slot }
 import ./lending
 import ./meaning
 import ./projection
+import ./rows { Count }
 import ./schedule
 import ./state { State }
 import ./timetable
@@ -17,6 +19,81 @@ pub proof fn no_lender_is_late(db: State, now: Moment, loan_id: Text) {
     projection.outlook(db, loan.lender.subject_id, now) is some(outlook)
       and db.exam is some(exam)
       and (outlook.finish is :done or (outlook.finish is :on(date) and date < exam))
+  }
+}
+
+// The same, going by the saved rows alone. From when they gave their count until the exam, they
+// have at least that many lessons. That doesn't depend on the time, so it lasts between changes.
+pub proof fn every_lender_has_enough_lessons(
+  db: State,
+  now: Moment,
+  loan_id: Text,
+  lessons: [Slot],
+) {
+  require lending.all_loans_stand(db, now)
+  claim if db.loans.row(loan_id) is some(loan)
+      and loan.status == :accepted
+      and loan.slot >= db.next_slot(now) {
+    db.counts.row(loan.lender.subject_id) is some(count)
+      and db.exam is some(exam)
+      and if meaning.are_lessons(
+        lessons,
+        db,
+        loan.lender.subject_id,
+        count.start,
+        first_slot(exam),
+      ) {
+        lessons.size >= count.periods
+      }
+  }
+
+  if db.loans.row(loan_id) is some(loan)
+      and loan.status == :accepted
+      and loan.slot >= db.next_slot(now) {
+    subject_id = loan.lender.subject_id
+    prove projection.outlook(db, subject_id, now) is some(outlook) and outlook.spare() >= 0
+    if db.counts.row(subject_id) is some(count)
+        and db.exam is some(exam)
+        and meaning.are_lessons(lessons, db, subject_id, count.start, first_slot(exam)) {
+      outlook_is_right(db, now, subject_id, count, exam, lessons)
+    }
+  }
+}
+
+// Of a subject's lessons between its count and the exam, those that have begun are taken off the
+// count, and no others. The rest are available, and it finishes with the last one that it needs.
+pub proof fn outlook_is_right(
+  db: State,
+  now: Moment,
+  subject_id: Text,
+  count: Count,
+  exam: Date,
+  lessons: [Slot],
+) {
+  require db.counts.row(subject_id) == count and db.exam == exam
+  require meaning.are_lessons(lessons, db, subject_id, count.start, first_slot(exam))
+  claim if projection.outlook(db, subject_id, now) returns found {
+    held = lessons.count(slot => slot < db.next_slot(now))
+    found is some(outlook)
+      and outlook.needed == max(0, count.periods - held)
+      and outlook.available == lessons.size - held
+      and if count.periods <= held {
+        outlook.finish is :done
+      } else if count.periods <= lessons.size {
+        outlook.finish == :on(lessons[count.periods - 1].date)
+      } else {
+        outlook.finish is :not_in_sight or (outlook.finish is :on(date) and date >= exam)
+      }
+  }
+
+  next = max(count.start, db.next_slot(now))
+  if schedule.periods_of(db, subject_id, count.start, min(next, first_slot(exam))) returns over
+      and schedule.periods_of(db, subject_id, next, first_slot(exam)) returns coming {
+    prove every slot in over { slot < db.next_slot(now) }
+    prove every slot in coming { slot >= db.next_slot(now) }
+    prove meaning.are_lessons(over + coming, db, subject_id, count.start, first_slot(exam))
+    same_members_sorted(lessons, over + coming, (a, b) => a < b)
+    prove lessons.count(slot => slot < db.next_slot(now)) == over.size
   }
 }
 

@@ -60,3 +60,11 @@ pub spec fn is_taught(db: State, subject_id: Str, slot: Slot) -> Bool {
   is_kept = owner_id == subject_id and not is_lent(db, class_id, slot)
   (is_kept or is_lent_to(db, subject_id, class_id, slot)) and not is_lost(db, class_id, slot)
 }
+
+// Whether `slots` is all the periods in which a subject is taught, from `start` and before `end`,
+// in order and with none twice.
+pub spec fn are_lessons(slots: [Slot], db: State, subject_id: Str, start: Slot, end: Slot) -> Bool {
+  slots.strictly_sorted((a, b) => a < b) and every slot: Slot {
+    slots.has(slot) == (start <= slot < end and is_taught(db, subject_id, slot))
+  }
+}

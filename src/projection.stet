@@ -11,8 +11,10 @@ pub fn outlook(db: State, subject_id: Str, now: Moment) -> Outlook? {
     known.finish is :done or (known.finish is :on(date) and db.exam is some(exam) and date < exam)
   }
 
-  needed = (try count_at(db, subject_id, now)).periods
-  (next, exam) = (db.next_slot(now), first_slot(try db.exam))
+  // The count starts at the next period, or later if the clock has been set back since it was
+  // given.
+  Count { periods: needed, start: next, .. } = try count_at(db, subject_id, now)
+  exam = first_slot(try db.exam)
   coming = periods_of(db, subject_id, next, exam)
   finish: Finish = if needed == 0 {
     :done

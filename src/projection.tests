@@ -64,3 +64,10 @@ test "a count stops going down when the exams begin" {
   expect history(counted("9A History", 14), moment(31, "12:00"))
     == Outlook { needed: 2, available: 0, finish: :on(april(2)) }
 }
+
+test "a period that's over isn't available again if the clock is set back" {
+  var db = counted("9A History", 5)
+  bring_counts_up_to_date(edit db, ["9A History"], moment(4, "12:00"))
+  expect history(db, moment(4, "08:00"))
+    == Outlook { needed: 3, available: 10, finish: :on(march(11)) }
+}

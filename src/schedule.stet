@@ -66,12 +66,7 @@ pub fn other_class(db: State, teacher_id: Str, class_id: Str, slot: Slot) -> Tex
 
 // The periods in which a subject is taught, in order, beginning at `start` and ending before `end`.
 pub fn periods_of(db: State, subject_id: Str, start: Slot, end: Slot) -> List<Slot> {
-  claim every slot: Slot {
-    result.has(slot) == (start <= slot < end and meaning.is_taught(db, subject_id, slot))
-  }
-
-  // None is counted twice.
-  claim every i in 1..result.size { result[i - 1] < result[i] }
+  claim meaning.are_lessons(result, db, subject_id, start, end)
 
   // A period that has been lent never counts for anyone but its borrower.
   claim every id: Text {
