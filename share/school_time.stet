@@ -44,6 +44,19 @@ pub fn today(now: Moment) -> Date { time.date(now + ahead_of_utc) }
 
 // The first period that hasn't begun. It may be on a day that has no lessons.
 pub fn next_slot(bells: Bells, now: Moment) -> Slot {
+  // Every earlier day is over, and one of today's periods has begun just if its bell has rung.
+  claim result.date >= today(now)
+  claim if today(now) < last_date {
+    every index, bell in bells {
+      (Slot { date: today(now), period: index + 1 } < result)
+        == (bell <= time.time_of_day(now + ahead_of_utc))
+    }
+  }
+
+  claim every slot: Slot {
+    if slot.date > today(now) { slot >= result }
+  }
+
   clock = time.time_of_day(now + ahead_of_utc)
   match bells.find_where(bell => clock < bell) {
     some(index) => Slot { date: today(now), period: index + 1 }

@@ -111,6 +111,6 @@ pub fn loans_are_ended_by_their_teachers(before: State, after: State, tx: Tx) ->
 pub fn loans_are_still_to_come(before: State, after: State, tx: Tx) -> Bool {
   after.loans.all_changes(before.loans, (_, _, saved) => {
     loan = saved else return true
-    loan.slot >= after.next_slot(tx.now)
+    loan.slot >= before.next_slot(tx.now) and loan.slot >= after.next_slot(tx.now)
   })
 }

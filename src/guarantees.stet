@@ -1,7 +1,8 @@
 // What the rules in state.stet come to for a teacher. Nothing here runs. Each is proved of any
 // saved rows that those rules let through.
 import time { Date }
-import ../share/school_time { Slot, first_slot }
+import server/backend { Now }
+import ../share/school_time { Slot, first_slot, today }
 import ./lending
 import ./meaning
 import ./projection
@@ -135,4 +136,10 @@ pub proof fn teacher_is_found(
   require lending.all_loans_stand(db, now) and slot >= db.next_slot(now)
   claim (schedule.teacher_of(db, class_id, slot) == teacher_id)
     == meaning.expects(db, class_id, teacher_id, slot)
+}
+
+// A period that has begun stays begun as time passes. `State.rules` says the same of each change.
+pub proof fn time_reopens_no_period(db: State, earlier: Now, later: Now) {
+  require earlier <= later and today(later).year < 9999
+  claim db.next_slot(earlier) <= db.next_slot(later)
 }

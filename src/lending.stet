@@ -56,7 +56,10 @@ fn shortfall(db: State, loan: Loan, now: Moment) -> Obstacle? {
 
 // The requests and the accepted loans whose periods haven't begun, with their ids.
 pub fn open_loans(db: State, now: Moment) -> List<(Text, Loan)> {
-  claim every (id, loan) in result { db.loans.row(id) == loan }
+  claim every (id, loan) in result {
+    db.loans.row(id) == loan and loan.status.is_open() and loan.slot >= db.next_slot(now)
+  }
+
   claim every id: Text {
     if db.loans.row(id) is some(loan) and loan.status.is_open() and loan.slot >= db.next_slot(now) {
       result.has((id, loan))
@@ -78,24 +81,24 @@ pub fn all_loans_stand(db: State, now: Moment) -> Bool {
 // This runs at the end of every change. Cancelling one loan can undo another, as when its borrower
 // had counted on that period to spare one of their own, so it goes on until the rest all stand.
 pub fn cancel_impossible_loans(edit db: State, now: Moment) {
-  claim only_cancels(old db, db)
+  claim only_cancels(old db, db, now)
 
   at_first = open_loans(db, now).sorted_by(((_, it)) => it.changed_at)
 
   // These go before the rest. Until then, whoever has taken a subject over would look busy in the
   // periods that it had borrowed.
   for (id, loan) in at_first {
-    invariant only_cancels(old db, db)
+    invariant only_cancels(old db, db, now)
 
     if lapse(db, loan, now) is some(reason) { cancel(edit db, id, reason, now) }
   }
 
   while not all_loans_stand(db, now) {
-    invariant only_cancels(old db, db)
+    invariant only_cancels(old db, db, now)
 
     // Conflicts go first, since the periods that they give back may be all that a lender needs.
     while first_conflict(db, now) is some((id, reason)) {
-      invariant only_cancels(old db, db)
+      invariant only_cancels(old db, db, now)
 
       cancel(edit db, id, reason, now)
     }
@@ -137,18 +140,18 @@ fn first_conflict(db: State, now: Moment) -> (Text, Obstacle)? {
 // Gives each lender who is behind their periods back, the last accepted first, until they're on
 // time. That may put a borrower behind in turn.
 fn take_back_needed_periods(edit db: State, now: Moment) {
-  claim only_cancels(old db, db)
+  claim only_cancels(old db, db, now)
 
   var is_settled = false
   while not is_settled {
-    invariant only_cancels(old db, db)
+    invariant only_cancels(old db, db, now)
 
     is_settled = true
 
     // If one of these falls behind, the next round starts again from the loan that they made last.
     var on_time = Set<Text>()
     for (id, loan) in open_loans(db, now).sorted_by(((_, it)) => it.changed_at).reversed() {
-      invariant only_cancels(old db, db)
+      invariant only_cancels(old db, db, now)
 
       if loan.status != :accepted or on_time.has(loan.lender.subject_id) { continue }
       if shortfall(db, loan, now) is some(reason) {
@@ -166,12 +169,15 @@ fn cancel(edit db: State, id: Str, reason: Obstacle, now: Moment) {
   db.loans.put(id, Loan { ..loan, status: :cancelled(reason), changed_at: now })
 }
 
-// Nothing differs but that some loans are cancelled, which the proofs of `State.rules` rely on.
-spec fn only_cancels(before: State, after: State) -> Bool {
+// Nothing differs but that some open loans are cancelled, and none whose period has begun. The
+// proofs of `State.rules` rely on this.
+spec fn only_cancels(before: State, after: State, now: Moment) -> Bool {
   identical(after, State { ..before, loans: after.loans }) and every id: Text {
     match (before.loans.row(id), after.loans.row(id)) {
       (some(was), some(loan)) => loan == was
         or (loan.status is :cancelled(_)
+          and was.status.is_open()
+          and was.slot >= before.next_slot(now)
           and loan == Loan { ..was, status: loan.status, changed_at: loan.changed_at })
       (none, none) => true
       else => false

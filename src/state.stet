@@ -43,6 +43,8 @@ pub State is store.Tables
 
 // The first period that hasn't begun. One that began by earlier bells doesn't begin again.
 pub fn State.next_slot(self, now: Moment) -> Slot {
+  claim result >= school_time.next_slot(@bells, now)
+
   by_bells = school_time.next_slot(@bells, now)
   change = @last_bell_change else return by_bells
 
@@ -110,11 +112,13 @@ pub State is saved_state.Stored {
     counts = changes.counts_are_own(before, after, tx)
     tx.guard_rule("only its teacher says how many periods a subject needs", counts)
 
-    in_time = changes.loans_are_still_to_come(before, after, tx)
-    tx.guard_rule("a loan is fixed once its period has begun", in_time)
-
     stays_begun = after.next_slot(tx.now) >= before.next_slot(tx.now)
-    tx.guard_rule("a period that has begun stays begun", stays_begun)
+    kept_begun = tx.keeps_rule("a period that has begun stays begun", stays_begun)
+    proved require kept_begun
+
+    in_time = changes.loans_are_still_to_come(before, after, tx)
+    kept_in_time = tx.keeps_rule("a loan is fixed once its period has begun", in_time)
+    proved require kept_in_time
 
     // guarantees.stet proves that this test is enough.
     all_stand = lending.all_loans_stand(after, tx.now)
