@@ -1,5 +1,6 @@
 // The tests that `State.rules` puts to each change, by comparing the rows before and after it.
 import server/saved_state { Tx }
+import ../share/school_time { Slot }
 import ./projection
 import ./roles { Role }
 import ./rows { Loan }
@@ -48,6 +49,21 @@ pub fn counts_are_own(before: State, after: State, tx: Tx) -> Bool {
       or (is_by_principal(tx) and count == projection.count_at(before, id, tx.now))
       or (count is none and not after.subjects.has(id))
   })
+}
+
+// Counts go down by the present timetable and exam date, so each that a change to those affects has
+// to start from now. There are no counts until there's an exam date.
+pub fn what_was_taught_is_kept(before: State, after: State, tx: Tx) -> Bool {
+  if before.exam is none { return true }
+  next = before.next_slot(tx.now)
+  (after.exam == before.exam or start_from(after, before.subjects.all().keys(), next))
+    and after.timetable.all_changes(before.timetable, ((_, _, class_id), _, _) => {
+      start_from(after, before.subjects.all_with_key(it => it.class, class_id).keys(), next)
+    })
+}
+
+fn start_from(db: State, subject_ids: [Text], next: Slot) -> Bool {
+  subject_ids.all(id => (db.counts.get(id)?.start else next) >= next)
 }
 
 pub fn notes_are_own(before: State, after: State, tx: Tx) -> Bool {

@@ -44,6 +44,15 @@ pub fn count_at(db: State, subject_id: Str, now: Moment) -> Count? {
 // Only the present timetable and exam date are saved. So before either changes, call this to take
 // off the periods that a class has had under the old ones.
 pub fn bring_counts_up_to_date(edit db: State, subject_ids: [Text], now: Moment) {
+  claim identical(db, State { ..old db, counts: db.counts })
+  claim every id: Text {
+    db.counts.row(id) == (old db).counts.row(id) or db.counts.row(id) == count_at(old db, id, now)
+  }
+
+  claim every id in subject_ids {
+    if db.exam is not none and db.counts.row(id) is some(count) { count.start >= db.next_slot(now) }
+  }
+
   before = copy db
   for id in subject_ids {
     if count_at(before, id, now) is some(count) { db.counts.put(id, count) }

@@ -110,7 +110,12 @@ pub State is saved_state.Stored {
     proved require kept_endings
 
     counts = changes.counts_are_own(before, after, tx)
-    tx.guard_rule("only its teacher says how many periods a subject needs", counts)
+    kept_counts = tx.keeps_rule("only its teacher says how many periods a subject needs", counts)
+    proved require kept_counts
+
+    taught = changes.what_was_taught_is_kept(before, after, tx)
+    kept_taught = tx.keeps_rule("a new timetable or exam date doesn't alter the past", taught)
+    proved require kept_taught
 
     stays_begun = after.next_slot(tx.now) >= before.next_slot(tx.now)
     kept_begun = tx.keeps_rule("a period that has begun stays begun", stays_begun)

@@ -3,6 +3,7 @@
 import ../share/loan_status { Status }
 import ../share/school_time { bells_at, march, moment, slot }
 import ./calendar { holiday }
+import ./projection
 import ./school { counted, loan, monday_afternoon, put_loan, small_state }
 
 // Returns the name of the rule that stops `user_id` from making this edit, or none. Meera has asked
@@ -24,15 +25,22 @@ test "only the principal names someone else" {
     == "only the principal names someone else"
 }
 
+fn catch_up(edit db: State) {
+  projection.bring_counts_up_to_date(edit db, ["9A History"], moment(2, "15:00"))
+}
+
 fn set_up(edit db: State, part: Int) {
   match part {
     0 => db.classes.put("9C", "9C")
-    1 => db.exam = Date.of(2027, 12, 1)
+    1 => {
+      catch_up(edit db)
+      db.exam = Date.of(2027, 12, 1)
+    }
     2 => db.bells = bells_at(["09:00", "10:00", "11:00"])
     3 => _ = db.subjects.update("9A Maths", subject => { subject.name = "Algebra" })
     4 => db.lost_days.put("holi", holiday(22))
     5 => db.last_bell_change = BellChange { made_on: march(2), next: slot(3, 1) }
-    else => db.timetable.remove((1, 1, "9A"))
+    else => db.timetable.remove((2, 1, "9B"))
   }
 }
 
@@ -51,8 +59,10 @@ test "a subject has a class and a teacher" {
 
 test "a weekly period has a bell and a subject" {
   key = each((7, 1, "9A"), (1, 9, "9A"), (1, 8, "9B"))
-  expect broken_rule("principal", db => db.timetable.put(key, "9A Maths"))
-    == "a weekly period has a bell and a subject"
+  expect broken_rule("principal", db => {
+    catch_up(edit db)
+    db.timetable.put(key, "9A Maths")
+  }) == "a weekly period has a bell and a subject"
 }
 
 test "the timetable gives no teacher two classes" {
@@ -74,6 +84,20 @@ test "only its teacher says how many periods a subject needs" {
   other = each("meera", "principal")
   expect broken_rule(other, db => db.counts.put("9A History", lower)) == rule
   expect broken_rule(other, db => db.counts.remove("9A History")) == rule
+}
+
+fn reschedule(edit db: State, is_exam: Bool) {
+  if is_exam { db.exam = march(30) } else { db.timetable.remove((1, 1, "9A")) }
+}
+
+test "a new timetable or exam date doesn't alter the past" {
+  is_exam = each(true, false)
+  expect broken_rule("principal", db => reschedule(edit db, is_exam))
+    == "a new timetable or exam date doesn't alter the past"
+  expect broken_rule("principal", db => {
+    catch_up(edit db)
+    reschedule(edit db, is_exam)
+  }) is none
 }
 
 fn set_status(edit db: State, id: Str, status: Status) {

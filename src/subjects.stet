@@ -3,6 +3,7 @@ import calls { Edit, Seen }
 import unicode
 import server/backend { Staff, Tx }
 import ../share/names { ClassName, SubjectName }
+import ../share/school_time { Period }
 import ./access
 import ./account
 import ./projection
@@ -90,12 +91,26 @@ export mutation remove(_: Staff, edit db: State, edit tx: Tx, seen: Seen<Subject
 pub fn remove_with_periods(edit db: State, id: Str, now: Moment) {
   class_id = access.subject(db, id).class_id
   projection.bring_counts_up_to_date(edit db, ids_in_class(db, class_id), now)
-  for (key, subject_id) in db.timetable.all().to_list() {
-    if subject_id == id { db.timetable.remove(key) }
-  }
-
+  clear_periods(edit db, class_id, id)
   db.counts.remove(id)
   db.subjects.remove(id)
+}
+
+fn clear_periods(edit db: State, class_id: Str, id: Str) {
+  claim differs_only_in_week(old db, db, class_id)
+
+  for (key, subject_id) in db.timetable.all().to_list() {
+    invariant differs_only_in_week(old db, db, class_id)
+
+    if key.2 == class_id and subject_id == id { db.timetable.remove(key) }
+  }
+}
+
+spec fn differs_only_in_week(before: State, after: State, class_id: Str) -> Bool {
+  identical(after, State { ..before, timetable: after.timetable })
+    and every key: (Int, Period, Text) {
+      key.2 == class_id or after.timetable.row(key) == before.timetable.row(key)
+    }
 }
 
 fn details_of(subject: Subject) -> Details {
