@@ -1,6 +1,8 @@
 // The tests that `State.rules` puts to each change, by comparing the rows before and after it.
 import server/saved_state { Tx }
+import ../share/loan_status { Status }
 import ../share/school_time { Slot }
+import ./lending
 import ./projection
 import ./roles { Role }
 import ./rows { Loan }
@@ -97,8 +99,11 @@ pub fn borrowers_ask_for_themselves(before: State, after: State, tx: Tx) -> Bool
   after.loans.all_changes(before.loans, (_, was, saved) => {
     (none, some(loan)) = (was, saved) else return true
     subject = before.subjects.get(loan.borrower.subject_id) else return false
+    wanted = before.subjects.get(loan.lender.subject_id) else return false
     subject.teacher_id == tx.user_id
       and subject.class_id == loan.class_id
+      and wanted.teacher_id == loan.lender.teacher_id
+      and wanted.class_id == loan.class_id
       and loan.borrower.teacher_id == tx.user_id
       and loan.lender.teacher_id != tx.user_id
   })
@@ -121,6 +126,30 @@ pub fn loans_are_ended_by_their_teachers(before: State, after: State, tx: Tx) ->
       :withdrawn | :given_back => loan.borrower.teacher_id == tx.user_id
       :asked | :accepted | :cancelled(_) => true
     }
+  })
+}
+
+// `changed_at` says which loan was accepted last, so it's always the time of the latest step.
+pub fn loans_only_move_on(before: State, after: State, tx: Tx) -> Bool {
+  after.loans.all_changes(before.loans, (_, was, saved) => {
+    loan = saved else return true
+    is_next_step(was?.status, loan.status) and loan.changed_at == tx.now
+  })
+}
+
+fn is_next_step(from: Status?, to: Status) -> Bool {
+  match from {
+    none => to is :asked | :cancelled(_)
+    some(:asked) => to is :accepted | :declined | :withdrawn | :cancelled(_)
+    some(:accepted) => to is :given_back | :cancelled(_)
+    else => false
+  }
+}
+
+pub fn cancellations_are_needed(before: State, after: State, tx: Tx) -> Bool {
+  after.loans.all_changes(before.loans, (_, was, saved) => {
+    (some(earlier), some(:cancelled(reason))) = (was, saved?.status) else return true
+    lending.reason_not_to_restore(after, earlier, tx.now) == reason
   })
 }
 

@@ -83,6 +83,15 @@ pub fn all_loans_stand(db: State, now: Moment) -> Bool {
 pub fn cancel_impossible_loans(edit db: State, now: Moment) {
   claim only_cancels(old db, db, now)
 
+  // None is cancelled needlessly. The reason that it gives is still true at the end.
+  claim every id: Text {
+    if (old db).loans.row(id) is some(was)
+        and was.status.is_open()
+        and db.loans.row(id)?.status is some(:cancelled(reason)) {
+      reason_not_to_restore(db, was, now) == reason
+    }
+  }
+
   at_first = open_loans(db, now).sorted_by(((_, it)) => it.changed_at)
 
   // These go before the rest. Until then, whoever has taken a subject over would look busy in the
@@ -112,6 +121,23 @@ pub fn cancel_impossible_loans(edit db: State, now: Moment) {
 
 // The first of these loans that was cancelled for a reason that no longer holds, as it should be.
 fn first_misjudged(db: State, at_first: [(Text, Loan)], now: Moment) -> (Text, Loan)? {
+  claim if result is some((id, loan)) {
+    any (it, was) in at_first {
+      it == id
+        and (loan == was
+          or (loan.status is :cancelled(_)
+            and loan == Loan { ..was, status: loan.status, changed_at: now }))
+    }
+  }
+
+  claim if result is none {
+    every (id, was) in at_first {
+      if db.loans.row(id)?.status is some(:cancelled(reason)) {
+        reason_not_to_restore(db, was, now) == reason
+      }
+    }
+  }
+
   for (id, was) in at_first {
     some(:cancelled(given)) = db.loans.get(id)?.status else continue
     reason = reason_not_to_restore(db, was, now) else return (id, was)
@@ -124,7 +150,7 @@ fn first_misjudged(db: State, at_first: [(Text, Loan)], now: Moment) -> (Text, L
 }
 
 // An accepted loan is only put back if it could be accepted afresh.
-fn reason_not_to_restore(db: State, was: Loan, now: Moment) -> Obstacle? {
+pub fn reason_not_to_restore(db: State, was: Loan, now: Moment) -> Obstacle? {
   request = Loan { ..was, status: :asked }
   if was.status == :accepted { obstacle(db, request, now) } else { conflict(db, request, now) }
 }
@@ -178,7 +204,7 @@ spec fn only_cancels(before: State, after: State, now: Moment) -> Bool {
         or (loan.status is :cancelled(_)
           and was.status.is_open()
           and was.slot >= before.next_slot(now)
-          and loan == Loan { ..was, status: loan.status, changed_at: loan.changed_at })
+          and loan == Loan { ..was, status: loan.status, changed_at: now })
       (none, none) => true
       else => false
     }

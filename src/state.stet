@@ -109,6 +109,10 @@ pub State is saved_state.Stored {
     kept_endings = tx.keeps_rule("nobody declines or gives back for someone else", endings)
     proved require kept_endings
 
+    forward = changes.loans_only_move_on(before, after, tx)
+    kept_forward = tx.keeps_rule("a loan never goes back a step", forward)
+    proved require kept_forward
+
     counts = changes.counts_are_own(before, after, tx)
     kept_counts = tx.keeps_rule("only its teacher says how many periods a subject needs", counts)
     proved require kept_counts
@@ -124,6 +128,9 @@ pub State is saved_state.Stored {
     in_time = changes.loans_are_still_to_come(before, after, tx)
     kept_in_time = tx.keeps_rule("a loan is fixed once its period has begun", in_time)
     proved require kept_in_time
+
+    had_to = changes.cancellations_are_needed(before, after, tx)
+    tx.guard_rule("a loan is only cancelled if it can't stand", had_to)
 
     // guarantees.stet proves that this test is enough.
     all_stand = lending.all_loans_stand(after, tx.now)

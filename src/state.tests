@@ -4,6 +4,7 @@ import ../share/loan_status { Status }
 import ../share/school_time { bells_at, march, moment, slot }
 import ./calendar { holiday }
 import ./projection
+import ./rows { Party }
 import ./school { counted, loan, monday_afternoon, put_loan, small_state }
 
 // Returns the name of the rule that stops `user_id` from making this edit, or none. Meera has asked
@@ -101,7 +102,10 @@ test "a new timetable or exam date doesn't alter the past" {
 }
 
 fn set_status(edit db: State, id: Str, status: Status) {
-  _ = db.loans.update(id, saved => { saved.status = status })
+  _ = db.loans.update(id, saved => {
+    saved.status = status
+    saved.changed_at = moment(2, "15:00")
+  })
 }
 
 test "only a period's own teacher can lend it" {
@@ -127,9 +131,21 @@ test "a period that's lent isn't lent again" {
 }
 
 test "a teacher borrows only for their own subject" {
-  request = loan(small_state(), "9A History", "9A Science", slot(12, 3))
+  asked = loan(small_state(), "9A History", "9A Science", slot(12, 3))
+  request = Loan { ..asked, changed_at: moment(2, "15:00") }
   expect broken_rule("anjali", db => db.loans.put("new", request)) is none
   expect broken_rule(each("ravi", "principal"), db => db.loans.put("new", request))
+    == "a teacher borrows only for their own subject"
+}
+
+test "a teacher borrows only from a colleague who teaches that class" {
+  request = loan(small_state(), "9A History", "9A Science", slot(12, 3))
+  lender = each(
+    Party { subject_id: "9B Maths", teacher_id: "meera" },
+    Party { subject_id: "9A History", teacher_id: "meera" },
+    Party { subject_id: "9A Science", teacher_id: "anjali" },
+  )
+  expect broken_rule("anjali", db => db.loans.put("new", Loan { ..request, lender }))
     == "a teacher borrows only for their own subject"
 }
 
@@ -146,6 +162,39 @@ test "nobody declines or gives back for someone else" {
     each((Status.declined, "meera"), (Status.withdrawn, "ravi"), (Status.given_back, "ravi"))
   expect broken_rule(user_id, db => set_status(edit db, "asked", status))
     == "nobody declines or gives back for someone else"
+}
+
+test "a loan never goes back a step" {
+  (from, to) = each(
+    (Status.accepted, Status.asked),
+    (Status.accepted, Status.withdrawn),
+    (Status.asked, Status.given_back),
+    (Status.declined, Status.asked),
+    (Status.cancelled(:period_lost), Status.asked),
+  )
+  var before = counted("9A History", 1), tx = saved_state.fake_tx("meera", moment(2, "15:00"), 0)
+  request = loan(before, "9A History", "9A Maths", slot(5, 3))
+  before.loans.put("asked", Loan { ..request, status: from })
+  var after = copy before
+  set_status(edit after, "asked", to)
+  saved_state.run_rules(before, after, edit tx)
+  expect tx.broken_rule?.text() == "a loan never goes back a step"
+}
+
+test "an acceptance can't be backdated" {
+  expect broken_rule("ravi", db => {
+    _ = db.loans.update("asked", saved => { saved.status = :accepted })
+  }) == "a loan never goes back a step"
+}
+
+test "a loan is only cancelled if it can't stand" {
+  cancelled = Status.cancelled(:period_lost)
+  expect broken_rule(each("ravi", "principal"), db => set_status(edit db, "asked", cancelled))
+    == "a loan is only cancelled if it can't stand"
+  expect broken_rule("principal", db => {
+    db.lost_days.put("holi", holiday(5))
+    set_status(edit db, "asked", cancelled)
+  }) is none
 }
 
 test "a loan is fixed once its period has begun" {
