@@ -6,7 +6,7 @@ import ../share/school_time { Slot, first_slot, today }
 import ./lending
 import ./meaning
 import ./projection
-import ./rows { Count }
+import ./rows { Count, Loan }
 import ./schedule
 import ./state { State }
 import ./timetable
@@ -136,6 +136,42 @@ pub proof fn teacher_is_found(
   require lending.all_loans_stand(db, now) and slot >= db.next_slot(now)
   claim (schedule.teacher_of(db, class_id, slot) == teacher_id)
     == meaning.expects(db, class_id, teacher_id, slot)
+}
+
+// The rules aren't kept by refusing everything. Nothing stands in the way of a request for a
+// colleague's period that's free to lend, if they have one to spare and the borrower is free then.
+pub proof fn a_fair_request_has_no_obstacle(
+  db: State,
+  now: Moment,
+  request: Loan,
+  count: Count,
+  exam: Date,
+  lessons: [Slot],
+) {
+  (class_id, slot) = (request.class_id, request.slot)
+  (lender, borrower) = (request.lender, request.borrower)
+
+  require lending.all_loans_stand(db, now) and request.status == :asked
+  require db.exam == exam and slot >= db.next_slot(now) and slot.date < exam
+  require meaning.teaches(db, lender, class_id) and meaning.teaches(db, borrower, class_id)
+  require meaning.owner(db, class_id, slot) == lender.subject_id
+  require not meaning.is_lost(db, class_id, slot) and not meaning.is_lent(db, class_id, slot)
+  require every other: Text {
+    other == class_id or not meaning.expects(db, other, borrower.teacher_id, slot)
+  }
+
+  require db.counts.row(lender.subject_id) == count and count.start <= slot
+  require meaning.are_lessons(lessons, db, lender.subject_id, count.start, first_slot(exam))
+  require lessons.size > count.periods
+
+  claim lending.obstacle(db, request, now) is none
+
+  outlook_is_right(db, now, lender.subject_id, count, exam, lessons)
+  prove lessons.has(slot)
+  prove lessons.count(it => it < db.next_slot(now)) < lessons.size
+  if schedule.other_class(db, borrower.teacher_id, class_id, slot) is some(other) {
+    teacher_is_found(db, now, slot, borrower.teacher_id, other)
+  }
 }
 
 // A period that has begun stays begun as time passes. `State.rules` says the same of each change.

@@ -1,8 +1,14 @@
 // What the saved rows say about a period, in the spec's words. Nothing here runs, or uses the
 // app's own lookups and indexes, so claims can judge those by it.
 import ../share/school_time { Slot }
-import ./rows { Loan }
+import ./rows { Loan, Party }
 import ./state { State }
+
+pub spec fn teaches(db: State, party: Party, class_id: Str) -> Bool {
+  db.subjects.row(party.subject_id) is some(subject)
+    and subject.teacher_id == party.teacher_id
+    and subject.class_id == class_id
+}
 
 // The subject that has this period each week.
 pub spec fn owner(db: State, class_id: Str, slot: Slot) -> Text? {

@@ -53,6 +53,10 @@ pub fn teacher_of(db: State, class_id: Str, slot: Slot) -> Text? {
 
 // A class other than `class_id` that a teacher has in this period.
 pub fn other_class(db: State, teacher_id: Str, class_id: Str, slot: Slot) -> Text? {
+  claim if result is some(id) {
+    db.classes.has(id) and id != class_id and teacher_of(db, id, slot) == teacher_id
+  }
+
   claim if result is none {
     every id: Text {
       if db.classes.has(id) and id != class_id { teacher_of(db, id, slot) != teacher_id }
