@@ -63,11 +63,17 @@ pub fn loan_as_borrower(db: State, user_id: Str, id: Str) -> Loan {
 
 // A teacher sees every request that they've made or been sent.
 pub fn loans_of(db: State, user: User) -> List<(Text, Loan)> {
+  claim every (_, loan) in result {
+    loan.lender.teacher_id == user.id or loan.borrower.teacher_id == user.id
+  }
+
   db.loans.all_with_key(it => it.teacher, user.id).to_list()
 }
 
 // Everyone sees the loans that were accepted, since those are part of the timetable.
 pub fn accepted_loans(db: State, since: Slot) -> List<Loan> {
+  claim every loan in result { loan.status == :accepted }
+
   db.loans
     .all_by(it => it.open)
     .from(since.rank())
@@ -78,7 +84,8 @@ pub fn accepted_loans(db: State, since: Slot) -> List<Loan> {
 // What one of a loan's teachers wrote, which only the two of them may read.
 pub fn note(db: State, user: User, loan_id: Str, author_id: Str) -> Text? {
   claim if result is not none {
-    db.loans.row(loan_id) is some(loan) and is_party(loan, user.id)
+    db.loans.row(loan_id) is some(loan)
+      and (loan.lender.teacher_id == user.id or loan.borrower.teacher_id == user.id)
   }
 
   if not is_party(try db.loans.get(loan_id), user.id) { return none }

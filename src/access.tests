@@ -4,6 +4,7 @@ import server/two_worlds
 import ./account { principal }
 import ../share/names { NoteText }
 import ../share/school_time { Slot, march, slot }
+import ./borrowing
 import ./calendar { holiday }
 import ./classes
 import ./dry_runs
@@ -49,6 +50,31 @@ test "only its two teachers can tell what a request's note says" with scenarios 
 test "only its two teachers can tell which period was asked for" with scenarios {
   set_time_limit(5m)
   compare_requests((slot(5, 3), "Please"), (slot(4, 2), "Please"))
+}
+
+test "only its two teachers can tell that a request was made, or how it ended" with scenarios {
+  set_time_limit(5m)
+  is_declined = each(false, true)
+  two_worlds.run(play, worlds => {
+    school = school_in_need()
+    wish = Wish { borrower_id: school.maths, lender_id: school.history, slot: slot(5, 3) }
+    outsiders = [school.head, school.anjali, anonymous()]
+    _ = worlds.secretly(owner: school.meera, outsiders: outsiders, () => {
+      reply = school.meera.post_call(Server.loans.ask(wish, "I was ill"))
+      id = copy school.meera.send(Server.loan_lists.mine())[0].id
+      if is_declined { school.ravi.send(Server.loans.decline(id, "They are slow")) }
+      reply
+    })
+
+    // These are the calls that would find the request. Anjali would like the same period.
+    id = school.meera.send(Server.loan_lists.mine()).first()?.id else "no request"
+    for outsider in outsiders {
+      _ = outsider.post_call(Server.borrowing.choices(school.science, march(5)))
+      _ = outsider.post_call(Server.loans.ask(Wish { ..wish, borrower_id: school.science }, none))
+      _ = outsider.post_call(Server.loans.give_back(id))
+      _ = outsider.post_call(Server.dry_runs.of_proposal(:add_lost_days(holiday(5))))
+    }
+  })
 }
 
 // Meera asks Ravi for one period or the other, with its note.

@@ -223,3 +223,16 @@ test "two lenders can't both give one teacher the same period" with scenarios {
     simulate(only: [], () => { expect refusals(accepting) == 1 })
   })
 }
+
+test "a lender stays on time if a holiday is entered as they accept" with scenarios {
+  play(() => {
+    school = school_in_need()
+    accepting = [5, 12].map(day => (school.ravi, Server.loans.accept(meera_asks(school, day))))
+    closing = (school.head, Server.calendar.add(holiday(4)))
+    simulate(only: [], () => {
+      // The second acceptance is either refused, or saved and then cancelled.
+      expect refusals([accepting[0], closing, accepting[1]]) <= 1
+      expect school.available() == (8, 10)
+    })
+  })
+}
