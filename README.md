@@ -19,21 +19,37 @@ NOTES.md has the rules. `stet prove` checks the proofs, and `stet test --scripts
 **Proved of every change,** including any that's added later:
 - A request is accepted only by the teacher whom the weekly timetable gives that period to.
 - A request is never accepted for a period that was already lent. The store's unique index also refuses two acceptances in one change.
-- A teacher asks only for their own subject with that class, and never from themselves. A loan's period and teachers never change, only its lender declines it, and only its borrower withdraws it or gives it back.
+- A teacher asks only for their own subject, and only from a colleague who teaches that class.
+- A loan's period and teachers never change. Only its lender declines it, only its borrower withdraws it or gives it back, and once it has ended it stays ended.
+- Once a period has begun, no request or loan for it is made or changed. No change reopens it, not even a change of bells.
 - Only the principal changes the exam date, the bells, the lost days, the classes, the subjects and the weekly timetable.
+- Only its teacher sets a subject's count. The principal's changes only take off the lessons that it has had, or remove it with the subject. A change to the timetable or the exam date always takes those off first.
 
 **Checked on every change,** which isn't saved if the check fails. It's proved that passing means:
-- Whoever has lent a period that's still to come is projected to finish before the exam, and no period that they've lent counts toward that. Finding a subject's other periods, and counting down those that were held, are only tested.
-- No teacher has two classes in any period that's still to come. Looking up who teaches a given period is only tested.
+- Whoever has lent a period that's still to come is projected to finish before the exam. Between giving their count and the exam, they have at least that many lessons.
+- No teacher has two classes in any period that's still to come, whether by the timetable or by a loan.
 
-It's also proved that the one function that can read a note gives it only to the loan's two teachers.
+It's also checked on every change that a loan is cancelled only for a reason that's still true once the rest are settled. That's proved of the one function that cancels loans.
 
-**Checked on every change, with no proof:** only its teacher changes a subject's count, and a loan is fixed once its period has begun.
+**Proved of the figures,** for any saved timetable, lost days and loans:
+- A subject's lessons are just its own periods that it hasn't lent and those that it has borrowed, less any that are lost. None is missed or counted twice.
+- Its count goes down by just the lessons that have begun, and the rest before the exam are the ones available. If those are enough, it finishes on the day of the last one that it needs. If not, it's never shown as finishing before the exam.
+- A period begins when its bell rings, and stays begun as time passes.
+- Nothing is found in the way of a request if the period is free to lend, the lender has one to spare and the borrower is free then.
 
-**Only tested:** the figures and finishing dates, and that every possible loan is allowed, both against a slow model of random terms; which loans get cancelled; who can see requests and email addresses; mail; and all of the page. test/large_school.py runs 40 classes with 200 loans outstanding, where a change takes up to a fifth of a second.
+**Proved of privacy:** the one function that can read a note gives it only to the loan's two teachers. The list of a teacher's own loans has nobody else's, and the school's list has only accepted ones.
+
+These proofs trust Stet's store and the server's clock, so setting that clock back can reopen a period. They stop at the server's functions, and don't cover what a reply or the page does with their answers.
+
+**Only tested:**
+- Which loans are cancelled and in what order, that each call is allowed just when it should be, and the date on which a subject that's behind would finish. src/random_term.tests compares these with a slow model, through random terms with every kind of change to loans, counts, periods and days.
+- That no reply gives away a request, a note or an email address. Each is tested by playing a scene twice with a different secret.
+- Teachers who act at once, India's time zone, the warnings before a change, mail, and all of the page.
+
+test/large_school.py runs 40 classes with 200 loans outstanding, where a change takes up to a fifth of a second.
 
 ## Finding your way
-- src/state.stet has the saved data and its rules, and src/guarantees.stet what those come to. src/access.stet says who may see and do what.
+- src/state.stet has the saved data and its rules, and src/guarantees.stet what those come to, in the terms that src/meaning.stet defines. src/access.stet says who may see and do what.
 - src/schedule.stet, projection.stet and lending.stet work out who has a period, when a subject finishes, and whether a loan is possible. Most other files in src/ export what the page calls.
 - site/ is the page, and share/ is what both sides use.
 

@@ -119,7 +119,8 @@ pub fn cancel_impossible_loans(edit db: State, now: Moment) {
   while first_misjudged(db, at_first, now) is some((id, loan)) { db.loans.put(id, loan) }
 }
 
-// The first of these loans that was cancelled for a reason that no longer holds, as it should be.
+// Finds the first of these loans that was cancelled for a reason that no longer holds. Returns it
+// as it should be saved, which is either as it was or with its true reason.
 fn first_misjudged(db: State, at_first: [(Text, Loan)], now: Moment) -> (Text, Loan)? {
   claim if result is some((id, loan)) {
     any (it, was) in at_first {
