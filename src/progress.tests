@@ -1,5 +1,6 @@
 import test_tabs { css }
 import server/scenarios { kill, start, wait }
+import ../share/lost_days { LostDays }
 import ../share/school_time { days_after, march }
 import ./account { principal }
 import ./calendar { holiday }
@@ -46,6 +47,29 @@ test "the days of the last exams aren't counted as taught when the next are set"
     skip_days(7)
     _ = school.head.send(Server.term.set_exam(Edit.of(march(23), days_after(march(31), 60))))
     expect school.outlook(school.history).needed == 11
+  })
+}
+
+test "a closure goes back on the counts, even if the exam or the timetable was changed first"
+    with scenarios {
+  is_exam_moved = each(true, false)
+  play(() => {
+    school = small_school()
+    set_count(school.ravi, school.history, 11)
+
+    // The rains close the school for the rest of the week, which has three of Ravi's lessons.
+    skip_days(5)
+    if is_exam_moved {
+      _ = school.head.send(Server.term.set_exam(Edit.of(march(29), march(30))))
+    } else {
+      saturday = Cell { class_id: school.class_a, weekday: 6, period: 1, subject_id: none }
+      assign(school.head, saturday, school.maths)
+    }
+
+    school.head.send(Server.calendar.add(LostDays { ..holiday(2), last_day: march(5) }))
+    expect school.outlook(school.history).needed == 11
+    expect anjali_asks(school, 12) fails e
+      and e.message == "Ravi Nair needs that period to finish History before the exam."
   })
 }
 
