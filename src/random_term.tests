@@ -256,7 +256,7 @@ fn Term.place(edit self, class: Int, weekday: Weekday, period: Hour, subject: In
     == @saves("principal", (edit db, edit tx) => { weekly.place(edit db, cell, id, tx.now) })
 
   if not is_allowed { return }
-  @model.forget_lessons(class)
+  @model.forget_lost_lessons(class)
   _ = @model.weekly.swap_remove((weekday, period, class))
   if subject is some(placed) { @model.weekly[(weekday, period, class)] = placed }
 }
@@ -288,7 +288,7 @@ fn Term.replace(edit self, subject: Int) {
   expect @saves("principal", (edit db, edit _tx) => db.subjects.insert(new_id, row))
   @subject_ids[subject] = new_id
 
-  @model.forget_lessons(class_of(subject))
+  @model.forget_lost_lessons(class_of(subject))
   @model.weekly.retain((_, owner) => owner != subject)
   _ = @model.counts.swap_remove(subject)
   @model.void_deals_of(subject)
@@ -296,7 +296,7 @@ fn Term.replace(edit self, subject: Int) {
 
 fn Term.move_exam(edit self, day: Int) {
   expect @saves("principal", (edit db, edit tx) => term.move_exam(edit db, date_of(day), tx.now))
-  for class in 0..2 { @model.forget_lessons(class) }
+  for class in 0..2 { @model.forget_lost_lessons(class) }
   @model.exam = day
 }
 

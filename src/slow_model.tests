@@ -101,12 +101,11 @@ pub fn Model.spare(self, subject: Int) -> Int? {
 
 pub fn Model.set_count(edit self, subject: Int, given: Int) { @counts[subject] = Count { given } }
 
-// A closure that's entered after this can't put this class's earlier lessons back on its counts.
-pub fn Model.forget_lessons(edit self, class: Int) {
-  for subject in @counts.keys() {
-    if class_of(subject) == class and @needed(subject) is some(needed) {
-      @set_count(subject, needed)
-    }
+// Once a class's timetable has changed, its lost lessons stay lost, even if a closure is removed.
+pub fn Model.forget_lost_lessons(edit self, class: Int) {
+  for subject, count in copy @counts {
+    if class_of(subject) != class { continue }
+    @counts[subject] = Count { ..count, since: count.since.filter(lesson => not @is_lost(lesson)) }
   }
 }
 
