@@ -31,7 +31,7 @@
 - The exam date has to be after today and within a year. Once it has come, counts stop going down and nothing can be lent until the principal sets the next.
 - A subject can't lend until it has a count, and can't have a count until there's an exam date. It can borrow whether or not it's behind.
 - A subject that's behind is shown the date on which it would finish if the timetable ran on past the exam, up to a year.
-- A closure that's entered afterward puts its periods back on the counts. It doesn't for days before a subject was last counted, or its class's timetable or the exam date last changed.
+- A closure that's entered afterward puts its periods back on the counts, apart from those before a teacher last gave their count. Removing it takes them off again, unless they were already lost when the class's timetable or the exam date next changed.
 - Only the present weekly timetable is kept, so earlier weeks are drawn from that too. A change to it doesn't alter what has been counted as taught.
 - A request holds nothing. Several teachers may ask for one period, and the rest are cancelled when one is accepted. One that the lender can no longer spare stays open, but can't be accepted.
 - A request or a loan is also cancelled if its period is lost, falls after the exam or goes to another subject, if either subject is removed or handed over, or if the borrower gets another class at that time. A cancelled loan doesn't come back, so the page warns whoever is about to change a count or the school's set-up.

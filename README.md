@@ -23,17 +23,17 @@ NOTES.md has the rules. `stet prove` checks the proofs, and `stet test --scripts
 - A loan's period and teachers never change. Only its lender declines it, only its borrower withdraws it or gives it back, and once it has ended it stays ended.
 - Once a period has begun, no request or loan for it is made or changed. No change reopens it, not even a change of bells.
 - Only the principal changes the exam date, the bells, the lost days, the classes, the subjects and the weekly timetable.
-- Only its teacher sets a subject's count. The principal's changes only take off the lessons that it has had, or remove it with the subject. A change to the timetable or the exam date always takes those off first.
+- Only its teacher sets a subject's count. The principal's changes never alter that number. They only record the lessons that it has had, or remove it with the subject. A change to the timetable or the exam date always records those first.
 
 **Checked on every change,** which isn't saved if the check fails. It's proved that passing means:
-- Whoever has lent a period that's still to come is projected to finish before the exam. Between giving their count and the exam, they have at least that many lessons.
+- Whoever has lent a period that's still to come is projected to finish before the exam. Between giving their count and the exam, they have at least that many lessons that aren't lost.
 - No teacher has two classes in any period that's still to come, whether by the timetable or by a loan.
 
 It's also checked on every change that a loan is cancelled only for a reason that's still true once the rest are settled. That's proved of the one function that cancels loans.
 
 **Proved of the figures,** for any saved timetable, lost days and loans:
 - A subject's lessons are just its own periods that it hasn't lent and those that it has borrowed, less any that are lost. None is missed or counted twice.
-- Its count goes down by just the lessons that have begun, and the rest before the exam are the ones available. If those are enough, it finishes on the day of the last one that it needs. If not, it's never shown as finishing before the exam.
+- Its count goes down by just the lessons that have begun and weren't lost, even if the closure was entered later. The rest before the exam are the ones available. If those are enough, it finishes on the day of the last one that it needs. If not, it's never shown as finishing before the exam.
 - A period begins when its bell rings, and stays begun as time passes.
 - Nothing is found in the way of a request if the period is free to lend, the lender has one to spare and the borrower is free then.
 

@@ -44,7 +44,7 @@ pub proof fn every_lender_has_enough_lessons(
         count.start,
         first_slot(exam),
       ) {
-        lessons.size >= count.periods
+        lessons.size >= meaning.needed_from_start(db, loan.lender.subject_id, count)
       }
   }
 
@@ -75,13 +75,14 @@ pub proof fn outlook_is_right(
   require meaning.are_lessons(lessons, db, subject_id, count.start, first_slot(exam))
   claim if projection.outlook(db, subject_id, now) returns found {
     held = lessons.count(slot => slot < db.next_slot(now))
+    needed = meaning.needed_from_start(db, subject_id, count)
     found is some(outlook)
-      and outlook.needed == max(0, count.periods - held)
+      and outlook.needed == max(0, needed - held)
       and outlook.available == lessons.size - held
-      and if count.periods <= held {
+      and if needed <= held {
         outlook.finish is :done
-      } else if count.periods <= lessons.size {
-        outlook.finish == :on(lessons[count.periods - 1].date)
+      } else if needed <= lessons.size {
+        outlook.finish == :on(lessons[needed - 1].date)
       } else {
         outlook.finish is :not_in_sight or (outlook.finish is :on(date) and date >= exam)
       }
@@ -95,6 +96,8 @@ pub proof fn outlook_is_right(
     prove meaning.are_lessons(over + coming, db, subject_id, count.start, first_slot(exam))
     same_members_sorted(lessons, over + coming, (a, b) => a < b)
     prove lessons.count(slot => slot < db.next_slot(now)) == over.size
+    prove meaning.needed_from_start(db, subject_id, Count { ..count, taught: count.taught + over })
+      == meaning.needed_from_start(db, subject_id, count) - over.size
   }
 }
 
@@ -162,7 +165,7 @@ pub proof fn a_fair_request_has_no_obstacle(
 
   require db.counts.row(lender.subject_id) == count and count.start <= slot
   require meaning.are_lessons(lessons, db, lender.subject_id, count.start, first_slot(exam))
-  require lessons.size > count.periods
+  require lessons.size > meaning.needed_from_start(db, lender.subject_id, count)
 
   claim lending.obstacle(db, request, now) is none
 

@@ -1,7 +1,7 @@
 // What the saved rows say about a period, in the spec's words. Nothing here runs, or uses the
 // app's own lookups and indexes, so claims can judge those by it.
 import ../share/school_time { Slot }
-import ./rows { Loan, Party }
+import ./rows { Count, Loan, Party }
 import ./state { State }
 
 pub spec fn teaches(db: State, party: Party, class_id: Str) -> Bool {
@@ -65,6 +65,13 @@ pub spec fn is_taught(db: State, subject_id: Str, slot: Slot) -> Bool {
   owner_id = owner(db, class_id, slot) else return false
   is_kept = owner_id == subject_id and not is_lent(db, class_id, slot)
   (is_kept or is_lent_to(db, subject_id, class_id, slot)) and not is_lost(db, class_id, slot)
+}
+
+// What a subject's teacher said that it needed, less each recorded lesson that wasn't lost after
+// all.
+pub spec fn needed_from_start(db: State, subject_id: Str, count: Count) -> Int {
+  class_id = db.subjects.row(subject_id)?.class_id else return count.periods
+  count.periods - count.taught.count(slot => not is_lost(db, class_id, slot))
 }
 
 // Whether `slots` is all the periods in which a subject is taught, from `start` and before `end`,

@@ -46,7 +46,7 @@ export mutation set_count(
     fail calls.invalid("The principal has to set the exam date first.")
   }
 
-  periods = needed.over(projection.count_at(db, subject_id, tx.now)?.periods)
+  periods = needed.over(projection.outlook(db, subject_id, tx.now)?.needed)
     else fail calls.invalid("Enter how many periods you still need.")
   save_count(edit db, subject_id, periods, tx.now)
   periods

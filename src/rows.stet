@@ -41,9 +41,9 @@ pub LostDayIndexes is store.Indexes<Text, LostDays> {
   }
 }
 
-// How many periods a subject needs, beginning at `start`. Its teacher last gave the number on
-// `counted_on`.
-pub data Count { periods: PeriodCount, start: Slot, counted_on: Date }
+// How many periods a subject's teacher said that it needed, on `counted_on`. `taught` has the
+// lessons that it had from then until `start`, and the rest are found from the timetable.
+pub data Count { periods: PeriodCount, start: Slot, counted_on: Date, taught: List<Slot> = [] }
 
 // One side of a loan. The teacher is kept too, so that nobody inherits another's promise.
 pub data Party { subject_id: Text, teacher_id: Text }

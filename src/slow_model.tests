@@ -21,8 +21,9 @@ pub data Deal {
 
 pub data Closure { id: Text, lessons: List<Lesson> }
 
-// `since` has the subject's lessons that have gone by since it needed `given`, even lost ones.
-pub data Count { given: Int, since: List<Lesson> = [] }
+// These have the subject's lessons that have gone by since it needed `given`, even lost ones.
+// Those that are `earlier` were before its class's timetable or the exam date last changed.
+pub data Count { given: Int, earlier: List<Lesson> = [], since: List<Lesson> = [] }
 
 // Times of day are in minutes since midnight.
 pub data Model {
@@ -92,7 +93,7 @@ pub fn Model.coming(self, subject: Int, end: Int) -> List<Lesson> {
 
 pub fn Model.needed(self, subject: Int) -> Int? {
   count = try @counts.get(subject)
-  max(0, count.given - count.since.count(lesson => not @is_lost(lesson)))
+  max(0, count.given - (count.earlier + count.since).count(lesson => not @is_lost(lesson)))
 }
 
 pub fn Model.spare(self, subject: Int) -> Int? {
@@ -105,7 +106,8 @@ pub fn Model.set_count(edit self, subject: Int, given: Int) { @counts[subject] =
 pub fn Model.forget_lost_lessons(edit self, class: Int) {
   for subject, count in copy @counts {
     if class_of(subject) != class { continue }
-    @counts[subject] = Count { ..count, since: count.since.filter(lesson => not @is_lost(lesson)) }
+    held = count.since.filter(lesson => not @is_lost(lesson))
+    @counts[subject] = Count { given: count.given, earlier: count.earlier + held }
   }
 }
 

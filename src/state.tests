@@ -77,7 +77,7 @@ test "the timetable gives no teacher two classes" {
 
 test "only its teacher says how many periods a subject needs" {
   rule = "only its teacher says how many periods a subject needs"
-  up_to_date = Count { periods: 9, start: slot(3, 1), counted_on: march(1) }
+  up_to_date = Count { periods: 10, start: slot(3, 1), counted_on: march(1), taught: [slot(2, 2)] }
   lower = Count { ..up_to_date, periods: 2 }
   expect broken_rule("ravi", db => db.counts.put("9A History", lower)) is none
   expect broken_rule("principal", db => db.counts.put("9A History", up_to_date)) is none
