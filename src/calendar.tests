@@ -1,9 +1,10 @@
 import test_tabs { css }
 import server/scenarios { wait }
-import ../share/school_time { march }
+import ../share/school_time { march, slot }
 import ./account { principal }
+import ./loans { Wish, school_in_need }
 import ./main { play }
-import ./school { small_school }
+import ./school { set_count, skip_days, small_school }
 
 pub fn holiday(day: Int) -> LostDays {
   LostDays { occasion: "Holiday", first_day: march(day), last_day: march(day) }
@@ -63,6 +64,30 @@ test "lost days have to make sense" with scenarios {
     for (lost, message) in mistakes {
       expect principal().send(Server.calendar.add(lost)) fails e and e.message == message
     }
+  })
+}
+
+test "a trip isn't called off for a period in which its teacher took another class" with scenarios {
+  play(() => {
+    school = school_in_need()
+    set_count(school.meera, school.maths_b, 4)
+    trip = LostDays { ..holiday(2), last_day: march(12), class_ids: [school.class_b] }
+    school.head.send(Server.calendar.add(trip))
+    id = copy school.head.send(Server.calendar.list())[0].id
+    wish = Wish { borrower_id: school.maths, lender_id: school.history, slot: slot(2, 2) }
+    school.ravi.send(Server.loans.accept(school.meera.send(Server.loans.ask(wish, none))))
+
+    // Meera has had 9A in her period with 9B, which then comes home early.
+    skip_days(2)
+    expect school.head.send(Server.calendar.remove(id)) fails e
+      and e.message
+        == "Meera Iyer had 9A on Tue 2 Mar, period 2, so can't have had 9B too. "
+          + "First add the days that really were lost."
+
+    school.head.send(Server.calendar.add(LostDays { ..trip, last_day: march(3) }))
+    school.head.send(Server.calendar.remove(id))
+    expect (school.outlook(school.maths_b).needed, school.outlook(school.maths_b).available)
+      == (4, 3)
   })
 }
 
