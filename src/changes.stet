@@ -68,6 +68,12 @@ fn start_from(db: State, subject_ids: [Text], next: Slot) -> Bool {
   subject_ids.all(id => (db.counts.get(id)?.start else next) >= next)
 }
 
+pub fn reopened_days_have_no_clash(before: State, after: State, tx: Tx) -> Bool {
+  after.lost_days.all_old_rows(before.lost_days, lost => {
+    lending.new_clash_in_past(before, after, lost, tx.now) is none
+  })
+}
+
 pub fn notes_are_own(before: State, after: State, tx: Tx) -> Bool {
   after.notes.all_changes(before.notes, (key, _, _) => key.1 == tx.user_id)
 }

@@ -1,5 +1,7 @@
 // When a period may be lent, and what becomes of a loan that stops being possible.
 import ../share/loan_status { Obstacle }
+import ../share/lost_days { LostDays }
+import ../share/school_time { first_slot }
 import ./projection
 import ./rows { Loan, Party }
 import ./schedule
@@ -76,6 +78,29 @@ fn reason_to_cancel(db: State, loan: Loan, now: Moment) -> Obstacle? {
 
 pub fn all_loans_stand(db: State, now: Moment) -> Bool {
   open_loans(db, now).all(((_, loan)) => reason_to_cancel(db, loan, now) is none)
+}
+
+// A loan whose period has begun can't be cancelled. This finds one on the days of `lost` whose
+// teacher has a second class then in `after`, but not in `before`. It also returns that class's id.
+pub fn new_clash_in_past(
+  before: State,
+  after: State,
+  lost: LostDays,
+  now: Moment,
+) -> (Loan, Text)? {
+  (from, next) = (first_slot(lost.first_day), after.next_slot(now))
+  for loan in after.loans.all_by(it => it.open).from(from.rank()).before(next.rank()).values() {
+    if not lost.has_day(loan.slot.date) or second_class(before, loan) is not none { continue }
+    if second_class(after, loan) is some(class_id) { return (loan, class_id) }
+  }
+
+  none
+}
+
+fn second_class(db: State, loan: Loan) -> Text? {
+  if loan.status != :accepted { return none }
+  teacher_id = try schedule.teacher_of(db, loan.class_id, loan.slot)
+  schedule.other_class(db, teacher_id, loan.class_id, loan.slot)
 }
 
 // This runs at the end of every change. Cancelling one loan can undo another, as when its borrower

@@ -242,8 +242,11 @@ fn Term.lose(edit self, closing: Closing) {
 
 fn Term.reopen(edit self, choice: Int) {
   if @model.closures.is_empty() { return }
-  closure = @model.closures.remove(choice % @model.closures.size)
-  expect @saves("principal", (edit db, edit _tx) => db.lost_days.remove(closure.id))
+  var reopened = copy @model
+  closure = reopened.closures.remove(choice % reopened.closures.size)
+  is_allowed = reopened.past_clashes() == @model.past_clashes()
+  expect is_allowed == @saves("principal", (edit db, edit _tx) => db.lost_days.remove(closure.id))
+  if is_allowed { @model = reopened }
 }
 
 fn Term.place(edit self, class: Int, weekday: Weekday, period: Hour, subject: Int?) {
@@ -292,6 +295,9 @@ fn Term.replace(edit self, subject: Int) {
   @model.weekly.retain((_, owner) => owner != subject)
   _ = @model.counts.swap_remove(subject)
   @model.void_deals_of(subject)
+  for edit deal in @model.deals {
+    if deal.borrower == subject { deal.is_borrower_removed = true }
+  }
 }
 
 fn Term.move_exam(edit self, day: Int) {

@@ -17,6 +17,7 @@ pub data Deal {
   borrower: Int,
   stage: Stage,
   is_void: Bool = false,
+  is_borrower_removed: Bool = false,
 }
 
 pub data Closure { id: Text, lessons: List<Lesson> }
@@ -72,6 +73,20 @@ pub fn Model.teacher_in(self, lesson: Lesson) -> Text? { @teachers[try @subject_
 
 pub fn Model.has_other_class(self, subject: Int, lesson: Lesson) -> Bool {
   @teacher_in(Lesson { ..lesson, class: 1 - lesson.class }) == @teachers[subject]
+}
+
+// 9A's lessons that have begun, and whose teacher is down for 9B at the same time.
+pub fn Model.past_clashes(self) -> List<Lesson> {
+  lessons_of_days(0, 1, @today).filter(lesson => {
+    both = [lesson, Lesson { ..lesson, class: 1 }]
+    has_no_subject = @deals.any(deal => {
+      deal.stage is :accepted and deal.is_borrower_removed and both.has(deal.lesson)
+    })
+
+    not (@is_to_come(lesson) or has_no_subject)
+      and @teacher_in(both[0]) is some(teacher)
+      and @teacher_in(both[1]) == teacher
+  })
 }
 
 pub fn lessons_of_days(class: Int, first: Int, last: Int) -> List<Lesson> {

@@ -132,6 +132,9 @@ pub State is saved_state.Stored {
     had_to = changes.cancellations_are_needed(before, after, tx)
     tx.guard_rule("a loan is only cancelled if it can't stand", had_to)
 
+    no_clash = changes.reopened_days_have_no_clash(before, after, tx)
+    tx.guard_rule("removing lost days gives nobody two classes in the past", no_clash)
+
     // guarantees.stet proves that this test is enough.
     all_stand = lending.all_loans_stand(after, tx.now)
     tx.guard_rule("no loan makes its lender late, or gives anyone two classes", all_stand)

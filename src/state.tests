@@ -225,6 +225,22 @@ test "no loan makes its lender late, or gives anyone two classes" {
   expect not lending.all_loans_stand(clashing, monday_afternoon)
 }
 
+test "removing lost days gives nobody two classes in the past" {
+  var before = counted("9A History", 10)
+  before.lost_days.put("trip", LostDays { ..holiday(2), class_ids: ["9B"] })
+  put_loan(edit before, "9A History", "9A Maths", slot(2, 2))
+  var after = copy before
+  var tx = saved_state.fake_tx("principal", moment(2, "09:10"), Role.principal.rank())
+  if each(true, false) {
+    after.lost_days.remove("trip")
+  } else {
+    _ = after.lost_days.update("trip", trip => { trip.first_period = 3 })
+  }
+
+  saved_state.run_rules(before, after, edit tx)
+  expect tx.broken_rule?.text() == "removing lost days gives nobody two classes in the past"
+}
+
 test "nobody writes a note in someone else's name" {
   note = Private("asked", Note { text: "Please" })
   expect broken_rule("meera", db => db.notes.put(("asked", "meera"), note)) is none
