@@ -28,6 +28,7 @@
 - New bells apply at once to the periods that haven't begun. Once the day's last bell has rung, they apply from the next day, and so does a period that's added then.
 - The principal may teach too, and then lends and borrows as anyone does.
 - Lost days may be for the whole school or some classes, and for all day or some periods. A teacher whose class has lost a period is free to borrow another class then.
+- Lost days can't be removed if a teacher borrowed another class in a period that they freed, and that period has begun. The principal first adds the days that really were lost.
 - The exam date has to be after today and within a year. Once it has come, counts stop going down and nothing can be lent until the principal sets the next.
 - A subject can't lend until it has a count, and can't have a count until there's an exam date. It can borrow whether or not it's behind.
 - A subject that's behind is shown the date on which it would finish if the timetable ran on past the exam, up to a year.

@@ -29,7 +29,7 @@ NOTES.md has the rules. `stet prove` checks the proofs, and `stet test --scripts
 - Whoever has lent a period that's still to come is projected to finish before the exam. Between giving their count and the exam, they have at least that many lessons that aren't lost.
 - No teacher has two classes in any period that's still to come, whether by the timetable or by a loan.
 
-It's also checked on every change that a loan is cancelled only for a reason that's still true once the rest are settled. That's proved of the one function that cancels loans.
+It's also checked on every change that a loan is cancelled only for a reason that's still true once the rest are settled. That's proved of the one function that cancels loans. And it's checked that removing lost days gives nobody two classes in a period that has begun, though that check is only tested.
 
 **Proved of the figures,** for any saved timetable, lost days and loans:
 - A subject's lessons are just its own periods that it hasn't lent and those that it has borrowed, less any that are lost. None is missed or counted twice.

@@ -4,8 +4,11 @@ import time
 import server/backend { Staff, Tx, User }
 import ../share/lost_days { LostDays }
 import ../share/school_time { today }
+import ../share/wording { slot_text }
 import ./access
+import ./account
 import ./classes
+import ./lending
 import ./state { State }
 
 pub data Entry { key id: Text, lost: LostDays, class_names: List<Text> }
@@ -28,7 +31,9 @@ export mutation add(_: Staff, edit db: State, edit tx: Tx, lost: LostDays) {
   lose_days(edit db, tx.new_id(), lost, tx.now)
 }
 
-export mutation remove(_: Staff, edit db: State, id: Text) { db.lost_days.remove(id) }
+export mutation remove(_: Staff, edit db: State, edit tx: Tx, id: Text) {
+  reopen_days(edit db, id, tx.now)
+}
 
 pub fn lose_days(edit db: State, id: Str, lost: LostDays, now: Moment) {
   if lost.last_day < lost.first_day { fail calls.invalid("The last day is before the first.") }
@@ -42,6 +47,17 @@ pub fn lose_days(edit db: State, id: Str, lost: LostDays, now: Moment) {
 
   for class_id in lost.class_ids { _ = access.class_name(db, class_id) }
   db.lost_days.insert(id, lost)
+}
+
+pub fn reopen_days(edit db: State, id: Str, now: Moment) {
+  lost = db.lost_days.get(id) else return
+  before = copy db
+  db.lost_days.remove(id)
+  (loan, other_id) = lending.new_clash_in_past(before, db, lost, now) else return
+  teacher = account.name_of(db, loan.borrower.teacher_id)
+  had = "{teacher} had {access.class_name(db, loan.class_id)} on {slot_text(loan.slot)}"
+  advice = "First add the days that really were lost."
+  fail calls.invalid("{had}, so can't have had {access.class_name(db, other_id)} too. {advice}")
 }
 
 // Without this, days that only this class had lost would be taken for the whole school's.

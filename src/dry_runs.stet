@@ -34,7 +34,7 @@ export query of_proposal(_: Staff, db: State, now: Now, proposal: Proposal) -> L
 fn apply(edit trial: State, proposal: Proposal, now: Moment) {
   match proposal {
     :add_lost_days(lost) => calendar.lose_days(edit trial, "trial", lost, now)
-    :remove_lost_days(id) => trial.lost_days.remove(id)
+    :remove_lost_days(id) => calendar.reopen_days(edit trial, id, now)
     :move_exam(date) => term.move_exam(edit trial, date, now)
     :assign(cell, subject_id) => weekly.place(edit trial, cell, subject_id, now)
     :hand_over(id, teacher_id) => {

@@ -245,7 +245,7 @@ fn Term.reopen(edit self, choice: Int) {
   var reopened = copy @model
   closure = reopened.closures.remove(choice % reopened.closures.size)
   is_allowed = reopened.past_clashes() == @model.past_clashes()
-  expect is_allowed == @saves("principal", (edit db, edit _tx) => db.lost_days.remove(closure.id))
+  expect is_allowed == @saves("principal", (edit db, edit tx) => calendar.reopen_days(edit db, closure.id, tx.now))
   if is_allowed { @model = reopened }
 }
 
