@@ -67,6 +67,17 @@ test "lost days have to make sense" with scenarios {
   })
 }
 
+test "the principal is told if removing lost days would count them as taught"
+    with scenarios, test_tabs {
+  (day, is_told) = each((1, true), (2, false))
+  play(() => {
+    principal().send(Server.calendar.add(LostDays { ..holiday(day), last_day: march(5) }))
+    tab = principal().open_tab("/calendar")
+    tab.click("Remove Holiday")
+    expect tab.screen().contains("Those that have begun will count as taught.") == is_told
+  })
+}
+
 test "a trip isn't called off for a period in which its teacher took another class" with scenarios {
   play(() => {
     school = school_in_need()

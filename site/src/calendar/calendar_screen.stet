@@ -91,7 +91,7 @@ view EntryList(current: Term, entries: List<Entry>, may_remove: Bool) {
     if @coming.is_empty() { <p class="empty">"No festivals or events are coming up."</p> }
     <ul class="list">
       for entry in @coming {
-        <EntryRow entry={entry} periods_a_day={current.bells.size} may_remove={may_remove}/>
+        <EntryRow entry={entry} current={current} may_remove={may_remove}/>
       }
     </ul>
     if not @past.is_empty() {
@@ -99,7 +99,7 @@ view EntryList(current: Term, entries: List<Entry>, may_remove: Bool) {
         <summary>"Earlier"</summary>
         <ul class="list">
           for entry in @past {
-            <EntryRow entry={entry} periods_a_day={current.bells.size} may_remove={may_remove}/>
+            <EntryRow entry={entry} current={current} may_remove={may_remove}/>
           }
         </ul>
       </details>
@@ -107,9 +107,9 @@ view EntryList(current: Term, entries: List<Entry>, may_remove: Bool) {
   </section>
 }
 
-view EntryRow(entry: Entry, periods_a_day: Int, may_remove: Bool) {
+view EntryRow(entry: Entry, current: Term, may_remove: Bool) {
   <li>
-    <div>{entry.lost.occasion} <small>{extent(entry, periods_a_day)}</small></div>
+    <div>{entry.lost.occasion} <small>{extent(entry, current.bells.size)}</small></div>
     if may_remove {
       <button
         class="ghost icon"
@@ -117,7 +117,7 @@ view EntryRow(entry: Entry, periods_a_day: Int, may_remove: Bool) {
         on.click={
           if not await dialog.confirm(
             "Remove {entry.lost.occasion}?",
-            detail: "Its lessons go back in the timetable.",
+            detail: effect_of_removing(entry.lost, current.today),
             accept: "Remove",
           ) {
             return
@@ -131,6 +131,16 @@ view EntryRow(entry: Entry, periods_a_day: Int, may_remove: Bool) {
       </button>
     }
   </li>
+}
+
+fn effect_of_removing(lost: LostDays, today: Date) -> Text {
+  var text = "Its lessons go back in the timetable."
+  if lost.first_day <= today {
+    text.add(" Those that have begun will count as taught.")
+    text.add(" If some really were lost, add those days first.")
+  }
+
+  text
 }
 
 // As in "Thu 4 Mar to Fri 5 Mar · periods 5 to 8 · 9A, 9B".
