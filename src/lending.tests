@@ -118,6 +118,19 @@ test "a loan is spared if another cancellation gives its lender the period that 
   expect settled(db) == [:cancelled(:lender_cannot_spare), :cancelled(:borrower_busy), :accepted]
 }
 
+test "two teachers keep a swap that costs neither of them a period" {
+  var db = ravi_needs(10)
+  put_count(edit db, "9A Maths", 7)
+  put_loan(edit db, "9A History", "9A Science", slot(5, 3))
+  put_loan(edit db, "9A History", "9A Maths", slot(12, 3))
+  put_loan(edit db, "9A Maths", "9A History", slot(8, 1))
+  expect settled(db) == [:accepted, :accepted, :accepted]
+
+  // Taking back the period that he lent Meera would only cost Ravi the one that she lent him.
+  put_count(edit db, "9A History", 12)
+  expect settled(db) == [:cancelled(:lender_cannot_spare), :accepted, :accepted]
+}
+
 test "a loan ends if the trip that freed its borrower is called off" {
   var db = ravi_needs(1)
   db.lost_days.put("trip", LostDays { ..holiday(2), class_ids: ["9B"] })
