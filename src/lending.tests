@@ -1,9 +1,9 @@
 import ../share/loan_status { Status }
 import ../share/lost_days { LostDays }
 import ../share/outlook { PeriodCount }
-import ../share/school_time { march, moment, slot }
+import ../share/school_time { Slot, march, moment, slot }
 import ./calendar { holiday }
-import ./school { counted, loan, monday_afternoon, put_count, put_loan }
+import ./school { counted, loan, monday_afternoon, put_count, put_loan, small_state }
 
 fn obstacle_to(db: State, asked: Loan) -> Obstacle? { obstacle(db, asked, monday_afternoon) }
 
@@ -155,4 +155,47 @@ test "a loan whose period has begun is left as it is" {
   put_loan(edit db, "9A History", "9A Maths", slot(5, 3))
   cancel_impossible_loans(edit db, moment(5, "09:50"))
   expect db.loans.all().values()[0].status == :accepted
+}
+
+type Member = Int where 0 <= it < 3
+type Margin = Int where -1 <= it <= 1
+
+// 9A's subjects, each with the periods in which both of its colleagues are free.
+const lendable: [(Str, [Slot; 3])] = [
+  ("9A Maths", [slot(8, 1), slot(15, 1), slot(22, 1)]),
+  ("9A History", [slot(5, 3), slot(12, 3), slot(19, 3)]),
+  ("9A Science", [slot(3, 1), slot(10, 1), slot(17, 1)]),
+]
+
+// Each deal is a lender, and which of the other two borrows. The counts then change to leave each
+// subject with its margin.
+test "no group of a class's cancelled loans could have been kept" (
+  deals: [(Member, Bool); 7],
+  margins: [Margin; 3],
+) {
+  var lent = small_state()
+  for at, (lender, is_to_next) in deals {
+    (lender_id, slots) = lendable[lender]
+    free = slots.get(deals[..at].count(earlier => earlier.0 == lender)) else continue
+    put_loan(edit lent, lender_id, lendable[(lender + if is_to_next { 1 } else { 2 }) % 3].0, free)
+  }
+
+  for member, (id, _) in lendable {
+    available = schedule.periods_of(lent, id, slot(2, 1), slot(29, 1)).size
+    put_count(edit lent, id, available - margins[member])
+  }
+
+  var db = copy lent
+  cancel_impossible_loans(edit db, monday_afternoon)
+  expect all_loans_stand(db, monday_afternoon)
+
+  cancelled = lent.loans.all().to_list().filter(((id, was)) => db.loans.get(id) != was)
+  for group in 1..1 << cancelled.size {
+    var kept = copy db
+    for bit, (id, was) in cancelled {
+      if (group >> bit) & 1 == 1 { kept.loans.put(id, was) }
+    }
+
+    expect not all_loans_stand(kept, monday_afternoon)
+  }
 }
