@@ -3,7 +3,7 @@
 ## Open questions about the spec
 - **Is finishing on the exam day in time?** We say no. There are no lessons on that day, so a subject has to finish by the day before.
 - **Does a count go down by itself?** We say yes, by one as each of the subject's periods begins, so that a finishing date doesn't slip just because nobody opened the app. Its teacher corrects it whenever a class goes faster or slower.
-- **What if the lender falls behind after accepting,** as when a holiday is announced? "A loan never pushes the lender past the exam" is read as lasting, so loans that are still to come go back to the lender, the last accepted first, until they're on time or none is left. One cancellation can lead to others. A loan is spared, the first accepted first, if it could be accepted afresh once those are settled. That's judged one loan at a time, so two that each depend on the other both go.
+- **What if the lender falls behind after accepting,** as when a holiday is announced? "A loan never pushes the lender past the exam" is read as lasting, so loans that are still to come go back to the lender, the last accepted first, until they're on time or none is left. One cancellation can lead to others. A loan is spared, the first accepted first, if it could be accepted afresh once those are settled. So is a swap, or a longer ring of loans in one class, if it leaves all of its teachers on time. Loans in different classes that could only be spared together all go.
 - **Is there one exam date?** The spec says "the exam date", so the whole school shares one.
 
 ## Rules that must always hold

@@ -29,7 +29,7 @@ NOTES.md has the rules. `stet prove` checks the proofs, and `stet test --scripts
 - Whoever has lent a period that's still to come is projected to finish before the exam. Between giving their count and the exam, they have at least that many lessons that aren't lost.
 - No teacher has two classes in any period that's still to come, whether by the timetable or by a loan.
 
-It's also checked on every change that a loan is cancelled only for a reason that's still true once the rest are settled. That's proved of the one function that cancels loans. And it's checked that removing lost days gives nobody two classes in a period that has begun, though that check is only tested.
+It's also checked on every change that each loan is cancelled only for a reason that's still true once the rest are settled. That's proved of the one function that cancels loans. And it's checked that removing lost days gives nobody two classes in a period that has begun, though that check is only tested.
 
 **Proved of the figures,** for any saved timetable, lost days and loans:
 - A subject's lessons are just its own periods that it hasn't lent and those that it has borrowed, less any that are lost. None is missed or counted twice.
@@ -43,6 +43,7 @@ These proofs trust Stet's store and the server's clock, so setting that clock ba
 
 **Only tested:**
 - Which loans are cancelled and in what order, that each call is allowed just when it should be, and the date on which a subject that's behind would finish. src/random_term.tests compares these with a slow model, through random terms with every kind of change to loans, counts, periods and days.
+- That no group of a class's cancelled loans, such as a swap, could have been kept. The proof only asks that of each loan by itself.
 - That no reply gives away a request, a note or an email address. Each is tested by playing a scene twice with a different secret.
 - Teachers who act at once, India's time zone, the warnings before a change, mail, and all of the page.
 

@@ -3,6 +3,7 @@ import ../share/loan_status { Obstacle }
 import ../share/lost_days { LostDays }
 import ../share/school_time { first_slot }
 import ./projection
+import ./rings
 import ./rows { Loan, Party }
 import ./schedule
 import ./state { State }
@@ -141,7 +142,29 @@ pub fn cancel_impossible_loans(edit db: State, now: Moment) {
   }
 
   // A later cancellation may have removed the need for an earlier one.
-  while first_misjudged(db, at_first, now) is some((id, loan)) { db.loans.put(id, loan) }
+  loop {
+    while first_misjudged(db, at_first, now) is some((id, loan)) { db.loans.put(id, loan) }
+    ring = ring_to_spare(db, at_first, now) else break
+    for (id, was) in ring { db.loans.put(id, was) }
+  }
+}
+
+// Finds some cancelled loans that can only come back together, as the two halves of a swap do.
+fn ring_to_spare(db: State, at_first: [(Text, Loan)], now: Moment) -> List<(Text, Loan)>? {
+  claim if result is some(ring) { ring.all(it => at_first.has(it)) }
+
+  // A ring costs nobody a period, so its lenders only have to be on time without it.
+  ring = try rings.earliest(at_first.filter(((id, was)) => {
+    db.loans.get(id)?.status is some(:cancelled(:lender_cannot_spare))
+      and shortfall(db, was, now) is none
+  }))
+
+  // If the clock has been set back, a borrowed period may be from before its borrower's count.
+  var trial = copy db
+
+  // allow(lost-edit): this is a dry run.
+  for (id, was) in ring { trial.loans.put(id, was) }
+  if all_loans_stand(trial, now) { ring } else { none }
 }
 
 // Finds the first of these loans that was cancelled for a reason that no longer holds. Returns it

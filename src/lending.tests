@@ -3,6 +3,7 @@ import ../share/lost_days { LostDays }
 import ../share/outlook { PeriodCount }
 import ../share/school_time { Slot, march, moment, slot }
 import ./calendar { holiday }
+import ./rows
 import ./school { counted, loan, monday_afternoon, put_count, put_loan, small_state }
 
 fn obstacle_to(db: State, asked: Loan) -> Obstacle? { obstacle(db, asked, monday_afternoon) }
@@ -129,6 +130,24 @@ test "two teachers keep a swap that costs neither of them a period" {
   // Taking back the period that he lent Meera would only cost Ravi the one that she lent him.
   put_count(edit db, "9A History", 12)
   expect settled(db) == [:cancelled(:lender_cannot_spare), :accepted, :accepted]
+}
+
+test "of two loans that could complete a swap, the first accepted is kept" {
+  var db = ravi_needs(12)
+  put_count(edit db, "9A Maths", 7)
+  for day in [12, 5] { put_loan(edit db, "9A History", "9A Maths", slot(day, 3)) }
+  put_loan(edit db, "9A History", "9A Science", slot(19, 3))
+  put_loan(edit db, "9A Maths", "9A History", slot(8, 1))
+  off = Status.cancelled(:lender_cannot_spare)
+  expect settled(db) == [:accepted, off, off, :accepted]
+}
+
+test "a swap isn't kept if the clock was set back past a period that one side's count left out" {
+  var db = ravi_needs(12)
+  db.counts.put("9A Maths", rows.Count { periods: 6, start: slot(8, 1), counted_on: march(7) })
+  put_loan(edit db, "9A History", "9A Maths", slot(5, 3))
+  put_loan(edit db, "9A Maths", "9A History", slot(8, 1))
+  expect settled(db) == [:cancelled(:lender_cannot_spare), :cancelled(:lender_cannot_spare)]
 }
 
 test "a loan ends if the trip that freed its borrower is called off" {

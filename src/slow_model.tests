@@ -198,6 +198,22 @@ fn Model.last_from_late_lender(self) -> Int? {
   @deals_at(:accepted).last_where(i => (@spare(@deals[i].lender) else -1) < 0)
 }
 
+// Tries every group of these deals that only a lender's last spare period stands in the way of, for
+// one in which each subject borrows as many as it lends. Those with later deals are tried later.
+fn Model.first_even_exchange(self, positions: [Int]) -> List<Int>? {
+  tight = positions.filter(i => {
+    @obstacles(@deals[i]) == [:lender_cannot_spare] and @spare(@deals[i].lender) == 0
+  })
+
+  for bits in 1..1 << tight.size {
+    group = List.filled_by(tight.size, i => i).filter(i => (bits >> i) & 1 == 1).map(i => tight[i])
+    lenders = group.map(i => @deals[i].lender).sorted()
+    if lenders == group.map(i => @deals[i].borrower).sorted() { return group }
+  }
+
+  none
+}
+
 // Cancels what a change has made impossible, one deal at a time.
 pub fn Model.settle(edit self) {
   accepted = @deals_at(:accepted)
@@ -210,8 +226,13 @@ pub fn Model.settle(edit self) {
     while @last_from_late_lender() is some(i) { @deals[i].stage = :cancelled }
   }
 
-  while accepted.first_where(i => @obstacles(@deals[i]).is_empty()) is some(spared) {
-    @deals[spared].stage = :accepted
+  loop {
+    while accepted.first_where(i => @obstacles(@deals[i]).is_empty()) is some(spared) {
+      @deals[spared].stage = :accepted
+    }
+
+    group = @first_even_exchange(accepted) else break
+    for spared in group { @deals[spared].stage = :accepted }
   }
 
   for i in @deals_at(:asked) {
