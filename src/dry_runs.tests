@@ -2,9 +2,10 @@ import test_tabs { BrowserTab, css }
 import server/scenarios
 import ../share/school_time { slot }
 import ./calendar { holiday }
+import ./loan_lists
 import ./loans { Wish, meera_asks, school_in_need }
 import ./main { play }
-import ./school { School }
+import ./school { School, set_count }
 
 // Ravi has lent Meera both of his spare periods, and she has asked for a third.
 fn school_with_loans() -> School {
@@ -82,5 +83,48 @@ test "the principal is warned before calling off a trip that freed a borrower"
     expect tab.is_visible("This would cancel 1 loan")
     tab.click("Go ahead")
     expect school.available() == (7, 12)
+  })
+}
+
+// Meera has borrowed one of Ravi's periods, and so could spare one of hers for Anjali.
+fn school_with_chain() -> School {
+  school = school_in_need()
+  set_count(school.meera, school.maths, 7)
+  school.ravi.send(Server.loans.accept(meera_asks(school, 5)))
+  wish = Wish { borrower_id: school.science, lender_id: school.maths, slot: slot(8, 1) }
+  school.meera.send(Server.loans.accept(school.anjali.send(Server.loans.ask(wish, none))))
+  school
+}
+
+const anjalis_loan = "9A on Mon 8 Mar, period 1, lent to Anjali Das. The teachers will be told."
+
+test "a borrower is warned before giving a period back cancels another loan"
+    with scenarios, test_tabs {
+  play(() => {
+    school = school_with_chain()
+    tab = school.meera.open_tab("/loans?show=agreed")
+    for (answer, loans_left) in [("Go back", 2), ("Go ahead", 0)] {
+      tab.click("Give back 9A on Fri 5 Mar, period 3")
+      tab.click("Give it back")
+      expect tab.is_visible(anjalis_loan)
+      tab.click(answer)
+      expect school.head.send(Server.loan_lists.register()).size == loans_left
+    }
+  })
+}
+
+test "the principal is warned before removing a subject cancels other subjects' loans"
+    with scenarios, test_tabs {
+  play(() => {
+    school = school_with_chain()
+    tab = school.head.open_tab("/setup/{school.class_a}")
+    tab.click("Change History")
+    for (answer, loans_left) in [("Go back", 2), ("Go ahead", 0)] {
+      tab.click("Remove subject")
+      tab.click("Remove")
+      expect tab.is_visible("9A on Fri 5 Mar, period 3, lent to Meera Iyer; {anjalis_loan}")
+      tab.click(answer)
+      expect school.head.send(Server.loan_lists.register()).size == loans_left
+    }
   })
 }
