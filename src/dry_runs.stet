@@ -26,6 +26,10 @@ pub type Proposal =
 
 // allow(mass-assignment): the principal chooses every field of the row.
 export query of_proposal(_: Staff, db: State, now: Now, proposal: Proposal) -> List<Text> {
+  cancelled_by(db, proposal, now)
+}
+
+pub fn cancelled_by(db: State, proposal: Proposal, now: Moment) -> List<Text> {
   var trial = copy db
   apply(edit trial, proposal, now)
   cancelled_in(db, trial, now)

@@ -9,7 +9,7 @@ import ../share/lost_days { LostDays }
 import ../share/outlook { Finish, Outlook, PeriodCount }
 import ../share/school_time { Bells, Slot, days_after, march, moment }
 import ./calendar
-import ./dry_runs
+import ./dry_runs { Proposal }
 import ./lending
 import ./loans { Wish }
 import ./progress
@@ -60,7 +60,8 @@ data Closing { subject: Subject?, ahead: Ahead, is_two_days: Bool, hours: (Hour,
 // With `is_chained`, the lender then tries to borrow the other class in the period that they lent.
 data Borrowing { borrower: Subject, ahead: Ahead, is_chained: Bool }
 
-type Term { db: State, model: Model, subject_ids: List<Text>, changes: Int = 0 }
+// `warned` is how many loans the page would have said that the latest change cancels.
+type Term { db: State, model: Model, subject_ids: List<Text>, changes: Int = 0, warned: Int = 0 }
 
 // Three teachers each take both classes. Those have two or three periods a day, so most periods
 // have one teacher free.
@@ -114,6 +115,12 @@ fn Term.saves<E>(edit self, user_id: Str, change: fn(edit State, edit Tx) fails 
   expect tx.broken_rule is none
   @db = after
   true
+}
+
+// Asks what a change would cancel, as the page does, and then makes it as the principal.
+fn Term.sets_up<E>(edit self, proposal: Proposal, change: fn(edit State, edit Tx) fails E) -> Bool {
+  @warned = dry_runs.cancelled_by(@db, proposal, @now()).size catch _ { 0 }
+  @saves("principal", change)
 }
 
 // ## Loans
@@ -205,16 +212,14 @@ fn Term.borrow(edit self, borrowing: Borrowing) {
 fn Term.count(edit self, subject: Int, spare: Int) {
   needed = PeriodCount(max(0, @model.coming(subject, @model.exam).size - spare))
   (teacher_id, id) = (copy @model.teachers[subject], copy @subject_ids[subject])
-  (user, lent) = (backend.fake_user(teacher_id), @model.deals_at(:accepted).size)
-  warnings = dry_runs.of_count(user, @db, @now(), id, needed)
+  user = backend.fake_user(teacher_id)
+  @warned = dry_runs.of_count(user, @db, @now(), id, needed).size
   typed = Edit.of(@model.needed(subject).map(it => PeriodCount(it)), some(needed))
   expect @saves(teacher_id, (edit db, edit tx) => {
     _ = progress.set_count(user, edit db, edit tx, id, typed)
   })
 
   @model.set_count(subject, needed)
-  @settle()
-  expect warnings.size == lent - @model.deals_at(:accepted).size
 }
 
 fn Term.lose(edit self, closing: Closing) {
@@ -232,7 +237,10 @@ fn Term.lose(edit self, closing: Closing) {
   }
 
   id: Text = "closure {@changes}"
-  expect @saves("principal", (edit db, edit tx) => calendar.lose_days(edit db, id, lost, tx.now))
+  expect @sets_up(:add_lost_days(lost), (edit db, edit tx) => {
+    calendar.lose_days(edit db, id, lost, tx.now)
+  })
+
   lessons = (lessons_of_days(0, first, last) + lessons_of_days(1, first, last)).filter(lesson => {
     min(a, b) <= lesson.hour <= max(a, b) and (class is none or class == lesson.class)
   })
@@ -245,7 +253,10 @@ fn Term.reopen(edit self, choice: Int) {
   var reopened = copy @model
   closure = reopened.closures.remove(choice % reopened.closures.size)
   is_allowed = reopened.past_clashes() == @model.past_clashes()
-  expect is_allowed == @saves("principal", (edit db, edit tx) => calendar.reopen_days(edit db, closure.id, tx.now))
+  expect is_allowed == @sets_up(:remove_lost_days(closure.id), (edit db, edit tx) => {
+    calendar.reopen_days(edit db, closure.id, tx.now)
+  })
+
   if is_allowed { @model = reopened }
 }
 
@@ -255,8 +266,9 @@ fn Term.place(edit self, class: Int, weekday: Weekday, period: Hour, subject: In
   is_allowed = period <= @model.bells.size and not would_clash
   cell = Cell { class_id: class_ids[class], weekday, period, subject_id: none }
   id = subject.map(it => copy @subject_ids[it])
-  expect is_allowed
-    == @saves("principal", (edit db, edit tx) => { weekly.place(edit db, cell, id, tx.now) })
+  expect is_allowed == @sets_up(:assign(cell, id), (edit db, edit tx) => {
+    weekly.place(edit db, cell, id, tx.now)
+  })
 
   if not is_allowed { return }
   @model.forget_lost_lessons(class)
@@ -271,7 +283,7 @@ fn Term.hand_over(edit self, subject: Int, teacher_id: Str) {
   })
 
   id = copy @subject_ids[subject]
-  expect would_clash != @saves("principal", (edit db, edit _tx) => {
+  expect would_clash != @sets_up(:hand_over(id, teacher_id), (edit db, edit _tx) => {
     subjects.save_over(edit db, id, subject_row(subject, teacher_id))
   })
 
@@ -301,7 +313,10 @@ fn Term.replace(edit self, subject: Int) {
 }
 
 fn Term.move_exam(edit self, day: Int) {
-  expect @saves("principal", (edit db, edit tx) => term.move_exam(edit db, date_of(day), tx.now))
+  expect @sets_up(:move_exam(date_of(day)), (edit db, edit tx) => {
+    term.move_exam(edit db, date_of(day), tx.now)
+  })
+
   for class in 0..2 { @model.forget_lost_lessons(class) }
   @model.exam = day
 }
@@ -353,10 +368,13 @@ table stage_of(status: Status) -> Stage {
   :cancelled(_) => :cancelled
 }
 
-// The app has to have cancelled just what the model does, each for a reason that's true.
+// The app has to have cancelled just what the model does, each for a reason that's true. Whatever
+// the change was, its warning has to have counted just the accepted ones.
 fn Term.settle(edit self) {
-  was_open = @model.deals_at(:asked) + @model.deals_at(:accepted)
+  lent = @model.deals_at(:accepted)
+  was_open = @model.deals_at(:asked) + lent
   @model.settle()
+  expect replace(edit @warned, 0) == lent.size - @model.deals_at(:accepted).size
   expect @db.loans.size() == @model.deals.size
   for position, deal in @model.deals {
     status = @db.loans.get(deal.id)?.status else panic("the loan is gone")
