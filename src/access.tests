@@ -72,6 +72,7 @@ test "only its two teachers can tell that a request was made, or how it ended" w
       _ = outsider.post_call(Server.borrowing.choices(school.science, march(5)))
       _ = outsider.post_call(Server.loans.ask(Wish { ..wish, borrower_id: school.science }, none))
       _ = outsider.post_call(Server.loans.give_back(id))
+      _ = outsider.post_call(Server.dry_runs.of_giving_back(id))
       _ = outsider.post_call(Server.dry_runs.of_proposal(:add_lost_days(holiday(5))))
     }
   })
@@ -94,6 +95,7 @@ fn compare_requests(one: (Slot, NoteText), other: (Slot, NoteText)) {
     id = copy school.meera.send(Server.loan_lists.mine())[0].id
     for outsider in outsiders {
       _ = outsider.post_call(Server.loans.give_back(id))
+      _ = outsider.post_call(Server.dry_runs.of_giving_back(id))
       _ = outsider.post_call(Server.dry_runs.of_proposal(:add_lost_days(holiday(5))))
     }
   })
@@ -104,6 +106,7 @@ const not_for_teachers = """
   /_calls/* except /_calls/session /_calls/sign_out /_calls/account/* /_calls/reset/*
   /_calls/classes/list /_calls/term/current /_calls/calendar/list /_calls/progress/* /_calls/weeks/*
   /_calls/loans/* /_calls/borrowing/* /_calls/loan_lists/* /_calls/news/* /_calls/dry_runs/of_count
+  /_calls/dry_runs/of_giving_back
   """
 
 const not_for_visitors = """

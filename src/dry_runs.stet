@@ -4,16 +4,17 @@ import time { Date }
 import server/backend { Now, Staff, User }
 import ../share/lost_days { LostDays }
 import ../share/outlook { PeriodCount }
-
 import ../share/wording { slot_text }
 import ./access
 import ./account
 import ./calendar
 import ./lending
 import ./loan_text
+import ./loans
 import ./progress
 import ./rows { Loan, Subject }
 import ./state { State }
+import ./subjects
 import ./term
 import ./weekly { Cell }
 
@@ -23,6 +24,7 @@ pub type Proposal =
   | move_exam(Date)
   | assign(cell: Cell, subject_id: Text?)
   | hand_over(subject_id: Text, teacher_id: Text)
+  | remove_subject(id: Text)
 
 // allow(mass-assignment): the principal chooses every field of the row.
 export query of_proposal(_: Staff, db: State, now: Now, proposal: Proposal) -> List<Text> {
@@ -43,8 +45,9 @@ fn apply(edit trial: State, proposal: Proposal, now: Moment) {
     :assign(cell, subject_id) => weekly.place(edit trial, cell, subject_id, now)
     :hand_over(id, teacher_id) => {
       subject = access.subject(trial, id)
-      trial.subjects.put(id, Subject { ..subject, teacher_id })
+      subjects.save_over(edit trial, id, Subject { ..subject, teacher_id })
     }
+    :remove_subject(id) => subjects.remove_with_periods(edit trial, id, now)
   }
 }
 
@@ -61,12 +64,18 @@ export query of_count(
   cancelled_in(db, trial, now)
 }
 
+export query of_giving_back(user: User, db: State, now: Now, id: Text) -> List<Text> {
+  var trial = copy db
+  loans.return_period(edit trial, user.id, id, now)
+  cancelled_in(db, trial, now)
+}
+
 fn cancelled_in(db: State, take trial: State, now: Moment) -> List<Text> {
   // allow(lost-edit): this is a dry run.
   lending.cancel_impossible_loans(edit trial, now)
   lending.open_loans(db, now).filter_map(((id, loan)) => {
-    is_cancelled = loan.status == :accepted and trial.loans.get(id)?.status != :accepted
-    if is_cancelled { some(describe(db, loan)) } else { none }
+    is_cancelled = trial.loans.get(id)?.status is some(:cancelled(_))
+    if loan.status == :accepted and is_cancelled { some(describe(db, loan)) } else { none }
   })
 }
 

@@ -55,33 +55,37 @@ export mutation ask(user: User, edit db: State, edit tx: Tx, wish: Wish, note: N
 
 export mutation accept(edit db: State, edit tx: Tx, id: Text) {
   request = access.loan_as_lender(db, tx.user_id, id)
-  check_status(db, tx, request, :asked)
+  check_status(db, request, :asked, tx.user_id, tx.now)
   refuse_obstacle(db, tx, request)
   db.loans.put(id, Loan { ..request, status: :accepted, changed_at: tx.now })
 }
 
 export mutation decline(edit db: State, edit tx: Tx, id: Text, note: NoteText?) {
   request = access.loan_as_lender(db, tx.user_id, id)
-  check_status(db, tx, request, :asked)
+  check_status(db, request, :asked, tx.user_id, tx.now)
   db.loans.put(id, Loan { ..request, status: :declined, changed_at: tx.now })
   save_note(edit db, tx, id, note)
 }
 
 export mutation withdraw(edit db: State, edit tx: Tx, id: Text) {
   request = access.loan_as_borrower(db, tx.user_id, id)
-  check_status(db, tx, request, :asked)
+  check_status(db, request, :asked, tx.user_id, tx.now)
   db.loans.put(id, Loan { ..request, status: :withdrawn, changed_at: tx.now })
 }
 
 export mutation give_back(edit db: State, edit tx: Tx, id: Text) {
-  loan = access.loan_as_borrower(db, tx.user_id, id)
-  check_status(db, tx, loan, :accepted)
+  return_period(edit db, tx.user_id, id, tx.now)
+}
+
+pub fn return_period(edit db: State, user_id: Str, id: Str, now: Moment) {
+  loan = access.loan_as_borrower(db, user_id, id)
+  check_status(db, loan, :accepted, user_id, now)
   if schedule.other_class(db, loan.lender.teacher_id, loan.class_id, loan.slot) is not none {
     lender = account.name_of(db, loan.lender.teacher_id)
     fail calls.invalid("{lender} has taken another class in that period, so can't have it back.")
   }
 
-  db.loans.put(id, Loan { ..loan, status: :given_back, changed_at: tx.now })
+  db.loans.put(id, Loan { ..loan, status: :given_back, changed_at: now })
 }
 
 fn refuse_obstacle(db: State, tx: Tx, request: Loan) {
@@ -91,10 +95,10 @@ fn refuse_obstacle(db: State, tx: Tx, request: Loan) {
 }
 
 // A screen may be out of date, so this says what has happened to the loan since.
-fn check_status(db: State, tx: Tx, loan: Loan, expected: Status) {
-  if loan.status != expected { fail calls.invalid(what_happened(db, loan, tx.user_id)) }
-  if loan.slot < db.next_slot(tx.now) {
-    fail calls.invalid(loan_text.explain(db, loan, :begun, tx.user_id))
+fn check_status(db: State, loan: Loan, expected: Status, reader_id: Str, now: Moment) {
+  if loan.status != expected { fail calls.invalid(what_happened(db, loan, reader_id)) }
+  if loan.slot < db.next_slot(now) {
+    fail calls.invalid(loan_text.explain(db, loan, :begun, reader_id))
   }
 }
 

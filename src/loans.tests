@@ -3,6 +3,7 @@ import tasks
 import server/scenarios { TestClient, kill, start }
 import ../share/school_time { march, slot }
 import ./calendar { holiday }
+import ./dry_runs
 import ./main { play }
 import ./school { School, set_count, skip_days, small_school }
 
@@ -67,6 +68,8 @@ test "only the lender answers, and only the borrower withdraws or gives back" wi
       ] {
         expect outsider.send(call) fails e and e.kind is :not_found
       }
+
+      expect outsider.send(Server.dry_runs.of_giving_back(id)) fails e and e.kind is :not_found
     }
 
     expect school.meera.send(Server.loans.accept(id)) fails e and e.kind is :forbidden

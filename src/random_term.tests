@@ -177,7 +177,12 @@ fn Term.act(edit self, action: Action, position: Int) {
   }
 
   subject = if action is :accept | :decline { deal.lender } else { deal.borrower }
-  expect is_allowed == @saves(copy @model.teachers[subject], (edit db, edit tx) => match action {
+  user = backend.fake_user(@model.teachers[subject])
+  if action is :give_back {
+    @warned = dry_runs.of_giving_back(user, @db, @now(), deal.id).size catch _ { 0 }
+  }
+
+  expect is_allowed == @saves(user.id, (edit db, edit tx) => match action {
     :accept => loans.accept(edit db, edit tx, deal.id)
     :decline => loans.decline(edit db, edit tx, deal.id, none)
     :withdraw => loans.withdraw(edit db, edit tx, deal.id)
@@ -295,8 +300,8 @@ fn Term.hand_over(edit self, subject: Int, teacher_id: Str) {
 // Removes a subject, and gives its teacher a new one that has no periods and no count.
 fn Term.replace(edit self, subject: Int) {
   (id, new_id) = (copy @subject_ids[subject], Text("subject from {@changes}"))
-  expect @saves(
-    "principal",
+  expect @sets_up(
+    :remove_subject(id),
     (edit db, edit tx) => subjects.remove_with_periods(edit db, id, tx.now),
   )
   row = subject_row(subject, @model.teachers[subject])

@@ -2,8 +2,10 @@
 import widgets/dialog
 import widgets/toasts
 import ../../../share/wording { day_and_month, short_weekday, slot_text }
+import ../../../src/dry_runs
 import ../../../src/loan_lists { LoanCard, Side, Stage }
 import ../../../src/loans
+import ../cancelling { confirm_cancelling }
 import ../layout { Field }
 import ./effect_view { EffectView }
 
@@ -99,14 +101,7 @@ view Buttons(loan: LoanCard) {
     :agreed if not loan.is_lender => {
       <button
         aria-label="Give back {@which}"
-        on.click={
-          if await dialog.confirm(
-            "Give the period back to {loan.lender.teacher}?",
-            accept: "Give it back",
-          ) {
-            await Server.loans.give_back(loan.id)
-          }
-        }
+        on.click={if await confirm_giving_back(loan) { await Server.loans.give_back(loan.id) }}
       >
         "Give back"
       </button>
@@ -116,6 +111,13 @@ view Buttons(loan: LoanCard) {
   if @is_declining {
     <DeclineDialog loan={loan} on.close={@is_declining = false}/>
   }
+}
+
+fn confirm_giving_back(loan: LoanCard) -> Bool {
+  question = "Give the period back to {loan.lender.teacher}?"
+  if not await dialog.confirm(question, accept: "Give it back") { return false }
+  cancelled = await Server.dry_runs.of_giving_back(loan.id)
+  await confirm_cancelling(cancelled)
 }
 
 view DeclineDialog(loan: LoanCard, on.close) {

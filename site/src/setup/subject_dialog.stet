@@ -59,7 +59,10 @@ pub view SubjectDialog(subject: SubjectLabel, on.close) {
           type="button"
           class="ghost danger"
           on.click={
-            if await confirm_removal(subject.name) { await Server.subjects.remove(@decision.seen) }
+            if await confirm_removal(subject.name)
+                and await confirm_proposal(:remove_subject(subject.id)) {
+              await Server.subjects.remove(@decision.seen)
+            }
           }
         >
           "Remove subject"
