@@ -34,7 +34,7 @@ It's also checked on every change that each loan is cancelled only for a reason 
 **Proved of the figures,** for any saved timetable, lost days and loans:
 - A subject's lessons are just its own periods that it hasn't lent and those that it has borrowed, less any that are lost. None is missed or counted twice.
 - Its count goes down by just the lessons that have begun and weren't lost, even if the closure was entered later. The rest before the exam are the ones available. If those are enough, it finishes on the day of the last one that it needs. If not, it's never shown as finishing before the exam.
-- A period begins when its bell rings, and stays begun as time passes.
+- A period begins when its bell rings and no sooner, by the bells that are saved at the time. It stays begun as time passes.
 - Nothing is found in the way of a request if the period is free to lend, the lender has one to spare and the borrower is free then.
 
 **Proved of privacy:** the one function that can read a note gives it only to the loan's two teachers. The list of a teacher's own loans has nobody else's, and the school's list has only accepted ones.

@@ -68,6 +68,12 @@ fn start_from(db: State, subject_ids: [Text], next: Slot) -> Bool {
   subject_ids.all(id => (db.counts.get(id)?.start else next) >= next)
 }
 
+// Only its bell, or the record of the last change of bells, can say that a period has begun.
+pub fn periods_wait_for_their_bells(before: State, after: State, tx: Tx) -> Bool {
+  change = after.last_bell_change else return true
+  change == before.last_bell_change or change.next <= before.next_slot(tx.now)
+}
+
 pub fn reopened_days_have_no_clash(before: State, after: State, tx: Tx) -> Bool {
   after.lost_days.all_old_rows(before.lost_days, lost => {
     lending.new_clash_in_past(before, after, lost, tx.now) is none

@@ -44,6 +44,7 @@ pub State is store.Tables
 // The first period that hasn't begun. One that began by earlier bells doesn't begin again.
 pub fn State.next_slot(self, now: Moment) -> Slot {
   claim result >= school_time.next_slot(@bells, now)
+  claim result == school_time.next_slot(@bells, now) or result == @last_bell_change?.next
 
   by_bells = school_time.next_slot(@bells, now)
   change = @last_bell_change else return by_bells
@@ -124,6 +125,10 @@ pub State is saved_state.Stored {
     stays_begun = after.next_slot(tx.now) >= before.next_slot(tx.now)
     kept_begun = tx.keeps_rule("a period that has begun stays begun", stays_begun)
     proved require kept_begun
+
+    not_early = changes.periods_wait_for_their_bells(before, after, tx)
+    kept_not_early = tx.keeps_rule("no period begins before its bell", not_early)
+    proved require kept_not_early
 
     in_time = changes.loans_are_still_to_come(before, after, tx)
     kept_in_time = tx.keeps_rule("a loan is fixed once its period has begun", in_time)

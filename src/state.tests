@@ -211,6 +211,12 @@ test "a period that has begun stays begun" {
   }) is none
 }
 
+test "no period begins before its bell" {
+  expect broken_rule("principal", db => {
+    db.last_bell_change = BellChange { made_on: march(each(2, 3)), next: slot(3, 2) }
+  }) == "no period begins before its bell"
+}
+
 // A change can't break this rule, since it ends by cancelling such a loan. So this asks what the
 // rule does.
 test "no loan makes its lender late, or gives anyone two classes" {
