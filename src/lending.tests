@@ -1,7 +1,8 @@
+import tasks
 import ../share/loan_status { Status }
 import ../share/lost_days { LostDays }
 import ../share/outlook { PeriodCount }
-import ../share/school_time { Slot, march, moment, slot }
+import ../share/school_time { Slot, days_after, march, moment, slot, slots_of_days }
 import ./calendar { holiday }
 import ./rows
 import ./school { counted, loan, monday_afternoon, put_count, put_loan, small_state }
@@ -174,6 +175,40 @@ test "a loan whose period has begun is left as it is" {
   put_loan(edit db, "9A History", "9A Maths", slot(5, 3))
   cancel_impossible_loans(edit db, moment(5, "09:50"))
   expect db.loans.all().values()[0].status == :accepted
+}
+
+// The school has 40 classes. History also has periods 4 to 8 of every day, and Meera has asked for
+// all 1,560 of those in the next year.
+fn flooded_with_requests() -> State {
+  var db = ravi_needs(1)
+  db.exam = days_after(march(2), 364)
+  for number in 3..=40 { db.classes.put("class {number}", "{number}") }
+  for weekday in 1..=6 {
+    for period in 4..=8 { db.timetable.put((weekday, period, "9A"), "9A History") }
+  }
+
+  for at in slots_of_days(march(2), days_after(march(2), 363)) {
+    if at.date.weekday() == 7 or not 4 <= at.period <= 8 { continue }
+    db.loans.put("{at.rank()}", loan(db, "9A History", "9A Maths", at))
+  }
+
+  db
+}
+
+// In a test, CPU time is a count of calls and loop passes, so it's the same on any machine.
+fn settled_in_time(db: State) -> List<Status> {
+  tasks.isolated(limits: tasks.Limits { cpu: :total(1s) }, () => settled(db))
+}
+
+test "a teacher's many requests don't stop the principal from giving them another class" {
+  var db = flooded_with_requests()
+  for weekday in 1..=6 {
+    for period in 4..=6 { db.timetable.put((weekday, period, "9B"), "9B Maths") }
+  }
+
+  statuses = settled_in_time(db)
+  expect statuses.count(it => it == :cancelled(:borrower_busy)) == 936
+  expect statuses.count(it => it == :asked) == 624
 }
 
 type Member = Int where 0 <= it < 3
