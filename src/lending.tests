@@ -211,6 +211,30 @@ test "a teacher's many requests don't stop the principal from giving them anothe
   expect statuses.count(it => it == :asked) == 624
 }
 
+type Upset = none_at_all | other_class | lost | cleared
+
+// Each of the five periods meets its own upset on every day, so the requests that stay are mixed
+// in with those that go.
+test "cancelling many requests takes little work, whatever the reasons" (upsets: [Upset; 5]) {
+  set_time_limit(120s)
+  var db = flooded_with_requests()
+  for index, upset in upsets {
+    period = index + 4
+    for weekday in 1..=6 {
+      if upset is :other_class { db.timetable.put((weekday, period, "9B"), "9B Maths") }
+      if upset is :cleared { db.timetable.remove((weekday, period, "9A")) }
+    }
+
+    if upset is :lost {
+      year = LostDays { ..holiday(2), last_day: days_after(march(2), 363) }
+      db.lost_days.put("{period}", LostDays { ..year, first_period: period, last_period: period })
+    }
+  }
+
+  expect settled_in_time(db).count(it => it == :asked)
+    == 312 * upsets.count(it => it is :none_at_all)
+}
+
 type Member = Int where 0 <= it < 3
 type Margin = Int where -1 <= it <= 1
 
