@@ -132,12 +132,7 @@ pub fn cancel_impossible_loans(edit db: State, now: Moment) {
     invariant only_cancels(old db, db, now)
 
     // Conflicts go first, since the periods that they give back may be all that a lender needs.
-    while first_conflict(db, now) is some((id, reason)) {
-      invariant only_cancels(old db, db, now)
-
-      cancel(edit db, id, reason, now)
-    }
-
+    cancel_conflicts(edit db, now)
     take_back_needed_periods(edit db, now)
   }
 
@@ -204,12 +199,24 @@ pub fn reason_not_to_restore(db: State, was: Loan, now: Moment) -> Obstacle? {
   if was.status == :accepted { obstacle(db, request, now) } else { conflict(db, request, now) }
 }
 
-fn first_conflict(db: State, now: Moment) -> (Text, Obstacle)? {
-  for (id, loan) in open_loans(db, now) {
-    if conflict(db, loan, now) is some(reason) { return (id, reason) }
-  }
+// A lender who gets a period back may then be busy for one that they'd borrowed, so this goes round
+// until it finds none.
+fn cancel_conflicts(edit db: State, now: Moment) {
+  claim only_cancels(old db, db, now)
 
-  none
+  var is_settled = false
+  while not is_settled {
+    invariant only_cancels(old db, db, now)
+
+    is_settled = true
+    for (id, loan) in open_loans(db, now) {
+      invariant only_cancels(old db, db, now)
+
+      reason = conflict(db, loan, now) else continue
+      cancel(edit db, id, reason, now)
+      is_settled = false
+    }
+  }
 }
 
 // Gives each lender who is behind their periods back, the last accepted first, until they're on
