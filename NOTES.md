@@ -36,6 +36,7 @@
 - Only the present weekly timetable is kept, so earlier weeks are drawn from that too. A change to it doesn't alter what has been counted as taught.
 - A request holds nothing. Several teachers may ask for one period, and the rest are cancelled when one is accepted. One that the lender can no longer spare stays open, but can't be accepted.
 - A request or a loan is also cancelled if its period is lost, falls after the exam or goes to another subject, if either subject is removed or handed over, or if the borrower gets another class at that time. A cancelled loan doesn't come back, so the page warns whoever is about to cancel one by changing a count, giving a period back or changing the school's set-up. The warning doesn't cover a loan that's accepted while it's on the screen.
+- Of two loans that were accepted in the same millisecond, the one for the later period counts as the last.
 - A borrower can give a period back, unless the lender has since taken another class then. A lender can't take one back, except by needing it.
 - Teachers are mailed about requests, answers, cancellations and periods that are given back. Notes are never put in mail.
 - Disabling a teacher leaves their subjects and loans as they are, until the principal hands the subjects over. A subject keeps its count when it's handed over.

@@ -69,6 +69,18 @@ test "a lender who falls behind gets back just what they need, the last accepted
   expect settled(db) == [:accepted, :accepted, :cancelled(:lender_cannot_spare)]
 }
 
+test "of two loans that were accepted in the same millisecond, the later period goes back first" {
+  var db = ravi_needs(11)
+  days = each([5, 12], [12, 5])
+  for day in days {
+    request = loan(db, "9A History", "9A Maths", slot(day, 3))
+    accepted = Loan { ..request, status: :accepted, changed_at: monday_afternoon }
+    db.loans.put("loan {db.loans.size()}", accepted)
+  }
+
+  expect settled(db).map(status => status is :accepted) == days.map(day => day == 5)
+}
+
 test "a loan on a lost day is cancelled, and doesn't cost its lender another" {
   var db = ravi_needs(10)
   for day in [5, 12] { put_loan(edit db, "9A History", "9A Maths", slot(day, 3)) }
