@@ -4,6 +4,13 @@
 - **Is finishing on the exam day in time?** We say no. There are no lessons on that day, so a subject has to finish by the day before.
 - **Does a count go down by itself?** We say yes, by one as each of the subject's periods begins, so that a finishing date doesn't slip just because nobody opened the app. Its teacher corrects it whenever a class goes faster or slower.
 - **What if the lender falls behind after accepting,** as when a holiday is announced? "A loan never pushes the lender past the exam" is read as lasting, so loans that are still to come go back to the lender, the last accepted first, until they're on time or none is left. One cancellation can lead to others. A loan is spared, the first accepted first, if it could be accepted afresh once those are settled. So is a swap, or a longer ring of loans in one class, if it leaves all of its teachers on time. Loans in different classes that could only be spared together all go.
+- **What if a lender counted on a borrowed period, and loses it after their own loan has been held?** Meera borrows the 26th, and so can lend the 8th. If the 26th is then cancelled or she gives it back, she finishes after the exam, as she wouldn't have with neither loan. We allow that. The alternative is to let teachers lend only what they could spare without the periods that they've yet to borrow, which rules out most swaps.
+- **Does the next exam begin a new syllabus?** We keep the counts, since the date may only have been put back. So a subject that finished last term shows as finished, and can lend every period, until its teacher gives a new count. The alternative is to clear the counts when a date is set after the last has passed.
+- **May a disabled teacher be lent a period?** Their waiting requests can still be accepted, and the lender isn't told. Their subjects and loans stay as they are until the principal hands the subjects over. The alternative is to cancel their requests and loans at once, for good.
+- **What if the server's clock is set back by over a minute?** We believe it, so periods reopen, and a loan that was held can be cancelled. The alternative is never to go back, but then a clock that was briefly fast would use up those days for good.
+- **Should there be a limit on requests?** There's none. Each mails its lender and is kept, even if it's withdrawn, and thousands that are waiting slow every change a little.
+- **Should earlier weeks be a true record?** Only the present weekly timetable is kept, and they're drawn from that. So after it changes, or a subject is handed over, one can show a teacher with two classes. That doesn't alter what has been counted as taught.
+- **May two people have the same name?** Teachers choose their own, and can take a colleague's. The alternative is to leave names to the principal.
 - **Is there one exam date?** The spec says "the exam date", so the whole school shares one.
 
 ## Rules that must always hold
@@ -33,11 +40,10 @@
 - A subject can't lend until it has a count, and can't have a count until there's an exam date. It can borrow whether or not it's behind.
 - A subject that's behind is shown the date on which it would finish if the timetable ran on past the exam, up to a year.
 - A closure that's entered afterward puts its periods back on the counts, apart from those before a teacher last gave their count. Removing it takes them off again, unless they were already lost when the class's timetable or the exam date next changed.
-- Only the present weekly timetable is kept, so earlier weeks are drawn from that too. A change to it doesn't alter what has been counted as taught.
 - A request holds nothing. Several teachers may ask for one period, and the rest are cancelled when one is accepted. One that the lender can no longer spare stays open, but can't be accepted.
 - A request or a loan is also cancelled if its period is lost, falls after the exam or goes to another subject, if either subject is removed or handed over, or if the borrower gets another class at that time. A cancelled loan doesn't come back, so the page warns whoever is about to cancel one by changing a count, giving a period back or changing the school's set-up. The warning doesn't cover a loan that's accepted while it's on the screen.
 - Of two loans that were accepted in the same millisecond, the one for the later period counts as the last.
 - A borrower can give a period back, unless the lender has since taken another class then. A lender can't take one back, except by needing it.
 - Teachers are mailed about requests, answers, cancellations and periods that are given back. Notes are never put in mail.
-- Disabling a teacher leaves their subjects and loans as they are, until the principal hands the subjects over. A subject keeps its count when it's handed over.
+- A subject keeps its count when it's handed over.
 - The lists of loans go back a year.

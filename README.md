@@ -33,11 +33,13 @@ It's also checked on every change that each loan is cancelled only for a reason 
 
 **Proved of the figures,** for any saved timetable, lost days and loans:
 - A subject's lessons are just its own periods that it hasn't lent and those that it has borrowed, less any that are lost. None is missed or counted twice.
-- Its count goes down by just the lessons that have begun and weren't lost, even if the closure was entered later. The rest before the exam are the ones available. If those are enough, it finishes on the day of the last one that it needs. If not, it's never shown as finishing before the exam.
+- Its count goes down by just the lessons that have begun and weren't lost, even if the closure was entered later. One that was lost when the timetable or the exam date next changed is never taken off. The rest before the exam are the ones available. If those are enough, it finishes on the day of the last one that it needs. If not, it's never shown as finishing before the exam.
 - A period begins when its bell rings and no sooner, by the bells that are saved at the time. It stays begun as time passes.
 - Nothing is found in the way of a request if the period is free to lend, the lender has one to spare and the borrower is free then.
 
 **Proved of privacy:** the one function that can read a note gives it only to the loan's two teachers. The list of a teacher's own loans has nobody else's, and the school's list has only accepted ones.
+
+Once a lent period has begun, nothing keeps its lender on time. A later holiday, or the loss of a period that they had borrowed, can still put them behind.
 
 These proofs trust Stet's store and the server's clock, so setting that clock back can reopen a period. They stop at the server's functions, and don't cover what a reply or the page does with their answers.
 
@@ -45,6 +47,7 @@ These proofs trust Stet's store and the server's clock, so setting that clock ba
 - Which loans are cancelled and in what order, that each call is allowed just when it should be, and the date on which a subject that's behind would finish. src/random_term.tests compares these with a slow model, through random terms with every kind of change to loans, counts, periods and days.
 - That no group of a class's cancelled loans, such as a swap, could have been kept. The proof only asks that of each loan by itself.
 - That no reply gives away a request, a note or an email address. Each is tested by playing a scene twice with a different secret.
+- That cancelling a thousand requests at once takes little work.
 - Teachers who act at once, India's time zone, the warnings before a change, mail, and all of the page.
 
 test/large_school.py runs 40 classes with 200 loans outstanding, where a change takes up to a fifth of a second.
