@@ -40,8 +40,9 @@ def wait_for(find):
 
 
 def server_log():
-    with open("server.log") as log:
-        return log.read()
+    """Only whole lines, since the server may be halfway through writing a mail's link."""
+    with open("server.log", "rb") as log:
+        return log.read().rpartition(b"\n")[0].decode()
 
 
 def is_serving():
