@@ -1,11 +1,14 @@
 import test_tabs
 import server/scenarios
+import ../share/outlook { Outlook }
 import ../share/school_time { bells_at, march, moment, slot, usual_bells }
 import ./account { principal }
+import ./calendar { holiday }
 import ./loan_lists
 import ./loans { Wish, meera_asks, school_in_need }
 import ./main { play }
-import ./school { set_count, skip_days, small_state }
+import ./progress
+import ./school { School, set_count, skip_days, small_school, small_state }
 
 test "the exam has to be after today, and within a year" with scenarios, test_tabs {
   play(() => {
@@ -73,4 +76,59 @@ test "bells that were changed while the clock was fast don't close the days in b
   var db = small_state()
   change_bells(edit db, usual_bells, moment(20, "09:00"))
   expect db.next_slot(moment(2, "09:00")) == slot(2, 2)
+}
+
+// ## A new term
+
+// The exams begin on Monday 8 March. History will have finished by then, and 9A Maths won't.
+fn school_near_exams() -> School {
+  school = small_school()
+  _ = school.head.send(Server.term.set_exam(Edit.of(march(29), march(8))))
+  set_count(school.ravi, school.history, 2)
+  set_count(school.meera, school.maths, 3)
+  school
+}
+
+fn set_next_exam(school: School) {
+  _ = school.head.send(Server.term.set_exam(Edit.of(march(8), march(29))))
+}
+
+// What each subject needs, beginning with 9A's Maths and History.
+fn needs(school: School) -> List<Int?> {
+  school.head.send(Server.progress.of_school()).map(it => it.outlook?.needed)
+}
+
+test "in a new term, a subject can't lend until its teacher gives a new count" with scenarios {
+  play(() => {
+    school = school_near_exams()
+    skip_days(7)
+    set_next_exam(school)
+    expect needs(school) == [none, none, none, none, none]
+    expect meera_asks(school, 12) fails e
+      and e.message == "Ravi Nair hasn't said how many periods History still needs."
+
+    set_count(school.ravi, school.history, 8)
+    expect school.outlook(school.history)
+      == Outlook { needed: 8, available: 9, finish: :on(march(25)) }
+    school.ravi.send(Server.loans.accept(meera_asks(school, 12)))
+    expect school.outlook(school.history)
+      == Outlook { needed: 8, available: 8, finish: :on(march(26)) }
+
+    // A closure in the last term puts nothing back.
+    school.head.send(Server.calendar.add(holiday(2)))
+    expect needs(school) == [none, 8, none, none, none]
+  })
+}
+
+const exams_have_begun = "The exams have begun, so the principal has to set the next date first. A count given now would be cleared then."
+
+test "nobody gives a count from the day the exams begin until the next date is set" with scenarios {
+  days = each(7, 20)
+  play(() => {
+    school = school_near_exams()
+    skip_days(days)
+    expect set_count(school.ravi, school.history, 8) fails e and e.message == exams_have_begun
+    expect set_count(school.anjali, school.science, 8) fails e and e.message == exams_have_begun
+    expect needs(school) == [2, 0, none, none, none]
+  })
 }
