@@ -42,6 +42,11 @@ const ahead_of_utc = 330m
 
 pub fn today(now: Moment) -> Date { time.date(now + ahead_of_utc) }
 
+// This is true from the first day of the exams until the principal sets the next date.
+pub fn exams_have_begun(exam: Date?, date: Date) -> Bool {
+  exam is some(first_day) and first_day <= date
+}
+
 // The first period that hasn't begun. It may be on a day that has no lessons.
 pub fn next_slot(bells: Bells, now: Moment) -> Slot {
   // Every earlier day is over, and one of today's periods has begun just if its bell has rung.

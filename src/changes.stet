@@ -1,7 +1,7 @@
 // The tests that `State.rules` puts to each change, by comparing the rows before and after it.
 import server/saved_state { Tx }
 import ../share/loan_status { Status }
-import ../share/school_time { Slot }
+import ../share/school_time { Slot, exams_have_begun, today }
 import ./lending
 import ./projection
 import ./roles { Role }
@@ -51,6 +51,19 @@ pub fn counts_are_own(before: State, after: State, tx: Tx) -> Bool {
       or (is_by_principal(tx) and count == projection.count_at(before, id, tx.now))
       or (count is none and not after.subjects.has(id))
   })
+}
+
+// Once the exams have begun, nobody gives a count, and none is left when the next date is set.
+pub fn counts_end_with_their_term(before: State, after: State, tx: Tx) -> Bool {
+  if starts_new_term(before, after, tx) { return after.counts.all().keys().is_empty() }
+  if not exams_have_begun(before.exam, today(tx.now)) { return true }
+  after.counts.all_changes(before.counts, (id, _, count) => {
+    count is none or count == projection.count_at(before, id, tx.now)
+  })
+}
+
+fn starts_new_term(before: State, after: State, tx: Tx) -> Bool {
+  exams_have_begun(before.exam, today(tx.now)) and after.exam != before.exam
 }
 
 // Counts go down by the present timetable and exam date, so each that a change to those affects has

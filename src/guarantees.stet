@@ -1,8 +1,9 @@
 // What the rules in state.stet come to for a teacher. Nothing here runs. Each is proved of any
 // saved rows that those rules let through.
 import time { Date }
-import server/backend { Now }
+import server/backend { Now, Tx }
 import ../share/school_time { Slot, first_slot, today }
+import ./changes
 import ./lending
 import ./meaning
 import ./projection
@@ -58,6 +59,18 @@ pub proof fn every_lender_has_enough_lessons(
         and meaning.are_lessons(lessons, db, subject_id, count.start, first_slot(exam)) {
       outlook_is_right(db, now, subject_id, count, exam, lessons)
     }
+  }
+}
+
+// Once the exams have begun, no change leaves a period on loan on the strength of the old counts.
+// Until the next date is set nothing is lent, and the change that sets it leaves no count to go by.
+pub proof fn old_counts_lend_nothing(before: State, after: State, tx: Tx, exam: Date, id: Text) {
+  require before.exam == exam and exam <= today(tx.now)
+  require changes.counts_end_with_their_term(before, after, tx)
+  require lending.all_loans_stand(after, tx.now)
+  claim after.exam == exam or after.counts.row(id) is none
+  claim if after.loans.row(id) is some(loan) and loan.status == :accepted {
+    loan.slot < after.next_slot(tx.now)
   }
 }
 

@@ -32,6 +32,7 @@ type Hour = Int where 1 <= it <= slow_model.max_hours
 type Spare = Int where -1 <= it <= 2
 type Weekday = Int where 1 <= it <= 6
 type Choice = Int where 0 <= it < 12
+type FromExam = Int where -2 <= it <= 2
 type Teacher = Int where 0 <= it < 3
 type HalfHours = Int where 0 <= it <= 8
 
@@ -220,11 +221,12 @@ fn Term.count(edit self, subject: Int, spare: Int) {
   user = backend.fake_user(teacher_id)
   @warned = dry_runs.of_count(user, @db, @now(), id, needed).size
   typed = Edit.of(@model.needed(subject).map(it => PeriodCount(it)), some(needed))
-  expect @saves(teacher_id, (edit db, edit tx) => {
+  is_allowed = not @model.is_exam_time()
+  expect is_allowed == @saves(teacher_id, (edit db, edit tx) => {
     _ = progress.set_count(user, edit db, edit tx, id, typed)
   })
 
-  @model.set_count(subject, needed)
+  if is_allowed { @model.set_count(subject, needed) }
 }
 
 fn Term.lose(edit self, closing: Closing) {
@@ -322,8 +324,7 @@ fn Term.move_exam(edit self, day: Int) {
     term.move_exam(edit db, date_of(day), tx.now)
   })
 
-  for class in 0..2 { @model.forget_lost_lessons(class) }
-  @model.exam = day
+  @model.set_exam(day)
 }
 
 fn Term.set_bells(edit self, first: Int, size: Int) {
@@ -451,4 +452,27 @@ test "whatever happens in a term, every figure, answer and cancellation matches 
   }
 
   for step in steps { played.take_step(step) }
+}
+
+// Few of those terms get as far as their exams. Here the next date is set within two days of them.
+test "whatever happens around the exams, only counts for the next ones let a subject lend" (
+  opening: [Borrowing; 3],
+  arrival: (FromExam, HalfHours),
+  meanwhile: [Step; 4],
+  next_exam: Ahead,
+  recounts: [Subject; 3],
+  next_term: [(Borrowing, Step); 4],
+) {
+  set_time_limit(120s)
+  var played = new_term()
+  for subject in 0..5 { played.take_step(:count(subject, 2)) }
+  for borrowing in opening { played.take_step(:borrow(borrowing)) }
+  for nights in [6, 6, 4 + arrival.0] { played.take_step(:sleep(nights, arrival.1)) }
+  for step in meanwhile { played.take_step(step) }
+  played.take_step(:move_exam(next_exam))
+  for subject in recounts { played.take_step(:count(subject, 2)) }
+  for (borrowing, step) in next_term {
+    played.take_step(:borrow(borrowing))
+    played.take_step(step)
+  }
 }

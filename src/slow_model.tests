@@ -117,6 +117,15 @@ pub fn Model.spare(self, subject: Int) -> Int? {
 
 pub fn Model.set_count(edit self, subject: Int, given: Int) { @counts[subject] = Count { given } }
 
+pub fn Model.is_exam_time(self) -> Bool { @today >= @exam }
+
+// A date that's set once the exams have begun starts a new term.
+pub fn Model.set_exam(edit self, day: Int) {
+  if @is_exam_time() { @counts = Map() }
+  for class in 0..2 { @forget_lost_lessons(class) }
+  @exam = day
+}
+
 // Once a class's timetable has changed, its lost lessons stay lost, even if a closure is removed.
 pub fn Model.forget_lost_lessons(edit self, class: Int) {
   for subject, count in copy @counts {
@@ -131,7 +140,7 @@ pub fn Model.ring_bells(edit self) {
   rung = @bells.count(bell => bell <= @clock)
   while @hours_begun < if rung == @bells.size { max_hours } else { rung } {
     @hours_begun += 1
-    if @today >= @exam { continue }
+    if @is_exam_time() { continue }
     for class in 0..2 {
       lesson = Lesson { day: @today, hour: @hours_begun, class }
       owner = @owner(lesson) else continue

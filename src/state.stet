@@ -118,6 +118,10 @@ pub State is saved_state.Stored {
     kept_counts = tx.keeps_rule("only its teacher says how many periods a subject needs", counts)
     proved require kept_counts
 
+    one_term = changes.counts_end_with_their_term(before, after, tx)
+    kept_one_term = tx.keeps_rule("a count is only for exams that are still to come", one_term)
+    proved require kept_one_term
+
     taught = changes.what_was_taught_is_kept(before, after, tx)
     kept_taught = tx.keeps_rule("a new timetable or exam date doesn't alter the past", taught)
     proved require kept_taught

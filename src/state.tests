@@ -5,7 +5,7 @@ import ../share/school_time { bells_at, march, moment, slot }
 import ./calendar { holiday }
 import ./projection
 import ./rows { Party }
-import ./school { counted, loan, monday_afternoon, put_loan, small_state }
+import ./school { counted, loan, monday_afternoon, put_count, put_loan, small_state }
 
 // Returns the name of the rule that stops `user_id` from making this edit, or none. Meera has asked
 // Ravi for a period that's still to come, and for one that's over.
@@ -85,6 +85,26 @@ test "only its teacher says how many periods a subject needs" {
   other = each("meera", "principal")
   expect broken_rule(other, db => db.counts.put("9A History", lower)) == rule
   expect broken_rule(other, db => db.counts.remove("9A History")) == rule
+}
+
+// Returns the rule that stops this edit on the day when the exams begin, or none.
+fn broken_in_exams(user_id: Str, make_edit: fn(edit State)) -> Text? {
+  var before = counted("9A History", 10)
+  put_count(edit before, "9A Maths", 9)
+  role = if user_id == "principal" { Role.principal } else { Role.teacher }
+  var after = copy before, tx = saved_state.fake_tx(user_id, moment(29, "00:00"), role.rank())
+  make_edit(edit after)
+  saved_state.run_rules(before, after, edit tx)
+  (tx.broken_rule?.text()).map(line => copy Str(line))
+}
+
+test "a count is only for exams that are still to come" {
+  rule = "a count is only for exams that are still to come"
+  expect broken_in_exams("ravi", db => put_count(edit db, "9A History", 8)) == rule
+  expect broken_in_exams("principal", db => {
+    projection.bring_counts_up_to_date(edit db, db.subjects.all().keys(), moment(29, "00:00"))
+    db.exam = march(31)
+  }) == rule
 }
 
 fn reschedule(edit db: State, is_exam: Bool) {
