@@ -5,7 +5,6 @@
 - **Does a count go down by itself?** We say yes, by one as each of the subject's periods begins, so that a finishing date doesn't slip just because nobody opened the app. Its teacher corrects it whenever a class goes faster or slower.
 - **What if the lender falls behind after accepting,** as when a holiday is announced? "A loan never pushes the lender past the exam" is read as lasting, so loans that are still to come go back to the lender, the last accepted first, until they're on time or none is left. One cancellation can lead to others. A loan is spared, the first accepted first, if it could be accepted afresh once those are settled. So is a swap, or a longer ring of loans in one class, if it leaves all of its teachers on time. Loans in different classes that could only be spared together all go.
 - **What if a lender counted on a borrowed period, and loses it after their own loan has been held?** Meera borrows the 26th, and so can lend the 8th. If the 26th is then cancelled or she gives it back, she finishes after the exam, as she wouldn't have with neither loan. We allow that. The alternative is to let teachers lend only what they could spare without the periods that they've yet to borrow, which rules out most swaps.
-- **Does the next exam begin a new syllabus?** We keep the counts, since the date may only have been put back. So a subject that finished last term shows as finished, and can lend every period, until its teacher gives a new count. The alternative is to clear the counts when a date is set after the last has passed.
 - **May a disabled teacher be lent a period?** Their waiting requests can still be accepted, and the lender isn't told. Their subjects and loans stay as they are until the principal hands the subjects over. The alternative is to cancel their requests and loans at once, for good.
 - **What if the server's clock is set back by over a minute?** We believe it, so periods reopen, and a loan that was held can be cancelled. The alternative is never to go back, but then a clock that was briefly fast would use up those days for good.
 - **Should there be a limit on requests?** There's none. Each mails its lender and is kept, even if it's withdrawn, and thousands that are waiting slow every change a little.
@@ -20,7 +19,7 @@
 4. No teacher has two classes in the same period, whether by the weekly timetable or by a loan.
 5. A teacher borrows only for their own subject, and only from a colleague who teaches the same class.
 6. Only the principal changes the exam date, the bells, the lost days, the classes, their subjects and the weekly timetable.
-7. Only a subject's teacher says how many periods it still needs, and after that it goes down only by the subject's own lessons.
+7. Only a subject's teacher says how many periods it still needs, and after that it goes down only by the subject's own lessons. The one exception is that a new term clears every count.
 8. Once a period has begun, nobody can ask for it, lend it or give it back, and its loan isn't cancelled. Changing the bells doesn't reopen it.
 9. Who may see what:
    - A visitor sees only the sign-in form. Nobody joins without the principal's invitation.
@@ -28,6 +27,7 @@
    - A request that was never accepted, and what two teachers write to each other, are seen only by those two. That leaves out the principal.
    - Only the principal sees email addresses.
 10. A loan is cancelled only if it can't stand, and one that has ended never comes back.
+11. No period is lent on the strength of a count that was given for exams that have already begun.
 
 ## Other rules that a user would notice
 - Dates and times are India's, wherever the server or the browser is.
@@ -36,7 +36,7 @@
 - The principal may teach too, and then lends and borrows as anyone does.
 - Lost days may be for the whole school or some classes, and for all day or some periods. A teacher whose class has lost a period is free to borrow another class then.
 - Lost days can't be removed if a teacher borrowed another class in a period that they freed, and that period has begun. The principal first adds the days that really were lost.
-- The exam date has to be after today and within a year. Once it has come, counts stop going down and nothing can be lent until the principal sets the next.
+- The exam date has to be after today and within a year. Once it has come, counts stop going down, and none can be given and nothing can be lent until the principal sets the next.
 - A subject can't lend until it has a count, and can't have a count until there's an exam date. It can borrow whether or not it's behind.
 - A subject that's behind is shown the date on which it would finish if the timetable ran on past the exam, up to a year.
 - A closure that's entered afterward puts its periods back on the counts, apart from those before a teacher last gave their count. Removing it takes them off again, unless they were already lost when the class's timetable or the exam date next changed.

@@ -6,6 +6,8 @@ A timetable for an Indian secondary school, in which teachers lend each other pe
 - **A teacher** says how many periods they still need with each class, and sees when they'll finish. If that's too late, the class's week shows which periods a colleague can spare, and what a loan would do to both finishing dates. The colleague accepts or declines.
 - **Everyone** sees which subjects are behind, and any class's week with its loans and lost periods.
 
+**Setting an exam date on or after the day on which the last exams began starts a new term.** That clears every count, so no subject can lend until its teacher gives a new one. Changing the date before the exams begin keeps the counts. The app can't tell a postponement from a new term, so put exams back before their first day.
+
 ## Starting it
 It's written in Stet, and needs Node 22.15 or later.
 
@@ -23,10 +25,12 @@ NOTES.md has the rules. `stet prove` checks the proofs, and `stet test --scripts
 - A loan's period and teachers never change. Only its lender declines it, only its borrower withdraws it or gives it back, and once it has ended it stays ended.
 - Once a period has begun, no request or loan for it is made or changed. No change reopens it, not even a change of bells.
 - Only the principal changes the exam date, the bells, the lost days, the classes, the subjects and the weekly timetable.
-- Only its teacher sets a subject's count. The principal's changes never alter that number. They only record the lessons that it has had, or remove it with the subject. A change to the timetable or the exam date always records those first.
+- Only its teacher sets a subject's count. The principal's changes never alter that number. They only record the lessons that it has had, remove it with the subject, or clear it for a new term. Any other change to the timetable or the exam date records those lessons first.
+- From the day on which the exams begin, nobody gives a count, and the change that sets the next date leaves none.
 
 **Checked on every change,** which isn't saved if the check fails. It's proved that passing means:
 - Whoever has lent a period that's still to come is projected to finish before the exam. Between giving their count and the exam, they have at least that many lessons that aren't lost.
+- Once the exams have begun, no period that's still to come is on loan, up to and including the change that sets the next date. So none is lent on the strength of last term's count.
 - No teacher has two classes in any period that's still to come, whether by the timetable or by a loan.
 
 It's also checked on every change that each loan is cancelled only for a reason that's still true once the rest are settled. That's proved of the one function that cancels loans. And it's checked that removing lost days gives nobody two classes in a period that has begun, though that check is only tested.

@@ -44,12 +44,13 @@ pub fn setup_is_by_principal(before: State, after: State, tx: Tx) -> Bool {
   is_untouched or is_by_principal(tx)
 }
 
-// The principal's changes may bring a count up to date, or remove it with its subject.
+// The principal's changes may bring a count up to date, remove it with its subject, or clear it for
+// a new term.
 pub fn counts_are_own(before: State, after: State, tx: Tx) -> Bool {
   after.counts.all_changes(before.counts, (id, _, count) => {
     before.subjects.get(id)?.teacher_id == tx.user_id
       or (is_by_principal(tx) and count == projection.count_at(before, id, tx.now))
-      or (count is none and not after.subjects.has(id))
+      or (count is none and (not after.subjects.has(id) or starts_new_term(before, after, tx)))
   })
 }
 

@@ -3,7 +3,8 @@ import calls { Edit }
 import time { Date }
 import server/backend { Now, Tx, User }
 import ../share/outlook { Outlook, PeriodCount }
-import ../share/school_time { today }
+import ../share/school_time { exams_have_begun, today }
+import ../share/wording { no_counts_in_exams }
 import ./access
 import ./classes
 import ./projection
@@ -46,6 +47,7 @@ export mutation set_count(
     fail calls.invalid("The principal has to set the exam date first.")
   }
 
+  if exams_have_begun(db.exam, today(tx.now)) { fail calls.invalid(no_counts_in_exams) }
   periods = needed.over(projection.outlook(db, subject_id, tx.now)?.needed)
     else fail calls.invalid("Enter how many periods you still need.")
   save_count(edit db, subject_id, periods, tx.now)

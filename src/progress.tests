@@ -38,15 +38,16 @@ test "a new timetable doesn't change how many periods have been held" with scena
   })
 }
 
-test "the days of the last exams aren't counted as taught when the next are set" with scenarios {
+test "the days of the exams aren't counted as taught, and the count ends with them" with scenarios {
   play(() => {
     school = small_school()
     set_count(school.ravi, school.history, 20)
     skip_days(20)
     _ = school.head.send(Server.term.set_exam(Edit.of(march(29), march(23))))
     skip_days(7)
-    _ = school.head.send(Server.term.set_exam(Edit.of(march(23), days_after(march(31), 60))))
     expect school.outlook(school.history).needed == 11
+    _ = school.head.send(Server.term.set_exam(Edit.of(march(23), days_after(march(31), 60))))
+    expect school.ravi.send(Server.progress.mine()).map(it => it.outlook) == [none]
   })
 }
 

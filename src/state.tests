@@ -105,6 +105,25 @@ test "a count is only for exams that are still to come" {
     projection.bring_counts_up_to_date(edit db, db.subjects.all().keys(), moment(29, "00:00"))
     db.exam = march(31)
   }) == rule
+
+  expect broken_in_exams("principal", db => {
+    db.counts.remove("9A History")
+    db.exam = march(31)
+  }) == rule
+
+  expect broken_in_exams("principal", db => {
+    db.counts.clear()
+    db.exam = march(31)
+  }) is none
+}
+
+test "counts are cleared only by a date that's set once the exams have begun" {
+  rule = "only its teacher says how many periods a subject needs"
+  expect broken_in_exams("principal", db => db.counts.clear()) == rule
+  expect broken_rule("principal", db => {
+    db.counts.clear()
+    db.exam = march(31)
+  }) == rule
 }
 
 fn reschedule(edit db: State, is_exam: Bool) {

@@ -2,7 +2,7 @@
 import calls { Edit }
 import time { Date }
 import server/backend { Now, Staff, Tx, User }
-import ../share/school_time { Bells, days_after, today }
+import ../share/school_time { Bells, days_after, exams_have_begun, today }
 import ./access
 import ./projection
 import ./rows { BellChange }
@@ -25,7 +25,13 @@ pub fn move_exam(edit db: State, date: Date, now: Moment) {
     fail calls.invalid("Choose a date after today, and within a year.")
   }
 
-  projection.bring_counts_up_to_date(edit db, db.subjects.all().keys(), now)
+  // A postponement can't be told from a new term, so this one test decides which it is.
+  if exams_have_begun(db.exam, today(now)) {
+    db.counts.clear()
+  } else {
+    projection.bring_counts_up_to_date(edit db, db.subjects.all().keys(), now)
+  }
+
   db.exam = date
 }
 

@@ -120,15 +120,15 @@ test "in a new term, a subject can't lend until its teacher gives a new count" w
   })
 }
 
-const exams_have_begun = "The exams have begun, so the principal has to set the next date first. A count given now would be cleared then."
+const too_soon_to_count = "The exams have begun, so the principal has to set the next date first. A count given now would be cleared then."
 
 test "nobody gives a count from the day the exams begin until the next date is set" with scenarios {
   days = each(7, 20)
   play(() => {
     school = school_near_exams()
     skip_days(days)
-    expect set_count(school.ravi, school.history, 8) fails e and e.message == exams_have_begun
-    expect set_count(school.anjali, school.science, 8) fails e and e.message == exams_have_begun
+    expect set_count(school.ravi, school.history, 8) fails e and e.message == too_soon_to_count
+    expect set_count(school.anjali, school.science, 8) fails e and e.message == too_soon_to_count
     expect needs(school) == [2, 0, none, none, none]
   })
 }
