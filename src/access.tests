@@ -127,6 +127,7 @@ fn set_up_users(name: Str) -> Customer {
   _ = head.send(Server.dry_runs.of_proposal(:hand_over(subject_id, teacher_id)))
   _ = head.send(Server.dry_runs.of_proposal(:add_lost_days(holiday(5))))
   _ = head.send(Server.dry_runs.of_proposal(:move_exam(march(29))))
+  _ = head.send(Server.dry_runs.counts_cleared(march(29)))
   Customer {
     people: [copy teacher],
     staff: [head],

@@ -1,5 +1,6 @@
-// A cancelled loan can't be brought back. So before someone makes a change, the page asks here
-// which accepted loans it would cancel. Nothing is saved.
+// A cancelled loan or a cleared count can't be brought back. So before someone makes a change, the
+// page asks here which accepted loans it would cancel, or how many counts it would clear. Nothing
+// is saved.
 import time { Date }
 import server/backend { Now, Staff, User }
 import ../share/lost_days { LostDays }
@@ -49,6 +50,14 @@ fn apply(edit trial: State, proposal: Proposal, now: Moment) {
     }
     :remove_subject(id) => subjects.remove_with_periods(edit trial, id, now)
   }
+}
+
+export query counts_cleared(_: Staff, db: State, now: Now, exam: Date) -> Int {
+  var trial = copy db
+
+  // allow(lost-edit): this is a dry run.
+  term.move_exam(edit trial, exam, now)
+  db.counts.size() - trial.counts.size()
 }
 
 export query of_count(

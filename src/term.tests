@@ -1,4 +1,5 @@
-import test_tabs
+import tasks
+import test_tabs { BrowserTab, css }
 import server/scenarios
 import ../share/outlook { Outlook }
 import ../share/school_time { bells_at, march, moment, slot, usual_bells }
@@ -130,5 +131,78 @@ test "nobody gives a count from the day the exams begin until the next date is s
     expect set_count(school.ravi, school.history, 8) fails e and e.message == too_soon_to_count
     expect set_count(school.anjali, school.science, 8) fails e and e.message == too_soon_to_count
     expect needs(school) == [2, 0, none, none, none]
+  })
+}
+
+fn enter_next_exam(school: School) -> BrowserTab {
+  tab = school.head.open_tab("/setup")
+  tab.type("Exams begin on", "2027-03-29")
+  tab.click("Save exam date")
+  tab
+}
+
+test "the principal is warned how many counts a new term clears, and can back out"
+    with scenarios, test_tabs {
+  play(() => {
+    school = school_near_exams()
+    skip_days(7)
+    tab = enter_next_exam(school)
+    expect tab.is_visible("This would clear 2 counts")
+    tab.click("Go back")
+    expect school.head.send(Server.term.current()).exam == march(8)
+    expect needs(school) == [2, 0, none, none, none]
+    expect tab.screen().contains("the last exams began starts a new term, and clears every count.")
+
+    tab.click("Save exam date")
+    tab.click("Start a new term")
+    tab.visit("/progress")
+    expect tab.is_visible("Exams begin on Mon 29 Mar, in 21 days.")
+    expect tab.texts(css("tbody .badge")) == List.filled(5, Text("Not counted"))
+    tab.visit("/")
+    expect tab.is_visible("5 subjects have no count yet.")
+  })
+}
+
+test "exams that are put back the day before keep the counts, with no warning"
+    with scenarios, test_tabs {
+  play(() => {
+    school = school_near_exams()
+    skip_days(6)
+    expect enter_next_exam(school).is_visible("The exam date has been saved.")
+    expect school.outlook(school.history) == Outlook { needed: 0, available: 9, finish: :done }
+    expect school.outlook(school.maths)
+      == Outlook { needed: 2, available: 6, finish: :on(march(9)) }
+  })
+}
+
+test "a teacher's screen says why they can't count during the exams" with scenarios, test_tabs {
+  play(() => {
+    school = school_near_exams()
+    skip_days(15)
+    tab = school.meera.open_tab("/")
+    expect tab.is_visible(too_soon_to_count) and tab.is_disabled("Update the count for 9A Maths")
+    expect not tab.screen().contains("Say how many") and not tab.screen().contains("still right?")
+
+    set_next_exam(school)
+    scenarios.wait(2s)
+    expect not tab.is_visible(too_soon_to_count) and tab.is_enabled("Update the count for 9A Maths")
+  })
+}
+
+test "a count that's sent as the next date is set is either refused or kept" with scenarios {
+  play(() => {
+    school = school_near_exams()
+    skip_days(7)
+    counting = Server.progress.set_count(school.science, Edit.of(none, 3))
+    simulate(only: [], () => {
+      statuses = tasks.map_index(2, i => if i == 0 {
+        school.anjali.post_call(counting).status()
+      } else {
+        school.head.post_call(Server.term.set_exam(Edit.of(march(8), march(29)))).status()
+      })
+
+      expect statuses[0] < 500 and statuses[1] == 200
+      expect needs(school) == [none, none, if statuses[0] == 200 { 3 } else { none }, none, none]
+    })
   })
 }

@@ -1,5 +1,7 @@
 // Everyone's first screen.
 import time { Date }
+import ../../../share/school_time { exams_have_begun }
+import ../../../share/wording { no_counts_in_exams }
 import ../../../src/account
 import ../../../src/loan_lists
 import ../../../src/news
@@ -44,6 +46,9 @@ view HomeScreen(edit week: Date? = none) at "/" in Shell {
           <h2>"Your subjects"</h2>
           <p>"The periods that each still needs, and has before the exam."</p>
         </hgroup>
+        if exams_have_begun(@current.exam, @current.today) {
+          <p class="alert">{no_counts_in_exams}</p>
+        }
         <div class="subject-cards">
           for progress in @taught key progress.subject.id {
             <SubjectCard progress={progress} current={@current}/>

@@ -4,6 +4,7 @@ import editing { Draft }
 import time
 import widgets/dialog
 import ../../../share/outlook { Outlook, PeriodCount, standing }
+import ../../../share/school_time { exams_have_begun }
 import ../../../share/wording { date_text }
 import ../../../src/progress { Progress }
 import ../../../src/term { Term }
@@ -17,6 +18,7 @@ const stale_after_days = 14
 
 pub view SubjectCard(progress: Progress, current: Term) {
   live title = "{progress.subject.class_name} {progress.subject.name}"
+  live is_exam_time = exams_have_begun(current.exam, current.today)
   var is_counting = false
 
   <article class="card stack subject" aria-label={@title}>
@@ -30,17 +32,18 @@ pub view SubjectCard(progress: Progress, current: Term) {
     if (progress.outlook, current.exam) is (some(outlook), some(exam)) {
       <Figures outlook={outlook}/>
       <Timeline finish={outlook.finish} today={current.today} exam={exam}/>
-    } else {
+    } else if not @is_exam_time {
       <p class="muted">"Say how many periods you still need, to see when you'll finish."</p>
     }
-    if progress.counted_on is some(date)
+    if not @is_exam_time
+        and progress.counted_on is some(date)
         and time.days_between(date, current.today) > stale_after_days {
       <small class="warning">"You last counted on {date_text(date)}. Is it still right?"</small>
     }
     <div class="row actions">
       <button
         aria-label="Update the count for {@title}"
-        disabled={current.exam is none}
+        disabled={current.exam is none or @is_exam_time}
         on.click={@is_counting = true}
       >
         "Update count"

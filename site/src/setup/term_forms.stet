@@ -1,8 +1,10 @@
 // The forms for the exam date and the bells.
 import editing { Draft }
 import time { Date }
+import widgets/dialog
 import widgets/toasts
 import ../../../share/school_time { Bells, max_periods }
+import ../../../src/dry_runs
 import ../../../src/term
 import ../cancelling { confirm_proposal }
 import ../layout { Field }
@@ -17,7 +19,7 @@ pub view ExamForm(exam: Date?) {
       edits={edit @draft}
       key="exam"
       on.submit={
-        if @draft.value() is some(date) and not await confirm_proposal(:move_exam(date)) { return }
+        if @draft.value() is some(date) and not await confirm_exam(date) { return }
         await Server.term.set_exam(form)
         toasts.show("The exam date has been saved.", kind: :success)
       }
@@ -25,7 +27,24 @@ pub view ExamForm(exam: Date?) {
       <Field label="Exams begin on" type="date" value={edit @draft} required/>
       <div><button>"Save exam date"</button></div>
     </form>
+    <p class="muted">
+      "Setting a date on or after the day on which the last exams began starts a new term, and clears every count. Changing it before the exams begin keeps the counts."
+    </p>
   </section>
+}
+
+// The counts are asked about last, since the exams may begin while the first warning is open.
+fn confirm_exam(date: Date) -> Bool {
+  if not await confirm_proposal(:move_exam(date)) { return false }
+  cleared = await Server.dry_runs.counts_cleared(date)
+  if cleared == 0 { return true }
+  await dialog.confirm(
+    "This would clear {cleared.with_noun("count", "counts")}",
+    detail: "The last exams have begun, so this starts a new term. No subject can lend a period until its teacher gives a new count.",
+    accept: "Start a new term",
+    decline: "Go back",
+    is_destructive: true,
+  )
 }
 
 pub view BellsForm(bells: Bells) {
