@@ -1,10 +1,17 @@
+import calls { Edit }
 import test_tabs { css }
-import server/scenarios { TestClient, anonymous, checkpoint }
+import server/scenarios { TestClient, anonymous, checkpoint, wait }
+import ../share/school_time { slot }
 import ./account { email_of, mailed_code, principal, signed_in }
+import ./loan_lists
+import ./loans { Wish, meera_asks }
 import ./main { play }
 import ./people
 import ./reset
 import ./roles { Role }
+import ./school { School, set_count, small_school }
+import ./subjects { Details }
+import ./weeks { cell_text }
 
 // Returns someone whom the principal has invited, and their account's id.
 pub fn invited(name: Str, role: Role = :teacher) -> (TestClient, Text) {
@@ -57,5 +64,60 @@ test "a principal can disable another, even the first, but not themselves" with 
     ann.send(Server.people.set_disabled(id_of(ann, "principal"), true))
     expect first.send(Server.people.list()) fails e and e.kind is :signed_out
     expect ann.send(Server.people.set_disabled(ann_id, true)) fails e and e.kind is :forbidden
+  })
+}
+
+// ## Lending and borrowing while a teacher is disabled
+
+fn set_meera_disabled(school: School, is_disabled: Bool) {
+  school.head.send(Server.people.set_disabled(id_of(school.head, "Meera"), is_disabled))
+}
+
+const meera_cannot_borrow = "Meera Iyer's account is disabled, so they can't borrow a period."
+const meera_cannot_lend = "Meera Iyer's account is disabled, so they can't lend a period."
+
+test "a disabled teacher's request can't be accepted until they're enabled again"
+    with scenarios, test_tabs {
+  play(() => {
+    school = small_school()
+    set_count(school.ravi, school.history, 8)
+    waiting = meera_asks(school, 5)
+    school.ravi.send(Server.loans.accept(meera_asks(school, 12)))
+    (tab, accept) = (school.ravi.open_tab("/"), "Accept Meera Iyer for 9A on Fri 5 Mar, period 3")
+    set_meera_disabled(school, true)
+    expect school.ravi.send(Server.loans.accept(waiting)) fails e
+      and e.message == meera_cannot_borrow
+    wait(2s)
+    expect tab.is_visible(meera_cannot_borrow) and tab.is_disabled(accept)
+    expect tab.count(css(".effect")) == 0
+    expect school.ravi.send(Server.loan_lists.mine()).map(it => it.stage) == [:waiting, :agreed]
+    expect school.outlook(school.history).available == 11
+
+    set_meera_disabled(school, false)
+    wait(2s)
+    tab.click(accept)
+    expect school.outlook(school.history).available == 10
+  })
+}
+
+test "a disabled teacher's periods can't be asked for until they're handed over"
+    with scenarios, test_tabs {
+  play(() => {
+    school = small_school()
+    set_count(school.meera, school.maths, 5)
+    set_meera_disabled(school, true)
+    wish = Wish { borrower_id: school.history, lender_id: school.maths, slot: slot(8, 1) }
+    expect school.ravi.send(Server.loans.ask(wish, none)) fails e and e.message == meera_cannot_lend
+    tab = school.ravi.open_tab("/borrow/{school.history}?week=2027-03-08")
+    expect cell_text(tab, 1, 1) == "Maths / Teacher's account is disabled"
+    expect tab.count(css("button.open")) == 0
+
+    was = Details { name: "Maths", teacher_id: id_of(school.head, "Meera") }
+    handed_over = Details { ..was, teacher_id: invited("Priya Rao").1 }
+    _ = school.head.send(Server.subjects.update(school.maths, Edit.of(was, handed_over)))
+    wait(2s)
+    tab.click("Ask for Mon 8 Mar, period 1")
+    tab.click("Send request")
+    expect cell_text(tab, 1, 1) == "Maths / You've asked"
   })
 }
