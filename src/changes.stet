@@ -135,6 +135,15 @@ pub fn borrowers_ask_for_themselves(before: State, after: State, tx: Tx) -> Bool
   })
 }
 
+// Only asking and accepting are held up. A request or a loan that's already there can stay, or end.
+pub fn new_loans_have_no_disabled_teacher(before: State, after: State, tx: Tx) -> Bool {
+  after.loans.all_changes(before.loans, (_, was, saved) => {
+    loan = (if was is none { saved } else { newly_accepted(was, saved) }) else return true
+    tx.members.get(loan.lender.teacher_id)?.disabled != true
+      and tx.members.get(loan.borrower.teacher_id)?.disabled != true
+  })
+}
+
 pub fn loans_keep_their_terms(before: State, after: State) -> Bool {
   after.loans.all_changes(before.loans, (_, was, saved) => {
     earlier = was else return true

@@ -3,6 +3,7 @@
 import calls { Edit }
 import time { Date, TimeOfDay }
 import server/backend { Tx }
+import server/members { Members }
 import server/saved_state
 import ../share/loan_status { Status }
 import ../share/lost_days { LostDays }
@@ -17,6 +18,7 @@ import ./projection
 import ./roles { Role }
 import ./rows
 import ./schedule
+import ./school { put_account, with_disabled }
 import ./slow_model { Closure, Deal, Lesson, Model, Stage, class_of, lessons_of_days }
 import ./state { State }
 import ./subjects
@@ -24,7 +26,7 @@ import ./term
 import ./weekly { Cell }
 
 const class_ids: [Str] = ["9A", "9B"]
-const teacher_ids: [Str] = ["meera", "ravi", "anjali"]
+const teacher_names: [Str] = ["meera", "ravi", "anjali"]
 
 type Subject = Int where 0 <= it < 6
 type Ahead = Int where 0 <= it <= 14
@@ -48,6 +50,7 @@ type Step =
   | place(Subject, Weekday, Hour, is_cleared: Bool)
   | hand_over(Subject, Teacher)
   | replace(Subject)
+  | set_disabled(Teacher, is_disabled: Bool)
   | move_exam(Ahead)
   | set_bells(after_eight: HalfHours, has_fourth: Bool)
   | wait(HalfHours)
@@ -62,7 +65,15 @@ data Closing { subject: Subject?, ahead: Ahead, is_two_days: Bool, hours: (Hour,
 data Borrowing { borrower: Subject, ahead: Ahead, is_chained: Bool }
 
 // `warned` is how many loans the page would have said that the latest change cancels.
-type Term { db: State, model: Model, subject_ids: List<Text>, changes: Int = 0, warned: Int = 0 }
+type Term {
+  db: State,
+  accounts: Members,  // with nobody disabled
+  model: Model,
+  teacher_ids: List<Text>,
+  subject_ids: List<Text>,
+  changes: Int = 0,
+  warned: Int = 0,
+}
 
 // Three teachers each take both classes. Those have two or three periods a day, so most periods
 // have one teacher free.
@@ -70,7 +81,13 @@ fn new_term() -> Term {
   var model = Model { clock: 540, bells: [540, 600, 660], hours_begun: 1, exam: 17, teachers: [] }
   var db = State { exam: date_of(model.exam), bells: bells_of(model.bells) }
   subject_ids = List.filled_by(6, subject => Text("subject {subject}"))
-  for name in teacher_ids { db.names.put(name, name) }
+  var accounts = saved_state.fake_tx("", moment(1, "00:00")).members, teacher_ids = List<Text>()
+  for name in teacher_names {
+    id = put_account(edit accounts, name)
+    db.names.put(id, name)
+    teacher_ids.push(id)
+  }
+
   for name in class_ids { db.classes.put(name, name) }
   for subject, id in subject_ids {
     db.subjects.put(id, subject_row(subject, teacher_ids[subject % 3]))
@@ -86,7 +103,7 @@ fn new_term() -> Term {
     }
   }
 
-  Term { db, model, subject_ids }
+  Term { db, accounts, model, teacher_ids, subject_ids }
 }
 
 fn subject_row(subject: Int, teacher_id: Str) -> rows.Subject {
@@ -110,6 +127,7 @@ fn Term.saves<E>(edit self, user_id: Str, change: fn(edit State, edit Tx) fails 
   @changes += 1
   role = if user_id == "principal" { Role.principal } else { Role.teacher }
   var after = copy @db, tx = saved_state.fake_tx(user_id, @now(), role.rank())
+  tx.members = with_disabled(@accounts, @model.disabled)
   change(edit after, edit tx) catch _ { return false }
   lending.cancel_impossible_loans(edit after, tx.now)
   saved_state.run_rules(@db, after, edit tx)
@@ -137,8 +155,7 @@ fn Term.ask(edit self, borrower: Int, lesson: Lesson) -> Bool {
       and @model.teachers[other.borrower] == teacher_id
   })
 
-  is_allowed =
-    @model.teachers[lender] != teacher_id and not is_repeat and @model.obstacles(deal).is_empty()
+  is_allowed = @model.teachers[lender] != teacher_id and not is_repeat and @model.may_go_ahead(deal)
   wish = Wish {
     borrower_id: @subject_ids[borrower],
     lender_id: @subject_ids[lender],
@@ -172,7 +189,7 @@ table Action.stages(self) -> (Stage, Stage) {
 fn Term.act(edit self, action: Action, position: Int) {
   (deal, (from, to)) = (copy @model.deals[position], action.stages())
   is_allowed = deal.stage == from and @model.is_to_come(deal.lesson) and match action {
-    :accept => @model.obstacles(deal).is_empty()
+    :accept => @model.may_go_ahead(deal)
     :give_back => not @model.has_other_class(deal.lender, deal.lesson)
     :decline | :withdraw => true
   }
@@ -319,6 +336,13 @@ fn Term.replace(edit self, subject: Int) {
   }
 }
 
+// That edits only the accounts, but like any change it ends by looking for loans to cancel.
+fn Term.set_disabled(edit self, teacher_id: Text, is_disabled: Bool) {
+  @model.disabled.retain(id => id != teacher_id)
+  if is_disabled { @model.disabled.push(teacher_id) }
+  expect @saves("principal", (edit _db, edit _tx) => {})
+}
+
 fn Term.move_exam(edit self, day: Int) {
   expect @sets_up(:move_exam(date_of(day)), (edit db, edit tx) => {
     term.move_exam(edit db, date_of(day), tx.now)
@@ -350,8 +374,9 @@ fn Term.take_step(edit self, step: Step) {
     :place(subject, weekday, period, is_cleared) => {
       @place(class_of(subject), weekday, period, if is_cleared { none } else { subject })
     }
-    :hand_over(subject, teacher) => @hand_over(subject, teacher_ids[teacher])
+    :hand_over(subject, teacher) => @hand_over(subject, copy @teacher_ids[teacher])
     :replace(subject) => @replace(subject)
+    :set_disabled(teacher, is_disabled) => @set_disabled(copy @teacher_ids[teacher], is_disabled)
     :move_exam(ahead) => @move_exam(@model.today + ahead + 8)
     :set_bells(start, has_fourth) => @set_bells(480 + 30 * start, if has_fourth { 4 } else { 3 })
     :wait(half_hours) => @model.pass_time(30 * half_hours)

@@ -9,6 +9,8 @@
 //     9B Maths     Meera     Tue 2                  4
 //     9B Science   Anjali    Tue 1, Thu 2           8
 import calls { Edit, Seen }
+import server/members { Members }
+import server/saved_state
 import server/scenarios { TestClient, day, move_clock, wait }
 import ../share/outlook { Outlook, PeriodCount }
 import ../share/school_time { Period, Slot, Weekday, march, moment, slot }
@@ -17,7 +19,7 @@ import ./classes
 import ./people { invited }
 import ./progress
 import ./rows { Count, Loan, Party, Subject }
-import ./state { State }
+import ./state { State, database }
 import ./subjects { Details }
 import ./term
 import ./weekly { Cell }
@@ -90,6 +92,24 @@ fn put_subject(
   id: Text = "{class_id} {name}"
   db.subjects.put(id, Subject { class_id, name, teacher_id, color: 0 })
   for (weekday, period) in weekly { db.timetable.put((weekday, period, class_id), id) }
+}
+
+// ## Accounts, for a test that has no server
+
+// Returns the new account's id.
+pub fn put_account(edit accounts: Members, name: Str) -> Text {
+  var tx = saved_state.fake_tx("", monday_afternoon)
+  tx.members = copy accounts
+  added = members.add_account(edit tx, "{name}@example.com", members.no_password(), database)
+  accounts = tx.members
+  copy added.id
+}
+
+pub fn with_disabled(accounts: Members, ids: [Text]) -> Members {
+  var tx = saved_state.fake_tx("", monday_afternoon)
+  tx.members = copy accounts
+  for id in ids { members.disable(edit tx, id, members.allowed_by_app(), database) }
+  tx.members
 }
 
 // ## In a scene

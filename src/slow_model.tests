@@ -34,6 +34,7 @@ pub data Model {
   hours_begun: Int,  // of today's
   exam: Int,
   teachers: List<Text>,                       // by subject
+  disabled: List<Text> = [],
   weekly: Map<(Int, Int, Int), Int> = Map(),  // by weekday, hour and class
   closures: List<Closure> = [],
   counts: Map<Int, Count> = Map(),
@@ -163,7 +164,7 @@ pub fn Model.pass_time(edit self, minutes: Int) {
 
 // ## Loans
 
-// All that stops this deal from being accepted now.
+// All that stops this deal from being accepted now, apart from a disabled teacher.
 pub fn Model.obstacles(self, deal: Deal) -> List<Obstacle> {
   var found = @lapses(deal)
   if @borrower(deal.lesson) is not none { found.push(:already_lent) }
@@ -174,6 +175,12 @@ pub fn Model.obstacles(self, deal: Deal) -> List<Obstacle> {
   }
 
   found
+}
+
+// A disabled teacher stops a deal from being asked for or accepted, but never gets it cancelled.
+pub fn Model.may_go_ahead(self, deal: Deal) -> Bool {
+  @obstacles(deal).is_empty()
+    and not [deal.lender, deal.borrower].any(subject => @disabled.has(@teachers[subject]))
 }
 
 fn Model.lapses(self, deal: Deal) -> List<Obstacle> {

@@ -102,6 +102,10 @@ pub State is saved_state.Stored {
     kept_borrowers = tx.keeps_rule("a teacher borrows only for their own subject", borrowers)
     proved require kept_borrowers
 
+    enabled = changes.new_loans_have_no_disabled_teacher(before, after, tx)
+    kept_enabled = tx.keeps_rule("nothing is asked of a disabled teacher, or lent to one", enabled)
+    proved require kept_enabled
+
     terms = changes.loans_keep_their_terms(before, after)
     kept_terms = tx.keeps_rule("a loan's period and teachers never change", terms)
     proved require kept_terms

@@ -5,7 +5,9 @@ import ../share/school_time { bells_at, march, moment, slot }
 import ./calendar { holiday }
 import ./projection
 import ./rows { Party }
-import ./school { counted, loan, monday_afternoon, put_count, put_loan, small_state }
+import ./school {
+  counted, loan, monday_afternoon, put_account, put_count, put_loan, small_state, with_disabled,
+}
 
 // Returns the name of the rule that stops `user_id` from making this edit, or none. Meera has asked
 // Ravi for a period that's still to come, and for one that's over.
@@ -186,6 +188,29 @@ test "a teacher borrows only from a colleague who teaches that class" {
   )
   expect broken_rule("anjali", db => db.loans.put("new", Loan { ..request, lender }))
     == "a teacher borrows only for their own subject"
+}
+
+test "nothing is asked of a disabled teacher, or lent to one" {
+  var before = counted("9A History", 10)
+  var accounts = saved_state.fake_tx("", monday_afternoon).members
+  (ravi, meera) = (put_account(edit accounts, "ravi"), put_account(edit accounts, "meera"))
+  _ = before.subjects.update("9A History", subject => { subject.teacher_id = ravi })
+  _ = before.subjects.update("9A Maths", subject => { subject.teacher_id = meera })
+  request = loan(before, "9A History", "9A Maths", slot(5, 3))
+  rule = "nothing is asked of a disabled teacher, or lent to one"
+  (status, user_id, disabled_id, broken) = each<(Status, Text, Text, Str?)>(
+    (Status.asked, meera, ravi, rule),
+    (Status.accepted, ravi, meera, rule),
+    (Status.declined, ravi, meera, none),
+    (Status.withdrawn, meera, ravi, none),
+  )
+
+  if status != :asked { before.loans.put("asked", request) }
+  var after = copy before, tx = saved_state.fake_tx(user_id, monday_afternoon)
+  tx.members = with_disabled(accounts, [disabled_id])
+  after.loans.put("asked", Loan { ..request, status, changed_at: monday_afternoon })
+  saved_state.run_rules(before, after, edit tx)
+  expect (tx.broken_rule?.text()).map(line => Str(line)) == broken
 }
 
 test "a loan's period and teachers never change" {
