@@ -5,7 +5,6 @@
 - **Does a count go down by itself?** We say yes, by one as each of the subject's periods begins, so that a finishing date doesn't slip just because nobody opened the app. Its teacher corrects it whenever a class goes faster or slower.
 - **What if the lender falls behind after accepting,** as when a holiday is announced? "A loan never pushes the lender past the exam" is read as lasting, so loans that are still to come go back to the lender, the last accepted first, until they're on time or none is left. One cancellation can lead to others. A loan is spared, the first accepted first, if it could be accepted afresh once those are settled. So is a swap, or a longer ring of loans in one class, if it leaves all of its teachers on time. Loans in different classes that could only be spared together all go.
 - **What if a lender counted on a borrowed period, and loses it after their own loan has been held?** Meera borrows the 26th, and so can lend the 8th. If the 26th is then cancelled or she gives it back, she finishes after the exam, as she wouldn't have with neither loan. We allow that. The alternative is to let teachers lend only what they could spare without the periods that they've yet to borrow, which rules out most swaps.
-- **May a disabled teacher be lent a period?** Their waiting requests can still be accepted, and the lender isn't told. Their subjects and loans stay as they are until the principal hands the subjects over. The alternative is to cancel their requests and loans at once, for good.
 - **What if the server's clock is set back by over a minute?** We believe it, so periods reopen, and a loan that was held can be cancelled. The alternative is never to go back, but then a clock that was briefly fast would use up those days for good.
 - **Should there be a limit on requests?** There's none. Each mails its lender and is kept, even if it's withdrawn, and thousands that are waiting slow every change a little.
 - **Should earlier weeks be a true record?** Only the present weekly timetable is kept, and they're drawn from that. So after it changes, or a subject is handed over, one can show a teacher with two classes. That doesn't alter what has been counted as taught.
@@ -28,6 +27,7 @@
    - Only the principal sees email addresses.
 10. A loan is cancelled only if it can't stand, and one that has ended never comes back.
 11. No period is lent on the strength of a count that was given for exams that have already begun.
+12. No request is made to a disabled teacher, or accepted for one.
 
 ## Other rules that a user would notice
 - Dates and times are India's, wherever the server or the browser is.
@@ -45,5 +45,6 @@
 - Of two loans that were accepted in the same millisecond, the one for the later period counts as the last.
 - A borrower can give a period back, unless the lender has since taken another class then. A lender can't take one back, except by needing it.
 - Teachers are mailed about requests, answers, cancellations and periods that are given back. Notes are never put in mail.
+- Disabling a teacher cancels nothing. Their subjects and accepted loans stay until the principal hands the subjects over, and a waiting request stays open for the colleague to decline or withdraw. Their periods aren't offered, and a colleague who wants one, or has a request waiting, is told that their account is disabled.
 - A subject keeps its count when it's handed over.
 - The lists of loans go back a year.

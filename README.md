@@ -22,6 +22,7 @@ NOTES.md has the rules. `stet prove` checks the proofs, and `stet test --scripts
 - A request is accepted only by the teacher whom the weekly timetable gives that period to.
 - A request is never accepted for a period that was already lent. The store's unique index also refuses two acceptances in one change.
 - A teacher asks only for their own subject, and only from a colleague who teaches that class.
+- No request is made or accepted while either of its teachers is disabled.
 - A loan's period and teachers never change. Only its lender declines it, only its borrower withdraws it or gives it back, and once it has ended it stays ended.
 - Once a period has begun, no request or loan for it is made or changed. No change reopens it, not even a change of bells.
 - Only the principal changes the exam date, the bells, the lost days, the classes, the subjects and the weekly timetable.
@@ -39,7 +40,7 @@ It's also checked on every change that each loan is cancelled only for a reason 
 - A subject's lessons are just its own periods that it hasn't lent and those that it has borrowed, less any that are lost. None is missed or counted twice.
 - Its count goes down by just the lessons that have begun and weren't lost, even if the closure was entered later. One that was lost when the timetable or the exam date next changed is never taken off. The rest before the exam are the ones available. If those are enough, it finishes on the day of the last one that it needs. If not, it's never shown as finishing before the exam.
 - A period begins when its bell rings and no sooner, by the bells that are saved at the time. It stays begun as time passes.
-- Nothing is found in the way of a request if the period is free to lend, the lender has one to spare and the borrower is free then.
+- Nothing is found in the way of a request if the period is free to lend, the lender has one to spare and the borrower is free then. That leaves out the test for a disabled teacher.
 
 **Proved of privacy:** the one function that can read a note gives it only to the loan's two teachers. The list of a teacher's own loans has nobody else's, and the school's list has only accepted ones.
 
@@ -48,7 +49,7 @@ Once a lent period has begun, nothing keeps its lender on time. A later holiday,
 These proofs trust Stet's store and the server's clock, so setting that clock back can reopen a period. They stop at the server's functions, and don't cover what a reply or the page does with their answers.
 
 **Only tested:**
-- Which loans are cancelled and in what order, that each call is allowed just when it should be, and the date on which a subject that's behind would finish. src/random_term.tests compares these with a slow model, through random terms with every kind of change to loans, counts, periods and days.
+- Which loans are cancelled and in what order, that each call is allowed just when it should be, and the date on which a subject that's behind would finish. src/random_term.tests compares these with a slow model, through random terms with every kind of change to loans, counts, periods and days, and with teachers being disabled.
 - That no group of a class's cancelled loans, such as a swap, could have been kept. The proof only asks that of each loan by itself.
 - That no reply gives away a request, a note or an email address. Each is tested by playing a scene twice with a different secret.
 - That cancelling a thousand requests at once takes little work.

@@ -1,6 +1,8 @@
 // Helps a teacher to choose a period to ask for.
 import time { Date }
 import server/backend { Now, User }
+import server/http
+import server/members { Members }
 import ../share/outlook { Outlook }
 import ../share/loan_status { Obstacle }
 import ../share/school_time { Slot }
@@ -10,18 +12,36 @@ import ./loans { Wish }
 import ./progress { Progress }
 import ./projection
 import ./rows { Loan }
-import ./state { State }
+import ./state { State, database }
 import ./subjects
 import ./weeks { Lesson, Week }
 
-pub type Chance = open(spare: Int) | asked | blocked(Obstacle)
+pub type Chance = open(spare: Int) | asked | lender_disabled | blocked(Obstacle)
 
 // Whether the teacher can ask for a colleague's period.
 pub data Offer { slot: Slot, chance: Chance }
 
 pub data Choices { own: Progress, colleagues: List<Progress>, week: Week, offers: List<Offer> }
 
-export query choices(user: User, db: State, now: Now, subject_id: Text, day: Date?) -> Choices {
+export query choices(
+  user: User,
+  http_request: http.Request,
+  now: Now,
+  subject_id: Text,
+  day: Date?,
+) -> Choices {
+  accounts = database.members()
+  database.read(http_request, db => choices_for(db, accounts, user, subject_id, day, now))
+}
+
+fn choices_for(
+  db: State,
+  accounts: Members,
+  user: User,
+  subject_id: Str,
+  day: Date?,
+  now: Moment,
+) -> Choices {
   class_id = access.own_subject(db, user, subject_id).class_id
   others = subjects.in_class(db, class_id).filter(subject => subject.teacher_id != user.id)
   colleagues = others.map(subject => progress.progress_of(db, subject, now))
@@ -33,14 +53,15 @@ export query choices(user: User, db: State, now: Now, subject_id: Text, day: Dat
     lender = colleagues.first_where(it => it.subject.id == lesson.subject.id) else continue
     wish = Wish { borrower_id: subject_id, lender_id: lender.subject.id, slot: lesson.slot }
     request = loans.request_for(db, user, wish, now)
-    offers.push(Offer { slot: lesson.slot, chance: chance_of(db, request, lender, now) })
+    offers.push(Offer { slot: lesson.slot, chance: chance_of(db, accounts, request, lender, now) })
   }
 
   own = progress.progress_of(db, subjects.label(db, subject_id), now)
   Choices { own, colleagues, week, offers }
 }
 
-fn chance_of(db: State, request: Loan, lender: Progress, now: Moment) -> Chance {
+fn chance_of(db: State, accounts: Members, request: Loan, lender: Progress, now: Moment) -> Chance {
+  if lending.disabled_party(accounts, request) == request.lender { return :lender_disabled }
   if lending.obstacle(db, request, now) is some(obstacle) { return :blocked(obstacle) }
   if loans.is_repeat(db, request) { :asked } else { :open(lender.outlook?.spare() else 0) }
 }
@@ -50,7 +71,8 @@ pub data Shift { before: Outlook?, after: Outlook? }
 pub data Effect { lender: Shift, borrower: Shift }
 
 // Returns none if the loan can't be made.
-pub fn effect_of(db: State, request: Loan, now: Moment) -> Effect? {
+pub fn effect_of(db: State, accounts: Members, request: Loan, now: Moment) -> Effect? {
+  if lending.disabled_party(accounts, request) is not none { return none }
   if lending.obstacle(db, request, now) is not none { return none }
   var trial = copy db
 
@@ -69,6 +91,9 @@ fn shift(db: State, trial: State, subject_id: Str, now: Moment) -> Shift {
   }
 }
 
-export query preview(user: User, db: State, now: Now, wish: Wish) -> Effect? {
-  effect_of(db, loans.request_for(db, user, wish, now), now)
+export query preview(user: User, http_request: http.Request, now: Now, wish: Wish) -> Effect? {
+  accounts = database.members()
+  database.read(http_request, db => {
+    effect_of(db, accounts, loans.request_for(db, user, wish, now), now)
+  })
 }

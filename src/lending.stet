@@ -1,4 +1,5 @@
 // When a period may be lent, and what becomes of a loan that stops being possible.
+import server/members { Members }
 import ../share/loan_status { Obstacle }
 import ../share/lost_days { LostDays }
 import ../share/school_time { first_slot }
@@ -12,6 +13,14 @@ import ./state { State }
 pub fn obstacle(db: State, loan: Loan, now: Moment) -> Obstacle? {
   if conflict(db, loan, now) is some(found) { return found }
   shortfall(db, loan, now)
+}
+
+// A disabled teacher stops a request from being made or accepted. That isn't an Obstacle, since it
+// never cancels anything, or keeps a loan from being spared.
+pub fn disabled_party(accounts: Members, request: Loan) -> Party? {
+  if accounts.get(request.lender.teacher_id)?.disabled == true { return request.lender }
+  if accounts.get(request.borrower.teacher_id)?.disabled == true { return request.borrower }
+  none
 }
 
 // The obstacles that no count could remove.

@@ -2,14 +2,16 @@
 import fields
 import time { Date }
 import server/backend { Now, User }
+import server/http
+import server/members { Members }
 import ../share/school_time { Slot, days_after, first_slot, today }
 import ./access
 import ./account
 import ./borrowing { Effect }
-import ./lending
 import ./loan_text
+import ./loans
 import ./rows { Loan, Party }
-import ./state { State }
+import ./state { State, database }
 
 // A loan's status, and whether its period has begun.
 pub type Stage =
@@ -39,25 +41,35 @@ pub data LoanCard {
 }
 
 // Gives the earliest period first, and goes back a year.
-export query mine(user: User, db: State, now: Now) -> List<LoanCard> {
-  recent = access.loans_of(db, user).filter(((_, loan)) => loan.slot >= a_year_ago(now))
-  recent.map(((id, loan)) => card(db, user, id, loan, now)).sorted_by(it => it.slot)
+export query mine(user: User, http_request: http.Request, now: Now) -> List<LoanCard> {
+  accounts = database.members()
+  database.read(http_request, db => {
+    recent = access.loans_of(db, user).filter(((_, loan)) => loan.slot >= a_year_ago(now))
+    recent.map(((id, loan)) => card(db, accounts, user, id, loan, now)).sorted_by(it => it.slot)
+  })
 }
 
 // The requests that are waiting for this teacher's answer.
-export query to_answer(user: User, db: State, now: Now) -> List<LoanCard> {
-  waiting = access.loans_of(db, user).filter(((_, loan)) => {
-    loan.lender.teacher_id == user.id and stage_of(db, loan, now) is :waiting
-  })
+export query to_answer(user: User, http_request: http.Request, now: Now) -> List<LoanCard> {
+  accounts = database.members()
+  database.read(http_request, db => {
+    waiting = access.loans_of(db, user).filter(((_, loan)) => {
+      loan.lender.teacher_id == user.id and stage_of(db, loan, now) is :waiting
+    })
 
-  waiting.map(((id, loan)) => card(db, user, id, loan, now)).sorted_by(it => it.slot)
+    waiting.map(((id, loan)) => card(db, accounts, user, id, loan, now)).sorted_by(it => it.slot)
+  })
 }
 
-fn card(db: State, user: User, id: Str, loan: Loan, now: Moment) -> LoanCard {
+fn card(db: State, accounts: Members, user: User, id: Str, loan: Loan, now: Moment) -> LoanCard {
   stage = stage_of(db, loan, now)
-  obstacle = match loan.status {
-    :cancelled(reason) => some(reason)
-    else => if stage is :waiting { lending.obstacle(db, loan, now) } else { none }
+  problem = match loan.status {
+    :cancelled(reason) => some(loan_text.explain(db, loan, reason, user.id))
+    else => if stage is :waiting {
+      loans.problem_with(db, accounts, loan, user.id, now)
+    } else {
+      none
+    }
   }
 
   LoanCard {
@@ -68,8 +80,8 @@ fn card(db: State, user: User, id: Str, loan: Loan, now: Moment) -> LoanCard {
     is_lender: loan.lender.teacher_id == user.id,
     lender: side(db, user, id, loan.lender),
     borrower: side(db, user, id, loan.borrower),
-    effect: if stage is :waiting { borrowing.effect_of(db, loan, now) } else { none },
-    problem: obstacle.map(found => loan_text.explain(db, loan, found, user.id)),
+    effect: if stage is :waiting { borrowing.effect_of(db, accounts, loan, now) } else { none },
+    problem,
   }
 }
 

@@ -37,6 +37,11 @@ pub fn explain(db: State, loan: Loan, obstacle: Obstacle, reader_id: Str) -> Tex
   }
 }
 
+pub fn explain_disabled(db: State, request: Loan, disabled: Party) -> Text {
+  verb = if disabled == request.lender { "lend" } else { "borrow" }
+  "{account.name_of(db, disabled.teacher_id)}'s account is disabled, so they can't {verb} a period."
+}
+
 // The start of a sentence, such as "You need" or "Ravi Nair needs".
 fn who(db: State, party: Party, reader_id: Str, verb_for_you: Str, verb: Str) -> Text {
   if party.teacher_id == reader_id { return "You {verb_for_you}" }

@@ -1,6 +1,7 @@
 // Asking for a period, and all that the two teachers can do after that.
 import calls
 import server/backend { Tx, User }
+import server/members { Members }
 import server/private_rows { Private }
 import ../share/loan_status { Status }
 import ../share/names { NoteText }
@@ -45,7 +46,7 @@ pub fn is_repeat(db: State, request: Loan) -> Bool {
 export mutation ask(user: User, edit db: State, edit tx: Tx, wish: Wish, note: NoteText?) -> Text {
   request = request_for(db, user, wish, tx.now)
   if is_repeat(db, request) { fail calls.invalid("You've already asked for that period.") }
-  refuse_obstacle(db, tx, request)
+  refuse_problem(db, tx, request)
 
   id = tx.new_id()
   db.loans.insert(id, request)
@@ -56,7 +57,7 @@ export mutation ask(user: User, edit db: State, edit tx: Tx, wish: Wish, note: N
 export mutation accept(edit db: State, edit tx: Tx, id: Text) {
   request = access.loan_as_lender(db, tx.user_id, id)
   check_status(db, request, :asked, tx.user_id, tx.now)
-  refuse_obstacle(db, tx, request)
+  refuse_problem(db, tx, request)
   db.loans.put(id, Loan { ..request, status: :accepted, changed_at: tx.now })
 }
 
@@ -88,9 +89,24 @@ pub fn return_period(edit db: State, user_id: Str, id: Str, now: Moment) {
   db.loans.put(id, Loan { ..loan, status: :given_back, changed_at: now })
 }
 
-fn refuse_obstacle(db: State, tx: Tx, request: Loan) {
-  if lending.obstacle(db, request, tx.now) is some(obstacle) {
-    fail calls.invalid(loan_text.explain(db, request, obstacle, tx.user_id))
+// Tells `reader_id` why a request can't be made or accepted now. It's none if it can.
+pub fn problem_with(
+  db: State,
+  accounts: Members,
+  request: Loan,
+  reader_id: Str,
+  now: Moment,
+) -> Text? {
+  if lending.disabled_party(accounts, request) is some(party) {
+    return loan_text.explain_disabled(db, request, party)
+  }
+
+  loan_text.explain(db, request, try lending.obstacle(db, request, now), reader_id)
+}
+
+fn refuse_problem(db: State, tx: Tx, request: Loan) {
+  if problem_with(db, tx.members, request, tx.user_id, tx.now) is some(problem) {
+    fail calls.invalid(problem)
   }
 }
 

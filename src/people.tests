@@ -1,10 +1,11 @@
 import calls { Edit }
+import tasks
 import test_tabs { css }
 import server/scenarios { TestClient, anonymous, checkpoint, wait }
 import ../share/school_time { slot }
 import ./account { email_of, mailed_code, principal, signed_in }
 import ./loan_lists
-import ./loans { Wish, meera_asks }
+import ./loans { Wish, meera_asks, school_in_need }
 import ./main { play }
 import ./people
 import ./reset
@@ -119,5 +120,41 @@ test "a disabled teacher's periods can't be asked for until they're handed over"
     tab.click("Ask for Mon 8 Mar, period 1")
     tab.click("Send request")
     expect cell_text(tab, 1, 1) == "Maths / You've asked"
+  })
+}
+
+test "a colleague can decline or withdraw a request that waits on a disabled teacher"
+    with scenarios, test_tabs {
+  play(() => {
+    school = small_school()
+    set_count(school.meera, school.maths, 5)
+    set_count(school.ravi, school.history, 8)
+    _ = meera_asks(school, 5)
+    wish = Wish { borrower_id: school.history, lender_id: school.maths, slot: slot(8, 1) }
+    _ = school.ravi.send(Server.loans.ask(wish, none))
+    set_meera_disabled(school, true)
+    tab = school.ravi.open_tab("/loans")
+    expect tab.texts(css(".problem")) == [meera_cannot_borrow, meera_cannot_lend]
+    tab.click("Withdraw 9A on Mon 8 Mar, period 1")
+    tab.click("Decline Meera Iyer for 9A on Fri 5 Mar, period 3")
+    tab.click("Decline it")
+    expect school.ravi.send(Server.loan_lists.mine()).map(it => it.stage) == [:declined, :withdrawn]
+  })
+}
+
+test "an acceptance that's sent as its borrower is disabled either stands or is refused"
+    with scenarios {
+  play(() => {
+    school = school_in_need()
+    sends = [
+      (school.ravi, Server.loans.accept(meera_asks(school, 5))),
+      (school.head, Server.people.set_disabled(id_of(school.head, "Meera"), true)),
+    ]
+    simulate(only: [], () => {
+      statuses = tasks.map_index(2, i => sends[i].0.post_call(sends[i].1).status())
+      expect statuses[0] < 500 and statuses[1] == 200
+      expect school.ravi.send(Server.loan_lists.mine()).map(it => it.stage)
+        == [if statuses[0] == 200 { :agreed } else { :waiting }]
+    })
   })
 }

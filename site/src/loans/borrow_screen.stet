@@ -74,6 +74,9 @@ view OfferTile(lesson: Lesson, chance: Chance, on.pick) {
     :asked => <div class="period free asked">
       <strong>{lesson.subject.name}</strong><small>"You've asked"</small>
     </div>
+    :lender_disabled => <div class="period free">
+      <strong>{lesson.subject.name}</strong><small>"Teacher's account is disabled"</small>
+    </div>
     :blocked(obstacle) => {
       <div class="period free">
         <strong>{lesson.subject.name}</strong><small>{in_brief(obstacle)}</small>
