@@ -5,7 +5,7 @@ import ../share/lost_days { LostDays }
 import ../share/school_time { march }
 import ./calendar { holiday }
 import ./main { play }
-import ./school { assign, skip_days, small_school }
+import ./school { School, assign, set_count, skip_days, small_school }
 import ./weekly { Cell }
 import ./loans
 import ./loan_lists
@@ -91,5 +91,28 @@ test "a removed subject's loans are cancelled, and those that were held stay cou
     expect school.meera.send(Server.loan_lists.mine()).map(it => it.stage) == [:held, :cancelled]
     expect (school.outlook(school.maths).needed, school.outlook(school.maths).available) == (7, 6)
     expect school.meera.send(Server.weeks.mine(march(12))).lessons.size == 3
+  })
+}
+
+// ## Earlier weeks
+
+// Meera borrowed 9A in period 3 on Friday the 5th. On the 8th, she's given 9B then each week.
+fn school_after_loan() -> School {
+  school = small_school()
+  set_count(school.ravi, school.history, 8)
+  school.ravi.send(Server.loans.accept(loans.meera_asks(school, 5)))
+  skip_days(7)
+  friday = Cell { class_id: school.class_b, weekday: 5, period: 3, subject_id: none }
+  assign(school.head, friday, school.maths_b)
+  school
+}
+
+test "a teacher's earlier week shows the class that they borrowed, and no other"
+    with scenarios, test_tabs {
+  play(() => {
+    tab = school_after_loan().meera.open_tab("/")
+    expect tab.is_visible("8 Mar to 13 Mar") and cell_text(tab, 5, 3) == "9B / Maths"
+    tab.click("Previous week")
+    expect cell_text(tab, 5, 3) == "9A / Maths, from Ravi Nair"
   })
 }
