@@ -24,6 +24,7 @@ import ./state { State }
 import ./subjects
 import ./term
 import ./weekly { Cell }
+import ./weeks
 
 const class_ids: [Str] = ["9A", "9B"]
 const teacher_names: [Str] = ["meera", "ravi", "anjali"]
@@ -147,8 +148,8 @@ fn Term.sets_up<E>(edit self, proposal: Proposal, change: fn(edit State, edit Tx
 // Returns whether a request was made.
 fn Term.ask(edit self, borrower: Int, lesson: Lesson) -> Bool {
   lender = @model.owner(lesson) else return false
-  var deal = Deal { id: "", lesson, lender, borrower, stage: :asked }
   teacher_id = copy @model.teachers[borrower]
+  var deal = Deal { id: "", lesson, lender, borrower, asked_by: teacher_id, stage: :asked }
   is_repeat = @model.deals.any(other => {
     other.lesson == lesson
       and other.stage is :asked
@@ -386,6 +387,9 @@ fn Term.take_step(edit self, step: Step) {
   @settle()
   @check_for_harm()
   @compare_figures()
+  for teacher_id in @teacher_ids {
+    for monday in 1..=@model.today by 7 { @compare_week(teacher_id, monday) }
+  }
 }
 
 // ## Comparing the two
@@ -441,6 +445,24 @@ fn Term.compare_figures(self) {
       if not @model.is_to_come(lesson) { continue }
       expect schedule.teacher_of(@db, class_id, slot_of(lesson)) == @model.teacher_in(lesson)
     }
+  }
+}
+
+// In a period that has begun, a teacher who borrowed a class is shown that one alone.
+fn Term.compare_week(self, teacher_id: Str, monday: Int) {
+  week = weeks.mine(backend.fake_user(teacher_id), @db, @now(), date_of(monday))
+  for at in lessons_of_days(0, monday, monday + 5) {
+    shown = week.lessons.filter(it => it.slot == slot_of(at))
+    taught = shown.filter(it => it.subject.teacher_id == teacher_id)
+    var expected = @model.borrowed_classes(teacher_id, at)
+    if expected.is_empty() or @model.is_to_come(at) {
+      expected.extend(@model.weekly_classes(teacher_id, at))
+    } else {
+      expect shown.size == 1
+    }
+
+    expect taught.map(it => copy it.subject.class_id).sorted()
+      == expected.map(class => Text(class_ids[class])).sorted()
   }
 }
 

@@ -15,6 +15,7 @@ pub data Deal {
   lesson: Lesson,
   lender: Int,
   borrower: Int,
+  asked_by: Text,
   stage: Stage,
   is_void: Bool = false,
   is_borrower_removed: Bool = false,
@@ -74,6 +75,22 @@ pub fn Model.teacher_in(self, lesson: Lesson) -> Text? { @teachers[try @subject_
 
 pub fn Model.has_other_class(self, subject: Int, lesson: Lesson) -> Bool {
   @teacher_in(Lesson { ..lesson, class: 1 - lesson.class }) == @teachers[subject]
+}
+
+// The classes that a teacher borrowed at the time of this lesson, whatever has changed since.
+pub fn Model.borrowed_classes(self, teacher: Str, at: Lesson) -> List<Int> {
+  @deals
+    .filter(deal => deal.stage is :accepted and deal.asked_by == teacher)
+    .filter(deal => (deal.lesson.day, deal.lesson.hour) == (at.day, at.hour))
+    .map(deal => deal.lesson.class)
+}
+
+// The classes that the present timetable gives them then, apart from any whose period was lent.
+pub fn Model.weekly_classes(self, teacher: Str, at: Lesson) -> List<Int> {
+  [0, 1].filter(class => {
+    lesson = Lesson { ..at, class }
+    @owner(lesson) is some(subject) and @teachers[subject] == teacher and @borrower(lesson) is none
+  })
 }
 
 // 9A's lessons that have begun, and whose teacher is down for 9B at the same time.
