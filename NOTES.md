@@ -7,7 +7,6 @@
 - **What if a lender counted on a borrowed period, and loses it after their own loan has been held?** Meera borrows the 26th, and so can lend the 8th. If the 26th is then cancelled or she gives it back, she finishes after the exam, as she wouldn't have with neither loan. We allow that. The alternative is to let teachers lend only what they could spare without the periods that they've yet to borrow, which rules out most swaps.
 - **What if the server's clock is set back by over a minute?** We believe it, so periods reopen, and a loan that was held can be cancelled. The alternative is never to go back, but then a clock that was briefly fast would use up those days for good.
 - **Should there be a limit on requests?** There's none. Each mails its lender and is kept, even if it's withdrawn, and thousands that are waiting slow every change a little.
-- **Should earlier weeks be a true record?** Only the present weekly timetable is kept, and they're drawn from that. So after it changes, or a subject is handed over, one can show a teacher with two classes. That doesn't alter what has been counted as taught.
 - **May two people have the same name?** Teachers choose their own, and can take a colleague's. The alternative is to leave names to the principal.
 - **Is there one exam date?** The spec says "the exam date", so the whole school shares one.
 
@@ -47,4 +46,6 @@
 - Teachers are mailed about requests, answers, cancellations and periods that are given back. Notes are never put in mail.
 - Disabling a teacher cancels nothing. Their subjects and accepted loans stay until the principal hands the subjects over, and a waiting request stays open for the colleague to decline or withdraw. Their periods aren't offered, and a colleague who wants one, or has a request waiting, is told that their account is disabled.
 - A subject keeps its count when it's handed over.
+- No history of timetables is kept. A week that's over, a teacher's or a class's, says that it's drawn from the present weekly timetable. That doesn't alter what has been counted as taught.
+- In a period that has begun, a teacher's week shows the class that they borrowed and no other, not even one that they lent or that was lost then. That's so even if the period has since been cleared, or its subject removed or handed over.
 - The lists of loans go back a year.

@@ -50,6 +50,7 @@ These proofs trust Stet's store and the server's clock, so setting that clock ba
 
 **Only tested:**
 - Which loans are cancelled and in what order, that each call is allowed just when it should be, and the date on which a subject that's behind would finish. src/random_term.tests compares these with a slow model, through random terms with every kind of change to loans, counts, periods and days, and with teachers being disabled.
+- That a teacher's week shows just the class that they borrowed, in a period that has begun. The random terms check every teacher's weeks after each step.
 - That no group of a class's cancelled loans, such as a swap, could have been kept. The proof only asks that of each loan by itself.
 - That no reply gives away a request, a note or an email address. Each is tested by playing a scene twice with a different secret.
 - That cancelling a thousand requests at once takes little work.

@@ -1,15 +1,16 @@
 // Puts a loan into words. A loan outlasts its class and its subjects, so these may be gone.
 import ../share/loan_status { Obstacle }
+import ../share/names { ClassName, SubjectName }
 import ./account
 import ./rows { Loan, Party }
 import ./schedule
 import ./state { State }
 
-pub fn class_name(db: State, loan: Loan) -> Text {
+pub fn class_name(db: State, loan: Loan) -> ClassName {
   db.classes.get(loan.class_id) else "a removed class"
 }
 
-pub fn subject_name(db: State, party: Party) -> Text {
+pub fn subject_name(db: State, party: Party) -> SubjectName {
   db.subjects.get(party.subject_id)?.name else "a removed subject"
 }
 

@@ -1,8 +1,11 @@
 // One dated week, for a class or for a teacher.
 import time { Date }
 import server/backend { Now, User }
-import ../share/school_time { Bells, Slot, days_after, slots_of_days, today }
+import ../share/school_time { Bells, Slot, days_after, first_slot, slots_of_days, today }
 import ./access
+import ./account
+import ./loan_text
+import ./rows { Loan, Party }
 import ./schedule
 import ./state { State }
 import ./subjects { SubjectLabel }
@@ -23,8 +26,47 @@ export query of_class(_: User, db: State, now: Now, class_id: Text, day: Date?) 
 export query mine(user: User, db: State, now: Now, day: Date?) -> Week {
   class_ids = db.subjects.all_with_key(it => it.teacher, user.id).map(row => row.value().class_id)
   var week = week_of(db, db.classes.all().keys().filter(id => class_ids.has(id)), day, now)
+
+  // Whoever takes a subject over didn't teach the periods that it had borrowed.
+  for edit lesson in week.lessons {
+    loan = schedule.loan_of(db, lesson.subject.class_id, lesson.slot) else continue
+    lesson.subject = label_in_loan(db, loan, loan.borrower)
+  }
+
   week.lessons.retain(it => it.subject.teacher_id == user.id or it.lent_by?.teacher_id == user.id)
+
+  // A loan that was held says where they were, whatever the timetable has said since.
+  end = min(week.next, first_slot(days_after(week.monday, 6)))
+  for (_, loan) in access.loans_of(db, user) {
+    is_held = loan.status == :accepted and first_slot(week.monday) <= loan.slot < end
+    if not is_held or loan.borrower.teacher_id != user.id { continue }
+    week.lessons.retain(it => it.slot != loan.slot)
+    week.lessons.push(borrowed_lesson(db, loan))
+  }
+
   week
+}
+
+fn borrowed_lesson(db: State, loan: Loan) -> Lesson {
+  Lesson {
+    slot: loan.slot,
+    subject: label_in_loan(db, loan, loan.borrower),
+    lent_by: label_in_loan(db, loan, loan.lender),
+    lost_to: schedule.lost_to(db, loan.class_id, loan.slot),
+  }
+}
+
+// One of a loan's subjects with the teacher that it had then, even if it has since been removed.
+fn label_in_loan(db: State, loan: Loan, party: Party) -> SubjectLabel {
+  SubjectLabel {
+    id: party.subject_id,
+    name: loan_text.subject_name(db, party),
+    class_id: loan.class_id,
+    class_name: loan_text.class_name(db, loan),
+    teacher_id: party.teacher_id,
+    teacher: account.name_of(db, party.teacher_id),
+    color: db.subjects.get(party.subject_id)?.color else 0,
+  }
 }
 
 pub fn week_of(db: State, class_ids: [Text], day: Date?, now: Moment) -> Week {

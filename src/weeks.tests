@@ -1,10 +1,12 @@
-import calls { Seen }
+import calls { Edit, Seen }
 import test_tabs { BrowserTab, css }
 import server/scenarios { wait }
 import ../share/lost_days { LostDays }
 import ../share/school_time { march }
 import ./calendar { holiday }
 import ./main { play }
+import ./people { id_of }
+import ./subjects { Details }
 import ./school { School, assign, set_count, skip_days, small_school }
 import ./weekly { Cell }
 import ./loans
@@ -107,12 +109,51 @@ fn school_after_loan() -> School {
   school
 }
 
+const from_present_timetable = "This earlier week is drawn from the present weekly timetable."
+
 test "a teacher's earlier week shows the class that they borrowed, and no other"
     with scenarios, test_tabs {
   play(() => {
     tab = school_after_loan().meera.open_tab("/")
     expect tab.is_visible("8 Mar to 13 Mar") and cell_text(tab, 5, 3) == "9B / Maths"
+    expect not tab.is_visible(from_present_timetable)
     tab.click("Previous week")
     expect cell_text(tab, 5, 3) == "9A / Maths, from Ravi Nair"
+    expect tab.is_visible(from_present_timetable)
+  })
+}
+
+test "a class's week says what it's drawn from, once its last period has begun"
+    with scenarios, test_tabs {
+  play(() => {
+    ravi = small_school().ravi
+    skip_days(4)
+    tab = ravi.open_tab("/timetable?week=2027-03-01")
+    expect tab.is_visible("1 Mar to 6 Mar") and not tab.is_visible(from_present_timetable)
+    skip_days(1)
+    tab.reload()
+    expect tab.is_visible(from_present_timetable)
+    tab.click("This week")
+    expect tab.is_visible("8 Mar to 13 Mar") and not tab.is_visible(from_present_timetable)
+  })
+}
+
+test "a loan that was held stays in its borrower's week, whatever becomes of its subject"
+    with scenarios, test_tabs {
+  play(() => {
+    school = school_after_loan()
+    was = Details { name: "Maths", teacher_id: id_of(school.head, "Meera") }
+    handed_over = Details { ..was, teacher_id: id_of(school.head, "Ravi") }
+    _ = school.head.send(Server.subjects.update(school.maths, Edit.of(was, handed_over)))
+    expect cell_text(school.ravi.open_tab("/?week=2027-03-01"), 5, 3) == "9A / Lent to Meera Iyer"
+    tab = school.meera.open_tab("/?week=2027-03-01")
+    expect cell_text(tab, 5, 3) == "9A / Maths, from Ravi Nair"
+
+    for subject in school.head.send(Server.subjects.of_class(school.class_a)).subjects {
+      school.head.send(Server.subjects.remove(Seen.of(subject)))
+    }
+
+    tab.reload()
+    expect cell_text(tab, 5, 3) == "9A / a removed subject, from Ravi Nair"
   })
 }

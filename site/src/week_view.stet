@@ -9,6 +9,9 @@ import ./subject_color { hue }
 
 // `tile` draws one lesson.
 pub view WeekGrid(label: Str, week: Week, tile: view(Lesson)) {
+  if days_after(week.monday, 5) < week.next.date {
+    <p class="muted">"This earlier week is drawn from the present weekly timetable."</p>
+  }
   <PeriodGrid label={label} bells={week.bells}>
     view day(weekday) {
       date = days_after(week.monday, weekday - 1)
