@@ -6,7 +6,8 @@ import ./account { principal }
 import ./calendar { holiday }
 import ./loans { anjali_asks, school_in_need }
 import ./main { play }
-import ./school { assign, set_count, skip_days, small_school }
+import ./people { invited }
+import ./school { add_subject, assign, set_count, skip_days, small_school }
 import ./weekly { Cell }
 import ./term
 
@@ -118,6 +119,22 @@ test "the subjects that are furthest behind are listed first" with scenarios, te
     // The 28 days until the exam take 75% of a bar. History needs 12 of them, and 9A Maths 30.
     expect tab.attribute(css("tr:nth-child(4) .before-exam"), "style") == "width: 33%;"
     expect tab.attribute(css("tr:nth-child(1) .after-exam"), "style") == "width: 6%;"
+  })
+}
+
+// The page, the box that a table scrolls in, and its cells.
+const page_or_table = "html, :has(> table), th, td"
+
+test "the whole of Progress fits in 1280 pixels, even with a long name" with scenarios, test_tabs {
+  play(() => {
+    school = small_school()
+    (teacher, id) = invited("Lakshminarayanan Venkataraman")
+    subject_id = add_subject(school.head, school.class_a, "Computer Applications", id, [(6, 1)])
+    set_count(teacher, subject_id, 17)
+    tab = school.head.open_tab("/progress")
+    tab.resize(1280, 800)
+    expect tab.is_visible("Margin") and tab.is_visible("13 periods short")
+    expect not tab.overflows_horizontally(css(page_or_table))
   })
 }
 
