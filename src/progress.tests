@@ -4,10 +4,11 @@ import ../share/lost_days { LostDays }
 import ../share/school_time { days_after, march }
 import ./account { principal }
 import ./calendar { holiday }
-import ./loans { anjali_asks, school_in_need }
+import ./loans { anjali_asks, meera_asks, school_in_need }
 import ./main { play }
 import ./people { invited }
 import ./school { add_subject, assign, set_count, skip_days, small_school }
+import ./subjects { Details }
 import ./weekly { Cell }
 import ./term
 
@@ -134,6 +135,39 @@ test "the whole of Progress fits in 1280 pixels, even with a long name" with sce
     tab = school.head.open_tab("/progress")
     tab.resize(1280, 800)
     expect tab.is_visible("Margin") and tab.is_visible("13 periods short")
+    expect not tab.overflows_horizontally(css(page_or_table))
+  })
+}
+
+// Each name is as long as it may be, in the widest letter, and has either words or no spaces at
+// all.
+test "every table fits in 1280 pixels, whatever the names in it" with scenarios, test_tabs {
+  set_time_limit(120s)
+  letters = each("WWWWWWWWWW", "WWWW WWWWW")
+  address = each("/progress", "/loans?show=school", "/people", "/timetable")
+  play(() => {
+    school = small_school()
+    head = copy school.head
+    head.send(
+      Server.people.invite("Ann", "{"w".repeat(64)}@{"w".repeat(60)}.example.com", :teacher)
+    )
+    set_count(school.meera, school.maths, 999)
+    set_count(school.ravi, school.history, 1)
+    school.ravi.send(Server.loans.accept(meera_asks(school, 5)))
+    for (teacher, name) in [(school.meera, "Meera Iyer"), (school.ravi, "Ravi Nair")] {
+      _ = teacher.send(Server.account.rename(Edit.of(name, letters.repeat(10))))
+    }
+
+    _ = head.send(Server.classes.rename(school.class_a, Edit.of("9A", letters.repeat(2))))
+    for i, subject in head.send(Server.subjects.of_class(school.class_a)).subjects {
+      was = Details { name: subject.name, teacher_id: subject.teacher_id }
+      renamed = Details { ..was, name: "{letters.repeat(4).first_bytes(39)}{i}" }
+      _ = head.send(Server.subjects.update(subject.id, Edit.of(was, renamed)))
+    }
+
+    tab = head.open_tab(address)
+    tab.resize(1280, 800)
+    expect tab.has_text(css("tbody"), letters.repeat(10))
     expect not tab.overflows_horizontally(css(page_or_table))
   })
 }

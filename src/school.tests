@@ -108,7 +108,10 @@ pub fn put_account(edit accounts: Members, name: Str) -> Text {
 pub fn with_disabled(accounts: Members, ids: [Text]) -> Members {
   var tx = saved_state.fake_tx("", monday_afternoon)
   tx.members = copy accounts
-  for id in ids { members.disable(edit tx, id, members.allowed_by_app(), database) }
+  for id in ids {
+    members.disable(edit tx, id, members.allowed_by_app(), database)
+  }
+
   tx.members
 }
 

@@ -34,7 +34,7 @@ pub data Model {
   bells: List<Int>,
   hours_begun: Int,  // of today's
   exam: Int,
-  teachers: List<Text>,                       // by subject
+  teachers: List<Text>,  // by subject
   disabled: List<Text> = [],
   weekly: Map<(Int, Int, Int), Int> = Map(),  // by weekday, hour and class
   closures: List<Closure> = [],
