@@ -123,8 +123,9 @@ test "the subjects that are furthest behind are listed first" with scenarios, te
   })
 }
 
-// The page, the box that a table scrolls in, and its cells.
-const page_or_table = "html, :has(> table), th, td"
+// The page, the box that a table scrolls in, and its cells. A heading may reach a little past its
+// own cell, as the data table draws it, but not past that box.
+const page_or_table = "html, :has(> table), td"
 
 test "the whole of Progress fits in 1280 pixels, even with a long name" with scenarios, test_tabs {
   play(() => {
