@@ -54,7 +54,7 @@ These proofs trust Stet's store and the server's clock, so setting that clock ba
 - That no group of a class's cancelled loans, such as a swap, could have been kept. The proof only asks that of each loan by itself.
 - That no reply gives away a request, a note or an email address. Each is tested by playing a scene twice with a different secret.
 - That cancelling a thousand requests at once takes little work.
-- Teachers who act at once, India's time zone, the warnings before a change, mail, and all of the page.
+- Teachers who act at once, India's time zone, the warnings before a change, mail, and all of the page. That includes that each table fits a window 1280 pixels wide, with the longest names allowed.
 
 test/large_school.py runs 40 classes with 200 loans outstanding, where a change takes up to a quarter of a second.
 

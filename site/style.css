@@ -14,6 +14,9 @@ dialog label input[role=combobox] { width: 100% }
 nav .badge.waiting { margin-inline-start: auto; background: var(--marigold); color: #231500 }
 .me { color: inherit; text-decoration: none; flex-wrap: nowrap }
 
+/* A table's column of names gives way, even within a word, so that the rest stay in sight. */
+td.wrap { min-width: 5rem; overflow-wrap: anywhere }
+
 /* Anything in a subject's color, which the markup gives as --hue. */
 .tinted {
   --tint: light-dark(oklch(95% 0.035 var(--hue)), oklch(30% 0.045 var(--hue)));

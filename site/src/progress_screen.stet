@@ -43,9 +43,9 @@ fn line(index: Int, progress: Progress) -> Line {
 fn columns() -> List<Column> {
   standings = Standing.all.map(it => FilterOption { value: it.name, label: standing_name(it) })
   [
-    data_table.column("subject", "Subject"),
-    data_table.column("class", "Class", filter: true),
-    data_table.column("teacher", "Teacher", filter: true),
+    data_table.column("subject", "Subject", cell_class: "wrap"),
+    data_table.column("class", "Class", filter: true, cell_class: "wrap"),
+    data_table.column("teacher", "Teacher", filter: true, cell_class: "wrap"),
     data_table.column("needed", "Needs"),
     data_table.column("available", "Has"),
     data_table.column("finish", "Finishes"),

@@ -58,9 +58,13 @@ view Register() {
   live columns = [
     data_table.column("date", "Date"),
     data_table.column("period", "Period"),
-    data_table.column("class_name", "Class", filter: true),
-    data_table.column("lender", "Lent by", filter: true, also_shows: ["lender_subject"]),
-    data_table.column("borrower", "Borrowed by", filter: true, also_shows: ["borrower_subject"]),
+    data_table.column("class_name", "Class", filter: true, cell_class: "wrap"),
+    data_table.column("lender", "Lent by", filter: true, cell_class: "wrap", also_shows: [
+      "lender_subject",
+    ]),
+    data_table.column("borrower", "Borrowed by", filter: true, cell_class: "wrap", also_shows: [
+      "borrower_subject",
+    ]),
   ]
   live table = data_table.table(
     @lines,
