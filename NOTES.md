@@ -1,17 +1,10 @@
 # Notes
 
 ## Open questions about the spec
-- **Is finishing on the exam day in time?** We say no. There are no lessons on that day, so a subject has to finish by the day before.
-- **Does a count go down by itself?** We say yes, by one as each of the subject's periods begins, so that a finishing date doesn't slip just because nobody opened the app. Its teacher corrects it whenever a class goes faster or slower.
-- **What if the lender falls behind after accepting,** as when a holiday is announced? "A loan never pushes the lender past the exam" is read as lasting, so loans that are still to come go back to the lender, the last accepted first, until they're on time or none is left. One cancellation can lead to others. A loan is spared, the first accepted first, if it could be accepted afresh once those are settled. So is a swap, or a longer ring of loans in one class, if it leaves all of its teachers on time. Loans in different classes that could only be spared together all go.
-- **What if a lender counted on a borrowed period, and loses it after their own loan has been held?** Meera borrows the 26th, and so can lend the 8th. If the 26th is then cancelled or she gives it back, she finishes after the exam, as she wouldn't have with neither loan. We allow that. The alternative is to let teachers lend only what they could spare without the periods that they've yet to borrow, which rules out most swaps.
-- **What if the server's clock is set back by over a minute?** We believe it, so periods reopen, and a loan that was held can be cancelled. The alternative is never to go back, but then a clock that was briefly fast would use up those days for good.
-- **Should there be a limit on requests?** There's none. Each mails its lender and is kept, even if it's withdrawn, and thousands that are waiting slow every change a little.
-- **May two people have the same name?** Teachers choose their own, and can take a colleague's. The alternative is to leave names to the principal.
-- **Is there one exam date?** The spec says "the exam date", so the whole school shares one.
+None.
 
 ## Rules that must always hold
-1. A loan never pushes the lender's finishing date past the exam, counting all the loans already accepted.
+1. A loan never pushes the lender's finishing date past the exam, counting all the loans already accepted. That lasts until its period begins.
 2. Only a period's own teacher can lend it. Not even the principal can lend it for them, and a borrowed period can't be lent on.
 3. A period is lent to only one borrower.
 4. No teacher has two classes in the same period, whether by the weekly timetable or by a loan.
@@ -30,16 +23,23 @@
 
 ## Other rules that a user would notice
 - Dates and times are India's, wherever the server or the browser is.
+- The server's clock is believed. If it's set back by over a minute, periods reopen, and a loan that was held can be cancelled.
+- Teachers choose their own names, and two may have the same one.
 - The week runs from Monday to Saturday, with up to ten periods a day.
 - New bells apply at once to the periods that haven't begun. Once the day's last bell has rung, they apply from the next day, and so does a period that's added then.
 - The principal may teach too, and then lends and borrows as anyone does.
 - Lost days may be for the whole school or some classes, and for all day or some periods. A teacher whose class has lost a period is free to borrow another class then.
 - Lost days can't be removed if a teacher borrowed another class in a period that they freed, and that period has begun. The principal first adds the days that really were lost.
+- The whole school shares one exam date. There are no lessons on that day, so a subject has to finish by the day before.
 - The exam date has to be after today and within a year. Once it has come, counts stop going down, and none can be given and nothing can be lent until the principal sets the next.
 - A subject can't lend until it has a count, and can't have a count until there's an exam date. It can borrow whether or not it's behind.
+- A count goes down by one as each of the subject's periods begins, so that a finishing date doesn't slip just because nobody opened the app. Its teacher corrects it whenever a class goes faster or slower.
 - A subject that's behind is shown the date on which it would finish if the timetable ran on past the exam, up to a year.
 - A closure that's entered afterward puts its periods back on the counts, apart from those before a teacher last gave their count. Removing it takes them off again, unless they were already lost when the class's timetable or the exam date next changed.
 - A request holds nothing. Several teachers may ask for one period, and the rest are cancelled when one is accepted. One that the lender can no longer spare stays open, but can't be accepted.
+- There's no limit on requests. Each mails its lender and is kept, even if it's withdrawn.
+- A lender may count on a period that they've borrowed. If it's cancelled or given back after their own loan has been held, they can finish after the exam.
+- If a lender falls behind after accepting, as when a holiday is announced, their loans that are still to come go back to them, the last accepted first, until they're on time or none is left. One cancellation can lead to others. A loan is spared, the first accepted first, if it could be accepted afresh once those are settled, whether or not a teacher is disabled. So is a swap, or a longer ring of loans in one class, if it leaves all of its teachers on time. Loans in different classes that could only be spared together all go.
 - A request or a loan is also cancelled if its period is lost, falls after the exam or goes to another subject, if either subject is removed or handed over, or if the borrower gets another class at that time. A cancelled loan doesn't come back, so the page warns whoever is about to cancel one by changing a count, giving a period back or changing the school's set-up. The warning doesn't cover a loan that's accepted while it's on the screen.
 - Of two loans that were accepted in the same millisecond, the one for the later period counts as the last.
 - A borrower can give a period back, unless the lender has since taken another class then. A lender can't take one back, except by needing it.
