@@ -6,7 +6,7 @@ A timetable for an Indian secondary school, in which teachers lend each other pe
 - **A teacher** says how many periods they still need with each class, and sees when they'll finish. If that's too late, the class's week shows which periods a colleague can spare, and what a loan would do to both finishing dates. The colleague accepts or declines.
 - **Everyone** sees which subjects are behind, and any class's week with its loans and lost periods.
 
-**Setting an exam date on or after the day on which the last exams began starts a new term.** That clears every count, so no subject can lend until its teacher gives a new one, and the page warns of it first. Changing the date before the exams begin keeps the counts. The app can't tell a postponement from a new term, so put exams back before their first day.
+**From the day on which the exams begin, setting the next date starts a new term.** That clears every count, so no subject can lend until its teacher gives a new one, and the page warns of it first. Changing the date before that day keeps the counts. The app can't tell a postponement from a new term, so put exams back before their first day.
 
 ## Starting it
 It's written in Stet, and needs Node 22.15 or later.

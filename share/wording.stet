@@ -23,7 +23,7 @@ pub fn bell_text(bell: TimeOfDay) -> Text {
 
 pub fn periods(count: Int) -> Text { count.with_noun("period", "periods") }
 
-pub const no_counts_in_exams = "The exams have begun, so the principal has to set the next date first. A count given now would be cleared then."
+pub const no_counts_in_exams = "The exams have begun, so a count given now would be cleared. The principal has to set the next date first."
 
 expect slot_text(Slot { date: Date { year: 2027, month: 3, day: 6 }, period: 2 })
   == "Sat 6 Mar, period 2"

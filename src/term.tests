@@ -121,7 +121,7 @@ test "in a new term, a subject can't lend until its teacher gives a new count" w
   })
 }
 
-const too_soon_to_count = "The exams have begun, so the principal has to set the next date first. A count given now would be cleared then."
+const too_soon_to_count = "The exams have begun, so a count given now would be cleared. The principal has to set the next date first."
 
 test "nobody gives a count from the day the exams begin until the next date is set" with scenarios {
   days = each(7, 20)
@@ -151,7 +151,7 @@ test "the principal is warned how many counts a new term clears, and can back ou
     tab.click("Go back")
     expect school.head.send(Server.term.current()).exam == march(8)
     expect needs(school) == [2, 0, none, none, none]
-    expect tab.screen().contains("the last exams began starts a new term, and clears every count.")
+    expect tab.screen().contains("setting the next date starts a new term, and clears every count.")
 
     tab.click("Save exam date")
     tab.click("Start a new term")

@@ -28,7 +28,7 @@ pub view ExamForm(exam: Date?) {
       <div><button>"Save exam date"</button></div>
     </form>
     <p class="muted">
-      "Setting a date on or after the day on which the last exams began starts a new term, and clears every count. Changing it before the exams begin keeps the counts."
+      "From the day on which the exams begin, setting the next date starts a new term, and clears every count. Changing the date before that day keeps the counts."
     </p>
   </section>
 }
