@@ -46,6 +46,8 @@ It's also checked on every change that each loan is cancelled only for a reason 
 
 Once a lent period has begun, nothing keeps its lender on time. A later holiday, or the loss of a period that they had borrowed, can still put them behind.
 
+Only the present exam date is saved, so counts that an earlier release carried into a new term can't be told from fresh ones. They stay until their teachers replace them, or the next term starts.
+
 These proofs trust Stet's store and the server's clock, so setting that clock back can reopen a period. They stop at the server's functions, and don't cover what a reply or the page does with their answers.
 
 **Only tested:**

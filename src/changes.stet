@@ -1,7 +1,7 @@
 // The tests that `State.rules` puts to each change, by comparing the rows before and after it.
 import server/saved_state { Tx }
 import ../share/loan_status { Status }
-import ../share/school_time { Slot, exams_have_begun, today }
+import ../share/school_time { Slot, today }
 import ./lending
 import ./projection
 import ./roles { Role }
@@ -57,15 +57,18 @@ pub fn counts_are_own(before: State, after: State, tx: Tx) -> Bool {
 // Once the exams have begun, nobody gives a count, and none is left when the next date is set.
 pub fn counts_end_with_their_term(before: State, after: State, tx: Tx) -> Bool {
   if starts_new_term(before, after, tx) { return after.counts.all().keys().is_empty() }
-  if not exams_have_begun(before.exam, today(tx.now)) { return true }
+  if not is_during_exams(before, tx) { return true }
   after.counts.all_changes(before.counts, (id, _, count) => {
     count is none or count == projection.count_at(before, id, tx.now)
   })
 }
 
 fn starts_new_term(before: State, after: State, tx: Tx) -> Bool {
-  exams_have_begun(before.exam, today(tx.now)) and after.exam != before.exam
+  is_during_exams(before, tx) and after.exam != before.exam
 }
+
+// The mutations go by school_time.exams_have_begun. These rules judge that, so they don't call it.
+fn is_during_exams(db: State, tx: Tx) -> Bool { db.exam is some(exam) and today(tx.now) >= exam }
 
 // Counts go down by the present timetable and exam date, so each that a change to those affects has
 // to start from now. There are no counts until there's an exam date.

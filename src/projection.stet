@@ -46,6 +46,8 @@ fn still_needed(db: State, subject_id: Str, count: Count) -> PeriodCount {
 
 // A subject's count, with all the lessons that it has had by now. It has none once the exams begin.
 pub fn count_at(db: State, subject_id: Str, now: Moment) -> Count? {
+  claim (result is none) == (db.counts.row(subject_id) is none or db.exam is none)
+
   // The number that its teacher gave is kept, and so is each lesson that's been taken off it.
   claim if result is some(later) {
     db.counts.row(subject_id) is some(saved)

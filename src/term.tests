@@ -1,6 +1,6 @@
 import tasks
 import test_tabs { BrowserTab, css }
-import server/scenarios
+import server/scenarios { kill, start, wait }
 import ../share/outlook { Outlook }
 import ../share/school_time { bells_at, march, moment, slot, usual_bells }
 import ./account { principal }
@@ -104,6 +104,8 @@ test "in a new term, a subject can't lend until its teacher gives a new count" w
     school = school_near_exams()
     skip_days(7)
     set_next_exam(school)
+    kill()
+    start([])
     expect needs(school) == [none, none, none, none, none]
     expect meera_asks(school, 12) fails e
       and e.message == "Ravi Nair hasn't said how many periods History still needs."
@@ -184,7 +186,7 @@ test "a teacher's screen says why they can't count during the exams" with scenar
     expect not tab.screen().contains("Say how many") and not tab.screen().contains("still right?")
 
     set_next_exam(school)
-    scenarios.wait(2s)
+    wait(2s)
     expect not tab.is_visible(too_soon_to_count) and tab.is_enabled("Update the count for 9A Maths")
   })
 }
