@@ -115,9 +115,15 @@ def run_school():
 
     assert len(head.call("loan_lists/register")) == CLASSES * 5
     assert len(head.call("progress/of_school")) == CLASSES * SUBJECTS
-    for route in ["progress/mine", "weeks/mine", "loan_lists/mine"]:
+    for route in ["progress/mine", "weeks/mine", "loan_lists/mine", "loan_lists/to_answer"]:
         teachers[0].call(route)
 
+    head.call("people/set_disabled", id=teacher_ids[1], is_disabled=True)
+    choices = teachers[0].call("borrowing/choices", subject_id=classes[0][0], day=None)
+    assert "lender_disabled" in json.dumps(choices["offers"])
+    assert len(head.call("loan_lists/register")) == CLASSES * 5
+
+    assert head.call("dry_runs/counts_cleared", exam=today + datetime.timedelta(90)) == 0
     head.call("term/set_exam", exam={"was": exam, "now": today + datetime.timedelta(90)})
     assert head.call("loan_lists/register") == []
     assert all(it["outlook"]["available"] < 250 for it in head.call("progress/of_school"))
