@@ -58,7 +58,7 @@ These proofs trust Stet's store and the server's clock, so setting that clock ba
 - That cancelling a thousand requests at once takes little work.
 - Teachers who act at once, India's time zone, the warnings before a change, mail, and all of the page. That includes that each table fits a window 1280 pixels wide, with the longest names allowed.
 
-test/large_school.py runs 40 classes with 200 loans outstanding, where a change takes up to a quarter of a second.
+test/large_school.py runs 40 classes with 200 loans outstanding, where a change takes up to a third of a second.
 
 ## Finding your way
 - src/state.stet has the saved data and its rules, and src/guarantees.stet what those come to, in the terms that src/meaning.stet defines. src/access.stet says who may see and do what.
