@@ -20,6 +20,9 @@ None.
 10. A loan is cancelled only if it can't stand, and one that has ended never comes back.
 11. No period is lent on the strength of a count that was given for exams that have already begun.
 12. No request is made to a disabled teacher, or accepted for one.
+13. If nothing else changes, a catch-up plan can be sent, and accepted in full by its lenders in any order.
+14. Sending a plan and answering a bundle each happen whole or not at all, even when people act at once.
+15. Periods that are lent together keep every rule that a single loan keeps, counting one another.
 
 ## Other rules that a user would notice
 - Dates and times are India's, wherever the server or the browser is.
@@ -37,13 +40,24 @@ None.
 - A subject that's behind is shown the date on which it would finish if the timetable ran on past the exam, up to a year.
 - A closure that's entered afterward puts its periods back on the counts, apart from those before a teacher last gave their count. Removing it takes them off again, unless they were already lost when the class's timetable or the exam date next changed.
 - A request holds nothing. Several teachers may ask for one period, and the rest are cancelled when one is accepted. One that the lender can no longer spare stays open, but can't be accepted.
-- There's no limit on requests. Each mails its lender and is kept, even if it's withdrawn.
+- There's no limit on requests. Each request or bundle mails its lender and is kept, even if it's withdrawn.
+- A teacher's own subject card says how many of its requests are waiting, counting each period of a bundle. Nobody else sees that number.
+- A catch-up plan proposes as many periods as its subject is short, less its waiting requests. Those count only up to what each lending subject can spare, and not at all if its teacher is disabled.
+- A plan chooses among the periods that the teacher could ask for now, from tomorrow on. It skips any that was declined to them, for whichever subject, and any time for which they have a request waiting, in any class.
+- A lending subject has "left" its spare periods, less this teacher's waiting requests to it and those already chosen. With none left it isn't chosen. Other teachers' requests make no difference.
+- A plan chooses one period at a time: on a day with the fewest extra periods for the subject (borrowed, waiting or chosen), then from the subject with the most left, then the earliest. It says how many remain uncovered, or why it has nothing to propose. Looking saves nothing.
+- A plan that's open keeps its periods until the teacher sends it or asks for a fresh one. Its dates and margins count the ticked periods, and not the requests that are already waiting.
+- A plan isn't sent if a ticked period couldn't be asked for by itself, if its subject has gone to another teacher, or if a subject can't spare all those ticked of it. The teacher is told which and why, and gets a fresh plan, all ticked, with their note kept.
+- Each lending subject's periods form one bundle, which is one card and one thing to answer. Its lender sees the note, and nothing of what anyone else was asked. Like a request, it holds nothing.
+- A bundle is answered in one step, which lends the ticked periods and declines the rest. If those can't all be lent, nothing changes. The lender's note goes with the declined ones.
+- Until it's answered, the borrower can withdraw a bundle or any period of it. A period that begins, is cancelled or is withdrawn drops out, and the rest stay waiting. Each that's accepted is an ordinary loan from then on.
 - A lender may count on a period that they've borrowed. If it's cancelled or given back after their own loan has been held, they can finish after the exam.
 - If a lender falls behind after accepting, as when a holiday is announced, their loans that are still to come go back to them, the last accepted first, until they're on time or none is left. One cancellation can lead to others. A loan is spared, the first accepted first, if it could be accepted afresh once those are settled, whether or not a teacher is disabled. So is a swap, or a longer ring of loans in one class, if it leaves all of its teachers on time. Loans in different classes that could only be spared together all go.
 - A request or a loan is also cancelled if its period is lost, falls after the exam or goes to another subject, if either subject is removed or handed over, or if the borrower gets another class at that time. A cancelled loan doesn't come back, so the page warns whoever is about to cancel one by changing a count, giving a period back or changing the school's set-up. The warning doesn't cover a loan that's accepted while it's on the screen.
-- Of two loans that were accepted in the same millisecond, the one for the later period counts as the last.
+- Of two loans that were accepted together or in the same millisecond, the one for the later period counts as the last.
 - A borrower can give a period back, unless the lender has since taken another class then. A lender can't take one back, except by needing it.
 - Teachers are mailed about requests, answers, cancellations and periods that are given back. Notes are never put in mail.
+- Whatever one change does to a bundle's periods is told in one mail and one notice to each teacher who hears of it. That notice stays until it's dismissed, or the day of its last period is over.
 - Disabling a teacher cancels nothing. Their subjects and accepted loans stay until the principal hands the subjects over, and a waiting request stays open for the colleague to decline or withdraw. Their periods aren't offered, and a colleague who wants one, or has a request waiting, is told that their account is disabled.
 - A subject keeps its count when it's handed over.
 - No history of timetables is kept. A week that's over, a teacher's or a class's, says that it's drawn from the present weekly timetable. That doesn't alter what has been counted as taught.
