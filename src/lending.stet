@@ -24,7 +24,7 @@ pub fn disabled_party(accounts: Members, request: Loan) -> Party? {
 }
 
 // The obstacles that no count could remove.
-fn conflict(db: State, loan: Loan, now: Moment) -> Obstacle? {
+pub fn conflict(db: State, loan: Loan, now: Moment) -> Obstacle? {
   if lapse(db, loan, now) is some(found) { return found }
   Loan { class_id, slot, borrower, status, .. } = loan
   if status != :accepted and schedule.loan_of(db, class_id, slot) is not none {
@@ -64,6 +64,11 @@ fn shortfall(db: State, loan: Loan, now: Moment) -> Obstacle? {
   // The outlook already leaves out the period of a loan that's accepted.
   to_give = if loan.status == :accepted { 0 } else { 1 }
   if outlook.spare() < to_give { :lender_cannot_spare } else { none }
+}
+
+// A request that was never answered stays `:asked`, but stops waiting when its period begins.
+pub fn is_waiting(db: State, loan: Loan, now: Moment) -> Bool {
+  loan.status == :asked and loan.slot >= db.next_slot(now)
 }
 
 // The requests and the accepted loans whose periods haven't begun, with their ids.

@@ -12,6 +12,7 @@ import ./progress
 import ./weeks
 import ./loans
 import ./borrowing
+import ./catch_up
 import ./loan_lists
 import ./news
 import ./notices
@@ -39,6 +40,7 @@ pub fn add(edit router: backend.Router) {
   weeks.add_routes(edit router)
   loans.add_routes(edit router)
   borrowing.add_routes(edit router)
+  catch_up.add_routes(edit router)
   loan_lists.add_routes(edit router)
   news.add_routes(edit router)
   dry_runs.add_routes(edit router)

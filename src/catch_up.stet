@@ -1,0 +1,86 @@
+// The plan that a teacher is shown for a subject that's behind. Nothing here is saved.
+import server/backend { Now, User }
+import server/http
+import server/members { Members }
+import ../share/school_time { Slot, exams_have_begun, today }
+import ../share/wording { periods }
+import ./access
+import ./account
+import ./loan_text
+import ./planning { Lender, Proposal }
+import ./projection
+import ./rows { Party }
+import ./state { State, database }
+import ./subjects { SubjectLabel }
+
+// A period in a plan, with the subject and the teacher that the screen showed for it.
+pub data Pick { key slot: Slot, lender_id: Text, teacher_id: Text }
+
+// `picks` is in date order, and `lenders` has their subjects. If there are none, `why_empty` has a
+// sentence for each reason.
+pub data Plan {
+  own: SubjectLabel,
+  lenders: List<SubjectLabel>,
+  picks: List<Pick>,
+  uncovered: Int,
+  why_empty: List<Text>,
+}
+
+export query plan(user: User, http_request: http.Request, now: Now, subject_id: Text) -> Plan {
+  accounts = database.members()
+  database.read(http_request, db => plan_for(db, accounts, user, subject_id, now))
+}
+
+pub fn plan_for(db: State, accounts: Members, user: User, subject_id: Str, now: Moment) -> Plan {
+  class_id = access.own_subject(db, user, subject_id).class_id
+  found = planning.propose(db, accounts, class_id, Party { subject_id, teacher_id: user.id }, now)
+  picks = found.requests.map(it => Pick {
+    slot: it.slot,
+    lender_id: it.lender.subject_id,
+    teacher_id: it.lender.teacher_id,
+  })
+
+  Plan {
+    own: subjects.label(db, subject_id),
+    lenders: subjects.in_class(db, class_id)
+      .filter(it => picks.any(pick => pick.lender_id == it.id)),
+    picks,
+    uncovered: found.wanted - picks.size,
+    why_empty: if picks.is_empty() { why_empty(db, accounts, subject_id, found, now) } else { [] },
+  }
+}
+
+fn why_empty(
+  db: State,
+  accounts: Members,
+  subject_id: Str,
+  found: Proposal,
+  now: Moment,
+) -> List<Text> {
+  if exams_have_begun(db.exam, today(now)) { return ["The exams have begun."] }
+  outlook = projection.outlook(db, subject_id, now)
+    else return ["Say how many periods you still need first."]
+  if outlook.spare() >= 0 { return ["This subject isn't behind."] }
+  if found.wanted == 0 {
+    return ["The requests that are waiting would cover what you're short."]
+  }
+
+  if found.lenders.is_empty() { return ["Nobody else teaches this class."] }
+  found.lenders.map(lender => why_not_from(db, accounts, lender, now))
+}
+
+fn why_not_from(db: State, accounts: Members, lender: Lender, now: Moment) -> Text {
+  Lender { party, spare, left } = lender
+  (teacher, subject) = (account.name_of(db, party.teacher_id), loan_text.subject_name(db, party))
+  if accounts.get(party.teacher_id)?.disabled == true {
+    "{teacher}'s account is disabled, so {subject} can't lend."
+  } else if projection.outlook(db, party.subject_id, now) is none {
+    "{teacher} hasn't said how many periods {subject} still needs."
+  } else if spare == 0 {
+    "{teacher} has no period of {subject} to spare."
+  } else if left <= 0 {
+    "{teacher} can spare {periods(spare)} of {subject}, and you've already asked for that many."
+  } else {
+    "{teacher} can spare {periods(spare)} of {subject}, but from tomorrow on, each was declined or is at a time when you teach or have a request waiting."
+  }
+}

@@ -1,0 +1,115 @@
+// Chooses the periods that a subject should borrow in order to catch up.
+import time { Date }
+import server/members { Members }
+import ../share/school_time { days_after, first_slot, today }
+import ./lending
+import ./projection
+import ./rows { Loan, Party }
+import ./schedule
+import ./state { State }
+
+// A colleague's subject in the same class. `spare` is how many periods it could lend now, and
+// `left` is that less the teacher's waiting requests to it.
+pub data Lender { party: Party, spare: Int, left: Int }
+
+// `wanted` is how many periods it looked for, and `requests` has those that it found, in order.
+pub data Proposal { wanted: Int, lenders: List<Lender>, requests: List<Loan> }
+
+pub fn propose(
+  db: State,
+  accounts: Members,
+  class_id: Str,
+  borrower: Party,
+  now: Moment,
+) -> Proposal {
+  // Only this teacher's own requests are read, so a plan gives away nobody else's.
+  asked = db.loans.all_with_key(it => it.teacher, borrower.teacher_id)
+    .values()
+    .filter(loan => loan.borrower.teacher_id == borrower.teacher_id)
+  waiting = asked.filter(loan => lending.is_waiting(db, loan, now))
+  lenders = lenders_for(db, accounts, class_id, borrower, waiting, now)
+
+  short = -(projection.outlook(db, borrower.subject_id, now)?.spare() else 0)
+  covered = lenders.sum(lender => {
+    min(lender.spare, waiting.count(it => it.borrower == borrower and it.lender == lender.party))
+  })
+
+  wanted = max(0, short - covered)
+  if wanted == 0 { return Proposal { wanted, lenders, requests: [] } }
+
+  declined = asked.filter(loan => loan.status is :declined and loan.class_id == class_id)
+  skipped = Set.of((waiting + declined).map(loan => loan.slot))
+  possible = lenders
+    .filter(lender => lender.left > 0)
+    .flat_map(lender => possible_requests(db, class_id, lender.party, borrower, now))
+    .filter(request => not skipped.has(request.slot))
+
+  var extras = Map<Date, Int>()
+  for loan in asked {
+    if loan.borrower == borrower and loan.status.is_open() {
+      extras.get_or_insert(loan.slot.date, 0) += 1
+    }
+  }
+
+  left = Map.of(lenders, lender => (copy lender.party.subject_id, lender.left))
+  requests = choose(possible, wanted, left, extras).sorted_by(request => request.slot)
+  Proposal { wanted, lenders, requests }
+}
+
+fn lenders_for(
+  db: State,
+  accounts: Members,
+  class_id: Str,
+  borrower: Party,
+  waiting: [Loan],
+  now: Moment,
+) -> List<Lender> {
+  var lenders = List<Lender>()
+  for (subject_id, subject) in db.subjects.all_with_key(it => it.class, class_id).to_list() {
+    if subject.teacher_id == borrower.teacher_id { continue }
+    party = Party { subject_id, teacher_id: subject.teacher_id }
+    margin = projection.outlook(db, subject_id, now)?.spare() else 0
+    spare = if accounts.get(party.teacher_id)?.disabled == true { 0 } else { max(0, margin) }
+    lenders.push(Lender { party, spare, left: spare - waiting.count(it => it.lender == party) })
+  }
+
+  lenders
+}
+
+// A request for each of the lender's periods that's free to borrow, from tomorrow on.
+fn possible_requests(
+  db: State,
+  class_id: Str,
+  lender: Party,
+  borrower: Party,
+  now: Moment,
+) -> List<Loan> {
+  exam = db.exam else return []
+  schedule
+    .periods_of(db, lender.subject_id, first_slot(days_after(today(now), 1)), first_slot(exam))
+    .map(slot => Loan { class_id, slot, lender, borrower, status: :asked, changed_at: now })
+    .filter(request => lending.conflict(db, request, now) is none)
+}
+
+// `left` is by the lending subject's id, and `extras` has the borrower's extra periods on each day.
+fn choose(
+  take possible: List<Loan>,
+  wanted: Int,
+  take left: Map<Text, Int>,
+  take extras: Map<Date, Int>,
+) -> List<Loan> {
+  var chosen = List<Loan>()
+  while chosen.size < wanted {
+    possible.retain(it => (left.get(it.lender.subject_id) else 0) > 0)
+    best = copy possible.min_by(it => {
+      (extras.get(it.slot.date) else 0, -(left.get(it.lender.subject_id) else 0), it.slot)
+    }) else break
+
+    possible.retain(it => it.slot != best.slot)
+    left.get_or_insert(best.lender.subject_id, 0) -= 1
+    extras.get_or_insert(best.slot.date, 0) += 1
+    chosen.push(best)
+  }
+
+  chosen
+}
