@@ -17,6 +17,9 @@ pub fn date_text(date: Date) -> Text { "{short_weekday(date.weekday())} {day_and
 
 pub fn slot_text(slot: Slot) -> Text { "{date_text(slot.date)}, period {slot.period}" }
 
+// A slot has a comma in it, so semicolons set these apart.
+pub fn slots_text(slots: [Slot]) -> Text { slots.map(slot => slot_text(slot)).join("; ") }
+
 pub fn bell_text(bell: TimeOfDay) -> Text {
   "{(bell.hour + 11) % 12 + 1}:{bell.minute.zero_pad(2)}"
 }

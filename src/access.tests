@@ -106,7 +106,7 @@ const not_for_teachers = """
   /_calls/* except /_calls/session /_calls/sign_out /_calls/account/* /_calls/reset/*
   /_calls/classes/list /_calls/term/current /_calls/calendar/list /_calls/progress/* /_calls/weeks/*
   /_calls/loans/* /_calls/borrowing/* /_calls/loan_lists/* /_calls/news/* /_calls/dry_runs/of_count
-  /_calls/dry_runs/of_giving_back /_calls/catch_up/*
+  /_calls/dry_runs/of_giving_back /_calls/catch_up/* /_calls/bundles/*
   """
 
 const not_for_visitors = """

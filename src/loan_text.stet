@@ -1,6 +1,7 @@
 // Puts a loan into words. A loan outlasts its class and its subjects, so these may be gone.
 import ../share/loan_status { Obstacle }
 import ../share/names { ClassName, SubjectName }
+import ../share/wording { periods }
 import ./account
 import ./rows { Loan, Party }
 import ./schedule
@@ -41,6 +42,12 @@ pub fn explain(db: State, loan: Loan, obstacle: Obstacle, reader_id: Str) -> Tex
 pub fn explain_disabled(db: State, request: Loan, disabled: Party) -> Text {
   verb = if disabled == request.lender { "lend" } else { "borrow" }
   "{account.name_of(db, disabled.teacher_id)}'s account is disabled, so they can't {verb} a period."
+}
+
+// Tells `reader_id` that a lender can't spare all the periods that are wanted of them.
+pub fn explain_limit(db: State, lender: Party, spare: Int, wanted: Int, reader_id: Str) -> Text {
+  limit = if spare > 0 { "only {periods(spare)}" } else { "no period" }
+  "{who(db, lender, reader_id, "can", "can")} spare {limit} of {subject_name(db, lender)}, and not {wanted}."
 }
 
 // The start of a sentence, such as "You need" or "Ravi Nair needs".

@@ -130,7 +130,7 @@ fn what_happened(db: State, loan: Loan, reader_id: Str) -> Text {
   }
 }
 
-fn save_note(edit db: State, tx: Tx, loan_id: Str, note: NoteText?) {
+pub fn save_note(edit db: State, tx: Tx, loan_id: Str, note: NoteText?) {
   text = note else return
   db.notes.put((loan_id, tx.user_id), Private(loan_id, Note { text }))
 }

@@ -13,6 +13,7 @@ import ./weeks
 import ./loans
 import ./borrowing
 import ./catch_up
+import ./bundles
 import ./loan_lists
 import ./news
 import ./notices
@@ -41,6 +42,7 @@ pub fn add(edit router: backend.Router) {
   loans.add_routes(edit router)
   borrowing.add_routes(edit router)
   catch_up.add_routes(edit router)
+  bundles.add_routes(edit router)
   loan_lists.add_routes(edit router)
   news.add_routes(edit router)
   dry_runs.add_routes(edit router)

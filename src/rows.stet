@@ -56,6 +56,7 @@ pub data Loan {
   borrower: Party,
   status: Status,
   changed_at: Moment,
+  bundle_id: Text? = none,  // This is shared by the periods that a plan asked of one subject.
 }
 
 pub data LoanIndexes {
@@ -63,6 +64,7 @@ pub data LoanIndexes {
   borrowed: store.Index<Text>,      // the same, by the borrowing subject's id
   open: store.Index<Int>,           // those that are asked for or accepted, by their period's rank
   teacher: store.Index<Text>,
+  unanswered: store.Index<Text>,  // those that are asked for, by their bundle's id
 }
 
 pub LoanIndexes is store.Indexes<Text, Loan> {
@@ -76,6 +78,7 @@ pub LoanIndexes is store.Indexes<Text, Loan> {
     if loan.status.is_open() { @open.add(loan.slot.rank()) }
     @teacher.add(loan.lender.teacher_id)
     @teacher.add(loan.borrower.teacher_id)
+    if loan.status == :asked and loan.bundle_id is some(bundle_id) { @unanswered.add(bundle_id) }
   }
 }
 

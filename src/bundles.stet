@@ -1,0 +1,132 @@
+// Asking for several periods at once. Those of one lending subject form a bundle, which is
+// answered in one step. Each period is a loan of its own, so every rule for a loan covers it.
+import calls
+import server/backend { Tx, User }
+import server/members { Members }
+import ../share/names { NoteText }
+import ../share/wording { slot_text, slots_text }
+import ./access
+import ./catch_up { Pick }
+import ./lending
+import ./loan_text
+import ./loans
+import ./projection
+import ./rows { Loan, Party }
+import ./state { State }
+
+// A refusal has the code "plan_is_stale" if a fresh plan would get past it.
+export mutation send(
+  user: User,
+  edit db: State,
+  edit tx: Tx,
+  subject_id: Text,
+  picks: List<Pick>,
+  note: NoteText?,
+) {
+  requests = requests_for(db, user, subject_id, picks, tx.now)
+  if requests.is_empty() { fail calls.invalid("Tick at least one period.") }
+  if problem_with_asking(db, tx.members, requests, user.id, tx.now) is some(problem) {
+    fail calls.invalid(problem).with_code("plan_is_stale")
+  }
+
+  var bundle_ids = Map<Text, Text>()  // by the lending subject's id
+  for request in requests {
+    bundle_id = copy bundle_ids.get_or_insert(request.lender.subject_id, tx.new_id())
+    id = tx.new_id()
+    db.loans.insert(id, Loan { ..request, bundle_id })
+    loans.save_note(edit db, tx, id, note)
+  }
+}
+
+// The requests that `user` would be making, in order. A pick may be out of date or made up, and
+// `lending.conflict` finds it if its teacher doesn't have that subject, or the subject that period.
+pub fn requests_for(
+  db: State,
+  user: User,
+  subject_id: Str,
+  picks: [Pick],
+  now: Moment,
+) -> List<Loan> {
+  class_id = access.own_subject(db, user, subject_id).class_id
+  if picks.any(it => it.teacher_id == user.id) {
+    fail calls.invalid("That period is already yours.")
+  }
+
+  if Set.of(picks.map(it => it.slot)).size < picks.size {
+    fail calls.invalid("A period can only be asked for once.")
+  }
+
+  picks.sorted_by(pick => pick.slot).map(pick => Loan {
+    class_id,
+    slot: pick.slot,
+    lender: Party { subject_id: pick.lender_id, teacher_id: pick.teacher_id },
+    borrower: Party { subject_id, teacher_id: user.id },
+    status: :asked,
+    changed_at: now,
+  })
+}
+
+pub fn problem_with_asking(
+  db: State,
+  accounts: Members,
+  requests: [Loan],
+  reader_id: Str,
+  now: Moment,
+) -> Text? {
+  (repeats, fresh) = (
+    requests.filter(it => loans.is_repeat(db, it)),
+    requests.filter(it => not loans.is_repeat(db, it)),
+  )
+
+  problem = problem_with(db, accounts, fresh, reader_id, now)
+  if repeats.is_empty() { return problem }
+  repeated = "You've already asked for {slots_text(repeats.map(it => it.slot))}."
+  if problem is some(other) { "{repeated} {other}" } else { repeated }
+}
+
+// Tells `reader_id` which of these requests can't be lent together now, and why. It's none if they
+// all can. They're for different periods of one class, so only a lender's margin is shared.
+pub fn problem_with(
+  db: State,
+  accounts: Members,
+  requests: [Loan],
+  reader_id: Str,
+  now: Moment,
+) -> Text? {
+  var problems = List<Text>(), by_lender = Map<Party, List<Loan>>()
+  for request in requests {
+    if lending.conflict(db, request, now) is some(obstacle) {
+      problems.push(
+        "{slot_text(request.slot)}: {loan_text.explain(db, request, obstacle, reader_id)}"
+      )
+    } else {
+      by_lender.get_or_insert(request.lender, []).push(request)
+    }
+  }
+
+  for _, bundle in by_lender {
+    if problem_with_lender(db, accounts, bundle, reader_id, now) is some(problem) {
+      problems.push("{slots_text(bundle.map(it => it.slot))}: {problem}")
+    }
+  }
+
+  if problems.is_empty() { none } else { problems.join(" ") }
+}
+
+fn problem_with_lender(
+  db: State,
+  accounts: Members,
+  bundle: [Loan],
+  reader_id: Str,
+  now: Moment,
+) -> Text? {
+  first = try bundle.first()
+  if lending.disabled_party(accounts, first) is some(party) {
+    return loan_text.explain_disabled(db, first, party)
+  }
+
+  outlook = projection.outlook(db, first.lender.subject_id, now)
+    else return loan_text.explain(db, first, :lender_not_counted, reader_id)
+  if outlook.spare() >= bundle.size { return none }
+  loan_text.explain_limit(db, first.lender, outlook.spare(), bundle.size, reader_id)
+}
