@@ -6,6 +6,7 @@ import server/private_rows
 import ../share/names { ClassName }
 import ../share/school_time { Slot }
 import ./account
+import ./lending
 import ./roles
 import ./rows { Loan, Subject }
 import ./state { State }
@@ -59,6 +60,17 @@ pub fn loan_as_borrower(db: State, user_id: Str, id: Str) -> Loan {
   }
 
   loan
+}
+
+// The ids of a bundle's periods that are still waiting. A stranger is told just what its teachers
+// are once it's answered.
+pub fn waiting_in_bundle(db: State, user_id: Str, bundle_id: Str, now: Moment) -> List<Text> {
+  waiting = lending.waiting_in_bundle(db, bundle_id, now)
+  if waiting.is_empty() or waiting.any(((_, loan)) => not is_party(loan, user_id)) {
+    fail calls.not_found("None of those periods is waiting any more.")
+  }
+
+  waiting.map(((id, _)) => copy id)
 }
 
 // A teacher sees every request that they've made or been sent.

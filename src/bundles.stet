@@ -3,6 +3,7 @@
 import calls
 import server/backend { Tx, User }
 import server/members { Members }
+import ../share/loan_status { Status }
 import ../share/names { NoteText }
 import ../share/wording { slot_text, slots_text }
 import ./access
@@ -36,6 +37,52 @@ export mutation send(
     db.loans.insert(id, Loan { ..request, bundle_id })
     loans.save_note(edit db, tx, id, note)
   }
+}
+
+// Lends the periods whose ids are `ticked`, and declines the rest.
+export mutation answer(
+  edit db: State,
+  edit tx: Tx,
+  bundle_id: Text,
+  ticked: List<Text>,
+  note: NoteText?,
+) {
+  to_lend = ticked_requests(db, tx.user_id, bundle_id, ticked)
+  if problem_with(db, tx.members, to_lend, tx.user_id, tx.now) is some(problem) {
+    fail calls.invalid(problem)
+  }
+
+  for id in access.waiting_in_bundle(db, tx.user_id, bundle_id, tx.now) {
+    request = access.loan_as_lender(db, tx.user_id, id)
+    status: Status = if ticked.has(id) { :accepted } else { :declined }
+    db.loans.put(id, Loan { ..request, status, changed_at: tx.now })
+    if status is :declined { loans.save_note(edit db, tx, id, note) }
+  }
+}
+
+// To withdraw just one of its periods, call `loans.withdraw`.
+export mutation withdraw(edit db: State, edit tx: Tx, bundle_id: Text) {
+  for id in access.waiting_in_bundle(db, tx.user_id, bundle_id, tx.now) {
+    request = access.loan_as_borrower(db, tx.user_id, id)
+    db.loans.put(id, Loan { ..request, status: :withdrawn, changed_at: tx.now })
+  }
+}
+
+// The lender's screen may be out of date, so this says what has happened to any that has ended.
+pub fn ticked_requests(db: State, user_id: Str, bundle_id: Str, ticked: [Text]) -> List<Loan> {
+  if Set.of(ticked).size < ticked.size { fail calls.invalid("A period can only be lent once.") }
+  ticked.map(id => {
+    request = access.loan_as_lender(db, user_id, id)
+    if request.bundle_id != bundle_id {
+      fail calls.invalid("That period was asked for separately.")
+    }
+
+    if request.status != :asked {
+      fail calls.invalid("{slot_text(request.slot)}: {loans.what_happened(db, request, user_id)}")
+    }
+
+    request
+  })
 }
 
 // The requests that `user` would be making, in order. A pick may be out of date or made up, and

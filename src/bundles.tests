@@ -1,14 +1,15 @@
-import calls { Edit }
+import calls { Edit, ExportCall }
 import server/scenarios { TestClient }
-import ../share/school_time { slot }
+import ../share/school_time { march, slot }
 import ./calendar { holiday }
-import ./catch_up { maths_plan, planned, school_behind }
-import ./loan_lists
-import ./loans { meera_asks }
+import ./catch_up { ask_around_the_plan, maths_plan, planned, school_behind }
+import ./loan_lists { Stage }
+import ./loans { anjali_asks, meera_asks, refusals }
 import ./main { play }
 import ./people { id_of }
-import ./school { School, set_count }
+import ./school { School, set_count, skip_days }
 import ./subjects { Details }
+import ./dry_runs
 
 pub fn send_plan(school: School, note: NoteText? = none) {
   send_picks(school, maths_plan(school).picks, note: note)
@@ -18,10 +19,31 @@ fn send_picks(school: School, picks: List<Pick>, note: NoteText? = none) {
   school.meera.send(Server.bundles.send(school.maths, picks, note))
 }
 
-// The days of a teacher's periods that are waiting.
-fn waiting_days(teacher: TestClient) -> List<Int> {
-  cards = teacher.send(Server.loan_lists.mine()).filter(card => card.stage is :waiting)
+// The days of a teacher's periods that are at this stage.
+fn days_at(teacher: TestClient, stage: Stage) -> List<Int> {
+  cards = teacher.send(Server.loan_lists.mine()).filter(card => card.stage == stage)
   cards.map(card => Int(card.slot.date.day))
+}
+
+fn waiting_days(teacher: TestClient) -> List<Int> { days_at(teacher, :waiting) }
+
+// The id of the one bundle that's waiting for a lender.
+pub fn bundle_of(lender: TestClient) -> Text {
+  lender.send(Server.loan_lists.to_answer())[0].bundle_id else panic("it isn't a bundle")
+}
+
+pub fn ids_on(lender: TestClient, days: [Int]) -> List<Text> {
+  cards = lender.send(Server.loan_lists.to_answer())
+  cards.filter(card => days.has(card.slot.date.day)).map(card => copy card.id)
+}
+
+// The call that lends those days of it, and declines the rest.
+fn lending_of(lender: TestClient, days: [Int], note: NoteText? = none) -> ExportCall<()> {
+  Server.bundles.answer(bundle_of(lender), ids_on(lender, days), note)
+}
+
+pub fn lend(lender: TestClient, days: [Int], note: NoteText? = none) {
+  lender.send(lending_of(lender, days, note: note))
 }
 
 test "each lender is asked for their own periods, and nothing is held" with scenarios {
@@ -99,5 +121,203 @@ test "a plan that makes no sense is refused, with the reason" with scenarios {
     expect school.anjali.send(Server.bundles.send(school.maths, [history], none)) fails e
       and e.kind is :forbidden
     expect waiting_days(school.meera).is_empty()
+  })
+}
+
+// ## Answering
+
+test "a plan is accepted in full in either order, and the last period goes back first"
+    with scenarios {
+  is_ravi_first = each(true, false)
+  play(() => {
+    school = school_behind()
+    send_plan(school)
+    if is_ravi_first { lend(school.ravi, [4, 5, 11]) }
+    lend(school.anjali, [3, 10])
+    if not is_ravi_first { lend(school.ravi, [4, 5, 11]) }
+    outlooks = [school.maths, school.history, school.science].map(id => school.outlook(id))
+    expect outlooks.map(it => (it.finish, it.spare()))
+      == [(:on(march(23)), 0), (:on(march(25)), 1), (:on(march(24)), 0)]
+
+    expect school.ravi.send(Server.dry_runs.of_count(school.history, 11)).size == 2
+    set_count(school.ravi, school.history, 11)
+    expect days_at(school.ravi, :agreed) == [4] and days_at(school.ravi, :cancelled) == [5, 11]
+    expect school.outlook(school.history).finish == :on(march(26))
+    expect school.outlook(school.maths).spare() == -2
+  })
+}
+
+test "a lender accepts just as many as they can spare, and a plan skips what they declined"
+    with scenarios {
+  play(() => {
+    school = school_behind()
+    send_plan(school)
+    set_count(school.ravi, school.history, 10)
+    expect lend(school.ravi, [4, 5, 11]) fails e
+      and e.message.ends_with("You can spare only 2 periods of History, and not 3.")
+    expect waiting_days(school.ravi) == [4, 5, 11]
+
+    lend(school.ravi, [4, 11], note: "Map test")
+    expect days_at(school.ravi, :agreed) == [4, 11] and days_at(school.ravi, :declined) == [5]
+    expect school.ravi.send(Server.loan_lists.mine()).map(it => it.lender.note)
+      == [none, some("Map test"), none]
+    expect school.outlook(school.maths).spare() == -3 and waiting_days(school.meera) == [3, 10]
+    expect planned(school) == ([], [], 1)
+
+    set_count(school.ravi, school.history, 8)
+    expect planned(school) == ([12], [], 0)
+    _ = meera_asks(school, 5)
+  })
+}
+
+test "a period that's lent to someone else drops out of its bundle" with scenarios {
+  play(() => {
+    school = school_behind()
+    rival = ask_around_the_plan(school)
+    send_plan(school)
+    bundle_id = school.ravi.send(Server.loan_lists.to_answer()).last()?.bundle_id else ""
+    stale = school.ravi.send(Server.loan_lists.to_answer())
+      .filter(it => it.id != rival)
+      .map(it => copy it.id)
+    school.ravi.send(Server.loans.accept(rival))
+    expect school.ravi.send(Server.bundles.answer(bundle_id, stale, none)) fails e
+      and e.message
+        == "Fri 5 Mar, period 3: That has been cancelled. That period has been lent to someone else."
+    expect waiting_days(school.ravi) == [11, 12]
+  })
+}
+
+test "a period that has begun drops out of its bundle" with scenarios {
+  play(() => {
+    school = school_behind()
+    send_plan(school)
+    stale = lending_of(school.ravi, [4, 5, 11])
+    skip_days(3)
+    expect school.ravi.send(stale) fails e
+      and e.message == "Thu 4 Mar, period 2: That period has already begun."
+    expect waiting_days(school.ravi) == [5, 11]
+
+    lend(school.ravi, [5, 11])
+    expect days_at(school.meera, :unanswered) == [3, 4] and waiting_days(school.meera) == [10]
+    expect school.outlook(school.maths).spare() == -3 and planned(school) == ([12], [17], 0)
+  })
+}
+
+test "a borrower withdraws one period or the whole bundle, until it's answered" with scenarios {
+  play(() => {
+    school = school_behind()
+    send_plan(school)
+    (history, science) = (bundle_of(school.ravi), bundle_of(school.anjali))
+    school.meera.send(Server.loans.withdraw(ids_on(school.ravi, [5])[0]))
+    school.meera.send(Server.bundles.withdraw(science))
+    expect waiting_days(school.meera) == [4, 11] and days_at(school.meera, :withdrawn) == [3, 5, 10]
+
+    first = copy ids_on(school.ravi, [4])[0]
+    lend(school.ravi, [4, 11])
+    expect school.meera.send(Server.bundles.withdraw(history)) fails e
+      and e.message == "None of those periods is waiting any more."
+    school.meera.send(Server.loans.give_back(first))
+    expect days_at(school.meera, :agreed) == [11]
+  })
+}
+
+test "a bundle from a disabled teacher can only be declined" with scenarios {
+  play(() => {
+    school = school_behind()
+    send_plan(school)
+    school.head.send(Server.people.set_disabled(id_of(school.head, "Meera"), true))
+    expect lend(school.ravi, [4]) fails e and e.message.contains("Meera Iyer's account is disabled")
+    lend(school.ravi, [])
+    expect days_at(school.ravi, :declined) == [4, 5, 11]
+  })
+}
+
+test "only its lender answers a bundle, and only as a whole" with scenarios {
+  play(() => {
+    school = school_behind()
+    send_plan(school)
+    (bundle_id, id) = (bundle_of(school.ravi), copy ids_on(school.ravi, [4])[0])
+    answers = [lending_of(school.ravi, [4]), lending_of(school.ravi, [])]
+    withdrawal = Server.bundles.withdraw(bundle_id)
+    for call in answers {
+      for outsider in [school.head, school.anjali] {
+        expect outsider.send(call) fails e and e.kind is :not_found
+        expect outsider.send(withdrawal) fails e and e.kind is :not_found
+      }
+
+      expect school.meera.send(call) fails e and e.kind is :forbidden
+    }
+
+    expect school.ravi.send(withdrawal) fails e and e.kind is :forbidden
+    for call in [
+      Server.loans.accept(id),
+      Server.loans.decline(id, none),
+      Server.bundles.answer(bundle_id, [id, id], none),
+      Server.bundles.answer(bundle_id, [id, meera_asks(school, 26)], none),
+    ] {
+      expect school.ravi.send(call) fails e and e.kind is :invalid
+    }
+
+    expect waiting_days(school.ravi) == [4, 5, 11, 26]
+  })
+}
+
+// ## At the same time
+
+test "a plan that's sent twice at once is saved once" with scenarios {
+  play(() => {
+    school = school_behind()
+    sending = (school.meera, Server.bundles.send(school.maths, maths_plan(school).picks, none))
+    simulate(only: [], () => {
+      expect refusals([sending, sending]) == 1 and waiting_days(school.meera) == [3, 4, 5, 10, 11]
+    })
+  })
+}
+
+test "a plan that's sent as a day is lost is saved whole or not at all" with scenarios {
+  play(() => {
+    school = school_behind()
+    sending = (school.meera, Server.bundles.send(school.maths, maths_plan(school).picks, none))
+    closing = (school.head, Server.calendar.add(holiday(5)))
+    simulate(only: [], () => {
+      was_refused = refusals([sending, closing]) == 1
+      expect waiting_days(school.meera) == if was_refused { [] } else { [3, 4, 10, 11] }
+    })
+  })
+}
+
+test "of two answers and a withdrawal at once, just one is saved, and whole" with scenarios {
+  play(() => {
+    school = school_behind()
+    send_plan(school)
+    racing = [
+      (school.ravi, lending_of(school.ravi, [4, 5])),
+      (school.ravi, lending_of(school.ravi, [11])),
+      (school.meera, Server.bundles.withdraw(bundle_of(school.ravi))),
+    ]
+
+    simulate(only: [], () => {
+      expect refusals(racing) == 2
+      expect school.ravi.send(Server.loan_lists.mine()).map(card => card.stage).list() is [
+        :agreed, :agreed, :declined,
+      ]
+        | [:declined, :declined, :agreed]
+        | [:withdrawn, :withdrawn, :withdrawn]
+    })
+  })
+}
+
+test "a bundle and a request that a lender can't both spare aren't both accepted" with scenarios {
+  play(() => {
+    school = school_behind()
+    send_plan(school)
+    whole = (school.ravi, lending_of(school.ravi, [4, 5, 11]))
+    single = (school.ravi, Server.loans.accept(anjali_asks(school, 26)))
+    set_count(school.ravi, school.history, 9)
+    simulate(only: [], () => {
+      expect refusals([whole, single]) == 1
+      outcome = (days_at(school.ravi, :agreed), waiting_days(school.ravi))
+      expect outcome == ([4, 5, 11], [26]) or outcome == ([26], [4, 5, 11])
+    })
   })
 }

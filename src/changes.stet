@@ -184,6 +184,17 @@ fn is_next_step(from: Status?, to: Status) -> Bool {
   }
 }
 
+// A change that accepts or declines one of a bundle's periods leaves none of them waiting.
+pub fn bundles_are_answered_whole(before: State, after: State, tx: Tx) -> Bool {
+  after.loans.all_changes(before.loans, (_, was, saved) => {
+    (some(:asked), some(loan)) = (was?.status, saved) else return true
+    (:accepted | :declined, some(bundle_id)) = (loan.status, loan.bundle_id) else return true
+    after.loans.all_with_key(it => it.unanswered, bundle_id)
+      .values()
+      .all(other => other.slot < after.next_slot(tx.now))
+  })
+}
+
 pub fn cancellations_are_needed(before: State, after: State, tx: Tx) -> Bool {
   after.loans.all_changes(before.loans, (_, was, saved) => {
     (some(earlier), some(:cancelled(reason))) = (was, saved?.status) else return true

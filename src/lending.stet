@@ -71,6 +71,11 @@ pub fn is_waiting(db: State, loan: Loan, now: Moment) -> Bool {
   loan.status == :asked and loan.slot >= db.next_slot(now)
 }
 
+pub fn waiting_in_bundle(db: State, bundle_id: Str, now: Moment) -> List<(Text, Loan)> {
+  unanswered = db.loans.all_with_key(it => it.unanswered, bundle_id).to_list()
+  unanswered.filter(((_, loan)) => is_waiting(db, loan, now))
+}
+
 // The requests and the accepted loans whose periods haven't begun, with their ids.
 pub fn open_loans(db: State, now: Moment) -> List<(Text, Loan)> {
   claim every (id, loan) in result {

@@ -30,6 +30,7 @@ pub data Side { subject: Text, teacher: Text, note: Text? }
 // accepting would have, or a `problem`.
 pub data LoanCard {
   key id: Text,
+  bundle_id: Text?,
   class_name: Text,
   slot: Slot,
   stage: Stage,
@@ -74,6 +75,7 @@ fn card(db: State, accounts: Members, user: User, id: Str, loan: Loan, now: Mome
 
   LoanCard {
     id,
+    bundle_id: loan.bundle_id,
     class_name: loan_text.class_name(db, loan),
     slot: loan.slot,
     stage,

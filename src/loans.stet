@@ -55,17 +55,26 @@ export mutation ask(user: User, edit db: State, edit tx: Tx, wish: Wish, note: N
 }
 
 export mutation accept(edit db: State, edit tx: Tx, id: Text) {
-  request = access.loan_as_lender(db, tx.user_id, id)
-  check_status(db, request, :asked, tx.user_id, tx.now)
+  request = lone_request(db, tx, id)
   refuse_problem(db, tx, request)
   db.loans.put(id, Loan { ..request, status: :accepted, changed_at: tx.now })
 }
 
 export mutation decline(edit db: State, edit tx: Tx, id: Text, note: NoteText?) {
-  request = access.loan_as_lender(db, tx.user_id, id)
-  check_status(db, request, :asked, tx.user_id, tx.now)
+  request = lone_request(db, tx, id)
   db.loans.put(id, Loan { ..request, status: :declined, changed_at: tx.now })
   save_note(edit db, tx, id, note)
+}
+
+// A request that's waiting for this user's answer, and can be answered by itself.
+fn lone_request(db: State, tx: Tx, id: Str) -> Loan {
+  request = access.loan_as_lender(db, tx.user_id, id)
+  check_status(db, request, :asked, tx.user_id, tx.now)
+  if request.bundle_id is not none {
+    fail calls.invalid("That period was asked for with others. Answer them together.")
+  }
+
+  request
 }
 
 export mutation withdraw(edit db: State, edit tx: Tx, id: Text) {
@@ -118,7 +127,7 @@ fn check_status(db: State, loan: Loan, expected: Status, reader_id: Str, now: Mo
   }
 }
 
-fn what_happened(db: State, loan: Loan, reader_id: Str) -> Text {
+pub fn what_happened(db: State, loan: Loan, reader_id: Str) -> Text {
   match loan.status {
     :asked => "That request hasn't been answered yet."
     :accepted => "That request has already been accepted."

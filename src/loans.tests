@@ -184,7 +184,7 @@ test "a loan is made once, even if it's sent again after the server is killed" w
 // ## At the same time
 
 // Sends the calls together, and returns how many were refused.
-fn refusals(sends: [(TestClient, ExportCall<()>)]) -> Int {
+pub fn refusals(sends: [(TestClient, ExportCall<()>)]) -> Int {
   replies = tasks.map_index(sends.size, i => sends[i].0.post_call(sends[i].1))
   expect replies.all(reply => reply.status() < 500)
   replies.count(reply => reply.status() != 200)

@@ -142,6 +142,9 @@ pub State is saved_state.Stored {
     kept_in_time = tx.keeps_rule("a loan is fixed once its period has begun", in_time)
     proved require kept_in_time
 
+    whole = changes.bundles_are_answered_whole(before, after, tx)
+    tx.guard_rule("a bundle is answered all at once", whole)
+
     had_to = changes.cancellations_are_needed(before, after, tx)
     tx.guard_rule("a loan is only cancelled if it can't stand", had_to)
 

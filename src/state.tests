@@ -251,6 +251,21 @@ test "an acceptance can't be backdated" {
   }) == "a loan never goes back a step"
 }
 
+test "a bundle is answered all at once" {
+  var before = counted("9A History", 8), tx = saved_state.fake_tx("ravi", moment(2, "15:00"), 0)
+  for (id, at) in [("begun", slot(2, 2)), ("first", slot(5, 3)), ("second", slot(12, 3))] {
+    before.loans.put(id, Loan { ..loan(before, "9A History", "9A Maths", at), bundle_id: "bundle" })
+  }
+
+  var after = copy before
+  is_whole = each(true, false)
+  set_status(edit after, "first", each(Status.accepted, Status.declined))
+  if is_whole { set_status(edit after, "second", :declined) }
+  saved_state.run_rules(before, after, edit tx)
+  expect (tx.broken_rule?.text()).map(line => Str(line))
+    == if is_whole { none } else { some("a bundle is answered all at once") }
+}
+
 test "a loan is only cancelled if it can't stand" {
   cancelled = Status.cancelled(:period_lost)
   expect broken_rule(each("ravi", "principal"), db => set_status(edit db, "asked", cancelled))
