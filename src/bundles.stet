@@ -3,7 +3,7 @@
 import calls
 import server/backend { Tx, User }
 import server/members { Members }
-import ../share/loan_status { Status }
+import ../share/loan_status { Obstacle, Status }
 import ../share/names { NoteText }
 import ../share/wording { slot_text, slots_text }
 import ./access
@@ -140,24 +140,23 @@ pub fn problem_with(
   reader_id: Str,
   now: Moment,
 ) -> Text? {
-  var problems = List<Text>(), by_lender = Map<Party, List<Loan>>()
+  var blocked = List<(Loan, Obstacle)>(), by_lender = Map<Party, List<Loan>>()
   for request in requests {
-    if lending.conflict(db, request, now) is some(obstacle) {
-      problems.push(
-        "{slot_text(request.slot)}: {loan_text.explain(db, request, obstacle, reader_id)}"
-      )
-    } else {
-      by_lender.get_or_insert(request.lender, []).push(request)
+    match lending.conflict(db, request, now) {
+      some(obstacle) => blocked.push((request, obstacle))
+      none => by_lender.get_or_insert(request.lender, []).push(request)
     }
   }
 
+  var problems = loan_text.explain_each(db, blocked, reader_id)
   for _, bundle in by_lender {
     if problem_with_lender(db, accounts, bundle, reader_id, now) is some(problem) {
-      problems.push("{slots_text(bundle.map(it => it.slot))}: {problem}")
+      problems.push((bundle.map(it => it.slot), problem))
     }
   }
 
-  if problems.is_empty() { none } else { problems.join(" ") }
+  if problems.is_empty() { return none }
+  problems.map(((slots, why)) => "{slots_text(slots)}: {why}").join(" ")
 }
 
 fn problem_with_lender(

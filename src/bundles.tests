@@ -67,7 +67,7 @@ test "a plan that's out of date isn't sent, and its teacher is told which and wh
     (:recounted, "{science}: Anjali Das can spare only 1 period of Science, and not 2."),
     (:asked_singly, "You've already asked for Fri 5 Mar, period 3."),
     (:disabled, "{science}: Anjali Das's account is disabled, so they can't lend a period."),
-    (:handed_over, "Wed 3 Mar, period 1: {moved} Wed 10 Mar, period 1: {moved}"),
+    (:handed_over, "{science}: {moved}"),
   )
 
   play(() => {
