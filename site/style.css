@@ -25,6 +25,18 @@ td.wrap { min-width: 5rem; overflow-wrap: anywhere }
   color: var(--ink);
 }
 
+/* The periods of a plan or a bundle. Each is tall enough for a thumb. */
+ul.periods {
+  display: grid;
+  grid-template-columns: repeat(auto-fill, minmax(min(15rem, 100%), 1fr));
+  gap: 0 1.5rem;
+  margin: 0;
+  padding: 0;
+  list-style: none;
+}
+ul.periods li { display: flex; align-items: center; justify-content: space-between; margin: 0 }
+ul.periods label { flex: 1; align-items: center; min-height: 2.5rem }
+
 /* Signing in */
 .welcome {
   display: grid;

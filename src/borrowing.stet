@@ -74,17 +74,28 @@ pub data Effect { lender: Shift, borrower: Shift }
 pub fn effect_of(db: State, accounts: Members, request: Loan, now: Moment) -> Effect? {
   if lending.disabled_party(accounts, request) is not none { return none }
   if lending.obstacle(db, request, now) is not none { return none }
-  var trial = copy db
+  joint_effect(db, [request], now)
+}
 
-  // allow(lost-edit): this is a dry run.
-  trial.loans.put("trial", Loan { ..request, status: :accepted })
+// The effect of some requests to one subject, which the caller has found can be lent together.
+pub fn joint_effect(db: State, requests: [Loan], now: Moment) -> Effect? {
+  (first, trial) = (try requests.first(), with_accepted(db, requests))
   Effect {
-    lender: shift(db, trial, request.lender.subject_id, now),
-    borrower: shift(db, trial, request.borrower.subject_id, now),
+    lender: shift(db, trial, first.lender.subject_id, now),
+    borrower: shift(db, trial, first.borrower.subject_id, now),
   }
 }
 
-fn shift(db: State, trial: State, subject_id: Str, now: Moment) -> Shift {
+pub fn with_accepted(db: State, requests: [Loan]) -> State {
+  var trial = copy db
+  for index, request in requests {
+    trial.loans.put("trial {index}", Loan { ..request, status: :accepted })
+  }
+
+  trial
+}
+
+pub fn shift(db: State, trial: State, subject_id: Str, now: Moment) -> Shift {
   Shift {
     before: projection.outlook(db, subject_id, now),
     after: projection.outlook(trial, subject_id, now),

@@ -1,19 +1,21 @@
 // Asking for several periods at once. Those of one lending subject form a bundle, which is
 // answered in one step. Each period is a loan of its own, so every rule for a loan covers it.
 import calls
-import server/backend { Tx, User }
+import server/backend { Now, Tx, User }
+import server/http
 import server/members { Members }
 import ../share/loan_status { Obstacle, Status }
 import ../share/names { NoteText }
 import ../share/wording { slot_text, slots_text }
 import ./access
+import ./borrowing { Effect }
 import ./catch_up { Pick }
 import ./lending
 import ./loan_text
 import ./loans
 import ./projection
 import ./rows { Loan, Party }
-import ./state { State }
+import ./state { State, database }
 
 // A refusal has the code "plan_is_stale" if a fresh plan would get past it.
 export mutation send(
@@ -68,8 +70,38 @@ export mutation withdraw(edit db: State, edit tx: Tx, bundle_id: Text) {
   }
 }
 
+// Either the `effect` of lending some of a bundle's periods together, or what's in the way.
+pub data Forecast { effect: Effect?, problem: Text? }
+
+export query preview(
+  user: User,
+  http_request: http.Request,
+  now: Now,
+  bundle_id: Text,
+  ticked: List<Text>,
+) -> Forecast {
+  accounts = database.members()
+  database.read(http_request, db => {
+    forecast(db, accounts, ticked_requests(db, user.id, bundle_id, ticked), user.id, now)
+  })
+}
+
+pub fn forecast(
+  db: State,
+  accounts: Members,
+  requests: [Loan],
+  reader_id: Str,
+  now: Moment,
+) -> Forecast {
+  problem = problem_with(db, accounts, requests, reader_id, now)
+  Forecast {
+    effect: if problem is none { borrowing.joint_effect(db, requests, now) } else { none },
+    problem,
+  }
+}
+
 // The lender's screen may be out of date, so this says what has happened to any that has ended.
-pub fn ticked_requests(db: State, user_id: Str, bundle_id: Str, ticked: [Text]) -> List<Loan> {
+fn ticked_requests(db: State, user_id: Str, bundle_id: Str, ticked: [Text]) -> List<Loan> {
   if Set.of(ticked).size < ticked.size { fail calls.invalid("A period can only be lent once.") }
   ticked.map(id => {
     request = access.loan_as_lender(db, user_id, id)
@@ -133,7 +165,7 @@ pub fn problem_with_asking(
 
 // Tells `reader_id` which of these requests can't be lent together now, and why. It's none if they
 // all can. They're for different periods of one class, so only a lender's margin is shared.
-pub fn problem_with(
+fn problem_with(
   db: State,
   accounts: Members,
   requests: [Loan],

@@ -1,9 +1,9 @@
 import calls { Edit, ExportCall }
 import server/scenarios { TestClient }
-import ../share/school_time { march, slot }
+import ../share/school_time { Slot, march, slot }
 import ./calendar { holiday }
 import ./catch_up { ask_around_the_plan, maths_plan, planned, school_behind }
-import ./loan_lists { Stage }
+import ./loan_lists { LoanCard, Stage }
 import ./loans { anjali_asks, meera_asks, refusals }
 import ./main { play }
 import ./people { id_of }
@@ -22,19 +22,24 @@ fn send_picks(school: School, picks: List<Pick>, note: NoteText? = none) {
 // The days of a teacher's periods that are at this stage.
 fn days_at(teacher: TestClient, stage: Stage) -> List<Int> {
   cards = teacher.send(Server.loan_lists.mine()).filter(card => card.stage == stage)
-  cards.map(card => Int(card.slot.date.day))
+  cards.flat_map(card => slots_on(card)).map(at => Int(at.date.day)).sorted()
+}
+
+fn slots_on(card: LoanCard) -> List<Slot> {
+  if card.bundled.is_empty() { [card.slot] } else { card.bundled.map(period => period.slot) }
 }
 
 fn waiting_days(teacher: TestClient) -> List<Int> { days_at(teacher, :waiting) }
 
 // The id of the one bundle that's waiting for a lender.
 pub fn bundle_of(lender: TestClient) -> Text {
-  lender.send(Server.loan_lists.to_answer())[0].bundle_id else panic("it isn't a bundle")
+  cards = lender.send(Server.loan_lists.to_answer())
+  cards.first_where(card => not card.bundled.is_empty())?.id else panic("there's no bundle")
 }
 
 pub fn ids_on(lender: TestClient, days: [Int]) -> List<Text> {
-  cards = lender.send(Server.loan_lists.to_answer())
-  cards.filter(card => days.has(card.slot.date.day)).map(card => copy card.id)
+  periods = lender.send(Server.loan_lists.to_answer()).flat_map(card => copy card.bundled)
+  periods.filter(period => days.has(period.slot.date.day)).map(period => copy period.id)
 }
 
 // The call that lends those days of it, and declines the rest.
@@ -175,12 +180,9 @@ test "a period that's lent to someone else drops out of its bundle" with scenari
     school = school_behind()
     rival = ask_around_the_plan(school)
     send_plan(school)
-    bundle_id = school.ravi.send(Server.loan_lists.to_answer()).last()?.bundle_id else ""
-    stale = school.ravi.send(Server.loan_lists.to_answer())
-      .filter(it => it.id != rival)
-      .map(it => copy it.id)
+    stale = lending_of(school.ravi, [5, 11, 12])
     school.ravi.send(Server.loans.accept(rival))
-    expect school.ravi.send(Server.bundles.answer(bundle_id, stale, none)) fails e
+    expect school.ravi.send(stale) fails e
       and e.message
         == "Fri 5 Mar, period 3: That has been cancelled. That period has been lent to someone else."
     expect waiting_days(school.ravi) == [11, 12]

@@ -8,6 +8,7 @@ import ../share/school_time { Slot, days_after, first_slot, today }
 import ./access
 import ./account
 import ./borrowing { Effect }
+import ./bundles
 import ./loan_text
 import ./loans
 import ./rows { Loan, Party }
@@ -26,19 +27,24 @@ pub type Stage =
 
 pub data Side { subject: Text, teacher: Text, note: Text? }
 
+pub data BundledPeriod { key id: Text, slot: Slot }
+
 // A loan as one of its two teachers sees it. While it's waiting, it has either the `effect` that
 // accepting would have, or a `problem`.
+//
+// A bundle's waiting periods share one card, which has the bundle's id and lists them in `bundled`.
+// Its lender gets the effect or the problem from `bundles.preview`, for the ones that they tick.
 pub data LoanCard {
   key id: Text,
-  bundle_id: Text?,
   class_name: Text,
   slot: Slot,
   stage: Stage,
   is_lender: Bool,
   lender: Side,
   borrower: Side,
-  effect: Effect?,
-  problem: Text?,
+  effect: Effect? = none,
+  problem: Text? = none,
+  bundled: List<BundledPeriod> = [],
 }
 
 // Gives the earliest period first, and goes back a year.
@@ -46,7 +52,7 @@ export query mine(user: User, http_request: http.Request, now: Now) -> List<Loan
   accounts = database.members()
   database.read(http_request, db => {
     recent = access.loans_of(db, user).filter(((_, loan)) => loan.slot >= a_year_ago(now))
-    recent.map(((id, loan)) => card(db, accounts, user, id, loan, now)).sorted_by(it => it.slot)
+    cards(db, accounts, user, recent, now)
   })
 }
 
@@ -58,8 +64,51 @@ export query to_answer(user: User, http_request: http.Request, now: Now) -> List
       loan.lender.teacher_id == user.id and stage_of(db, loan, now) is :waiting
     })
 
-    waiting.map(((id, loan)) => card(db, accounts, user, id, loan, now)).sorted_by(it => it.slot)
+    cards(db, accounts, user, waiting, now)
   })
+}
+
+fn cards(
+  db: State,
+  accounts: Members,
+  user: User,
+  own: [(Text, Loan)],
+  now: Moment,
+) -> List<LoanCard> {
+  var found = List<LoanCard>(), waiting = Map<Text, List<(Text, Loan)>>()
+  for (id, loan) in own.sorted_by(((_, it)) => it.slot) {
+    if loan.bundle_id is some(bundle_id) and stage_of(db, loan, now) is :waiting {
+      waiting.get_or_insert(bundle_id, []).push((id, loan))
+    } else {
+      found.push(card(db, accounts, user, id, loan, now))
+    }
+  }
+
+  for bundle_id, bundle in waiting {
+    found.push(bundle_card(db, accounts, user, bundle_id, bundle, now))
+  }
+
+  found.sorted_by(it => it.slot)
+}
+
+fn bundle_card(
+  db: State,
+  accounts: Members,
+  user: User,
+  bundle_id: Str,
+  bundle: [(Text, Loan)],
+  now: Moment,
+) -> LoanCard {
+  (first_id, first) = bundle[0]
+  shown = LoanCard {
+    ..plain_card(db, user, first_id, first, now),
+    id: bundle_id,
+    bundled: bundle.map(((id, loan)) => BundledPeriod { id, slot: loan.slot }),
+  }
+
+  if shown.is_lender { return shown }
+  forecast = bundles.forecast(db, accounts, bundle.map(((_, loan)) => copy loan), user.id, now)
+  LoanCard { ..shown, effect: forecast.effect, problem: forecast.problem }
 }
 
 fn card(db: State, accounts: Members, user: User, id: Str, loan: Loan, now: Moment) -> LoanCard {
@@ -73,17 +122,19 @@ fn card(db: State, accounts: Members, user: User, id: Str, loan: Loan, now: Mome
     }
   }
 
+  effect = if stage is :waiting { borrowing.effect_of(db, accounts, loan, now) } else { none }
+  LoanCard { ..plain_card(db, user, id, loan, now), effect, problem }
+}
+
+fn plain_card(db: State, user: User, id: Str, loan: Loan, now: Moment) -> LoanCard {
   LoanCard {
     id,
-    bundle_id: loan.bundle_id,
     class_name: loan_text.class_name(db, loan),
     slot: loan.slot,
-    stage,
+    stage: stage_of(db, loan, now),
     is_lender: loan.lender.teacher_id == user.id,
     lender: side(db, user, id, loan.lender),
     borrower: side(db, user, id, loan.borrower),
-    effect: if stage is :waiting { borrowing.effect_of(db, accounts, loan, now) } else { none },
-    problem,
   }
 }
 

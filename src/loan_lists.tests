@@ -1,5 +1,7 @@
 import test_tabs { css }
 import server/scenarios { wait }
+import ./bundles { send_plan }
+import ./catch_up { school_behind }
 import ./loans { anjali_asks, meera_asks, school_in_need }
 import ./main { play }
 import ./school { set_count, skip_days }
@@ -84,5 +86,85 @@ test "the rest of the school sees accepted loans, and nothing else" with scenari
       == ["Fri 5 Mar", "3", "9A", "Ravi Nair (History)", "Meera Iyer (Maths)"]
     expect school.head.send(Server.loan_lists.mine()).is_empty()
     expect school.anjali.send(Server.loan_lists.mine()).map(loan => loan.stage) == [:declined]
+  })
+}
+
+// ## Bundles
+
+test "a bundle is one card and one thing to answer, with only its lender's periods"
+    with scenarios, test_tabs {
+  play(() => {
+    school = school_behind()
+    send_plan(school, note: "I was ill")
+    (ravi, meera) = (school.ravi.open_tab("/"), school.meera.open_tab("/loans"))
+    expect ravi.texts(css("nav .badge")) == ["1"] and meera.is_visible("Waiting (2)")
+    expect ravi.texts(css(".bundle h3")) == ["3 of your 9A History periods, for Meera Iyer's Maths"]
+    expect ravi.texts(css(".bundle li"))
+      == ["Thu 4 Mar, period 2", "Fri 5 Mar, period 3", "Thu 11 Mar, period 2"]
+    expect ravi.texts(css("q")) == ["I was ill"]
+    expect ravi.texts(css(".effect strong")) == ["Thu 25 Mar", "Tue 30 Mar"]
+    expect meera.texts(css(".bundle h3")) == [
+      "2 of Anjali Das's 9A Science periods, for your Maths",
+      "3 of Ravi Nair's 9A History periods, for your Maths",
+    ]
+    expect meera.texts(css(".effect strong"))
+      == ["Wed 24 Mar", "Mon 5 Apr", "Thu 25 Mar", "Tue 30 Mar"]
+
+    ravi.click("Accept all")
+    wait(2s)
+    expect ravi.count(css("nav .badge")) == 0
+    expect meera.is_visible("Waiting (1)") and meera.is_visible("Agreed (3)")
+  })
+}
+
+test "a lender sees what the ticked periods would do, and declines the rest with a note"
+    with scenarios, test_tabs {
+  play(() => {
+    school = school_behind()
+    send_plan(school)
+    set_count(school.ravi, school.history, 10)
+    tab = school.ravi.open_tab("/loans")
+    expect tab.has_text(css(".problem"), "You can spare only 2 periods of History, and not 3.")
+    expect tab.is_disabled("Accept all")
+
+    tab.click("Fri 5 Mar, period 3")
+    expect tab.texts(css(".effect strong")) == ["Fri 26 Mar", "Mon 5 Apr"]
+    expect tab.texts(css(".effect .badge")) == ["None to spare", "3 periods short"]
+    tab.type("A note about those you decline, if you like", "Map test")
+    tab.click("Accept 2, decline 1")
+    expect tab.is_visible("Agreed (2)")
+    tab.click("Earlier")
+    expect tab.texts(css(".loan .badge")) == ["Declined"] and tab.texts(css("q")) == ["Map test"]
+  })
+}
+
+test "a lender's ticks stay as a period drops out" with scenarios, test_tabs {
+  play(() => {
+    school = school_behind()
+    send_plan(school)
+    (ravi, meera) = (school.ravi.open_tab("/loans"), school.meera.open_tab("/loans"))
+    ravi.click("Fri 5 Mar, period 3")
+    meera.click("Withdraw 9A on Thu 4 Mar, period 2")
+    wait(2s)
+    expect ravi.count(css(".bundle li")) == 2 and not ravi.is_checked("Fri 5 Mar, period 3")
+    ravi.click("Accept 1, decline 1")
+    expect ravi.is_visible("Agreed (1)") and school.available() == (8, 11)
+  })
+}
+
+test "a whole bundle is declined with a note, or withdrawn" with scenarios, test_tabs {
+  play(() => {
+    school = school_behind()
+    send_plan(school)
+    ravi = school.ravi.open_tab("/loans")
+    ravi.click("Decline all of Meera Iyer's for 9A History")
+    ravi.type("A note, if you like", "Not this month")
+    ravi.click("Decline it")
+    meera = school.meera.open_tab("/loans")
+    meera.click("Withdraw all of 9A Science")
+    meera.click("Earlier")
+    expect meera.texts(css(".loan .badge"))
+      == ["Declined", "Withdrawn", "Declined", "Declined", "Withdrawn"]
+    expect meera.texts(css("q")) == ["Not this month", "Not this month", "Not this month"]
   })
 }

@@ -1,15 +1,22 @@
 // A request or a loan, with what its teacher can do about it.
 import widgets/dialog
 import widgets/toasts
+import ../../../share/names { NoteText }
 import ../../../share/wording { day_and_month, short_weekday, slot_text }
+import ../../../src/bundles
 import ../../../src/dry_runs
 import ../../../src/loan_lists { LoanCard, Side, Stage }
 import ../../../src/loans
 import ../cancelling { confirm_cancelling }
 import ../layout { Field }
+import ./bundle_card { BundleView }
 import ./effect_view { EffectView }
 
 pub view LoanView(loan: LoanCard) {
+  if loan.bundled.is_empty() { <PeriodView loan={loan}/> } else { <BundleView bundle={loan}/> }
+}
+
+view PeriodView(loan: LoanCard) {
   <article class="card loan" class.to-answer={loan.is_lender and loan.stage is :waiting}>
     <div class="when">
       <small>{short_weekday(loan.slot.date.weekday())}</small>
@@ -63,7 +70,7 @@ table tone(stage: Stage) -> Literal {
   else       => "muted"
 }
 
-view Quote(side: Side) {
+pub view Quote(side: Side) {
   if side.note is some(note) {
     <p class="quote"><q>{note}</q> <small>{side.teacher}</small></p>
   }
@@ -120,15 +127,22 @@ fn confirm_giving_back(loan: LoanCard) -> Bool {
   await confirm_cancelling(cancelled)
 }
 
-view DeclineDialog(loan: LoanCard, on.close) {
+pub view DeclineDialog(loan: LoanCard, on.close) {
+  fn decline(note: NoteText?) {
+    if loan.bundled.is_empty() {
+      await Server.loans.decline(loan.id, note)
+    } else {
+      await Server.bundles.answer(loan.id, [], note)
+    }
+
+    await on.close()
+  }
+
   <dialog.Dialog aria-label="Decline the request" on.close={on.close()}>
     <h2>"Decline {loan.borrower.teacher}'s request"</h2>
     <form
       key={loan.id}
-      on.submit={
-        await Server.loans.decline(loan.id, form)
-        await on.close()
-      }
+      on.submit={await decline(form)}
     >
       <Field
         label="A note, if you like"
