@@ -6,6 +6,8 @@ import ../share/school_time { Slot, exams_have_begun, today }
 import ../share/wording { periods }
 import ./access
 import ./account
+import ./borrowing { Shift }
+import ./bundles
 import ./loan_text
 import ./planning { Lender, Proposal }
 import ./projection
@@ -83,4 +85,39 @@ fn why_not_from(db: State, accounts: Members, lender: Lender, now: Moment) -> Te
   } else {
     "{teacher} can spare {periods(spare)} of {subject}, but from tomorrow on, each was declined or is at a time when you teach or have a request waiting."
   }
+}
+
+// How each of the class's subjects stands, and would if the ticked periods were all accepted. If
+// they can't be asked for, it has the `problem`, and no shift has an `after`.
+pub data Preview { shifts: List<(Text, Shift)>, problem: Text? }
+
+export query preview(
+  user: User,
+  http_request: http.Request,
+  now: Now,
+  subject_id: Text,
+  ticked: List<Pick>,
+) -> Preview {
+  accounts = database.members()
+  database.read(http_request, db => preview_for(db, accounts, user, subject_id, ticked, now))
+}
+
+pub fn preview_for(
+  db: State,
+  accounts: Members,
+  user: User,
+  subject_id: Str,
+  ticked: [Pick],
+  now: Moment,
+) -> Preview {
+  requests = bundles.requests_for(db, user, subject_id, ticked, now)
+  ids = subjects.ids_in_class(db, access.subject(db, subject_id).class_id)
+  if bundles.problem_with_asking(db, accounts, requests, user.id, now) is some(problem) {
+    shifts =
+      ids.map(id => (copy id, Shift { before: projection.outlook(db, id, now), after: none }))
+    return Preview { shifts, problem }
+  }
+
+  trial = borrowing.with_accepted(db, requests)
+  Preview { shifts: ids.map(id => (copy id, borrowing.shift(db, trial, id, now))), problem: none }
 }

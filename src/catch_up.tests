@@ -1,4 +1,5 @@
 import calls { Edit }
+import test_tabs { BrowserTab, css }
 import server/scenarios
 import ../share/school_time { march, slot }
 import ./calendar { holiday }
@@ -150,5 +151,110 @@ test "an empty plan says why" with scenarios {
     expect reasons(school)[0].starts_with("Ravi Nair can spare 1 period of History, but from")
     skip_days(2)
     expect reasons(school) == ["The exams have begun."]
+  })
+}
+
+// ## The page
+
+fn open_plan(school: School) -> BrowserTab {
+  tab = school.meera.open_tab("/")
+  tab.click("Plan a catch-up for 9A Maths")
+  tab
+}
+
+fn listed(tab: BrowserTab) -> List<Text> { tab.texts(css(".periods .when")) }
+
+// A subject's finishing date and margin now, and then if the ticked periods were accepted.
+fn figures(tab: BrowserTab, subject: Str) -> List<Text> {
+  tab.texts(css("dl[aria-label='{subject}'] dd > *"))
+}
+
+test "a teacher sees a plan and what it would do, and sends it with a note"
+    with scenarios, test_tabs {
+  play(() => {
+    school = school_behind()
+    tab = open_plan(school)
+    expect tab.texts(css("section h2")) == ["Your Maths", "Ravi Nair", "Anjali Das"]
+    expect listed(tab) == [
+      "Thu 4 Mar, period 2",
+      "Fri 5 Mar, period 3",
+      "Thu 11 Mar, period 2",
+      "Wed 3 Mar, period 1",
+      "Wed 10 Mar, period 1",
+    ]
+
+    expect figures(tab, "Maths") == ["Mon 12 Apr", "5 periods short", "Tue 23 Mar", "None to spare"]
+    expect figures(tab, "History") == ["Thu 18 Mar", "4 to spare", "Thu 25 Mar", "1 to spare"]
+    expect figures(tab, "Science") == ["Wed 10 Mar", "2 to spare", "Wed 24 Mar", "None to spare"]
+
+    tab.type("A note, if you like", "I was ill")
+    tab.click("Ask for 5 periods")
+    expect tab.address() == "/" and tab.texts(css(".awaited")) == ["5 requests waiting"]
+    expect school.ravi.send(Server.loan_lists.to_answer()).map(it => it.borrower.note)
+      == [some("I was ill")]
+
+    // Only a subject that's behind is offered a plan, and a lender isn't waiting for anything.
+    ravi = school.ravi.open_tab("/")
+    expect ravi.count(css(".awaited")) == 0 and not ravi.screen().contains("Plan a catch-up")
+    skip_days(3)
+    tab.reload()
+    expect tab.texts(css(".awaited")) == ["3 requests waiting"]
+  })
+}
+
+test "a plan that's out of date is refused, and replaced by a fresh one with the note kept"
+    with scenarios, test_tabs {
+  play(() => {
+    school = school_behind()
+    tab = open_plan(school)
+    tab.type("A note, if you like", "I was ill")
+    _ = school.head.send(Server.calendar.add(holiday(5)))
+    scenarios.wait(2s)
+    expect listed(tab).has("Fri 5 Mar, period 3")
+
+    tab.click("Ask for 5 periods")
+    expect tab.has_text(css(".refusal"), "Fri 5 Mar, period 3: That period is lost to Holiday.")
+    expect school.meera.send(Server.loan_lists.mine()).is_empty()
+    expect listed(tab).map(it => copy it.cut(',').0)
+      == ["Thu 4 Mar", "Thu 11 Mar", "Fri 12 Mar", "Wed 3 Mar", "Wed 10 Mar"]
+    expect tab.is_focused(css(".refusal"))
+    expect tab.value("A note, if you like") == "I was ill"
+
+    tab.click("Wed 10 Mar, period 1")
+    expect figures(tab, "Maths")[2..] == ["Mon 29 Mar", "1 period short"]
+    tab.click("Ask for 4 periods")
+    expect tab.texts(css(".awaited")) == ["4 requests waiting"]
+    expect school.anjali.send(Server.loan_lists.to_answer()).map(it => it.borrower.note)
+      == [some("I was ill")]
+  })
+}
+
+test "a plan with nothing ticked can't be sent, and a fresh one can be had"
+    with scenarios, test_tabs {
+  play(() => {
+    school = school_behind()
+    set_count(school.ravi, school.history, 12)
+    tab = open_plan(school)
+    expect tab.has_text(css(".uncovered"), "3 periods remain uncovered")
+    for day in [3, 10] { tab.click("Wed {day} Mar, period 1") }
+    expect tab.is_disabled("Ask for 0 periods")
+    expect figures(tab, "Science") == ["Wed 10 Mar", "2 to spare", "Wed 10 Mar", "2 to spare"]
+
+    set_count(school.ravi, school.history, 8)
+    scenarios.wait(2s)
+    tab.click("Plan afresh")
+    expect not tab.is_disabled("Ask for 5 periods") and tab.count(css(".uncovered")) == 0
+  })
+}
+
+test "the page says why a plan is empty, and how many periods are uncovered"
+    with scenarios, test_tabs {
+  play(() => {
+    school = small_school()
+    set_count(school.meera, school.maths, 8)
+    tab = open_plan(school)
+    expect tab.has_text(css(".uncovered"), "1 period remains uncovered")
+    expect tab.is_visible("Ravi Nair hasn't said how many periods History still needs.")
+    expect tab.count(css("main form")) == 0
   })
 }

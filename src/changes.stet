@@ -189,7 +189,8 @@ pub fn bundles_are_answered_whole(before: State, after: State, tx: Tx) -> Bool {
   after.loans.all_changes(before.loans, (_, was, saved) => {
     (some(:asked), some(loan)) = (was?.status, saved) else return true
     (:accepted | :declined, some(bundle_id)) = (loan.status, loan.bundle_id) else return true
-    after.loans.all_with_key(it => it.unanswered, bundle_id)
+    after.loans
+      .all_with_key(it => it.unanswered, bundle_id)
       .values()
       .all(other => other.slot < after.next_slot(tx.now))
   })

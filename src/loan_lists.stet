@@ -68,6 +68,14 @@ export query to_answer(user: User, http_request: http.Request, now: Now) -> List
   })
 }
 
+// The id of the borrowing subject, for each period that this teacher is waiting to hear about.
+export query awaited(user: User, db: State, now: Now) -> List<Text> {
+  access.loans_of(db, user).filter_map(((_, loan)) => {
+    is_awaited = loan.borrower.teacher_id == user.id and stage_of(db, loan, now) is :waiting
+    if is_awaited { some(copy loan.borrower.subject_id) } else { none }
+  })
+}
+
 fn cards(
   db: State,
   accounts: Members,

@@ -32,7 +32,11 @@ pub fn tell_teachers(before: State, edit after: State, edit tx: Tx) {
   }
 
   for (teacher_id, _), ids in letters {
-    LoanMail {}.add(edit tx, teacher_id, Letter { teacher_id, loan_id: ids[0], other_ids: ids[1..] })
+    LoanMail {}.add(edit tx, teacher_id, Letter {
+      teacher_id,
+      loan_id: ids[0],
+      other_ids: ids[1..],
+    })
   }
 }
 
@@ -64,7 +68,9 @@ pub fn summary(db: State, loans: [Loan], reader_id: Str) -> Text {
   var sentences = List<Text>()
   for (status, opening) in openings {
     slots = in_order.filter(loan => loan.status == status).map(loan => loan.slot)
-    if not slots.is_empty() { sentences.push("{opening} {class_name} on {slots_text(slots)}.") }
+    if not slots.is_empty() {
+      sentences.push("{opening} {class_name} on {slots_text(slots)}.")
+    }
   }
 
   cancelled = in_order.filter_map(loan => {

@@ -23,7 +23,8 @@ pub fn propose(
   now: Moment,
 ) -> Proposal {
   // Only this teacher's own requests are read, so a plan gives away nobody else's.
-  asked = db.loans.all_with_key(it => it.teacher, borrower.teacher_id)
+  asked = db.loans
+    .all_with_key(it => it.teacher, borrower.teacher_id)
     .values()
     .filter(loan => loan.borrower.teacher_id == borrower.teacher_id)
   waiting = asked.filter(loan => lending.is_waiting(db, loan, now))
@@ -85,8 +86,12 @@ fn possible_requests(
   now: Moment,
 ) -> List<Loan> {
   exam = db.exam else return []
-  schedule
-    .periods_of(db, lender.subject_id, first_slot(days_after(today(now), 1)), first_slot(exam))
+  schedule.periods_of(
+    db,
+    lender.subject_id,
+    first_slot(days_after(today(now), 1)),
+    first_slot(exam),
+  )
     .map(slot => Loan { class_id, slot, lender, borrower, status: :asked, changed_at: now })
     .filter(request => lending.conflict(db, request, now) is none)
 }

@@ -9,6 +9,7 @@ import ./progress_screen
 import ./home/home_screen
 import ./timetable_screen
 import ./loans/borrow_screen
+import ./loans/catch_up_screen
 import ./loans/loans_screen
 import ./people_screen
 import ./reset_screens

@@ -22,6 +22,7 @@ view HomeScreen(edit week: Date? = none) at "/" in Shell {
   live to_answer = await Server.loan_lists.to_answer()
   live notices = await Server.news.mine()
   live taught = await Server.progress.mine()
+  live awaited = await Server.loan_lists.awaited()
   live my_week = await Server.weeks.mine(@week)
 
   <main class="flow">
@@ -51,7 +52,8 @@ view HomeScreen(edit week: Date? = none) at "/" in Shell {
         }
         <div class="subject-cards">
           for progress in @taught key progress.subject.id {
-            <SubjectCard progress={progress} current={@current}/>
+            waiting = @awaited.count(id => id == progress.subject.id)
+            <SubjectCard progress={progress} waiting={waiting} current={@current}/>
           }
         </div>
       </section>

@@ -7,3 +7,4 @@ h3 .tinted { padding: 0.1rem 0.5rem; border-radius: var(--radius) }
 .figures div:not(:last-child) { flex: none }
 .figures dd { margin: 0; font-size: 1.1rem; font-weight: 600; font-variant-numeric: tabular-nums }
 .actions { margin-top: auto }
+.awaited { font-size: 0.875rem }

@@ -16,7 +16,7 @@ import ../subject_color { hue }
 // A count that's older than this gets a reminder.
 const stale_after_days = 14
 
-pub view SubjectCard(progress: Progress, current: Term) {
+pub view SubjectCard(progress: Progress, waiting: Int, current: Term) {
   live title = "{progress.subject.class_name} {progress.subject.name}"
   live is_exam_time = exams_have_begun(current.exam, current.today)
   var is_counting = false
@@ -28,7 +28,12 @@ pub view SubjectCard(progress: Progress, current: Term) {
       </span>
       {progress.subject.name}
     </h3>
-    <div><StandingBadge outlook={progress.outlook}/></div>
+    <div class="row">
+      <StandingBadge outlook={progress.outlook}/>
+      if waiting > 0 {
+        <a class="awaited" href="/loans">"{waiting.with_noun("request", "requests")} waiting"</a>
+      }
+    </div>
     if (progress.outlook, current.exam) is (some(outlook), some(exam)) {
       <Figures outlook={outlook}/>
       <Timeline finish={outlook.finish} today={current.today} exam={exam}/>
@@ -48,14 +53,18 @@ pub view SubjectCard(progress: Progress, current: Term) {
       >
         "Update count"
       </button>
-      <a
-        class="button"
-        class.primary={standing(progress.outlook) is :behind}
-        href="/borrow/{progress.subject.id}"
-        aria-label="Borrow for {@title}"
-      >
+      <a class="button" href="/borrow/{progress.subject.id}" aria-label="Borrow for {@title}">
         "Borrow"
       </a>
+      if standing(progress.outlook) is :behind {
+        <a
+          class="button primary"
+          href="/catch-up/{progress.subject.id}"
+          aria-label="Plan a catch-up for {@title}"
+        >
+          "Plan a catch-up"
+        </a>
+      }
     </div>
   </article>
   if @is_counting {

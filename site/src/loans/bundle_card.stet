@@ -43,9 +43,12 @@ view Answering(bundle: LoanCard) {
   fn answer(note: NoteText?) {
     (lent, borrower) = (@ticked.size, copy bundle.borrower.teacher)
     await Server.bundles.answer(bundle.id, @ticked, note)
-    if lent > 0 { toasts.show("You've lent {periods(lent)} to {borrower}.", kind: :success) }
+    if lent > 0 {
+      toasts.show("You've lent {periods(lent)} to {borrower}.", kind: :success)
+    }
   }
 
+  // allow(unchecked-edit): the note starts out blank, and the server checks each ticked period.
   <form key={bundle.id} on.submit={await answer(form)}>
     <ul class="periods" aria-label="Periods to lend">
       for period in bundle.bundled {
@@ -55,7 +58,11 @@ view Answering(bundle: LoanCard) {
               type="checkbox"
               checked={not @unticked.has(period.id)}
               on.change={
-                if checked { _ = @unticked.swap_remove(period.id) } else { @unticked.add(period.id) }
+                if checked {
+                  _ = @unticked.swap_remove(period.id)
+                } else {
+                  @unticked.add(period.id)
+                }
               }
             />
             "{slot_text(period.slot)}"
@@ -82,7 +89,9 @@ view Answering(bundle: LoanCard) {
       </button>
     </footer>
   </form>
-  if @is_declining { <DeclineDialog loan={bundle} on.close={@is_declining = false}/> }
+  if @is_declining {
+    <DeclineDialog loan={bundle} on.close={@is_declining = false}/>
+  }
 }
 
 view Withdrawing(bundle: LoanCard) {

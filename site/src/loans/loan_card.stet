@@ -140,10 +140,7 @@ pub view DeclineDialog(loan: LoanCard, on.close) {
 
   <dialog.Dialog aria-label="Decline the request" on.close={on.close()}>
     <h2>"Decline {loan.borrower.teacher}'s request"</h2>
-    <form
-      key={loan.id}
-      on.submit={await decline(form)}
-    >
+    <form key={loan.id} on.submit={await decline(form)}>
       <Field
         label="A note, if you like"
         name="note"
