@@ -34,8 +34,8 @@ ul.periods {
   padding: 0;
   list-style: none;
 }
-ul.periods li { display: flex; align-items: center; justify-content: space-between; margin: 0 }
-ul.periods label { flex: 1; align-items: center; min-height: 2.5rem }
+ul.periods li { display: flex; align-items: center; gap: 0.75rem; min-height: 2.5rem; margin: 0 }
+ul.periods label { flex: 1; padding-block: 0.5rem }
 
 /* Signing in */
 .welcome {

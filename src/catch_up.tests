@@ -1,12 +1,15 @@
 import calls { Edit }
 import test_tabs { BrowserTab, css }
 import server/scenarios
+import ../share/names { NoteText }
 import ../share/school_time { march, slot }
+import ./bundles { lend, send_plan }
 import ./calendar { holiday }
 import ./loans { Wish, anjali_asks, meera_asks }
 import ./main { play }
 import ./people { id_of }
 import ./school { School, assign, set_count, skip_days, small_school }
+import ./subjects { Details }
 import ./weekly { Cell }
 import ./loan_lists
 import ./term
@@ -256,5 +259,55 @@ test "the page says why a plan is empty, and how many periods are uncovered"
     expect tab.has_text(css(".uncovered"), "1 period remains uncovered")
     expect tab.is_visible("Ravi Nair hasn't said how many periods History still needs.")
     expect tab.count(css("main form")) == 0
+  })
+}
+
+test "a colleague with two subjects is listed once, and gets a bundle for each"
+    with scenarios, test_tabs {
+  play(() => {
+    school = school_behind()
+    was = Details { name: "Science", teacher_id: id_of(school.head, "Anjali") }
+    now = Details { ..was, teacher_id: id_of(school.head, "Ravi") }
+    _ = school.head.send(Server.subjects.update(school.science, Edit.of(was, now)))
+    tab = open_plan(school)
+    expect tab.texts(css("section h2")) == ["Your Maths", "Ravi Nair"]
+    expect tab.texts(css(".periods small"))
+      == ["Science", "History", "History", "Science", "History"]
+    tab.click("Ask for 5 periods")
+    expect school.ravi.send(Server.loan_lists.to_answer()).map(it => it.bundled.size) == [2, 3]
+  })
+}
+
+test "a plan, its bundles and their notices fit a phone, with the longest names"
+    with scenarios, test_tabs {
+  set_time_limit(120s)
+  play(() => {
+    school = school_behind()
+    for (teacher, name) in [(school.meera, "Meera Iyer"), (school.ravi, "Ravi Nair")] {
+      _ = teacher.send(Server.account.rename(Edit.of(name, "W".repeat(100))))
+    }
+
+    for i, subject in school.head.send(Server.subjects.of_class(school.class_a)).subjects {
+      was = Details { name: subject.name, teacher_id: subject.teacher_id }
+      renamed = Details { ..was, name: "{"W".repeat(39)}{i}" }
+      _ = school.head.send(Server.subjects.update(subject.id, Edit.of(was, renamed)))
+    }
+
+    (meera, ravi) =
+      (school.meera.open_tab("/catch-up/{school.maths}"), school.ravi.open_tab("/loans"))
+    for tab in [meera, ravi] { tab.resize(360, 740) }
+    expect listed(meera).size == 5 and not meera.overflows_horizontally(css("html, main, section"))
+
+    send_plan(school, note: NoteText("W".repeat(300)))
+    for tab in [meera, ravi] {
+      tab.visit("/loans")
+      expect tab.count(css(".bundle")) > 0
+      expect not tab.overflows_horizontally(css("html, .bundle"))
+    }
+
+    lend(school.ravi, [4])
+    meera.visit("/")
+    expect meera.count(css(".notices p")) == 1
+    expect not meera.overflows_horizontally(css(".notices, .subject .actions"))
   })
 }

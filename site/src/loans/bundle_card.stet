@@ -100,7 +100,7 @@ view Withdrawing(bundle: LoanCard) {
       <li>
         <span>"{slot_text(period.slot)}"</span>
         <button
-          class="ghost small"
+          class="small"
           aria-label="Withdraw {bundle.class_name} on {slot_text(period.slot)}"
           on.click={await Server.loans.withdraw(period.id)}
         >
