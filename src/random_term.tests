@@ -9,7 +9,9 @@ import ../share/loan_status { Status }
 import ../share/lost_days { LostDays }
 import ../share/outlook { Finish, Outlook, PeriodCount }
 import ../share/school_time { Bells, Slot, days_after, march, moment }
+import ./bundles
 import ./calendar
+import ./catch_up { Pick }
 import ./dry_runs { Proposal }
 import ./lending
 import ./loans { Wish }
@@ -37,6 +39,7 @@ type Weekday = Int where 1 <= it <= 6
 type Choice = Int where 0 <= it < 12
 type FromExam = Int where -2 <= it <= 2
 type Teacher = Int where 0 <= it < 3
+type Short = Int where 1 <= it <= 5
 type HalfHours = Int where 0 <= it <= 8
 
 // A subject stands for its class where a step needs one. A count is given as how many it leaves
@@ -45,6 +48,10 @@ type Step =
   | borrow(Borrowing)
   | ask(borrower: Subject, Ahead)
   | act(Action, Choice)
+  | plan(Subject, Short)
+  | send(Ticks)
+  | answer(Choice, Ticks)
+  | withdraw_bundle(Choice)
   | count(Subject, Spare)
   | lose(Closing)
   | reopen(Choice)
@@ -59,13 +66,17 @@ type Step =
 
 type Action = accept | decline | withdraw | give_back
 
+// The periods to untick, by their place in the list. A place may be past its end.
+data Ticks { unticked: (Choice, Choice) }
+
 // It begins up to three days ago, and is for the whole school if it has no subject.
 data Closing { subject: Subject?, ahead: Ahead, is_two_days: Bool, hours: (Hour, Hour) }
 
 // With `is_chained`, the lender then tries to borrow the other class in the period that they lent.
 data Borrowing { borrower: Subject, ahead: Ahead, is_chained: Bool }
 
-// `warned` is how many loans the page would have said that the latest change cancels.
+// `warned` is how many loans the page would have said that the latest change cancels. `on_screen`
+// has the plan that was last looked at, which may be out of date by the time that it's sent.
 type Term {
   db: State,
   accounts: Members,  // with nobody disabled
@@ -74,6 +85,7 @@ type Term {
   subject_ids: List<Text>,
   changes: Int = 0,
   warned: Int = 0,
+  on_screen: List<(Deal, Pick)> = [],
 }
 
 // Three teachers each take both classes. Those have two or three periods a day, so most periods
@@ -145,18 +157,22 @@ fn Term.sets_up<E>(edit self, proposal: Proposal, change: fn(edit State, edit Tx
 
 // ## Loans
 
+fn Term.is_new_request(self, deal: Deal) -> Bool {
+  is_repeat = @model.deals.any(other => {
+    other.lesson == deal.lesson
+      and other.stage is :asked
+      and @model.teachers[other.borrower] == deal.asked_by
+  })
+
+  @model.teachers[deal.lender] != deal.asked_by and not is_repeat
+}
+
 // Returns whether a request was made.
 fn Term.ask(edit self, borrower: Int, lesson: Lesson) -> Bool {
   lender = @model.owner(lesson) else return false
   teacher_id = copy @model.teachers[borrower]
   var deal = Deal { id: "", lesson, lender, borrower, asked_by: teacher_id, stage: :asked }
-  is_repeat = @model.deals.any(other => {
-    other.lesson == lesson
-      and other.stage is :asked
-      and @model.teachers[other.borrower] == teacher_id
-  })
-
-  is_allowed = @model.teachers[lender] != teacher_id and not is_repeat and @model.may_go_ahead(deal)
+  is_allowed = @is_new_request(deal) and @model.may_go_ahead(deal)
   wish = Wish {
     borrower_id: @subject_ids[borrower],
     lender_id: @subject_ids[lender],
@@ -190,9 +206,10 @@ table Action.stages(self) -> (Stage, Stage) {
 fn Term.act(edit self, action: Action, position: Int) {
   (deal, (from, to)) = (copy @model.deals[position], action.stages())
   is_allowed = deal.stage == from and @model.is_to_come(deal.lesson) and match action {
-    :accept => @model.may_go_ahead(deal)
+    :accept => deal.bundle is none and @model.may_go_ahead(deal)
+    :decline => deal.bundle is none
     :give_back => not @model.has_other_class(deal.lender, deal.lesson)
-    :decline | :withdraw => true
+    :withdraw => true
   }
 
   subject = if action is :accept | :decline { deal.lender } else { deal.borrower }
@@ -229,6 +246,124 @@ fn Term.borrow(edit self, borrowing: Borrowing) {
   if borrowing.is_chained and @ask((lender + 3) % 6, Lesson { ..lesson, class: 1 - lesson.class }) {
     @act(:accept, @model.deals.size - 1)
   }
+}
+
+// ## Plans and bundles
+
+fn Ticks.of<T: Copy>(self, listed: [T]) -> List<T> {
+  places = List.filled_by(listed.size, i => i)
+  places.filter(i => i != @unticked.0 and i != @unticked.1).map(i => copy listed[i])
+}
+
+const all_ticked = Ticks { unticked: (11, 11) }
+
+// Puts a subject behind, and looks at its plan.
+fn Term.plan(edit self, subject: Int, short: Int) {
+  @count(subject, -short)
+  @settle()
+  user = backend.fake_user(@model.teachers[subject])
+  accounts = with_disabled(@accounts, @model.disabled)
+  if @model.disabled.has(user.id) { return }
+
+  shown = catch_up.plan_for(@db, accounts, user, @subject_ids[subject], @now())
+  (deals, uncovered) = @model.plan(subject)
+  @on_screen = deals.map(deal => {
+    (lender_id, teacher_id) = (@subject_ids[deal.lender], @model.teachers[deal.lender])
+    (copy deal, Pick { slot: slot_of(deal.lesson), lender_id, teacher_id })
+  })
+
+  expect shown.picks == @on_screen.map(it => copy it.1) and shown.uncovered == uncovered
+  expect shown.picks.is_empty() != shown.why_empty.is_empty()
+  if deals.is_empty() { return }
+
+  // A class has only two lenders, so these are all the orders.
+  preview = catch_up.preview_for(@db, accounts, user, @subject_ids[subject], shown.picks, @now())
+  for is_reversed in [false, true] {
+    var tried = copy self
+    sent = tried.send(all_ticked)
+    for bundle in if is_reversed { sent.reversed() } else { sent } {
+      expect tried.answer(bundle, all_ticked)
+    }
+
+    expect tried.model.spare(subject) == (@model.spare(subject) else 0) + deals.size
+    for (id, shift) in preview.shifts {
+      expect shift.after == outlook_in(tried.model, @subject_ids.find(id) else panic("it's gone"))
+    }
+  }
+}
+
+// Sends what's on the screen as its subject's present teacher, and returns the bundles' ids.
+fn Term.send(edit self, ticks: Ticks) -> List<Text> {
+  borrower = @on_screen.first()?.0.borrower else return []
+  (ticked, teacher_id) = (ticks.of(@on_screen), copy @model.teachers[borrower])
+  deals = ticked.map(((deal, pick)) => Deal {
+    ..deal,
+    asked_by: teacher_id,
+    is_void: (pick.lender_id, pick.teacher_id)
+      != (@subject_ids[deal.lender], @model.teachers[deal.lender]),
+  })
+
+  is_allowed = not deals.is_empty()
+    and deals.all(deal => @is_new_request(deal))
+    and @model.may_all_go_ahead(deals)
+  (user, id, before) = (backend.fake_user(teacher_id), copy @subject_ids[borrower], copy @db)
+  expect is_allowed == @saves(teacher_id, (edit db, edit tx) => {
+    bundles.send(user, edit db, edit tx, id, ticked.map(it => copy it.1), none)
+  })
+
+  if not is_allowed { return [] }
+  made = @db.loans.all().to_list().filter(row => not before.loans.has(row.0))
+  var bundle_ids = Map<Int, Text>()  // by lender
+  for deal in deals {
+    (loan_id, loan) =
+      made.first_where(row => row.1.slot == slot_of(deal.lesson)) else panic("it wasn't saved")
+    bundle = loan.bundle_id else panic("it's in no bundle")
+    expect bundle_ids.get_or_insert(deal.lender, bundle) == bundle
+    @model.deals.push(Deal { ..deal, id: loan_id, bundle })
+  }
+
+  expect Set.of(bundle_ids.values()).size == bundle_ids.size
+  @settle()
+  bundle_ids.values()
+}
+
+// Returns whether the answer was saved.
+fn Term.answer(edit self, bundle: Str, ticks: Ticks) -> Bool {
+  waiting = @model.waiting_in(bundle).map(i => @model.deals[i])
+  (ticked, lender) = (ticks.of(waiting), copy @model.teachers[@deal_in(bundle).lender])
+  is_allowed = not waiting.is_empty() and @model.may_all_go_ahead(ticked)
+  expect is_allowed == @saves(lender, (edit db, edit tx) => {
+    bundles.answer(edit db, edit tx, bundle, ticked.reversed().map(deal => copy deal.id), none)
+  })
+
+  if not is_allowed { return false }
+  @model.deals.retain(deal => not waiting.has(deal))
+  for deal in waiting {
+    @model.deals.push(Deal { ..deal, stage: if ticked.has(deal) { :accepted } else { :declined } })
+  }
+
+  @settle()
+  true
+}
+
+fn Term.withdraw_bundle(edit self, bundle: Str) {
+  (waiting, borrower) = (@model.waiting_in(bundle), copy @deal_in(bundle).asked_by)
+  expect waiting.is_empty()
+    != @saves(borrower, (edit db, edit tx) => { bundles.withdraw(edit db, edit tx, bundle) })
+
+  for i in waiting { @model.deals[i].stage = :withdrawn }
+}
+
+fn Term.deal_in(self, bundle: Str) -> Deal {
+  @model.deals.first_where(deal => deal.bundle == bundle) else panic("there's no such bundle")
+}
+
+// Picks a bundle that's unanswered, even if its periods have begun, or now and then any.
+fn Term.some_bundle(self, choice: Int) -> Text? {
+  ids = @model.deals
+    .filter(it => choice >= 10 or it.stage is :asked)
+    .filter_map(it => copy it.bundle)
+  if ids.is_empty() { none } else { ids[choice % ids.size] }
 }
 
 // ## Counts, and the principal's changes
@@ -369,6 +504,10 @@ fn Term.take_step(edit self, step: Step) {
     :borrow(borrowing) => @borrow(borrowing)
     :ask(borrower, ahead) => _ = @ask_from(borrower, ahead)
     :act(action, choice) => @act_on_one(action, choice)
+    :plan(subject, short) => @plan(subject, short)
+    :send(ticks) => _ = @send(ticks)
+    :answer(choice, ticks) => if @some_bundle(choice) is some(id) { _ = @answer(id, ticks) }
+    :withdraw_bundle(choice) => if @some_bundle(choice) is some(id) { @withdraw_bundle(id) }
     :count(subject, spare) => @count(subject, spare)
     :lose(closing) => @lose(closing)
     :reopen(choice) => @reopen(choice)
@@ -521,5 +660,36 @@ test "whatever happens around the exams, only counts for the next ones let a sub
   for (borrowing, step) in next_term {
     played.take_step(:borrow(borrowing))
     played.take_step(step)
+  }
+}
+
+// Few of those terms send a plan. Here anything may happen between planning, sending and answering.
+data Round { subject: Subject, short: Short, ticks: [Ticks; 2], choice: Choice, steps: [Step; 3] }
+
+test "whatever happens around a catch-up, every plan and answer matches the model" (
+  requests: [(Subject, Ahead); 3],
+  rounds: [Round; 5],
+) {
+  set_time_limit(120s)
+  var played = new_term()
+  for subject in 0..6 { played.take_step(:count(subject, 2)) }
+  for (borrower, ahead) in requests { played.take_step(:ask(borrower, ahead)) }
+  for Round { subject, short, ticks, choice, steps } in rounds {
+    for colleague in [(subject + 1) % 3, (subject + 2) % 3] {
+      if (choice + colleague) % 3 == 0 { continue }
+      played.count(3 * class_of(subject) + colleague, 2 + choice % 3)
+      played.settle()
+    }
+
+    for step in [
+      Step.plan(subject, short),
+      steps[0],
+      :send(ticks[0]),
+      steps[1],
+      :answer(choice, ticks[1]),
+      steps[2],
+    ] {
+      played.take_step(step)
+    }
   }
 }

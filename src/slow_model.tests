@@ -17,6 +17,7 @@ pub data Deal {
   borrower: Int,
   asked_by: Text,
   stage: Stage,
+  bundle: Text? = none,
   is_void: Bool = false,
   is_borrower_removed: Bool = false,
 }
@@ -273,4 +274,60 @@ pub fn Model.settle(edit self) {
       @deals[i].stage = :cancelled
     }
   }
+}
+
+// ## Catching up
+
+// The deals that the plan for this subject would ask for, in date order, and how many it lacks.
+pub fn Model.plan(self, borrower: Int) -> (List<Deal>, Int) {
+  (teacher, class) = (@teachers[borrower], class_of(borrower))
+  waiting = @deals_at(:asked).map(i => @deals[i]).filter(deal => deal.asked_by == teacher)
+  var wanted = -(@spare(borrower) else 0)
+  for lender in 3 * class..3 * class + 3 {
+    if @disabled.has(@teachers[lender]) { continue }
+    asked = waiting.count(deal => deal.borrower == borrower and deal.lender == lender)
+    wanted -= min(asked, max(0, @spare(lender) else 0))
+  }
+
+  if wanted <= 0 { return ([], 0) }
+  askable = lessons_of_days(class, @today + 1, @exam - 1).filter_map(lesson => {
+    lender = try @owner(lesson)
+    deal = Deal { id: "", lesson, lender, borrower, asked_by: teacher, stage: :asked }
+    is_skipped = @teachers[lender] == teacher
+      or @deals.any(it => it.stage is :declined and it.asked_by == teacher and it.lesson == lesson)
+      or waiting.any(it => (it.lesson.day, it.lesson.hour) == (lesson.day, lesson.hour))
+    if is_skipped or not @may_go_ahead(deal) { none } else { some(deal) }
+  })
+
+  borrowed = @deals_at(:accepted).map(i => @deals[i])
+  var chosen = List<Deal>()
+  for _ in 0..wanted {
+    extra = (borrowed + waiting + chosen).filter(deal => deal.borrower == borrower)
+    ranked = askable.filter(deal => not chosen.has(deal)).map(deal => {
+      left = (@spare(deal.lender) else 0) - (waiting + chosen).count(it => it.lender == deal.lender)
+      (extra.count(it => it.lesson.day == deal.lesson.day), left, copy deal)
+    })
+
+    // `askable` is in date order, and the sort keeps that among equals.
+    best = ranked.filter(it => it.1 > 0).sorted_by(it => (it.0, -it.1))
+    if best.first() is some(first) { chosen.push(first.2) }
+  }
+
+  (askable.filter(deal => chosen.has(deal)), wanted - chosen.size)
+}
+
+// Whether these deals could all be accepted, one after another.
+pub fn Model.may_all_go_ahead(self, deals: [Deal]) -> Bool {
+  var after = copy self
+  for deal in deals {
+    if not after.may_go_ahead(deal) { return false }
+    after.deals.push(Deal { ..deal, stage: :accepted })
+  }
+
+  true
+}
+
+// The positions of a bundle's deals that are still waiting, in date order.
+pub fn Model.waiting_in(self, bundle: Str) -> List<Int> {
+  @deals_at(:asked).filter(i => @deals[i].bundle == bundle)
 }
