@@ -62,15 +62,30 @@ pub fn loan_as_borrower(db: State, user_id: Str, id: Str) -> Loan {
   loan
 }
 
-// The ids of a bundle's periods that are still waiting. A stranger is told just what its teachers
-// are once it's answered.
-pub fn waiting_in_bundle(db: State, user_id: Str, bundle_id: Str, now: Moment) -> List<Text> {
-  waiting = lending.waiting_in_bundle(db, bundle_id, now)
-  if waiting.is_empty() or waiting.any(((_, loan)) => not is_party(loan, user_id)) {
-    fail calls.not_found("None of those periods is waiting any more.")
+// A bundle's periods that are still waiting, with their ids. A stranger is told just what its
+// teachers are once it's answered.
+fn own_bundle(db: State, user_id: Str, id: Str, now: Moment) -> List<(Text, Loan)> {
+  waiting = lending.waiting_in_bundle(db, id, now)
+  if not waiting.is_empty() and waiting.all(((_, loan)) => is_party(loan, user_id)) { return waiting }
+  fail calls.not_found("None of those periods is waiting any more.")
+}
+
+pub fn bundle_as_lender(db: State, user_id: Str, id: Str, now: Moment) -> List<(Text, Loan)> {
+  waiting = own_bundle(db, user_id, id, now)
+  if waiting.any(((_, loan)) => loan.lender.teacher_id != user_id) {
+    fail calls.forbidden("Only the periods' own teacher can answer that.")
   }
 
-  waiting.map(((id, _)) => copy id)
+  waiting
+}
+
+pub fn bundle_as_borrower(db: State, user_id: Str, id: Str, now: Moment) -> List<(Text, Loan)> {
+  waiting = own_bundle(db, user_id, id, now)
+  if waiting.any(((_, loan)) => loan.borrower.teacher_id != user_id) {
+    fail calls.forbidden("Only the teacher who asked for the periods can do that.")
+  }
+
+  waiting
 }
 
 // A teacher sees every request that they've made or been sent.

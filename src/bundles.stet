@@ -15,6 +15,7 @@ import ./loan_text
 import ./loans
 import ./projection
 import ./rows { Loan, Party }
+import ./schedule
 import ./state { State, database }
 
 // A refusal has the code "plan_is_stale" if a fresh plan would get past it.
@@ -33,7 +34,18 @@ export mutation send(
   }
 
   var bundle_ids = Map<Text, Text>()  // by the lending subject's id
+  prove every request in requests {
+    request.status == :asked and request.slot >= db.next_slot(tx.now)
+  }
+
   for request in requests {
+    invariant every id: Text {
+      db.loans.row(id) == (old db).loans.row(id)
+        or (db.loans.row(id) is some(loan)
+          and loan.status == :asked
+          and loan.slot >= db.next_slot(tx.now))
+    }
+
     bundle_id = copy bundle_ids.get_or_insert(request.lender.subject_id, tx.new_id())
     id = tx.new_id()
     db.loans.insert(id, Loan { ..request, bundle_id })
@@ -54,8 +66,15 @@ export mutation answer(
     fail calls.invalid(problem)
   }
 
-  for id in access.waiting_in_bundle(db, tx.user_id, bundle_id, tx.now) {
-    request = access.loan_as_lender(db, tx.user_id, id)
+  for (id, request) in access.bundle_as_lender(db, tx.user_id, bundle_id, tx.now) {
+    invariant every it: Text {
+      db.loans.row(it) == (old db).loans.row(it)
+        or (db.loans.row(it) is some(loan)
+          and loan.slot >= db.next_slot(tx.now)
+          and (loan.status != :accepted
+            or schedule.loan_of(old db, loan.class_id, loan.slot) is none))
+    }
+
     status: Status = if ticked.has(id) { :accepted } else { :declined }
     db.loans.put(id, Loan { ..request, status, changed_at: tx.now })
     if status is :declined { loans.save_note(edit db, tx, id, note) }
@@ -64,8 +83,14 @@ export mutation answer(
 
 // To withdraw just one of its periods, call `loans.withdraw`.
 export mutation withdraw(edit db: State, edit tx: Tx, bundle_id: Text) {
-  for id in access.waiting_in_bundle(db, tx.user_id, bundle_id, tx.now) {
-    request = access.loan_as_borrower(db, tx.user_id, id)
+  for (id, request) in access.bundle_as_borrower(db, tx.user_id, bundle_id, tx.now) {
+    invariant every it: Text {
+      db.loans.row(it) == (old db).loans.row(it)
+        or (db.loans.row(it) is some(loan)
+          and loan.status == :withdrawn
+          and loan.slot >= db.next_slot(tx.now))
+    }
+
     db.loans.put(id, Loan { ..request, status: :withdrawn, changed_at: tx.now })
   }
 }
@@ -152,19 +177,18 @@ pub fn problem_with_asking(
   reader_id: Str,
   now: Moment,
 ) -> Text? {
-  (repeats, fresh) = (
-    requests.filter(it => loans.is_repeat(db, it)),
-    requests.filter(it => not loans.is_repeat(db, it)),
-  )
+  claim if result is none { lending.can_lend_together(db, accounts, requests, now) }
 
-  problem = problem_with(db, accounts, fresh, reader_id, now)
-  if repeats.is_empty() { return problem }
+  repeats = requests.filter(it => loans.is_repeat(db, it))
+  if repeats.is_empty() { return problem_with(db, accounts, requests, reader_id, now) }
   repeated = "You've already asked for {slots_text(repeats.map(it => it.slot))}."
-  if problem is some(other) { "{repeated} {other}" } else { repeated }
+  rest = requests.filter(it => not loans.is_repeat(db, it))
+  other = problem_with(db, accounts, rest, reader_id, now) else return repeated
+  "{repeated} {other}"
 }
 
 // Tells `reader_id` which of these requests can't be lent together now, and why. It's none if they
-// all can. They're for different periods of one class, so only a lender's margin is shared.
+// all can.
 fn problem_with(
   db: State,
   accounts: Members,
@@ -172,6 +196,9 @@ fn problem_with(
   reader_id: Str,
   now: Moment,
 ) -> Text? {
+  claim (result is none) == lending.can_lend_together(db, accounts, requests, now)
+
+  if lending.can_lend_together(db, accounts, requests, now) { return none }
   var blocked = List<(Loan, Obstacle)>(), by_lender = Map<Party, List<Loan>>()
   for request in requests {
     match lending.conflict(db, request, now) {
@@ -187,7 +214,6 @@ fn problem_with(
     }
   }
 
-  if problems.is_empty() { return none }
   problems.map(((slots, why)) => "{slots_text(slots)}: {why}").join(" ")
 }
 

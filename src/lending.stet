@@ -72,6 +72,10 @@ pub fn is_waiting(db: State, loan: Loan, now: Moment) -> Bool {
 }
 
 pub fn waiting_in_bundle(db: State, bundle_id: Str, now: Moment) -> List<(Text, Loan)> {
+  claim every (id, loan) in result {
+    db.loans.row(id) == loan and loan.status == :asked and loan.slot >= db.next_slot(now)
+  }
+
   unanswered = db.loans.all_with_key(it => it.unanswered, bundle_id).to_list()
   unanswered.filter(((_, loan)) => is_waiting(db, loan, now))
 }
@@ -91,13 +95,65 @@ pub fn open_loans(db: State, now: Moment) -> List<(Text, Loan)> {
   db.loans.all_by(it => it.open).from(db.next_slot(now).rank()).to_list()
 }
 
-// A request that the lender can't spare stays open, since they may yet lower their count.
-fn reason_to_cancel(db: State, loan: Loan, now: Moment) -> Obstacle? {
-  if loan.status == :accepted { obstacle(db, loan, now) } else { conflict(db, loan, now) }
+// A request that the lender can't spare stays open, since they may yet lower their count. Every
+// change asks this, so it projects each lender just once, however many periods they've lent.
+pub fn all_loans_stand(db: State, now: Moment) -> Bool {
+  claim if result {
+    every id: Text {
+      if db.loans.row(id) is some(loan)
+          and loan.status.is_open()
+          and loan.slot >= db.next_slot(now) {
+        stands(db, loan, now)
+      }
+    }
+  }
+
+  open = open_loans(db, now)
+  var on_time = Set<Text>()
+  for done, (_, loan) in open {
+    invariant every id in on_time { is_on_time(db, id, now) }
+    invariant every (_, it) in open[..done] { stands(db, it, now) }
+
+    if conflict(db, loan, now) is not none { return false }
+    if loan.status != :accepted or on_time.has(loan.lender.subject_id) { continue }
+    if not can_spare(db, loan.lender.subject_id, 0, now) { return false }
+    on_time.add(loan.lender.subject_id)
+  }
+
+  true
 }
 
-pub fn all_loans_stand(db: State, now: Moment) -> Bool {
-  open_loans(db, now).all(((_, loan)) => reason_to_cancel(db, loan, now) is none)
+spec fn stands(db: State, loan: Loan, now: Moment) -> Bool {
+  conflict(db, loan, now) returns _
+    and conflict(db, loan, now) is none
+    and (loan.status != :accepted or is_on_time(db, loan.lender.subject_id, now))
+}
+
+spec fn is_on_time(db: State, subject_id: Str, now: Moment) -> Bool {
+  projection.outlook(db, subject_id, now) returns _
+    and projection.outlook(db, subject_id, now) is some(outlook)
+    and outlook.spare() >= 0
+}
+
+// Whether these requests could all be accepted now, counting one another. They have to be for
+// different periods of one class, so that all they compete for is their lenders' spare periods.
+pub fn can_lend_together(db: State, accounts: Members, requests: [Loan], now: Moment) -> Bool {
+  requests.all(it => conflict(db, it, now) is none and disabled_party(accounts, it) is none)
+    and lenders_of(requests).all(id => {
+      can_spare(db, id, requests.count(it => it.lender.subject_id == id), now)
+    })
+}
+
+// The ids of the lending subjects, each once.
+fn lenders_of(loans: [Loan]) -> List<Text> {
+  claim every loan in loans { result.has(loan.lender.subject_id) }
+  claim every id in result { loans.any(loan => loan.lender.subject_id == id) }
+
+  Set.of(loans.map(loan => copy loan.lender.subject_id)).keys()
+}
+
+fn can_spare(db: State, subject_id: Str, periods: Int, now: Moment) -> Bool {
+  projection.outlook(db, subject_id, now) is some(outlook) and outlook.spare() >= periods
 }
 
 // A loan whose period has begun can't be cancelled. This finds one on the days of `lost` whose

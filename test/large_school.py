@@ -1,9 +1,13 @@
 #!/usr/bin/env python3
 """Runs a very large school through the built server: 40 classes with full weeks, a year until the
-exam, and 200 loans. Then it brings the exam forward, which cancels them all in one change."""
+exam, and 200 loans. Then three subjects each catch up by 50 periods, and a fourth by as many as a
+count allows. Last it brings the exam forward, which cancels every loan in one change.
+
+An argument says in how many classes a subject catches up, in place of four."""
 import datetime, http.client, json, os, re, subprocess, sys, time, uuid
 
 CLASSES, SUBJECTS, PERIODS = 40, 10, 10
+CATCH_UPS = int(sys.argv[1]) if sys.argv[1:] else 4
 PORT = int(os.environ["PORT"])
 PASSWORD = "a-long-password"
 slowest = {}
@@ -94,6 +98,55 @@ def lend(teachers, subject_ids, day):
         teachers[subject_ids.index(lender_id)].call("loans/accept", id=loan_id)
 
 
+def set_count(teacher, subject_id, spare):
+    """Gives the count that leaves that many periods spare, or else the largest that's allowed."""
+    own = next(it for it in teacher.call("progress/mine") if it["subject"]["id"] == subject_id)
+    needed = {"was": own["outlook"]["needed"], "now": min(999, own["outlook"]["available"] - spare)}
+    teacher.call("progress/set_count", subject_id=subject_id, needed=needed)
+
+
+def catch_up(teachers, subject_ids):
+    """The first subject sends its plan, which is accepted in full. Returns how many periods it had."""
+    borrower, subject_id = teachers[0], subject_ids[0]
+    plan = borrower.call("catch_up/plan", subject_id=subject_id)
+    preview = borrower.call("catch_up/preview", subject_id=subject_id, ticked=plan["picks"])
+    assert plan["uncovered"] == 0 and not preview.get("problem")
+    borrower.call("bundles/send", subject_id=subject_id, picks=plan["picks"], note="x" * 300)
+    borrower.call("loan_lists/mine")
+    for subject in plan["lenders"]:
+        lender = teachers[subject_ids.index(subject["id"])]
+        [card] = lender.call("loan_lists/to_answer")
+        ticked = [period["id"] for period in card["bundled"]]
+        assert lender.call("bundles/preview", bundle_id=card["id"], ticked=ticked)["effect"]
+        lender.call("bundles/answer", bundle_id=card["id"], ticked=ticked, note=None)
+    borrower.call("news/mine")
+    return len(plan["picks"])
+
+
+def catch_up_in(classes):
+    """Takes each class's teachers and subjects, and returns how many periods were lent."""
+    for teachers, subject_ids in classes[:-2]:
+        set_count(teachers[0], subject_ids[0], -50)
+        assert catch_up(teachers, subject_ids) == 50
+
+    # In this class, one bundle has all 50.
+    teachers, subject_ids = classes[-2]
+    set_count(teachers[5], subject_ids[5], 200)
+    set_count(teachers[0], subject_ids[0], -50)
+    assert len(teachers[0].call("catch_up/plan", subject_id=subject_ids[0])["lenders"]) == 1
+    assert catch_up(teachers, subject_ids) == 50
+    for route in ["catch_up/plan", "catch_up/preview", "bundles/send", "bundles/answer"]:
+        assert slowest[route] < 2, route
+
+    teachers, subject_ids = classes[-1]
+    for teacher, subject_id in zip(teachers[1:], subject_ids[1:]):
+        set_count(teacher, subject_id, 200)
+    set_count(teachers[0], subject_ids[0], -999)
+    largest = catch_up(teachers, subject_ids)
+    assert largest > 600
+    return (len(classes) - 1) * 50 + largest
+
+
 def run_school():
     head = signed_in("principal@example.com")
     term = head.call("term/current")
@@ -118,10 +171,13 @@ def run_school():
     for route in ["progress/mine", "weeks/mine", "loan_lists/mine", "loan_lists/to_answer"]:
         teachers[0].call(route)
 
+    behind = [(teachers[team], ids) for team, ids in zip(teams, classes)][-CATCH_UPS:]
+    lent = CLASSES * 5 + catch_up_in(behind)
+
     head.call("people/set_disabled", id=teacher_ids[1], is_disabled=True)
     choices = teachers[0].call("borrowing/choices", subject_id=classes[0][0], day=None)
     assert "lender_disabled" in json.dumps(choices["offers"])
-    assert len(head.call("loan_lists/register")) == CLASSES * 5
+    assert len(head.call("loan_lists/register")) == lent
 
     assert head.call("dry_runs/counts_cleared", exam=today + datetime.timedelta(90)) == 0
     head.call("term/set_exam", exam={"was": exam, "now": today + datetime.timedelta(90)})
