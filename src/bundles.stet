@@ -34,10 +34,6 @@ export mutation send(
   }
 
   var bundle_ids = Map<Text, Text>()  // by the lending subject's id
-  prove every request in requests {
-    request.status == :asked and request.slot >= db.next_slot(tx.now)
-  }
-
   for request in requests {
     invariant every id: Text {
       db.loans.row(id) == (old db).loans.row(id)
@@ -66,19 +62,25 @@ export mutation answer(
     fail calls.invalid(problem)
   }
 
-  for (id, request) in access.bundle_as_lender(db, tx.user_id, bundle_id, tx.now) {
+  waiting = access.bundle_as_lender(db, tx.user_id, bundle_id, tx.now)
+  for done, (id, request) in waiting {
+    invariant every (it, _) in waiting[..done] { db.loans.row(it)?.status != :asked }
     invariant every it: Text {
       db.loans.row(it) == (old db).loans.row(it)
         or (db.loans.row(it) is some(loan)
+          and loan.bundle_id == bundle_id
           and loan.slot >= db.next_slot(tx.now)
-          and (loan.status != :accepted
-            or schedule.loan_of(old db, loan.class_id, loan.slot) is none))
+          and (loan.status == :declined or (loan.status == :accepted and was_free(old db, tx.members, loan))))
     }
 
     status: Status = if ticked.has(id) { :accepted } else { :declined }
     db.loans.put(id, Loan { ..request, status, changed_at: tx.now })
     if status is :declined { loans.save_note(edit db, tx, id, note) }
   }
+}
+
+spec fn was_free(before: State, accounts: Members, loan: Loan) -> Bool {
+  schedule.loan_of(before, loan.class_id, loan.slot) is none and lending.disabled_party(accounts, loan) is none
 }
 
 // To withdraw just one of its periods, call `loans.withdraw`.

@@ -73,7 +73,13 @@ pub fn is_waiting(db: State, loan: Loan, now: Moment) -> Bool {
 
 pub fn waiting_in_bundle(db: State, bundle_id: Str, now: Moment) -> List<(Text, Loan)> {
   claim every (id, loan) in result {
-    db.loans.row(id) == loan and loan.status == :asked and loan.slot >= db.next_slot(now)
+    db.loans.row(id) == loan and loan.bundle_id == bundle_id and is_waiting(db, loan, now)
+  }
+
+  claim every id: Text {
+    if db.loans.row(id) is some(loan) and loan.bundle_id == bundle_id and is_waiting(db, loan, now) {
+      result.has((id, loan))
+    }
   }
 
   unanswered = db.loans.all_with_key(it => it.unanswered, bundle_id).to_list()

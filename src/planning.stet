@@ -22,6 +22,16 @@ pub fn propose(
   borrower: Party,
   now: Moment,
 ) -> Proposal {
+  // Nothing is in the way of any period, and no subject is asked for more than it can spare.
+  claim result.requests.all_distinct(request => request.slot)
+  claim every request in result.requests {
+    lending.conflict(db, request, now) is none and accounts.get(request.lender.teacher_id)?.disabled != true
+  }
+  claim every request in result.requests {
+    projection.outlook(db, request.lender.subject_id, now) is some(outlook)
+      and result.requests.count(it => it.lender.subject_id == request.lender.subject_id) <= outlook.spare()
+  }
+
   // Only this teacher's own requests are read, so a plan gives away nobody else's.
   asked = db.loans
     .all_with_key(it => it.teacher, borrower.teacher_id)
@@ -53,8 +63,16 @@ pub fn propose(
   }
 
   left = Map.of(lenders, lender => (copy lender.party.subject_id, lender.left))
-  requests = choose(possible, wanted, left, extras).sorted_by(request => request.slot)
-  Proposal { wanted, lenders, requests }
+  prove every it in possible { lenders.any(lender => lender.left > 0 and lender.party == it.lender) }
+  prove every it in possible { accounts.get(it.lender.teacher_id)?.disabled != true }
+  prove every id, size in left { lenders.any(it => it.party.subject_id == id and it.left == size) }
+  prove every id, size in left {
+    size <= 0 or (projection.outlook(db, id, now) is some(outlook) and size <= outlook.spare())
+  }
+
+  chosen = choose(possible, wanted, left, extras)
+  prove every it in chosen { chosen.count(other => other.lender.subject_id == it.lender.subject_id) >= 1 }
+  Proposal { wanted, lenders, requests: chosen.sorted_by(request => request.slot) }
 }
 
 fn lenders_for(
@@ -65,6 +83,14 @@ fn lenders_for(
   waiting: [Loan],
   now: Moment,
 ) -> List<Lender> {
+  claim every lender in result {
+    if lender.left > 0 {
+      accounts.get(lender.party.teacher_id)?.disabled != true
+        and projection.outlook(db, lender.party.subject_id, now) is some(outlook)
+        and lender.left <= outlook.spare()
+    }
+  }
+
   var lenders = List<Lender>()
   for (subject_id, subject) in db.subjects.all_with_key(it => it.class, class_id).to_list() {
     if subject.teacher_id == borrower.teacher_id { continue }
@@ -85,6 +111,8 @@ fn possible_requests(
   borrower: Party,
   now: Moment,
 ) -> List<Loan> {
+  claim every request in result { request.lender == lender and lending.conflict(db, request, now) is none }
+
   exam = db.exam else return []
   schedule.periods_of(
     db,
@@ -103,8 +131,22 @@ fn choose(
   take left: Map<Text, Int>,
   take extras: Map<Date, Int>,
 ) -> List<Loan> {
+  claim result.size <= max(0, wanted) and result.all_distinct(it => it.slot)
+  claim every request in result { (old possible).has(request) }
+  claim every id: Text {
+    result.count(it => it.lender.subject_id == id) <= max(0, (old left).get(id) else 0)
+  }
+
   var chosen = List<Loan>()
   while chosen.size < wanted {
+    invariant every id: Text {
+      taken = chosen.count(it => it.lender.subject_id == id)
+      (left.get(id) else 0) + taken == ((old left).get(id) else 0) and (taken == 0 or (left.get(id) else 0) >= 0)
+    }
+
+    invariant chosen.all_distinct(it => it.slot)
+    invariant every it in possible { (old possible).has(it) and chosen.all(other => other.slot != it.slot) }
+
     possible.retain(it => (left.get(it.lender.subject_id) else 0) > 0)
     best = copy possible.min_by(it => {
       (extras.get(it.slot.date) else 0, -(left.get(it.lender.subject_id) else 0), it.slot)

@@ -143,7 +143,8 @@ pub State is saved_state.Stored {
     proved require kept_in_time
 
     whole = changes.bundles_are_answered_whole(before, after, tx)
-    tx.guard_rule("a bundle is answered all at once", whole)
+    kept_whole = tx.keeps_rule("a bundle is answered all at once", whole)
+    proved require kept_whole
 
     had_to = changes.cancellations_are_needed(before, after, tx)
     tx.guard_rule("a loan is only cancelled if it can't stand", had_to)
