@@ -66,7 +66,10 @@ pub fn loan_as_borrower(db: State, user_id: Str, id: Str) -> Loan {
 // teachers are once it's answered.
 fn own_bundle(db: State, user_id: Str, id: Str, now: Moment) -> List<(Text, Loan)> {
   waiting = lending.waiting_in_bundle(db, id, now)
-  if not waiting.is_empty() and waiting.all(((_, loan)) => is_party(loan, user_id)) { return waiting }
+  if not waiting.is_empty() and waiting.all(((_, loan)) => is_party(loan, user_id)) {
+    return waiting
+  }
+
   fail calls.not_found("None of those periods is waiting any more.")
 }
 

@@ -1,19 +1,21 @@
 import server/access_test { Customer }
-import server/scenarios { anonymous }
+import server/scenarios { TestClient, anonymous }
 import server/two_worlds
 import ./account { principal }
 import ../share/names { NoteText }
 import ../share/school_time { Slot, march, slot }
 import ./borrowing
+import ./bundles { bundle_of, ids_on, lend }
 import ./calendar { holiday }
+import ./catch_up { Pick, maths_plan, school_behind }
 import ./classes
 import ./dry_runs
 import ./loan_lists
-import ./school { add_subject }
+import ./school { add_subject, set_count }
 import ./weekly { Cell }
 import ./loans { Wish, school_in_need }
 import ./main { play }
-import ./people { invited }
+import ./people { id_of, invited }
 
 // This finds each export by itself, and fails if a teacher can use one that isn't listed below, or
 // if someone who has signed out or left can use any. Teachers all work on one timetable, so what
@@ -68,12 +70,76 @@ test "only its two teachers can tell that a request was made, or how it ended" w
 
     // These are the calls that would find the request. Anjali would like the same period.
     id = school.meera.send(Server.loan_lists.mine()).first()?.id else "no request"
+    pick = Pick {
+      slot: slot(12, 3),
+      lender_id: school.history,
+      teacher_id: id_of(school.head, "Ravi"),
+    }
+
     for outsider in outsiders {
       _ = outsider.post_call(Server.borrowing.choices(school.science, march(5)))
       _ = outsider.post_call(Server.loans.ask(Wish { ..wish, borrower_id: school.science }, none))
       _ = outsider.post_call(Server.loans.give_back(id))
       _ = outsider.post_call(Server.dry_runs.of_giving_back(id))
       _ = outsider.post_call(Server.dry_runs.of_proposal(:add_lost_days(holiday(5))))
+      _ = outsider.post_call(Server.bundles.send(school.science, [pick], none))
+      try_bundle_calls(outsider, id, id)
+    }
+  })
+}
+
+test "a lender can't tell what else was in the plan that their bundle came from" with scenarios {
+  set_time_limit(5m)
+  two_worlds.run(play, worlds => {
+    school = school_behind()
+    picks = maths_plan(school).picks
+    only_history = picks.filter(pick => pick.lender_id == school.history)
+    _ = worlds.secretly_either(
+      owner: school.meera,
+      outsiders: [school.ravi, school.head, anonymous()],
+      () => school.meera.post_call(Server.bundles.send(school.maths, picks, "I was ill")),
+      () => school.meera.post_call(Server.bundles.send(school.maths, only_history, "I was ill")),
+    )
+
+    // These are the calls that would find Anjali's bundle.
+    own = Server.bundles.preview(bundle_of(school.ravi), ids_on(school.ravi, [4, 5, 11]))
+    _ = school.ravi.post_call(own)
+    id = school.anjali.send(Server.loan_lists.to_answer()).first()?.id else "no bundle"
+    try_bundle_calls(school.ravi, id, "{id}-0")
+    _ = school.head.post_call(Server.dry_runs.of_proposal(:add_lost_days(holiday(3))))
+  })
+}
+
+fn try_bundle_calls(outsider: TestClient, bundle_id: Text, loan_id: Text) {
+  _ = outsider.post_call(Server.bundles.preview(bundle_id, [loan_id]))
+  _ = outsider.post_call(Server.bundles.withdraw(bundle_id))
+  _ = outsider.post_call(Server.loans.withdraw(loan_id))
+  _ = outsider.post_call(Server.loans.give_back(loan_id))
+  _ = outsider.post_call(Server.bundles.answer(bundle_id, [], none))
+}
+
+test "only its two teachers can tell that a bundle was sent, or declined" with scenarios {
+  set_time_limit(5m)
+  is_declined = each(false, true)
+  two_worlds.run(play, worlds => {
+    school = school_behind()
+    set_count(school.anjali, school.science, 6)
+    picks = maths_plan(school).picks
+    outsiders = [school.head, school.anjali, anonymous()]
+    _ = worlds.secretly(owner: school.meera, outsiders: outsiders, () => {
+      reply = school.meera.post_call(Server.bundles.send(school.maths, picks, "I was ill"))
+      if is_declined { lend(school.ravi, [], note: "They are slow") }
+      reply
+    })
+
+    // Anjali is behind too, and would like the same periods.
+    wanted = school.anjali.send(Server.catch_up.plan(school.science)).picks
+    id = school.meera.send(Server.loan_lists.mine()).first()?.id else "no bundle"
+    for outsider in outsiders {
+      try_bundle_calls(outsider, id, "{id}-0")
+      _ = outsider.post_call(Server.dry_runs.of_proposal(:add_lost_days(holiday(5))))
+      _ = outsider.post_call(Server.catch_up.preview(school.science, wanted))
+      _ = outsider.post_call(Server.bundles.send(school.science, wanted, none))
     }
   })
 }
@@ -97,6 +163,7 @@ fn compare_requests(one: (Slot, NoteText), other: (Slot, NoteText)) {
       _ = outsider.post_call(Server.loans.give_back(id))
       _ = outsider.post_call(Server.dry_runs.of_giving_back(id))
       _ = outsider.post_call(Server.dry_runs.of_proposal(:add_lost_days(holiday(5))))
+      try_bundle_calls(outsider, id, id)
     }
   })
 }

@@ -17,6 +17,7 @@ import ./projection
 import ./rows { Loan, Party }
 import ./schedule
 import ./state { State, database }
+import ./subjects
 
 // A refusal has the code "plan_is_stale" if a fresh plan would get past it.
 export mutation send(
@@ -33,20 +34,37 @@ export mutation send(
     fail calls.invalid(problem).with_code("plan_is_stale")
   }
 
-  var bundle_ids = Map<Text, Text>()  // by the lending subject's id
-  for request in requests {
-    invariant every id: Text {
-      db.loans.row(id) == (old db).loans.row(id)
-        or (db.loans.row(id) is some(loan)
+  for (id, request) in bundled(db, edit tx, requests) {
+    invariant every it: Text {
+      db.loans.row(it) == (old db).loans.row(it)
+        or ((old db).loans.row(it) is none
+          and db.loans.row(it) is some(loan)
           and loan.status == :asked
           and loan.slot >= db.next_slot(tx.now))
     }
 
-    bundle_id = copy bundle_ids.get_or_insert(request.lender.subject_id, tx.new_id())
-    id = tx.new_id()
-    db.loans.insert(id, Loan { ..request, bundle_id })
+    db.loans.insert(id, request)
     loans.save_note(edit db, tx, id, note)
   }
+}
+
+// Gives each request an id and a bundle. New ids come in sequence, so a gap would tell a lender
+// what else was asked. That's why every subject of the class takes one, even if it isn't asked.
+fn bundled(db: State, edit tx: Tx, requests: [Loan]) -> List<(Text, Loan)> {
+  claim every (_, loan) in result {
+    requests.any(it => loan == Loan { ..it, bundle_id: loan.bundle_id })
+  }
+
+  class_id = requests.first()?.class_id else return []
+  var rows = List<(Text, Loan)>()
+  for lender_id in subjects.ids_in_class(db, class_id) {
+    bundle_id = tx.new_id()
+    for number, request in requests.filter(it => it.lender.subject_id == lender_id) {
+      rows.push(("{bundle_id}-{number}", Loan { ..request, bundle_id }))
+    }
+  }
+
+  rows
 }
 
 // Lends the periods whose ids are `ticked`, and declines the rest.
@@ -70,7 +88,8 @@ export mutation answer(
         or (db.loans.row(it) is some(loan)
           and loan.bundle_id == bundle_id
           and loan.slot >= db.next_slot(tx.now)
-          and (loan.status == :declined or (loan.status == :accepted and was_free(old db, tx.members, loan))))
+          and (loan.status == :declined
+            or (loan.status == :accepted and was_free(old db, tx.members, loan))))
     }
 
     status: Status = if ticked.has(id) { :accepted } else { :declined }
@@ -80,7 +99,8 @@ export mutation answer(
 }
 
 spec fn was_free(before: State, accounts: Members, loan: Loan) -> Bool {
-  schedule.loan_of(before, loan.class_id, loan.slot) is none and lending.disabled_party(accounts, loan) is none
+  schedule.loan_of(before, loan.class_id, loan.slot) is none
+    and lending.disabled_party(accounts, loan) is none
 }
 
 // To withdraw just one of its periods, call `loans.withdraw`.
