@@ -190,6 +190,9 @@ test "a teacher sees a plan and what it would do, and sends it with a note"
     expect figures(tab, "History") == ["Thu 18 Mar", "4 to spare", "Thu 25 Mar", "1 to spare"]
     expect figures(tab, "Science") == ["Wed 10 Mar", "2 to spare", "Wed 24 Mar", "None to spare"]
 
+    tab.type("A note, if you like", "x".repeat(301))
+    tab.click("Ask for 5 periods")
+    expect tab.is_visible("Keep the note to 300 characters.")
     tab.type("A note, if you like", "I was ill")
     tab.click("Ask for 5 periods")
     expect tab.address() == "/" and tab.texts(css(".awaited")) == ["5 requests waiting"]

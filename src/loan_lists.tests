@@ -122,8 +122,9 @@ test "a lender sees what the ticked periods would do, and declines the rest with
   play(() => {
     school = school_behind()
     send_plan(school)
-    set_count(school.ravi, school.history, 10)
     tab = school.ravi.open_tab("/loans")
+    set_count(school.ravi, school.history, 10)
+    wait(2s)
     expect tab.has_text(css(".problem"), "You can spare only 2 periods of History, and not 3.")
     expect tab.is_disabled("Accept all")
 
@@ -147,8 +148,27 @@ test "a lender's ticks stay as a period drops out" with scenarios, test_tabs {
     meera.click("Withdraw 9A on Thu 4 Mar, period 2")
     wait(2s)
     expect ravi.count(css(".bundle li")) == 2 and not ravi.is_checked("Fri 5 Mar, period 3")
+    expect not ravi.screen().contains("has been withdrawn")
     ravi.click("Accept 1, decline 1")
     expect ravi.is_visible("Agreed (1)") and school.available() == (8, 11)
+  })
+}
+
+test "a period that begins drops off its lender's open screen, who accepts the rest"
+    with scenarios, test_tabs {
+  play(() => {
+    school = school_behind()
+    send_plan(school)
+    skip_days(2)
+    scenarios.move_clock(18h + 39m)  // to just before the second bell on Thu 4
+    wait(3s)
+    tab = school.ravi.open_tab("/loans")
+    expect tab.count(css(".bundle li")) == 3
+    scenarios.move_clock(1m)
+    wait(3s)
+    expect tab.texts(css(".bundle li")) == ["Fri 5 Mar, period 3", "Thu 11 Mar, period 2"]
+    tab.click("Accept all")
+    expect tab.is_visible("Agreed (2)")
   })
 }
 
