@@ -4,6 +4,7 @@ A timetable for an Indian secondary school, in which teachers lend each other pe
 
 - **The principal** invites the teachers, and enters the bells, each class's subjects and weekly periods, the lost days and the exam date.
 - **A teacher** says how many periods they still need with each class, and sees when they'll finish. If that's too late, the class's week shows which periods a colleague can spare, and what a loan would do to both finishing dates. The colleague accepts or declines.
+- **A teacher who is behind can plan a whole catch-up.** The app proposes enough periods, spread over the days and the colleagues, and one step asks for those that are ticked. Each lending subject's periods form a *bundle*, which takes one card, one mail and one answer.
 - **Everyone** sees which subjects are behind, and any class's week with its loans and lost periods.
 
 **From the day on which the exams begin, setting the next date starts a new term.** That clears every count, so no subject can lend until its teacher gives a new one, and the page warns of it first. Changing the date before that day keeps the counts. The app can't tell a postponement from a new term, so put exams back before their first day.
@@ -23,6 +24,7 @@ NOTES.md has the rules. `stet prove` checks the proofs, and `stet test --scripts
 - A request is never accepted for a period that was already lent. The store's unique index also refuses two acceptances in one change.
 - A teacher asks only for their own subject, and only from a colleague who teaches that class.
 - No request is made or accepted while either of its teachers is disabled.
+- A change that accepts or declines one of a bundle's periods leaves none of them waiting. Each of those periods is a loan of its own, so every other rule here covers it.
 - A loan's period and teachers never change. Only its lender declines it, only its borrower withdraws it or gives it back, and once it has ended it stays ended.
 - Once a period has begun, no request or loan for it is made or changed. No change reopens it, not even a change of bells.
 - Only the principal changes the exam date, the bells, the lost days, the classes, the subjects and the weekly timetable.
@@ -42,6 +44,8 @@ It's also checked on every change that each loan is cancelled only for a reason 
 - A period begins when its bell rings and no sooner, by the bells that are saved at the time. It stays begun as time passes.
 - Nothing is found in the way of a request if the period is free to lend, the lender has one to spare and the borrower is free then. That leaves out the test for a disabled teacher.
 
+**Proved of a plan:** it has no period twice, and none from a disabled teacher. Each passes the tests that a single request has to, and no subject is asked for more than it can spare. An empty plan would meet all that, so how many periods it has, and which, is only tested.
+
 **Proved of privacy:** the one function that can read a note gives it only to the loan's two teachers. The list of a teacher's own loans has nobody else's, and the school's list has only accepted ones.
 
 Once a lent period has begun, nothing keeps its lender on time. A later holiday, or the loss of a period that they had borrowed, can still put them behind.
@@ -52,22 +56,25 @@ These proofs trust Stet's store and the server's clock, so setting that clock ba
 
 **Only tested:**
 - Which loans are cancelled and in what order, that each call is allowed just when it should be, and the date on which a subject that's behind would finish. src/random_term.tests compares these with a slow model, through random terms with every kind of change to loans, counts, periods and days, and with teachers being disabled.
+- That a plan has just the periods that its rules choose, that it can be sent and then accepted in either order with the dates that it showed, and that a plan or an answer is saved whole or refused just when it should be. The random terms compare those with the model too, with other changes in between.
 - That a teacher's week shows just the class that they borrowed, in a period that has begun. The random terms check every teacher's weeks after each step.
 - That no group of a class's cancelled loans, such as a swap, could have been kept. The proof only asks that of each loan by itself.
-- That no reply gives away a request, a note or an email address. Each is tested by playing a scene twice with a different secret.
+- That no reply gives away a request, a note, an email address or the rest of a lender's plan. Each is tested by playing a scene twice with a different secret.
 - That cancelling a thousand requests at once takes little work.
-- Teachers who act at once, India's time zone, the warnings before a change, mail, and all of the page. That includes that each table fits a window 1280 pixels wide, with the longest names allowed.
+- Teachers who act at once, India's time zone, the warnings before a change, mail, and all of the page. That includes that each table fits a window 1280 pixels wide, with the longest names allowed, and that plans and bundles fit a phone.
 
-test/large_school.py runs 40 classes with 200 loans outstanding, where a change takes up to a third of a second.
+test/large_school.py runs 40 classes with a year until the exam, and fails if planning, sending or accepting 50 periods takes two seconds. Each takes under a fifth of a second there. slow/every_class_catches_up.sh has every class catch up, which leaves about 2,800 loans outstanding. A change then takes up to 0.4 seconds, and one that cancels them all takes about four.
 
 ## Finding your way
 - src/state.stet has the saved data and its rules, and src/guarantees.stet what those come to, in the terms that src/meaning.stet defines. src/access.stet says who may see and do what.
-- src/schedule.stet, projection.stet and lending.stet work out who has a period, when a subject finishes, and whether a loan is possible. Most other files in src/ export what the page calls.
+- src/schedule.stet, projection.stet and lending.stet work out who has a period, when a subject finishes, and whether a loan is possible. src/planning.stet chooses a catch-up's periods. Most other files in src/ export what the page calls.
 - site/ is the page, and share/ is what both sides use.
 
-The page uses Stet's data table, dialogs, toasts, tabs, menus and comboboxes. The week's grid is a plain table, and not extra/data_table, since its days and periods are fixed axes with nothing to sort, filter or page.
+The page uses Stet's data table, dialogs, toasts, tabs, menus and comboboxes. The week's grid is a plain table, and not extra/data_table, since its days and periods are fixed axes with nothing to sort, filter or page. The periods of a plan or a bundle are plain checkboxes, and not a data table or a MultiSelect, since each is one date in a fixed order, and all have to stay in sight whether or not they're ticked.
 
 ## Putting it online
+Data from before catch-up plans opens as it is. An earlier release won't open it afterward, so back it up before you upgrade.
+
 Stet's pages are experimental, and `stet doc KNOWN.pages` lists their known bugs.
 
 For a hosting service, run `stet release --verify --target x86_64-linux-gnu` and then `stet deploy docker`, which adds a Dockerfile and out/backup. Ship everything in out/, and give it these settings. `stet doc DEPLOY BACKUPS` has the rest.

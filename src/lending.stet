@@ -77,7 +77,9 @@ pub fn waiting_in_bundle(db: State, bundle_id: Str, now: Moment) -> List<(Text, 
   }
 
   claim every id: Text {
-    if db.loans.row(id) is some(loan) and loan.bundle_id == bundle_id and is_waiting(db, loan, now) {
+    if db.loans.row(id) is some(loan)
+        and loan.bundle_id == bundle_id
+        and is_waiting(db, loan, now) {
       result.has((id, loan))
     }
   }

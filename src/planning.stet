@@ -25,11 +25,14 @@ pub fn propose(
   // Nothing is in the way of any period, and no subject is asked for more than it can spare.
   claim result.requests.all_distinct(request => request.slot)
   claim every request in result.requests {
-    lending.conflict(db, request, now) is none and accounts.get(request.lender.teacher_id)?.disabled != true
+    lending.conflict(db, request, now) is none
+      and accounts.get(request.lender.teacher_id)?.disabled != true
   }
+
   claim every request in result.requests {
     projection.outlook(db, request.lender.subject_id, now) is some(outlook)
-      and result.requests.count(it => it.lender.subject_id == request.lender.subject_id) <= outlook.spare()
+      and result.requests.count(it => it.lender.subject_id == request.lender.subject_id)
+        <= outlook.spare()
   }
 
   // Only this teacher's own requests are read, so a plan gives away nobody else's.
@@ -63,15 +66,24 @@ pub fn propose(
   }
 
   left = Map.of(lenders, lender => (copy lender.party.subject_id, lender.left))
-  prove every it in possible { lenders.any(lender => lender.left > 0 and lender.party == it.lender) }
+  prove every it in possible {
+    lenders.any(lender => lender.left > 0 and lender.party == it.lender)
+  }
+
   prove every it in possible { accounts.get(it.lender.teacher_id)?.disabled != true }
-  prove every id, size in left { lenders.any(it => it.party.subject_id == id and it.left == size) }
+  prove every id, size in left {
+    lenders.any(it => it.party.subject_id == id and it.left == size)
+  }
+
   prove every id, size in left {
     size <= 0 or (projection.outlook(db, id, now) is some(outlook) and size <= outlook.spare())
   }
 
   chosen = choose(possible, wanted, left, extras)
-  prove every it in chosen { chosen.count(other => other.lender.subject_id == it.lender.subject_id) >= 1 }
+  prove every it in chosen {
+    chosen.count(other => other.lender.subject_id == it.lender.subject_id) >= 1
+  }
+
   Proposal { wanted, lenders, requests: chosen.sorted_by(request => request.slot) }
 }
 
@@ -111,7 +123,9 @@ fn possible_requests(
   borrower: Party,
   now: Moment,
 ) -> List<Loan> {
-  claim every request in result { request.lender == lender and lending.conflict(db, request, now) is none }
+  claim every request in result {
+    request.lender == lender and lending.conflict(db, request, now) is none
+  }
 
   exam = db.exam else return []
   schedule.periods_of(
@@ -141,11 +155,14 @@ fn choose(
   while chosen.size < wanted {
     invariant every id: Text {
       taken = chosen.count(it => it.lender.subject_id == id)
-      (left.get(id) else 0) + taken == ((old left).get(id) else 0) and (taken == 0 or (left.get(id) else 0) >= 0)
+      (left.get(id) else 0) + taken == ((old left).get(id) else 0)
+        and (taken == 0 or (left.get(id) else 0) >= 0)
     }
 
     invariant chosen.all_distinct(it => it.slot)
-    invariant every it in possible { (old possible).has(it) and chosen.all(other => other.slot != it.slot) }
+    invariant every it in possible {
+      (old possible).has(it) and chosen.all(other => other.slot != it.slot)
+    }
 
     possible.retain(it => (left.get(it.lender.subject_id) else 0) > 0)
     best = copy possible.min_by(it => {
