@@ -44,7 +44,7 @@ It's also checked on every change that each loan is cancelled only for a reason 
 - A period begins when its bell rings and no sooner, by the bells that are saved at the time. It stays begun as time passes.
 - Nothing is found in the way of a request if the period is free to lend, the lender has one to spare and the borrower is free then. That leaves out the test for a disabled teacher.
 
-**Proved of a plan:** it has no period twice, and none from a disabled teacher. Each passes the tests that a single request has to, and no subject is asked for more than it can spare. An empty plan would meet all that, so how many periods it has, and which, is only tested.
+**Proved of a plan:** it has no period twice, and none from a disabled teacher. By the same test as for a single request, each is free to lend and its borrower is free then. No subject is asked for more than it can spare. An empty plan would meet all that, so how many periods it has, and which, is only tested.
 
 **Proved of privacy:** the one function that can read a note gives it only to the loan's two teachers. The list of a teacher's own loans has nobody else's, and the school's list has only accepted ones.
 
@@ -63,7 +63,7 @@ These proofs trust Stet's store and the server's clock, so setting that clock ba
 - That cancelling a thousand requests at once takes little work.
 - Teachers who act at once, India's time zone, the warnings before a change, mail, and all of the page. That includes that each table fits a window 1280 pixels wide, with the longest names allowed, and that plans and bundles fit a phone.
 
-test/large_school.py runs 40 classes with a year until the exam, and fails if planning, sending or accepting 50 periods takes two seconds. Each takes under a fifth of a second there. slow/every_class_catches_up.sh has every class catch up, which leaves about 2,800 loans outstanding. A change then takes up to 0.4 seconds, and one that cancels them all takes about four.
+test/large_school.py runs 40 classes with a year until the exam, and fails if planning, sending or accepting 50 periods takes two seconds. Each takes under a quarter of a second there. slow/every_class_catches_up.sh has every class catch up, which leaves about 2,800 loans outstanding. A change then takes up to 0.4 seconds, and one that cancels them all takes about four.
 
 ## Finding your way
 - src/state.stet has the saved data and its rules, and src/guarantees.stet what those come to, in the terms that src/meaning.stet defines. src/access.stet says who may see and do what.
