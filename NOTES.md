@@ -1,15 +1,15 @@
 # Notes
 
 ## Open questions about the spec
-None.
+- A make-up day for some classes can give a teacher two at once: one by the weekday that it follows, and one that keeps its Saturday. The ticket doesn't say what happens then. Rule 4 is kept, so such a day is refused, and so is a later change that would do the same. Should one of the two lessons give way instead?
 
 ## Rules that must always hold
 1. A loan never pushes the lender's finishing date past the exam, counting all the loans already accepted. That lasts until its period begins.
 2. Only a period's own teacher can lend it. Not even the principal can lend it for them, and a borrowed period can't be lent on.
 3. A period is lent to only one borrower.
-4. No teacher has two classes in the same period, whether by the weekly timetable or by a loan.
+4. No teacher has two classes in the same period, whether by the weekly timetable, by a make-up day or by a loan.
 5. A teacher borrows only for their own subject, and only from a colleague who teaches the same class.
-6. Only the principal changes the exam date, the bells, the lost days, the classes, their subjects and the weekly timetable.
+6. Only the principal changes the exam date, the bells, the lost days, the make-up days, the classes, their subjects and the weekly timetable.
 7. Only a subject's teacher says how many periods it still needs, and after that it goes down only by the subject's own lessons. The one exception is that a new term clears every count.
 8. Once a period has begun, nobody can ask for it, lend it or give it back, and its loan isn't cancelled. Changing the bells doesn't reopen it.
 9. Who may see what:
@@ -23,6 +23,8 @@ None.
 13. If nothing else changes, a catch-up plan can be sent, and accepted in full by its lenders in any order.
 14. Sending a plan and answering a bundle each happen whole or not at all, even when people act at once.
 15. Periods that are lent together keep every rule that a single loan keeps, counting one another.
+16. No make-up day is added or removed once its date has come. The one exception is that a removed class is taken off it.
+17. The weeks, the counts, the plans and the loans all agree on whose period it is.
 
 ## Other rules that a user would notice
 - Dates and times are India's, wherever the server or the browser is.
@@ -33,6 +35,12 @@ None.
 - The principal may teach too, and then lends and borrows as anyone does.
 - Lost days may be for the whole school or some classes, and for all day or some periods. A teacher whose class has lost a period is free to borrow another class then.
 - Lost days can't be removed if a teacher borrowed another class in a period that they freed, and that period has begun. The principal first adds the days that really were lost.
+- A make-up day is a Saturday that follows a weekday from Monday to Friday, for the whole school or some classes. They have that weekday's periods in place of Saturday's, as the weekly timetable then stands, and those are ordinary periods. Every other class keeps its own Saturday.
+- Its date has to be after today and within a year, with no make-up day yet, even for other classes. It may be after the exam, and stays for the next term. It can be removed until the day before, and goes with the last of its classes.
+- Lost days go by date. Losing a Tuesday doesn't touch a Saturday that follows Tuesday, and losing that Saturday does.
+- A make-up day, a change to the weekly timetable, a hand-over or the removal of lost days is refused if it would give a teacher two classes in a period of a make-up day that's still to come, even after the exam. A lost period frees its teacher. A lent one doesn't, since a loan can be cancelled.
+- Lost days can't be removed if that would give a teacher two classes in a period of a make-up day that has begun. Nothing else is held up by such a period. If a later timetable would give them two in it, their week shows the class that followed the weekday.
+- Everyone sees a make-up day and its classes in the Calendar, whose months run on to the last one. It's marked in the week of each of those classes and of all their teachers. The tally of days left counts it under the weekday that it follows only if it's for the whole school, which naming every class isn't.
 - The whole school shares one exam date. There are no lessons on that day, so a subject has to finish by the day before.
 - The exam date has to be after today and within a year. Once it has come, counts stop going down, and none can be given and nothing can be lent until the principal sets the next.
 - A subject can't lend until it has a count, and can't have a count until there's an exam date. It can borrow whether or not it's behind.
@@ -53,7 +61,7 @@ None.
 - Until it's answered, the borrower can withdraw a bundle or any period of it. A period that begins, is cancelled or is withdrawn drops out, and the rest stay waiting. Each that's accepted is an ordinary loan from then on.
 - A lender may count on a period that they've borrowed. If it's cancelled or given back after their own loan has been held, they can finish after the exam.
 - If a lender falls behind after accepting, as when a holiday is announced, their loans that are still to come go back to them, the last accepted first, until they're on time or none is left. One cancellation can lead to others. A loan is spared, the first accepted first, if it could be accepted afresh once those are settled, whether or not a teacher is disabled. So is a swap, or a longer ring of loans in one class, if it leaves all of its teachers on time. Loans in different classes that could only be spared together all go.
-- A request or a loan is also cancelled if its period is lost, falls after the exam or goes to another subject, if either subject is removed or handed over, or if the borrower gets another class at that time. A cancelled loan doesn't come back, so the page warns whoever is about to cancel one by changing a count, giving a period back or changing the school's set-up. The warning doesn't cover a loan that's accepted while it's on the screen.
+- A request or a loan is also cancelled if its period is lost, falls after the exam or goes to another subject, if either subject is removed or handed over, or if the borrower gets another class at that time. A loan isn't cancelled merely because its day follows another timetable. A cancelled loan doesn't come back, so the page warns whoever is about to cancel one by changing a count, giving a period back or changing the school's set-up. The warning doesn't cover a loan that's accepted while it's on the screen.
 - Of two loans that were accepted together or in the same millisecond, the one for the later period counts as the last.
 - A borrower can give a period back, unless the lender has since taken another class then. A lender can't take one back, except by needing it.
 - Teachers are mailed about requests, answers, cancellations and periods that are given back. Notes are never put in mail.
