@@ -26,6 +26,7 @@ pub fn setup_is_by_principal(before: State, after: State, tx: Tx) -> Bool {
     subjects,
     timetable,
     lost_days,
+    make_up_days,
     names: _,
     counts: _,
     loans: _,
@@ -40,6 +41,7 @@ pub fn setup_is_by_principal(before: State, after: State, tx: Tx) -> Bool {
     and subjects.all_changes(before.subjects, (_, _, _) => false)
     and timetable.all_changes(before.timetable, (_, _, _) => false)
     and lost_days.all_changes(before.lost_days, (_, _, _) => false)
+    and make_up_days.all_changes(before.make_up_days, (_, _, _) => false)
 
   is_untouched or is_by_principal(tx)
 }
@@ -85,6 +87,16 @@ fn start_from(db: State, subject_ids: [Text], next: Slot) -> Bool {
   subject_ids.all(id => (db.counts.get(id)?.start else next) >= next)
 }
 
+// Once its date has come, one that's for some classes may only drop those that have been removed.
+pub fn make_up_days_are_still_to_come(before: State, after: State, tx: Tx) -> Bool {
+  after.make_up_days.all_changes(before.make_up_days, (date, was, _) => {
+    if date > today(tx.now) { return true }
+    was is some(day) and not day.class_ids.is_empty() and after.classes.all().keys().all(id => {
+      schedule.weekday_for(after, id, date) == schedule.weekday_for(before, id, date)
+    })
+  })
+}
+
 // Only its bell, or the record of the last change of bells, can say that a period has begun.
 pub fn periods_wait_for_their_bells(before: State, after: State, tx: Tx) -> Bool {
   change = after.last_bell_change else return true
@@ -104,11 +116,12 @@ pub fn notes_are_own(before: State, after: State, tx: Tx) -> Bool {
 // ## Loans
 // In each of these, `was` is none for a new loan, and `saved` for one that's being removed.
 
-// It goes by the weekly timetable, so that a borrowed period can't be lent on.
+// It goes by the weekly timetable that the day follows, so that a borrowed period can't be lent on.
 pub fn lenders_own_the_period(before: State, after: State, tx: Tx) -> Bool {
   after.loans.all_changes(before.loans, (_, was, saved) => {
     loan = newly_accepted(was, saved) else return true
-    owner_id = weekly_teacher(before, loan.slot.date.weekday(), loan.slot.period, loan.class_id)
+    weekday = schedule.weekday_for(before, loan.class_id, loan.slot.date)
+    owner_id = weekly_teacher(before, weekday, loan.slot.period, loan.class_id)
     was?.status == :asked and owner_id == tx.user_id and loan.lender.teacher_id == tx.user_id
   })
 }

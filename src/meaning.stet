@@ -1,5 +1,6 @@
 // What the saved rows say about a period, in the spec's words. Nothing here runs, or uses the
 // app's own lookups and indexes, so claims can judge those by it.
+import time { Date }
 import ../share/school_time { Slot }
 import ./rows { Count, Loan, Party }
 import ./state { State }
@@ -10,9 +11,15 @@ pub spec fn teaches(db: State, party: Party, class_id: Str) -> Bool {
     and subject.class_id == class_id
 }
 
-// The subject that has this period each week.
+// A class follows the date's own weekday, unless it has a make-up day then.
+pub spec fn weekday(db: State, class_id: Str, date: Date) -> Int {
+  day = db.make_up_days.row(date) else return date.weekday()
+  if day.class_ids.is_empty() or day.class_ids.has(class_id) { day.follows } else { date.weekday() }
+}
+
+// The subject that has this period in the weekly timetable, on the weekday that the class follows.
 pub spec fn owner(db: State, class_id: Str, slot: Slot) -> Text? {
-  db.timetable.row((slot.date.weekday(), slot.period, class_id))
+  db.timetable.row((weekday(db, class_id, slot.date), slot.period, class_id))
 }
 
 pub spec fn is_lost(db: State, class_id: Str, slot: Slot) -> Bool {
@@ -34,8 +41,8 @@ pub spec fn is_lent(db: State, class_id: Str, slot: Slot) -> Bool {
   }
 }
 
-// A class expects a teacher in a period that isn't lost, if they've borrowed it, or if it's theirs
-// each week and they haven't lent it.
+// A class expects a teacher in a period that isn't lost, if they've borrowed it, or if it's their
+// own and they haven't lent it.
 pub spec fn expects(db: State, class_id: Str, teacher_id: Str, slot: Slot) -> Bool {
   has_borrowed = any id: Text {
     db.loans.row(id) is some(loan)

@@ -1,5 +1,6 @@
 import time { Date }
 import ../share/lost_days { LostDays }
+import ../share/make_up_day { MakeUpDay }
 import ../share/school_time { march, moment, slot }
 import ./calendar { holiday }
 import ./school { counted, monday_afternoon, small_state }
@@ -70,4 +71,23 @@ test "a period that's over isn't available again if the clock is set back" {
   bring_counts_up_to_date(edit db, ["9A History"], moment(4, "12:00"))
   expect history(db, moment(4, "08:00"))
     == Outlook { needed: 3, available: 10, finish: :on(march(11)) }
+}
+
+test "a make-up day's periods take the place of Saturday's, for its own classes" {
+  var db = counted("9A History", 8)
+  for period in [1, 2] { db.timetable.put((6, period, "9A"), "9A History") }
+  (day, available) = each(
+    (MakeUpDay { follows: 2 }, 19),
+    (MakeUpDay { follows: 3, class_ids: ["9A"] }, 18),
+    (MakeUpDay { follows: 3, class_ids: ["9B"] }, 20),
+  )
+  db.make_up_days.put(march(13), day)
+  expect history(db).available == available
+}
+
+test "a make-up day after the exam brings a late subject's finish forward" {
+  var db = counted("9A History", 16)
+  expect history(db).finish == :on(april(6))
+  db.make_up_days.put(april(3), MakeUpDay { follows: 5 })
+  expect history(db) == Outlook { needed: 16, available: 12, finish: :on(april(3)) }
 }

@@ -1,4 +1,5 @@
-// What's taught on a particular day, once lost days and loans are laid over the weekly timetable.
+// What's taught on a particular day, once make-up days, lost days and loans are laid over the
+// weekly timetable.
 import time { Date }
 import ../share/school_time { Period, Slot, max_periods }
 import ./meaning
@@ -13,9 +14,20 @@ pub fn lost_to(db: State, class_id: Str, slot: Slot) -> Text? {
   on_day.first_where(lost => lost.covers(class_id, slot))?.occasion
 }
 
+// The weekday whose periods a class has on this date.
+pub fn weekday_for(db: State, class_id: Str, date: Date) -> Int {
+  claim result == meaning.weekday(db, class_id, date) and 1 <= result <= 7
+
+  // `get` would copy the day's list of classes.
+  found = db.make_up_days.read(date, day => (day.covers(class_id), day.follows))
+  if found is some((true, followed)) { followed } else { date.weekday() }
+}
+
 // The subject that the weekly timetable gives this period to.
 pub fn owner_of(db: State, class_id: Str, slot: Slot) -> Text? {
-  db.timetable.get((slot.date.weekday(), slot.period, class_id))
+  claim result == meaning.owner(db, class_id, slot)
+
+  db.timetable.get((weekday_for(db, class_id, slot.date), slot.period, class_id))
 }
 
 // The accepted loan of this period, if there is one.
@@ -141,7 +153,7 @@ fn own_periods(db: State, subject_id: Str, class_id: Str, first: Date, last: Dat
     }
 
     spec earlier = slots
-    periods = by_weekday[date.weekday() - 1]
+    periods = by_weekday[weekday_for(db, class_id, date) - 1]
     prove not dates[..done].has(date)
     prove periods.all_distinct(period => period)
     prove every period: Period {

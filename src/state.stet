@@ -6,6 +6,7 @@ import server/saved_state
 import server/store
 import ../share/loan_status { Status }
 import ../share/lost_days { LostDays }
+import ../share/make_up_day { MakeUpDay }
 import ../share/names { ClassName, UserName }
 import ../share/school_time { Bells, Period, Slot, today, usual_bells }
 import ./changes
@@ -29,6 +30,7 @@ pub type State {
   // The id of the subject that has each weekly period, by weekday, period and class id.
   pub timetable: store.Table<(Int, Period, Text), Text> = store.Table(),
   pub lost_days: store.Table<Text, LostDays, store.InMemory, LostDayIndexes> = store.Table(),
+  pub make_up_days: store.Table<Date, MakeUpDay> = store.Table(),
   pub counts: store.Table<Text, Count> = store.Table(),  // by subject id
   pub loans: store.Table<Text, Loan, store.InMemory, LoanIndexes> = store.Table(),
 
@@ -129,6 +131,10 @@ pub State is saved_state.Stored {
     taught = changes.what_was_taught_is_kept(before, after, tx)
     kept_taught = tx.keeps_rule("a new timetable or exam date doesn't alter the past", taught)
     proved require kept_taught
+
+    ahead = changes.make_up_days_are_still_to_come(before, after, tx)
+    kept_ahead = tx.keeps_rule("a make-up day is fixed once its date has come", ahead)
+    proved require kept_ahead
 
     stays_begun = after.next_slot(tx.now) >= before.next_slot(tx.now)
     kept_begun = tx.keeps_rule("a period that has begun stays begun", stays_begun)

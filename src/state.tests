@@ -43,12 +43,13 @@ fn set_up(edit db: State, part: Int) {
     3 => _ = db.subjects.update("9A Maths", subject => { subject.name = "Algebra" })
     4 => db.lost_days.put("holi", holiday(22))
     5 => db.last_bell_change = BellChange { made_on: march(2), next: slot(3, 1) }
+    6 => db.make_up_days.put(march(13), MakeUpDay { follows: 2 })
     else => db.timetable.remove((2, 1, "9B"))
   }
 }
 
 test "only the principal sets up the school" {
-  part = each(0..7)
+  part = each(0..8)
   expect broken_rule("principal", db => set_up(edit db, part)) is none
   expect broken_rule("meera", db => set_up(edit db, part))
     == "only the principal sets up the school"
@@ -142,6 +143,42 @@ test "a new timetable or exam date doesn't alter the past" {
   }) is none
 }
 
+// Returns the rule that stops the principal's edit, or none. Sat 6 is `day`, and 9C has no
+// subjects.
+fn broken_with(day: MakeUpDay, now: Moment, make_edit: fn(edit State)) -> Text? {
+  var before = small_state()
+  before.classes.put("9C", "9C")
+  before.make_up_days.put(march(6), day)
+  var after = copy before, tx = saved_state.fake_tx("principal", now, Role.principal.rank())
+  make_edit(edit after)
+  saved_state.run_rules(before, after, edit tx)
+  (tx.broken_rule?.text()).map(line => copy Str(line))
+}
+
+fn alter_make_up_days(edit db: State, way: Int) {
+  match way {
+    0 => db.make_up_days.remove(march(6))
+    1 => _ = db.make_up_days.update(march(6), day => { day.follows = 3 })
+    else => db.make_up_days.put(march(6), MakeUpDay { follows: 2, class_ids: ["9B"] })
+  }
+}
+
+test "a make-up day is fixed once its date has come" {
+  rule = "a make-up day is fixed once its date has come"
+  day = each(MakeUpDay { follows: 2 }, MakeUpDay { follows: 2, class_ids: ["9A"] })
+  way = each(0..3)
+  expect broken_with(day, moment(5, "23:59"), db => alter_make_up_days(edit db, way)) is none
+  expect broken_with(day, moment(6, "00:00"), db => alter_make_up_days(edit db, way)) == rule
+  expect broken_with(day, moment(13, "00:00"), db => db.make_up_days.put(march(13), day)) == rule
+}
+
+test "a removed class can be taken off a make-up day that's over" {
+  expect broken_with(MakeUpDay { follows: 2, class_ids: ["9C"] }, moment(8, "09:00"), db => {
+    db.classes.remove("9C")
+    db.make_up_days.remove(march(6))
+  }) is none
+}
+
 fn set_status(edit db: State, id: Str, status: Status) {
   _ = db.loans.update(id, saved => {
     saved.status = status
@@ -154,6 +191,19 @@ test "only a period's own teacher can lend it" {
   expect broken_rule("ravi", db => set_status(edit db, "asked", :accepted)) is none
   other = each("meera", "anjali", "principal")
   expect broken_rule(other, db => set_status(edit db, "asked", :accepted)) == rule
+}
+
+// A change would end by cancelling the wrong one of these, so this asks what the rule does.
+test "on a make-up day, a period's own teacher is the one who has it on the weekday" {
+  var before = counted("9A History", 10)
+  tx = saved_state.fake_tx("ravi", moment(2, "15:00"), 0)
+  before.timetable.put((6, 1, "9A"), "9A History")
+  before.make_up_days.put(march(13), MakeUpDay { follows: 2 })
+  (period, is_his) = each<(Period, Bool)>((1, false), (2, true))
+  before.loans.put("asked", loan(before, "9A History", "9A Science", slot(13, period)))
+  var after = copy before
+  set_status(edit after, "asked", :accepted)
+  expect changes.lenders_own_the_period(before, after, tx) == is_his
 }
 
 test "a period that's lent isn't lent again" {
