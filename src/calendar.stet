@@ -3,12 +3,13 @@ import calls
 import time
 import server/backend { Staff, Tx, User }
 import ../share/lost_days { LostDays }
-import ../share/school_time { today }
+import ../share/school_time { first_slot, today }
 import ../share/wording { slot_text }
 import ./access
 import ./account
 import ./classes
 import ./lending
+import ./make_up_clashes
 import ./state { State }
 
 pub data Entry { key id: Text, lost: LostDays, class_names: List<Text> }
@@ -53,6 +54,11 @@ pub fn reopen_days(edit db: State, id: Str, now: Moment) {
   lost = db.lost_days.get(id) else return
   before = copy db
   db.lost_days.remove(id)
+  refuse_clash_with_loan(before, db, lost, now)
+  make_up_clashes.refuse_new(before, db, first_slot(lost.first_day), now)
+}
+
+fn refuse_clash_with_loan(before: State, db: State, lost: LostDays, now: Moment) {
   (loan, other_id) = lending.new_clash_in_past(before, db, lost, now) else return
   teacher = account.name_of(db, loan.borrower.teacher_id)
   had = "{teacher} had {access.class_name(db, loan.class_id)} on {slot_text(loan.slot)}"

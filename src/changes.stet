@@ -1,8 +1,9 @@
 // The tests that `State.rules` puts to each change, by comparing the rows before and after it.
 import server/saved_state { Tx }
 import ../share/loan_status { Status }
-import ../share/school_time { Slot, today }
+import ../share/school_time { Slot, first_slot, today }
 import ./lending
+import ./make_up_clashes
 import ./projection
 import ./roles { Role }
 import ./rows { Loan }
@@ -103,9 +104,14 @@ pub fn periods_wait_for_their_bells(before: State, after: State, tx: Tx) -> Bool
   change == before.last_bell_change or change.next <= before.next_slot(tx.now)
 }
 
+pub fn make_up_days_have_no_new_clash(before: State, after: State, tx: Tx) -> Bool {
+  make_up_clashes.first_new(before, after, after.next_slot(tx.now), tx.now) is none
+}
+
 pub fn reopened_days_have_no_clash(before: State, after: State, tx: Tx) -> Bool {
   after.lost_days.all_old_rows(before.lost_days, lost => {
     lending.new_clash_in_past(before, after, lost, tx.now) is none
+      and make_up_clashes.first_new(before, after, first_slot(lost.first_day), tx.now) is none
   })
 }
 

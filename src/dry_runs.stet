@@ -46,7 +46,7 @@ fn apply(edit trial: State, proposal: Proposal, now: Moment) {
     :assign(cell, subject_id) => weekly.place(edit trial, cell, subject_id, now)
     :hand_over(id, teacher_id) => {
       subject = access.subject(trial, id)
-      subjects.save_over(edit trial, id, Subject { ..subject, teacher_id })
+      subjects.save_over(edit trial, id, Subject { ..subject, teacher_id }, now)
     }
     :remove_subject(id) => subjects.remove_with_periods(edit trial, id, now)
   }

@@ -443,8 +443,8 @@ fn Term.hand_over(edit self, subject: Int, teacher_id: Str) {
   })
 
   id = copy @subject_ids[subject]
-  expect would_clash != @sets_up(:hand_over(id, teacher_id), (edit db, edit _tx) => {
-    subjects.save_over(edit db, id, subject_row(subject, teacher_id))
+  expect would_clash != @sets_up(:hand_over(id, teacher_id), (edit db, edit tx) => {
+    subjects.save_over(edit db, id, subject_row(subject, teacher_id), tx.now)
   })
 
   if would_clash or @model.teachers[subject] == teacher_id { return }

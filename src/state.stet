@@ -155,6 +155,9 @@ pub State is saved_state.Stored {
     had_to = changes.cancellations_are_needed(before, after, tx)
     tx.guard_rule("a loan is only cancelled if it can't stand", had_to)
 
+    apart = changes.make_up_days_have_no_new_clash(before, after, tx)
+    tx.guard_rule("a make-up day gives no teacher two classes", apart)
+
     no_clash = changes.reopened_days_have_no_clash(before, after, tx)
     tx.guard_rule("removing lost days gives nobody two classes in the past", no_clash)
 

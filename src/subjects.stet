@@ -74,13 +74,14 @@ export mutation update(
 ) -> Details {
   saved = access.subject(db, id)
   subject = checked(db, tx, id, saved.class_id, change.over(details_of(saved)))
-  save_over(edit db, id, subject)
+  save_over(edit db, id, subject, tx.now)
   details_of(subject)
 }
 
-pub fn save_over(edit db: State, id: Str, subject: Subject) {
+pub fn save_over(edit db: State, id: Str, subject: Subject, now: Moment) {
+  before = copy db
   db.subjects.put(id, subject)
-  weekly.refuse_clash(db)
+  weekly.refuse_clash(before, db, now)
 }
 
 export mutation remove(_: Staff, edit db: State, edit tx: Tx, seen: Seen<SubjectLabel>) {
