@@ -1,3 +1,4 @@
+import calls { Edit }
 import server/access_test { Customer }
 import server/scenarios { TestClient, anonymous }
 import server/two_worlds
@@ -15,7 +16,9 @@ import ./school { add_subject, set_count }
 import ./weekly { Cell }
 import ./loans { Wish, school_in_need }
 import ./main { play }
+import ./make_up_days { like_tuesday }
 import ./people { id_of, invited }
+import ./term
 
 // This finds each export by itself, and fails if a teacher can use one that isn't listed below, or
 // if someone who has signed out or left can use any. Teachers all work on one timetable, so what
@@ -38,9 +41,7 @@ test "only the principal can tell what a teacher's email address is" with scenar
       () => head.post_call(Server.people.invite("Ann", "amy@example.com", :teacher)),
     )
 
-    for outsider in [bo, anonymous()] {
-      _ = outsider.post_call(Server.dry_runs.of_proposal(:add_lost_days(holiday(5))))
-    }
+    for outsider in [bo, anonymous()] { try_calendar_calls(outsider, 5) }
   })
 }
 
@@ -81,7 +82,7 @@ test "only its two teachers can tell that a request was made, or how it ended" w
       _ = outsider.post_call(Server.loans.ask(Wish { ..wish, borrower_id: school.science }, none))
       _ = outsider.post_call(Server.loans.give_back(id))
       _ = outsider.post_call(Server.dry_runs.of_giving_back(id))
-      _ = outsider.post_call(Server.dry_runs.of_proposal(:add_lost_days(holiday(5))))
+      try_calendar_calls(outsider, 5)
       _ = outsider.post_call(Server.bundles.send(school.science, [pick], none))
       try_bundle_calls(outsider, id, id)
     }
@@ -106,8 +107,15 @@ test "a lender can't tell what else was in the plan that their bundle came from"
     _ = school.ravi.post_call(own)
     id = school.anjali.send(Server.loan_lists.to_answer()).first()?.id else "no bundle"
     try_bundle_calls(school.ravi, id, "{id}-0")
-    _ = school.head.post_call(Server.dry_runs.of_proposal(:add_lost_days(holiday(3))))
+    try_calendar_calls(school.head, 3)
   })
+}
+
+// `day` is one that a secret request may be for.
+fn try_calendar_calls(outsider: TestClient, day: Int) {
+  _ = outsider.post_call(Server.dry_runs.of_proposal(:add_lost_days(holiday(day))))
+  _ = outsider.post_call(Server.dry_runs.of_proposal(:add_make_up_day(like_tuesday(13))))
+  _ = outsider.post_call(Server.make_up_days.add(like_tuesday(13)))
 }
 
 fn try_bundle_calls(outsider: TestClient, bundle_id: Text, loan_id: Text) {
@@ -137,7 +145,7 @@ test "only its two teachers can tell that a bundle was sent, or declined" with s
     id = school.meera.send(Server.loan_lists.mine()).first()?.id else "no bundle"
     for outsider in outsiders {
       try_bundle_calls(outsider, id, "{id}-0")
-      _ = outsider.post_call(Server.dry_runs.of_proposal(:add_lost_days(holiday(5))))
+      try_calendar_calls(outsider, 5)
       _ = outsider.post_call(Server.catch_up.preview(school.science, wanted))
       _ = outsider.post_call(Server.bundles.send(school.science, wanted, none))
     }
@@ -162,7 +170,7 @@ fn compare_requests(one: (Slot, NoteText), other: (Slot, NoteText)) {
     for outsider in outsiders {
       _ = outsider.post_call(Server.loans.give_back(id))
       _ = outsider.post_call(Server.dry_runs.of_giving_back(id))
-      _ = outsider.post_call(Server.dry_runs.of_proposal(:add_lost_days(holiday(5))))
+      try_calendar_calls(outsider, 5)
       try_bundle_calls(outsider, id, id)
     }
   })
@@ -173,7 +181,7 @@ const not_for_teachers = """
   /_calls/* except /_calls/session /_calls/sign_out /_calls/account/* /_calls/reset/*
   /_calls/classes/list /_calls/term/current /_calls/calendar/list /_calls/progress/* /_calls/weeks/*
   /_calls/loans/* /_calls/borrowing/* /_calls/loan_lists/* /_calls/news/* /_calls/dry_runs/of_count
-  /_calls/dry_runs/of_giving_back /_calls/catch_up/* /_calls/bundles/*
+  /_calls/dry_runs/of_giving_back /_calls/catch_up/* /_calls/bundles/* /_calls/make_up_days/list
   """
 
 const not_for_visitors = """
@@ -183,16 +191,23 @@ const not_for_visitors = """
 // This is called for each of two teachers, on one server.
 fn set_up_users(name: Str) -> Customer {
   head = principal()
-  ((teacher, teacher_id), (signed_out, _)) = (invited(name), invited("old-{name}"))
+  ((teacher, teacher_id), (signed_out, lender_id)) = (invited(name), invited("old-{name}"))
   (leaver, leaver_id) = invited("left-{name}")
-  expect signed_out.post("/_calls/sign_out", "").status() == 204
   head.send(Server.people.set_disabled(leaver_id, true))
   class_id = head.send(Server.classes.add(name))
   subject_id = add_subject(head, class_id, "Maths", teacher_id, [(1, 1)])
+  art_id = add_subject(head, class_id, "Art", lender_id, [(1, 2), (2, 2)])
+  _ = head.send(Server.term.set_exam(Edit.of(head.send(Server.term.current()).exam, march(29))))
+  set_count(signed_out, art_id, 0)
+  borrow_in_each_way(teacher, subject_id, art_id)
+  _ = signed_out.send(Server.bundles.preview(bundle_of(signed_out), ids_on(signed_out, [2, 9])))
+  expect signed_out.post("/_calls/sign_out", "").status() == 204
   cell = Cell { class_id, weekday: 1, period: 1, subject_id }
   _ = head.send(Server.dry_runs.of_proposal(:assign(cell, subject_id)))
   _ = head.send(Server.dry_runs.of_proposal(:hand_over(subject_id, teacher_id)))
   _ = head.send(Server.dry_runs.of_proposal(:add_lost_days(holiday(5))))
+  _ = head.send(Server.dry_runs.of_proposal(:add_make_up_day(like_tuesday(13))))
+  _ = head.send(Server.dry_runs.of_proposal(:remove_make_up_day(march(13))))
   _ = head.send(Server.dry_runs.of_proposal(:move_exam(march(29))))
   _ = head.send(Server.dry_runs.counts_cleared(march(29)))
   Customer {
@@ -204,4 +219,15 @@ fn set_up_users(name: Str) -> Customer {
       (leaver, not_for_visitors),
     ],
   }
+}
+
+// The test can't make up these calls.
+fn borrow_in_each_way(teacher: TestClient, subject_id: Text, lender_id: Text) {
+  set_count(teacher, subject_id, 6)
+  wish = Wish { borrower_id: subject_id, lender_id, slot: slot(8, 2) }
+  _ = teacher.send(Server.borrowing.preview(wish))
+  _ = teacher.send(Server.loans.ask(wish, none))
+  picks = teacher.send(Server.catch_up.plan(subject_id)).picks
+  _ = teacher.send(Server.catch_up.preview(subject_id, picks))
+  teacher.send(Server.bundles.send(subject_id, picks, none))
 }

@@ -5,6 +5,7 @@ import server/backend { Staff, Tx, User }
 import ../share/names { ClassName, class_order }
 import ./access
 import ./calendar
+import ./make_up_days
 import ./state { State }
 
 pub data Class { key id: Text, name: ClassName }
@@ -46,6 +47,7 @@ export mutation remove(_: Staff, edit db: State, id: Text) {
   }
 
   calendar.forget_class(edit db, id)
+  make_up_days.forget_class(edit db, id)
   db.classes.remove(id)
 }
 

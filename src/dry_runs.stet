@@ -12,6 +12,7 @@ import ./calendar
 import ./lending
 import ./loan_text
 import ./loans
+import ./make_up_days
 import ./progress
 import ./rows { Loan, Subject }
 import ./state { State }
@@ -22,6 +23,8 @@ import ./weekly { Cell }
 pub type Proposal =
   | add_lost_days(LostDays)
   | remove_lost_days(id: Text)
+  | add_make_up_day(make_up_days.Details)
+  | remove_make_up_day(Date)
   | move_exam(Date)
   | assign(cell: Cell, subject_id: Text?)
   | hand_over(subject_id: Text, teacher_id: Text)
@@ -42,6 +45,8 @@ fn apply(edit trial: State, proposal: Proposal, now: Moment) {
   match proposal {
     :add_lost_days(lost) => calendar.lose_days(edit trial, "trial", lost, now)
     :remove_lost_days(id) => calendar.reopen_days(edit trial, id, now)
+    :add_make_up_day(details) => make_up_days.add_day(edit trial, details, now)
+    :remove_make_up_day(date) => make_up_days.remove_day(edit trial, date, now)
     :move_exam(date) => term.move_exam(edit trial, date, now)
     :assign(cell, subject_id) => weekly.place(edit trial, cell, subject_id, now)
     :hand_over(id, teacher_id) => {

@@ -1,10 +1,9 @@
 import server/saved_state
 import ../share/lost_days { LostDays }
-import ../share/make_up_day { MakeUpDay }
 import ../share/school_time { march, moment, slot }
 import ./calendar { holiday }
 import ./roles { Role }
-import ./rows { Subject }
+import ./rows { MakeUpDay, Subject }
 import ./school { monday_afternoon, put_loan, small_state }
 import ./subjects
 import ./weekly { Cell }

@@ -9,12 +9,12 @@ import ./loans { anjali_asks, meera_asks, school_in_need }
 import ./main { play }
 import ./school { set_count, skip_days }
 
-fn news_for(teacher: TestClient) -> List<Text> {
+pub fn news_for(teacher: TestClient) -> List<Text> {
   teacher.send(Server.news.mine()).map(notice => notice.text)
 }
 
 // The first line of each mail to someone.
-fn mail_to(name: Str, since: Checkpoint) -> List<Text> {
+pub fn mail_to(name: Str, since: Checkpoint) -> List<Text> {
   wait(5s)
   since.outgoing_calls("MAIL {name}@example.com").map(sent => sent.body.lines()[0])
 }

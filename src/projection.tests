@@ -1,8 +1,8 @@
 import time { Date }
 import ../share/lost_days { LostDays }
-import ../share/make_up_day { MakeUpDay }
 import ../share/school_time { march, moment, slot }
 import ./calendar { holiday }
+import ./rows { MakeUpDay }
 import ./school { counted, monday_afternoon, small_state }
 
 fn history(db: State, now: Moment = monday_afternoon) -> Outlook {

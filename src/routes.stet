@@ -8,6 +8,7 @@ import ./term
 import ./subjects
 import ./weekly
 import ./calendar
+import ./make_up_days
 import ./progress
 import ./weeks
 import ./loans
@@ -37,6 +38,7 @@ pub fn add(edit router: backend.Router) {
   subjects.add_routes(edit router)
   weekly.add_routes(edit router)
   calendar.add_routes(edit router)
+  make_up_days.add_routes(edit router)
   progress.add_routes(edit router)
   weeks.add_routes(edit router)
   loans.add_routes(edit router)

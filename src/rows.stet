@@ -41,6 +41,18 @@ pub LostDayIndexes is store.Indexes<Text, LostDays> {
   }
 }
 
+pub type FollowedDay = Int where 1 <= it <= 5  // Monday to Friday
+
+// A Saturday that runs on another weekday's timetable.
+pub data MakeUpDay {
+  follows: FollowedDay,
+  class_ids: List<Text> = [],  // This is empty if it's for the whole school.
+}
+
+pub fn MakeUpDay.covers(self, class_id: Str) -> Bool {
+  @class_ids.is_empty() or @class_ids.has(class_id)
+}
+
 // How many periods a subject's teacher said that it needed, on `counted_on`. `taught` has the
 // lessons that it had from then until `start`, and the rest are found from the timetable.
 pub data Count { periods: PeriodCount, start: Slot, counted_on: Date, taught: List<Slot> = [] }

@@ -6,7 +6,6 @@ import server/saved_state
 import server/store
 import ../share/loan_status { Status }
 import ../share/lost_days { LostDays }
-import ../share/make_up_day { MakeUpDay }
 import ../share/names { ClassName, UserName }
 import ../share/school_time { Bells, Period, Slot, today, usual_bells }
 import ./changes
@@ -14,7 +13,7 @@ import ./lending
 import ./notices
 import ./roles { Role }
 import ./rows {
-  BellChange, Count, Loan, LoanIndexes, LostDayIndexes, Note, Subject, SubjectIndexes,
+  BellChange, Count, Loan, LoanIndexes, LostDayIndexes, MakeUpDay, Note, Subject, SubjectIndexes,
 }
 import ./timetable { first_clash, is_well_formed }
 

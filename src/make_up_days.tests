@@ -1,0 +1,266 @@
+import calls { ExportCall }
+import server/scenarios { kill, start }
+import ../share/lost_days { LostDays }
+import ../share/outlook { Finish }
+import ../share/school_time { march, slot }
+import ./bundles { lend, send_plan }
+import ./calendar { holiday }
+import ./catch_up { maths_plan, planned, school_behind }
+import ./dry_runs
+import ./loan_lists { Stage }
+import ./loans { Wish, refusals }
+import ./main { play }
+import ./news { mail_to, news_for }
+import ./school { School, assign, set_count, skip_days }
+import ./subjects
+import ./weekly { Cell }
+import ./weeks
+
+pub fn like_tuesday(day: Int, class_ids: List<Text> = []) -> Details {
+  Details { date: march(day), follows: 2, class_ids }
+}
+
+pub fn make_up(school: School, details: Details) {
+  school.head.send(Server.make_up_days.add(details))
+}
+
+// The call that removes the first one.
+fn removal(school: School) -> ExportCall<()> {
+  Server.make_up_days.remove(Seen.of(listed(school)[0]))
+}
+
+fn listed(school: School) -> List<Entry> { school.meera.send(Server.make_up_days.list()) }
+
+// What 9A's Maths, History and Science have to spare.
+fn margins(school: School) -> List<Int> {
+  [school.maths, school.history, school.science].map(id => school.outlook(id).spare())
+}
+
+fn finishes(school: School) -> List<Finish> {
+  [school.maths, school.history, school.science].map(id => school.outlook(id).finish)
+}
+
+fn april(day: Int) -> Date { days_after(march(31), day) }
+
+test "a make-up day counts toward finishing dates, outlasts a restart, and can be removed"
+    with scenarios {
+  play(() => {
+    school = school_behind()
+    make_up(school, like_tuesday(13))
+    for _ in 0..2 {
+      expect margins(school) == [-4, 5, 2]
+      expect finishes(school) == [:on(april(6)), :on(march(16)), :on(march(10))]
+      kill()
+      start([])
+    }
+
+    school.head.send(removal(school))
+    expect margins(school) == [-5, 4, 2] and finishes(school)[0] == :on(april(12))
+  })
+}
+
+test "a make-up day for one class leaves the others alone, and goes with its last class"
+    with scenarios {
+  play(() => {
+    school = school_behind()
+    set_count(school.anjali, school.science_b, 6)
+    make_up(school, like_tuesday(13, [school.class_a]))
+    expect margins(school) == [-4, 5, 2] and school.outlook(school.science_b).spare() == 2
+    expect finishes(school) == [:on(april(6)), :on(march(16)), :on(march(10))]
+
+    make_up(school, like_tuesday(20, [school.class_b, school.class_a]))
+    make_up(school, like_tuesday(27))
+    expect listed(school).map(it => it.class_names.join(", ")) == ["9A", "9A, 9B", ""]
+    skip_days(each(0, 28))
+    for subject in school.head.send(Server.subjects.of_class(school.class_a)).subjects {
+      school.head.send(Server.subjects.remove(Seen.of(subject)))
+    }
+
+    school.head.send(Server.classes.remove(school.class_a))
+    expect listed(school).map(it => (it.date, it.class_names.join(", ")))
+      == [(march(20), "9B"), (march(27), "")]
+  })
+}
+
+test "a make-up day's period is planned and lent, and its loan goes with the day" with scenarios {
+  play(() => {
+    school = school_behind()
+    make_up(school, Details { date: march(6), follows: 4 })
+    expect planned(school) == ([4, 5, 6, 11], [3], 0)
+    expect maths_plan(school).picks[3].slot == slot(6, 2)
+    send_plan(school)
+    lend(school.ravi, [4, 5, 6, 11])
+    lend(school.anjali, [3])
+    expect finishes(school)[0] == :on(march(23))
+
+    expect school.head.send(Server.dry_runs.of_proposal(:remove_make_up_day(march(6))))
+      == ["9A on Sat 6 Mar, period 2, lent to Meera Iyer"]
+    scenarios.wait(5s)
+    since = scenarios.checkpoint()
+    school.head.send(removal(school))
+    off = "The loan of 9A on Sat 6 Mar, period 2 is off. "
+      + "The timetable has changed, and History no longer has that period."
+    expect news_for(school.meera).has(off) and news_for(school.ravi) == [off]
+    expect mail_to("meera", since) == [off] and mail_to("ravi", since) == [off]
+    expect school.head.send(Server.loan_lists.register()).size == 4
+    expect margins(school) == [-1, 1, 1]
+  })
+}
+
+fn give_saturday(school: School, class_id: Str, period: Int, subject_id: Text) {
+  assign(school.head, Cell { class_id, weekday: 6, period, subject_id: none }, subject_id)
+}
+
+// History has periods 1 and 2 on Saturdays, and has lent those of Sat 13 to Maths and to Science.
+pub fn school_with_saturday_loans() -> School {
+  school = school_behind()
+  for (period, teacher, id) in [
+    (1, school.meera, school.maths),
+    (2, school.anjali, school.science),
+  ] {
+    give_saturday(school, school.class_a, period, school.history)
+    wish = Wish { borrower_id: id, lender_id: school.history, slot: slot(13, period) }
+    school.ravi.send(Server.loans.accept(teacher.send(Server.loans.ask(wish, none))))
+  }
+
+  school
+}
+
+test "a new make-up day cancels just the loans whose period changes hands" with scenarios {
+  play(() => {
+    school = school_with_saturday_loans()
+    expect school.head.send(Server.dry_runs.of_proposal(:add_make_up_day(like_tuesday(13))))
+      == ["9A on Sat 13 Mar, period 1, lent to Meera Iyer"]
+    make_up(school, like_tuesday(13))
+    expect school.meera.send(Server.loan_lists.mine()).map(it => it.stage) == [:cancelled]
+    expect school.anjali.send(Server.loan_lists.mine()).map(it => it.stage) == [:agreed]
+    expect margins(school) == [-4, 10, 3]
+  })
+}
+
+test "lost days go by date, whatever timetable it follows" with scenarios {
+  play(() => {
+    school = school_behind()
+    make_up(school, like_tuesday(13))
+    school.head.send(Server.calendar.add(holiday(9)))
+    expect margins(school) == [-5, 4, 2]
+    school.head.send(Server.calendar.add(LostDays { ..holiday(13), last_period: 1 }))
+    expect margins(school) == [-6, 4, 2]
+  })
+}
+
+test "a make-up day's periods take counts down, and it can't be removed once it has come"
+    with scenarios {
+  play(() => {
+    school = school_behind()
+    make_up(school, like_tuesday(6))
+    for days in [5, 2] {
+      skip_days(days)
+      if days == 5 {
+        (maths, history) = (school.outlook(school.maths), school.outlook(school.history))
+        expect (maths.needed, maths.available, history.needed, history.available) == (10, 6, 4, 9)
+      }
+
+      expect school.head.send(removal(school)) fails e
+        and e.message == "A make-up day can't be removed once its date has come."
+    }
+
+    // A later timetable doesn't alter what was taught then.
+    cell = Cell { class_id: school.class_a, weekday: 2, period: 2, subject_id: school.history }
+    assign(school.head, cell, none)
+    expect school.outlook(school.history).needed == 4
+  })
+}
+
+test "a make-up day has to make sense, and only the principal adds or removes one" with scenarios {
+  play(() => {
+    school = school_behind()
+    make_up(school, like_tuesday(13, [school.class_a]))
+    out_of_range = "Choose a Saturday after today, and within a year."
+    not_a_weekday = "A make-up day has to follow a weekday from Monday to Friday."
+    mistakes = [
+      (like_tuesday(12), "Choose a Saturday. That date is a Friday."),
+      (Details { date: Date { year: 2027, month: 2, day: 27 }, follows: 2 }, out_of_range),
+      (Details { date: Date { year: 2028, month: 3, day: 4 }, follows: 2 }, out_of_range),
+      (Details { date: march(20), follows: 0 }, not_a_weekday),
+      (Details { date: march(20), follows: 6 }, not_a_weekday),
+      (Details { date: march(20), follows: 7 }, not_a_weekday),
+      (
+        like_tuesday(13, [school.class_b]),
+        "Sat 13 Mar is already a make-up day. To change it, remove it first.",
+      ),
+      (like_tuesday(20, ["gone"]), "That class has been removed."),
+    ]
+
+    for (details, message) in mistakes {
+      expect make_up(school, details) fails e and e.message == message
+    }
+
+    for call in [Server.make_up_days.add(like_tuesday(20)), removal(school)] {
+      expect school.meera.send(call) fails e and e.kind is :forbidden
+    }
+
+    expect listed(school).map(it => it.date) == [march(13)]
+    make_up(school, Details { date: Date { year: 2028, month: 2, day: 26 }, follows: 5 })
+    skip_days(5)
+    expect make_up(school, like_tuesday(6)) fails e and e.message == out_of_range
+  })
+}
+
+test "a make-up day isn't added if it would give a teacher two classes" with scenarios {
+  play(() => {
+    school = school_behind()
+    give_saturday(school, school.class_b, 1, school.maths_b)
+    expect make_up(school, like_tuesday(13, [school.class_a])) fails e
+      and e.message.starts_with("That would give Meera Iyer both 9A and 9B in period 1")
+    expect listed(school).is_empty()
+
+    make_up(school, like_tuesday(6, [school.class_a, school.class_b]))
+    school.head.send(Server.calendar.add(LostDays { ..holiday(13), class_ids: [school.class_b] }))
+    make_up(school, like_tuesday(13, [school.class_a]))
+    expect margins(school) == [-3, 6, 2]
+  })
+}
+
+test "a make-up day that has been replaced isn't removed from a stale screen" with scenarios {
+  play(() => {
+    school = school_behind()
+    make_up(school, like_tuesday(13))
+    stale = removal(school)
+    school.head.send(removal(school))
+    make_up(school, Details { date: march(13), follows: 3 })
+    expect school.head.send(stale) fails _
+    expect margins(school) == [-5, 4, 3]
+  })
+}
+
+// ## At the same time
+
+test "of a make-up day and a weekly period that clash, just one is saved" with scenarios {
+  play(() => {
+    school = school_behind()
+    cell = Cell { class_id: school.class_b, weekday: 6, period: 1, subject_id: none }
+    placing = (school.head, Server.weekly.assign(Seen.of(cell), school.maths_b))
+    adding = (school.head, Server.make_up_days.add(like_tuesday(13, [school.class_a])))
+    simulate(only: [], () => {
+      expect refusals([placing, adding]) == 1
+      lessons = school.meera.send(Server.weeks.mine(march(13))).lessons
+      expect lessons.count(it => it.slot == slot(13, 1)) == 1
+    })
+  })
+}
+
+test "a period that's accepted as its make-up day is removed doesn't stay lent" with scenarios {
+  play(() => {
+    school = school_behind()
+    make_up(school, like_tuesday(13))
+    wish = Wish { borrower_id: school.science, lender_id: school.history, slot: slot(13, 2) }
+    accepting = Server.loans.accept(school.anjali.send(Server.loans.ask(wish, none)))
+    sends = [(school.ravi, accepting), (school.head, removal(school))]
+    simulate(only: [], () => {
+      _ = refusals(sends)
+      expect school.anjali.send(Server.loan_lists.mine()).map(it => it.stage) == [:cancelled]
+      expect margins(school) == [-5, 4, 2]
+    })
+  })
+}
