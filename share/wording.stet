@@ -9,6 +9,8 @@ const weekday_names: [Str; 7] = [
 pub fn weekday_name(weekday: Int) -> Str { weekday_names[weekday - 1] }
 pub fn short_weekday(weekday: Int) -> Str { weekday_name(weekday).first_bytes(3) }
 
+pub fn timetable_of(weekday: Int) -> Text { "{weekday_name(weekday)}'s timetable" }
+
 pub fn day_and_month(date: Date) -> Text {
   "{date.day} {time.month_names[date.month - 1].first_bytes(3)}"
 }

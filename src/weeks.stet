@@ -13,8 +13,16 @@ import ./subjects { SubjectLabel }
 // `subject` is the one that has the period, which it may have borrowed.
 pub data Lesson { slot: Slot, subject: SubjectLabel, lent_by: SubjectLabel?, lost_to: Text? }
 
-// `next` is the first period that hasn't begun.
-pub data Week { monday: Date, today: Date, next: Slot, bells: Bells, lessons: List<Lesson> }
+// `next` is the first period that hasn't begun. `saturday_follows` is a weekday, if any of the
+// week's classes has a make-up day.
+pub data Week {
+  monday: Date,
+  today: Date,
+  next: Slot,
+  bells: Bells,
+  saturday_follows: Int?,
+  lessons: List<Lesson>,
+}
 
 // Each of these gives the week that has `day`, or else the one that has the next period.
 
@@ -34,6 +42,16 @@ export query mine(user: User, db: State, now: Now, day: Date?) -> Week {
   }
 
   week.lessons.retain(it => it.subject.teacher_id == user.id or it.lent_by?.teacher_id == user.id)
+
+  // A timetable that has changed since a make-up day can seem to have given them two classes then.
+  held = week.lessons.filter(it => {
+    it.slot < week.next and it.subject.teacher_id == user.id and it.lost_to is none
+  })
+
+  made_up = held.filter(it => followed(db, it.subject.class_id, it.slot.date) is not none)
+  week.lessons.retain(it => {
+    not held.has(it) or made_up.all(other => other.slot != it.slot or other == it)
+  })
 
   // A loan that was held says where they were, whatever the timetable has said since.
   end = min(week.next, first_slot(days_after(week.monday, 6)))
@@ -74,9 +92,17 @@ pub fn week_of(db: State, class_ids: [Text], day: Date?, now: Moment) -> Week {
 
   // Counting from the day after puts a Sunday with the week that's about to begin.
   monday = days_after(day else next.date, 1).monday()
-  slots = slots_of_days(monday, days_after(monday, 5))
+  saturday = days_after(monday, 5)
+  slots = slots_of_days(monday, saturday)
   lessons = class_ids.flat_map(class_id => slots.filter_map(slot => lesson_at(db, class_id, slot)))
-  Week { monday, today: today(now), next, bells: db.bells, lessons }
+  saturday_follows = class_ids.filter_map(id => followed(db, id, saturday)).first()
+  Week { monday, today: today(now), next, bells: db.bells, saturday_follows, lessons }
+}
+
+// The other weekday that a class follows on this date, if it has a make-up day.
+fn followed(db: State, class_id: Str, date: Date) -> Int? {
+  weekday = schedule.weekday_for(db, class_id, date)
+  if weekday == date.weekday() { none } else { weekday }
 }
 
 // A loan that's over may name a subject that has since been removed.

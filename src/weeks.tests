@@ -5,6 +5,7 @@ import ../share/lost_days { LostDays }
 import ../share/school_time { march }
 import ./calendar { holiday }
 import ./main { play }
+import ./make_up_days { like_tuesday, make_up }
 import ./people { id_of }
 import ./subjects { Details }
 import ./school { School, assign, set_count, skip_days, small_school }
@@ -93,6 +94,76 @@ test "a removed subject's loans are cancelled, and those that were held stay cou
     expect school.meera.send(Server.loan_lists.mine()).map(it => it.stage) == [:held, :cancelled]
     expect (school.outlook(school.maths).needed, school.outlook(school.maths).available) == (7, 6)
     expect school.meera.send(Server.weeks.mine(march(12))).lessons.size == 3
+  })
+}
+
+// ## Make-up days
+
+fn saturday_heading(tab: BrowserTab) -> List<Text> {
+  tab.texts(css("tbody tr:nth-child(6) th small"))
+}
+
+test "a teacher's week marks a make-up day, and has that weekday's lessons"
+    with scenarios, test_tabs {
+  play(() => {
+    school = small_school()
+    make_up(school, like_tuesday(13))
+    tab = school.meera.open_tab("/")
+    expect saturday_heading(tab) == ["6 Mar"]
+    tab.click("Next week")
+    expect saturday_heading(tab) == ["13 Mar", "Tuesday's timetable"]
+    expect cell_text(tab, 6, 1) == "9A / Maths" and cell_text(tab, 6, 2) == "9B / Maths"
+  })
+}
+
+test "a make-up day for one class is marked only for it and its teachers"
+    with scenarios, test_tabs {
+  play(() => {
+    school = small_school()
+    make_up(school, like_tuesday(13, [school.class_a]))
+    make_up(school, like_tuesday(20, [school.class_b]))
+    tab = school.meera.open_tab("/?week=2027-03-13")
+    expect tab.is_visible("Tuesday's timetable")
+    expect tab.texts(css("tbody tr:nth-child(6) strong")) == ["9A"]
+      and cell_text(tab, 6, 1) == "9A / Maths"
+
+    tab.visit("/timetable?week=2027-03-13")
+    expect tab.is_visible("Tuesday's timetable") and cell_text(tab, 6, 2) == "History / Ravi Nair"
+    tab.click("9B")
+    expect saturday_heading(tab) == ["13 Mar"]
+      and tab.count(css("tbody tr:nth-child(6) strong")) == 0
+
+    // Anjali has no lesson with 9A on Tuesdays, and Ravi doesn't teach 9B.
+    expect school.anjali.send(Server.weeks.mine(march(13))).saturday_follows == 2
+    expect school.ravi.send(Server.weeks.mine(march(20))).saturday_follows is none
+  })
+}
+
+test "a make-up day's period can be asked for on the borrowing screen" with scenarios, test_tabs {
+  play(() => {
+    school = loans.school_in_need()
+    make_up(school, like_tuesday(13, [school.class_a]))
+    tab = school.meera.open_tab("/borrow/{school.maths}?week=2027-03-13")
+    expect tab.is_visible("Tuesday's timetable") and cell_text(tab, 6, 2) == "History / 3 to spare"
+    tab.click("Ask for Sat 13 Mar, period 2")
+    tab.click("Send request")
+    expect cell_text(tab, 6, 2) == "History / You've asked"
+  })
+}
+
+test "a make-up day that's over shows a teacher one class, whatever the timetable has said since"
+    with scenarios, test_tabs {
+  play(() => {
+    school = small_school()
+    make_up(school, like_tuesday(6, [school.class_a]))
+    skip_days(7)
+    for period in [1, 2] {
+      cell = Cell { class_id: school.class_b, weekday: 6, period, subject_id: none }
+      assign(school.head, cell, school.maths_b)
+    }
+
+    tab = school.meera.open_tab("/?week=2027-03-01")
+    expect cell_text(tab, 6, 1) == "9A / Maths" and cell_text(tab, 6, 2) == "9B / Maths"
   })
 }
 

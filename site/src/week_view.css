@@ -1,4 +1,5 @@
 .today, .today small { color: var(--primary-text) }
+div > small.make-up { color: var(--primary-text); font-weight: 600 }
 .lessons { display: grid; gap: 2px; height: 100% }
 .over { filter: saturate(0.35); opacity: 0.8 }
 .period.lost {

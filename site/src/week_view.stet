@@ -2,7 +2,7 @@
 import icons { Icon }
 import time { Date }
 import ../../share/school_time { days_after }
-import ../../share/wording { day_and_month, short_weekday }
+import ../../share/wording { day_and_month, short_weekday, timetable_of }
 import ../../src/weeks { Lesson, Week }
 import ./period_grid { PeriodGrid }
 import ./subject_color { hue }
@@ -20,6 +20,9 @@ pub view WeekGrid(label: Str, week: Week, tile: view(Lesson)) {
         <small>
           if date == week.today { "Today" } else { {day_and_month(date)} }
         </small>
+        if weekday == 6 and week.saturday_follows is some(followed) {
+          <small class="make-up">{timetable_of(followed)}</small>
+        }
       </div>
     }
     view cell(weekday, period) {
