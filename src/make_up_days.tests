@@ -1,4 +1,5 @@
-import calls { ExportCall }
+import calls { Edit, ExportCall }
+import test_tabs { BrowserTab, css }
 import server/scenarios { kill, start }
 import ../share/lost_days { LostDays }
 import ../share/outlook { Finish }
@@ -6,6 +7,7 @@ import ../share/school_time { march, slot }
 import ./bundles { lend, send_plan }
 import ./calendar { holiday }
 import ./catch_up { maths_plan, planned, school_behind }
+import ./classes
 import ./dry_runs
 import ./loan_lists { Stage }
 import ./loans { Wish, refusals }
@@ -231,6 +233,144 @@ test "a make-up day that has been replaced isn't removed from a stale screen" wi
     make_up(school, Details { date: march(13), follows: 3 })
     expect school.head.send(stale) fails _
     expect margins(school) == [-5, 4, 3]
+  })
+}
+
+// ## On the Calendar
+
+fn add_on_page(tab: BrowserTab, date: Str, weekday: Str, class_name: Str? = none) {
+  tab.click("Add a make-up day")
+  tab.type("Saturday", date)
+  tab.type("Follows", "{weekday}'s timetable")
+  if class_name is some(name) {
+    tab.type("Only these classes", name)
+    tab.click(css("[role=option]", text: name))
+  }
+
+  tab.click("Add")
+}
+
+// How many of each weekday are left, from Monday to Saturday.
+fn tally(tab: BrowserTab) -> Text {
+  tab.texts(css(".stats dd:first-of-type")).map(text => text.replace(" left", "")).join(" ")
+}
+
+test "everyone sees the make-up days in the month, the list and the tally"
+    with scenarios, test_tabs {
+  play(() => {
+    school = school_behind()
+    (office, staffroom) = (school.head.open_tab("/calendar"), school.meera.open_tab("/calendar"))
+    add_on_page(office, "2027-03-20", "Tuesday", class_name: "9A")
+    expect tally(office) == "3 4 4 4 4 4"
+    add_on_page(office, "2027-03-13", "Tuesday")
+    add_on_page(office, "2027-04-03", "Friday")
+
+    scenarios.wait(2s)
+    expect tally(staffroom) == "3 5 4 4 4 3"
+    expect staffroom.texts(css(".make-up :is(span, small)"))
+      == ["13", "As Tue", "20", "As Tue", "9A", "3", "As Fri"]
+    expect staffroom.texts(css(".make-up-days li")) == [
+      "Tuesday's timetable Sat 13 Mar · Whole school",
+      "Tuesday's timetable Sat 20 Mar · 9A",
+      "Friday's timetable Sat 3 Apr · Whole school",
+    ]
+    expect not staffroom.is_visible("Add a make-up day")
+      and staffroom.count(css(".make-up-days button")) == 0
+
+    // If it's lost, it's a Tuesday that's lost.
+    school.head.send(Server.calendar.add(holiday(13)))
+    scenarios.wait(2s)
+    expect tally(office) == "3 4 4 4 4 3"
+    expect office.texts(css(".stats div:has(.danger) dt")) == ["Tuesdays"]
+
+    office.click("Remove the make-up day on Sat 13 Mar")
+    office.click("Remove")
+    expect office.texts(css(".stats div:has(.danger) dt")) == ["Saturdays"]
+    expect listed(school).size == 2
+  })
+}
+
+test "the principal is told why a make-up day is refused, and can put it right"
+    with scenarios, test_tabs {
+  play(() => {
+    school = school_behind()
+    tab = school.head.open_tab("/calendar")
+    add_on_page(tab, "2027-03-12", "Thursday")
+    expect tab.is_visible("Choose a Saturday. That date is a Friday.") and listed(school).is_empty()
+    tab.type("Saturday", "2027-03-13")
+    tab.click("Add")
+    expect listed(school) == [Entry { date: march(13), follows: 4, class_names: [] }]
+  })
+}
+
+test "the principal is warned before adding or removing one cancels a loan"
+    with scenarios, test_tabs {
+  play(() => {
+    school = school_with_saturday_loans()
+    tab = school.head.open_tab("/calendar")
+    add_on_page(tab, "2027-03-13", "Tuesday")
+    expect tab.is_visible("This would cancel 1 loan")
+    tab.click("Go back")
+    expect listed(school).is_empty()
+    tab.click("Add")
+    tab.click("Go ahead")
+    expect margins(school) == [-4, 10, 3]
+
+    make_up(school, Details { date: march(6), follows: 5 })
+    school.ravi.send(Server.loans.accept(loans.meera_asks(school, 6)))
+    scenarios.wait(2s)
+    for (answer, days_left) in [("Go back", 2), ("Go ahead", 1)] {
+      tab.click("Remove the make-up day on Sat 6 Mar")
+      tab.click("Remove")
+      expect tab.is_visible("This would cancel 1 loan")
+      tab.click(answer)
+      expect listed(school).size == days_left
+    }
+  })
+}
+
+test "from its own date on, a make-up day is still listed, but has no Remove"
+    with scenarios, test_tabs {
+  (days, can_remove, is_earlier, offered) = each(
+    (4, true, false, "2027-03-06"),
+    (5, false, false, "2027-03-13"),
+    (6, false, true, "2027-03-13"),
+  )
+  play(() => {
+    school = school_behind()
+    make_up(school, like_tuesday(6))
+    skip_days(days)
+    tab = school.head.open_tab("/calendar")
+    expect tab.is_visible("Earlier make-up days") == is_earlier
+    if is_earlier { tab.click("Earlier make-up days") }
+    expect tab.is_visible("Sat 6 Mar · Whole school")
+    expect tab.is_visible("Remove the make-up day on Sat 6 Mar") == can_remove
+    tab.click("Add a make-up day")
+    expect tab.value("Saturday") == offered
+  })
+}
+
+test "make-up days fit a phone, with the longest names" with scenarios, test_tabs {
+  set_time_limit(120s)
+  play(() => {
+    school = school_behind()
+    _ = school.head.send(Server.classes.rename(school.class_a, Edit.of("9A", "W".repeat(20))))
+    make_up(school, Details {
+      date: march(6),
+      follows: 3,
+      class_ids: [school.class_a, school.class_b],
+    })
+
+    (office, staffroom) = (school.head.open_tab("/calendar"), school.meera.open_tab("/"))
+    for width in [1280, 360] {
+      for tab in [office, staffroom] { tab.resize(width, 740) }
+      expect staffroom.is_visible("Wednesday's timetable")
+      expect not staffroom.overflows_horizontally(css("html, tbody th"))
+    }
+
+    expect not office.overflows_horizontally(css("html, main, .make-up, .follows, .make-up-days"))
+    office.click("Add a make-up day")
+    expect not office.overflows_horizontally(css("html, dialog"))
   })
 }
 

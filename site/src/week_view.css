@@ -1,5 +1,11 @@
 .today, .today small { color: var(--primary-text) }
 div > small.make-up { color: var(--primary-text); font-weight: 600 }
+
+/* Beside the periods, there's only just room for "Wednesday's". */
+@media (min-width: 60rem) {
+  div > small.make-up { font-size: 0.65rem; line-height: 1.2; overflow-wrap: anywhere }
+}
+
 .lessons { display: grid; gap: 2px; height: 100% }
 .over { filter: saturate(0.35); opacity: 0.8 }
 .period.lost {

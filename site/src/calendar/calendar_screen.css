@@ -4,3 +4,5 @@
   gap: 1.5rem;
 }
 .days-left { grid-template-columns: repeat(auto-fit, minmax(6rem, 1fr)) }
+.lists { --gap: 2rem }
+.lists > :global(section) { padding-top: 0.75rem }

@@ -1,4 +1,4 @@
-// The days until the exam, and which of them are lost.
+// The days until the exam, which of them are lost, and which Saturdays make up for them.
 import icons { Icon }
 import time { Date }
 import widgets/dialog
@@ -7,18 +7,24 @@ import ../../../share/school_time { days_after }
 import ../../../share/wording { date_text, weekday_name }
 import ../../../src/account
 import ../../../src/calendar { Entry }
+import ../../../src/make_up_days
 import ../../../src/term { Term }
 import ../cancelling { confirm_proposal }
 import ../layout { Shell }
 import ./lost_days_dialog { LostDaysDialog }
+import ./make_up_dialog { MakeUpDialog }
+import ./make_up_list { MakeUpList }
 import ./month { Month }
 
 view CalendarScreen() at "/calendar" in Shell {
   live me = await Server.account.me()
   live current = await Server.term.current()
   live entries = await Server.calendar.list()
+  live make_ups = await Server.make_up_days.list()
   live last_day = max(@current.today, @current.exam else @current.today)
+  live last_month = max(@last_day, @make_ups.last()?.date else @last_day).year_month()
   var adding_on: Date? = none
+  var is_adding_make_up = false
 
   <title>"Calendar"</title>
   <main class="flow">
@@ -34,42 +40,52 @@ view CalendarScreen() at "/calendar" in Shell {
         </p>
       </hgroup>
       if @me.is_principal {
+        <button on.click={@is_adding_make_up = true}>"Add a make-up day"</button>
         <button class="primary" on.click={@adding_on = @current.today}>"Add lost days"</button>
       }
     </header>
     if @current.today < @last_day {
-      <DaysLeft current={@current} exam={@last_day} entries={@entries}/>
+      <DaysLeft current={@current} exam={@last_day} entries={@entries} make_ups={@make_ups}/>
     }
     <div class="columns">
       <section class="wide">
         <div class="months">
-          for month in @current.today.year_month().through(@last_day.year_month()) key "{month}" {
+          for month in @current.today.year_month().through(@last_month) key "{month}" {
             <Month
               month={month}
               current={@current}
               entries={@entries}
+              make_ups={@make_ups}
               may_pick={@me.is_principal}
               on.pick={@adding_on = value}
             />
           }
         </div>
       </section>
-      <EntryList current={@current} entries={@entries} may_remove={@me.is_principal}/>
+      <div class="stack lists">
+        <EntryList current={@current} entries={@entries} may_remove={@me.is_principal}/>
+        if not @make_ups.is_empty() {
+          <MakeUpList today={@current.today} entries={@make_ups} may_remove={@me.is_principal}/>
+        }
+      </div>
     </div>
     if @adding_on is some(date) {
       <LostDaysDialog date={date} periods_a_day={@current.bells.size} on.close={@adding_on = none}/>
+    }
+    if @is_adding_make_up {
+      <MakeUpDialog today={@current.today} on.close={@is_adding_make_up = false}/>
     }
   </main>
 }
 
 // Shows how unevenly the weekdays have fared, from tomorrow until the exam.
-view DaysLeft(current: Term, exam: Date, entries: List<Entry>) {
+view DaysLeft(current: Term, exam: Date, entries: List<Entry>, make_ups: List<make_up_days.Entry>) {
   live dates = days_after(current.today, 1).through(days_after(exam, -1))
   live closures = entries.filter(entry => entry.lost.closes_school(current.bells.size))
 
   <dl class="stats days-left">
     for weekday in 1..=6 {
-      days = @dates.filter(date => date.weekday() == weekday)
+      days = @dates.filter(date => school_weekday(date, make_ups) == weekday)
       lost = days.count(date => @closures.any(entry => entry.lost.has_day(date)))
       <div>
         <dt>"{weekday_name(weekday)}s"</dt>
@@ -80,6 +96,12 @@ view DaysLeft(current: Term, exam: Date, entries: List<Entry>) {
       </div>
     }
   </dl>
+}
+
+// A make-up day for only some classes is still a Saturday for the school.
+fn school_weekday(date: Date, make_ups: [make_up_days.Entry]) -> Int {
+  found = make_ups.first_where(entry => entry.date == date and entry.class_names.is_empty())
+  found?.follows else date.weekday()
 }
 
 view EntryList(current: Term, entries: List<Entry>, may_remove: Bool) {

@@ -1,2 +1,1 @@
 .pair { display: grid; grid-template-columns: 1fr 1fr; gap: 0.75rem; align-items: end }
-label[for] { margin-bottom: -0.6rem }

@@ -1,6 +1,5 @@
 // The form in which the principal enters lost days.
 import calls
-import text_search
 import time { Date }
 import widgets/combobox { Option }
 import widgets/dialog
@@ -8,9 +7,9 @@ import ../../../share/lost_days { LostDays }
 import ../../../share/names { Occasion }
 import ../../../share/school_time { Period, max_periods }
 import ../../../src/calendar
-import ../../../src/classes
 import ../cancelling { confirm_proposal }
 import ../layout { Field }
+import ./class_picker { ClassPicker }
 
 pub view LostDaysDialog(date: Date, periods_a_day: Int, on.close) {
   var occasion = ""
@@ -79,24 +78,4 @@ pub view LostDaysDialog(date: Date, periods_a_day: Int, on.close) {
       </footer>
     </form>
   </dialog.Dialog>
-}
-
-view ClassPicker(edit chosen: List<Option>) {
-  var search = ""
-  live all_classes = Server.classes.list()
-  live options = @all_classes.map(listed => {
-    listed
-      .filter(class => text_search.contains(class.name, @search))
-      .map(class => Option { value: class.id, label: class.name })
-  })
-
-  <label for="only-classes">"Only these classes"</label>
-  <combobox.MultiSelect
-    id="only-classes"
-    placeholder={if @chosen.is_empty() { "The whole school" }}
-    chosen={@chosen}
-    options={@options}
-    on.search={@search = value}
-    on.change={@chosen = value}
-  />
 }

@@ -20,6 +20,9 @@
 .day button::after { content: ""; position: absolute; inset: 0 }
 .day:has(button:hover) { border-color: var(--ring) }
 .over { border-color: transparent; color: var(--muted-foreground) }
+.make-up { background-color: color-mix(in oklab, var(--primary) 14%, var(--background)) }
+.day small.follows { font-weight: 600 }
+.day small:is(.follows, .only) { white-space: normal }
 .cut-short { background-image: var(--hatching) }
 .closed {
   border-color: transparent;

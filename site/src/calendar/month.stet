@@ -1,13 +1,16 @@
 // One month of the calendar.
 import time { Date, YearMonth }
-import ../../../share/wording { date_text, short_weekday }
+import ../../../share/wording { date_text, short_weekday, timetable_of }
 import ../../../src/calendar { Entry }
+import ../../../src/make_up_days
 import ../../../src/term { Term }
+import ./make_up_list { whose }
 
 pub view Month(
   month: YearMonth,
   current: Term,
   entries: List<Entry>,
+  make_ups: List<make_up_days.Entry>,
   may_pick: Bool,
   on.pick: Date,
 ) {
@@ -17,8 +20,10 @@ pub view Month(
       for weekday in 1..=7 { <small class="muted">{short_weekday(weekday)}</small> }
       for date in month.first_day().through(month.last_day()) key date.day {
         on_day = entries.filter(entry => entry.lost.has_day(date))
+        make_up = make_ups.first_where(entry => entry.date == date)
         <div
           class="day"
+          class.make-up={make_up is not none}
           class.today={date == current.today}
           class.over={date < current.today or date.weekday() == 7}
           class.exam={current.exam == date}
@@ -34,6 +39,12 @@ pub view Month(
             <span>"{date.day}"</span>
           }
           if current.exam == date { <small>"Exams"</small> }
+          if make_up is some(entry) {
+            <small class="follows" title="{timetable_of(entry.follows)} · {whose(entry)}">
+              "As {short_weekday(entry.follows)}"
+            </small>
+            if not entry.class_names.is_empty() { <small class="only">{whose(entry)}</small> }
+          }
           for entry in on_day {
             <small title={entry.lost.occasion}>{entry.lost.occasion}</small>
           }

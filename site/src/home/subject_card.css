@@ -1,5 +1,13 @@
 .subject { --gap: 0.75rem; padding: 1rem }
-h3 { display: flex; align-items: center; gap: 0.5rem; margin: 0; font-size: 1.1rem }
+h3 {
+  display: flex;
+  flex-wrap: wrap;
+  align-items: center;
+  gap: 0.5rem;
+  margin: 0;
+  font-size: 1.1rem;
+  overflow-wrap: anywhere;
+}
 h3 .tinted { padding: 0.1rem 0.5rem; border-radius: var(--radius) }
 .figures { display: flex; gap: 1rem; margin: 0 }
 .figures div:last-child { margin-inline-start: auto; text-align: end }

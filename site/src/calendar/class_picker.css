@@ -1,0 +1,1 @@
+label[for] { margin-bottom: -0.6rem }
