@@ -15,13 +15,14 @@ import ./catch_up { Pick }
 import ./dry_runs { Proposal }
 import ./lending
 import ./loans { Wish }
+import ./make_up_days
 import ./progress
 import ./projection
 import ./roles { Role }
 import ./rows
 import ./schedule
 import ./school { put_account, with_disabled }
-import ./slow_model { Closure, Deal, Lesson, Model, Stage, class_of, lessons_of_days }
+import ./slow_model { Closure, Deal, Lesson, MakeUp, Model, Stage, class_of, lessons_of_days }
 import ./state { State }
 import ./subjects
 import ./term
@@ -40,6 +41,7 @@ type Choice = Int where 0 <= it < 12
 type FromExam = Int where -2 <= it <= 2
 type Teacher = Int where 0 <= it < 3
 type Short = Int where 1 <= it <= 5
+type Saturday = Int where 0 <= it <= 2  // in weeks from this one
 type HalfHours = Int where 0 <= it <= 8
 
 // A subject stands for its class where a step needs one. A count is given as how many it leaves
@@ -55,6 +57,8 @@ type Step =
   | count(Subject, Spare)
   | lose(Closing)
   | reopen(Choice)
+  | make_up(Saturday, follows: Weekday, only: Subject?)
+  | remove_make_up(Choice)
   | place(Subject, Weekday, Hour, is_cleared: Bool)
   | hand_over(Subject, Teacher)
   | replace(Subject)
@@ -412,7 +416,7 @@ fn Term.reopen(edit self, choice: Int) {
   if @model.closures.is_empty() { return }
   var reopened = copy @model
   closure = reopened.closures.remove(choice % reopened.closures.size)
-  is_allowed = reopened.past_clashes() == @model.past_clashes()
+  is_allowed = reopened.past_clashes() == @model.past_clashes() and not reopened.has_make_up_clash()
   expect is_allowed == @sets_up(:remove_lost_days(closure.id), (edit db, edit tx) => {
     calendar.reopen_days(edit db, closure.id, tx.now)
   })
@@ -420,27 +424,69 @@ fn Term.reopen(edit self, choice: Int) {
   if is_allowed { @model = reopened }
 }
 
+fn Term.saturday(self, weeks_ahead: Int) -> Int { (@model.today - 1) / 7 * 7 + 6 + 7 * weeks_ahead }
+
+fn Term.make_up(edit self, day: Int, follows: Int, only: Int?) {
+  var added = copy @model
+  added.make_ups[day] = MakeUp {
+    follows,
+    classes: if only is some(class) { [class] } else { [0, 1] },
+  }
+
+  is_allowed = day > @model.today
+    and follows <= 5
+    and not @model.make_ups.has(day)
+    and not added.has_make_up_clash()
+  details = make_up_days.Details {
+    date: date_of(day),
+    follows,
+    class_ids: if only is some(class) { [class_ids[class]] } else { [] },
+  }
+
+  expect is_allowed == @sets_up(:add_make_up_day(details), (edit db, edit tx) => {
+    make_up_days.add_day(edit db, details, tx.now)
+  })
+
+  if is_allowed { @model = added }
+}
+
+fn Term.remove_make_up(edit self, choice: Int) {
+  if @model.make_ups.is_empty() { return }
+  day = @model.make_ups.keys()[choice % @model.make_ups.size]
+  is_allowed = day > @model.today
+  expect is_allowed == @sets_up(:remove_make_up_day(date_of(day)), (edit db, edit tx) => {
+    make_up_days.remove_day(edit db, date_of(day), tx.now)
+  })
+
+  if is_allowed { _ = @model.make_ups.swap_remove(day) }
+}
+
 fn Term.place(edit self, class: Int, weekday: Weekday, period: Hour, subject: Int?) {
   other = @model.weekly.get((weekday, period, 1 - class))
   would_clash = (subject, other) is (some(a), some(b)) and @model.teachers[a] == @model.teachers[b]
-  is_allowed = period <= @model.bells.size and not would_clash
+  var changed = copy @model
+  changed.forget_lost_lessons(class)
+  _ = changed.weekly.swap_remove((weekday, period, class))
+  if subject is some(placed) { changed.weekly[(weekday, period, class)] = placed }
+
+  is_allowed = period <= @model.bells.size and not would_clash and not changed.has_make_up_clash()
   cell = Cell { class_id: class_ids[class], weekday, period, subject_id: none }
   id = subject.map(it => copy @subject_ids[it])
   expect is_allowed == @sets_up(:assign(cell, id), (edit db, edit tx) => {
     weekly.place(edit db, cell, id, tx.now)
   })
 
-  if not is_allowed { return }
-  @model.forget_lost_lessons(class)
-  _ = @model.weekly.swap_remove((weekday, period, class))
-  if subject is some(placed) { @model.weekly[(weekday, period, class)] = placed }
+  if is_allowed { @model = changed }
 }
 
 fn Term.hand_over(edit self, subject: Int, teacher_id: Str) {
-  would_clash = @model.weekly.any(((weekday, hour, class), owner) => {
-    other = @model.weekly.get((weekday, hour, 1 - class))
-    owner == subject and other.map(it => @model.teachers[it]) == teacher_id
-  })
+  var changed = copy @model
+  changed.teachers[subject] = teacher_id
+  would_clash = changed.has_make_up_clash()
+    or @model.weekly.any(((weekday, hour, class), owner) => {
+      other = @model.weekly.get((weekday, hour, 1 - class))
+      owner == subject and other.map(it => @model.teachers[it]) == teacher_id
+    })
 
   id = copy @subject_ids[subject]
   expect would_clash != @sets_up(:hand_over(id, teacher_id), (edit db, edit tx) => {
@@ -511,6 +557,10 @@ fn Term.take_step(edit self, step: Step) {
     :count(subject, spare) => @count(subject, spare)
     :lose(closing) => @lose(closing)
     :reopen(choice) => @reopen(choice)
+    :make_up(saturday, follows, only) => {
+      @make_up(@saturday(saturday), follows, only.map(subject => class_of(subject)))
+    }
+    :remove_make_up(choice) => @remove_make_up(choice)
     :place(subject, weekday, period, is_cleared) => {
       @place(class_of(subject), weekday, period, if is_cleared { none } else { subject })
     }
@@ -590,6 +640,9 @@ fn Term.compare_figures(self) {
 // In a period that has begun, a teacher who borrowed a class is shown that one alone.
 fn Term.compare_week(self, teacher_id: Str, monday: Int) {
   week = weeks.mine(backend.fake_user(teacher_id), @db, @now(), date_of(monday))
+  own = List.filled_by(6, subject => subject).filter(it => @model.teachers[it] == teacher_id)
+  expect week.saturday_follows
+    == own.filter_map(it => @model.followed(monday + 5, class_of(it))).first()
   for at in lessons_of_days(0, monday, monday + 5) {
     shown = week.lessons.filter(it => it.slot == slot_of(at))
     taught = shown.filter(it => it.subject.teacher_id == teacher_id)
@@ -692,4 +745,67 @@ test "whatever happens around a catch-up, every plan and answer matches the mode
       played.take_step(step)
     }
   }
+}
+
+// Few of those terms have a make-up day for one class, since it nearly always clashes. Here the
+// other class may first lose some of that Saturday, and the changes are aimed at the day.
+data Weekend {
+  subject: Subject,
+  follows: Weekday,
+  is_whole_school: Bool,
+  lost_hours: (Hour, Hour),
+  is_cleared: [Bool; 3],
+  borrowers: [Subject; 2],
+  arrival: HalfHours,
+  upsets: [Upset; 6],
+}
+
+type Upset = undo | call_off | give(Subject, is_saturday: Bool, Hour) | pass_on(Subject, Teacher)
+
+fn Weekend.step_for(self, upset: Upset) -> Step {
+  match upset {
+    :undo => :remove_make_up(0)
+    :call_off => :reopen(0)
+    :give(subject, is_saturday, hour) =>
+      :place(subject, if is_saturday { 6 } else { @follows }, hour, false)
+    :pass_on(subject, teacher) => :hand_over(subject, teacher)
+  }
+}
+
+test "whatever happens around a make-up day, the weeks, counts, plans and loans match the model" (
+  weekend: Weekend,
+  afterward: [Step; 3],
+) {
+  set_time_limit(120s)
+  Weekend { subject, follows, lost_hours, borrowers, upsets, .. } = weekend
+  other = Subject((subject + 3) % 6)
+  var played = new_term()
+  for hour in 1..=3 {
+    if weekend.is_cleared[hour - 1] { played.take_step(:place(other, 6, hour, true)) }
+  }
+
+  // It's Monday, so Saturday is five days ahead, and eight from where a Closing counts.
+  played.take_step(:lose(Closing {
+    subject: other,
+    ahead: 8,
+    is_two_days: false,
+    hours: lost_hours,
+  }))
+
+  for counted in 0..6 { played.take_step(:count(counted, 2)) }
+  for step in [
+    Step.borrow(Borrowing { borrower: borrowers[0], ahead: 5, is_chained: true }),
+    :make_up(0, follows, if weekend.is_whole_school { none } else { subject }),
+    :borrow(Borrowing { borrower: borrowers[1], ahead: 5, is_chained: true }),
+    :plan(subject, 5),
+  ] {
+    played.take_step(step)
+  }
+
+  for i, upset in upsets {
+    if i == 2 { played.take_step(:sleep(5, weekend.arrival)) }
+    played.take_step(weekend.step_for(upset))
+  }
+
+  for step in afterward { played.take_step(step) }
 }

@@ -24,6 +24,8 @@ pub data Deal {
 
 pub data Closure { id: Text, lessons: List<Lesson> }
 
+pub data MakeUp { follows: Int, classes: List<Int> }
+
 // These have the subject's lessons that have gone by since it needed `given`, even lost ones.
 // Those that are `earlier` were before its class's timetable or the exam date last changed.
 pub data Count { given: Int, earlier: List<Lesson> = [], since: List<Lesson> = [] }
@@ -39,6 +41,7 @@ pub data Model {
   disabled: List<Text> = [],
   weekly: Map<(Int, Int, Int), Int> = Map(),  // by weekday, hour and class
   closures: List<Closure> = [],
+  make_ups: Map<Int, MakeUp> = Map(),  // by day
   counts: Map<Int, Count> = Map(),
   deals: List<Deal> = [],  // A deal moves to the end when it's accepted.
 }
@@ -59,8 +62,15 @@ fn Model.is_lost(self, lesson: Lesson) -> Bool {
   @closures.any(closure => closure.lessons.has(lesson))
 }
 
+// The weekday that a class follows on this day, if it's a make-up day for it.
+pub fn Model.followed(self, day: Int, class: Int) -> Int? {
+  make_up = try @make_ups.get(day)
+  if make_up.classes.has(class) { make_up.follows } else { none }
+}
+
 pub fn Model.owner(self, lesson: Lesson) -> Int? {
-  @weekly.get(((lesson.day - 1) % 7 + 1, lesson.hour, lesson.class))
+  weekday = @followed(lesson.day, lesson.class) else ((lesson.day - 1) % 7 + 1)
+  @weekly.get((weekday, lesson.hour, lesson.class))
 }
 
 fn Model.borrower(self, lesson: Lesson) -> Int? {
@@ -86,11 +96,27 @@ pub fn Model.borrowed_classes(self, teacher: Str, at: Lesson) -> List<Int> {
     .map(deal => deal.lesson.class)
 }
 
-// The classes that the present timetable gives them then, apart from any whose period was lent.
+// The classes that the present timetable gives them then, apart from any whose period was lent. If
+// they'd have taught both, it's the one that had a make-up day.
 pub fn Model.weekly_classes(self, teacher: Str, at: Lesson) -> List<Int> {
-  [0, 1].filter(class => {
+  classes = [0, 1].filter(class => {
     lesson = Lesson { ..at, class }
     @owner(lesson) is some(subject) and @teachers[subject] == teacher and @borrower(lesson) is none
+  })
+
+  had_both = classes.count(class => not @is_lost(Lesson { ..at, class })) == 2
+    and not @is_to_come(at)
+    and at.day < @exam
+  if had_both { classes.filter(class => @followed(at.day, class) is not none) } else { classes }
+}
+
+// Whether a teacher would have both classes in a lesson that's to come, if nothing were lent.
+pub fn Model.has_make_up_clash(self) -> Bool {
+  unlent = Model { ..self, deals: [] }
+  @make_ups.keys().flat_map(day => lessons_of_days(0, day, day)).any(lesson => {
+    @is_to_come(lesson)
+      and unlent.teacher_in(lesson) is some(teacher)
+      and unlent.teacher_in(Lesson { ..lesson, class: 1 }) == teacher
   })
 }
 
