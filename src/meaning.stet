@@ -11,10 +11,10 @@ pub spec fn teaches(db: State, party: Party, class_id: Str) -> Bool {
     and subject.class_id == class_id
 }
 
-// A class follows the date's own weekday, unless it has a make-up day then.
+// A class follows the date's own weekday, unless that's a Saturday on which it has a make-up day.
 pub spec fn weekday(db: State, class_id: Str, date: Date) -> Int {
-  day = db.make_up_days.row(date) else return date.weekday()
-  if day.class_ids.is_empty() or day.class_ids.has(class_id) { day.follows } else { date.weekday() }
+  (6, some(day)) = (date.weekday(), db.make_up_days.row(date)) else return date.weekday()
+  if day.class_ids.is_empty() or day.class_ids.has(class_id) { day.follows } else { 6 }
 }
 
 // The subject that has this period in the weekly timetable, on the weekday that the class follows.

@@ -18,9 +18,10 @@ pub fn lost_to(db: State, class_id: Str, slot: Slot) -> Text? {
 pub fn weekday_for(db: State, class_id: Str, date: Date) -> Int {
   claim result == meaning.weekday(db, class_id, date) and 1 <= result <= 7
 
-  // `get` would copy the day's list of classes.
+  // Every projection asks this of every day, so it avoids a lookup, and the copy that `get` makes.
+  if date.weekday() != 6 { return date.weekday() }
   found = db.make_up_days.read(date, day => (day.covers(class_id), day.follows))
-  if found is some((true, followed)) { followed } else { date.weekday() }
+  if found is some((true, followed)) { followed } else { 6 }
 }
 
 // The subject that the weekly timetable gives this period to.

@@ -1,7 +1,8 @@
 #!/usr/bin/env python3
 """Runs a very large school through the built server: 40 classes with full weeks, a year until the
 exam, and 200 loans. Then three subjects each catch up by 50 periods, and a fourth by as many as a
-count allows. Last it brings the exam forward, which cancels every loan in one change.
+count allows. Every Saturday then becomes a make-up day for 36 of the classes. Last it brings the
+exam forward, which cancels every loan in one change.
 
 An argument says in how many classes a subject catches up, in place of four."""
 import datetime, http.client, json, os, re, subprocess, sys, time, uuid
@@ -147,6 +148,29 @@ def catch_up_in(classes):
     return (len(classes) - 1) * 50 + largest
 
 
+def make_up_every_saturday(head, today):
+    """The last four classes keep their Saturdays. They share no teacher with the rest."""
+    class_ids = [it["id"] for it in head.call("classes/list")][:-4]
+    days = [today + datetime.timedelta(n) for n in range(2, 366)]
+    saturdays = [day for day in days if day.isoweekday() == 6]
+    for number, date in enumerate(saturdays):
+        details = {"date": date, "follows": number % 5 + 1, "class_ids": class_ids}
+        head.call("make_up_days/add", details=details)
+
+    listed = head.call("make_up_days/list")
+    assert len(listed) == len(saturdays)
+    head.call("make_up_days/remove", seen=listed[0])
+    assert head.call("weeks/of_class", class_id=class_ids[0], day=saturdays[1])["saturday_follows"] == 2
+
+    # Each of these looks through every make-up day for a clash.
+    cell = head.call("weekly/plan", class_id=class_ids[0])["cells"][0]
+    head.call("weekly/assign", seen=cell, subject_id=cell["subject_id"])
+    head.call("calendar/add", lost={"occasion": "Holi", "first_day": days[0], "last_day": days[0]})
+    head.call("calendar/remove", id=head.call("calendar/list")[0]["id"])
+    for route in ["make_up_days/add", "make_up_days/remove", "weekly/assign", "calendar/remove"]:
+        assert slowest[route] < 2, route
+
+
 def run_school():
     head = signed_in("principal@example.com")
     term = head.call("term/current")
@@ -178,6 +202,10 @@ def run_school():
     choices = teachers[0].call("borrowing/choices", subject_id=classes[0][0], day=None)
     assert "lender_disabled" in json.dumps(choices["offers"])
     assert len(head.call("loan_lists/register")) == lent
+
+    make_up_every_saturday(head, today)
+    set_count(teachers[0], classes[0][0], -10)
+    assert teachers[0].call("catch_up/plan", subject_id=classes[0][0])["picks"]
 
     assert head.call("dry_runs/counts_cleared", exam=today + datetime.timedelta(90)) == 0
     head.call("term/set_exam", exam={"was": exam, "now": today + datetime.timedelta(90)})
