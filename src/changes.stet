@@ -208,11 +208,18 @@ pub fn bundles_are_answered_whole(before: State, after: State, tx: Tx) -> Bool {
   after.loans.all_changes(before.loans, (_, was, saved) => {
     (some(:asked), some(loan)) = (was?.status, saved) else return true
     (:accepted | :declined, some(bundle_id)) = (loan.status, loan.bundle_id) else return true
-    after.loans
-      .all_with_key(it => it.unanswered, bundle_id)
-      .values()
-      .all(other => other.slot < after.next_slot(tx.now))
+    has_none_waiting(after, bundle_id, after.next_slot(tx.now))
   })
+}
+
+fn has_none_waiting(db: State, bundle_id: Str, next: Slot) -> Bool {
+  claim result == every id: Text {
+    if db.loans.row(id) is some(loan) and loan.bundle_id == bundle_id and loan.status == :asked {
+      loan.slot < next
+    }
+  }
+
+  db.loans.all_with_key(it => it.unanswered, bundle_id).values().all(loan => loan.slot < next)
 }
 
 pub fn cancellations_are_needed(before: State, after: State, tx: Tx) -> Bool {

@@ -114,12 +114,39 @@ pub proof fn outlook_is_right(
   }
 }
 
+// These two show that the timetable never has a clash in a period that's still to come, since a
+// school begins with no make-up day, and time only leaves fewer such periods.
+pub proof fn ordinary_days_have_no_clash(db: State, slot: Slot) {
+  require timetable.first_clash(db) is none
+  claim db.make_up_days.has(slot.date) or meaning.has_no_clash(db, slot)
+}
+
+pub proof fn no_change_makes_a_clash(before: State, after: State, tx: Tx) {
+  require meaning.has_no_clash_from(before, before.next_slot(tx.now))
+  require after.next_slot(tx.now) >= before.next_slot(tx.now)
+  require timetable.first_clash(after) is none
+  require changes.make_up_days_have_no_new_clash(before, after, tx)
+  claim meaning.has_no_clash_from(after, after.next_slot(tx.now))
+
+  prove every slot: Slot {
+    after.make_up_days.has(slot.date) or meaning.has_no_clash(after, slot)
+  } by {
+    ordinary_days_have_no_clash(after, slot)
+  }
+}
+
 // In no period that's still to come do two classes have the same teacher.
 pub proof fn no_teacher_has_two_classes(db: State, now: Moment, slot: Slot, a: Text, b: Text) {
-  require lending.all_loans_stand(db, now) and timetable.first_clash(db) is none
+  require lending.all_loans_stand(db, now) and meaning.has_no_clash_from(db, db.next_slot(now))
   require slot >= db.next_slot(now) and db.classes.has(a) and db.classes.has(b) and a != b
   claim if schedule.teacher_of(db, a, slot) is some(teacher_id) {
     schedule.teacher_of(db, b, slot) != teacher_id
+  }
+
+  if schedule.teacher_of(db, a, slot) is some(teacher_id) {
+    teacher_is_found(db, now, slot, teacher_id, a)
+    teacher_is_found(db, now, slot, teacher_id, b)
+    no_teacher_is_expected_twice(db, now, slot, teacher_id, a, b)
   }
 }
 
@@ -132,13 +159,32 @@ pub proof fn no_teacher_is_expected_twice(
   a: Text,
   b: Text,
 ) {
-  require lending.all_loans_stand(db, now) and timetable.first_clash(db) is none
+  require lending.all_loans_stand(db, now) and meaning.has_no_clash_from(db, db.next_slot(now))
   require slot >= db.next_slot(now) and db.classes.has(a) and db.classes.has(b) and a != b
   claim not (meaning.expects(db, a, teacher_id, slot) and meaning.expects(db, b, teacher_id, slot))
 
-  no_teacher_has_two_classes(db, now, slot, a, b)
+  // The timetable doesn't give them both, so they'd have borrowed one while they had the other.
+  if meaning.expects(db, a, teacher_id, slot) and meaning.expects(db, b, teacher_id, slot) {
+    second_class_is_timetabled(db, now, slot, teacher_id, a, b)
+    second_class_is_timetabled(db, now, slot, teacher_id, b, a)
+    prove meaning.has_no_clash(db, slot)
+  }
+}
+
+proof fn second_class_is_timetabled(
+  db: State,
+  now: Moment,
+  slot: Slot,
+  teacher_id: Text,
+  a: Text,
+  b: Text,
+) {
+  require lending.all_loans_stand(db, now)
+  require slot >= db.next_slot(now) and db.classes.has(a) and db.classes.has(b) and a != b
+  require meaning.expects(db, a, teacher_id, slot) and meaning.expects(db, b, teacher_id, slot)
+  claim meaning.is_timetabled(db, b, teacher_id, slot)
+
   teacher_is_found(db, now, slot, teacher_id, a)
-  teacher_is_found(db, now, slot, teacher_id, b)
 }
 
 // The teacher whom the app finds for a period is the one whom the class expects.

@@ -8,6 +8,7 @@ import ../share/wording { date_text, weekday_name }
 import ./access
 import ./classes { Class }
 import ./make_up_clashes
+import ./meaning
 import ./rows { FollowedDay, MakeUpDay }
 import ./state { State }
 
@@ -71,7 +72,11 @@ pub fn remove_day(edit db: State, date: Date, now: Moment) {
 
 // Without this, a day that only this class had would be taken for the whole school's.
 pub fn forget_class(edit db: State, class_id: Str) {
+  claim only_forgets(old db, db, class_id)
+
   for (date, day) in db.make_up_days.all().to_list() {
+    invariant only_forgets(old db, db, class_id)
+
     if not day.class_ids.has(class_id) { continue }
     class_ids = day.class_ids.filter(other => other != class_id)
     if class_ids.is_empty() {
@@ -80,4 +85,16 @@ pub fn forget_class(edit db: State, class_id: Str) {
       db.make_up_days.put(date, MakeUpDay { ..day, class_ids })
     }
   }
+}
+
+// Only the days that named this class differ, and every other class follows what it did.
+spec fn only_forgets(before: State, after: State, class_id: Str) -> Bool {
+  identical(after, State { ..before, make_up_days: after.make_up_days })
+    and every date: Date {
+      after.make_up_days.row(date) == before.make_up_days.row(date)
+        or (before.make_up_days.row(date) is some(day) and day.class_ids.has(class_id))
+    }
+    and every date: Date, id: Text {
+      id == class_id or meaning.weekday(after, id, date) == meaning.weekday(before, id, date)
+    }
 }

@@ -57,6 +57,26 @@ pub spec fn expects(db: State, class_id: Str, teacher_id: Str, slot: Slot) -> Bo
     and (has_borrowed or (is_theirs and not is_lent(db, class_id, slot)))
 }
 
+// Whether a class would expect this teacher if nothing were lent.
+pub spec fn is_timetabled(db: State, class_id: Str, teacher_id: Str, slot: Slot) -> Bool {
+  db.classes.has(class_id)
+    and not is_lost(db, class_id, slot)
+    and owner(db, class_id, slot) is some(subject_id)
+    and db.subjects.row(subject_id)?.teacher_id == teacher_id
+}
+
+pub spec fn has_no_clash(db: State, slot: Slot) -> Bool {
+  every teacher_id: Text, a: Text, b: Text {
+    a == b
+      or not (is_timetabled(db, a, teacher_id, slot) and is_timetabled(db, b, teacher_id, slot))
+  }
+}
+
+// From `start` on, no teacher would have two classes at once if nothing were lent.
+pub spec fn has_no_clash_from(db: State, start: Slot) -> Bool {
+  every slot: Slot { slot < start or has_no_clash(db, slot) }
+}
+
 pub spec fn is_lent_to(db: State, subject_id: Str, class_id: Str, slot: Slot) -> Bool {
   any id: Text {
     db.loans.row(id) is some(loan)

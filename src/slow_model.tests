@@ -107,7 +107,11 @@ pub fn Model.weekly_classes(self, teacher: Str, at: Lesson) -> List<Int> {
   had_both = classes.count(class => not @is_lost(Lesson { ..at, class })) == 2
     and not @is_to_come(at)
     and at.day < @exam
-  if had_both { classes.filter(class => @followed(at.day, class) is not none) } else { classes }
+  if had_both {
+    classes.filter(class => @followed(at.day, class) is not none)
+  } else {
+    classes
+  }
 }
 
 // Whether a teacher would have both classes in a lesson that's to come, if nothing were lent.

@@ -131,10 +131,6 @@ pub State is saved_state.Stored {
     kept_taught = tx.keeps_rule("a new timetable or exam date doesn't alter the past", taught)
     proved require kept_taught
 
-    ahead = changes.make_up_days_are_still_to_come(before, after, tx)
-    kept_ahead = tx.keeps_rule("a make-up day is fixed once its date has come", ahead)
-    proved require kept_ahead
-
     stays_begun = after.next_slot(tx.now) >= before.next_slot(tx.now)
     kept_begun = tx.keeps_rule("a period that has begun stays begun", stays_begun)
     proved require kept_begun
@@ -150,6 +146,10 @@ pub State is saved_state.Stored {
     whole = changes.bundles_are_answered_whole(before, after, tx)
     kept_whole = tx.keeps_rule("a bundle is answered all at once", whole)
     proved require kept_whole
+
+    ahead = changes.make_up_days_are_still_to_come(before, after, tx)
+    kept_ahead = tx.keeps_rule("a make-up day is fixed once its date has come", ahead)
+    proved require kept_ahead
 
     had_to = changes.cancellations_are_needed(before, after, tx)
     tx.guard_rule("a loan is only cancelled if it can't stand", had_to)

@@ -100,8 +100,8 @@ view DaysLeft(current: Term, exam: Date, entries: List<Entry>, make_ups: List<ma
 
 // A make-up day for only some classes is still a Saturday for the school.
 fn school_weekday(date: Date, make_ups: [make_up_days.Entry]) -> Int {
-  found = make_ups.first_where(entry => entry.date == date and entry.class_names.is_empty())
-  found?.follows else date.weekday()
+  make_ups.first_where(entry => entry.date == date and entry.class_names.is_empty())?.follows
+    else date.weekday()
 }
 
 view EntryList(current: Term, entries: List<Entry>, may_remove: Bool) {

@@ -20,10 +20,9 @@ pub view Month(
       for weekday in 1..=7 { <small class="muted">{short_weekday(weekday)}</small> }
       for date in month.first_day().through(month.last_day()) key date.day {
         on_day = entries.filter(entry => entry.lost.has_day(date))
-        make_up = make_ups.first_where(entry => entry.date == date)
         <div
           class="day"
-          class.make-up={make_up is not none}
+          class.make-up={make_ups.any(entry => entry.date == date)}
           class.today={date == current.today}
           class.over={date < current.today or date.weekday() == 7}
           class.exam={current.exam == date}
@@ -39,7 +38,7 @@ pub view Month(
             <span>"{date.day}"</span>
           }
           if current.exam == date { <small>"Exams"</small> }
-          if make_up is some(entry) {
+          if make_ups.first_where(it => it.date == date) is some(entry) {
             <small class="follows" title="{timetable_of(entry.follows)} · {whose(entry)}">
               "As {short_weekday(entry.follows)}"
             </small>
