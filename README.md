@@ -3,6 +3,7 @@
 A timetable for an Indian secondary school, in which teachers lend each other periods for as long as the lender can still finish the syllabus before the exams.
 
 - **The principal** invites the teachers, and enters the bells, each class's subjects and weekly periods, the lost days and the exam date.
+- **The principal can add a make-up day** on the Calendar: a Saturday on which the whole school, or some classes, follow another weekday's timetable. Its periods count, and can be lent, like any others. One that would give a teacher two classes at once is refused.
 - **A teacher** says how many periods they still need with each class, and sees when they'll finish. If that's too late, the class's week shows which periods a colleague can spare, and what a loan would do to both finishing dates. The colleague accepts or declines.
 - **A teacher who is behind can plan a whole catch-up.** The app proposes enough periods, spread over the days and the colleagues, and one step asks for those that are ticked. Each lending subject's periods form a *bundle*, which takes one card, one mail and one answer.
 - **Everyone** sees which subjects are behind, and any class's week with its loans and lost periods.
@@ -20,26 +21,27 @@ Open http://127.0.0.1:8080 and sign in with those, as the principal. The first s
 NOTES.md has the rules. `stet prove` checks the proofs, and `stet test --scripts` runs the tests.
 
 **Proved of every change,** including any that's added later:
-- A request is accepted only by the teacher whom the weekly timetable gives that period to.
+- A request is accepted only by the teacher whom the weekly timetable gives that period to, on the weekday that the class follows that day.
 - A request is never accepted for a period that was already lent. The store's unique index also refuses two acceptances in one change.
 - A teacher asks only for their own subject, and only from a colleague who teaches that class.
 - No request is made or accepted while either of its teachers is disabled.
 - A change that accepts or declines one of a bundle's periods leaves none of them waiting. Each of those periods is a loan of its own, so every other rule here covers it.
 - A loan's period and teachers never change. Only its lender declines it, only its borrower withdraws it or gives it back, and once it has ended it stays ended.
 - Once a period has begun, no request or loan for it is made or changed. No change reopens it, not even a change of bells.
-- Only the principal changes the exam date, the bells, the lost days, the classes, the subjects and the weekly timetable.
+- Only the principal changes the exam date, the bells, the lost days, the make-up days, the classes, the subjects and the weekly timetable.
+- Once a date has come, no make-up day is added for it, and every class that's still in the school keeps the weekday that it followed then.
 - Only its teacher sets a subject's count. The principal's changes never alter that number. They only record the lessons that it has had, remove it with the subject, or clear it for a new term. Any other change to the timetable or the exam date records those lessons first.
 - From the day on which the exams begin, nobody gives a count, and the change that sets the next date leaves none.
 
 **Checked on every change,** which isn't saved if the check fails. It's proved that passing means:
 - Whoever has lent a period that's still to come is projected to finish before the exam. Between giving their count and the exam, they have at least that many lessons that aren't lost.
 - Once the exams have begun, no period that's still to come is on loan, up to and including the change that sets the next date. So none is lent on the strength of last term's count.
-- No teacher has two classes in any period that's still to come, whether by the timetable or by a loan.
+- No teacher has two classes in any period that's still to come, whether by the timetable, a make-up day or a loan. For make-up days, the check is that the change makes no new clash, so setting the clock back can uncover an old one.
 
 It's also checked on every change that each loan is cancelled only for a reason that's still true once the rest are settled. That's proved of the one function that cancels loans. And it's checked that removing lost days gives nobody two classes in a period that has begun, though that check is only tested.
 
-**Proved of the figures,** for any saved timetable, lost days and loans:
-- A subject's lessons are just its own periods that it hasn't lent and those that it has borrowed, less any that are lost. None is missed or counted twice.
+**Proved of the figures,** for any saved timetable, make-up days, lost days and loans:
+- A subject's lessons are just its own periods that it hasn't lent and those that it has borrowed, less any that are lost. On its class's make-up day, its own periods are that weekday's and not Saturday's. None is missed or counted twice.
 - Its count goes down by just the lessons that have begun and weren't lost, even if the closure was entered later. One that was lost when the timetable or the exam date next changed is never taken off. The rest before the exam are the ones available. If those are enough, it finishes on the day of the last one that it needs. If not, it's never shown as finishing before the exam.
 - A period begins when its bell rings and no sooner, by the bells that are saved at the time. It stays begun as time passes.
 - Nothing is found in the way of a request if the period is free to lend, the lender has one to spare and the borrower is free then. That leaves out the test for a disabled teacher.
@@ -55,25 +57,26 @@ Only the present exam date is saved, so counts that an earlier release carried i
 These proofs trust Stet's store and the server's clock, so setting that clock back can reopen a period. They stop at the server's functions, and don't cover what a reply or the page does with their answers.
 
 **Only tested:**
-- Which loans are cancelled and in what order, that each call is allowed just when it should be, and the date on which a subject that's behind would finish. src/random_term.tests compares these with a slow model, through random terms with every kind of change to loans, counts, periods and days, and with teachers being disabled.
+- Which loans are cancelled and in what order, that each call is allowed just when it should be, and the date on which a subject that's behind would finish. src/random_term.tests compares these with a slow model, through random terms with every kind of change to loans, counts, periods, lost days and make-up days, and with teachers being disabled.
 - That a plan has just the periods that its rules choose, that it can be sent and then accepted in either order with the dates that it showed, and that a plan or an answer is saved whole or refused just when it should be. The random terms compare those with the model too, with other changes in between.
 - That a teacher's week shows just the class that they borrowed, in a period that has begun. The random terms check every teacher's weeks after each step.
+- That the weeks show and mark a make-up day's periods, which dates and weekdays are refused for one, and the Calendar's tally. The weeks find whose period it is by the same proved function as the counts, the plans and the loans.
 - That no group of a class's cancelled loans, such as a swap, could have been kept. The proof only asks that of each loan by itself.
 - That no reply gives away a request, a note, an email address or the rest of a lender's plan. Each is tested by playing a scene twice with a different secret.
 - That cancelling a thousand requests at once takes little work.
-- Teachers who act at once, India's time zone, the warnings before a change, mail, and all of the page. That includes that each table fits a window 1280 pixels wide, with the longest names allowed, and that plans and bundles fit a phone.
+- Teachers who act at once, India's time zone, the warnings before a change, mail, and all of the page. That includes that each table fits a window 1280 pixels wide, with the longest names allowed, and that plans, bundles and make-up days fit a phone.
 
-test/large_school.py runs 40 classes with a year until the exam, and fails if planning, sending or accepting 50 periods takes two seconds. Each takes under a quarter of a second there. slow/every_class_catches_up.sh has every class catch up, which leaves about 2,800 loans outstanding. A change then takes up to 0.4 seconds, and one that cancels them all takes about four.
+test/large_school.py runs 40 classes with a year until the exam, and fails if planning, sending or accepting 50 periods takes two seconds. Each takes under a quarter of a second there, and so does adding or removing a make-up day when every Saturday has one. slow/every_class_catches_up.sh has every class catch up, which leaves about 2,800 loans outstanding. A change then takes up to 0.4 seconds, and one that cancels them all takes about four.
 
 ## Finding your way
 - src/state.stet has the saved data and its rules, and src/guarantees.stet what those come to, in the terms that src/meaning.stet defines. src/access.stet says who may see and do what.
-- src/schedule.stet, projection.stet and lending.stet work out who has a period, when a subject finishes, and whether a loan is possible. src/planning.stet chooses a catch-up's periods. Most other files in src/ export what the page calls.
+- src/schedule.stet, projection.stet and lending.stet work out who has a period, when a subject finishes, and whether a loan is possible. src/planning.stet chooses a catch-up's periods, and src/make_up_clashes.stet keeps a teacher's classes apart on make-up days. Most other files in src/ export what the page calls.
 - site/ is the page, and share/ is what both sides use.
 
 The page uses Stet's data table, dialogs, toasts, tabs, menus and comboboxes. The week's grid is a plain table, and not extra/data_table, since its days and periods are fixed axes with nothing to sort, filter or page. The periods of a plan or a bundle are plain checkboxes, and not a data table or a MultiSelect, since each is one date in a fixed order, and all have to stay in sight whether or not they're ticked.
 
 ## Putting it online
-Data from before catch-up plans opens as it is. An earlier release won't open it afterward, so back it up before you upgrade.
+Data from before make-up days opens as it is. An earlier release won't open it afterward, so back it up before you upgrade.
 
 Stet's pages are experimental, and `stet doc KNOWN.pages` lists their known bugs.
 

@@ -303,6 +303,17 @@ test "the principal is told why a make-up day is refused, and can put it right"
   })
 }
 
+test "the week's editor says which make-up day is in a period's way" with scenarios, test_tabs {
+  play(() => {
+    school = school_behind()
+    make_up(school, like_tuesday(13, [school.class_a]))
+    tab = school.head.open_tab("/setup/{school.class_b}")
+    tab.click("Saturday, period 1: free")
+    expect tab.screen().contains("both 9A and 9B in period 1 of the make-up day on Sat 13 Mar.")
+    expect tab.is_visible("Saturday, period 1: free")
+  })
+}
+
 test "the principal is warned before adding or removing one cancels a loan"
     with scenarios, test_tabs {
   play(() => {
