@@ -21,7 +21,7 @@ Open http://127.0.0.1:8080 and sign in with those, as the principal. The first s
 NOTES.md has the rules. `stet prove` checks the proofs, and `stet test --scripts` runs the tests.
 
 **Proved of every change,** including any that's added later:
-- A request is accepted only by the teacher whom the weekly timetable gives that period to, on the weekday that the class follows that day.
+- Only a period's own teacher can lend it. On a make-up day, that's whoever has it on the weekday that the class follows.
 - A request is never accepted for a period that was already lent. The store's unique index also refuses two acceptances in one change.
 - A teacher asks only for their own subject, and only from a colleague who teaches that class.
 - No request is made or accepted while either of its teachers is disabled.
@@ -29,32 +29,35 @@ NOTES.md has the rules. `stet prove` checks the proofs, and `stet test --scripts
 - A loan's period and teachers never change. Only its lender declines it, only its borrower withdraws it or gives it back, and once it has ended it stays ended.
 - Once a period has begun, no request or loan for it is made or changed. No change reopens it, not even a change of bells.
 - Only the principal changes the exam date, the bells, the lost days, the make-up days, the classes, the subjects and the weekly timetable.
-- Once a date has come, no make-up day is added for it, and every class that's still in the school keeps the weekday that it followed then.
-- Only its teacher sets a subject's count. The principal's changes never alter that number. They only record the lessons that it has had, remove it with the subject, or clear it for a new term. Any other change to the timetable or the exam date records those lessons first.
+- Once a make-up day's date has come, it can't be added, changed or removed, except to take off a class that has been removed.
+- Only a subject's teacher gives its count. The principal can't alter the number that they gave, except by removing the subject or starting a new term. Within a term, changing the timetable or the exam date doesn't alter which lessons have been counted as taught.
 - From the day on which the exams begin, nobody gives a count, and the change that sets the next date leaves none.
 
 **Checked on every change,** which isn't saved if the check fails. It's proved that passing means:
 - Whoever has lent a period that's still to come is projected to finish before the exam. Between giving their count and the exam, they have at least that many lessons that aren't lost.
-- Once the exams have begun, no period that's still to come is on loan, up to and including the change that sets the next date. So none is lent on the strength of last term's count.
-- No teacher has two classes in any period that's still to come, whether by the timetable, a make-up day or a loan. For make-up days, the check is that the change makes no new clash, so setting the clock back can uncover an old one.
+- Nothing is lent on the strength of last term's count. From the first day of the exams, no coming period is on loan, and the next term starts with none.
+- No teacher has two classes in any period that's still to come, whether by the timetable, a make-up day or a loan.
 
-It's also checked on every change that each loan is cancelled only for a reason that's still true once the rest are settled. That's proved of the one function that cancels loans. And it's checked that removing lost days gives nobody two classes in a period that has begun, though that check is only tested.
+Two more rules are checked on every change:
+- A loan is cancelled only for a reason that still holds after the change's other cancellations. It's also proved that the code which cancels loans keeps to that.
+- Removing lost days gives nobody two classes in a period that has begun. That check is only tested.
 
 **Proved of the figures,** for any saved timetable, make-up days, lost days and loans:
 - A subject's lessons are just its own periods that it hasn't lent and those that it has borrowed, less any that are lost. On its class's make-up day, its own periods are that weekday's and not Saturday's. None is missed or counted twice.
-- Its count goes down by just the lessons that have begun and weren't lost, even if the closure was entered later. One that was lost when the timetable or the exam date next changed is never taken off. The rest before the exam are the ones available. If those are enough, it finishes on the day of the last one that it needs. If not, it's never shown as finishing before the exam.
+- Its count goes down by one for each lesson that has begun since the count was given, up to the exam. A lost lesson isn't taken off, even if the closure was entered later. Removing a past closure takes its lessons off, unless the class's timetable or the exam date has been changed since those days.
+- It has just the lessons that are still to come before the exam. If those are enough, it finishes on the day of the last one that it needs. If not, its finishing date is never before the exam.
 - A period begins when its bell rings and no sooner, by the bells that are saved at the time. It stays begun as time passes.
-- Nothing is found in the way of a request if the period is free to lend, the lender has one to spare and the borrower is free then. That leaves out the test for a disabled teacher.
+- The lending rules allow a request if the period is free to lend, the lender has one to spare and the borrower is free then. It can still be refused as a repeat, or because a teacher is disabled.
 
-**Proved of a plan:** it has no period twice, and none from a disabled teacher. By the same test as for a single request, each is free to lend and its borrower is free then. No subject is asked for more than it can spare. An empty plan would meet all that, so how many periods it has, and which, is only tested.
+**Proved of a plan:** it has no period twice, and none from a disabled teacher. Each is free to lend, and the borrower is free then. The plan by itself asks no subject for more than it can spare. How many periods it has, which ones, and how it allows for requests that are already waiting, are only tested.
 
-**Proved of privacy:** the one function that can read a note gives it only to the loan's two teachers. The list of a teacher's own loans has nobody else's, and the school's list has only accepted ones.
+**Proved of privacy:** a saved note can be read only for the loan's two teachers. Looking up a teacher's own loans finds nobody else's, and looking up the school's finds only accepted ones.
 
-Once a lent period has begun, nothing keeps its lender on time. A later holiday, or the loss of a period that they had borrowed, can still put them behind.
-
-Only the present exam date is saved, so counts that an earlier release carried into a new term can't be told from fresh ones. They stay until their teachers replace them, or the next term starts.
-
-These proofs trust Stet's store and the server's clock, so setting that clock back can reopen a period. They stop at the server's functions, and don't cover what a reply or the page does with their answers.
+**What the proofs leave out:**
+- Once a lent period has begun, nothing keeps its lender on time. A later holiday, or the loss of a period that they had borrowed, can still put them behind.
+- They don't show that what's saved is what a person entered, or that a reply or the page shows the right answer. REVIEWS.md has two such bugs: a day that's meant for one class can be saved for the whole school, and a request and its note can go to a teacher who has just taken the subject over.
+- They trust Stet's store and the server's clock. Setting that clock back can reopen a period, and with it an old clash on a make-up day.
+- Counts that an earlier release carried into a new term can't be told from fresh ones. They stay until their teachers replace them, or the next term starts.
 
 **Only tested:**
 - Which loans are cancelled and in what order, that each call is allowed just when it should be, and the date on which a subject that's behind would finish. src/random_term.tests compares these with a slow model, through random terms with every kind of change to loans, counts, periods, lost days and make-up days, and with teachers being disabled.
@@ -66,7 +69,7 @@ These proofs trust Stet's store and the server's clock, so setting that clock ba
 - That cancelling a thousand requests at once takes little work.
 - Teachers who act at once, India's time zone, the warnings before a change, mail, and all of the page. That includes that each table fits a window 1280 pixels wide, with the longest names allowed, and that plans, bundles and make-up days fit a phone.
 
-test/large_school.py runs 40 classes with a year until the exam, and fails if planning, sending or accepting 50 periods takes two seconds. Each takes under a quarter of a second there, and so does adding or removing a make-up day when every Saturday has one. slow/every_class_catches_up.sh has every class catch up, which leaves about 2,800 loans outstanding. A change then takes up to 0.4 seconds, and one that cancels them all takes about four.
+test/large_school.py runs 40 classes with a year until the exam, and fails if planning, sending or accepting 50 periods takes two seconds. Each takes under a quarter of a second there, and so does adding or removing a make-up day when every Saturday has one. slow/every_class_catches_up.sh has every class catch up, which leaves about 2,800 loans outstanding. A change then takes up to 0.4 seconds, and one that cancels them all takes about four. A change that has to spare a few hundred swaps is far slower, and can be refused (see REVIEWS.md).
 
 ## Finding your way
 - src/state.stet has the saved data and its rules, and src/guarantees.stet what those come to, in the terms that src/meaning.stet defines. src/access.stet says who may see and do what.
