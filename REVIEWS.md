@@ -42,3 +42,41 @@ I saw each of these. All but the last follow from what NOTES.md or README.md say
 - A teacher couldn't add a make-up day, a visitor couldn't list them, and the principal couldn't accept for a lender.
 - On the page: lost replies to a plan and to its answer, a reload in mid-form, tabs left open for five days, saving the same count again, odd addresses, markup and Hindi in a name, inviting someone twice, and the Calendar on a phone.
 - A mail relay that refused one teacher and deferred another didn't hold up the rest. I didn't wait for the deferred mail's retry.
+
+## 9 January 2027, a second review, at a1b1e74
+It looked where the review above didn't. The code hasn't changed since, so that one's bugs are still open. Cases start in the same small school, and subjects are 9A's unless they say otherwise.
+
+### Bugs, worst first
+**1. The Home link doesn't work.** Seen in Chromium on the built server, 1280 and 390 pixels wide, and in a scene.
+- *Input:* Anyone signs in, opens another screen, and presses Home in the navigation.
+- *Right answer:* Home opens. It's the only screen on which a teacher gives a count, reads their notices or starts to borrow. Loans itself says "go to Home and choose Borrow".
+- *What it did:* The screen stayed as it was, with no message, and the page threw "this link has data that doesn't fit in its address, such as an empty part of its path". It did that from all nine screens that I tried. The Tab key skips the link, and in a scene `tab.click("Home")` panics. Pressing the "Borrowed Periods" logo does open Home.
+
+**2. After a hand-over or a timetable edit, lost days are removed when they mustn't be, or can't be when they should.** Seen in scenes.
+- *Input:* Meera counts 4 for 9B Maths. 9B is on a trip from Tue 2 to Fri 12, so she borrows History's Tue 2, period 2, when she'd have had 9B. On Wed 3 the principal hands 9A Maths to a new teacher, and then removes the trip.
+- *Right answer:* It's refused, as it is without the hand-over. NOTES.md says "Lost days can't be removed if a teacher borrowed another class in a period that they freed, and that period has begun", and SPEC.md gives no teacher two classes at once.
+- *What it did:* The trip was removed, and 9B Maths went from needing 4 to 3. That lesson is counted for a period in which Meera's own week shows her with 9A. Clearing 9A's Tuesday period 2, in place of the hand-over, does the same, and then both of her classes have that period counted as taught.
+- *The other way round:* 9B's Thu 4 is entered as lost by mistake. Meera, who has no 9B that day, borrows History's Thu 4, period 2. On Fri 5 the principal gives 9B's Thursday period 2 to Maths, and removes the lost day. It should go, as it does without the edit, since it freed her from nothing. It was refused with "Meera Iyer had 9A on Thu 4 Mar, period 2, so can't have had 9B too. First add the days that really were lost."
+
+**3. With no connection, the Timetable shows one class's week under another's name.** Seen in Chromium, and in a scene.
+- *Input:* Ravi has 9A's Timetable open, loses his connection, and presses 9B.
+- *Right answer:* No lessons are shown as 9B's until its week has come, or the heading stays "Class 9A".
+- *What it did:* 9B was selected and the heading said "Class 9B", over 9A's lessons, which weren't dimmed. So it gave 9B History with Ravi, who doesn't teach it. A few seconds later a toast said "This page couldn't be brought up to date", which reads as if 9B's week were only old. It stayed so until the connection came back.
+
+### For the owner to decide
+I saw each of these. None breaks a written rule, but each could mislead or hurt someone.
+- **A disabled teacher's subject goes on being taught, by the figures.** Ravi is disabled on Mon 1. On Sat 20 the principal's Progress shows History as Finished, under his name, with no sign that he has left.
+- **A disabled principal's invitations still work.** A deputy invites another address as a principal, and is then disabled. The link still set a password, and that account disabled the first principal. Disabling the invited account does end its link.
+- **The exams become ordinary lessons once the next date is set,** which teachers are told to wait for. At 7:30 am on Mon 29 the principal sets 20 September, and Meera counts 20. By the afternoon she needs 19, and her week no longer says Exams. Nothing tells the principal to enter the exams as lost days.
+- **Counts that an earlier release carried into a new term can lend everything,** as README.md warns. I began a term on b0a7ce9 and upgraded. History was Finished, and lent a period with 74 still to spare.
+- **A loan stays Held if its day is entered as lost afterward.** Meera borrows Fri 5, and on Mon 8 that day is entered as lost. Her count gets the lesson back, but her Loans says Held, the school's list keeps it, and she gets no notice.
+- **After a hand-over, a class's earlier week credits a borrowed period to the new teacher.** Meera had Fri 5, and Maths went to Kiran on Mon 8. 9A's week then gives Fri 5 to Kiran, though the loan was Meera's.
+
+### What else was tried, and held
+- Upgrading data from the release before make-up days, with a part-answered bundle and notes. Everyone's figures, weeks, loans and notices were the same, and the old release then refused the new data.
+- Restarting with ADMIN_EMAIL set to a teacher's, an invited person's, a disabled principal's and a new address. A second server on the same data didn't start. SITE_URL worked with a path or a last slash.
+- A full disk, a failing disk and a power cut, at an acceptance. Mail that waited through a three-hour outage of the relay and a restart was sent afterward.
+- Expired and replaced invitations, inviting a member's address in other capitals, signing out and going back, and another teacher signing in over an unsent note.
+- On the page: the other links, a double press, lost replies and no connection when adding lost days, a count that's typed as its period begins, quick presses in the week editor on a slow line, and the school's loans after their classes are removed. 72 runs of up to 60 random steps in Chromium found no other panic, in a copy with the Home link replaced.
+- The school of slow/every_class_catches_up.sh, with 2,832 loans. Closures of a day to four months each saved in under half a second, and their mail held nobody up. A hundred counts that were sent at once were all saved, the last after 27 seconds. A plan of 632 periods stayed quick on the page.
+- I didn't try out/backup, or a proxy in front of the server.
