@@ -36,20 +36,20 @@ pub view Shell(children: view()) in Layout {
     <header>
       <a class="brand" href="/"><Icon name={icons.bell_ring}/>"Borrowed Periods"</a>
       <nav>
-        <NavLink section=""><Icon name={icons.house}/>"Home"</NavLink>
-        <NavLink section="loans">
+        <NavLink to="/"><Icon name={icons.house}/>"Home"</NavLink>
+        <NavLink to="/loans">
           <Icon name={icons.arrow_left_right}/>
           "Loans"
           if not @to_answer.is_empty() {
             <span class="badge waiting" title="Waiting for your answer">"{@to_answer.size}"</span>
           }
         </NavLink>
-        <NavLink section="progress"><Icon name={icons.chart_no_axes_gantt}/>"Progress"</NavLink>
-        <NavLink section="timetable"><Icon name={icons.table_2}/>"Timetable"</NavLink>
-        <NavLink section="calendar"><Icon name={icons.calendar_days}/>"Calendar"</NavLink>
+        <NavLink to="/progress"><Icon name={icons.chart_no_axes_gantt}/>"Progress"</NavLink>
+        <NavLink to="/timetable"><Icon name={icons.table_2}/>"Timetable"</NavLink>
+        <NavLink to="/calendar"><Icon name={icons.calendar_days}/>"Calendar"</NavLink>
         if @me.is_principal {
-          <NavLink section="setup"><Icon name={icons.school}/>"Set up"</NavLink>
-          <NavLink section="people"><Icon name={icons.users}/>"People"</NavLink>
+          <NavLink to="/setup"><Icon name={icons.school}/>"Set up"</NavLink>
+          <NavLink to="/people"><Icon name={icons.users}/>"People"</NavLink>
         }
       </nav>
       <a class="row me" href="/account" aria-label="Your account">
@@ -61,10 +61,10 @@ pub view Shell(children: view()) in Layout {
   </div>
 }
 
-view NavLink(section: Str, children: view()) {
-  live is_current = (router.segments().first() else "") == section
+view NavLink(to: Href, children: view()) {
+  live is_current = to.text() == "/" + (router.segments().first() else "")
 
-  <a href="/{section}" aria-current={if @is_current { "page" }}>
+  <a href={to} aria-current={if @is_current { "page" }}>
     children()
   </a>
 }
