@@ -23,6 +23,14 @@ pub fn school_behind() -> School {
   school
 }
 
+// The same, with 9B's counts too. Its Maths has none to spare, and its Science 2.
+pub fn school_all_counted() -> School {
+  school = school_behind()
+  set_count(school.meera, school.maths_b, 4)
+  set_count(school.anjali, school.science_b, 6)
+  school
+}
+
 pub fn maths_plan(school: School) -> Plan { school.meera.send(Server.catch_up.plan(school.maths)) }
 
 // The days in the plan for 9A Maths, History's and then Science's, and how many are uncovered.
