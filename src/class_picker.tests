@@ -1,8 +1,10 @@
 // "Only these classes", in the forms for lost days and for a make-up day.
 import test_tabs { BrowserTab, css }
-import server/scenarios
+import server/scenarios { TestClient }
+import ./account { principal }
 import ./calendar
 import ./catch_up { school_all_counted }
+import ./classes
 import ./main { play }
 import ./make_up_days
 import ./school { School }
@@ -16,9 +18,9 @@ fn pick(tab: BrowserTab, name: Str) {
 }
 
 // The classes of each lost day and make-up day that has been saved.
-fn saved(school: School) -> List<List<Text>> {
-  school.head.send(Server.calendar.list()).map(it => copy it.class_names)
-    + school.head.send(Server.make_up_days.list()).map(it => copy it.class_names)
+fn saved(head: TestClient) -> List<List<Text>> {
+  head.send(Server.calendar.list()).map(it => copy it.class_names)
+    + head.send(Server.make_up_days.list()).map(it => copy it.class_names)
 }
 
 // What 9A's Maths and History and 9B's Science have to spare.
@@ -39,12 +41,12 @@ test "a lost day isn't saved while a class is only typed" with scenarios, test_t
     tab.type(field, typed)
     if sending is :after_leaving_the_field { tab.focus("Occasion") }
     if sending is :by_enter { tab.press("enter") } else { tab.click("Add") }
-    expect saved(school).is_empty() and tab.is_visible(pick_or_clear)
+    expect saved(school.head).is_empty() and tab.is_visible(pick_or_clear)
     expect tab.value("Occasion") == "Trip" and tab.value(field) == typed
 
     pick(tab, "9B")
     tab.click("Add")
-    expect saved(school) == [["9B"]] and margins(school) == [-5, 4, 1]
+    expect saved(school.head) == [["9B"]] and margins(school) == [-5, 4, 1]
   })
 }
 
@@ -57,15 +59,66 @@ test "nor is a make-up day, even if another class is picked" with scenarios, tes
     tab.type("Follows", "Tuesday's timetable")
     tab.type(field, "9A")
     tab.click("Add")
-    expect saved(school).is_empty() and tab.is_visible(pick_or_clear)
+    expect saved(school.head).is_empty() and tab.is_visible(pick_or_clear)
 
     pick(tab, "9A")
     tab.type(field, "9B")
     tab.click("Add")
-    expect saved(school).is_empty() and tab.is_visible(pick_or_clear)
+    expect saved(school.head).is_empty() and tab.is_visible(pick_or_clear)
 
     tab.type(field, "")
     tab.click("Add")
-    expect saved(school) == [["9A"]] and margins(school) == [-4, 5, 2]
+    expect saved(school.head) == [["9A"]] and margins(school) == [-4, 5, 2]
+  })
+}
+
+table Words | text: Str {
+  nothing   | ""
+  space     | " "
+  part      | "9"
+  one_class | "9b"
+  both      | "9A, 9B"
+  no_class  | "Seniors"
+}
+
+type Gesture = write(Words) | paste(Words) | pick_first | backspace | close_list | leave
+
+fn make(tab: BrowserTab, gesture: Gesture) {
+  match gesture {
+    :write(words) => tab.type(field, words.text)
+    :paste(words) => tab.paste(field, words.text)
+    :pick_first => {
+      tab.press_in(field, "arrowdown")
+      if tab.attribute(field, "aria-activedescendant") is not none { tab.press("enter") }
+    }
+    :backspace => tab.press_in(field, "backspace")
+    :close_list => if tab.count(css("[role=option]")) > 0 { tab.press("escape") }
+    :leave => tab.focus("Cancel")
+  }
+}
+
+test "whatever is done in the field, a day is saved for just the classes that the form shows" (
+  is_make_up: Bool,
+  gestures: [Gesture; 5],
+) with scenarios, test_tabs {
+  set_time_limit(120s)
+  names: List<Text> = ["9A", "9B"]
+  play(() => {
+    head = principal()
+    for name in names { _ = head.send(Server.classes.add(name)) }
+    tab = head.open_tab("/calendar")
+    tab.click(if is_make_up { "Add a make-up day" } else { "Add lost days" })
+    if not is_make_up { tab.type("Occasion", "Trip") }
+    for gesture in gestures { make(tab, gesture) }
+
+    chips = names.filter(name => tab.has_text(css("dialog"), "{name} ×"))
+    typed = tab.value(field)
+    tab.press_in("Add", "enter")
+    if typed.is_blank() {
+      expect saved(head) == [chips]
+    } else {
+      expect saved(head).is_empty() and tab.value(field) == typed
+      expect tab.is_visible(pick_or_clear)
+    }
   })
 }
