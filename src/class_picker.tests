@@ -10,12 +10,7 @@ import ./make_up_days
 import ./school { School }
 
 const field = "Only these classes"
-const pick_or_clear = "Pick the class from the list, or clear the text in Only these classes."
-
-fn pick(tab: BrowserTab, name: Str) {
-  tab.type(field, name)
-  tab.click(css("[role=option]", text: name))
-}
+const pick_or_clear = "Pick the class from the list, or clear the text in “Only these classes”."
 
 // The classes of each lost day and make-up day that has been saved.
 fn saved(head: TestClient) -> List<List<Text>> {
@@ -44,7 +39,8 @@ test "a lost day isn't saved while a class is only typed" with scenarios, test_t
     expect saved(school.head).is_empty() and tab.is_visible(pick_or_clear)
     expect tab.value("Occasion") == "Trip" and tab.value(field) == typed
 
-    pick(tab, "9B")
+    tab.type(field, "9B")
+    tab.click(css("[role=option]", text: "9B"))
     tab.click("Add")
     expect saved(school.head) == [["9B"]] and margins(school) == [-5, 4, 1]
   })
@@ -61,7 +57,7 @@ test "nor is a make-up day, even if another class is picked" with scenarios, tes
     tab.click("Add")
     expect saved(school.head).is_empty() and tab.is_visible(pick_or_clear)
 
-    pick(tab, "9A")
+    for key in ["arrowdown", "enter"] { tab.press_in(field, key) }
     tab.type(field, "9B")
     tab.click("Add")
     expect saved(school.head).is_empty() and tab.is_visible(pick_or_clear)
@@ -84,15 +80,15 @@ table Words | text: Str {
 type Gesture = write(Words) | paste(Words) | pick_first | backspace | close_list | leave
 
 fn make(tab: BrowserTab, gesture: Gesture) {
+  option = css("[role=option]")
   match gesture {
     :write(words) => tab.type(field, words.text)
     :paste(words) => tab.paste(field, words.text)
-    :pick_first => {
-      tab.press_in(field, "arrowdown")
-      if tab.attribute(field, "aria-activedescendant") is not none { tab.press("enter") }
+    :pick_first => if tab.texts(option).first() is some(name) {
+      tab.click(css("[role=option]", text: name))
     }
     :backspace => tab.press_in(field, "backspace")
-    :close_list => if tab.count(css("[role=option]")) > 0 { tab.press("escape") }
+    :close_list => if tab.count(option) > 0 { tab.press("escape") }
     :leave => tab.focus("Cancel")
   }
 }
@@ -111,7 +107,7 @@ test "whatever is done in the field, a day is saved for just the classes that th
     if not is_make_up { tab.type("Occasion", "Trip") }
     for gesture in gestures { make(tab, gesture) }
 
-    chips = names.filter(name => tab.has_text(css("dialog"), "{name} ×"))
+    chips = names.filter(name => tab.texts(css("dialog"))[0].contains("{name} ×"))
     typed = tab.value(field)
     tab.press_in("Add", "enter")
     if typed.is_blank() {

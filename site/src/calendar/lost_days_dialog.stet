@@ -1,7 +1,6 @@
 // The form in which the principal enters lost days.
 import calls
 import time { Date }
-import widgets/combobox { Option }
 import widgets/dialog
 import ../../../share/lost_days { LostDays }
 import ../../../share/names { Occasion }
@@ -9,7 +8,7 @@ import ../../../share/school_time { Period, max_periods }
 import ../../../src/calendar
 import ../cancelling { confirm_proposal }
 import ../layout { Field }
-import ./class_picker { ClassPicker }
+import ./class_picker { ClassChoice, ClassPicker }
 
 pub view LostDaysDialog(date: Date, periods_a_day: Int, on.close) {
   var occasion = ""
@@ -18,21 +17,21 @@ pub view LostDaysDialog(date: Date, periods_a_day: Int, on.close) {
   var is_all_day = true
   var first_period: Period = 1
   var last_period: Period = Period.of(periods_a_day) else max_periods
-  var only: List<Option> = []
-  live lost = @first_day.map(first_day => LostDays {
-    occasion: Occasion.of(@occasion.trim()) else "No lessons",
-    first_day,
-    last_day: @last_day else first_day,
-    first_period: if @is_all_day { 1 } else { @first_period },
-    last_period: if @is_all_day { max_periods } else { @last_period },
-    class_ids: @only.map(class => class.value),
-  })
+  var only = ClassChoice()
 
   <dialog.Dialog aria-label="Add lost days" on.close={on.close()}>
     <h2>"Add lost days"</h2>
     <form
       on.submit={
-        entered = copy (@lost else fail calls.invalid("Enter the first day."))
+        first = @first_day else fail calls.invalid("Enter the first day.")
+        entered = LostDays {
+          occasion: Occasion.of(@occasion.trim()) else "No lessons",
+          first_day: first,
+          last_day: @last_day else first,
+          first_period: if @is_all_day { 1 } else { @first_period },
+          last_period: if @is_all_day { max_periods } else { @last_period },
+          class_ids: @only.class_ids(),
+        }
         if not await confirm_proposal(:add_lost_days(entered)) { return }
         await Server.calendar.add(entered)
         await on.close()
@@ -71,7 +70,7 @@ pub view LostDaysDialog(date: Date, periods_a_day: Int, on.close) {
           />
         </div>
       }
-      <ClassPicker chosen={edit @only}/>
+      <ClassPicker choice={edit @only}/>
       <footer>
         <button type="button" on.click={on.close()}>"Cancel"</button>
         <button class="primary">"Add"</button>
