@@ -1,8 +1,13 @@
-import test_tabs { css }
-import server/scenarios { wait }
+import calls { Edit }
+import test_tabs { BrowserTab, css }
+import server/scenarios { TestClient, checkpoint, wait }
+import ./account
+import ./catch_up { school_all_counted }
+import ./loan_lists
 import ./loans { anjali_asks, school_in_need }
 import ./main { play }
-import ./school { set_count }
+import ./news { mail_to, news_for }
+import ./school { School, set_count }
 import ./weeks { cell_text }
 
 test "a teacher sees what they can borrow and what it would do, and asks"
@@ -60,5 +65,62 @@ test "nobody sees the choices for someone else's subject" with scenarios, test_t
     school = school_in_need()
     expect school.ravi.open_tab("/borrow/{school.maths}")
       .is_visible("Maths in 9A is taught by Meera Iyer.")
+  })
+}
+
+// ## A form that's left open
+
+const note_field = "A note, if you like"
+
+fn write_to_ravi(school: School) -> BrowserTab {
+  tab = school.meera.open_tab("/borrow/{school.maths}")
+  tab.click("Ask for Fri 5 Mar, period 3")
+  tab.type(note_field, "I was ill")
+  expect tab.texts(css("dialog h2")) == ["Ask Ravi Nair"]
+  tab
+}
+
+fn notes_to(teacher: TestClient) -> List<Text?> {
+  teacher.send(Server.loan_lists.mine()).map(card => copy card.borrower.note)
+}
+
+test "a note isn't sent to someone who has taken the subject over, until the form names them"
+    with scenarios, test_tabs {
+  play(() => {
+    school = school_all_counted()
+    (tab, since) = (write_to_ravi(school), checkpoint())
+    school.hand_over(school.history, "Principal")
+    wait(1m)
+
+    // A second press mustn't send it either.
+    for _ in 0..2 {
+      tab.click("Send request")
+      for (teacher, name) in [(school.ravi, "ravi"), (school.head, "principal")] {
+        expect notes_to(teacher).is_empty() and news_for(teacher).is_empty()
+        expect mail_to(name, since).is_empty()
+      }
+
+      expect tab.screen().contains("History has changed hands")
+      expect tab.value(note_field) == "I was ill"
+    }
+
+    tab.click("Ask Principal instead")
+    expect tab.texts(css("dialog h2")) == ["Ask Principal"]
+    expect not tab.screen().contains("changed hands")
+    tab.click("Send request")
+    expect tab.is_visible("You've asked Principal.")
+    expect notes_to(school.head) == [some("I was ill")] and notes_to(school.ravi).is_empty()
+    expect mail_to("principal", since).size == 1
+  })
+}
+
+test "a teacher who has only changed their name still gets the request" with scenarios, test_tabs {
+  play(() => {
+    school = school_all_counted()
+    tab = write_to_ravi(school)
+    _ = school.ravi.send(Server.account.rename(Edit.of("Ravi Nair", "Dr R. Nair")))
+    wait(1m)
+    tab.click("Send request")
+    expect notes_to(school.ravi) == [some("I was ill")]
   })
 }

@@ -16,7 +16,7 @@ import ../share/outlook { Outlook, PeriodCount }
 import ../share/school_time { Period, Slot, Weekday, march, moment, slot }
 import ./account { principal }
 import ./classes
-import ./people { invited }
+import ./people { id_of, invited }
 import ./progress
 import ./rows { Count, Loan, Party, Subject }
 import ./state { State, database }
@@ -170,6 +170,15 @@ pub fn add_subject(
 
 pub fn assign(head: TestClient, cell: Cell, subject_id: Text?) {
   head.send(Server.weekly.assign(Seen.of(cell), subject_id))
+}
+
+// Gives one of 9A's subjects to the teacher who was invited by that name.
+pub fn School.hand_over(self, subject_id: Str, teacher: Str) {
+  taught = @head.send(Server.subjects.of_class(@class_a)).subjects
+  subject = taught.first_where(it => it.id == subject_id) else panic("no such subject")
+  was = Details { name: subject.name, teacher_id: subject.teacher_id }
+  handed_over = Details { ..was, teacher_id: id_of(@head, teacher) }
+  _ = @head.send(Server.subjects.update(subject_id, Edit.of(was, handed_over)))
 }
 
 pub fn set_count(teacher: TestClient, subject_id: Str, periods: PeriodCount) {
