@@ -60,7 +60,7 @@ test "only its two teachers can tell that a request was made, or how it ended" w
   is_declined = each(false, true)
   two_worlds.run(play, worlds => {
     school = school_in_need()
-    wish = Wish { borrower_id: school.maths, lender_id: school.history, slot: slot(5, 3) }
+    wish = school.wish(school.maths, school.history, slot(5, 3))
     outsiders = [school.head, school.anjali, anonymous()]
     _ = worlds.secretly(owner: school.meera, outsiders: outsiders, () => {
       reply = school.meera.post_call(Server.loans.ask(wish, "I was ill"))
@@ -156,7 +156,7 @@ test "only its two teachers can tell that a bundle was sent, or declined" with s
 fn compare_requests(one: (Slot, NoteText), other: (Slot, NoteText)) {
   two_worlds.run(play, worlds => {
     school = school_in_need()
-    wish = Wish { borrower_id: school.maths, lender_id: school.history, slot: one.0 }
+    wish = school.wish(school.maths, school.history, one.0)
     outsiders = [school.head, school.anjali, anonymous()]
     _ = worlds.secretly_either(
       owner: school.meera,
@@ -199,7 +199,7 @@ fn set_up_users(name: Str) -> Customer {
   art_id = add_subject(head, class_id, "Art", lender_id, [(1, 2), (2, 2)])
   _ = head.send(Server.term.set_exam(Edit.of(head.send(Server.term.current()).exam, march(29))))
   set_count(signed_out, art_id, 0)
-  borrow_in_each_way(teacher, subject_id, art_id)
+  borrow_in_each_way(teacher, subject_id, art_id, lender_id)
   _ = signed_out.send(Server.bundles.preview(bundle_of(signed_out), ids_on(signed_out, [2, 9])))
   expect signed_out.post("/_calls/sign_out", "").status() == 204
   cell = Cell { class_id, weekday: 1, period: 1, subject_id }
@@ -222,9 +222,9 @@ fn set_up_users(name: Str) -> Customer {
 }
 
 // The test can't make up these calls.
-fn borrow_in_each_way(teacher: TestClient, subject_id: Text, lender_id: Text) {
+fn borrow_in_each_way(teacher: TestClient, subject_id: Text, lender_id: Text, teacher_id: Text) {
   set_count(teacher, subject_id, 6)
-  wish = Wish { borrower_id: subject_id, lender_id, slot: slot(8, 2) }
+  wish = Wish { borrower_id: subject_id, lender_id, teacher_id, slot: slot(8, 2) }
   _ = teacher.send(Server.borrowing.preview(wish))
   _ = teacher.send(Server.loans.ask(wish, none))
   picks = teacher.send(Server.catch_up.plan(subject_id)).picks

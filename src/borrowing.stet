@@ -51,7 +51,13 @@ fn choices_for(
   for lesson in week.lessons {
     if lesson.lent_by is not none { continue }
     lender = colleagues.first_where(it => it.subject.id == lesson.subject.id) else continue
-    wish = Wish { borrower_id: subject_id, lender_id: lender.subject.id, slot: lesson.slot }
+    wish = Wish {
+      borrower_id: subject_id,
+      lender_id: lender.subject.id,
+      teacher_id: lender.subject.teacher_id,
+      slot: lesson.slot,
+    }
+
     request = loans.request_for(db, user, wish, now)
     offers.push(Offer { slot: lesson.slot, chance: chance_of(db, accounts, request, lender, now) })
   }

@@ -28,6 +28,11 @@ export mutation send(
   picks: List<Pick>,
   note: NoteText?,
 ) {
+  // Each request, and so its note, goes to the teacher whom the plan named for that period.
+  claim every id: Text {
+    if db.loans.row(id) is some(loan) and not (old db).loans.has(id) { is_picked(loan, picks) }
+  }
+
   requests = requests_for(db, user, subject_id, picks, tx.now)
   if requests.is_empty() { fail calls.invalid("Tick at least one period.") }
   if problem_with_asking(db, tx.members, requests, user.id, tx.now) is some(problem) {
@@ -40,12 +45,21 @@ export mutation send(
         or ((old db).loans.row(it) is none
           and db.loans.row(it) is some(loan)
           and loan.status == :asked
+          and is_picked(loan, picks)
           and loan.slot >= db.next_slot(tx.now))
     }
 
     db.loans.insert(id, request)
     loans.save_note(edit db, tx, id, note)
   }
+}
+
+spec fn is_picked(loan: Loan, picks: [Pick]) -> Bool {
+  picks.any(pick => {
+    pick.slot == loan.slot
+      and pick.lender_id == loan.lender.subject_id
+      and pick.teacher_id == loan.lender.teacher_id
+  })
 }
 
 // Gives each request an id and a bundle. New ids come in sequence, so a gap would tell a lender

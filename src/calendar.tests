@@ -85,7 +85,7 @@ test "a trip isn't called off for a period in which its teacher took another cla
     trip = LostDays { ..holiday(2), last_day: march(12), class_ids: [school.class_b] }
     school.head.send(Server.calendar.add(trip))
     id = copy school.head.send(Server.calendar.list())[0].id
-    wish = Wish { borrower_id: school.maths, lender_id: school.history, slot: slot(2, 2) }
+    wish = school.wish(school.maths, school.history, slot(2, 2))
     school.ravi.send(Server.loans.accept(school.meera.send(Server.loans.ask(wish, none))))
 
     // Meera has had 9A in her period with 9B, which then comes home early.

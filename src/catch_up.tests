@@ -44,7 +44,7 @@ fn days_from(found: Plan, lender_id: Str) -> List<Int> {
 }
 
 fn meera_asks_science(school: School, day: Int) {
-  wish = Wish { borrower_id: school.maths, lender_id: school.science, slot: slot(day, 1) }
+  wish = school.wish(school.maths, school.science, slot(day, 1))
   _ = school.meera.send(Server.loans.ask(wish, none))
 }
 
@@ -65,7 +65,7 @@ pub fn ask_around_the_plan(school: School) -> Text {
   rival = anjali_asks(school, 5)
   expect planned(school) == ([4, 5, 11], [3, 10], 0)
   set_count(school.anjali, school.science_b, 6)
-  wish = Wish { borrower_id: school.maths_b, lender_id: school.science_b, slot: slot(4, 2) }
+  wish = school.wish(school.maths_b, school.science_b, slot(4, 2))
   _ = school.meera.send(Server.loans.ask(wish, none))
   rival
 }

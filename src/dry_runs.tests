@@ -75,7 +75,7 @@ test "the principal is warned before calling off a trip that freed a borrower"
   play(() => {
     school = school_in_need()
     school.head.send(Server.calendar.add(LostDays { ..holiday(2), class_ids: [school.class_b] }))
-    wish = Wish { borrower_id: school.maths, lender_id: school.history, slot: slot(2, 2) }
+    wish = school.wish(school.maths, school.history, slot(2, 2))
     school.ravi.send(Server.loans.accept(school.meera.send(Server.loans.ask(wish, none))))
     tab = school.head.open_tab("/calendar")
     tab.click("Remove Holiday")
@@ -91,7 +91,7 @@ fn school_with_chain() -> School {
   school = school_in_need()
   set_count(school.meera, school.maths, 7)
   school.ravi.send(Server.loans.accept(meera_asks(school, 5)))
-  wish = Wish { borrower_id: school.science, lender_id: school.maths, slot: slot(8, 1) }
+  wish = school.wish(school.science, school.maths, slot(8, 1))
   school.meera.send(Server.loans.accept(school.anjali.send(Server.loans.ask(wish, none))))
   school
 }

@@ -14,8 +14,9 @@ import ./rows { Loan, Note, Party }
 import ./schedule
 import ./state { State }
 
-// A period that someone would like. `lender_id` is the subject that their screen showed in it.
-pub data Wish { borrower_id: Text, lender_id: Text, slot: Slot }
+// A period that someone would like, with the subject and the teacher that their screen showed in
+// it.
+pub data Wish { borrower_id: Text, lender_id: Text, teacher_id: Text, slot: Slot }
 
 // The request that `user` would be making. Whether it's possible is up to lending.stet.
 pub fn request_for(db: State, user: User, wish: Wish, now: Moment) -> Loan {
@@ -44,6 +45,12 @@ pub fn is_repeat(db: State, request: Loan) -> Bool {
 }
 
 export mutation ask(user: User, edit db: State, edit tx: Tx, wish: Wish, note: NoteText?) -> Text {
+  // The request, and so its note, goes to the teacher whom the form named.
+  claim if succeeds {
+    db.loans.row(result)?.lender
+      == Party { subject_id: wish.lender_id, teacher_id: wish.teacher_id }
+  }
+
   request = request_for(db, user, wish, tx.now)
   if is_repeat(db, request) { fail calls.invalid("You've already asked for that period.") }
   refuse_problem(db, tx, request)

@@ -18,12 +18,12 @@ pub fn school_in_need() -> School {
 // Each of these asks for Ravi's third period on a Friday, and returns the request's id.
 
 pub fn meera_asks(school: School, day: Int, note: NoteText? = none) -> Text {
-  wish = Wish { borrower_id: school.maths, lender_id: school.history, slot: slot(day, 3) }
+  wish = school.wish(school.maths, school.history, slot(day, 3))
   school.meera.send(Server.loans.ask(wish, note))
 }
 
 pub fn anjali_asks(school: School, day: Int) -> Text {
-  wish = Wish { borrower_id: school.science, lender_id: school.history, slot: slot(day, 3) }
+  wish = school.wish(school.science, school.history, slot(day, 3))
   school.anjali.send(Server.loans.ask(wish, none))
 }
 
@@ -85,7 +85,7 @@ test "a request that makes no sense is refused, with the reason" with scenarios 
     school = school_in_need()
     school.ravi.send(Server.loans.accept(anjali_asks(school, 12)))
     _ = meera_asks(school, 5)
-    wish = Wish { borrower_id: school.maths, lender_id: school.history, slot: slot(5, 3) }
+    wish = school.wish(school.maths, school.history, slot(5, 3))
     mistakes = [
       (wish, "You've already asked for that period."),
       (Wish { ..wish, borrower_id: school.science }, "Science in 9A is taught by Anjali Das."),
@@ -93,14 +93,14 @@ test "a request that makes no sense is refused, with the reason" with scenarios 
         Wish { ..wish, borrower_id: school.maths_b },
         "You can only borrow a period with the same class.",
       ),
-      (Wish { ..wish, lender_id: school.maths }, "That period is already yours."),
+      (school.wish(school.maths, school.maths, slot(5, 3)), "That period is already yours."),
       (Wish { ..wish, slot: slot(2, 2) }, "You have another class in that period."),
       (Wish { ..wish, slot: slot(12, 3) }, "That period has been lent to someone else."),
       (Wish { ..wish, slot: slot(30, 2) }, "That period isn't before the exam."),
 
       // Anjali has borrowed this period, and can't lend it on.
       (
-        Wish { ..wish, lender_id: school.science, slot: slot(12, 3) },
+        school.wish(school.maths, school.science, slot(12, 3)),
         "The timetable has changed, and Science no longer has that period.",
       ),
     ]
@@ -147,10 +147,10 @@ test "a period can't be given back to a lender who has taken another class" with
   play(() => {
     school = school_in_need()
     set_count(school.meera, school.maths_b, 1)
-    wish = Wish { borrower_id: school.science_b, lender_id: school.maths_b, slot: slot(2, 2) }
+    wish = school.wish(school.science_b, school.maths_b, slot(2, 2))
     lent = school.anjali.send(Server.loans.ask(wish, none))
     school.meera.send(Server.loans.accept(lent))
-    borrowed = Wish { ..wish, borrower_id: school.maths, lender_id: school.history }
+    borrowed = school.wish(school.maths, school.history, slot(2, 2))
     school.ravi.send(Server.loans.accept(school.meera.send(Server.loans.ask(borrowed, none))))
     expect school.anjali.send(Server.loans.give_back(lent)) fails e
       and e.message == "Meera Iyer has taken another class in that period, so can't have it back."
@@ -217,8 +217,8 @@ test "two lenders can't both give one teacher the same period" with scenarios {
   play(() => {
     school = school_in_need()
     set_count(school.anjali, school.science_b, 1)
-    for_a = Wish { borrower_id: school.maths, lender_id: school.history, slot: slot(4, 2) }
-    for_b = Wish { ..for_a, borrower_id: school.maths_b, lender_id: school.science_b }
+    for_a = school.wish(school.maths, school.history, slot(4, 2))
+    for_b = school.wish(school.maths_b, school.science_b, slot(4, 2))
     accepting = [
       (school.ravi, Server.loans.accept(school.meera.send(Server.loans.ask(for_a, none)))),
       (school.anjali, Server.loans.accept(school.meera.send(Server.loans.ask(for_b, none)))),

@@ -121,7 +121,7 @@ pub fn school_with_saturday_loans() -> School {
     (2, school.anjali, school.science),
   ] {
     give_saturday(school, school.class_a, period, school.history)
-    wish = Wish { borrower_id: id, lender_id: school.history, slot: slot(13, period) }
+    wish = school.wish(id, school.history, slot(13, period))
     school.ravi.send(Server.loans.accept(teacher.send(Server.loans.ask(wish, none))))
   }
 
@@ -405,7 +405,7 @@ test "a period that's accepted as its make-up day is removed doesn't stay lent" 
   play(() => {
     school = school_behind()
     make_up(school, like_tuesday(13))
-    wish = Wish { borrower_id: school.science, lender_id: school.history, slot: slot(13, 2) }
+    wish = school.wish(school.science, school.history, slot(13, 2))
     accepting = Server.loans.accept(school.anjali.send(Server.loans.ask(wish, none)))
     sends = [(school.ravi, accepting), (school.head, removal(school))]
     simulate(only: [], () => {

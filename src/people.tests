@@ -107,7 +107,7 @@ test "a disabled teacher's periods can't be asked for until they're handed over"
     school = small_school()
     set_count(school.meera, school.maths, 5)
     set_meera_disabled(school, true)
-    wish = Wish { borrower_id: school.history, lender_id: school.maths, slot: slot(8, 1) }
+    wish = school.wish(school.history, school.maths, slot(8, 1))
     expect school.ravi.send(Server.loans.ask(wish, none)) fails e and e.message == meera_cannot_lend
     tab = school.ravi.open_tab("/borrow/{school.history}?week=2027-03-08")
     expect cell_text(tab, 1, 1) == "Maths / Teacher's account is disabled"
@@ -130,7 +130,7 @@ test "a colleague can decline or withdraw a request that waits on a disabled tea
     set_count(school.meera, school.maths, 5)
     set_count(school.ravi, school.history, 8)
     _ = meera_asks(school, 5)
-    wish = Wish { borrower_id: school.history, lender_id: school.maths, slot: slot(8, 1) }
+    wish = school.wish(school.history, school.maths, slot(8, 1))
     _ = school.ravi.send(Server.loans.ask(wish, none))
     set_meera_disabled(school, true)
     tab = school.ravi.open_tab("/loans")

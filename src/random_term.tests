@@ -180,6 +180,7 @@ fn Term.ask(edit self, borrower: Int, lesson: Lesson) -> Bool {
   wish = Wish {
     borrower_id: @subject_ids[borrower],
     lender_id: @subject_ids[lender],
+    teacher_id: @model.teachers[lender],
     slot: slot_of(lesson),
   }
 

@@ -16,6 +16,7 @@ import ../share/outlook { Outlook, PeriodCount }
 import ../share/school_time { Period, Slot, Weekday, march, moment, slot }
 import ./account { principal }
 import ./classes
+import ./loans { Wish }
 import ./people { id_of, invited }
 import ./progress
 import ./rows { Count, Loan, Party, Subject }
@@ -129,6 +130,7 @@ pub data School {
   science: Text,
   maths_b: Text,
   science_b: Text,
+  first_teachers: Map<Text, Text> = Map(),  // by subject id
 }
 
 pub fn small_school() -> School {
@@ -138,7 +140,7 @@ pub fn small_school() -> School {
   (anjali, anjali_id) = invited("Anjali Das")
   _ = head.send(Server.term.set_exam(Edit.of(none, march(29))))
   (class_a, class_b) = (head.send(Server.classes.add("9A")), head.send(Server.classes.add("9B")))
-  School {
+  var school = School {
     maths: add_subject(head, class_a, "Maths", meera_id, maths_a),
     history: add_subject(head, class_a, "History", ravi_id, history_a),
     science: add_subject(head, class_a, "Science", anjali_id, science_a),
@@ -151,6 +153,17 @@ pub fn small_school() -> School {
     class_a,
     class_b,
   }
+
+  for id in [school.maths, school.maths_b] { school.first_teachers[id] = meera_id }
+  for id in [school.science, school.science_b] { school.first_teachers[id] = anjali_id }
+  school.first_teachers[school.history] = ravi_id
+  school
+}
+
+// It names the teacher that the lending subject began with.
+pub fn School.wish(self, borrower_id: Str, lender_id: Str, at: Slot) -> Wish {
+  teacher_id = @first_teachers.get(lender_id) else panic("no such subject")
+  Wish { borrower_id, lender_id, teacher_id, slot: at }
 }
 
 pub fn add_subject(

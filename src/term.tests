@@ -53,7 +53,7 @@ test "a period that has begun stays begun when its bell is put back" with scenar
     school = school_in_need()
     lent = meera_asks(school, 5)
     school.ravi.send(Server.loans.accept(lent))
-    wish = Wish { borrower_id: school.maths, lender_id: school.history, slot: slot(4, 2) }
+    wish = school.wish(school.maths, school.history, slot(4, 2))
     unanswered = school.meera.send(Server.loans.ask(wish, none))
 
     // Each time, the day's lessons are over when the principal moves them all to the evening.

@@ -94,7 +94,12 @@ def lend(teachers, subject_ids, day):
     free = [offer["slot"] for offer in choices["offers"] if "open" in json.dumps(offer["chance"])]
     for lesson in [it for it in choices["week"]["lessons"] if it["slot"] in free][:5]:
         lender_id = lesson["subject"]["id"]
-        wish = {"borrower_id": subject_ids[0], "lender_id": lender_id, "slot": lesson["slot"]}
+        wish = {
+            "borrower_id": subject_ids[0],
+            "lender_id": lender_id,
+            "teacher_id": lesson["subject"]["teacher_id"],
+            "slot": lesson["slot"],
+        }
         loan_id = teachers[0].call("loans/ask", wish=wish, note=None)
         teachers[subject_ids.index(lender_id)].call("loans/accept", id=loan_id)
 

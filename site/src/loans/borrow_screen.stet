@@ -110,7 +110,13 @@ view Colleagues(colleagues: List<Progress>) {
 }
 
 view AskDialog(own: SubjectLabel, lesson: Lesson, on.close) {
-  live wish = Wish { borrower_id: own.id, lender_id: lesson.subject.id, slot: lesson.slot }
+  live wish = Wish {
+    borrower_id: own.id,
+    lender_id: lesson.subject.id,
+    teacher_id: lesson.subject.teacher_id,
+    slot: lesson.slot,
+  }
+
   live effect = Server.borrowing.preview(@wish)
 
   <dialog.Dialog aria-label="Ask for a period" on.close={on.close()}>
