@@ -1,6 +1,8 @@
 import calls { Edit }
+import tasks
 import test_tabs { BrowserTab, css }
 import server/scenarios { TestClient, checkpoint, wait }
+import ../share/school_time { slot }
 import ./account
 import ./catch_up { school_all_counted }
 import ./loan_lists
@@ -100,11 +102,14 @@ test "a note isn't sent to someone who has taken the subject over, until the for
         expect mail_to(name, since).is_empty()
       }
 
-      expect tab.screen().contains("History has changed hands")
+      expect tab.is_visible(
+        "Nothing was sent. History has changed hands, and Principal now has it."
+      )
       expect tab.value(note_field) == "I was ill"
     }
 
-    tab.click("Ask Principal instead")
+    expect tab.is_visible("History is now taught by Principal.")
+    tab.click("Ask them instead")
     expect tab.texts(css("dialog h2")) == ["Ask Principal"]
     expect not tab.screen().contains("changed hands")
     tab.click("Send request")
@@ -122,5 +127,25 @@ test "a teacher who has only changed their name still gets the request" with sce
     wait(1m)
     tab.click("Send request")
     expect notes_to(school.ravi) == [some("I was ill")]
+  })
+}
+
+test "a request that's sent as its subject is handed over never reaches the new teacher"
+    with scenarios {
+  play(() => {
+    school = school_all_counted()
+    asking = Server.loans.ask(school.wish(school.maths, school.history, slot(5, 3)), "I was ill")
+    simulate(only: [], () => {
+      _ = tasks.map_index(2, i => {
+        if i == 0 {
+          _ = school.meera.post_call(asking)
+        } else {
+          school.hand_over(school.history, "Principal")
+        }
+      })
+
+      expect notes_to(school.head).is_empty()
+      expect school.ravi.send(Server.loan_lists.to_answer()).is_empty()
+    })
   })
 }

@@ -26,11 +26,11 @@ pub fn request_for(db: State, user: User, wish: Wish, now: Moment) -> Loan {
     fail calls.invalid("You can only borrow a period with the same class.")
   }
 
-  if lender.teacher_id == user.id { fail calls.invalid("That period is already yours.") }
+  if wish.teacher_id == user.id { fail calls.invalid("That period is already yours.") }
   Loan {
     class_id: borrower.class_id,
     slot: wish.slot,
-    lender: Party { subject_id: wish.lender_id, teacher_id: lender.teacher_id },
+    lender: Party { subject_id: wish.lender_id, teacher_id: wish.teacher_id },
     borrower: Party { subject_id: wish.borrower_id, teacher_id: user.id },
     status: :asked,
     changed_at: now,
@@ -52,6 +52,7 @@ export mutation ask(user: User, edit db: State, edit tx: Tx, wish: Wish, note: N
   }
 
   request = request_for(db, user, wish, tx.now)
+  refuse_change_of_hands(db, wish)
   if is_repeat(db, request) { fail calls.invalid("You've already asked for that period.") }
   refuse_problem(db, tx, request)
 
@@ -59,6 +60,15 @@ export mutation ask(user: User, edit db: State, edit tx: Tx, wish: Wish, note: N
   db.loans.insert(id, request)
   save_note(edit db, tx, id, note)
   id
+}
+
+fn refuse_change_of_hands(db: State, wish: Wish) {
+  subject = access.subject(db, wish.lender_id)
+  if subject.teacher_id == wish.teacher_id { return }
+  teacher = account.name_of(db, subject.teacher_id)
+  fail calls.invalid(
+    "Nothing was sent. {subject.name} has changed hands, and {teacher} now has it."
+  )
 }
 
 export mutation accept(edit db: State, edit tx: Tx, id: Text) {

@@ -53,7 +53,12 @@ view BorrowScreen(subject_id: Text, edit week: Date? = none) at "/borrow/{subjec
     </WeekGrid>
     <Colleagues colleagues={@choices.colleagues}/>
     if @wanted is some(lesson) {
-      <AskDialog own={@own.subject} lesson={lesson} on.close={@wanted = none}/>
+      <AskDialog
+        own={@own.subject}
+        lesson={lesson}
+        colleagues={@choices.colleagues}
+        on.close={@wanted = none}
+      />
     }
   </main>
 }
@@ -109,11 +114,16 @@ view Colleagues(colleagues: List<Progress>) {
   </section>
 }
 
-view AskDialog(own: SubjectLabel, lesson: Lesson, on.close) {
+// It goes on naming the teacher that it opened with, until the borrower chooses to ask the new one.
+// So a second press of Send can't pass on a note that was meant for someone else.
+view AskDialog(own: SubjectLabel, lesson: Lesson, colleagues: List<Progress>, on.close) {
+  var lender = lesson.subject
+  var note = ""
+  live latest = colleagues.first_where(it => it.subject.id == @lender.id)?.subject
   live wish = Wish {
     borrower_id: own.id,
-    lender_id: lesson.subject.id,
-    teacher_id: lesson.subject.teacher_id,
+    lender_id: @lender.id,
+    teacher_id: @lender.teacher_id,
     slot: lesson.slot,
   }
 
@@ -121,26 +131,34 @@ view AskDialog(own: SubjectLabel, lesson: Lesson, on.close) {
 
   <dialog.Dialog aria-label="Ask for a period" on.close={on.close()}>
     <hgroup>
-      <h2>"Ask {lesson.subject.teacher}"</h2>
-      <p>"For {lesson.subject.name} with {own.class_name} on {slot_text(lesson.slot)}"</p>
+      <h2>"Ask {@lender.teacher}"</h2>
+      <p>"For {@lender.name} with {own.class_name} on {slot_text(lesson.slot)}"</p>
     </hgroup>
     // allow(unchecked-edit): this makes a new request, and its note starts out blank.
     <form
-      key="{slot_text(lesson.slot)}"
+      key="{slot_text(lesson.slot)} {@lender.teacher_id}"
       on.submit={
         _ = await Server.loans.ask(@wish, form)
-        toasts.show("You've asked {lesson.subject.teacher}.", kind: :success)
+        toasts.show("You've asked {@lender.teacher}.", kind: :success)
         await on.close()
       }
     >
-      if @effect is some(some(known)) {
-        <EffectView
-          effect={known}
-          lender_subject={lesson.subject.name}
-          borrower_subject={own.name}
-        />
+      if @latest is some(latest) and latest.teacher_id != @lender.teacher_id {
+        <div class="alert warning row" role="status">
+          <p>"{latest.name} is now taught by {latest.teacher}."</p>
+          <button type="button" class="end" on.click={@lender = latest}>"Ask them instead"</button>
+        </div>
       }
-      <Field label="A note, if you like" name="note" autocomplete="off" autofocus/>
+      if @effect is some(some(known)) {
+        <EffectView effect={known} lender_subject={@lender.name} borrower_subject={own.name}/>
+      }
+      <Field
+        label="A note, if you like"
+        name="note"
+        value={edit @note}
+        autocomplete="off"
+        autofocus
+      />
       <footer>
         <button type="button" on.click={on.close()}>"Cancel"</button>
         <button class="primary">"Send request"</button>
