@@ -1,10 +1,15 @@
+import calls { Seen }
 import test_tabs { css }
 import server/scenarios { wait }
 import ../share/school_time { march, slot }
 import ./account { principal }
+import ./catch_up { school_all_counted }
 import ./loans { Wish, school_in_need }
 import ./main { play }
-import ./school { set_count, skip_days, small_school }
+import ./people { invited }
+import ./school { School, assign, set_count, skip_days, small_school }
+import ./subjects
+import ./weekly { Cell }
 
 pub fn holiday(day: Int) -> LostDays {
   LostDays { occasion: "Holiday", first_day: march(day), last_day: march(day) }
@@ -99,6 +104,77 @@ test "a trip isn't called off for a period in which its teacher took another cla
     school.head.send(Server.calendar.remove(id))
     expect (school.outlook(school.maths_b).needed, school.outlook(school.maths_b).available)
       == (4, 3)
+  })
+}
+
+// 9B loses these days, and Meera borrows History's second period on the first. Returns their id.
+fn borrow_during_trip(school: School, first: Int, last: Int) -> Text {
+  trip = LostDays { ..holiday(first), last_day: march(last), class_ids: [school.class_b] }
+  school.head.send(Server.calendar.add(trip))
+  wish = school.wish(school.maths, school.history, slot(first, 2))
+  school.ravi.send(Server.loans.accept(school.meera.send(Server.loans.ask(wish, none))))
+  copy school.head.send(Server.calendar.list())[0].id
+}
+
+fn hand_maths_to_kiran(school: School) {
+  _ = invited("Kiran Rao")
+  school.hand_over(school.maths, "Kiran")
+}
+
+fn remove_9a(school: School) {
+  for subject in school.head.send(Server.subjects.of_class(school.class_a)).subjects {
+    school.head.send(Server.subjects.remove(Seen.of(subject)))
+  }
+
+  school.head.send(Server.classes.remove(school.class_a))
+}
+
+type Afterward = handed_over | period_cleared | class_removed
+
+test "that's so whatever has since become of the subject or the period" with scenarios {
+  afterward = each(Afterward.handed_over, :period_cleared, :class_removed)
+  play(() => {
+    school = school_all_counted()
+    id = borrow_during_trip(school, 2, 12)
+    skip_days(2)
+    tuesday = Cell { class_id: school.class_a, weekday: 2, period: 2, subject_id: school.history }
+    match afterward {
+      :handed_over => hand_maths_to_kiran(school)
+      :period_cleared => assign(school.head, tuesday, none)
+      :class_removed => remove_9a(school)
+    }
+
+    had = if afterward is :class_removed { "a removed class" } else { "9A" }
+    expect school.head.send(Server.calendar.remove(id)) fails e
+      and e.message.starts_with("Meera Iyer had {had} on Tue 2 Mar, period 2, so can't have had 9B")
+      and e.message.contains("goes by the present timetable")
+    expect school.outlook(school.maths_b).needed == 4
+
+    school.head.send(Server.calendar.add(LostDays { ..holiday(2), class_ids: [school.class_b] }))
+    school.head.send(Server.calendar.remove(id))
+    outlook = school.outlook(school.maths_b)
+    expect (outlook.needed, outlook.available) == (4, 3)
+  })
+}
+
+test "whoever has taken a subject over didn't have the period that it borrowed" with scenarios {
+  has_9b_then = each(false, true)
+  play(() => {
+    school = school_all_counted()
+    id = borrow_during_trip(school, 4, 4)
+    skip_days(4)
+    if has_9b_then {
+      // Anjali can only take Maths once it's out of her way on Tuesdays.
+      tuesday = Cell { class_id: school.class_a, weekday: 2, period: 1, subject_id: school.maths }
+      assign(school.head, tuesday, none)
+      school.hand_over(school.maths, "Anjali")
+    } else {
+      hand_maths_to_kiran(school)
+    }
+
+    expect school.outlook(school.science_b).needed == 5
+    school.head.send(Server.calendar.remove(id))
+    expect school.outlook(school.science_b).needed == 4
   })
 }
 
