@@ -514,9 +514,6 @@ fn Term.replace(edit self, subject: Int) {
   @model.weekly.retain((_, owner) => owner != subject)
   _ = @model.counts.swap_remove(subject)
   @model.void_deals_of(subject)
-  for edit deal in @model.deals {
-    if deal.borrower == subject { deal.is_borrower_removed = true }
-  }
 }
 
 // That edits only the accounts, but like any change it ends by looking for loans to cancel.
@@ -631,8 +628,7 @@ fn Term.compare_figures(self) {
   }
 
   for class, class_id in class_ids {
-    for lesson in lessons_of_days(class, @model.today, @model.exam - 1) {
-      if not @model.is_to_come(lesson) { continue }
+    for lesson in lessons_of_days(class, 1, @model.exam - 1) {
       expect schedule.teacher_of(@db, class_id, slot_of(lesson)) == @model.teacher_in(lesson)
     }
   }
@@ -809,4 +805,50 @@ test "whatever happens around a make-up day, the weeks, counts, plans and loans 
   }
 
   for step in afterward { played.take_step(step) }
+}
+
+// Few of those terms remove lost days that let someone borrow. Here one class is away on Tuesday,
+// the other's periods are borrowed, and the changes are aimed at that day once it's over.
+type Hindsight =
+  | call_off(Choice)
+  | also_lose(Subject?, Hour)
+  | move(Subject, Hour, is_cleared: Bool)
+  | give_to_newcomer(Subject)
+  | drop(Subject)
+
+test "whatever happens after a trip, it's called off just if that gives nobody two classes" (
+  away: Subject,
+  borrowers: [Teacher; 3],
+  afterward: [Hindsight; 5],
+) {
+  set_time_limit(120s)
+  var played = new_term()
+  newcomer = put_account(edit played.accounts, "kiran")
+  played.db.names.put(newcomer, "kiran")
+  played.teacher_ids.push(newcomer)
+  for subject in 0..6 { played.take_step(:count(subject, 2)) }
+
+  // A Closing counts from three days ago.
+  played.take_step(:lose(Closing { subject: away, ahead: 4, is_two_days: false, hours: (1, 3) }))
+  for teacher in borrowers {
+    borrower = Subject(3 * (1 - class_of(away)) + teacher)
+    played.take_step(:borrow(Borrowing { borrower, ahead: 1, is_chained: false }))
+  }
+
+  played.take_step(:sleep(2, 0))
+  for change in afterward {
+    played.take_step(match change {
+      :call_off(choice) => :reopen(choice)
+      :also_lose(subject, hour) =>
+        :lose(Closing { subject, ahead: 2, is_two_days: false, hours: (hour, hour) })
+      :move(subject, hour, is_cleared) => :place(subject, 2, hour, is_cleared)
+      :give_to_newcomer(subject) => {
+        played.hand_over(subject, newcomer)
+        :wait(0)
+      }
+      :drop(subject) => :replace(subject)
+    })
+  }
+
+  played.take_step(:reopen(0))
 }

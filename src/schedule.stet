@@ -60,6 +60,8 @@ pub fn holder_of(db: State, class_id: Str, slot: Slot) -> Text? {
 
 // Who has to be with a class in this period.
 pub fn teacher_of(db: State, class_id: Str, slot: Slot) -> Text? {
+  claim every id: Text { (result == id) == meaning.expects(db, class_id, id, slot) }
+
   subject = try db.subjects.get(try holder_of(db, class_id, slot))
   if lost_to(db, class_id, slot) is none { subject.teacher_id } else { none }
 }

@@ -19,7 +19,6 @@ pub data Deal {
   stage: Stage,
   bundle: Text? = none,
   is_void: Bool = false,
-  is_borrower_removed: Bool = false,
 }
 
 pub data Closure { id: Text, lessons: List<Lesson> }
@@ -73,16 +72,22 @@ pub fn Model.owner(self, lesson: Lesson) -> Int? {
   @weekly.get((weekday, lesson.hour, lesson.class))
 }
 
-fn Model.borrower(self, lesson: Lesson) -> Int? {
-  @deals.first_where(deal => deal.stage is :accepted and deal.lesson == lesson)?.borrower
+fn Model.accepted_deal(self, lesson: Lesson) -> Deal? {
+  @deals.first_where(deal => deal.stage is :accepted and deal.lesson == lesson)
 }
+
+fn Model.borrower(self, lesson: Lesson) -> Int? { @accepted_deal(lesson)?.borrower }
 
 fn Model.subject_in(self, lesson: Lesson) -> Int? {
   owner = try @owner(lesson)
   if @is_lost(lesson) { none } else { @borrower(lesson) else owner }
 }
 
-pub fn Model.teacher_in(self, lesson: Lesson) -> Text? { @teachers[try @subject_in(lesson)] }
+// Whoever borrowed a lesson has it, whatever has become of their subject or the weekly period.
+pub fn Model.teacher_in(self, lesson: Lesson) -> Text? {
+  if @is_lost(lesson) { return none }
+  @accepted_deal(lesson)?.asked_by else @teachers[try @owner(lesson)]
+}
 
 pub fn Model.has_other_class(self, subject: Int, lesson: Lesson) -> Bool {
   @teacher_in(Lesson { ..lesson, class: 1 - lesson.class }) == @teachers[subject]
@@ -127,14 +132,9 @@ pub fn Model.has_make_up_clash(self) -> Bool {
 // 9A's lessons that have begun, and whose teacher is down for 9B at the same time.
 pub fn Model.past_clashes(self) -> List<Lesson> {
   lessons_of_days(0, 1, @today).filter(lesson => {
-    both = [lesson, Lesson { ..lesson, class: 1 }]
-    has_no_subject = @deals.any(deal => {
-      deal.stage is :accepted and deal.is_borrower_removed and both.has(deal.lesson)
-    })
-
-    not (@is_to_come(lesson) or has_no_subject)
-      and @teacher_in(both[0]) is some(teacher)
-      and @teacher_in(both[1]) == teacher
+    not @is_to_come(lesson)
+      and @teacher_in(lesson) is some(teacher)
+      and @teacher_in(Lesson { ..lesson, class: 1 }) == teacher
   })
 }
 
