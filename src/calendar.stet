@@ -9,6 +9,7 @@ import ./access
 import ./account
 import ./classes
 import ./lending
+import ./loan_text
 import ./make_up_clashes
 import ./state { State }
 
@@ -61,8 +62,8 @@ pub fn reopen_days(edit db: State, id: Str, now: Moment) {
 fn refuse_clash_with_loan(before: State, db: State, lost: LostDays, now: Moment) {
   (loan, other_id) = lending.new_clash_in_past(before, db, lost, now) else return
   teacher = account.name_of(db, loan.borrower.teacher_id)
-  had = "{teacher} had {access.class_name(db, loan.class_id)} on {slot_text(loan.slot)}"
-  advice = "First add the days that really were lost."
+  had = "{teacher} had {loan_text.class_name(db, loan)} on {slot_text(loan.slot)}"
+  advice = "That goes by the present timetable. First add the days that really were lost."
   fail calls.invalid("{had}, so can't have had {access.class_name(db, other_id)} too. {advice}")
 }
 

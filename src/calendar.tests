@@ -98,7 +98,7 @@ test "a trip isn't called off for a period in which its teacher took another cla
     expect school.head.send(Server.calendar.remove(id)) fails e
       and e.message
         == "Meera Iyer had 9A on Tue 2 Mar, period 2, so can't have had 9B too. "
-          + "First add the days that really were lost."
+          + "That goes by the present timetable. First add the days that really were lost."
 
     school.head.send(Server.calendar.add(LostDays { ..trip, last_day: march(3) }))
     school.head.send(Server.calendar.remove(id))
@@ -175,6 +175,25 @@ test "whoever has taken a subject over didn't have the period that it borrowed" 
     expect school.outlook(school.science_b).needed == 5
     school.head.send(Server.calendar.remove(id))
     expect school.outlook(school.science_b).needed == 4
+  })
+}
+
+test "a class can be removed though a period that was borrowed had been lost for it alone"
+    with scenarios {
+  play(() => {
+    school = school_all_counted()
+    id = borrow_during_trip(school, 2, 12)
+    skip_days(2)
+    school.head.send(Server.calendar.add(LostDays { ..holiday(2), class_ids: [school.class_a] }))
+    school.head.send(Server.calendar.remove(id))
+    expect school.outlook(school.maths_b).needed == 3
+
+    // That lost day is now all that keeps Meera from having had both.
+    id_of_9a = copy school.head.send(Server.calendar.list())[0].id
+    expect school.head.send(Server.calendar.remove(id_of_9a)) fails e
+      and e.message.starts_with("Meera Iyer had 9A")
+    remove_9a(school)
+    expect school.head.send(Server.calendar.list()).is_empty()
   })
 }
 

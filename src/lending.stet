@@ -165,7 +165,7 @@ fn can_spare(db: State, subject_id: Str, periods: Int, now: Moment) -> Bool {
 }
 
 // A loan whose period has begun can't be cancelled. This finds one on the days of `lost` whose
-// teacher has a second class then in `after`, but not in `before`. It also returns that class's id.
+// borrower has another class then in `after`, but not in `before`. It also returns that class's id.
 pub fn new_clash_in_past(
   before: State,
   after: State,
@@ -174,17 +174,23 @@ pub fn new_clash_in_past(
 ) -> (Loan, Text)? {
   (from, next) = (first_slot(lost.first_day), after.next_slot(now))
   for loan in after.loans.all_by(it => it.open).from(from.rank()).before(next.rank()).values() {
-    if not lost.has_day(loan.slot.date) or second_class(before, loan) is not none { continue }
-    if second_class(after, loan) is some(class_id) { return (loan, class_id) }
+    // A class's own lost days go with it, which mustn't stop it from being removed.
+    is_class_going = before.classes.has(loan.class_id) and not after.classes.has(loan.class_id)
+    if not lost.has_day(loan.slot.date) or is_class_going { continue }
+    for class_id in second_classes(after, loan) {
+      if not second_classes(before, loan).has(class_id) { return (loan, class_id) }
+    }
   }
 
   none
 }
 
-fn second_class(db: State, loan: Loan) -> Text? {
-  if loan.status != :accepted { return none }
-  teacher_id = try schedule.teacher_of(db, loan.class_id, loan.slot)
-  schedule.other_class(db, teacher_id, loan.class_id, loan.slot)
+fn second_classes(db: State, loan: Loan) -> List<Text> {
+  Loan { class_id, slot, borrower, status, .. } = loan
+  if status != :accepted or schedule.lost_to(db, class_id, slot) is not none { return [] }
+  db.classes.all()
+    .keys()
+    .filter(id => id != class_id and schedule.teacher_of(db, id, slot) == borrower.teacher_id)
 }
 
 // This runs at the end of every change. Cancelling one loan can undo another, as when its borrower
@@ -203,8 +209,7 @@ pub fn cancel_impossible_loans(edit db: State, now: Moment) {
 
   at_first = open_loans(db, now).sorted_by(((_, it)) => it.changed_at)
 
-  // These go before the rest. Until then, whoever has taken a subject over would look busy in the
-  // periods that it had borrowed.
+  // These go before the rest. Until then, their borrowers would look busy in those periods.
   for (id, loan) in at_first {
     invariant only_cancels(old db, db, now)
 

@@ -58,12 +58,14 @@ pub fn holder_of(db: State, class_id: Str, slot: Slot) -> Text? {
   loan_of(db, class_id, slot)?.borrower.subject_id else owner
 }
 
-// Who has to be with a class in this period.
+// Who has to be with a class in this period. Whoever borrowed it had it, even if their subject or
+// the weekly period has changed since. The rest go by the present timetable and its teachers.
 pub fn teacher_of(db: State, class_id: Str, slot: Slot) -> Text? {
   claim every id: Text { (result == id) == meaning.expects(db, class_id, id, slot) }
 
-  subject = try db.subjects.get(try holder_of(db, class_id, slot))
-  if lost_to(db, class_id, slot) is none { subject.teacher_id } else { none }
+  teacher_id = loan_of(db, class_id, slot)?.borrower.teacher_id
+    else (try db.subjects.get(try owner_of(db, class_id, slot))).teacher_id
+  if lost_to(db, class_id, slot) is none { teacher_id } else { none }
 }
 
 // A class other than `class_id` that a teacher has in this period.
