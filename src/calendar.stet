@@ -11,6 +11,7 @@ import ./classes
 import ./lending
 import ./loan_text
 import ./make_up_clashes
+import ./meaning
 import ./state { State }
 
 pub data Entry { key id: Text, lost: LostDays, class_names: List<Text> }
@@ -52,6 +53,17 @@ pub fn lose_days(edit db: State, id: Str, lost: LostDays, now: Moment) {
 }
 
 pub fn reopen_days(edit db: State, id: Str, now: Moment) {
+  // It never gives a teacher another class in a period that they borrowed and held.
+  claim if succeeds {
+    every loan_id: Text, other_id: Text {
+      if db.loans.row(loan_id) is some(loan)
+          and loan.slot < db.next_slot(now)
+          and meaning.has_both(db, loan, other_id) {
+        meaning.has_both(old db, loan, other_id)
+      }
+    }
+  }
+
   lost = db.lost_days.get(id) else return
   before = copy db
   db.lost_days.remove(id)

@@ -2,7 +2,8 @@
 import server/members { Members }
 import ../share/loan_status { Obstacle }
 import ../share/lost_days { LostDays }
-import ../share/school_time { first_slot }
+import ../share/school_time { Slot, first_slot }
+import ./meaning
 import ./projection
 import ./rings
 import ./rows { Loan, Party }
@@ -172,20 +173,55 @@ pub fn new_clash_in_past(
   lost: LostDays,
   now: Moment,
 ) -> (Loan, Text)? {
-  (from, next) = (first_slot(lost.first_day), after.next_slot(now))
-  for loan in after.loans.all_by(it => it.open).from(from.rank()).before(next.rank()).values() {
+  claim if result is some((loan, other_id)) {
+    meaning.has_both(after, loan, other_id) and not meaning.has_both(before, loan, other_id)
+  }
+
+  claim if result is none {
+    every id: Text {
+      if after.loans.row(id) is some(loan) and loan.slot < after.next_slot(now) {
+        adds_no_class(before, after, lost, loan)
+      }
+    }
+  }
+
+  begun = accepted_between(after, first_slot(lost.first_day), after.next_slot(now))
+  for done, loan in begun {
+    invariant every it in begun[..done] { adds_no_class(before, after, lost, it) }
+
     // A class's own lost days go with it, which mustn't stop it from being removed.
     is_class_going = before.classes.has(loan.class_id) and not after.classes.has(loan.class_id)
     if not lost.has_day(loan.slot.date) or is_class_going { continue }
-    for class_id in second_classes(after, loan) {
-      if not second_classes(before, loan).has(class_id) { return (loan, class_id) }
-    }
+    (had, has) = (second_classes(before, loan), second_classes(after, loan))
+    if has.first_where(id => not had.has(id)) is some(class_id) { return (loan, class_id) }
   }
 
   none
 }
 
+fn accepted_between(db: State, from: Slot, end: Slot) -> List<Loan> {
+  claim every id: Text {
+    if db.loans.row(id) is some(loan) and loan.status == :accepted and from <= loan.slot < end {
+      result.has(loan)
+    }
+  }
+
+  db.loans.all_by(it => it.open).from(from.rank()).before(end.rank()).values()
+}
+
+spec fn adds_no_class(before: State, after: State, lost: LostDays, loan: Loan) -> Bool {
+  every other_id: Text {
+    if lost.first_day <= loan.slot.date <= lost.last_day
+        and (after.classes.has(loan.class_id) or not before.classes.has(loan.class_id))
+        and meaning.has_both(after, loan, other_id) {
+      meaning.has_both(before, loan, other_id)
+    }
+  }
+}
+
 fn second_classes(db: State, loan: Loan) -> List<Text> {
+  claim every id: Text { result.has(id) == meaning.has_both(db, loan, id) }
+
   Loan { class_id, slot, borrower, status, .. } = loan
   if status != :accepted or schedule.lost_to(db, class_id, slot) is not none { return [] }
   db.classes.all()

@@ -57,6 +57,15 @@ pub spec fn expects(db: State, class_id: Str, teacher_id: Str, slot: Slot) -> Bo
     and (has_borrowed or (is_theirs and not is_lent(db, class_id, slot)))
 }
 
+// Whether a loan's borrower is expected both by its class and by this other one.
+pub spec fn has_both(db: State, loan: Loan, other_id: Str) -> Bool {
+  loan.status == :accepted
+    and not is_lost(db, loan.class_id, loan.slot)
+    and db.classes.has(other_id)
+    and other_id != loan.class_id
+    and expects(db, other_id, loan.borrower.teacher_id, loan.slot)
+}
+
 // Whether a class would expect this teacher if nothing were lent.
 pub spec fn is_timetabled(db: State, class_id: Str, teacher_id: Str, slot: Slot) -> Bool {
   db.classes.has(class_id)
