@@ -1,10 +1,13 @@
 import test_tabs { css }
-import server/scenarios { wait }
+import server/scenarios { checkpoint, wait }
+import ../share/lost_days { LostDays }
 import ./bundles { send_plan }
-import ./catch_up { school_behind }
+import ./calendar { holiday }
+import ./catch_up { school_all_counted, school_behind }
 import ./loans { anjali_asks, meera_asks, school_in_need }
 import ./main { play }
-import ./school { set_count, skip_days }
+import ./news { mail_to, news_for }
+import ./school { School, set_count, skip_days }
 
 const accept_meera = "Accept Meera Iyer for 9A on Fri 5 Mar, period 3"
 
@@ -86,6 +89,43 @@ test "the rest of the school sees accepted loans, and nothing else" with scenari
       == ["Fri 5 Mar", "3", "9A", "Ravi Nair (History)", "Meera Iyer (Maths)"]
     expect school.head.send(Server.loan_lists.mine()).is_empty()
     expect school.anjali.send(Server.loan_lists.mine()).map(loan => loan.stage) == [:declined]
+  })
+}
+
+// What Maths and History still need.
+fn needs(school: School) -> (Int, Int) {
+  (school.outlook(school.maths).needed, school.outlook(school.history).needed)
+}
+
+test "a loan is Lost and unlisted for as long as its period is lost" with scenarios, test_tabs {
+  play(() => {
+    school = school_all_counted()
+    school.ravi.send(Server.loans.accept(meera_asks(school, 5)))
+    skip_days(7)
+    teachers = [school.meera, school.ravi].map(it => it.open_tab("/loans?show=earlier"))
+    (office, since) = (school.head.open_tab("/loans?show=school"), checkpoint())
+    for tab in teachers { expect tab.texts(css(".loan .badge")) == ["Held"] }
+    expect needs(school) == (9, 6)
+
+    school.head.send(Server.calendar.add(LostDays { ..holiday(5), occasion: "Rain" }))
+    wait(2s)
+    for tab in teachers {
+      expect tab.texts(css(".loan :is(.badge, .problem)"))
+        == ["Lost", "That period is lost to Rain."]
+    }
+
+    expect needs(school) == (10, 6) and not office.is_visible("Fri 5 Mar")
+
+    school.head.send(Server.calendar.remove(school.head.send(Server.calendar.list())[0].id))
+    wait(2s)
+    for tab in teachers {
+      expect tab.texts(css(".loan :is(.badge, .problem)")) == ["Held"]
+    }
+
+    expect needs(school) == (9, 6) and office.is_visible("Fri 5 Mar")
+    for (teacher, name) in [(school.meera, "meera"), (school.ravi, "ravi")] {
+      expect mail_to(name, since).is_empty() and news_for(teacher).is_empty()
+    }
   })
 }
 
