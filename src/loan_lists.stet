@@ -154,7 +154,7 @@ fn side(db: State, user: User, loan_id: Str, party: Party) -> Side {
   }
 }
 
-fn stage_of(db: State, loan: Loan, now: Moment) -> Stage {
+pub fn stage_of(db: State, loan: Loan, now: Moment) -> Stage {
   has_begun = loan.slot < db.next_slot(now)
   match loan.status {
     :asked => if has_begun { :unanswered } else { :waiting }

@@ -14,6 +14,7 @@ import ./calendar
 import ./catch_up { Pick }
 import ./dry_runs { Proposal }
 import ./lending
+import ./loan_lists
 import ./loans { Wish }
 import ./make_up_days
 import ./progress
@@ -574,6 +575,7 @@ fn Term.take_step(edit self, step: Step) {
   @settle()
   @check_for_harm()
   @compare_figures()
+  @compare_lists()
   for teacher_id in @teacher_ids {
     for monday in 1..=@model.today by 7 { @compare_week(teacher_id, monday) }
   }
@@ -632,6 +634,24 @@ fn Term.compare_figures(self) {
       expect schedule.teacher_of(@db, class_id, slot_of(lesson)) == @model.teacher_in(lesson)
     }
   }
+}
+
+// The lists have a loan as agreed or held just if its borrower has, or had, the lesson.
+fn Term.compare_lists(self) {
+  var given = List<(Date, Int, Text)>()
+  for deal in @model.deals {
+    loan = @db.loans.get(deal.id) else panic("the loan is gone")
+    stage = loan_lists.stage_of(@db, loan, @now())
+    is_given = deal.stage is :accepted and not @model.is_lost(deal.lesson)
+    expect (stage is :agreed) == (is_given and @model.is_to_come(deal.lesson))
+    expect (stage is :held) == (is_given and not @model.is_to_come(deal.lesson))
+    if is_given {
+      given.push((loan.slot.date, loan.slot.period, loan.class_id))
+    }
+  }
+
+  lines = loan_lists.register(backend.fake_user("principal"), @db, @now())
+  expect lines.map(it => (it.date, it.period, copy it.class_name)).sorted() == given.sorted()
 }
 
 // In a period that has begun, a teacher who borrowed a class is shown that one alone.

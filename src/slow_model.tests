@@ -57,7 +57,7 @@ pub fn Model.first_day_to_come(self) -> Int {
   if @hours_begun == max_hours { @today + 1 } else { @today }
 }
 
-fn Model.is_lost(self, lesson: Lesson) -> Bool {
+pub fn Model.is_lost(self, lesson: Lesson) -> Bool {
   @closures.any(closure => closure.lessons.has(lesson))
 }
 
