@@ -12,14 +12,16 @@ import ./bundles
 import ./loan_text
 import ./loans
 import ./rows { Loan, Party }
+import ./schedule
 import ./state { State, database }
 
-// A loan's status, and whether its period has begun.
+// A loan's status, and whether its period has begun or has since been entered as lost.
 pub type Stage =
   | waiting
   | unanswered
   | agreed
   | held
+  | lost
   | declined
   | withdrawn
   | given_back
@@ -121,13 +123,11 @@ fn bundle_card(
 
 fn card(db: State, accounts: Members, user: User, id: Str, loan: Loan, now: Moment) -> LoanCard {
   stage = stage_of(db, loan, now)
-  problem = match loan.status {
-    :cancelled(reason) => some(loan_text.explain(db, loan, reason, user.id))
-    else => if stage is :waiting {
-      loans.problem_with(db, accounts, loan, user.id, now)
-    } else {
-      none
-    }
+  problem = match (loan.status, stage) {
+    (:cancelled(reason), _) => some(loan_text.explain(db, loan, reason, user.id))
+    (_, :lost) => some(loan_text.explain(db, loan, :period_lost, user.id))
+    (_, :waiting) => loans.problem_with(db, accounts, loan, user.id, now)
+    else => none
   }
 
   effect = if stage is :waiting { borrowing.effect_of(db, accounts, loan, now) } else { none }
@@ -158,7 +158,8 @@ pub fn stage_of(db: State, loan: Loan, now: Moment) -> Stage {
   has_begun = loan.slot < db.next_slot(now)
   match loan.status {
     :asked => if has_begun { :unanswered } else { :waiting }
-    :accepted => if has_begun { :held } else { :agreed }
+    :accepted if not has_begun => :agreed
+    :accepted => if schedule.lost_to(db, loan.class_id, loan.slot) is none { :held } else { :lost }
     :declined => :declined
     :withdrawn => :withdrawn
     :given_back => :given_back
@@ -182,7 +183,8 @@ pub data RegisterLine {
 pub RegisterLine is fields.Fields
 
 export query register(_: User, db: State, now: Now) -> List<RegisterLine> {
-  access.accepted_loans(db, a_year_ago(now)).map(loan => RegisterLine {
+  accepted = access.accepted_loans(db, a_year_ago(now))
+  accepted.filter(loan => stage_of(db, loan, now) is not :lost).map(loan => RegisterLine {
     date: loan.slot.date,
     period: loan.slot.period,
     class_name: loan_text.class_name(db, loan),

@@ -645,6 +645,7 @@ fn Term.compare_lists(self) {
     is_given = deal.stage is :accepted and not @model.is_lost(deal.lesson)
     expect (stage is :agreed) == (is_given and @model.is_to_come(deal.lesson))
     expect (stage is :held) == (is_given and not @model.is_to_come(deal.lesson))
+    expect (stage is :lost) == (deal.stage is :accepted and not is_given)
     if is_given {
       given.push((loan.slot.date, loan.slot.period, loan.class_id))
     }

@@ -57,6 +57,7 @@ table stage_name(stage: Stage) -> Str {
   :unanswered => "Not answered in time"
   :agreed     => "Agreed"
   :held       => "Held"
+  :lost       => "Lost"
   :declined   => "Declined"
   :withdrawn  => "Withdrawn"
   :given_back => "Given back"
