@@ -1,7 +1,7 @@
 # Notes
 
 ## Open questions about the spec
-- A make-up day for some classes can give a teacher two at once: one by the weekday that it follows, and one that keeps its Saturday. The ticket doesn't say what happens then. Rule 4 is kept, so such a day is refused, and so is a later change that would do the same. Should one of the two lessons give way instead?
+None.
 
 ## Rules that must always hold
 1. A loan never pushes the lender's finishing date past the exam, counting all the loans already accepted. That lasts until its period begins.
@@ -25,6 +25,9 @@
 15. Periods that are lent together keep every rule that a single loan keeps, counting one another.
 16. No make-up day is added or removed once its date has come. The one exception is that a removed class is taken off it.
 17. The weeks, the counts, the plans and the loans all agree on whose period it is.
+18. Every link in the navigation opens its screen.
+19. What's saved is for just the classes, or the teacher, that the form showed.
+20. By the present timetable, removing lost days never gives a teacher another class in a period that they borrowed and held.
 
 ## Other rules that a user would notice
 - Dates and times are India's, wherever the server or the browser is.
@@ -34,11 +37,12 @@
 - New bells apply at once to the periods that haven't begun. Once the day's last bell has rung, they apply from the next day, and so does a period that's added then.
 - The principal may teach too, and then lends and borrows as anyone does.
 - Lost days may be for the whole school or some classes, and for all day or some periods. A teacher whose class has lost a period is free to borrow another class then.
-- Lost days can't be removed if a teacher borrowed another class in a period that they freed, and that period has begun. The principal first adds the days that really were lost.
+- Lost days and make-up days aren't saved while "Only these classes" has text that hasn't been picked, even if other classes have been. The form says so, and keeps what was entered. An empty field, or one with only spaces, means the whole school.
+- Whoever borrowed a period that has begun had that class then, unless the period was lost. That's so whatever has since happened to the subject, the weekly period or the class, and whoever took the subject over didn't have it. So lost days can't be removed if that would give the borrower another class then. The principal first adds the days that really were lost.
 - A make-up day is a Saturday that follows a weekday from Monday to Friday, for the whole school or some classes. They have that weekday's periods in place of Saturday's, as the weekly timetable then stands, and those are ordinary periods. Every other class keeps its own Saturday.
 - Its date has to be after today and within a year, with no make-up day yet, even for other classes. It may be after the exam, and stays for the next term. It can be removed until the day before, and goes with the last of its classes.
 - Lost days go by date. Losing a Tuesday doesn't touch a Saturday that follows Tuesday, and losing that Saturday does.
-- A make-up day, a change to the weekly timetable, a hand-over or the removal of lost days is refused if it would give a teacher two classes in a period of a make-up day that's still to come, even after the exam. A lost period frees its teacher. A lent one doesn't, since a loan can be cancelled.
+- A make-up day, a change to the weekly timetable, a hand-over or the removal of lost days is refused if it would give a teacher two classes in a period of a make-up day that's still to come, even after the exam. A lost period frees its teacher. A lent one doesn't, since a loan can be cancelled. No lesson gives way by itself: the principal chooses which class loses the period.
 - Lost days can't be removed if that would give a teacher two classes in a period of a make-up day that has begun. Nothing else is held up by such a period. If a later timetable would give them two in it, their week shows the class that followed the weekday.
 - Everyone sees a make-up day and its classes in the Calendar, whose months run on to the last one. It's marked in the week of each of those classes and of all their teachers. The tally of days left counts it under the weekday that it follows only if it's for the whole school, which naming every class isn't.
 - The whole school shares one exam date. There are no lessons on that day, so a subject has to finish by the day before.
@@ -48,6 +52,7 @@
 - A subject that's behind is shown the date on which it would finish if the timetable ran on past the exam, up to a year.
 - A closure that's entered afterward puts its periods back on the counts, apart from those before a teacher last gave their count. Removing it takes them off again, unless they were already lost when the class's timetable or the exam date next changed.
 - A request holds nothing. Several teachers may ask for one period, and the rest are cancelled when one is accepted. One that the lender can no longer spare stays open, but can't be accepted.
+- A request isn't sent if its subject's teacher is no longer the one whom the form named. The borrower is told that it has changed hands, and their note is kept. The form names the new teacher only once they choose to ask them instead. A change of name makes no difference.
 - There's no limit on requests. Each request or bundle mails its lender and is kept, even if it's withdrawn.
 - A teacher's own subject card says how many of its requests are waiting, counting each period of a bundle. Nobody else sees that number.
 - A catch-up plan proposes as many periods as its subject is short, less its waiting requests. Those count only up to what each lending subject can spare, and not at all if its teacher is disabled.
@@ -70,4 +75,5 @@
 - A subject keeps its count when it's handed over.
 - No history of timetables is kept. A week that's over, a teacher's or a class's, says that it's drawn from the present weekly timetable. That doesn't alter what has been counted as taught.
 - In a period that has begun, a teacher's week shows the class that they borrowed and no other, not even one that they lent or that was lost then. That's so even if the period has since been cleared, or its subject removed or handed over.
+- While a begun loan's period is lost, its two teachers see it as Lost, with the occasion, and the school's list leaves it out. It isn't cancelled, and nobody is told. It's Held and listed again once the lost day goes, whether that's removed by itself or with its class.
 - The lists of loans go back a year.

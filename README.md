@@ -10,6 +10,8 @@ A timetable for an Indian secondary school, in which teachers lend each other pe
 
 **From the day on which the exams begin, setting the next date starts a new term.** That clears every count, so no subject can lend until its teacher gives a new one, and the page warns of it first. Changing the date before that day keeps the counts. The app can't tell a postponement from a new term, so put exams back before their first day.
 
+**No history of timetables is kept.** Past lost days can't be removed if that would give a teacher another class in a period that they borrowed. The loan says where they were, but their other classes are judged by the present timetable and its present teachers. So after a later change to the other class, a removal can be refused or allowed wrongly.
+
 ## Starting it
 It's written in Stet, and needs Node 22.15 or later.
 
@@ -40,7 +42,7 @@ NOTES.md has the rules. `stet prove` checks the proofs, and `stet test --scripts
 
 Two more rules are checked on every change:
 - A loan is cancelled only for a reason that still holds after the change's other cancellations. It's also proved that the code which cancels loans keeps to that.
-- Removing lost days gives nobody two classes in a period that has begun. That check is only tested.
+- By the present timetable, removing lost days gives nobody two classes in a period that has begun. It's also proved that the code which removes them never gives a teacher another class in a period that they borrowed and held, whatever has become of its subject or the weekly period. For a make-up day's other periods, the check is only tested.
 
 **Proved of the figures,** for any saved timetable, make-up days, lost days and loans:
 - A subject's lessons are just its own periods that it hasn't lent and those that it has borrowed, less any that are lost. On its class's make-up day, its own periods are that weekday's and not Saturday's. None is missed or counted twice.
@@ -51,11 +53,11 @@ Two more rules are checked on every change:
 
 **Proved of a plan:** it has no period twice, and none from a disabled teacher. Each is free to lend, and the borrower is free then. The plan by itself asks no subject for more than it can spare. How many periods it has, which ones, and how it allows for requests that are already waiting, are only tested.
 
-**Proved of privacy:** a saved note can be read only for the loan's two teachers. Looking up a teacher's own loans finds nobody else's, and looking up the school's finds only accepted ones.
+**Proved of privacy:** a saved note can be read only for the loan's two teachers. Looking up a teacher's own loans finds nobody else's, and looking up the school's finds only accepted ones. A request, alone or in a plan, is saved only for the teacher whose id the page sent.
 
 **What the proofs leave out:**
 - Once a lent period has begun, nothing keeps its lender on time. A later holiday, or the loss of a period that they had borrowed, can still put them behind.
-- They don't show that what's saved is what a person entered, or that a reply or the page shows the right answer. REVIEWS.md has two such bugs: a day that's meant for one class can be saved for the whole school, and a request and its note can go to a teacher who has just taken the subject over.
+- They don't show that what's saved is what a person entered, or that a reply or the page shows the right answer. REVIEWS.md has one such bug: with no connection, the Timetable can show one class's week under another's name.
 - They trust Stet's store and the server's clock. Setting that clock back can reopen a period, and with it an old clash on a make-up day.
 - Counts that an earlier release carried into a new term can't be told from fresh ones. They stay until their teachers replace them, or the next term starts.
 
@@ -63,6 +65,9 @@ Two more rules are checked on every change:
 - Which loans are cancelled and in what order, that each call is allowed just when it should be, and the date on which a subject that's behind would finish. src/random_term.tests compares these with a slow model, through random terms with every kind of change to loans, counts, periods, lost days and make-up days, and with teachers being disabled.
 - That a plan has just the periods that its rules choose, that it can be sent and then accepted in either order with the dates that it showed, and that a plan or an answer is saved whole or refused just when it should be. The random terms compare those with the model too, with other changes in between.
 - That a teacher's week shows just the class that they borrowed, in a period that has begun. The random terms check every teacher's weeks after each step.
+- That a loan is Agreed, Held or Lost, and in the school's list, just when it should be. The random terms check that after each step too.
+- That a form sends the classes or the teacher that it shows. src/class_picker.tests tries random typing and picking in Chromium.
+- That every link in the navigation opens its screen, from every screen.
 - That the weeks show and mark a make-up day's periods, which dates and weekdays are refused for one, and the Calendar's tally. The weeks find whose period it is by the same proved function as the counts, the plans and the loans.
 - That no group of a class's cancelled loans, such as a swap, could have been kept. The proof only asks that of each loan by itself.
 - That no reply gives away a request, a note, an email address or the rest of a lender's plan. Each is tested by playing a scene twice with a different secret.

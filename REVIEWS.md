@@ -1,5 +1,7 @@
 # Reviews
 
+These say what was seen at the time. Since then, the first review's bugs 1 and 2 and the second's bugs 1 and 2 have been fixed, and a loan whose day is lost reads Lost. The owner has decided that everything else stays as it is.
+
 ## 9 January 2027, at a3f1e6e
 Unless it says otherwise, each case starts in the small school of TICKET.md's cases, on Mon 1 Mar 2027 at 2:30 pm. Subjects are 9A's.
 
