@@ -144,8 +144,6 @@ pub proof fn no_teacher_has_two_classes(db: State, now: Moment, slot: Slot, a: T
   }
 
   if schedule.teacher_of(db, a, slot) is some(teacher_id) {
-    teacher_is_found(db, now, slot, teacher_id, a)
-    teacher_is_found(db, now, slot, teacher_id, b)
     no_teacher_is_expected_twice(db, now, slot, teacher_id, a, b)
   }
 }
@@ -183,21 +181,6 @@ proof fn second_class_is_timetabled(
   require slot >= db.next_slot(now) and db.classes.has(a) and db.classes.has(b) and a != b
   require meaning.expects(db, a, teacher_id, slot) and meaning.expects(db, b, teacher_id, slot)
   claim meaning.is_timetabled(db, b, teacher_id, slot)
-
-  teacher_is_found(db, now, slot, teacher_id, a)
-}
-
-// The teacher whom the app finds for a period is the one whom the class expects.
-pub proof fn teacher_is_found(
-  db: State,
-  now: Moment,
-  slot: Slot,
-  teacher_id: Text,
-  class_id: Text,
-) {
-  require lending.all_loans_stand(db, now) and slot >= db.next_slot(now)
-  claim (schedule.teacher_of(db, class_id, slot) == teacher_id)
-    == meaning.expects(db, class_id, teacher_id, slot)
 }
 
 // The rules aren't kept by refusing everything. Nothing stands in the way of a request for a
@@ -231,9 +214,6 @@ pub proof fn a_fair_request_has_no_obstacle(
   outlook_is_right(db, now, lender.subject_id, count, exam, lessons)
   prove lessons.has(slot)
   prove lessons.count(it => it < db.next_slot(now)) < lessons.size
-  if schedule.other_class(db, borrower.teacher_id, class_id, slot) is some(other) {
-    teacher_is_found(db, now, slot, borrower.teacher_id, other)
-  }
 }
 
 // A period that has begun stays begun as time passes. `State.rules` says the same of each change.
