@@ -185,7 +185,7 @@ pub fn new_clash_in_past(
     }
   }
 
-  begun = accepted_between(after, first_slot(lost.first_day), after.next_slot(now))
+  begun = open_between(after, first_slot(lost.first_day), after.next_slot(now))
   for done, loan in begun {
     invariant every it in begun[..done] { adds_no_class(before, after, lost, it) }
 
@@ -199,7 +199,8 @@ pub fn new_clash_in_past(
   none
 }
 
-fn accepted_between(db: State, from: Slot, end: Slot) -> List<Loan> {
+// The requests and the accepted loans for these periods, even if they have begun.
+fn open_between(db: State, from: Slot, end: Slot) -> List<Loan> {
   claim every id: Text {
     if db.loans.row(id) is some(loan) and loan.status == :accepted and from <= loan.slot < end {
       result.has(loan)
