@@ -1,8 +1,9 @@
 import calls { Edit, ExportCall }
 import server/scenarios { TestClient }
+import ../share/lost_days { LostDays }
 import ../share/school_time { Slot, march, slot }
 import ./calendar { holiday }
-import ./catch_up { ask_around_the_plan, maths_plan, planned, school_behind }
+import ./catch_up { ask_around_the_plan, maths_plan, planned, school_all_counted, school_behind }
 import ./loan_lists { LoanCard, Stage }
 import ./loans { anjali_asks, meera_asks, refusals }
 import ./main { play }
@@ -92,6 +93,37 @@ test "a plan that's out of date isn't sent, and its teacher is told which and wh
 
     expect send_picks(school, picks) fails e and e.message == message and e.code == "plan_is_stale"
     expect waiting_days(school.meera) == if upset is :asked_singly { [5] } else { [] }
+  })
+}
+
+test "a lender who has none to spare is said to need one period, but to be short for a plan"
+    with scenarios {
+  play(() => {
+    school = school_all_counted()
+    picks = maths_plan(school).picks
+    set_count(school.ravi, school.history, 12)
+    expect meera_asks(school, 5) fails e
+      and e.message == "Ravi Nair needs that period to finish History before the exam."
+    expect send_picks(school, picks) fails e
+      and e.message
+        == "Thu 4 Mar, period 2; Fri 5 Mar, period 3; Thu 11 Mar, period 2: "
+          + "Ravi Nair can spare no period of History, and not 3."
+  })
+}
+
+test "a disabled lender is named before a lost day for one period, but after it for a plan"
+    with scenarios {
+  play(() => {
+    school = school_all_counted()
+    picks = maths_plan(school).picks
+    school.head.send(Server.calendar.add(LostDays { ..holiday(5), occasion: "Rain" }))
+    school.head.send(Server.people.set_disabled(id_of(school.head, "Ravi"), true))
+    disabled = "Ravi Nair's account is disabled, so they can't lend a period."
+    expect meera_asks(school, 5) fails e and e.message == disabled
+    expect send_picks(school, picks) fails e
+      and e.message
+        == "Fri 5 Mar, period 3: That period is lost to Rain. "
+          + "Thu 4 Mar, period 2; Thu 11 Mar, period 2: {disabled}"
   })
 }
 

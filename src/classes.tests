@@ -1,8 +1,14 @@
+import calls { Seen }
 import test_tabs { css }
 import server/scenarios
+import ../share/lost_days { LostDays }
 import ./account { principal }
+import ./calendar { holiday }
+import ./catch_up { school_all_counted }
 import ./main { play }
+import ./make_up_days { like_tuesday, make_up }
 import ./school { small_school }
+import ./subjects
 
 test "the principal adds classes, which are listed by standard" with scenarios, test_tabs {
   play(() => {
@@ -31,5 +37,30 @@ test "each class's tile counts its subjects and weekly periods" with scenarios, 
   play(() => {
     expect small_school().head.open_tab("/setup").texts(css(".class-tiles small"))
       == ["3 subjects, 6 periods a week", "2 subjects, 3 periods a week"]
+  })
+}
+
+test "a removed class is taken off its lost days and make-up days, which go with their last class"
+    with scenarios {
+  play(() => {
+    school = school_all_counted()
+    (head, class_b) = (copy school.head, copy school.class_b)
+    tenth = head.send(Server.classes.add("10A"))
+    head.send(Server.calendar.add(LostDays { ..holiday(9), class_ids: [class_b, tenth] }))
+    make_up(school, like_tuesday(13, [class_b, tenth]))
+
+    head.send(Server.classes.remove(tenth))
+    expect head.send(Server.calendar.list()).map(it => copy it.class_names) == [["9B"]]
+    expect head.send(Server.make_up_days.list()).map(it => copy it.class_names) == [["9B"]]
+    expect [school.maths_b, school.science_b].map(id => school.outlook(id).available) == [4, 8]
+
+    for subject in head.send(Server.subjects.of_class(class_b)).subjects {
+      head.send(Server.subjects.remove(Seen.of(subject)))
+    }
+
+    head.send(Server.classes.remove(class_b))
+    expect head.send(Server.calendar.list()).is_empty()
+    expect head.send(Server.make_up_days.list()).is_empty()
+    expect school.available() == (7, 12)
   })
 }

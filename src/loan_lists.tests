@@ -1,11 +1,13 @@
 import test_tabs { css }
 import server/scenarios { checkpoint, wait }
 import ../share/lost_days { LostDays }
+import ../share/school_time { march, slot }
 import ./bundles { send_plan }
 import ./calendar { holiday }
 import ./catch_up { school_all_counted, school_behind }
 import ./loans { anjali_asks, meera_asks, school_in_need }
 import ./main { play }
+import ./make_up_days { make_up }
 import ./news { mail_to, news_for }
 import ./school { School, set_count, skip_days }
 
@@ -126,6 +128,49 @@ test "a loan is Lost and unlisted for as long as its period is lost" with scenar
     for (teacher, name) in [(school.meera, "meera"), (school.ravi, "ravi")] {
       expect mail_to(name, since).is_empty() and news_for(teacher).is_empty()
     }
+  })
+}
+
+test "a request that was never answered doesn't become Lost with its period"
+    with scenarios, test_tabs {
+  play(() => {
+    school = school_all_counted()
+    _ = meera_asks(school, 5)
+    skip_days(7)
+    school.head.send(Server.calendar.add(holiday(5)))
+    for teacher in [school.meera, school.ravi] {
+      tab = teacher.open_tab("/loans?show=earlier")
+      expect tab.texts(css(".loan :is(.badge, .problem)")) == ["Not answered in time"]
+    }
+
+    expect needs(school) == (10, 6)
+  })
+}
+
+// Where Meera's loans stand, and how many the school's list has.
+fn stages_and_listed(school: School) -> (List<Stage>, Int) {
+  stages = school.meera.send(Server.loan_lists.mine()).map(it => it.stage)
+  (stages, school.head.send(Server.loan_lists.register()).size)
+}
+
+test "a make-up day's loan is Lost with that Saturday, and not with the weekday that it follows"
+    with scenarios {
+  play(() => {
+    school = school_all_counted()
+    make_up(school, make_up_days.Details {
+      date: march(6),
+      follows: 4,
+      class_ids: [school.class_a],
+    })
+
+    wish = school.wish(school.maths, school.history, slot(6, 2))
+    school.ravi.send(Server.loans.accept(school.meera.send(Server.loans.ask(wish, none))))
+    skip_days(7)
+    expect stages_and_listed(school) == ([:held], 1) and needs(school) == (9, 5)
+    school.head.send(Server.calendar.add(holiday(4)))
+    expect stages_and_listed(school) == ([:held], 1) and needs(school) == (9, 6)
+    school.head.send(Server.calendar.add(holiday(6)))
+    expect stages_and_listed(school) == ([:lost], 0) and needs(school) == (10, 6)
   })
 }
 

@@ -2,11 +2,12 @@ import calls { Edit, Seen }
 import test_tabs { BrowserTab, css }
 import server/scenarios { wait }
 import ../share/lost_days { LostDays }
-import ../share/school_time { march }
+import ../share/school_time { march, slot }
 import ./calendar { holiday }
+import ./catch_up { school_all_counted }
 import ./main { play }
 import ./make_up_days { like_tuesday, make_up }
-import ./people { id_of }
+import ./people { id_of, invited }
 import ./subjects { Details }
 import ./school { School, assign, set_count, skip_days, small_school }
 import ./weekly { Cell }
@@ -226,5 +227,47 @@ test "a loan that was held stays in its borrower's week, whatever becomes of its
 
     tab.reload()
     expect cell_text(tab, 5, 3) == "9A / a removed subject, from Ravi Nair"
+  })
+}
+
+// The lessons that a week has in the third period of Friday the 5th.
+fn on_friday(week: Week) -> List<Lesson> { week.lessons.filter(it => it.slot == slot(5, 3)) }
+
+test "after a hand-over, the teachers' weeks name who borrowed, and the class's its new teacher"
+    with scenarios {
+  play(() => {
+    school = school_all_counted()
+    school.ravi.send(Server.loans.accept(loans.meera_asks(school, 5)))
+    skip_days(7)
+    (kiran, _) = invited("Kiran Rao")
+    school.hand_over(school.maths, "Kiran")
+
+    own_week = Server.weeks.mine(march(1))
+    expect school.meera.send(own_week).lessons.map(it => (it.slot, copy it.subject.id))
+      == [(slot(2, 2), school.maths_b), (slot(5, 3), school.maths)]
+    expect on_friday(school.ravi.send(own_week))
+        .map(it => "{it.lent_by?.teacher else "nobody"} to {it.subject.teacher}")
+      == ["Ravi Nair to Meera Iyer"]
+    expect on_friday(kiran.send(own_week)).is_empty()
+
+    class_week = school.head.send(Server.weeks.of_class(school.class_a, march(1)))
+    expect on_friday(class_week).map(it => copy it.subject.teacher) == ["Kiran Rao"]
+  })
+}
+
+test "a borrowed period that's lost afterward is one lost lesson in every week" with scenarios {
+  play(() => {
+    school = school_all_counted()
+    school.ravi.send(Server.loans.accept(loans.meera_asks(school, 5)))
+    skip_days(7)
+    school.head.send(Server.calendar.add(LostDays { ..holiday(5), occasion: "Rain" }))
+    for week in [
+      school.meera.send(Server.weeks.mine(march(1))),
+      school.ravi.send(Server.weeks.mine(march(1))),
+      school.head.send(Server.weeks.of_class(school.class_a, march(1))),
+    ] {
+      [lesson] = on_friday(week) else panic("there isn't just one")
+      expect lesson.subject.name == "Maths" and lesson.lost_to == "Rain"
+    }
   })
 }
