@@ -5,16 +5,17 @@ import server/two_worlds
 import ./account { principal }
 import ../share/names { NoteText }
 import ../share/school_time { Slot, march, slot }
+import ./asking { Pick, Wish }
 import ./borrowing
 import ./bundles { bundle_of, ids_on, lend }
 import ./calendar { holiday }
-import ./catch_up { Pick, maths_plan, school_behind }
+import ./catch_up { maths_plan, school_behind }
 import ./classes
 import ./dry_runs
 import ./loan_lists
 import ./school { add_subject, set_count }
 import ./weekly { Cell }
-import ./loans { Wish, school_in_need }
+import ./loans { school_in_need }
 import ./main { play }
 import ./make_up_days { like_tuesday }
 import ./people { id_of, invited }

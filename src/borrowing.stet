@@ -7,8 +7,8 @@ import ../share/outlook { Outlook }
 import ../share/loan_status { Obstacle }
 import ../share/school_time { Slot }
 import ./access
+import ./asking { Wish }
 import ./lending
-import ./loans { Wish }
 import ./progress { Progress }
 import ./projection
 import ./rows { Loan }
@@ -58,7 +58,7 @@ fn choices_for(
       slot: lesson.slot,
     }
 
-    request = loans.request_for(db, user, wish, now)
+    request = asking.request_for_wish(db, user, wish, now)
     offers.push(Offer { slot: lesson.slot, chance: chance_of(db, accounts, request, lender, now) })
   }
 
@@ -69,7 +69,7 @@ fn choices_for(
 fn chance_of(db: State, accounts: Members, request: Loan, lender: Progress, now: Moment) -> Chance {
   if lending.disabled_party(accounts, request) == request.lender { return :lender_disabled }
   if lending.obstacle(db, request, now) is some(obstacle) { return :blocked(obstacle) }
-  if loans.is_repeat(db, request) { :asked } else { :open(lender.outlook?.spare() else 0) }
+  if asking.is_repeat(db, request) { :asked } else { :open(lender.outlook?.spare() else 0) }
 }
 
 // A subject's outlook as it is, and as it would be after a loan.
@@ -111,6 +111,6 @@ pub fn shift(db: State, trial: State, subject_id: Str, now: Moment) -> Shift {
 export query preview(user: User, http_request: http.Request, now: Now, wish: Wish) -> Effect? {
   accounts = database.members()
   database.read(http_request, db => {
-    effect_of(db, accounts, loans.request_for(db, user, wish, now), now)
+    effect_of(db, accounts, asking.request_for_wish(db, user, wish, now), now)
   })
 }

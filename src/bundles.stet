@@ -4,17 +4,15 @@ import calls
 import server/backend { Now, Tx, User }
 import server/http
 import server/members { Members }
-import ../share/loan_status { Obstacle, Status }
+import ../share/loan_status { Status }
 import ../share/names { NoteText }
-import ../share/wording { slot_text, slots_text }
+import ../share/wording { slot_text }
 import ./access
+import ./asking { Pick }
 import ./borrowing { Effect }
-import ./catch_up { Pick }
 import ./lending
-import ./loan_text
 import ./loans
-import ./projection
-import ./rows { Loan, Party }
+import ./rows { Loan }
 import ./schedule
 import ./state { State, database }
 import ./subjects
@@ -33,9 +31,9 @@ export mutation send(
     if db.loans.row(id) is some(loan) and not (old db).loans.has(id) { is_picked(loan, picks) }
   }
 
-  requests = requests_for(db, user, subject_id, picks, tx.now)
+  requests = asking.requests_for_plan(db, user, subject_id, picks, tx.now)
   if requests.is_empty() { fail calls.invalid("Tick at least one period.") }
-  if problem_with_asking(db, tx.members, requests, user.id, tx.now) is some(problem) {
+  if asking.problem_with_plan(db, tx.members, requests, user.id, tx.now) is some(problem) {
     fail calls.invalid(problem).with_code("plan_is_stale")
   }
 
@@ -90,7 +88,7 @@ export mutation answer(
   note: NoteText?,
 ) {
   to_lend = ticked_requests(db, tx.user_id, bundle_id, ticked)
-  if problem_with(db, tx.members, to_lend, tx.user_id, tx.now) is some(problem) {
+  if asking.problem_with_several(db, tx.members, to_lend, tx.user_id, tx.now) is some(problem) {
     fail calls.invalid(problem)
   }
 
@@ -154,7 +152,7 @@ pub fn forecast(
   reader_id: Str,
   now: Moment,
 ) -> Forecast {
-  problem = problem_with(db, accounts, requests, reader_id, now)
+  problem = asking.problem_with_several(db, accounts, requests, reader_id, now)
   Forecast {
     effect: if problem is none { borrowing.joint_effect(db, requests, now) } else { none },
     problem,
@@ -176,97 +174,4 @@ fn ticked_requests(db: State, user_id: Str, bundle_id: Str, ticked: [Text]) -> L
 
     request
   })
-}
-
-// The requests that `user` would be making, in order. A pick may be out of date or made up, and
-// `lending.conflict` finds it if its teacher doesn't have that subject, or the subject that period.
-pub fn requests_for(
-  db: State,
-  user: User,
-  subject_id: Str,
-  picks: [Pick],
-  now: Moment,
-) -> List<Loan> {
-  class_id = access.own_subject(db, user, subject_id).class_id
-  if picks.any(it => it.teacher_id == user.id) {
-    fail calls.invalid("That period is already yours.")
-  }
-
-  if Set.of(picks.map(it => it.slot)).size < picks.size {
-    fail calls.invalid("A period can only be asked for once.")
-  }
-
-  picks.sorted_by(pick => pick.slot).map(pick => Loan {
-    class_id,
-    slot: pick.slot,
-    lender: Party { subject_id: pick.lender_id, teacher_id: pick.teacher_id },
-    borrower: Party { subject_id, teacher_id: user.id },
-    status: :asked,
-    changed_at: now,
-  })
-}
-
-pub fn problem_with_asking(
-  db: State,
-  accounts: Members,
-  requests: [Loan],
-  reader_id: Str,
-  now: Moment,
-) -> Text? {
-  claim if result is none { lending.can_lend_together(db, accounts, requests, now) }
-
-  repeats = requests.filter(it => loans.is_repeat(db, it))
-  if repeats.is_empty() { return problem_with(db, accounts, requests, reader_id, now) }
-  repeated = "You've already asked for {slots_text(repeats.map(it => it.slot))}."
-  rest = requests.filter(it => not loans.is_repeat(db, it))
-  other = problem_with(db, accounts, rest, reader_id, now) else return repeated
-  "{repeated} {other}"
-}
-
-// Tells `reader_id` which of these requests can't be lent together now, and why. It's none if they
-// all can.
-fn problem_with(
-  db: State,
-  accounts: Members,
-  requests: [Loan],
-  reader_id: Str,
-  now: Moment,
-) -> Text? {
-  claim (result is none) == lending.can_lend_together(db, accounts, requests, now)
-
-  if lending.can_lend_together(db, accounts, requests, now) { return none }
-  var blocked = List<(Loan, Obstacle)>(), by_lender = Map<Party, List<Loan>>()
-  for request in requests {
-    match lending.conflict(db, request, now) {
-      some(obstacle) => blocked.push((request, obstacle))
-      none => by_lender.get_or_insert(request.lender, []).push(request)
-    }
-  }
-
-  var problems = loan_text.explain_each(db, blocked, reader_id)
-  for _, bundle in by_lender {
-    if problem_with_lender(db, accounts, bundle, reader_id, now) is some(problem) {
-      problems.push((bundle.map(it => it.slot), problem))
-    }
-  }
-
-  problems.map(((slots, why)) => "{slots_text(slots)}: {why}").join(" ")
-}
-
-fn problem_with_lender(
-  db: State,
-  accounts: Members,
-  bundle: [Loan],
-  reader_id: Str,
-  now: Moment,
-) -> Text? {
-  first = try bundle.first()
-  if lending.disabled_party(accounts, first) is some(party) {
-    return loan_text.explain_disabled(db, first, party)
-  }
-
-  outlook = projection.outlook(db, first.lender.subject_id, now)
-    else return loan_text.explain(db, first, :lender_not_counted, reader_id)
-  if outlook.spare() >= bundle.size { return none }
-  loan_text.explain_limit(db, first.lender, outlook.spare(), bundle.size, reader_id)
 }

@@ -4,7 +4,7 @@ import server/scenarios { wait }
 import ../share/school_time { march, slot }
 import ./account { principal }
 import ./catch_up { school_all_counted }
-import ./loans { Wish, school_in_need }
+import ./loans { school_in_need }
 import ./main { play }
 import ./people { invited }
 import ./school { School, assign, set_count, skip_days, small_school }

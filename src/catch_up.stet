@@ -2,21 +2,18 @@
 import server/backend { Now, User }
 import server/http
 import server/members { Members }
-import ../share/school_time { Slot, exams_have_begun, today }
+import ../share/school_time { exams_have_begun, today }
 import ../share/wording { periods }
 import ./access
 import ./account
+import ./asking { Pick }
 import ./borrowing { Shift }
-import ./bundles
 import ./loan_text
 import ./planning { Lender, Proposal }
 import ./projection
 import ./rows { Party }
 import ./state { State, database }
 import ./subjects { SubjectLabel }
-
-// A period in a plan, with the subject and the teacher that the screen showed for it.
-pub data Pick { key slot: Slot, lender_id: Text, teacher_id: Text }
 
 // `picks` is in date order, and `lenders` has their subjects. If there are none, `why_empty` has a
 // sentence for each reason.
@@ -110,9 +107,9 @@ pub fn preview_for(
   ticked: [Pick],
   now: Moment,
 ) -> Preview {
-  requests = bundles.requests_for(db, user, subject_id, ticked, now)
+  requests = asking.requests_for_plan(db, user, subject_id, ticked, now)
   ids = subjects.ids_in_class(db, access.subject(db, subject_id).class_id)
-  if bundles.problem_with_asking(db, accounts, requests, user.id, now) is some(problem) {
+  if asking.problem_with_plan(db, accounts, requests, user.id, now) is some(problem) {
     shifts =
       ids.map(id => (copy id, Shift { before: projection.outlook(db, id, now), after: none }))
     return Preview { shifts, problem }

@@ -5,7 +5,7 @@ import ../share/names { NoteText }
 import ../share/school_time { march, slot }
 import ./bundles { lend, send_plan }
 import ./calendar { holiday }
-import ./loans { Wish, anjali_asks, meera_asks }
+import ./loans { anjali_asks, meera_asks }
 import ./main { play }
 import ./people { id_of }
 import ./school { School, assign, set_count, skip_days, small_school }

@@ -3,7 +3,7 @@ import server/scenarios
 import ../share/school_time { slot }
 import ./calendar { holiday }
 import ./loan_lists
-import ./loans { Wish, meera_asks, school_in_need }
+import ./loans { meera_asks, school_in_need }
 import ./main { play }
 import ./school { School, set_count }
 

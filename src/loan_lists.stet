@@ -7,10 +7,10 @@ import server/members { Members }
 import ../share/school_time { Slot, days_after, first_slot, today }
 import ./access
 import ./account
+import ./asking
 import ./borrowing { Effect }
 import ./bundles
 import ./loan_text
-import ./loans
 import ./rows { Loan, Party }
 import ./schedule
 import ./state { State, database }
@@ -126,7 +126,7 @@ fn card(db: State, accounts: Members, user: User, id: Str, loan: Loan, now: Mome
   problem = match (loan.status, stage) {
     (:cancelled(reason), _) => some(loan_text.explain(db, loan, reason, user.id))
     (_, :lost) => some(loan_text.explain(db, loan, :period_lost, user.id))
-    (_, :waiting) => loans.problem_with(db, accounts, loan, user.id, now)
+    (_, :waiting) => asking.problem_with_one(db, accounts, loan, user.id, now)
     else => none
   }
 

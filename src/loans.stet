@@ -1,48 +1,16 @@
-// Asking for a period, and all that the two teachers can do after that.
+// Asking for one period, and all that the two teachers can do after that.
 import calls
 import server/backend { Tx, User }
-import server/members { Members }
 import server/private_rows { Private }
 import ../share/loan_status { Status }
 import ../share/names { NoteText }
-import ../share/school_time { Slot }
 import ./access
 import ./account
-import ./lending
+import ./asking { Wish }
 import ./loan_text
 import ./rows { Loan, Note, Party }
 import ./schedule
 import ./state { State }
-
-// A period that someone would like, with the subject and the teacher that their screen showed in
-// it.
-pub data Wish { borrower_id: Text, lender_id: Text, teacher_id: Text, slot: Slot }
-
-// The request that `user` would be making. Whether it's possible is up to lending.stet.
-pub fn request_for(db: State, user: User, wish: Wish, now: Moment) -> Loan {
-  borrower = access.own_subject(db, user, wish.borrower_id)
-  lender = access.subject(db, wish.lender_id)
-  if lender.class_id != borrower.class_id {
-    fail calls.invalid("You can only borrow a period with the same class.")
-  }
-
-  if wish.teacher_id == user.id { fail calls.invalid("That period is already yours.") }
-  Loan {
-    class_id: borrower.class_id,
-    slot: wish.slot,
-    lender: Party { subject_id: wish.lender_id, teacher_id: wish.teacher_id },
-    borrower: Party { subject_id: wish.borrower_id, teacher_id: user.id },
-    status: :asked,
-    changed_at: now,
-  }
-}
-
-// Whether its borrower is already waiting to hear about that period, or has been lent it.
-pub fn is_repeat(db: State, request: Loan) -> Bool {
-  db.loans.all_with_key(it => it.open, request.slot.rank()).values().any(other => {
-    other.class_id == request.class_id and other.borrower.teacher_id == request.borrower.teacher_id
-  })
-}
 
 export mutation ask(user: User, edit db: State, edit tx: Tx, wish: Wish, note: NoteText?) -> Text {
   // The request, and so its note, goes to the teacher whom the form named.
@@ -51,9 +19,9 @@ export mutation ask(user: User, edit db: State, edit tx: Tx, wish: Wish, note: N
       == Party { subject_id: wish.lender_id, teacher_id: wish.teacher_id }
   }
 
-  request = request_for(db, user, wish, tx.now)
+  request = asking.request_for_wish(db, user, wish, tx.now)
   refuse_change_of_hands(db, wish)
-  if is_repeat(db, request) { fail calls.invalid("You've already asked for that period.") }
+  if asking.is_repeat(db, request) { fail calls.invalid("You've already asked for that period.") }
   refuse_problem(db, tx, request)
 
   id = tx.new_id()
@@ -115,23 +83,8 @@ pub fn return_period(edit db: State, user_id: Str, id: Str, now: Moment) {
   db.loans.put(id, Loan { ..loan, status: :given_back, changed_at: now })
 }
 
-// Tells `reader_id` why a request can't be made or accepted now. It's none if it can.
-pub fn problem_with(
-  db: State,
-  accounts: Members,
-  request: Loan,
-  reader_id: Str,
-  now: Moment,
-) -> Text? {
-  if lending.disabled_party(accounts, request) is some(party) {
-    return loan_text.explain_disabled(db, request, party)
-  }
-
-  loan_text.explain(db, request, try lending.obstacle(db, request, now), reader_id)
-}
-
 fn refuse_problem(db: State, tx: Tx, request: Loan) {
-  if problem_with(db, tx.members, request, tx.user_id, tx.now) is some(problem) {
+  if asking.problem_with_one(db, tx.members, request, tx.user_id, tx.now) is some(problem) {
     fail calls.invalid(problem)
   }
 }

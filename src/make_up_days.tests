@@ -10,7 +10,7 @@ import ./catch_up { maths_plan, planned, school_behind }
 import ./classes
 import ./dry_runs
 import ./loan_lists { Stage }
-import ./loans { Wish, refusals }
+import ./loans { refusals }
 import ./main { play }
 import ./news { mail_to, news_for }
 import ./school { School, assign, set_count, skip_days }

@@ -5,7 +5,7 @@ import server/scenarios { TestClient, anonymous, checkpoint, wait }
 import ../share/school_time { slot }
 import ./account { email_of, mailed_code, principal, signed_in }
 import ./loan_lists
-import ./loans { Wish, meera_asks, school_in_need }
+import ./loans { meera_asks, school_in_need }
 import ./main { play }
 import ./people
 import ./reset

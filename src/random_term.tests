@@ -9,13 +9,14 @@ import ../share/loan_status { Status }
 import ../share/lost_days { LostDays }
 import ../share/outlook { Finish, Outlook, PeriodCount }
 import ../share/school_time { Bells, Slot, days_after, march, moment }
+import ./asking { Pick, Wish }
 import ./bundles
 import ./calendar
-import ./catch_up { Pick }
+import ./catch_up
 import ./dry_runs { Proposal }
 import ./lending
 import ./loan_lists
-import ./loans { Wish }
+import ./loans
 import ./make_up_days
 import ./progress
 import ./projection

@@ -15,8 +15,8 @@ import server/scenarios { TestClient, day, move_clock, wait }
 import ../share/outlook { Outlook, PeriodCount }
 import ../share/school_time { Period, Slot, Weekday, march, moment, slot }
 import ./account { principal }
+import ./asking { Wish }
 import ./classes
-import ./loans { Wish }
 import ./people { id_of, invited }
 import ./progress
 import ./rows { Count, Loan, Party, Subject }

@@ -6,7 +6,7 @@ import ../share/school_time { bells_at, march, moment, slot, usual_bells }
 import ./account { principal }
 import ./calendar { holiday }
 import ./loan_lists
-import ./loans { Wish, meera_asks, school_in_need }
+import ./loans { meera_asks, school_in_need }
 import ./main { play }
 import ./progress
 import ./school { School, set_count, skip_days, small_school, small_state }

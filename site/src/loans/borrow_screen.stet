@@ -4,8 +4,9 @@ import widgets/dialog
 import widgets/toasts
 import ../../../share/loan_status { Obstacle }
 import ../../../share/wording { slot_text }
+import ../../../src/asking { Wish }
 import ../../../src/borrowing { Chance }
-import ../../../src/loans { Wish }
+import ../../../src/loans
 import ../../../src/progress { Progress }
 import ../../../src/subjects { SubjectLabel }
 import ../../../src/weeks { Lesson }

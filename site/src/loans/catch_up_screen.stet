@@ -6,8 +6,9 @@ import ../../../share/names { NoteText }
 import ../../../share/outlook { Outlook }
 import ../../../share/school_time { Slot }
 import ../../../share/wording { periods, slot_text }
+import ../../../src/asking { Pick }
 import ../../../src/bundles
-import ../../../src/catch_up { Pick, Plan, Preview }
+import ../../../src/catch_up { Plan, Preview }
 import ../../../src/loan_lists
 import ../../../src/subjects { SubjectLabel }
 import ../layout { Shell }
