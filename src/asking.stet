@@ -9,7 +9,6 @@ import ../share/wording { slots_text }
 import ./access
 import ./lending
 import ./loan_text
-import ./projection
 import ./rows { Loan, Party }
 import ./state { State }
 
@@ -78,11 +77,10 @@ pub fn problem_with_one(
   reader_id: Str,
   now: Moment,
 ) -> Text? {
-  if lending.disabled_party(accounts, request) is some(party) {
-    return loan_text.explain_disabled(db, request, party)
+  match try lending.hindrance(db, accounts, request, now) {
+    :disabled(party) => loan_text.explain_disabled(db, request, party)
+    :obstacle(obstacle) => loan_text.explain(db, request, obstacle, reader_id)
   }
-
-  loan_text.explain(db, request, try lending.obstacle(db, request, now), reader_id)
 }
 
 // Several get every reason, each with the periods that it's true of. What's wrong with a period
@@ -123,14 +121,13 @@ fn problem_with_lender(
   now: Moment,
 ) -> Text? {
   first = try bundle.first()
-  if lending.disabled_party(accounts, first) is some(party) {
-    return loan_text.explain_disabled(db, first, party)
+  match lending.allowance(db, accounts, first.lender, first.borrower, now) {
+    :disabled(party) => loan_text.explain_disabled(db, first, party)
+    :not_counted => loan_text.explain(db, first, :lender_not_counted, reader_id)
+    :spare(spare) if spare < bundle.size =>
+      loan_text.explain_limit(db, first.lender, spare, bundle.size, reader_id)
+    :spare(_) => none
   }
-
-  outlook = projection.outlook(db, first.lender.subject_id, now)
-    else return loan_text.explain(db, first, :lender_not_counted, reader_id)
-  if outlook.spare() >= bundle.size { return none }
-  loan_text.explain_limit(db, first.lender, outlook.spare(), bundle.size, reader_id)
 }
 
 // A plan hasn't been sent yet, so any of its periods may also be a repeat.

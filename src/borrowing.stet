@@ -66,10 +66,14 @@ fn choices_for(
   Choices { own, colleagues, week, offers }
 }
 
+// The borrower is the one who is looking, so only the lender can be disabled.
 fn chance_of(db: State, accounts: Members, request: Loan, lender: Progress, now: Moment) -> Chance {
-  if lending.disabled_party(accounts, request) == request.lender { return :lender_disabled }
-  if lending.obstacle(db, request, now) is some(obstacle) { return :blocked(obstacle) }
-  if asking.is_repeat(db, request) { :asked } else { :open(lender.outlook?.spare() else 0) }
+  match lending.hindrance(db, accounts, request, now) {
+    some(:disabled(_)) => :lender_disabled
+    some(:obstacle(obstacle)) => :blocked(obstacle)
+    none if asking.is_repeat(db, request) => :asked
+    none => :open(lender.outlook?.spare() else 0)
+  }
 }
 
 // A subject's outlook as it is, and as it would be after a loan.
@@ -78,8 +82,7 @@ pub data Effect { lender: Shift, borrower: Shift }
 
 // Returns none if the loan can't be made.
 pub fn effect_of(db: State, accounts: Members, request: Loan, now: Moment) -> Effect? {
-  if lending.disabled_party(accounts, request) is not none { return none }
-  if lending.obstacle(db, request, now) is not none { return none }
+  if lending.hindrance(db, accounts, request, now) is not none { return none }
   joint_effect(db, [request], now)
 }
 

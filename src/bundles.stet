@@ -10,7 +10,6 @@ import ../share/wording { slot_text }
 import ./access
 import ./asking { Pick }
 import ./borrowing { Effect }
-import ./lending
 import ./loans
 import ./rows { Loan }
 import ./schedule
@@ -112,7 +111,8 @@ export mutation answer(
 
 spec fn was_free(before: State, accounts: Members, loan: Loan) -> Bool {
   schedule.loan_of(before, loan.class_id, loan.slot) is none
-    and lending.disabled_party(accounts, loan) is none
+    and accounts.get(loan.lender.teacher_id)?.disabled != true
+    and accounts.get(loan.borrower.teacher_id)?.disabled != true
 }
 
 // To withdraw just one of its periods, call `loans.withdraw`.

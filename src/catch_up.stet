@@ -45,17 +45,11 @@ pub fn plan_for(db: State, accounts: Members, user: User, subject_id: Str, now: 
       .filter(it => picks.any(pick => pick.lender_id == it.id)),
     picks,
     uncovered: found.wanted - picks.size,
-    why_empty: if picks.is_empty() { why_empty(db, accounts, subject_id, found, now) } else { [] },
+    why_empty: if picks.is_empty() { why_empty(db, subject_id, found, now) } else { [] },
   }
 }
 
-fn why_empty(
-  db: State,
-  accounts: Members,
-  subject_id: Str,
-  found: Proposal,
-  now: Moment,
-) -> List<Text> {
+fn why_empty(db: State, subject_id: Str, found: Proposal, now: Moment) -> List<Text> {
   if exams_have_begun(db.exam, today(now)) { return ["The exams have begun."] }
   outlook = projection.outlook(db, subject_id, now)
     else return ["Say how many periods you still need first."]
@@ -65,22 +59,19 @@ fn why_empty(
   }
 
   if found.lenders.is_empty() { return ["Nobody else teaches this class."] }
-  found.lenders.map(lender => why_not_from(db, accounts, lender, now))
+  found.lenders.map(lender => why_not_from(db, lender))
 }
 
-fn why_not_from(db: State, accounts: Members, lender: Lender, now: Moment) -> Text {
-  Lender { party, spare, left } = lender
+fn why_not_from(db: State, lender: Lender) -> Text {
+  Lender { party, allowance, left } = lender
   (teacher, subject) = (account.name_of(db, party.teacher_id), loan_text.subject_name(db, party))
-  if accounts.get(party.teacher_id)?.disabled == true {
-    "{teacher}'s account is disabled, so {subject} can't lend."
-  } else if projection.outlook(db, party.subject_id, now) is none {
-    "{teacher} hasn't said how many periods {subject} still needs."
-  } else if spare == 0 {
-    "{teacher} has no period of {subject} to spare."
-  } else if left <= 0 {
-    "{teacher} can spare {periods(spare)} of {subject}, and you've already asked for that many."
-  } else {
-    "{teacher} can spare {periods(spare)} of {subject}, but from tomorrow on, each was declined or is at a time when you teach or have a request waiting."
+  match allowance {
+    :disabled(_) => "{teacher}'s account is disabled, so {subject} can't lend."
+    :not_counted => "{teacher} hasn't said how many periods {subject} still needs."
+    :spare(0) => "{teacher} has no period of {subject} to spare."
+    :spare(spare) if left <= 0 =>
+      "{teacher} can spare {periods(spare)} of {subject}, and you've already asked for that many."
+    :spare(spare) => "{teacher} can spare {periods(spare)} of {subject}, but from tomorrow on, each was declined or is at a time when you teach or have a request waiting."
   }
 }
 

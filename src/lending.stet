@@ -16,14 +16,6 @@ pub fn obstacle(db: State, loan: Loan, now: Moment) -> Obstacle? {
   shortfall(db, loan, now)
 }
 
-// A disabled teacher stops a request from being made or accepted. That isn't an Obstacle, since it
-// never cancels anything, or keeps a loan from being spared.
-pub fn disabled_party(accounts: Members, request: Loan) -> Party? {
-  if accounts.get(request.lender.teacher_id)?.disabled == true { return request.lender }
-  if accounts.get(request.borrower.teacher_id)?.disabled == true { return request.borrower }
-  none
-}
-
 // The obstacles that no count could remove.
 pub fn conflict(db: State, loan: Loan, now: Moment) -> Obstacle? {
   if lapse(db, loan, now) is some(found) { return found }
@@ -144,10 +136,49 @@ spec fn is_on_time(db: State, subject_id: Str, now: Moment) -> Bool {
     and outlook.spare() >= 0
 }
 
+fn can_spare(db: State, subject_id: Str, periods: Int, now: Moment) -> Bool {
+  projection.outlook(db, subject_id, now) is some(outlook) and outlook.spare() >= periods
+}
+
+// ## Making or accepting a request
+// Besides the obstacles, that's stopped by a disabled teacher. One isn't an Obstacle, since they
+// never get a loan cancelled, or keep it from being spared.
+
+pub type Hindrance = disabled(Party) | obstacle(Obstacle)
+
+// Why a request can't be made or accepted now. It's none if it can.
+pub fn hindrance(db: State, accounts: Members, request: Loan, now: Moment) -> Hindrance? {
+  if disabled_party(accounts, request.lender, request.borrower) is some(party) {
+    return :disabled(party)
+  }
+
+  :obstacle(try obstacle(db, request, now))
+}
+
+// How many periods one subject can lend another now, whichever periods they are.
+pub type Allowance = disabled(Party) | not_counted | spare(Int)
+
+pub fn Allowance.periods(self) -> Int {
+  if self is :spare(periods) { periods } else { 0 }
+}
+
+pub fn allowance(
+  db: State,
+  accounts: Members,
+  lender: Party,
+  borrower: Party,
+  now: Moment,
+) -> Allowance {
+  if disabled_party(accounts, lender, borrower) is some(party) { return :disabled(party) }
+  outlook = projection.outlook(db, lender.subject_id, now) else return :not_counted
+  :spare(max(0, outlook.spare()))
+}
+
 // Whether these requests could all be accepted now, counting one another. They have to be for
 // different periods of one class, so that all they compete for is their lenders' spare periods.
 pub fn can_lend_together(db: State, accounts: Members, requests: [Loan], now: Moment) -> Bool {
-  requests.all(it => conflict(db, it, now) is none and disabled_party(accounts, it) is none)
+  requests.all(it => conflict(db, it, now) is none)
+    and requests.all(it => disabled_party(accounts, it.lender, it.borrower) is none)
     and lenders_of(requests).all(id => {
       can_spare(db, id, requests.count(it => it.lender.subject_id == id), now)
     })
@@ -161,8 +192,10 @@ fn lenders_of(loans: [Loan]) -> List<Text> {
   Set.of(loans.map(loan => copy loan.lender.subject_id)).keys()
 }
 
-fn can_spare(db: State, subject_id: Str, periods: Int, now: Moment) -> Bool {
-  projection.outlook(db, subject_id, now) is some(outlook) and outlook.spare() >= periods
+fn disabled_party(accounts: Members, lender: Party, borrower: Party) -> Party? {
+  if accounts.get(lender.teacher_id)?.disabled == true { return lender }
+  if accounts.get(borrower.teacher_id)?.disabled == true { return borrower }
+  none
 }
 
 // A loan whose period has begun can't be cancelled. This finds one on the days of `lost` whose

@@ -2,15 +2,15 @@
 import time { Date }
 import server/members { Members }
 import ../share/school_time { days_after, first_slot, today }
-import ./lending
+import ./lending { Allowance }
 import ./projection
 import ./rows { Loan, Party }
 import ./schedule
 import ./state { State }
 
-// A colleague's subject in the same class. `spare` is how many periods it could lend now, and
-// `left` is that less the teacher's waiting requests to it.
-pub data Lender { party: Party, spare: Int, left: Int }
+// A colleague's subject in the same class. `left` is how many periods it could lend now, less the
+// teacher's waiting requests to it.
+pub data Lender { party: Party, allowance: Allowance, left: Int }
 
 // `wanted` is how many periods it looked for, and `requests` has those that it found, in order.
 pub data Proposal { wanted: Int, lenders: List<Lender>, requests: List<Loan> }
@@ -45,7 +45,8 @@ pub fn propose(
 
   short = -(projection.outlook(db, borrower.subject_id, now)?.spare() else 0)
   covered = lenders.sum(lender => {
-    min(lender.spare, waiting.count(it => it.borrower == borrower and it.lender == lender.party))
+    awaited = waiting.count(it => it.borrower == borrower and it.lender == lender.party)
+    min(lender.allowance.periods(), awaited)
   })
 
   wanted = max(0, short - covered)
@@ -107,9 +108,9 @@ fn lenders_for(
   for (subject_id, subject) in db.subjects.all_with_key(it => it.class, class_id).to_list() {
     if subject.teacher_id == borrower.teacher_id { continue }
     party = Party { subject_id, teacher_id: subject.teacher_id }
-    margin = projection.outlook(db, subject_id, now)?.spare() else 0
-    spare = if accounts.get(party.teacher_id)?.disabled == true { 0 } else { max(0, margin) }
-    lenders.push(Lender { party, spare, left: spare - waiting.count(it => it.lender == party) })
+    allowance = lending.allowance(db, accounts, party, borrower, now)
+    left = allowance.periods() - waiting.count(it => it.lender == party)
+    lenders.push(Lender { party, allowance, left })
   }
 
   lenders
