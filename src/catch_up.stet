@@ -9,7 +9,7 @@ import ./account
 import ./asking { Pick }
 import ./borrowing { Shift }
 import ./loan_text
-import ./planning { Lender, Proposal }
+import ./planning { Lender, Selection }
 import ./projection
 import ./rows { Party }
 import ./state { State, database }
@@ -32,7 +32,7 @@ export query plan(user: User, http_request: http.Request, now: Now, subject_id: 
 
 pub fn plan_for(db: State, accounts: Members, user: User, subject_id: Str, now: Moment) -> Plan {
   class_id = access.own_subject(db, user, subject_id).class_id
-  found = planning.propose(db, accounts, class_id, Party { subject_id, teacher_id: user.id }, now)
+  found = planning.select(db, accounts, class_id, Party { subject_id, teacher_id: user.id }, now)
   picks = found.requests.map(it => Pick {
     slot: it.slot,
     lender_id: it.lender.subject_id,
@@ -49,7 +49,7 @@ pub fn plan_for(db: State, accounts: Members, user: User, subject_id: Str, now: 
   }
 }
 
-fn why_empty(db: State, subject_id: Str, found: Proposal, now: Moment) -> List<Text> {
+fn why_empty(db: State, subject_id: Str, found: Selection, now: Moment) -> List<Text> {
   if exams_have_begun(db.exam, today(now)) { return ["The exams have begun."] }
   outlook = projection.outlook(db, subject_id, now)
     else return ["Say how many periods you still need first."]

@@ -13,15 +13,15 @@ import ./state { State }
 pub data Lender { party: Party, allowance: Allowance, left: Int }
 
 // `wanted` is how many periods it looked for, and `requests` has those that it found, in order.
-pub data Proposal { wanted: Int, lenders: List<Lender>, requests: List<Loan> }
+pub data Selection { wanted: Int, lenders: List<Lender>, requests: List<Loan> }
 
-pub fn propose(
+pub fn select(
   db: State,
   accounts: Members,
   class_id: Str,
   borrower: Party,
   now: Moment,
-) -> Proposal {
+) -> Selection {
   // Nothing is in the way of any period, and no subject is asked for more than it can spare.
   claim result.requests.all_distinct(request => request.slot)
   claim every request in result.requests {
@@ -50,7 +50,7 @@ pub fn propose(
   })
 
   wanted = max(0, short - covered)
-  if wanted == 0 { return Proposal { wanted, lenders, requests: [] } }
+  if wanted == 0 { return Selection { wanted, lenders, requests: [] } }
 
   declined = asked.filter(loan => loan.status is :declined and loan.class_id == class_id)
   skipped = Set.of((waiting + declined).map(loan => loan.slot))
@@ -85,7 +85,7 @@ pub fn propose(
     chosen.count(other => other.lender.subject_id == it.lender.subject_id) >= 1
   }
 
-  Proposal { wanted, lenders, requests: chosen.sorted_by(request => request.slot) }
+  Selection { wanted, lenders, requests: chosen.sorted_by(request => request.slot) }
 }
 
 fn lenders_for(

@@ -17,15 +17,16 @@ pub data Cell { class_id: Text, weekday: Weekday, period: Period, subject_id: Te
 // A period in which a teacher has another class.
 pub data Elsewhere { teacher_id: Text, weekday: Int, period: Period, class_name: Text }
 
-pub data Plan { cells: List<Cell>, elsewhere: List<Elsewhere> }
+// What the week's editor shows for one class.
+pub data Grid { cells: List<Cell>, elsewhere: List<Elsewhere> }
 
-export query plan(_: Staff, db: State, class_id: Text) -> Plan {
+export query plan(_: Staff, db: State, class_id: Text) -> Grid {
   var cells = List<Cell>()
   for weekday in 1..=6 {
     for period in 1..=db.bells.size { cells.push(cell_at(db, class_id, weekday, period)) }
   }
 
-  Plan { cells, elsewhere: teachers_elsewhere(db, class_id) }
+  Grid { cells, elsewhere: teachers_elsewhere(db, class_id) }
 }
 
 fn cell_at(db: State, class_id: Str, weekday: Weekday, period: Period) -> Cell {

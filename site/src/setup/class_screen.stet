@@ -15,7 +15,7 @@ import ./week_editor { WeekEditor }
 
 view ClassScreen(class_id: Text) at "/setup/{class_id}" in Shell {
   live class = await Server.subjects.of_class(class_id)
-  live plan = await Server.weekly.plan(class_id)
+  live grid = await Server.weekly.plan(class_id)
   live current = await Server.term.current()
   var picked_id = ""
   live picked: SubjectLabel? =
@@ -49,7 +49,7 @@ view ClassScreen(class_id: Text) at "/setup/{class_id}" in Shell {
         for subject in @class.subjects {
           <SubjectChip
             subject={subject}
-            per_week={@plan.cells.count(cell => cell.subject_id == subject.id)}
+            per_week={@grid.cells.count(cell => cell.subject_id == subject.id)}
             is_picked={subject.id == picked.id}
             on.pick={@picked_id = subject.id}
           />
@@ -58,7 +58,7 @@ view ClassScreen(class_id: Text) at "/setup/{class_id}" in Shell {
       <p class="muted">
         "Press a period to give it to " <strong>{picked.name}</strong> ", and again to clear it."
       </p>
-      <WeekEditor plan={@plan} bells={@current.bells} subjects={@class.subjects} picked={picked}/>
+      <WeekEditor grid={@grid} bells={@current.bells} subjects={@class.subjects} picked={picked}/>
     } else {
       <p class="empty">"Add this class's subjects, and then place them in its week."</p>
     }

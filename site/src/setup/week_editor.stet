@@ -4,22 +4,22 @@ import calls
 import ../../../share/school_time { Bells }
 import ../../../share/wording { short_weekday, weekday_name }
 import ../../../src/subjects { SubjectLabel }
-import ../../../src/weekly { Cell, Elsewhere, Plan }
+import ../../../src/weekly { Cell, Elsewhere, Grid }
 import ../cancelling { confirm_proposal }
 import ../period_grid { PeriodGrid }
 import ../subject_color { hue }
 
-pub view WeekEditor(plan: Plan, bells: Bells, subjects: List<SubjectLabel>, picked: SubjectLabel) {
+pub view WeekEditor(grid: Grid, bells: Bells, subjects: List<SubjectLabel>, picked: SubjectLabel) {
   <PeriodGrid label="Weekly periods" bells={bells}>
     view day(weekday) { {short_weekday(weekday)} }
     view cell(weekday, period) {
       found =
-        plan.cells.first_where(it => it.weekday == weekday and it.period == period) else return
+        grid.cells.first_where(it => it.weekday == weekday and it.period == period) else return
       <CellButton
         cell={found}
         holder={subjects.first_where(it => it.id == found.subject_id)}
         picked={picked}
-        elsewhere={plan.elsewhere.first_where(it => {
+        elsewhere={grid.elsewhere.first_where(it => {
           it.teacher_id == picked.teacher_id and it.weekday == weekday and it.period == period
         })}
       />
