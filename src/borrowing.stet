@@ -45,7 +45,7 @@ fn choices_for(
   class_id = access.own_subject(db, user, subject_id).class_id
   others = subjects.in_class(db, class_id).filter(subject => subject.teacher_id != user.id)
   colleagues = others.map(subject => progress.progress_of(db, subject, now))
-  week = weeks.week_of(db, [class_id], day, now)
+  week = weeks.class_week(db, class_id, day, now)
 
   var offers = List<Offer>()
   for lesson in week.lessons {

@@ -24,45 +24,63 @@ pub data Week {
   lessons: List<Lesson>,
 }
 
+fn Week.slots(self) -> List<Slot> { slots_of_days(@monday, days_after(@monday, 5)) }
+
 // Each of these gives the week that has `day`, or else the one that has the next period.
 
 export query of_class(_: User, db: State, now: Now, class_id: Text, day: Date?) -> Week {
   _ = access.class_name(db, class_id)
-  week_of(db, [class_id], day, now)
+  class_week(db, class_id, day, now)
 }
 
+// In each period, the first of these that applies says what a teacher is shown.
+// 1. If it has begun and they borrowed a class, that one alone, whatever has changed since.
+// 2. Otherwise, each lesson that the present timetable gives them, or that they lent or borrowed.
 export query mine(user: User, db: State, now: Now, day: Date?) -> Week {
-  class_ids = db.subjects.all_with_key(it => it.teacher, user.id).map(row => row.value().class_id)
-  var week = week_of(db, db.classes.all().keys().filter(id => class_ids.has(id)), day, now)
+  taught = db.subjects.all_with_key(it => it.teacher, user.id).map(row => row.value().class_id)
+  class_ids = db.classes.all().keys().filter(id => taught.has(id))
+  frame = empty_week(db, class_ids, day, now)
 
-  // Whoever takes a subject over didn't teach the periods that it had borrowed.
-  for edit lesson in week.lessons {
-    loan = schedule.loan_of(db, lesson.subject.class_id, lesson.slot) else continue
-    lesson.subject = label_in_loan(db, loan, loan.borrower)
-  }
-
-  week.lessons.retain(it => it.subject.teacher_id == user.id or it.lent_by?.teacher_id == user.id)
-
-  // A timetable that has changed since a make-up day can seem to have given them two classes then.
-  held = week.lessons.filter(it => {
-    it.slot < week.next and it.subject.teacher_id == user.id and it.lost_to is none
+  borrowed = begun_loans_to(db, user, frame).map(loan => borrowed_lesson(db, loan))
+  other_slots = frame.slots().filter(slot => borrowed.all(it => it.slot != slot))
+  timetabled = class_ids.flat_map(class_id => {
+    other_slots.filter_map(slot => teachers_lesson(db, user.id, class_id, slot, frame.next))
   })
 
-  made_up = held.filter(it => followed(db, it.subject.class_id, it.slot.date) is not none)
-  week.lessons.retain(it => {
-    not held.has(it) or made_up.all(other => other.slot != it.slot or other == it)
-  })
+  Week { ..frame, lessons: timetabled + borrowed }
+}
 
-  // A loan that was held says where they were, whatever the timetable has said since.
-  end = min(week.next, first_slot(days_after(week.monday, 6)))
-  for (_, loan) in access.loans_of(db, user) {
-    is_held = loan.status == :accepted and first_slot(week.monday) <= loan.slot < end
-    if not is_held or loan.borrower.teacher_id != user.id { continue }
-    week.lessons.retain(it => it.slot != loan.slot)
-    week.lessons.push(borrowed_lesson(db, loan))
+// The loans to this teacher whose periods are in the week, and have begun.
+fn begun_loans_to(db: State, user: User, week: Week) -> List<Loan> {
+  (start, end) = (first_slot(week.monday), min(week.next, first_slot(days_after(week.monday, 6))))
+  access.loans_of(db, user).filter_map(((_, loan)) => {
+    is_theirs = loan.status == :accepted and loan.borrower.teacher_id == user.id
+    if is_theirs and start <= loan.slot < end { some(copy loan) } else { none }
+  })
+}
+
+// A class's lesson as it's shown to this teacher, if it concerns them.
+fn teachers_lesson(db: State, teacher_id: Str, class_id: Str, slot: Slot, next: Slot) -> Lesson? {
+  lesson = try lesson_at(db, class_id, slot)
+  if schedule.loan_of(db, class_id, slot) is some(loan) {
+    // It names whoever borrowed it, and not someone who has taken their subject over.
+    is_party = loan.borrower.teacher_id == teacher_id or lesson.lent_by?.teacher_id == teacher_id
+    if not is_party { return none }
+    return Lesson { ..lesson, subject: label_in_loan(db, loan, loan.borrower) }
   }
 
-  week
+  if lesson.subject.teacher_id != teacher_id { return none }
+  if slot < next and gives_way_to_make_up_day(db, lesson) { none } else { lesson }
+}
+
+// A timetable that has changed since a make-up day can seem to have given a teacher two classes
+// then. They're shown the one that followed the weekday, and not the one that kept its Saturday.
+fn gives_way_to_make_up_day(db: State, lesson: Lesson) -> Bool {
+  SubjectLabel { class_id, teacher_id, .. } = lesson.subject
+  lesson.lost_to is none
+    and db.make_up_days.has(lesson.slot.date)
+    and followed(db, class_id, lesson.slot.date) is none
+    and schedule.other_class(db, teacher_id, class_id, lesson.slot) is not none
 }
 
 fn borrowed_lesson(db: State, loan: Loan) -> Lesson {
@@ -87,16 +105,18 @@ fn label_in_loan(db: State, loan: Loan, party: Party) -> SubjectLabel {
   }
 }
 
-pub fn week_of(db: State, class_ids: [Text], day: Date?, now: Moment) -> Week {
+pub fn class_week(db: State, class_id: Text, day: Date?, now: Moment) -> Week {
+  frame = empty_week(db, [class_id], day, now)
+  Week { ..frame, lessons: frame.slots().filter_map(slot => lesson_at(db, class_id, slot)) }
+}
+
+fn empty_week(db: State, class_ids: [Text], day: Date?, now: Moment) -> Week {
   next = db.next_slot(now)
 
   // Counting from the day after puts a Sunday with the week that's about to begin.
   monday = days_after(day else next.date, 1).monday()
-  saturday = days_after(monday, 5)
-  slots = slots_of_days(monday, saturday)
-  lessons = class_ids.flat_map(class_id => slots.filter_map(slot => lesson_at(db, class_id, slot)))
-  saturday_follows = class_ids.filter_map(id => followed(db, id, saturday)).first()
-  Week { monday, today: today(now), next, bells: db.bells, saturday_follows, lessons }
+  saturday_follows = class_ids.filter_map(id => followed(db, id, days_after(monday, 5))).first()
+  Week { monday, today: today(now), next, bells: db.bells, saturday_follows, lessons: [] }
 }
 
 // The other weekday that a class follows on this date, if it has a make-up day.
