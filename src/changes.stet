@@ -2,6 +2,7 @@
 import server/saved_state { Tx }
 import ../share/loan_status { Status }
 import ../share/school_time { Slot, first_slot, today }
+import ./cancellations
 import ./lending
 import ./make_up_clashes
 import ./projection
@@ -225,7 +226,7 @@ fn has_none_waiting(db: State, bundle_id: Str, next: Slot) -> Bool {
 pub fn cancellations_are_needed(before: State, after: State, tx: Tx) -> Bool {
   after.loans.all_changes(before.loans, (_, was, saved) => {
     (some(earlier), some(:cancelled(reason))) = (was, saved?.status) else return true
-    lending.reason_not_to_restore(after, earlier, tx.now) == reason
+    cancellations.reason_not_to_restore(after, earlier, tx.now) == reason
   })
 }
 

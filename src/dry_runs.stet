@@ -9,6 +9,7 @@ import ../share/wording { slot_text }
 import ./access
 import ./account
 import ./calendar
+import ./cancellations
 import ./lending
 import ./loan_text
 import ./loans
@@ -86,7 +87,7 @@ export query of_giving_back(user: User, db: State, now: Now, id: Text) -> List<T
 
 fn cancelled_in(db: State, take trial: State, now: Moment) -> List<Text> {
   // allow(lost-edit): this is a dry run.
-  lending.cancel_impossible_loans(edit trial, now)
+  cancellations.cancel_impossible_loans(edit trial, now)
   lending.open_loans(db, now).filter_map(((id, loan)) => {
     is_cancelled = trial.loans.get(id)?.status is some(:cancelled(_))
     if loan.status == :accepted and is_cancelled { some(describe(db, loan)) } else { none }

@@ -12,9 +12,9 @@ import ../share/school_time { Bells, Slot, days_after, march, moment }
 import ./asking { Pick, Wish }
 import ./bundles
 import ./calendar
+import ./cancellations
 import ./catch_up
 import ./dry_runs { Proposal }
-import ./lending
 import ./loan_lists
 import ./loans
 import ./make_up_days
@@ -148,7 +148,7 @@ fn Term.saves<E>(edit self, user_id: Str, change: fn(edit State, edit Tx) fails 
   var after = copy @db, tx = saved_state.fake_tx(user_id, @now(), role.rank())
   tx.members = with_disabled(@accounts, @model.disabled)
   change(edit after, edit tx) catch _ { return false }
-  lending.cancel_impossible_loans(edit after, tx.now)
+  cancellations.cancel_impossible_loans(edit after, tx.now)
   saved_state.run_rules(@db, after, edit tx)
   expect tx.broken_rule is none
   @db = after

@@ -54,6 +54,9 @@ pub fn counted(subject_id: Str, periods: PeriodCount) -> State {
   db
 }
 
+// Ravi has twelve periods of History before the exam.
+pub fn ravi_needs(periods: PeriodCount) -> State { counted("9A History", periods) }
+
 pub fn put_count(edit db: State, subject_id: Str, periods: PeriodCount) {
   db.counts.put(subject_id, Count { periods, start: slot(2, 1), counted_on: march(1) })
 }

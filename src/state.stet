@@ -8,6 +8,7 @@ import ../share/loan_status { Status }
 import ../share/lost_days { LostDays }
 import ../share/names { ClassName, UserName }
 import ../share/school_time { Bells, Period, Slot, today, usual_bells }
+import ./cancellations
 import ./changes
 import ./lending
 import ./notices
@@ -72,7 +73,7 @@ pub State is saved_state.Stored {
 
   // Whatever a change was for, it ends by cancelling any loan that it has made impossible.
   fn add_to_change(before: State, edit after: State, edit tx: saved_state.Tx) {
-    lending.cancel_impossible_loans(edit after, tx.now)
+    cancellations.cancel_impossible_loans(edit after, tx.now)
     notices.tell_teachers(before, edit after, edit tx)
   }
 
