@@ -3,14 +3,10 @@ import calls
 import time
 import server/backend { Staff, Tx, User }
 import ../share/lost_days { LostDays }
-import ../share/school_time { first_slot, today }
-import ../share/wording { slot_text }
+import ../share/school_time { today }
 import ./access
-import ./account
+import ./clashes
 import ./classes
-import ./lending
-import ./loan_text
-import ./make_up_clashes
 import ./meaning
 import ./state { State }
 
@@ -58,8 +54,8 @@ pub fn reopen_days(edit db: State, id: Str, now: Moment) {
     every loan_id: Text, other_id: Text {
       if db.loans.row(loan_id) is some(loan)
           and loan.slot < db.next_slot(now)
-          and meaning.has_both(db, loan, other_id) {
-        meaning.has_both(old db, loan, other_id)
+          and meaning.borrower_also_has(db, loan, other_id) {
+        meaning.borrower_also_has(old db, loan, other_id)
       }
     }
   }
@@ -67,16 +63,7 @@ pub fn reopen_days(edit db: State, id: Str, now: Moment) {
   lost = db.lost_days.get(id) else return
   before = copy db
   db.lost_days.remove(id)
-  refuse_clash_with_loan(before, db, lost, now)
-  make_up_clashes.refuse_new(before, db, first_slot(lost.first_day), now)
-}
-
-fn refuse_clash_with_loan(before: State, db: State, lost: LostDays, now: Moment) {
-  (loan, other_id) = lending.new_clash_in_past(before, db, lost, now) else return
-  teacher = account.name_of(db, loan.borrower.teacher_id)
-  had = "{teacher} had {loan_text.class_name(db, loan)} on {slot_text(loan.slot)}"
-  advice = "That goes by the present timetable. First add the days that really were lost."
-  fail calls.invalid("{had}, so can't have had {access.class_name(db, other_id)} too. {advice}")
+  clashes.refuse_after_removing_lost_days(before, db, lost, now)
 }
 
 // Without this, days that only this class had lost would be taken for the whole school's.

@@ -3,8 +3,7 @@ import server/saved_state { Tx }
 import ../share/loan_status { Status }
 import ../share/school_time { Slot, first_slot, today }
 import ./cancellations
-import ./lending
-import ./make_up_clashes
+import ./clashes
 import ./projection
 import ./roles { Role }
 import ./rows { Loan }
@@ -106,13 +105,13 @@ pub fn periods_wait_for_their_bells(before: State, after: State, tx: Tx) -> Bool
 }
 
 pub fn make_up_days_have_no_new_clash(before: State, after: State, tx: Tx) -> Bool {
-  make_up_clashes.first_new(before, after, after.next_slot(tx.now), tx.now) is none
+  clashes.new_on_make_up_day(before, after, after.next_slot(tx.now), tx.now) is none
 }
 
 pub fn reopened_days_have_no_clash(before: State, after: State, tx: Tx) -> Bool {
   after.lost_days.all_old_rows(before.lost_days, lost => {
-    lending.new_clash_in_past(before, after, lost, tx.now) is none
-      and make_up_clashes.first_new(before, after, first_slot(lost.first_day), tx.now) is none
+    clashes.new_with_held_loan(before, after, lost, tx.now) is none
+      and clashes.new_on_make_up_day(before, after, first_slot(lost.first_day), tx.now) is none
   })
 }
 

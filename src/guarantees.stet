@@ -4,13 +4,13 @@ import time { Date }
 import server/backend { Now, Tx }
 import ../share/school_time { Slot, first_slot, today }
 import ./changes
+import ./clashes
 import ./lending
 import ./meaning
 import ./projection
 import ./rows { Count, Loan }
 import ./schedule
 import ./state { State }
-import ./timetable
 
 // Whoever has lent a period that's still to come finishes before the exam.
 pub proof fn no_lender_is_late(db: State, now: Moment, loan_id: Text) {
@@ -117,14 +117,14 @@ pub proof fn outlook_is_right(
 // These two show that the timetable never has a clash in a period that's still to come, since a
 // school begins with no make-up day, and time only leaves fewer such periods.
 pub proof fn ordinary_days_have_no_clash(db: State, slot: Slot) {
-  require timetable.first_clash(db) is none
+  require clashes.in_weekly_timetable(db) is none
   claim db.make_up_days.has(slot.date) or meaning.has_no_clash(db, slot)
 }
 
 pub proof fn no_change_makes_a_clash(before: State, after: State, tx: Tx) {
   require meaning.has_no_clash_from(before, before.next_slot(tx.now))
   require after.next_slot(tx.now) >= before.next_slot(tx.now)
-  require timetable.first_clash(after) is none
+  require clashes.in_weekly_timetable(after) is none
   require changes.make_up_days_have_no_new_clash(before, after, tx)
   claim meaning.has_no_clash_from(after, after.next_slot(tx.now))
 

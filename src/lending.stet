@@ -1,9 +1,6 @@
 // When a period may be lent, and may stay lent.
 import server/members { Members }
 import ../share/loan_status { Obstacle }
-import ../share/lost_days { LostDays }
-import ../share/school_time { Slot, first_slot }
-import ./meaning
 import ./projection
 import ./rows { Loan, Party }
 import ./schedule
@@ -23,7 +20,7 @@ pub fn conflict(db: State, loan: Loan, now: Moment) -> Obstacle? {
     return :already_lent
   }
 
-  if schedule.other_class(db, borrower.teacher_id, class_id, slot) is not none {
+  if schedule.has_other_class(db, borrower.teacher_id, class_id, slot) {
     return :borrower_busy
   }
 
@@ -198,67 +195,3 @@ fn disabled_party(accounts: Members, lender: Party, borrower: Party) -> Party? {
   none
 }
 
-// A loan whose period has begun can't be cancelled. This finds one on the days of `lost` whose
-// borrower has another class then in `after`, but not in `before`. It also returns that class's id.
-pub fn new_clash_in_past(
-  before: State,
-  after: State,
-  lost: LostDays,
-  now: Moment,
-) -> (Loan, Text)? {
-  claim if result is some((loan, other_id)) {
-    meaning.has_both(after, loan, other_id) and not meaning.has_both(before, loan, other_id)
-  }
-
-  claim if result is none {
-    every id: Text {
-      if after.loans.row(id) is some(loan) and loan.slot < after.next_slot(now) {
-        adds_no_class(before, after, lost, loan)
-      }
-    }
-  }
-
-  begun = open_between(after, first_slot(lost.first_day), after.next_slot(now))
-  for done, loan in begun {
-    invariant every it in begun[..done] { adds_no_class(before, after, lost, it) }
-
-    // A class's own lost days go with it, which mustn't stop it from being removed.
-    is_class_going = before.classes.has(loan.class_id) and not after.classes.has(loan.class_id)
-    if not lost.has_day(loan.slot.date) or is_class_going { continue }
-    (had, has) = (second_classes(before, loan), second_classes(after, loan))
-    if has.first_where(id => not had.has(id)) is some(class_id) { return (loan, class_id) }
-  }
-
-  none
-}
-
-// The requests and the accepted loans for these periods, even if they have begun.
-fn open_between(db: State, from: Slot, end: Slot) -> List<Loan> {
-  claim every id: Text {
-    if db.loans.row(id) is some(loan) and loan.status == :accepted and from <= loan.slot < end {
-      result.has(loan)
-    }
-  }
-
-  db.loans.all_by(it => it.open).from(from.rank()).before(end.rank()).values()
-}
-
-spec fn adds_no_class(before: State, after: State, lost: LostDays, loan: Loan) -> Bool {
-  every other_id: Text {
-    if lost.first_day <= loan.slot.date <= lost.last_day
-        and (after.classes.has(loan.class_id) or not before.classes.has(loan.class_id))
-        and meaning.has_both(after, loan, other_id) {
-      meaning.has_both(before, loan, other_id)
-    }
-  }
-}
-
-fn second_classes(db: State, loan: Loan) -> List<Text> {
-  claim every id: Text { result.has(id) == meaning.has_both(db, loan, id) }
-
-  Loan { class_id, slot, borrower, status, .. } = loan
-  if status != :accepted or schedule.lost_to(db, class_id, slot) is not none { return [] }
-  db.classes.all()
-    .keys()
-    .filter(id => id != class_id and schedule.teacher_of(db, id, slot) == borrower.teacher_id)
-}

@@ -75,7 +75,7 @@ export mutation give_back(edit db: State, edit tx: Tx, id: Text) {
 pub fn return_period(edit db: State, user_id: Str, id: Str, now: Moment) {
   loan = access.loan_as_borrower(db, user_id, id)
   check_status(db, loan, :accepted, user_id, now)
-  if schedule.other_class(db, loan.lender.teacher_id, loan.class_id, loan.slot) is not none {
+  if schedule.has_other_class(db, loan.lender.teacher_id, loan.class_id, loan.slot) {
     lender = account.name_of(db, loan.lender.teacher_id)
     fail calls.invalid("{lender} has taken another class in that period, so can't have it back.")
   }

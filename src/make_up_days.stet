@@ -3,11 +3,11 @@
 import calls { Seen }
 import time { Date }
 import server/backend { Staff, Tx, User }
-import ../share/school_time { days_after, first_slot, today }
+import ../share/school_time { days_after, today }
 import ../share/wording { date_text, weekday_name }
 import ./access
+import ./clashes
 import ./classes { Class }
-import ./make_up_clashes
 import ./meaning
 import ./rows { FollowedDay, MakeUpDay }
 import ./state { State }
@@ -59,7 +59,7 @@ pub fn add_day(edit db: State, details: Details, now: Moment) {
   for class_id in class_ids { _ = access.class_name(db, class_id) }
   before = copy db
   db.make_up_days.insert(date, MakeUpDay { follows, class_ids })
-  make_up_clashes.refuse_new(before, db, first_slot(date), now)
+  clashes.refuse_after_adding_make_up_day(before, db, date, now)
 }
 
 pub fn remove_day(edit db: State, date: Date, now: Moment) {

@@ -58,7 +58,7 @@ pub spec fn expects(db: State, class_id: Str, teacher_id: Str, slot: Slot) -> Bo
 }
 
 // Whether a loan's borrower is expected both by its class and by this other one.
-pub spec fn has_both(db: State, loan: Loan, other_id: Str) -> Bool {
+pub spec fn borrower_also_has(db: State, loan: Loan, other_id: Str) -> Bool {
   loan.status == :accepted
     and not is_lost(db, loan.class_id, loan.slot)
     and db.classes.has(other_id)

@@ -68,21 +68,18 @@ pub fn teacher_of(db: State, class_id: Str, slot: Slot) -> Text? {
   if lost_to(db, class_id, slot) is none { teacher_id } else { none }
 }
 
-// A class other than `class_id` that a teacher has in this period.
-pub fn other_class(db: State, teacher_id: Str, class_id: Str, slot: Slot) -> Text? {
-  claim if result is some(id) {
+// The classes other than `class_id` that a teacher has in this period.
+pub fn other_classes(db: State, teacher_id: Str, class_id: Str, slot: Slot) -> List<Text> {
+  db.classes.all().keys().filter(id => id != class_id and teacher_of(db, id, slot) == teacher_id)
+}
+
+// Every change asks this of every loan, so it stops at the first.
+pub fn has_other_class(db: State, teacher_id: Str, class_id: Str, slot: Slot) -> Bool {
+  claim result == any id: Text {
     db.classes.has(id) and id != class_id and teacher_of(db, id, slot) == teacher_id
   }
 
-  claim if result is none {
-    every id: Text {
-      if db.classes.has(id) and id != class_id { teacher_of(db, id, slot) != teacher_id }
-    }
-  }
-
-  db.classes.all()
-    .keys()
-    .first_where(id => id != class_id and teacher_of(db, id, slot) == teacher_id)
+  db.classes.all().keys().any(id => id != class_id and teacher_of(db, id, slot) == teacher_id)
 }
 
 // The periods in which a subject is taught, in order, beginning at `start` and ending before `end`.

@@ -10,13 +10,14 @@ import ../share/names { ClassName, UserName }
 import ../share/school_time { Bells, Period, Slot, today, usual_bells }
 import ./cancellations
 import ./changes
+import ./clashes
 import ./lending
 import ./notices
 import ./roles { Role }
 import ./rows {
   BellChange, Count, Loan, LoanIndexes, LostDayIndexes, MakeUpDay, Note, Subject, SubjectIndexes,
 }
-import ./timetable { first_clash, is_well_formed }
+import ./timetable { is_well_formed }
 
 pub type State {
   // By user id. Teachers are shown these, and never each other's email addresses.
@@ -170,7 +171,8 @@ pub State is saved_state.Stored {
   fn invariants(before: State, after: State, edit checks: saved_state.Checks) {
     checks.guard_rule("a subject has a class and a teacher", subjects_are_linked(before, after))
     checks.guard_rule("a weekly period has a bell and a subject", is_well_formed(after))
-    checks.guard_rule("the timetable gives no teacher two classes", first_clash(after) is none)
+    no_clash = clashes.in_weekly_timetable(after) is none
+    checks.guard_rule("the timetable gives no teacher two classes", no_clash)
   }
 }
 

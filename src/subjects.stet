@@ -6,10 +6,10 @@ import ../share/names { ClassName, SubjectName }
 import ../share/school_time { Period }
 import ./access
 import ./account
+import ./clashes
 import ./projection
 import ./rows { Subject }
 import ./state { State }
-import ./weekly
 
 // A subject, with all that's needed to name it on a screen.
 pub data SubjectLabel {
@@ -81,7 +81,7 @@ export mutation update(
 pub fn save_over(edit db: State, id: Str, subject: Subject, now: Moment) {
   before = copy db
   db.subjects.put(id, subject)
-  weekly.refuse_clash(before, db, now)
+  clashes.refuse_after_timetable_edit(before, db, now)
 }
 
 export mutation remove(_: Staff, edit db: State, edit tx: Tx, seen: Seen<SubjectLabel>) {

@@ -2,10 +2,8 @@
 import calls { Seen }
 import server/backend { Staff, Tx }
 import ../share/school_time { Period, Weekday }
-import ../share/wording { weekday_name }
 import ./access
-import ./account
-import ./make_up_clashes
+import ./clashes
 import ./projection
 import ./state { State }
 import ./subjects
@@ -64,22 +62,8 @@ pub fn place(edit db: State, cell: Cell, subject_id: Text?, now: Moment) {
 
     before = copy db
     db.timetable.put((weekday, period, class_id), id)
-    refuse_clash(before, db, now)
+    clashes.refuse_after_timetable_edit(before, db, now)
   } else {
     db.timetable.remove((weekday, period, class_id))
   }
-}
-
-// Call this after an edit that could give a teacher two classes at once. Failing undoes the edit.
-pub fn refuse_clash(before: State, after: State, now: Moment) {
-  refuse_weekly_clash(after)
-  make_up_clashes.refuse_new(before, after, after.next_slot(now), now)
-}
-
-fn refuse_weekly_clash(db: State) {
-  clash = timetable.first_clash(db) else return
-  teacher = account.name_of(db, clash.teacher_id)
-  both = "{access.class_name(db, clash.class_ids.0)} and {access.class_name(db, clash.class_ids.1)}"
-  at = "{weekday_name(clash.weekday)} in period {clash.period}"
-  fail calls.invalid("That would give {teacher} both {both} on {at}.")
 }

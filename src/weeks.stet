@@ -80,7 +80,7 @@ fn gives_way_to_make_up_day(db: State, lesson: Lesson) -> Bool {
   lesson.lost_to is none
     and db.make_up_days.has(lesson.slot.date)
     and followed(db, class_id, lesson.slot.date) is none
-    and schedule.other_class(db, teacher_id, class_id, lesson.slot) is not none
+    and schedule.has_other_class(db, teacher_id, class_id, lesson.slot)
 }
 
 fn borrowed_lesson(db: State, loan: Loan) -> Lesson {
