@@ -2,6 +2,7 @@
 import json { Json }
 import time { Date }
 import ./names { Occasion }
+import ./scope { Scope }
 import ./school_time { Period, Slot, max_periods }
 
 pub data LostDays {
@@ -10,7 +11,7 @@ pub data LostDays {
   last_day: Date,
   first_period: Period = 1,
   last_period: Period = max_periods,
-  class_ids: List<Text> = [],  // This is empty if the whole school loses them.
+  class_ids: Scope = scope.whole_school,
 }
 
 // The principal sets every field, and every teacher may see them all.
@@ -21,7 +22,7 @@ pub fn LostDays.has_day(self, date: Date) -> Bool { @first_day <= date <= @last_
 pub fn LostDays.covers(self, class_id: Str, slot: Slot) -> Bool {
   @has_day(slot.date)
     and @first_period <= slot.period <= @last_period
-    and (@class_ids.is_empty() or @class_ids.has(class_id))
+    and scope.covers(@class_ids, class_id)
 }
 
 pub fn LostDays.is_all_day(self, periods_a_day: Int) -> Bool {
@@ -29,5 +30,5 @@ pub fn LostDays.is_all_day(self, periods_a_day: Int) -> Bool {
 }
 
 pub fn LostDays.closes_school(self, periods_a_day: Int) -> Bool {
-  @is_all_day(periods_a_day) and @class_ids.is_empty()
+  @is_all_day(periods_a_day) and scope.is_whole_school(@class_ids)
 }

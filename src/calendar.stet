@@ -4,21 +4,20 @@ import time
 import server/backend { Staff, Tx, User }
 import ../share/lost_days { LostDays }
 import ../share/school_time { today }
-import ./access
+import ../share/scope { Scope }
 import ./clashes
 import ./classes
 import ./meaning
 import ./state { State }
 
-pub data Entry { key id: Text, lost: LostDays, class_names: List<Text> }
+pub data Entry { key id: Text, lost: LostDays, class_names: Scope }
 
 // Gives the earliest first.
 export query list(_: User, db: State) -> List<Entry> {
   all_classes = classes.in_order(db)
   entries = db.lost_days.all().map(row => {
     lost = row.value()
-    named = all_classes.filter(class => lost.class_ids.has(class.id))
-    Entry { id: row.key(), lost, class_names: named.map(class => Text(class.name)) }
+    Entry { id: row.key(), lost, class_names: classes.names_in(lost.class_ids, all_classes) }
   })
 
   entries.sorted_by(entry => entry.lost.first_day)
@@ -44,7 +43,7 @@ pub fn lose_days(edit db: State, id: Str, lost: LostDays, now: Moment) {
     fail calls.invalid("Choose dates within a year of today.")
   }
 
-  for class_id in lost.class_ids { _ = access.class_name(db, class_id) }
+  classes.refuse_removed(db, lost.class_ids)
   db.lost_days.insert(id, lost)
 }
 
@@ -64,17 +63,4 @@ pub fn reopen_days(edit db: State, id: Str, now: Moment) {
   before = copy db
   db.lost_days.remove(id)
   clashes.refuse_after_removing_lost_days(before, db, lost, now)
-}
-
-// Without this, days that only this class had lost would be taken for the whole school's.
-pub fn forget_class(edit db: State, class_id: Str) {
-  for (id, lost) in db.lost_days.all().to_list() {
-    if not lost.class_ids.has(class_id) { continue }
-    class_ids = lost.class_ids.filter(other => other != class_id)
-    if class_ids.is_empty() {
-      db.lost_days.remove(id)
-    } else {
-      db.lost_days.put(id, LostDays { ..lost, class_ids })
-    }
-  }
 }

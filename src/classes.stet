@@ -1,11 +1,14 @@
 // The school's classes, such as 9A, which the principal adds and removes.
 import calls { Edit }
+import time { Date }
 import unicode
 import server/backend { Staff, Tx, User }
+import ../share/lost_days { LostDays }
 import ../share/names { ClassName, class_order }
+import ../share/scope { Scope }
 import ./access
-import ./calendar
-import ./make_up_days
+import ./meaning
+import ./rows { MakeUpDay }
 import ./state { State }
 
 pub data Class { key id: Text, name: ClassName }
@@ -46,8 +49,8 @@ export mutation remove(_: Staff, edit db: State, id: Text) {
     fail calls.invalid("Remove this class's subjects first.")
   }
 
-  calendar.forget_class(edit db, id)
-  make_up_days.forget_class(edit db, id)
+  take_off_lost_days(edit db, id)
+  take_off_make_up_days(edit db, id)
   db.classes.remove(id)
 }
 
@@ -60,4 +63,51 @@ fn unused_name(db: State, id: Str, typed: ClassName) -> ClassName {
   }
 
   name
+}
+
+// ## The classes that lost days or a make-up day are for
+
+// The same scope by name, in the order of `all_classes`.
+pub fn names_in(class_ids: Scope, all_classes: [Class]) -> Scope {
+  all_classes.filter(class => class_ids.has(class.id)).map(class => Text(class.name))
+}
+
+pub fn refuse_removed(db: State, class_ids: Scope) {
+  for id in class_ids { _ = access.class_name(db, id) }
+}
+
+fn take_off_lost_days(edit db: State, class_id: Str) {
+  for (id, lost) in db.lost_days.all().to_list() {
+    match scope.without(lost.class_ids, class_id) {
+      :unchanged => {}
+      :some_classes(class_ids) => db.lost_days.put(id, LostDays { ..lost, class_ids })
+      :nobody => db.lost_days.remove(id)
+    }
+  }
+}
+
+fn take_off_make_up_days(edit db: State, class_id: Str) {
+  claim only_forgets(old db, db, class_id)
+
+  for (date, day) in db.make_up_days.all().to_list() {
+    invariant only_forgets(old db, db, class_id)
+
+    match scope.without(day.class_ids, class_id) {
+      :unchanged => {}
+      :some_classes(class_ids) => db.make_up_days.put(date, MakeUpDay { ..day, class_ids })
+      :nobody => db.make_up_days.remove(date)
+    }
+  }
+}
+
+// Only the days that named this class differ, and every other class follows what it did.
+spec fn only_forgets(before: State, after: State, class_id: Str) -> Bool {
+  identical(after, State { ..before, make_up_days: after.make_up_days })
+    and every date: Date {
+      after.make_up_days.row(date) == before.make_up_days.row(date)
+        or (before.make_up_days.row(date) is some(day) and day.class_ids.has(class_id))
+    }
+    and every date: Date, id: Text {
+      id == class_id or meaning.weekday(after, id, date) == meaning.weekday(before, id, date)
+    }
 }

@@ -6,6 +6,7 @@ import ../share/lost_days { LostDays }
 import ../share/names { NoteText, SubjectName }
 import ../share/outlook { PeriodCount }
 import ../share/school_time { Slot }
+import ../share/scope { Scope }
 
 // `next` is the first period that hadn't begun when the bells were changed.
 pub data BellChange { made_on: Date, next: Slot }
@@ -44,14 +45,7 @@ pub LostDayIndexes is store.Indexes<Text, LostDays> {
 pub type FollowedDay = Int where 1 <= it <= 5  // Monday to Friday
 
 // A Saturday that runs on another weekday's timetable.
-pub data MakeUpDay {
-  follows: FollowedDay,
-  class_ids: List<Text> = [],  // This is empty if it's for the whole school.
-}
-
-pub fn MakeUpDay.covers(self, class_id: Str) -> Bool {
-  @class_ids.is_empty() or @class_ids.has(class_id)
-}
+pub data MakeUpDay { follows: FollowedDay, class_ids: Scope = scope.whole_school }
 
 // How many periods a subject's teacher said that it needed, on `counted_on`. `taught` has the
 // lessons that it had from then until `start`, and the rest are found from the timetable.

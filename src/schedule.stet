@@ -2,6 +2,7 @@
 // weekly timetable.
 import time { Date }
 import ../share/school_time { Period, Slot, max_periods }
+import ../share/scope
 import ./meaning
 import ./rows { Loan }
 import ./state { State }
@@ -20,7 +21,7 @@ pub fn weekday_for(db: State, class_id: Str, date: Date) -> Int {
 
   // Every projection asks this of every day, so it avoids a lookup, and the copy that `get` makes.
   if date.weekday() != 6 { return date.weekday() }
-  found = db.make_up_days.read(date, day => (day.covers(class_id), day.follows))
+  found = db.make_up_days.read(date, day => (scope.covers(day.class_ids, class_id), day.follows))
   if found is some((true, followed)) { followed } else { 6 }
 }
 

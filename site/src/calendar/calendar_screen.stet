@@ -4,6 +4,7 @@ import time { Date }
 import widgets/dialog
 import ../../../share/lost_days { LostDays }
 import ../../../share/school_time { days_after }
+import ../../../share/scope
 import ../../../share/wording { date_text, weekday_name }
 import ../../../src/account
 import ../../../src/calendar { Entry }
@@ -100,7 +101,7 @@ view DaysLeft(current: Term, exam: Date, entries: List<Entry>, make_ups: List<ma
 
 // A make-up day for only some classes is still a Saturday for the school.
 fn school_weekday(date: Date, make_ups: [make_up_days.Entry]) -> Int {
-  make_ups.first_where(entry => entry.date == date and entry.class_names.is_empty())?.follows
+  make_ups.first_where(it => it.date == date and scope.is_whole_school(it.class_names))?.follows
     else date.weekday()
 }
 
@@ -176,6 +177,6 @@ fn extent(entry: Entry, periods_a_day: Int) -> Text {
     text.add(" · periods {first_period} to {last_period}")
   }
 
-  if not entry.class_names.is_empty() { text.add(" · {entry.class_names.join(", ")}") }
+  if not scope.is_whole_school(entry.class_names) { text.add(" · {scope.text(entry.class_names)}") }
   text
 }

@@ -2,6 +2,7 @@
 import calls
 import text_search
 import widgets/combobox { Option }
+import ../../../share/scope { Scope }
 import ../../../src/classes
 
 // All that the field shows. Its parts are private, so a form can't overlook what's only typed.
@@ -9,7 +10,7 @@ pub type ClassChoice { picked: List<Option> = [], typed: Text = "" }
 
 pub fn ClassChoice.new() -> ClassChoice { ClassChoice {} }
 
-pub fn ClassChoice.class_ids(self) -> List<Text> {
+pub fn ClassChoice.class_ids(self) -> Scope {
   if not @typed.is_blank() {
     fail calls.invalid("Pick the class from the list, or clear the text in “Only these classes”.")
   }

@@ -3,6 +3,7 @@ import calls
 import icons { Icon }
 import time { Date }
 import widgets/dialog
+import ../../../share/scope
 import ../../../share/wording { date_text, timetable_of }
 import ../../../src/make_up_days { Entry }
 import ../cancelling { confirm_proposal }
@@ -37,7 +38,7 @@ view MakeUpRow(entry: Entry, may_remove: Bool) {
   <li>
     <div>
       {timetable_of(entry.follows)}
-      <small>"{date_text(entry.date)} · {whose(entry)}"</small>
+      <small>"{date_text(entry.date)} · {scope.text(entry.class_names)}"</small>
     </div>
     if may_remove {
       <button
@@ -57,6 +58,3 @@ view MakeUpRow(entry: Entry, may_remove: Bool) {
   </li>
 }
 
-pub fn whose(entry: Entry) -> Text {
-  if entry.class_names.is_empty() { "Whole school" } else { entry.class_names.join(", ") }
-}

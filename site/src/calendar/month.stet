@@ -1,10 +1,10 @@
 // One month of the calendar.
 import time { Date, YearMonth }
+import ../../../share/scope
 import ../../../share/wording { date_text, short_weekday, timetable_of }
 import ../../../src/calendar { Entry }
 import ../../../src/make_up_days
 import ../../../src/term { Term }
-import ./make_up_list { whose }
 
 pub view Month(
   month: YearMonth,
@@ -39,10 +39,11 @@ pub view Month(
           }
           if current.exam == date { <small>"Exams"</small> }
           if make_ups.first_where(it => it.date == date) is some(entry) {
-            <small class="follows" title="{timetable_of(entry.follows)} · {whose(entry)}">
+            whose = scope.text(entry.class_names)
+            <small class="follows" title="{timetable_of(entry.follows)} · {whose}">
               "As {short_weekday(entry.follows)}"
             </small>
-            if not entry.class_names.is_empty() { <small class="only">{whose(entry)}</small> }
+            if not scope.is_whole_school(entry.class_names) { <small class="only">{whose}</small> }
           }
           for entry in on_day {
             <small title={entry.lost.occasion}>{entry.lost.occasion}</small>
