@@ -2,24 +2,25 @@ import calls { Edit }
 import server/access_test { Customer }
 import server/scenarios { TestClient, anonymous }
 import server/two_worlds
-import ./account { principal }
 import ../share/names { NoteText }
 import ../share/school_time { Slot, march, slot }
 import ./asking { Pick, Wish }
 import ./borrowing
-import ./bundles { bundle_of, ids_on, lend }
-import ./calendar { holiday }
-import ./catch_up { maths_plan, school_behind }
+import ./bundles
+import ./catch_up
 import ./classes
 import ./dry_runs
 import ./loan_lists
-import ./school { add_subject, set_count }
-import ./weekly { Cell }
-import ./loans { school_in_need }
+import ./loans
 import ./main { play }
-import ./make_up_days { like_tuesday }
-import ./people { id_of, invited }
+import ./make_up_days
+import ./people
 import ./term
+import ./testing/days { holiday, like_tuesday }
+import ./testing/school { school_behind, school_in_need }
+import ./testing/steps { add_subject, bundle_of, ids_on, lend, set_count }
+import ./testing/users { id_of, invited, principal }
+import ./weekly { Cell }
 
 // This finds each export by itself, and fails if a teacher can use one that isn't listed below, or
 // if someone who has signed out or left can use any. Teachers all work on one timetable, so what
@@ -94,7 +95,7 @@ test "a lender can't tell what else was in the plan that their bundle came from"
   set_time_limit(5m)
   two_worlds.run(play, worlds => {
     school = school_behind()
-    picks = maths_plan(school).picks
+    picks = school.maths_plan().picks
     only_history = picks.filter(pick => pick.lender_id == school.history)
     _ = worlds.secretly_either(
       owner: school.meera,
@@ -133,7 +134,7 @@ test "only its two teachers can tell that a bundle was sent, or declined" with s
   two_worlds.run(play, worlds => {
     school = school_behind()
     set_count(school.anjali, school.science, 6)
-    picks = maths_plan(school).picks
+    picks = school.maths_plan().picks
     outsiders = [school.head, school.anjali, anonymous()]
     _ = worlds.secretly(owner: school.meera, outsiders: outsiders, () => {
       reply = school.meera.post_call(Server.bundles.send(school.maths, picks, "I was ill"))

@@ -4,13 +4,11 @@ import test_tabs { BrowserTab, css }
 import server/scenarios { TestClient, checkpoint, wait }
 import ../share/school_time { slot }
 import ./account
-import ./catch_up { school_all_counted }
 import ./loan_lists
-import ./loans { anjali_asks, school_in_need }
+import ./loans
 import ./main { play }
-import ./news { mail_to, news_for }
-import ./school { School, set_count }
-import ./weeks { cell_text }
+import ./testing/school { School, school_all_counted, school_in_need }
+import ./testing/steps { cell_text, mail_to, news_for, set_count }
 
 test "a teacher sees what they can borrow and what it would do, and asks"
     with scenarios, test_tabs {
@@ -52,7 +50,7 @@ test "a request from an old screen is refused in words" with scenarios, test_tab
 test "a loan shows in the class's week, and in both teachers'" with scenarios, test_tabs {
   play(() => {
     school = school_in_need()
-    school.ravi.send(Server.loans.accept(anjali_asks(school, 5)))
+    school.ravi.send(Server.loans.accept(school.anjali_asks(5)))
     expect cell_text(school.head.open_tab("/timetable"), 5, 3)
       == "Science / Anjali Das, from History"
     expect cell_text(school.anjali.open_tab("/"), 5, 3) == "9A / Science, from Ravi Nair"

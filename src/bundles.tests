@@ -2,23 +2,17 @@ import calls { Edit, ExportCall }
 import server/scenarios { TestClient }
 import ../share/lost_days { LostDays }
 import ../share/school_time { Slot, march, slot }
-import ./calendar { holiday }
-import ./catch_up { ask_around_the_plan, maths_plan, planned, school_all_counted, school_behind }
-import ./loan_lists { LoanCard, Stage }
-import ./loans { anjali_asks, meera_asks, refusals }
-import ./main { play }
-import ./people { id_of }
-import ./school { School, set_count, skip_days }
-import ./subjects { Details }
+import ./calendar
 import ./dry_runs
-
-pub fn send_plan(school: School, note: NoteText? = none) {
-  send_picks(school, maths_plan(school).picks, note: note)
-}
-
-fn send_picks(school: School, picks: List<Pick>, note: NoteText? = none) {
-  school.meera.send(Server.bundles.send(school.maths, picks, note))
-}
+import ./loan_lists { LoanCard, Stage }
+import ./loans
+import ./main { play }
+import ./people
+import ./subjects { Details }
+import ./testing/days { holiday }
+import ./testing/school { school_all_counted, school_behind }
+import ./testing/steps { bundle_of, ids_on, lend, lending_of, refusals, set_count, skip_days }
+import ./testing/users { id_of }
 
 // The days of a teacher's periods that are at this stage.
 fn days_at(teacher: TestClient, stage: Stage) -> List<Int> {
@@ -32,34 +26,14 @@ fn slots_on(card: LoanCard) -> List<Slot> {
 
 fn waiting_days(teacher: TestClient) -> List<Int> { days_at(teacher, :waiting) }
 
-// The id of the one bundle that's waiting for a lender.
-pub fn bundle_of(lender: TestClient) -> Text {
-  cards = lender.send(Server.loan_lists.to_answer())
-  cards.first_where(card => not card.bundled.is_empty())?.id else panic("there's no bundle")
-}
-
-pub fn ids_on(lender: TestClient, days: [Int]) -> List<Text> {
-  periods = lender.send(Server.loan_lists.to_answer()).flat_map(card => copy card.bundled)
-  periods.filter(period => days.has(period.slot.date.day)).map(period => copy period.id)
-}
-
-// The call that lends those days of it, and declines the rest.
-fn lending_of(lender: TestClient, days: [Int], note: NoteText? = none) -> ExportCall<()> {
-  Server.bundles.answer(bundle_of(lender), ids_on(lender, days), note)
-}
-
-pub fn lend(lender: TestClient, days: [Int], note: NoteText? = none) {
-  lender.send(lending_of(lender, days, note: note))
-}
-
 test "each lender is asked for their own periods, and nothing is held" with scenarios {
   play(() => {
     school = school_behind()
-    send_plan(school, note: "I was ill")
+    school.send_plan(note: "I was ill")
     expect waiting_days(school.ravi) == [4, 5, 11] and waiting_days(school.anjali) == [3, 10]
     expect waiting_days(school.head).is_empty()
     expect school.anjali.send(Server.loan_lists.mine()).all(it => it.borrower.note == "I was ill")
-    expect school.available() == (7, 12) and planned(school) == ([], [], 0)
+    expect school.available() == (7, 12) and school.planned() == ([], [], 0)
   })
 }
 
@@ -78,11 +52,11 @@ test "a plan that's out of date isn't sent, and its teacher is told which and wh
 
   play(() => {
     school = school_behind()
-    (picks, head) = (maths_plan(school).picks, copy school.head)
+    (picks, head) = (school.maths_plan().picks, copy school.head)
     match upset {
       :lost => _ = head.send(Server.calendar.add(holiday(5)))
       :recounted => set_count(school.anjali, school.science, 3)
-      :asked_singly => _ = meera_asks(school, 5)
+      :asked_singly => _ = school.meera_asks(5)
       :disabled => head.send(Server.people.set_disabled(id_of(head, "Anjali"), true))
       :handed_over => {
         was = Details { name: "Science", teacher_id: id_of(head, "Anjali") }
@@ -91,7 +65,7 @@ test "a plan that's out of date isn't sent, and its teacher is told which and wh
       }
     }
 
-    expect send_picks(school, picks) fails e and e.message == message and e.code == "plan_is_stale"
+    expect school.send_picks(picks) fails e and e.message == message and e.code == "plan_is_stale"
     expect waiting_days(school.meera) == if upset is :asked_singly { [5] } else { [] }
   })
 }
@@ -100,11 +74,11 @@ test "a lender who has none to spare is said to need one period, but to be short
     with scenarios {
   play(() => {
     school = school_all_counted()
-    picks = maths_plan(school).picks
+    picks = school.maths_plan().picks
     set_count(school.ravi, school.history, 12)
-    expect meera_asks(school, 5) fails e
+    expect school.meera_asks(5) fails e
       and e.message == "Ravi Nair needs that period to finish History before the exam."
-    expect send_picks(school, picks) fails e
+    expect school.send_picks(picks) fails e
       and e.message
         == "Thu 4 Mar, period 2; Fri 5 Mar, period 3; Thu 11 Mar, period 2: "
           + "Ravi Nair can spare no period of History, and not 3."
@@ -115,12 +89,12 @@ test "a disabled lender is named before a lost day for one period, but after it 
     with scenarios {
   play(() => {
     school = school_all_counted()
-    picks = maths_plan(school).picks
+    picks = school.maths_plan().picks
     school.head.send(Server.calendar.add(LostDays { ..holiday(5), occasion: "Rain" }))
     school.head.send(Server.people.set_disabled(id_of(school.head, "Ravi"), true))
     disabled = "Ravi Nair's account is disabled, so they can't lend a period."
-    expect meera_asks(school, 5) fails e and e.message == disabled
-    expect send_picks(school, picks) fails e
+    expect school.meera_asks(5) fails e and e.message == disabled
+    expect school.send_picks(picks) fails e
       and e.message
         == "Fri 5 Mar, period 3: That period is lost to Rain. "
           + "Thu 4 Mar, period 2; Thu 11 Mar, period 2: {disabled}"
@@ -130,7 +104,7 @@ test "a disabled lender is named before a lost day for one period, but after it 
 test "a plan that makes no sense is refused, with the reason" with scenarios {
   play(() => {
     school = school_behind()
-    [science, history, ..] = maths_plan(school).picks else panic("the plan is too short")
+    [science, history, ..] = school.maths_plan().picks else panic("the plan is too short")
     own = Pick {
       slot: slot(8, 1),
       lender_id: school.maths,
@@ -152,7 +126,7 @@ test "a plan that makes no sense is refused, with the reason" with scenarios {
     ]
 
     for (picks, message) in mistakes {
-      expect send_picks(school, picks) fails e and e.message == message
+      expect school.send_picks(picks) fails e and e.message == message
     }
 
     expect school.anjali.send(Server.bundles.send(school.maths, [history], none)) fails e
@@ -168,7 +142,7 @@ test "a plan is accepted in full in either order, and the last period goes back 
   is_ravi_first = each(true, false)
   play(() => {
     school = school_behind()
-    send_plan(school)
+    school.send_plan()
     if is_ravi_first { lend(school.ravi, [4, 5, 11]) }
     lend(school.anjali, [3, 10])
     if not is_ravi_first { lend(school.ravi, [4, 5, 11]) }
@@ -188,7 +162,7 @@ test "a lender accepts just as many as they can spare, and a plan skips what the
     with scenarios {
   play(() => {
     school = school_behind()
-    send_plan(school)
+    school.send_plan()
     set_count(school.ravi, school.history, 10)
     expect lend(school.ravi, [4, 5, 11]) fails e
       and e.message.ends_with("You can spare only 2 periods of History, and not 3.")
@@ -199,19 +173,19 @@ test "a lender accepts just as many as they can spare, and a plan skips what the
     expect school.ravi.send(Server.loan_lists.mine()).map(it => it.lender.note)
       == [none, some("Map test"), none]
     expect school.outlook(school.maths).spare() == -3 and waiting_days(school.meera) == [3, 10]
-    expect planned(school) == ([], [], 1)
+    expect school.planned() == ([], [], 1)
 
     set_count(school.ravi, school.history, 8)
-    expect planned(school) == ([12], [], 0)
-    _ = meera_asks(school, 5)
+    expect school.planned() == ([12], [], 0)
+    _ = school.meera_asks(5)
   })
 }
 
 test "a period that's lent to someone else drops out of its bundle" with scenarios {
   play(() => {
     school = school_behind()
-    rival = ask_around_the_plan(school)
-    send_plan(school)
+    rival = school.ask_around_the_plan()
+    school.send_plan()
     stale = lending_of(school.ravi, [5, 11, 12])
     school.ravi.send(Server.loans.accept(rival))
     expect school.ravi.send(stale) fails e
@@ -224,7 +198,7 @@ test "a period that's lent to someone else drops out of its bundle" with scenari
 test "a period that has begun drops out of its bundle" with scenarios {
   play(() => {
     school = school_behind()
-    send_plan(school)
+    school.send_plan()
     stale = lending_of(school.ravi, [4, 5, 11])
     skip_days(3)
     expect school.ravi.send(stale) fails e
@@ -233,14 +207,14 @@ test "a period that has begun drops out of its bundle" with scenarios {
 
     lend(school.ravi, [5, 11])
     expect days_at(school.meera, :unanswered) == [3, 4] and waiting_days(school.meera) == [10]
-    expect school.outlook(school.maths).spare() == -3 and planned(school) == ([12], [17], 0)
+    expect school.outlook(school.maths).spare() == -3 and school.planned() == ([12], [17], 0)
   })
 }
 
 test "a borrower withdraws one period or the whole bundle, until it's answered" with scenarios {
   play(() => {
     school = school_behind()
-    send_plan(school)
+    school.send_plan()
     (history, science) = (bundle_of(school.ravi), bundle_of(school.anjali))
     school.meera.send(Server.loans.withdraw(ids_on(school.ravi, [5])[0]))
     school.meera.send(Server.bundles.withdraw(science))
@@ -258,7 +232,7 @@ test "a borrower withdraws one period or the whole bundle, until it's answered" 
 test "a bundle from a disabled teacher can only be declined" with scenarios {
   play(() => {
     school = school_behind()
-    send_plan(school)
+    school.send_plan()
     school.head.send(Server.people.set_disabled(id_of(school.head, "Meera"), true))
     expect lend(school.ravi, [4]) fails e and e.message.contains("Meera Iyer's account is disabled")
     lend(school.ravi, [])
@@ -269,7 +243,7 @@ test "a bundle from a disabled teacher can only be declined" with scenarios {
 test "only its lender answers a bundle, and only as a whole" with scenarios {
   play(() => {
     school = school_behind()
-    send_plan(school)
+    school.send_plan()
     (bundle_id, id) = (bundle_of(school.ravi), copy ids_on(school.ravi, [4])[0])
     answers = [lending_of(school.ravi, [4]), lending_of(school.ravi, [])]
     withdrawal = Server.bundles.withdraw(bundle_id)
@@ -287,7 +261,7 @@ test "only its lender answers a bundle, and only as a whole" with scenarios {
       Server.loans.accept(id),
       Server.loans.decline(id, none),
       Server.bundles.answer(bundle_id, [id, id], none),
-      Server.bundles.answer(bundle_id, [id, meera_asks(school, 26)], none),
+      Server.bundles.answer(bundle_id, [id, school.meera_asks(26)], none),
     ] {
       expect school.ravi.send(call) fails e and e.kind is :invalid
     }
@@ -301,7 +275,7 @@ test "only its lender answers a bundle, and only as a whole" with scenarios {
 test "a plan that's sent twice at once is saved once" with scenarios {
   play(() => {
     school = school_behind()
-    sending = (school.meera, Server.bundles.send(school.maths, maths_plan(school).picks, none))
+    sending = (school.meera, Server.bundles.send(school.maths, school.maths_plan().picks, none))
     simulate(only: [], () => {
       expect refusals([sending, sending]) == 1 and waiting_days(school.meera) == [3, 4, 5, 10, 11]
     })
@@ -311,7 +285,7 @@ test "a plan that's sent twice at once is saved once" with scenarios {
 test "a plan that's sent as a day is lost is saved whole or not at all" with scenarios {
   play(() => {
     school = school_behind()
-    sending = (school.meera, Server.bundles.send(school.maths, maths_plan(school).picks, none))
+    sending = (school.meera, Server.bundles.send(school.maths, school.maths_plan().picks, none))
     closing = (school.head, Server.calendar.add(holiday(5)))
     simulate(only: [], () => {
       was_refused = refusals([sending, closing]) == 1
@@ -323,7 +297,7 @@ test "a plan that's sent as a day is lost is saved whole or not at all" with sce
 test "of two answers and a withdrawal at once, just one is saved, and whole" with scenarios {
   play(() => {
     school = school_behind()
-    send_plan(school)
+    school.send_plan()
     racing = [
       (school.ravi, lending_of(school.ravi, [4, 5])),
       (school.ravi, lending_of(school.ravi, [11])),
@@ -344,9 +318,9 @@ test "of two answers and a withdrawal at once, just one is saved, and whole" wit
 test "a bundle and a request that a lender can't both spare aren't both accepted" with scenarios {
   play(() => {
     school = school_behind()
-    send_plan(school)
+    school.send_plan()
     whole = (school.ravi, lending_of(school.ravi, [4, 5, 11]))
-    single = (school.ravi, Server.loans.accept(anjali_asks(school, 26)))
+    single = (school.ravi, Server.loans.accept(school.anjali_asks(26)))
     set_count(school.ravi, school.history, 9)
     simulate(only: [], () => {
       expect refusals([whole, single]) == 1

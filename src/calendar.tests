@@ -2,18 +2,14 @@ import calls { Seen }
 import test_tabs { css }
 import server/scenarios { wait }
 import ../share/school_time { march, slot }
-import ./account { principal }
-import ./catch_up { school_all_counted }
-import ./loans { school_in_need }
+import ./loans
 import ./main { play }
-import ./people { invited }
-import ./school { School, assign, set_count, skip_days, small_school }
 import ./subjects
+import ./testing/days { holiday }
+import ./testing/school { School, school_all_counted, school_in_need, small_school }
+import ./testing/steps { assign, set_count, skip_days }
+import ./testing/users { invited, principal }
 import ./weekly { Cell }
-
-pub fn holiday(day: Int) -> LostDays {
-  LostDays { occasion: "Holiday", first_day: march(day), last_day: march(day) }
-}
 
 test "the calendar lists lost days, and counts the weekdays that are left"
     with scenarios, test_tabs {

@@ -1,13 +1,14 @@
 import tasks
 import ../share/loan_status { Status }
 import ../share/lost_days { LostDays }
-import ../share/school_time { Slot, days_after, march, moment, slot, slots_of_days }
-import ./calendar { holiday }
+import ../share/school_time {
+  Slot, days_after, march, moment, monday_afternoon, slot, slots_of_days,
+}
 import ./lending { all_loans_stand }
-import ./projection
 import ./rows
 import ./schedule
-import ./school { counted, loan, monday_afternoon, put_count, put_loan, ravi_needs, small_state }
+import ./testing/days { holiday }
+import ./testing/saved_rows { loan, put_count, put_loan, ravi_needs, small_state }
 
 // The status of each loan once the impossible ones are cancelled, in the order they were accepted.
 fn settled(before: State) -> List<Status> {

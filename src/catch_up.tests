@@ -3,45 +3,18 @@ import test_tabs { BrowserTab, css }
 import server/scenarios
 import ../share/names { NoteText }
 import ../share/school_time { march, slot }
-import ./bundles { lend, send_plan }
-import ./calendar { holiday }
-import ./loans { anjali_asks, meera_asks }
-import ./main { play }
-import ./people { id_of }
-import ./school { School, assign, set_count, skip_days, small_school }
-import ./subjects { Details }
-import ./weekly { Cell }
+import ./calendar
 import ./loan_lists
+import ./loans
+import ./main { play }
+import ./people
+import ./subjects { Details }
 import ./term
-
-// 9A Maths is 5 short. History can spare 4, and Science 2.
-pub fn school_behind() -> School {
-  school = small_school()
-  set_count(school.meera, school.maths, 12)
-  set_count(school.ravi, school.history, 8)
-  set_count(school.anjali, school.science, 2)
-  school
-}
-
-// The same, with 9B's counts too. Its Maths has none to spare, and its Science 2.
-pub fn school_all_counted() -> School {
-  school = school_behind()
-  set_count(school.meera, school.maths_b, 4)
-  set_count(school.anjali, school.science_b, 6)
-  school
-}
-
-pub fn maths_plan(school: School) -> Plan { school.meera.send(Server.catch_up.plan(school.maths)) }
-
-// The days in the plan for 9A Maths, History's and then Science's, and how many are uncovered.
-pub fn planned(school: School) -> (List<Int>, List<Int>, Int) {
-  found = maths_plan(school)
-  (days_from(found, school.history), days_from(found, school.science), found.uncovered)
-}
-
-fn days_from(found: Plan, lender_id: Str) -> List<Int> {
-  found.picks.filter(pick => pick.lender_id == lender_id).map(pick => Int(pick.slot.date.day))
-}
+import ./testing/days { holiday }
+import ./testing/school { School, school_behind, small_school }
+import ./testing/steps { assign, lend, set_count, skip_days }
+import ./testing/users { id_of }
+import ./weekly { Cell }
 
 fn meera_asks_science(school: School, day: Int) {
   wish = school.wish(school.maths, school.science, slot(day, 1))
@@ -51,52 +24,41 @@ fn meera_asks_science(school: School, day: Int) {
 test "a plan takes from whoever has the most left, and saves nothing" with scenarios {
   play(() => {
     school = school_behind()
-    expect maths_plan(school).picks.map(pick => pick.slot)
+    expect school.maths_plan().picks.map(pick => pick.slot)
       == [slot(3, 1), slot(4, 2), slot(5, 3), slot(10, 1), slot(11, 2)]
-    expect planned(school) == ([4, 5, 11], [3, 10], 0)
+    expect school.planned() == ([4, 5, 11], [3, 10], 0)
     expect school.meera.send(Server.loan_lists.mine()).is_empty()
     expect school.ravi.send(Server.catch_up.plan(school.maths)) fails e and e.kind is :forbidden
   })
-}
-
-// Anjali has asked for History's Fri 5, and Meera for 9B's second period on Thu 4. Returns the id
-// of Anjali's request.
-pub fn ask_around_the_plan(school: School) -> Text {
-  rival = anjali_asks(school, 5)
-  expect planned(school) == ([4, 5, 11], [3, 10], 0)
-  set_count(school.anjali, school.science_b, 6)
-  wish = school.wish(school.maths_b, school.science_b, slot(4, 2))
-  _ = school.meera.send(Server.loans.ask(wish, none))
-  rival
 }
 
 test "a plan ignores others' requests, and skips a time that its teacher has asked for"
     with scenarios {
   play(() => {
     school = school_behind()
-    _ = ask_around_the_plan(school)
-    expect planned(school) == ([5, 11, 12], [3, 10], 0)
+    _ = school.ask_around_the_plan()
+    expect school.planned() == ([5, 11, 12], [3, 10], 0)
   })
 }
 
 test "waiting requests make a plan smaller, unless their lender is disabled" with scenarios {
   play(() => {
     school = school_behind()
-    _ = meera_asks(school, 26)
+    _ = school.meera_asks(26)
     meera_asks_science(school, 24)
-    expect planned(school) == ([4, 5], [3], 0)
+    expect school.planned() == ([4, 5], [3], 0)
     school.head.send(Server.people.set_disabled(id_of(school.head, "Anjali"), true))
-    expect planned(school) == ([4, 5, 11], [], 1)
+    expect school.planned() == ([4, 5, 11], [], 1)
   })
 }
 
 test "waiting requests count only up to what their lender can spare" with scenarios {
   play(() => {
     school = school_behind()
-    for day in [5, 12, 19, 26] { _ = meera_asks(school, day) }
-    expect planned(school) == ([], [3], 0)
+    for day in [5, 12, 19, 26] { _ = school.meera_asks(day) }
+    expect school.planned() == ([], [3], 0)
     set_count(school.ravi, school.history, 11)
-    expect planned(school) == ([], [3, 10], 2)
+    expect school.planned() == ([], [3, 10], 2)
   })
 }
 
@@ -106,15 +68,15 @@ test "a plan puts two periods on one day only when it has to" with scenarios {
     cell = Cell { class_id: school.class_a, weekday: 4, period: 4, subject_id: none }
     assign(school.head, cell, school.science)
     set_count(school.anjali, school.science, 4)
-    expect maths_plan(school).picks.map(pick => pick.slot)
+    expect school.maths_plan().picks.map(pick => pick.slot)
       == [slot(3, 1), slot(4, 2), slot(5, 3), slot(10, 1), slot(11, 2)]
 
     _ = school.head.send(Server.term.set_exam(Edit.of(march(29), march(8))))
     set_count(school.meera, school.maths, 6)
     set_count(school.ravi, school.history, 0)
     set_count(school.anjali, school.science, 0)
-    expect planned(school) == ([4, 5], [3, 4], 1)
-    expect maths_plan(school).picks[2].slot == slot(4, 4)
+    expect school.planned() == ([4, 5], [3, 4], 1)
+    expect school.maths_plan().picks[2].slot == slot(4, 4)
   })
 }
 
@@ -123,12 +85,12 @@ test "a plan leaves out today's periods, which can still be asked for" with scen
     school = school_behind()
     scenarios.move_clock(40h)  // to 6:30 am on Wed 3
     scenarios.wait(3s)
-    expect planned(school) == ([4, 5, 11, 12], [10], 0)
+    expect school.planned() == ([4, 5, 11, 12], [10], 0)
     meera_asks_science(school, 3)
   })
 }
 
-fn reasons(school: School) -> List<Text> { maths_plan(school).why_empty }
+fn reasons(school: School) -> List<Text> { school.maths_plan().why_empty }
 
 test "an empty plan says why" with scenarios {
   play(() => {
@@ -146,7 +108,7 @@ test "an empty plan says why" with scenarios {
 
     set_count(school.ravi, school.history, 11)
     expect reasons(school) == []
-    _ = meera_asks(school, 5)
+    _ = school.meera_asks(5)
     expect reasons(school) == ["The requests that are waiting would cover what you're short."]
 
     set_count(school.meera, school.maths, 9)
@@ -309,7 +271,7 @@ test "a plan, its bundles and their notices fit a phone, with the longest names"
     for tab in [meera, ravi] { tab.resize(360, 740) }
     expect listed(meera).size == 5 and not meera.overflows_horizontally(css("html, main, section"))
 
-    send_plan(school, note: NoteText("W".repeat(300)))
+    school.send_plan(note: NoteText("W".repeat(300)))
     for tab in [meera, ravi] {
       tab.visit("/loans")
       expect tab.count(css(".bundle")) > 0

@@ -1,11 +1,12 @@
 import server/saved_state
 import ../share/lost_days { LostDays }
-import ../share/school_time { march, moment, slot }
-import ./calendar { holiday }
+import ../share/school_time { march, moment, monday_afternoon, slot }
+import ./calendar
 import ./roles { Role }
 import ./rows { MakeUpDay, Subject }
-import ./school { monday_afternoon, put_loan, small_state }
 import ./subjects
+import ./testing/days { holiday }
+import ./testing/saved_rows { put_loan, small_state }
 import ./weekly { Cell }
 
 // Sat 13 follows Tuesday for 9A, which has Meera in period 1 and Ravi in period 2.

@@ -1,13 +1,12 @@
 // "Only these classes", in the forms for lost days and for a make-up day.
 import test_tabs { BrowserTab, css }
 import server/scenarios { TestClient }
-import ./account { principal }
 import ./calendar
-import ./catch_up { school_all_counted }
 import ./classes
 import ./main { play }
 import ./make_up_days
-import ./school { School }
+import ./testing/school { School, school_all_counted }
+import ./testing/users { principal }
 
 const field = "Only these classes"
 const pick_or_clear = "Pick the class from the list, or clear the text in “Only these classes”."

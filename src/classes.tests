@@ -2,13 +2,13 @@ import calls { Seen }
 import test_tabs { css }
 import server/scenarios
 import ../share/lost_days { LostDays }
-import ./account { principal }
-import ./calendar { holiday }
-import ./catch_up { school_all_counted }
+import ./calendar
 import ./main { play }
-import ./make_up_days { like_tuesday, make_up }
-import ./school { small_school }
+import ./make_up_days
 import ./subjects
+import ./testing/days { holiday, like_tuesday }
+import ./testing/school { school_all_counted, small_school }
+import ./testing/users { principal }
 
 test "the principal adds classes, which are listed by standard" with scenarios, test_tabs {
   play(() => {
@@ -47,7 +47,7 @@ test "a removed class is taken off its lost days and make-up days, which go with
     (head, class_b) = (copy school.head, copy school.class_b)
     tenth = head.send(Server.classes.add("10A"))
     head.send(Server.calendar.add(LostDays { ..holiday(9), class_ids: [class_b, tenth] }))
-    make_up(school, like_tuesday(13, [class_b, tenth]))
+    school.make_up(like_tuesday(13, [class_b, tenth]))
 
     head.send(Server.classes.remove(tenth))
     expect head.send(Server.calendar.list()).map(it => copy it.class_names) == [["9B"]]

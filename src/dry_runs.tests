@@ -1,16 +1,18 @@
 import test_tabs { BrowserTab, css }
 import server/scenarios
 import ../share/school_time { slot }
-import ./calendar { holiday }
+import ./calendar
 import ./loan_lists
-import ./loans { meera_asks, school_in_need }
+import ./loans
 import ./main { play }
-import ./school { School, set_count }
+import ./testing/days { holiday }
+import ./testing/school { School, school_in_need }
+import ./testing/steps { set_count }
 
 // Ravi has lent Meera both of his spare periods, and she has asked for a third.
 fn school_with_loans() -> School {
   school = school_in_need()
-  ids = [5, 12, 19].map(day => meera_asks(school, day))
+  ids = [5, 12, 19].map(day => school.meera_asks(day))
   for id in ids[..2] { school.ravi.send(Server.loans.accept(id)) }
   school
 }
@@ -90,7 +92,7 @@ test "the principal is warned before calling off a trip that freed a borrower"
 fn school_with_chain() -> School {
   school = school_in_need()
   set_count(school.meera, school.maths, 7)
-  school.ravi.send(Server.loans.accept(meera_asks(school, 5)))
+  school.ravi.send(Server.loans.accept(school.meera_asks(5)))
   wish = school.wish(school.science, school.maths, slot(8, 1))
   school.meera.send(Server.loans.accept(school.anjali.send(Server.loans.ask(wish, none))))
   school

@@ -20,9 +20,7 @@ pub fn conflict(db: State, loan: Loan, now: Moment) -> Obstacle? {
     return :already_lent
   }
 
-  if schedule.has_other_class(db, borrower.teacher_id, class_id, slot) {
-    return :borrower_busy
-  }
+  if schedule.has_other_class(db, borrower.teacher_id, class_id, slot) { return :borrower_busy }
 
   none
 }
@@ -194,4 +192,3 @@ fn disabled_party(accounts: Members, lender: Party, borrower: Party) -> Party? {
   if accounts.get(borrower.teacher_id)?.disabled == true { return borrower }
   none
 }
-

@@ -1,6 +1,6 @@
-import ../share/school_time { march, slot }
-import ./calendar { holiday }
-import ./school { loan, monday_afternoon, put_count, put_loan, ravi_needs }
+import ../share/school_time { march, monday_afternoon, slot }
+import ./testing/days { holiday }
+import ./testing/saved_rows { loan, put_count, put_loan, ravi_needs }
 
 fn obstacle_to(db: State, asked: Loan) -> Obstacle? { obstacle(db, asked, monday_afternoon) }
 

@@ -2,14 +2,13 @@ import test_tabs { css }
 import server/scenarios { checkpoint, wait }
 import ../share/lost_days { LostDays }
 import ../share/school_time { march, slot }
-import ./bundles { send_plan }
-import ./calendar { holiday }
-import ./catch_up { school_all_counted, school_behind }
-import ./loans { anjali_asks, meera_asks, school_in_need }
+import ./calendar
+import ./loans
 import ./main { play }
-import ./make_up_days { make_up }
-import ./news { mail_to, news_for }
-import ./school { School, set_count, skip_days }
+import ./make_up_days
+import ./testing/days { holiday }
+import ./testing/school { School, school_all_counted, school_behind, school_in_need }
+import ./testing/steps { mail_to, news_for, set_count, skip_days }
 
 const accept_meera = "Accept Meera Iyer for 9A on Fri 5 Mar, period 3"
 
@@ -17,7 +16,7 @@ test "a request reaches its lender's open screen, who accepts it" with scenarios
   play(() => {
     school = school_in_need()
     (ravi, meera) = (school.ravi.open_tab("/"), school.meera.open_tab("/loans?show=agreed"))
-    _ = meera_asks(school, 5, note: "Trigonometry ran long")
+    _ = school.meera_asks(5, note: "Trigonometry ran long")
     wait(2s)
     expect ravi.texts(css("nav .badge")) == ["1"] and meera.count(css("nav .badge")) == 0
     expect ravi.is_visible("Your 9A History period, for Meera Iyer's Maths")
@@ -39,8 +38,8 @@ test "a request reaches its lender's open screen, who accepts it" with scenarios
 test "Earlier says how each request ended, latest first" with scenarios, test_tabs {
   play(() => {
     school = school_in_need()
-    for day in [5, 19, 26] { _ = meera_asks(school, day) }
-    school.ravi.send(Server.loans.accept(meera_asks(school, 12)))
+    for day in [5, 19, 26] { _ = school.meera_asks(day) }
+    school.ravi.send(Server.loans.accept(school.meera_asks(12)))
     ravi = school.ravi.open_tab("/loans")
     ravi.click("Decline Meera Iyer for 9A on Fri 19 Mar, period 3")
     ravi.type("A note, if you like", "Map test that day")
@@ -59,7 +58,7 @@ test "Earlier says how each request ended, latest first" with scenarios, test_ta
 test "a lender who can no longer spare a period can't press Accept" with scenarios, test_tabs {
   play(() => {
     school = school_in_need()
-    _ = meera_asks(school, 5)
+    _ = school.meera_asks(5)
     set_count(school.ravi, school.history, 12)
     tab = school.ravi.open_tab("/loans")
     expect tab.is_disabled(accept_meera)
@@ -70,7 +69,7 @@ test "a lender who can no longer spare a period can't press Accept" with scenari
 test "an acceptance whose reply is lost is saved once, with no error" with scenarios, test_tabs {
   play(() => {
     school = school_in_need()
-    _ = meera_asks(school, 5)
+    _ = school.meera_asks(5)
     tab = school.ravi.open_tab("/loans")
     tab.set_network(:lost_reply(1), only: "/_calls/loans/accept")
     tab.click(accept_meera)
@@ -83,9 +82,9 @@ test "an acceptance whose reply is lost is saved once, with no error" with scena
 test "the rest of the school sees accepted loans, and nothing else" with scenarios, test_tabs {
   play(() => {
     school = school_in_need()
-    school.ravi.send(Server.loans.accept(meera_asks(school, 5, note: "A secret")))
-    school.ravi.send(Server.loans.decline(anjali_asks(school, 12), none))
-    _ = meera_asks(school, 19)
+    school.ravi.send(Server.loans.accept(school.meera_asks(5, note: "A secret")))
+    school.ravi.send(Server.loans.decline(school.anjali_asks(12), none))
+    _ = school.meera_asks(19)
     tab = school.head.open_tab("/loans?show=school")
     expect tab.texts(css("tbody td"))
       == ["Fri 5 Mar", "3", "9A", "Ravi Nair (History)", "Meera Iyer (Maths)"]
@@ -102,7 +101,7 @@ fn needs(school: School) -> (Int, Int) {
 test "a loan is Lost and unlisted for as long as its period is lost" with scenarios, test_tabs {
   play(() => {
     school = school_all_counted()
-    school.ravi.send(Server.loans.accept(meera_asks(school, 5)))
+    school.ravi.send(Server.loans.accept(school.meera_asks(5)))
     skip_days(7)
     teachers = [school.meera, school.ravi].map(it => it.open_tab("/loans?show=earlier"))
     (office, since) = (school.head.open_tab("/loans?show=school"), checkpoint())
@@ -135,7 +134,7 @@ test "a request that was never answered doesn't become Lost with its period"
     with scenarios, test_tabs {
   play(() => {
     school = school_all_counted()
-    _ = meera_asks(school, 5)
+    _ = school.meera_asks(5)
     skip_days(7)
     school.head.send(Server.calendar.add(holiday(5)))
     for teacher in [school.meera, school.ravi] {
@@ -157,11 +156,7 @@ test "a make-up day's loan is Lost with that Saturday, and not with the weekday 
     with scenarios {
   play(() => {
     school = school_all_counted()
-    make_up(school, make_up_days.Details {
-      date: march(6),
-      follows: 4,
-      class_ids: [school.class_a],
-    })
+    school.make_up(make_up_days.Details { date: march(6), follows: 4, class_ids: [school.class_a] })
 
     wish = school.wish(school.maths, school.history, slot(6, 2))
     school.ravi.send(Server.loans.accept(school.meera.send(Server.loans.ask(wish, none))))
@@ -180,7 +175,7 @@ test "a bundle is one card and one thing to answer, with only its lender's perio
     with scenarios, test_tabs {
   play(() => {
     school = school_behind()
-    send_plan(school, note: "I was ill")
+    school.send_plan(note: "I was ill")
     (ravi, meera) = (school.ravi.open_tab("/"), school.meera.open_tab("/loans"))
     expect ravi.texts(css("nav .badge")) == ["1"] and meera.is_visible("Waiting (2)")
     expect ravi.texts(css(".bundle h3")) == ["3 of your 9A History periods, for Meera Iyer's Maths"]
@@ -206,7 +201,7 @@ test "a lender sees what the ticked periods would do, and declines the rest with
     with scenarios, test_tabs {
   play(() => {
     school = school_behind()
-    send_plan(school)
+    school.send_plan()
     tab = school.ravi.open_tab("/loans")
     set_count(school.ravi, school.history, 10)
     wait(2s)
@@ -227,7 +222,7 @@ test "a lender sees what the ticked periods would do, and declines the rest with
 test "a lender's ticks stay as a period drops out" with scenarios, test_tabs {
   play(() => {
     school = school_behind()
-    send_plan(school)
+    school.send_plan()
     (ravi, meera) = (school.ravi.open_tab("/loans"), school.meera.open_tab("/loans"))
     ravi.click("Fri 5 Mar, period 3")
     meera.click("Withdraw 9A on Thu 4 Mar, period 2")
@@ -243,7 +238,7 @@ test "a period that begins drops off its lender's open screen, who accepts the r
     with scenarios, test_tabs {
   play(() => {
     school = school_behind()
-    send_plan(school)
+    school.send_plan()
     skip_days(2)
     scenarios.move_clock(18h + 39m)  // to just before the second bell on Thu 4
     wait(3s)
@@ -260,7 +255,7 @@ test "a period that begins drops off its lender's open screen, who accepts the r
 test "a whole bundle is declined with a note, or withdrawn" with scenarios, test_tabs {
   play(() => {
     school = school_behind()
-    send_plan(school)
+    school.send_plan()
     ravi = school.ravi.open_tab("/loans")
     ravi.click("Decline all of Meera Iyer's for 9A History")
     ravi.type("A note, if you like", "Not this month")

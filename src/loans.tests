@@ -2,35 +2,17 @@ import calls { ExportCall }
 import tasks
 import server/scenarios { TestClient, kill, start }
 import ../share/school_time { march, slot }
-import ./calendar { holiday }
+import ./calendar
 import ./dry_runs
 import ./main { play }
-import ./school { School, set_count, skip_days, small_school }
-
-// Meera needs 9 periods of 9A Maths and has 7. Ravi can spare two of his 12.
-pub fn school_in_need() -> School {
-  school = small_school()
-  set_count(school.meera, school.maths, 9)
-  set_count(school.ravi, school.history, 10)
-  school
-}
-
-// Each of these asks for Ravi's third period on a Friday, and returns the request's id.
-
-pub fn meera_asks(school: School, day: Int, note: NoteText? = none) -> Text {
-  wish = school.wish(school.maths, school.history, slot(day, 3))
-  school.meera.send(Server.loans.ask(wish, note))
-}
-
-pub fn anjali_asks(school: School, day: Int) -> Text {
-  wish = school.wish(school.science, school.history, slot(day, 3))
-  school.anjali.send(Server.loans.ask(wish, none))
-}
+import ./testing/days { holiday }
+import ./testing/school { school_in_need }
+import ./testing/steps { refusals, set_count, skip_days }
 
 test "a period changes hands when it's accepted, and again when it's given back" with scenarios {
   play(() => {
     school = school_in_need()
-    id = meera_asks(school, 5)
+    id = school.meera_asks(5)
     expect school.available() == (7, 12)
     school.ravi.send(Server.loans.accept(id))
     expect school.available() == (8, 11) and school.outlook(school.history).finish == :on(march(25))
@@ -42,11 +24,11 @@ test "a period changes hands when it's accepted, and again when it's given back"
 test "a lender can't accept more than they can spare, until they need fewer" with scenarios {
   play(() => {
     school = school_in_need()
-    ids = [5, 12, 19].map(day => meera_asks(school, day))
+    ids = [5, 12, 19].map(day => school.meera_asks(day))
     for id in ids[..2] { school.ravi.send(Server.loans.accept(id)) }
     expect school.ravi.send(Server.loans.accept(ids[2])) fails e
       and e.message == "You need that period to finish History before the exam."
-    expect meera_asks(school, 26) fails e
+    expect school.meera_asks(26) fails e
       and e.message == "Ravi Nair needs that period to finish History before the exam."
 
     set_count(school.ravi, school.history, 9)
@@ -58,7 +40,7 @@ test "a lender can't accept more than they can spare, until they need fewer" wit
 test "only the lender answers, and only the borrower withdraws or gives back" with scenarios {
   play(() => {
     school = school_in_need()
-    id = meera_asks(school, 5)
+    id = school.meera_asks(5)
     for outsider in [school.head, school.anjali] {
       for call in [
         Server.loans.accept(id),
@@ -83,8 +65,8 @@ test "only the lender answers, and only the borrower withdraws or gives back" wi
 test "a request that makes no sense is refused, with the reason" with scenarios {
   play(() => {
     school = school_in_need()
-    school.ravi.send(Server.loans.accept(anjali_asks(school, 12)))
-    _ = meera_asks(school, 5)
+    school.ravi.send(Server.loans.accept(school.anjali_asks(12)))
+    _ = school.meera_asks(5)
     wish = school.wish(school.maths, school.history, slot(5, 3))
     mistakes = [
       (wish, "You've already asked for that period."),
@@ -114,8 +96,7 @@ test "a request that makes no sense is refused, with the reason" with scenarios 
 test "someone whose screen is out of date is told what has happened" with scenarios {
   play(() => {
     school = school_in_need()
-    (first, rival, withdrawn) =
-      (meera_asks(school, 5), anjali_asks(school, 5), meera_asks(school, 12))
+    (first, rival, withdrawn) = (school.meera_asks(5), school.anjali_asks(5), school.meera_asks(12))
     school.ravi.send(Server.loans.accept(first))
     school.meera.send(Server.loans.withdraw(withdrawn))
     expect school.ravi.send(Server.loans.accept(rival)) fails e
@@ -130,13 +111,13 @@ test "someone whose screen is out of date is told what has happened" with scenar
 test "nothing can be done about a period that has begun" with scenarios {
   play(() => {
     school = school_in_need()
-    (lent, unanswered) = (meera_asks(school, 5), meera_asks(school, 12))
+    (lent, unanswered) = (school.meera_asks(5), school.meera_asks(12))
     school.ravi.send(Server.loans.accept(lent))
     skip_days(11)
     begun = "That period has already begun."
     expect school.ravi.send(Server.loans.accept(unanswered)) fails e and e.message == begun
     expect school.meera.send(Server.loans.give_back(lent)) fails e and e.message == begun
-    expect anjali_asks(school, 12) fails e and e.message == begun
+    expect school.anjali_asks(12) fails e and e.message == begun
 
     // Meera has had her three periods and the borrowed one, and Ravi five of his six.
     expect (school.outlook(school.maths).needed, school.outlook(school.history).needed) == (5, 5)
@@ -161,7 +142,7 @@ test "a new holiday takes back the loan that its lender now needs" with scenario
   play(() => {
     school = school_in_need()
     for day in [5, 12] {
-      school.ravi.send(Server.loans.accept(meera_asks(school, day)))
+      school.ravi.send(Server.loans.accept(school.meera_asks(day)))
     }
 
     _ = school.head.send(Server.calendar.add(holiday(4)))
@@ -172,7 +153,7 @@ test "a new holiday takes back the loan that its lender now needs" with scenario
 test "a loan is made once, even if it's sent again after the server is killed" with scenarios {
   play(() => {
     school = school_in_need()
-    (id, same_call) = (meera_asks(school, 5), school.ravi.with_header("idempotency-key", "k1"))
+    (id, same_call) = (school.meera_asks(5), school.ravi.with_header("idempotency-key", "k1"))
     same_call.send(Server.loans.accept(id))
     kill()
     start([])
@@ -183,19 +164,12 @@ test "a loan is made once, even if it's sent again after the server is killed" w
 
 // ## At the same time
 
-// Sends the calls together, and returns how many were refused.
-pub fn refusals(sends: [(TestClient, ExportCall<()>)]) -> Int {
-  replies = tasks.map_index(sends.size, i => sends[i].0.post_call(sends[i].1))
-  expect replies.all(reply => reply.status() < 500)
-  replies.count(reply => reply.status() != 200)
-}
-
 test "of four acceptances at once, only the two that the lender can spare are saved"
     with scenarios {
   play(() => {
     school = school_in_need()
     accepting =
-      [5, 12, 19, 26].map(day => (school.ravi, Server.loans.accept(meera_asks(school, day))))
+      [5, 12, 19, 26].map(day => (school.ravi, Server.loans.accept(school.meera_asks(day))))
     simulate(only: [], () => {
       expect refusals(accepting) == 2 and school.available() == (9, 10)
     })
@@ -205,7 +179,7 @@ test "of four acceptances at once, only the two that the lender can spare are sa
 test "a period that's accepted for two borrowers at once goes to one" with scenarios {
   play(() => {
     school = school_in_need()
-    ids = [meera_asks(school, 5), anjali_asks(school, 5)]
+    ids = [school.meera_asks(5), school.anjali_asks(5)]
     simulate(only: [], () => {
       expect refusals(ids.map(id => (school.ravi, Server.loans.accept(id)))) == 1
       expect school.outlook(school.history).available == 11
@@ -230,7 +204,7 @@ test "two lenders can't both give one teacher the same period" with scenarios {
 test "a lender stays on time if a holiday is entered as they accept" with scenarios {
   play(() => {
     school = school_in_need()
-    accepting = [5, 12].map(day => (school.ravi, Server.loans.accept(meera_asks(school, day))))
+    accepting = [5, 12].map(day => (school.ravi, Server.loans.accept(school.meera_asks(day))))
     closing = (school.head, Server.calendar.add(holiday(4)))
     simulate(only: [], () => {
       // The second acceptance is either refused, or saved and then cancelled.

@@ -1,6 +1,6 @@
 // Scenes run the real main on a simulated network, disk and clock.
 import server/scenarios
-import ./account { principal }  // This is here so that stet eval has it.
+import ./testing/users { principal }  // This is here so that stet eval has it.
 
 // Starts the server and runs a scene. It begins on Monday 1 March 2027, at 2:30 pm in India.
 pub fn play(scene: fn()) {

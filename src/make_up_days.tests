@@ -3,28 +3,19 @@ import test_tabs { BrowserTab, css }
 import server/scenarios { kill, start }
 import ../share/lost_days { LostDays }
 import ../share/outlook { Finish }
-import ../share/school_time { march, slot }
-import ./bundles { lend, send_plan }
-import ./calendar { holiday }
-import ./catch_up { maths_plan, planned, school_behind }
+import ../share/school_time { april, march, slot }
+import ./calendar
 import ./classes
 import ./dry_runs
 import ./loan_lists { Stage }
-import ./loans { refusals }
+import ./loans
 import ./main { play }
-import ./news { mail_to, news_for }
-import ./school { School, assign, set_count, skip_days }
 import ./subjects
+import ./testing/days { holiday, like_tuesday }
+import ./testing/school { School, school_behind }
+import ./testing/steps { assign, lend, mail_to, news_for, refusals, set_count, skip_days }
 import ./weekly { Cell }
 import ./weeks
-
-pub fn like_tuesday(day: Int, class_ids: List<Text> = []) -> Details {
-  Details { date: march(day), follows: 2, class_ids }
-}
-
-pub fn make_up(school: School, details: Details) {
-  school.head.send(Server.make_up_days.add(details))
-}
 
 // The call that removes the first one.
 fn removal(school: School) -> ExportCall<()> {
@@ -42,13 +33,11 @@ fn finishes(school: School) -> List<Finish> {
   [school.maths, school.history, school.science].map(id => school.outlook(id).finish)
 }
 
-fn april(day: Int) -> Date { days_after(march(31), day) }
-
 test "a make-up day counts toward finishing dates, outlasts a restart, and can be removed"
     with scenarios {
   play(() => {
     school = school_behind()
-    make_up(school, like_tuesday(13))
+    school.make_up(like_tuesday(13))
     for _ in 0..2 {
       expect margins(school) == [-4, 5, 2]
       expect finishes(school) == [:on(april(6)), :on(march(16)), :on(march(10))]
@@ -66,12 +55,12 @@ test "a make-up day for one class leaves the others alone, and goes with its las
   play(() => {
     school = school_behind()
     set_count(school.anjali, school.science_b, 6)
-    make_up(school, like_tuesday(13, [school.class_a]))
+    school.make_up(like_tuesday(13, [school.class_a]))
     expect margins(school) == [-4, 5, 2] and school.outlook(school.science_b).spare() == 2
     expect finishes(school) == [:on(april(6)), :on(march(16)), :on(march(10))]
 
-    make_up(school, like_tuesday(20, [school.class_b, school.class_a]))
-    make_up(school, like_tuesday(27))
+    school.make_up(like_tuesday(20, [school.class_b, school.class_a]))
+    school.make_up(like_tuesday(27))
     expect listed(school).map(it => it.class_names.join(", ")) == ["9A", "9A, 9B", ""]
     skip_days(each(0, 28))
     for subject in school.head.send(Server.subjects.of_class(school.class_a)).subjects {
@@ -87,10 +76,10 @@ test "a make-up day for one class leaves the others alone, and goes with its las
 test "a make-up day's period is planned and lent, and its loan goes with the day" with scenarios {
   play(() => {
     school = school_behind()
-    make_up(school, Details { date: march(6), follows: 4 })
-    expect planned(school) == ([4, 5, 6, 11], [3], 0)
-    expect maths_plan(school).picks[3].slot == slot(6, 2)
-    send_plan(school)
+    school.make_up(Details { date: march(6), follows: 4 })
+    expect school.planned() == ([4, 5, 6, 11], [3], 0)
+    expect school.maths_plan().picks[3].slot == slot(6, 2)
+    school.send_plan()
     lend(school.ravi, [4, 5, 6, 11])
     lend(school.anjali, [3])
     expect finishes(school)[0] == :on(march(23))
@@ -114,7 +103,7 @@ fn give_saturday(school: School, class_id: Str, period: Int, subject_id: Text) {
 }
 
 // History has periods 1 and 2 on Saturdays, and has lent those of Sat 13 to Maths and to Science.
-pub fn school_with_saturday_loans() -> School {
+fn school_with_saturday_loans() -> School {
   school = school_behind()
   for (period, teacher, id) in [
     (1, school.meera, school.maths),
@@ -133,7 +122,7 @@ test "a new make-up day cancels just the loans whose period changes hands" with 
     school = school_with_saturday_loans()
     expect school.head.send(Server.dry_runs.of_proposal(:add_make_up_day(like_tuesday(13))))
       == ["9A on Sat 13 Mar, period 1, lent to Meera Iyer"]
-    make_up(school, like_tuesday(13))
+    school.make_up(like_tuesday(13))
     expect school.meera.send(Server.loan_lists.mine()).map(it => it.stage) == [:cancelled]
     expect school.anjali.send(Server.loan_lists.mine()).map(it => it.stage) == [:agreed]
     expect margins(school) == [-4, 10, 3]
@@ -143,7 +132,7 @@ test "a new make-up day cancels just the loans whose period changes hands" with 
 test "lost days go by date, whatever timetable it follows" with scenarios {
   play(() => {
     school = school_behind()
-    make_up(school, like_tuesday(13))
+    school.make_up(like_tuesday(13))
     school.head.send(Server.calendar.add(holiday(9)))
     expect margins(school) == [-5, 4, 2]
     school.head.send(Server.calendar.add(LostDays { ..holiday(13), last_period: 1 }))
@@ -155,7 +144,7 @@ test "a make-up day's periods take counts down, and it can't be removed once it 
     with scenarios {
   play(() => {
     school = school_behind()
-    make_up(school, like_tuesday(6))
+    school.make_up(like_tuesday(6))
     for days in [5, 2] {
       skip_days(days)
       if days == 5 {
@@ -177,7 +166,7 @@ test "a make-up day's periods take counts down, and it can't be removed once it 
 test "a make-up day has to make sense, and only the principal adds or removes one" with scenarios {
   play(() => {
     school = school_behind()
-    make_up(school, like_tuesday(13, [school.class_a]))
+    school.make_up(like_tuesday(13, [school.class_a]))
     out_of_range = "Choose a Saturday after today, and within a year."
     not_a_weekday = "A make-up day has to follow a weekday from Monday to Friday."
     mistakes = [
@@ -195,7 +184,7 @@ test "a make-up day has to make sense, and only the principal adds or removes on
     ]
 
     for (details, message) in mistakes {
-      expect make_up(school, details) fails e and e.message == message
+      expect school.make_up(details) fails e and e.message == message
     }
 
     for call in [Server.make_up_days.add(like_tuesday(20)), removal(school)] {
@@ -203,9 +192,9 @@ test "a make-up day has to make sense, and only the principal adds or removes on
     }
 
     expect listed(school).map(it => it.date) == [march(13)]
-    make_up(school, Details { date: Date { year: 2028, month: 2, day: 26 }, follows: 5 })
+    school.make_up(Details { date: Date { year: 2028, month: 2, day: 26 }, follows: 5 })
     skip_days(5)
-    expect make_up(school, like_tuesday(6)) fails e and e.message == out_of_range
+    expect school.make_up(like_tuesday(6)) fails e and e.message == out_of_range
   })
 }
 
@@ -213,13 +202,13 @@ test "a make-up day isn't added if it would give a teacher two classes" with sce
   play(() => {
     school = school_behind()
     give_saturday(school, school.class_b, 1, school.maths_b)
-    expect make_up(school, like_tuesday(13, [school.class_a])) fails e
+    expect school.make_up(like_tuesday(13, [school.class_a])) fails e
       and e.message.starts_with("That would give Meera Iyer both 9A and 9B in period 1")
     expect listed(school).is_empty()
 
-    make_up(school, like_tuesday(6, [school.class_a, school.class_b]))
+    school.make_up(like_tuesday(6, [school.class_a, school.class_b]))
     school.head.send(Server.calendar.add(LostDays { ..holiday(13), class_ids: [school.class_b] }))
-    make_up(school, like_tuesday(13, [school.class_a]))
+    school.make_up(like_tuesday(13, [school.class_a]))
     expect margins(school) == [-3, 6, 2]
   })
 }
@@ -227,10 +216,10 @@ test "a make-up day isn't added if it would give a teacher two classes" with sce
 test "a make-up day that has been replaced isn't removed from a stale screen" with scenarios {
   play(() => {
     school = school_behind()
-    make_up(school, like_tuesday(13))
+    school.make_up(like_tuesday(13))
     stale = removal(school)
     school.head.send(removal(school))
-    make_up(school, Details { date: march(13), follows: 3 })
+    school.make_up(Details { date: march(13), follows: 3 })
     expect school.head.send(stale) fails _
     expect margins(school) == [-5, 4, 3]
   })
@@ -306,7 +295,7 @@ test "the principal is told why a make-up day is refused, and can put it right"
 test "the week's editor says which make-up day is in a period's way" with scenarios, test_tabs {
   play(() => {
     school = school_behind()
-    make_up(school, like_tuesday(13, [school.class_a]))
+    school.make_up(like_tuesday(13, [school.class_a]))
     tab = school.head.open_tab("/setup/{school.class_b}")
     tab.click("Saturday, period 1: free")
     expect tab.screen().contains("both 9A and 9B in period 1 of the make-up day on Sat 13 Mar.")
@@ -327,8 +316,8 @@ test "the principal is warned before adding or removing one cancels a loan"
     tab.click("Go ahead")
     expect margins(school) == [-4, 10, 3]
 
-    make_up(school, Details { date: march(6), follows: 5 })
-    school.ravi.send(Server.loans.accept(loans.meera_asks(school, 6)))
+    school.make_up(Details { date: march(6), follows: 5 })
+    school.ravi.send(Server.loans.accept(school.meera_asks(6)))
     scenarios.wait(2s)
     for (answer, days_left) in [("Go back", 2), ("Go ahead", 1)] {
       tab.click("Remove the make-up day on Sat 6 Mar")
@@ -349,7 +338,7 @@ test "from its own date on, a make-up day is still listed, but has no Remove"
   )
   play(() => {
     school = school_behind()
-    make_up(school, like_tuesday(6))
+    school.make_up(like_tuesday(6))
     skip_days(days)
     tab = school.head.open_tab("/calendar")
     expect tab.is_visible("Earlier make-up days") == is_earlier
@@ -366,7 +355,7 @@ test "make-up days fit a phone, with the longest names" with scenarios, test_tab
   play(() => {
     school = school_behind()
     _ = school.head.send(Server.classes.rename(school.class_a, Edit.of("9A", "W".repeat(20))))
-    make_up(school, Details {
+    school.make_up(Details {
       date: march(6),
       follows: 3,
       class_ids: [school.class_a, school.class_b],
@@ -404,7 +393,7 @@ test "of a make-up day and a weekly period that clash, just one is saved" with s
 test "a period that's accepted as its make-up day is removed doesn't stay lent" with scenarios {
   play(() => {
     school = school_behind()
-    make_up(school, like_tuesday(13))
+    school.make_up(like_tuesday(13))
     wish = school.wish(school.science, school.history, slot(13, 2))
     accepting = Server.loans.accept(school.anjali.send(Server.loans.ask(wish, none)))
     sends = [(school.ravi, accepting), (school.head, removal(school))]

@@ -1,8 +1,8 @@
 // The links that go around every screen.
 import test_tabs { BrowserTab, css }
 import server/scenarios { TestClient }
-import ./catch_up { school_behind }
 import ./main { play }
+import ./testing/school { school_behind }
 
 data Link { label: Text, address: Text, heading: Text }
 

@@ -2,27 +2,18 @@ import test_tabs { css }
 import server/scenarios { Checkpoint, TestClient, checkpoint, wait }
 import ../share/lost_days { LostDays }
 import ../share/school_time { march }
-import ./bundles { bundle_of, lend, send_plan }
-import ./calendar { holiday }
-import ./catch_up { maths_plan, school_behind }
-import ./loans { anjali_asks, meera_asks, school_in_need }
+import ./bundles
+import ./calendar
+import ./loans
 import ./main { play }
-import ./school { set_count, skip_days }
-
-pub fn news_for(teacher: TestClient) -> List<Text> {
-  teacher.send(Server.news.mine()).map(notice => notice.text)
-}
-
-// The first line of each mail to someone.
-pub fn mail_to(name: Str, since: Checkpoint) -> List<Text> {
-  wait(5s)
-  since.outgoing_calls("MAIL {name}@example.com").map(sent => sent.body.lines()[0])
-}
+import ./testing/days { holiday }
+import ./testing/school { school_behind, school_in_need }
+import ./testing/steps { bundle_of, lend, mail_to, news_for, set_count, skip_days }
 
 test "each teacher hears what concerns them, until the day is over" with scenarios {
   play(() => {
     (school, since) = (school_in_need(), checkpoint())
-    (id, _) = (meera_asks(school, 5), anjali_asks(school, 5))
+    (id, _) = (school.meera_asks(5), school.anjali_asks(5))
     expect mail_to("ravi", since).sorted() == [
       "Anjali Das has asked to borrow 9A on Fri 5 Mar, period 3.",
       "Meera Iyer has asked to borrow 9A on Fri 5 Mar, period 3.",
@@ -46,7 +37,7 @@ test "each teacher hears what concerns them, until the day is over" with scenari
 test "both teachers hear that a loan is off, though one dismissed an older notice" with scenarios {
   play(() => {
     school = school_in_need()
-    id = meera_asks(school, 5)
+    id = school.meera_asks(5)
     school.ravi.send(Server.loans.accept(id))
     _ = school.head.send(Server.calendar.add(holiday(5)))
     school.meera.send(Server.news.dismiss(id, :accepted))
@@ -58,7 +49,7 @@ test "both teachers hear that a loan is off, though one dismissed an older notic
 test "a teacher reads why they were declined, and dismisses it" with scenarios, test_tabs {
   play(() => {
     school = school_in_need()
-    school.ravi.send(Server.loans.decline(meera_asks(school, 5, note: "Please"), "Map test"))
+    school.ravi.send(Server.loans.decline(school.meera_asks(5, note: "Please"), "Map test"))
     tab = school.meera.open_tab("/")
     expect tab.texts(css(".notices p"))
       == ["Ravi Nair has declined to lend 9A on Fri 5 Mar, period 3. Map test"]
@@ -70,7 +61,7 @@ test "a teacher reads why they were declined, and dismisses it" with scenarios, 
 test "a lender hears that a period is theirs again" with scenarios {
   play(() => {
     school = school_in_need()
-    id = meera_asks(school, 5)
+    id = school.meera_asks(5)
     school.ravi.send(Server.loans.accept(id))
     school.meera.send(Server.loans.give_back(id))
     expect news_for(school.ravi) == ["Meera Iyer has given back 9A on Fri 5 Mar, period 3."]
@@ -88,7 +79,7 @@ const wednesdays = "Wed 3 Mar, period 1; Wed 10 Mar, period 1"
 test "a bundle takes one mail to ask, one to answer and one each to cancel" with scenarios {
   play(() => {
     (school, since) = (school_behind(), checkpoint())
-    send_plan(school, note: "I was ill")
+    school.send_plan(note: "I was ill")
     expect mail_to("ravi", since)
       == ["Meera Iyer has asked to borrow 9A on {thu_4}; {fri_5}; {thu_11}."]
     expect mail_to("anjali", since) == ["Meera Iyer has asked to borrow 9A on {wednesdays}."]
@@ -120,7 +111,7 @@ test "one notice says which were lent and which declined, until it's dismissed o
   is_dismissed = each(true, false)
   play(() => {
     (school, since) = (school_behind(), checkpoint())
-    send_plan(school)
+    school.send_plan()
     lend(school.ravi, [4, 11], note: "Map test")
     answer = "Ravi Nair has agreed to lend 9A on {thu_4}; {thu_11}. Ravi Nair has declined to lend 9A on {fri_5}."
     expect mail_to("meera", since) == [answer]
@@ -137,7 +128,7 @@ test "only the borrower hears of waiting periods that are cancelled, once for ea
     with scenarios {
   play(() => {
     school = school_behind()
-    send_plan(school)
+    school.send_plan()
     wait(5s)
     since = checkpoint()
     _ = school.head.send(Server.calendar.add(LostDays { ..holiday(4), last_day: march(5) }))
@@ -154,7 +145,7 @@ test "only the borrower hears of waiting periods that are cancelled, once for ea
 test "periods that one change cancels for different reasons share a mail" with scenarios {
   play(() => {
     school = school_behind()
-    send_plan(school)
+    school.send_plan()
     lend(school.ravi, [4, 5, 11])
     set_count(school.ravi, school.history, 9)
     wait(5s)
@@ -170,12 +161,12 @@ test "periods that one change cancels for different reasons share a mail" with s
 test "a plan that's refused, or a bundle that's withdrawn, mails nobody" with scenarios {
   play(() => {
     (school, since) = (school_behind(), checkpoint())
-    stale = Server.bundles.send(school.maths, maths_plan(school).picks, none)
+    stale = Server.bundles.send(school.maths, school.maths_plan().picks, none)
     _ = school.head.send(Server.calendar.add(holiday(5)))
     expect school.meera.send(stale) fails e and e.kind is :invalid
     expect ["meera", "ravi", "anjali"].all(name => mail_to(name, since).is_empty())
 
-    send_plan(school)
+    school.send_plan()
     expect mail_to("ravi", since).size == 1
     school.meera.send(Server.bundles.withdraw(bundle_of(school.ravi)))
     expect mail_to("ravi", since).size == 1 and mail_to("meera", since).is_empty()

@@ -3,29 +3,15 @@ import tasks
 import test_tabs { css }
 import server/scenarios { TestClient, anonymous, checkpoint, wait }
 import ../share/school_time { slot }
-import ./account { email_of, mailed_code, principal, signed_in }
 import ./loan_lists
-import ./loans { meera_asks, school_in_need }
+import ./loans
 import ./main { play }
 import ./people
 import ./reset
-import ./roles { Role }
-import ./school { School, set_count, small_school }
 import ./subjects { Details }
-import ./weeks { cell_text }
-
-// Returns someone whom the principal has invited, and their account's id.
-pub fn invited(name: Str, role: Role = :teacher) -> (TestClient, Text) {
-  (head, since) = (principal(), checkpoint())
-  head.send(Server.people.invite(name, email_of(name), role))
-  anonymous().send(Server.reset.set_password(mailed_code(name, since), "a-password"))
-  (signed_in(name), id_of(head, name))
-}
-
-pub fn id_of(head: TestClient, name: Str) -> Text {
-  everyone = head.send(Server.people.list())
-  copy (everyone.first_where(it => it.email == email_of(name)) else panic("not listed")).id
-}
+import ./testing/school { School, school_in_need, small_school }
+import ./testing/steps { cell_text, set_count }
+import ./testing/users { id_of, invited, mailed_code, principal, signed_in }
 
 test "the principal invites a deputy, demotes them, and disables them" with scenarios, test_tabs {
   play(() => {
@@ -82,8 +68,8 @@ test "a disabled teacher's request can't be accepted until they're enabled again
   play(() => {
     school = small_school()
     set_count(school.ravi, school.history, 8)
-    waiting = meera_asks(school, 5)
-    school.ravi.send(Server.loans.accept(meera_asks(school, 12)))
+    waiting = school.meera_asks(5)
+    school.ravi.send(Server.loans.accept(school.meera_asks(12)))
     (tab, accept) = (school.ravi.open_tab("/"), "Accept Meera Iyer for 9A on Fri 5 Mar, period 3")
     set_meera_disabled(school, true)
     expect school.ravi.send(Server.loans.accept(waiting)) fails e
@@ -129,7 +115,7 @@ test "a colleague can decline or withdraw a request that waits on a disabled tea
     school = small_school()
     set_count(school.meera, school.maths, 5)
     set_count(school.ravi, school.history, 8)
-    _ = meera_asks(school, 5)
+    _ = school.meera_asks(5)
     wish = school.wish(school.history, school.maths, slot(8, 1))
     _ = school.ravi.send(Server.loans.ask(wish, none))
     set_meera_disabled(school, true)
@@ -147,7 +133,7 @@ test "an acceptance that's sent as its borrower is disabled either stands or is 
   play(() => {
     school = school_in_need()
     sends = [
-      (school.ravi, Server.loans.accept(meera_asks(school, 5))),
+      (school.ravi, Server.loans.accept(school.meera_asks(5))),
       (school.head, Server.people.set_disabled(id_of(school.head, "Meera"), true)),
     ]
     simulate(only: [], () => {

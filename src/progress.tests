@@ -2,15 +2,18 @@ import test_tabs { css }
 import server/scenarios { kill, start, wait }
 import ../share/lost_days { LostDays }
 import ../share/school_time { days_after, march }
-import ./account { principal }
-import ./calendar { holiday }
-import ./loans { anjali_asks, meera_asks, school_in_need }
+import ./account
+import ./calendar
+import ./loans
 import ./main { play }
-import ./people { invited }
-import ./school { add_subject, assign, set_count, skip_days, small_school }
+import ./people
 import ./subjects { Details }
-import ./weekly { Cell }
 import ./term
+import ./testing/days { holiday }
+import ./testing/school { school_in_need, small_school }
+import ./testing/steps { add_subject, assign, set_count, skip_days }
+import ./testing/users { invited, principal }
+import ./weekly { Cell }
 
 test "only a subject's teacher keeps its count, which outlasts a restart" with scenarios {
   play(() => {
@@ -71,7 +74,7 @@ test "a closure goes back on the counts, even if the exam or the timetable was c
 
     school.head.send(Server.calendar.add(LostDays { ..holiday(2), last_day: march(5) }))
     expect school.outlook(school.history).needed == 11
-    expect anjali_asks(school, 12) fails e
+    expect school.anjali_asks(12) fails e
       and e.message == "Ravi Nair needs that period to finish History before the exam."
   })
 }
@@ -154,7 +157,7 @@ test "every table fits in 1280 pixels, whatever the names in it" with scenarios,
     )
     set_count(school.meera, school.maths, 999)
     set_count(school.ravi, school.history, 1)
-    school.ravi.send(Server.loans.accept(meera_asks(school, 5)))
+    school.ravi.send(Server.loans.accept(school.meera_asks(5)))
     for (teacher, name) in [(school.meera, "Meera Iyer"), (school.ravi, "Ravi Nair")] {
       _ = teacher.send(Server.account.rename(Edit.of(name, letters.repeat(10))))
     }
@@ -198,7 +201,7 @@ test "the principal's first screen has who is behind, and the loans to come"
     school = school_in_need()
     set_count(school.anjali, school.science_b, 11)
     for day in [12, 5] {
-      school.ravi.send(Server.loans.accept(anjali_asks(school, day)))
+      school.ravi.send(Server.loans.accept(school.anjali_asks(day)))
     }
 
     skip_days(5)

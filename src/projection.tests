@@ -1,15 +1,12 @@
-import time { Date }
 import ../share/lost_days { LostDays }
-import ../share/school_time { march, moment, slot }
-import ./calendar { holiday }
+import ../share/school_time { april, march, moment, monday_afternoon, slot }
 import ./rows { MakeUpDay }
-import ./school { counted, monday_afternoon, small_state }
+import ./testing/days { holiday }
+import ./testing/saved_rows { counted, small_state }
 
 fn history(db: State, now: Moment = monday_afternoon) -> Outlook {
   outlook(db, "9A History", now) else panic("it has no count")
 }
-
-fn april(day: Int) -> Date { days_after(march(31), day) }
 
 // History's periods are on 2, 4, 5, 9, 11, 12, 16, 18, 19, 23, 25 and 26 March, and would go on
 // with 30 March and 1 April.

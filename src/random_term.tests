@@ -23,11 +23,11 @@ import ./projection
 import ./roles { Role }
 import ./rows
 import ./schedule
-import ./school { put_account, with_disabled }
 import ./slow_model { Closure, Deal, Lesson, MakeUp, Model, Stage, class_of, lessons_of_days }
 import ./state { State }
 import ./subjects
 import ./term
+import ./testing/saved_rows { put_account, with_disabled }
 import ./weekly { Cell }
 import ./weeks
 

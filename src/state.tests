@@ -1,12 +1,12 @@
 // These tests break each rule in `State.rules` on purpose. The mutations never do, so nothing else
 // would notice if a rule were weakened or removed.
 import ../share/loan_status { Status }
-import ../share/school_time { bells_at, march, moment, slot }
-import ./calendar { holiday }
+import ../share/school_time { bells_at, march, moment, monday_afternoon, slot }
 import ./projection
 import ./rows { Party }
-import ./school {
-  counted, loan, monday_afternoon, put_account, put_count, put_loan, small_state, with_disabled,
+import ./testing/days { holiday }
+import ./testing/saved_rows {
+  counted, loan, put_account, put_count, put_loan, small_state, with_disabled,
 }
 
 // Returns the name of the rule that stops `user_id` from making this edit, or none. Meera has asked

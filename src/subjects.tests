@@ -1,10 +1,10 @@
 import calls { Seen }
 import test_tabs { css }
 import server/scenarios
-import ./account { principal }
-import ./main { play }
-import ./people { invited }
 import ./classes
+import ./main { play }
+import ./people
+import ./testing/users { id_of, invited, principal }
 
 test "the principal adds a subject, hands it over and removes it" with scenarios, test_tabs {
   play(() => {
@@ -54,7 +54,7 @@ test "a subject keeps its class and its invited teacher from being removed" with
   play(() => {
     head = principal()
     head.send(Server.people.invite("Meera Iyer", "meera@example.com", :teacher))
-    (class_id, teacher_id) = (head.send(Server.classes.add("9A")), people.id_of(head, "Meera"))
+    (class_id, teacher_id) = (head.send(Server.classes.add("9A")), id_of(head, "Meera"))
     _ = head.send(Server.subjects.add(class_id, Details { name: "Maths", teacher_id }))
     expect head.send(Server.classes.remove(class_id)) fails e
       and e.message == "Remove this class's subjects first."

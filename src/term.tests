@@ -3,13 +3,16 @@ import test_tabs { BrowserTab, css }
 import server/scenarios { kill, start, wait }
 import ../share/outlook { Outlook }
 import ../share/school_time { bells_at, march, moment, slot, usual_bells }
-import ./account { principal }
-import ./calendar { holiday }
+import ./calendar
 import ./loan_lists
-import ./loans { meera_asks, school_in_need }
+import ./loans
 import ./main { play }
 import ./progress
-import ./school { School, set_count, skip_days, small_school, small_state }
+import ./testing/days { holiday }
+import ./testing/saved_rows { small_state }
+import ./testing/school { School, school_in_need, small_school }
+import ./testing/steps { set_count, skip_days }
+import ./testing/users { principal }
 
 test "the exam has to be after today, and within a year" with scenarios, test_tabs {
   play(() => {
@@ -51,7 +54,7 @@ test "the principal adds a period, whose bell has to come last" with scenarios, 
 test "a period that has begun stays begun when its bell is put back" with scenarios {
   play(() => {
     school = school_in_need()
-    lent = meera_asks(school, 5)
+    lent = school.meera_asks(5)
     school.ravi.send(Server.loans.accept(lent))
     wish = school.wish(school.maths, school.history, slot(4, 2))
     unanswered = school.meera.send(Server.loans.ask(wish, none))
@@ -107,13 +110,13 @@ test "in a new term, a subject can't lend until its teacher gives a new count" w
     kill()
     start([])
     expect needs(school) == [none, none, none, none, none]
-    expect meera_asks(school, 12) fails e
+    expect school.meera_asks(12) fails e
       and e.message == "Ravi Nair hasn't said how many periods History still needs."
 
     set_count(school.ravi, school.history, 8)
     expect school.outlook(school.history)
       == Outlook { needed: 8, available: 9, finish: :on(march(25)) }
-    school.ravi.send(Server.loans.accept(meera_asks(school, 12)))
+    school.ravi.send(Server.loans.accept(school.meera_asks(12)))
     expect school.outlook(school.history)
       == Outlook { needed: 8, available: 8, finish: :on(march(26)) }
 

@@ -3,10 +3,11 @@ import test_tabs { css }
 import server/scenarios
 import ../share/school_time { bells_at, usual_bells }
 import ./main { play }
-import ./people { id_of }
-import ./school { assign, small_school }
 import ./subjects { Details }
 import ./term
+import ./testing/school { small_school }
+import ./testing/steps { assign }
+import ./testing/users { id_of }
 
 test "the principal picks a subject, and presses periods to place or clear it"
     with scenarios, test_tabs {

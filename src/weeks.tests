@@ -3,22 +3,16 @@ import test_tabs { BrowserTab, css }
 import server/scenarios { wait }
 import ../share/lost_days { LostDays }
 import ../share/school_time { march, slot }
-import ./calendar { holiday }
-import ./catch_up { school_all_counted }
-import ./main { play }
-import ./make_up_days { like_tuesday, make_up }
-import ./people { id_of, invited }
-import ./subjects { Details }
-import ./school { School, assign, set_count, skip_days, small_school }
-import ./weekly { Cell }
-import ./loans
+import ./calendar
 import ./loan_lists
-
-// What a week's grid shows in one period.
-pub fn cell_text(tab: BrowserTab, weekday: Int, period: Int) -> Text {
-  tab.texts(css("tbody tr:nth-child({weekday}) td:nth-of-type({period}) :is(strong, small)"))
-    .join(" / ")
-}
+import ./loans
+import ./main { play }
+import ./subjects { Details }
+import ./testing/days { holiday, like_tuesday }
+import ./testing/school { School, school_all_counted, school_in_need, small_school }
+import ./testing/steps { assign, cell_text, set_count, skip_days }
+import ./testing/users { id_of, invited }
+import ./weekly { Cell }
 
 test "a class's week shows its lessons, lost periods and exams" with scenarios, test_tabs {
   play(() => {
@@ -60,7 +54,7 @@ test "once Saturday's last period has begun, this week is the next" with scenari
 
 test "a screen that's left open overnight moves on to the new day" with scenarios, test_tabs {
   play(() => {
-    school = loans.school_in_need()
+    school = school_in_need()
     tab = school.ravi.open_tab("/")
     skip_days(1)
     wait(2m)
@@ -71,8 +65,8 @@ test "a screen that's left open overnight moves on to the new day" with scenario
 
 test "a loan that was held keeps its lender when the timetable changes" with scenarios {
   play(() => {
-    school = loans.school_in_need()
-    school.ravi.send(Server.loans.accept(loans.meera_asks(school, 5)))
+    school = school_in_need()
+    school.ravi.send(Server.loans.accept(school.meera_asks(5)))
     skip_days(5)
     friday = Cell { class_id: school.class_a, weekday: 5, period: 3, subject_id: school.history }
     assign(school.head, friday, school.science)
@@ -84,9 +78,9 @@ test "a loan that was held keeps its lender when the timetable changes" with sce
 test "a removed subject's loans are cancelled, and those that were held stay counted"
     with scenarios {
   play(() => {
-    school = loans.school_in_need()
+    school = school_in_need()
     for day in [5, 12] {
-      school.ravi.send(Server.loans.accept(loans.meera_asks(school, day)))
+      school.ravi.send(Server.loans.accept(school.meera_asks(day)))
     }
 
     skip_days(5)
@@ -108,7 +102,7 @@ test "a teacher's week marks a make-up day, and has that weekday's lessons"
     with scenarios, test_tabs {
   play(() => {
     school = small_school()
-    make_up(school, like_tuesday(13))
+    school.make_up(like_tuesday(13))
     tab = school.meera.open_tab("/")
     expect saturday_heading(tab) == ["6 Mar"]
     tab.click("Next week")
@@ -121,8 +115,8 @@ test "a make-up day for one class is marked only for it and its teachers"
     with scenarios, test_tabs {
   play(() => {
     school = small_school()
-    make_up(school, like_tuesday(13, [school.class_a]))
-    make_up(school, like_tuesday(20, [school.class_b]))
+    school.make_up(like_tuesday(13, [school.class_a]))
+    school.make_up(like_tuesday(20, [school.class_b]))
     tab = school.meera.open_tab("/?week=2027-03-13")
     expect tab.is_visible("Tuesday's timetable")
     expect tab.texts(css("tbody tr:nth-child(6) strong")) == ["9A"]
@@ -142,8 +136,8 @@ test "a make-up day for one class is marked only for it and its teachers"
 
 test "a make-up day's period can be asked for on the borrowing screen" with scenarios, test_tabs {
   play(() => {
-    school = loans.school_in_need()
-    make_up(school, like_tuesday(13, [school.class_a]))
+    school = school_in_need()
+    school.make_up(like_tuesday(13, [school.class_a]))
     tab = school.meera.open_tab("/borrow/{school.maths}?week=2027-03-13")
     expect tab.is_visible("Tuesday's timetable") and cell_text(tab, 6, 2) == "History / 3 to spare"
     tab.click("Ask for Sat 13 Mar, period 2")
@@ -156,7 +150,7 @@ test "a make-up day that's over shows a teacher one class, whatever the timetabl
     with scenarios, test_tabs {
   play(() => {
     school = small_school()
-    make_up(school, like_tuesday(6, [school.class_a]))
+    school.make_up(like_tuesday(6, [school.class_a]))
     skip_days(7)
     for period in [1, 2] {
       cell = Cell { class_id: school.class_b, weekday: 6, period, subject_id: none }
@@ -174,7 +168,7 @@ test "a make-up day that's over shows a teacher one class, whatever the timetabl
 fn school_after_loan() -> School {
   school = small_school()
   set_count(school.ravi, school.history, 8)
-  school.ravi.send(Server.loans.accept(loans.meera_asks(school, 5)))
+  school.ravi.send(Server.loans.accept(school.meera_asks(5)))
   skip_days(7)
   friday = Cell { class_id: school.class_b, weekday: 5, period: 3, subject_id: none }
   assign(school.head, friday, school.maths_b)
@@ -237,7 +231,7 @@ test "after a hand-over, the teachers' weeks name who borrowed, and the class's 
     with scenarios {
   play(() => {
     school = school_all_counted()
-    school.ravi.send(Server.loans.accept(loans.meera_asks(school, 5)))
+    school.ravi.send(Server.loans.accept(school.meera_asks(5)))
     skip_days(7)
     (kiran, _) = invited("Kiran Rao")
     school.hand_over(school.maths, "Kiran")
@@ -258,7 +252,7 @@ test "after a hand-over, the teachers' weeks name who borrowed, and the class's 
 test "a borrowed period that's lost afterward is one lost lesson in every week" with scenarios {
   play(() => {
     school = school_all_counted()
-    school.ravi.send(Server.loans.accept(loans.meera_asks(school, 5)))
+    school.ravi.send(Server.loans.accept(school.meera_asks(5)))
     skip_days(7)
     school.head.send(Server.calendar.add(LostDays { ..holiday(5), occasion: "Rain" }))
     for week in [

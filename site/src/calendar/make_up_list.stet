@@ -57,4 +57,3 @@ view MakeUpRow(entry: Entry, may_remove: Bool) {
     }
   </li>
 }
-
