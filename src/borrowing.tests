@@ -50,7 +50,7 @@ test "a request from an old screen is refused in words" with scenarios, test_tab
 test "a loan shows in the class's week, and in both teachers'" with scenarios, test_tabs {
   play(() => {
     school = school_in_need()
-    school.ravi.send(Server.loans.accept(school.anjali_asks(5)))
+    _ = school.anjali_borrows(5)
     expect cell_text(school.head.open_tab("/timetable"), 5, 3)
       == "Science / Anjali Das, from History"
     expect cell_text(school.anjali.open_tab("/"), 5, 3) == "9A / Science, from Ravi Nair"

@@ -7,8 +7,6 @@ import ./dry_runs
 import ./loan_lists { LoanCard, Stage }
 import ./loans
 import ./main { play }
-import ./people
-import ./subjects { Details }
 import ./testing/days { holiday }
 import ./testing/school { school_all_counted, school_behind }
 import ./testing/steps { bundle_of, ids_on, lend, lending_of, refusals, set_count, skip_days }
@@ -52,17 +50,13 @@ test "a plan that's out of date isn't sent, and its teacher is told which and wh
 
   play(() => {
     school = school_behind()
-    (picks, head) = (school.maths_plan().picks, copy school.head)
+    picks = school.maths_plan().picks
     match upset {
-      :lost => _ = head.send(Server.calendar.add(holiday(5)))
+      :lost => school.head.send(Server.calendar.add(holiday(5)))
       :recounted => set_count(school.anjali, school.science, 3)
       :asked_singly => _ = school.meera_asks(5)
-      :disabled => head.send(Server.people.set_disabled(id_of(head, "Anjali"), true))
-      :handed_over => {
-        was = Details { name: "Science", teacher_id: id_of(head, "Anjali") }
-        now = Details { ..was, teacher_id: id_of(head, "Ravi") }
-        _ = head.send(Server.subjects.update(school.science, Edit.of(was, now)))
-      }
+      :disabled => school.set_disabled("Anjali", true)
+      :handed_over => school.hand_over(school.science, "Ravi")
     }
 
     expect school.send_picks(picks) fails e and e.message == message and e.code == "plan_is_stale"
@@ -91,7 +85,7 @@ test "a disabled lender is named before a lost day for one period, but after it 
     school = school_all_counted()
     picks = school.maths_plan().picks
     school.head.send(Server.calendar.add(LostDays { ..holiday(5), occasion: "Rain" }))
-    school.head.send(Server.people.set_disabled(id_of(school.head, "Ravi"), true))
+    school.set_disabled("Ravi", true)
     disabled = "Ravi Nair's account is disabled, so they can't lend a period."
     expect school.meera_asks(5) fails e and e.message == disabled
     expect school.send_picks(picks) fails e
@@ -233,7 +227,7 @@ test "a bundle from a disabled teacher can only be declined" with scenarios {
   play(() => {
     school = school_behind()
     school.send_plan()
-    school.head.send(Server.people.set_disabled(id_of(school.head, "Meera"), true))
+    school.set_disabled("Meera", true)
     expect lend(school.ravi, [4]) fails e and e.message.contains("Meera Iyer's account is disabled")
     lend(school.ravi, [])
     expect days_at(school.ravi, :declined) == [4, 5, 11]

@@ -2,9 +2,7 @@ import calls { Seen }
 import test_tabs { css }
 import server/scenarios { wait }
 import ../share/school_time { march, slot }
-import ./loans
 import ./main { play }
-import ./subjects
 import ./testing/days { holiday }
 import ./testing/school { School, school_all_counted, school_in_need, small_school }
 import ./testing/steps { assign, set_count, skip_days }
@@ -83,11 +81,7 @@ test "a trip isn't called off for a period in which its teacher took another cla
   play(() => {
     school = school_in_need()
     set_count(school.meera, school.maths_b, 4)
-    trip = LostDays { ..holiday(2), last_day: march(12), class_ids: [school.class_b] }
-    school.head.send(Server.calendar.add(trip))
-    id = copy school.head.send(Server.calendar.list())[0].id
-    wish = school.wish(school.maths, school.history, slot(2, 2))
-    school.ravi.send(Server.loans.accept(school.meera.send(Server.loans.ask(wish, none))))
+    id = school.borrow_during_trip(2, 12)
 
     // Meera has had 9A in her period with 9B, which then comes home early.
     skip_days(2)
@@ -96,33 +90,17 @@ test "a trip isn't called off for a period in which its teacher took another cla
         == "Meera Iyer had 9A on Tue 2 Mar, period 2, so can't have had 9B too. "
           + "That goes by the present timetable. First add the days that really were lost."
 
-    school.head.send(Server.calendar.add(LostDays { ..trip, last_day: march(3) }))
+    shorter = LostDays { ..holiday(2), last_day: march(3), class_ids: [school.class_b] }
+    school.head.send(Server.calendar.add(shorter))
     school.head.send(Server.calendar.remove(id))
     expect (school.outlook(school.maths_b).needed, school.outlook(school.maths_b).available)
       == (4, 3)
   })
 }
 
-// 9B loses these days, and Meera borrows History's second period on the first. Returns their id.
-fn borrow_during_trip(school: School, first: Int, last: Int) -> Text {
-  trip = LostDays { ..holiday(first), last_day: march(last), class_ids: [school.class_b] }
-  school.head.send(Server.calendar.add(trip))
-  wish = school.wish(school.maths, school.history, slot(first, 2))
-  school.ravi.send(Server.loans.accept(school.meera.send(Server.loans.ask(wish, none))))
-  copy school.head.send(Server.calendar.list())[0].id
-}
-
 fn hand_maths_to_kiran(school: School) {
   _ = invited("Kiran Rao")
   school.hand_over(school.maths, "Kiran")
-}
-
-fn remove_9a(school: School) {
-  for subject in school.head.send(Server.subjects.of_class(school.class_a)).subjects {
-    school.head.send(Server.subjects.remove(Seen.of(subject)))
-  }
-
-  school.head.send(Server.classes.remove(school.class_a))
 }
 
 type Afterward = handed_over | period_cleared | class_removed
@@ -131,13 +109,13 @@ test "that's so whatever has since become of the subject or the period" with sce
   afterward = each(Afterward.handed_over, :period_cleared, :class_removed)
   play(() => {
     school = school_all_counted()
-    id = borrow_during_trip(school, 2, 12)
+    id = school.borrow_during_trip(2, 12)
     skip_days(2)
     tuesday = Cell { class_id: school.class_a, weekday: 2, period: 2, subject_id: school.history }
     match afterward {
       :handed_over => hand_maths_to_kiran(school)
       :period_cleared => assign(school.head, tuesday, none)
-      :class_removed => remove_9a(school)
+      :class_removed => school.remove_class(school.class_a)
     }
 
     had = if afterward is :class_removed { "a removed class" } else { "9A" }
@@ -157,7 +135,7 @@ test "whoever has taken a subject over didn't have the period that it borrowed" 
   has_9b_then = each(false, true)
   play(() => {
     school = school_all_counted()
-    id = borrow_during_trip(school, 4, 4)
+    id = school.borrow_during_trip(4, 4)
     skip_days(4)
     if has_9b_then {
       // Anjali can only take Maths once it's out of her way on Tuesdays.
@@ -178,7 +156,7 @@ test "a class can be removed though a period that was borrowed had been lost for
     with scenarios {
   play(() => {
     school = school_all_counted()
-    id = borrow_during_trip(school, 2, 12)
+    id = school.borrow_during_trip(2, 12)
     skip_days(2)
     school.head.send(Server.calendar.add(LostDays { ..holiday(2), class_ids: [school.class_a] }))
     school.head.send(Server.calendar.remove(id))
@@ -188,7 +166,7 @@ test "a class can be removed though a period that was borrowed had been lost for
     id_of_9a = copy school.head.send(Server.calendar.list())[0].id
     expect school.head.send(Server.calendar.remove(id_of_9a)) fails e
       and e.message.starts_with("Meera Iyer had 9A")
-    remove_9a(school)
+    school.remove_class(school.class_a)
     expect school.head.send(Server.calendar.list()).is_empty()
   })
 }

@@ -5,20 +5,15 @@ import ../share/names { NoteText }
 import ../share/school_time { march, slot }
 import ./calendar
 import ./loan_lists
-import ./loans
 import ./main { play }
-import ./people
-import ./subjects { Details }
 import ./term
 import ./testing/days { holiday }
 import ./testing/school { School, school_behind, small_school }
 import ./testing/steps { assign, lend, set_count, skip_days }
-import ./testing/users { id_of }
 import ./weekly { Cell }
 
 fn meera_asks_science(school: School, day: Int) {
-  wish = school.wish(school.maths, school.science, slot(day, 1))
-  _ = school.meera.send(Server.loans.ask(wish, none))
+  _ = school.ask(school.maths, school.science, slot(day, 1))
 }
 
 test "a plan takes from whoever has the most left, and saves nothing" with scenarios {
@@ -47,7 +42,7 @@ test "waiting requests make a plan smaller, unless their lender is disabled" wit
     _ = school.meera_asks(26)
     meera_asks_science(school, 24)
     expect school.planned() == ([4, 5], [3], 0)
-    school.head.send(Server.people.set_disabled(id_of(school.head, "Anjali"), true))
+    school.set_disabled("Anjali", true)
     expect school.planned() == ([4, 5, 11], [], 1)
   })
 }
@@ -112,7 +107,7 @@ test "an empty plan says why" with scenarios {
     expect reasons(school) == ["The requests that are waiting would cover what you're short."]
 
     set_count(school.meera, school.maths, 9)
-    school.head.send(Server.people.set_disabled(id_of(school.head, "Anjali"), true))
+    school.set_disabled("Anjali", true)
     expect reasons(school) == [
       "Ravi Nair can spare 1 period of History, and you've already asked for that many.",
       "Anjali Das's account is disabled, so Science can't lend.",
@@ -239,9 +234,7 @@ test "a colleague with two subjects is listed once, and gets a bundle for each"
     with scenarios, test_tabs {
   play(() => {
     school = school_behind()
-    was = Details { name: "Science", teacher_id: id_of(school.head, "Anjali") }
-    now = Details { ..was, teacher_id: id_of(school.head, "Ravi") }
-    _ = school.head.send(Server.subjects.update(school.science, Edit.of(was, now)))
+    school.hand_over(school.science, "Ravi")
     tab = open_plan(school)
     expect tab.texts(css("section h2")) == ["Your Maths", "Ravi Nair"]
     expect tab.texts(css(".periods small"))
@@ -260,11 +253,7 @@ test "a plan, its bundles and their notices fit a phone, with the longest names"
       _ = teacher.send(Server.account.rename(Edit.of(name, "W".repeat(100))))
     }
 
-    for i, subject in school.head.send(Server.subjects.of_class(school.class_a)).subjects {
-      was = Details { name: subject.name, teacher_id: subject.teacher_id }
-      renamed = Details { ..was, name: "{"W".repeat(39)}{i}" }
-      _ = school.head.send(Server.subjects.update(subject.id, Edit.of(was, renamed)))
-    }
+    school.rename_subjects("W".repeat(39))
 
     (meera, ravi) =
       (school.meera.open_tab("/catch-up/{school.maths}"), school.ravi.open_tab("/loans"))

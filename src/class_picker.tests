@@ -5,7 +5,7 @@ import ./calendar
 import ./classes
 import ./main { play }
 import ./make_up_days
-import ./testing/school { School, school_all_counted }
+import ./testing/school { school_all_counted }
 import ./testing/users { principal }
 
 const field = "Only these classes"
@@ -15,11 +15,6 @@ const pick_or_clear = "Pick the class from the list, or clear the text in “Onl
 fn saved(head: TestClient) -> List<List<Text>> {
   head.send(Server.calendar.list()).map(it => copy it.class_names)
     + head.send(Server.make_up_days.list()).map(it => copy it.class_names)
-}
-
-// What 9A's Maths and History and 9B's Science have to spare.
-fn margins(school: School) -> List<Int> {
-  [school.maths, school.history, school.science_b].map(id => school.outlook(id).spare())
 }
 
 type Sending = at_once | after_leaving_the_field | by_enter
@@ -41,7 +36,8 @@ test "a lost day isn't saved while a class is only typed" with scenarios, test_t
     tab.type(field, "9B")
     tab.click(css("[role=option]", text: "9B"))
     tab.click("Add")
-    expect saved(school.head) == [["9B"]] and margins(school) == [-5, 4, 1]
+    expect saved(school.head) == [["9B"]] and school.margins() == [-5, 4, 2]
+    expect school.outlook(school.science_b).spare() == 1
   })
 }
 
@@ -63,7 +59,8 @@ test "nor is a make-up day, even if another class is picked" with scenarios, tes
 
     tab.type(field, "")
     tab.click("Add")
-    expect saved(school.head) == [["9A"]] and margins(school) == [-4, 5, 2]
+    expect saved(school.head) == [["9A"]] and school.margins() == [-4, 5, 2]
+    expect school.outlook(school.science_b).spare() == 2
   })
 }
 

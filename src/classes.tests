@@ -5,7 +5,6 @@ import ../share/lost_days { LostDays }
 import ./calendar
 import ./main { play }
 import ./make_up_days
-import ./subjects
 import ./testing/days { holiday, like_tuesday }
 import ./testing/school { school_all_counted, small_school }
 import ./testing/users { principal }
@@ -54,11 +53,7 @@ test "a removed class is taken off its lost days and make-up days, which go with
     expect head.send(Server.make_up_days.list()).map(it => copy it.class_names) == [["9B"]]
     expect [school.maths_b, school.science_b].map(id => school.outlook(id).available) == [4, 8]
 
-    for subject in head.send(Server.subjects.of_class(class_b)).subjects {
-      head.send(Server.subjects.remove(Seen.of(subject)))
-    }
-
-    head.send(Server.classes.remove(class_b))
+    school.remove_class(class_b)
     expect head.send(Server.calendar.list()).is_empty()
     expect head.send(Server.make_up_days.list()).is_empty()
     expect school.available() == (7, 12)

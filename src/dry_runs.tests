@@ -1,11 +1,9 @@
 import test_tabs { BrowserTab, css }
 import server/scenarios
 import ../share/school_time { slot }
-import ./calendar
 import ./loan_lists
 import ./loans
 import ./main { play }
-import ./testing/days { holiday }
 import ./testing/school { School, school_in_need }
 import ./testing/steps { set_count }
 
@@ -76,9 +74,7 @@ test "the principal is warned before calling off a trip that freed a borrower"
     with scenarios, test_tabs {
   play(() => {
     school = school_in_need()
-    school.head.send(Server.calendar.add(LostDays { ..holiday(2), class_ids: [school.class_b] }))
-    wish = school.wish(school.maths, school.history, slot(2, 2))
-    school.ravi.send(Server.loans.accept(school.meera.send(Server.loans.ask(wish, none))))
+    _ = school.borrow_during_trip(2, 2)
     tab = school.head.open_tab("/calendar")
     tab.click("Remove Holiday")
     tab.click("Remove")
@@ -92,9 +88,8 @@ test "the principal is warned before calling off a trip that freed a borrower"
 fn school_with_chain() -> School {
   school = school_in_need()
   set_count(school.meera, school.maths, 7)
-  school.ravi.send(Server.loans.accept(school.meera_asks(5)))
-  wish = school.wish(school.science, school.maths, slot(8, 1))
-  school.meera.send(Server.loans.accept(school.anjali.send(Server.loans.ask(wish, none))))
+  _ = school.meera_borrows(5)
+  _ = school.borrow(school.science, school.maths, slot(8, 1))
   school
 }
 

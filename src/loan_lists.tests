@@ -39,7 +39,7 @@ test "Earlier says how each request ended, latest first" with scenarios, test_ta
   play(() => {
     school = school_in_need()
     for day in [5, 19, 26] { _ = school.meera_asks(day) }
-    school.ravi.send(Server.loans.accept(school.meera_asks(12)))
+    _ = school.meera_borrows(12)
     ravi = school.ravi.open_tab("/loans")
     ravi.click("Decline Meera Iyer for 9A on Fri 19 Mar, period 3")
     ravi.type("A note, if you like", "Map test that day")
@@ -82,7 +82,7 @@ test "an acceptance whose reply is lost is saved once, with no error" with scena
 test "the rest of the school sees accepted loans, and nothing else" with scenarios, test_tabs {
   play(() => {
     school = school_in_need()
-    school.ravi.send(Server.loans.accept(school.meera_asks(5, note: "A secret")))
+    _ = school.meera_borrows(5, note: "A secret")
     school.ravi.send(Server.loans.decline(school.anjali_asks(12), none))
     _ = school.meera_asks(19)
     tab = school.head.open_tab("/loans?show=school")
@@ -101,7 +101,7 @@ fn needs(school: School) -> (Int, Int) {
 test "a loan is Lost and unlisted for as long as its period is lost" with scenarios, test_tabs {
   play(() => {
     school = school_all_counted()
-    school.ravi.send(Server.loans.accept(school.meera_asks(5)))
+    _ = school.meera_borrows(5)
     skip_days(7)
     teachers = [school.meera, school.ravi].map(it => it.open_tab("/loans?show=earlier"))
     (office, since) = (school.head.open_tab("/loans?show=school"), checkpoint())
@@ -158,8 +158,7 @@ test "a make-up day's loan is Lost with that Saturday, and not with the weekday 
     school = school_all_counted()
     school.make_up(make_up_days.Details { date: march(6), follows: 4, class_ids: [school.class_a] })
 
-    wish = school.wish(school.maths, school.history, slot(6, 2))
-    school.ravi.send(Server.loans.accept(school.meera.send(Server.loans.ask(wish, none))))
+    _ = school.borrow(school.maths, school.history, slot(6, 2))
     skip_days(7)
     expect stages_and_listed(school) == ([:held], 1) and needs(school) == (9, 5)
     school.head.send(Server.calendar.add(holiday(4)))

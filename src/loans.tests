@@ -65,7 +65,7 @@ test "only the lender answers, and only the borrower withdraws or gives back" wi
 test "a request that makes no sense is refused, with the reason" with scenarios {
   play(() => {
     school = school_in_need()
-    school.ravi.send(Server.loans.accept(school.anjali_asks(12)))
+    _ = school.anjali_borrows(12)
     _ = school.meera_asks(5)
     wish = school.wish(school.maths, school.history, slot(5, 3))
     mistakes = [
@@ -111,8 +111,7 @@ test "someone whose screen is out of date is told what has happened" with scenar
 test "nothing can be done about a period that has begun" with scenarios {
   play(() => {
     school = school_in_need()
-    (lent, unanswered) = (school.meera_asks(5), school.meera_asks(12))
-    school.ravi.send(Server.loans.accept(lent))
+    (lent, unanswered) = (school.meera_borrows(5), school.meera_asks(12))
     skip_days(11)
     begun = "That period has already begun."
     expect school.ravi.send(Server.loans.accept(unanswered)) fails e and e.message == begun
@@ -128,11 +127,8 @@ test "a period can't be given back to a lender who has taken another class" with
   play(() => {
     school = school_in_need()
     set_count(school.meera, school.maths_b, 1)
-    wish = school.wish(school.science_b, school.maths_b, slot(2, 2))
-    lent = school.anjali.send(Server.loans.ask(wish, none))
-    school.meera.send(Server.loans.accept(lent))
-    borrowed = school.wish(school.maths, school.history, slot(2, 2))
-    school.ravi.send(Server.loans.accept(school.meera.send(Server.loans.ask(borrowed, none))))
+    lent = school.borrow(school.science_b, school.maths_b, slot(2, 2))
+    _ = school.borrow(school.maths, school.history, slot(2, 2))
     expect school.anjali.send(Server.loans.give_back(lent)) fails e
       and e.message == "Meera Iyer has taken another class in that period, so can't have it back."
   })
@@ -141,9 +137,7 @@ test "a period can't be given back to a lender who has taken another class" with
 test "a new holiday takes back the loan that its lender now needs" with scenarios {
   play(() => {
     school = school_in_need()
-    for day in [5, 12] {
-      school.ravi.send(Server.loans.accept(school.meera_asks(day)))
-    }
+    for day in [5, 12] { _ = school.meera_borrows(day) }
 
     _ = school.head.send(Server.calendar.add(holiday(4)))
     expect school.available() == (8, 10) and school.outlook(school.history).finish == :on(march(26))
@@ -191,11 +185,11 @@ test "two lenders can't both give one teacher the same period" with scenarios {
   play(() => {
     school = school_in_need()
     set_count(school.anjali, school.science_b, 1)
-    for_a = school.wish(school.maths, school.history, slot(4, 2))
-    for_b = school.wish(school.maths_b, school.science_b, slot(4, 2))
+    for_a = school.ask(school.maths, school.history, slot(4, 2))
+    for_b = school.ask(school.maths_b, school.science_b, slot(4, 2))
     accepting = [
-      (school.ravi, Server.loans.accept(school.meera.send(Server.loans.ask(for_a, none)))),
-      (school.anjali, Server.loans.accept(school.meera.send(Server.loans.ask(for_b, none)))),
+      (school.ravi, Server.loans.accept(for_a)),
+      (school.anjali, Server.loans.accept(for_b)),
     ]
     simulate(only: [], () => { expect refusals(accepting) == 1 })
   })

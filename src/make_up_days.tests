@@ -10,7 +10,6 @@ import ./dry_runs
 import ./loan_lists { Stage }
 import ./loans
 import ./main { play }
-import ./subjects
 import ./testing/days { holiday, like_tuesday }
 import ./testing/school { School, school_behind }
 import ./testing/steps { assign, lend, mail_to, news_for, refusals, set_count, skip_days }
@@ -24,11 +23,6 @@ fn removal(school: School) -> ExportCall<()> {
 
 fn listed(school: School) -> List<Entry> { school.meera.send(Server.make_up_days.list()) }
 
-// What 9A's Maths, History and Science have to spare.
-fn margins(school: School) -> List<Int> {
-  [school.maths, school.history, school.science].map(id => school.outlook(id).spare())
-}
-
 fn finishes(school: School) -> List<Finish> {
   [school.maths, school.history, school.science].map(id => school.outlook(id).finish)
 }
@@ -39,14 +33,14 @@ test "a make-up day counts toward finishing dates, outlasts a restart, and can b
     school = school_behind()
     school.make_up(like_tuesday(13))
     for _ in 0..2 {
-      expect margins(school) == [-4, 5, 2]
+      expect school.margins() == [-4, 5, 2]
       expect finishes(school) == [:on(april(6)), :on(march(16)), :on(march(10))]
       kill()
       start([])
     }
 
     school.head.send(removal(school))
-    expect margins(school) == [-5, 4, 2] and finishes(school)[0] == :on(april(12))
+    expect school.margins() == [-5, 4, 2] and finishes(school)[0] == :on(april(12))
   })
 }
 
@@ -56,18 +50,14 @@ test "a make-up day for one class leaves the others alone, and goes with its las
     school = school_behind()
     set_count(school.anjali, school.science_b, 6)
     school.make_up(like_tuesday(13, [school.class_a]))
-    expect margins(school) == [-4, 5, 2] and school.outlook(school.science_b).spare() == 2
+    expect school.margins() == [-4, 5, 2] and school.outlook(school.science_b).spare() == 2
     expect finishes(school) == [:on(april(6)), :on(march(16)), :on(march(10))]
 
     school.make_up(like_tuesday(20, [school.class_b, school.class_a]))
     school.make_up(like_tuesday(27))
     expect listed(school).map(it => it.class_names.join(", ")) == ["9A", "9A, 9B", ""]
     skip_days(each(0, 28))
-    for subject in school.head.send(Server.subjects.of_class(school.class_a)).subjects {
-      school.head.send(Server.subjects.remove(Seen.of(subject)))
-    }
-
-    school.head.send(Server.classes.remove(school.class_a))
+    school.remove_class(school.class_a)
     expect listed(school).map(it => (it.date, it.class_names.join(", ")))
       == [(march(20), "9B"), (march(27), "")]
   })
@@ -94,7 +84,7 @@ test "a make-up day's period is planned and lent, and its loan goes with the day
     expect news_for(school.meera).has(off) and news_for(school.ravi) == [off]
     expect mail_to("meera", since) == [off] and mail_to("ravi", since) == [off]
     expect school.head.send(Server.loan_lists.register()).size == 4
-    expect margins(school) == [-1, 1, 1]
+    expect school.margins() == [-1, 1, 1]
   })
 }
 
@@ -105,13 +95,9 @@ fn give_saturday(school: School, class_id: Str, period: Int, subject_id: Text) {
 // History has periods 1 and 2 on Saturdays, and has lent those of Sat 13 to Maths and to Science.
 fn school_with_saturday_loans() -> School {
   school = school_behind()
-  for (period, teacher, id) in [
-    (1, school.meera, school.maths),
-    (2, school.anjali, school.science),
-  ] {
+  for (period, borrower_id) in [(1, school.maths), (2, school.science)] {
     give_saturday(school, school.class_a, period, school.history)
-    wish = school.wish(id, school.history, slot(13, period))
-    school.ravi.send(Server.loans.accept(teacher.send(Server.loans.ask(wish, none))))
+    _ = school.borrow(borrower_id, school.history, slot(13, period))
   }
 
   school
@@ -125,7 +111,7 @@ test "a new make-up day cancels just the loans whose period changes hands" with 
     school.make_up(like_tuesday(13))
     expect school.meera.send(Server.loan_lists.mine()).map(it => it.stage) == [:cancelled]
     expect school.anjali.send(Server.loan_lists.mine()).map(it => it.stage) == [:agreed]
-    expect margins(school) == [-4, 10, 3]
+    expect school.margins() == [-4, 10, 3]
   })
 }
 
@@ -134,9 +120,9 @@ test "lost days go by date, whatever timetable it follows" with scenarios {
     school = school_behind()
     school.make_up(like_tuesday(13))
     school.head.send(Server.calendar.add(holiday(9)))
-    expect margins(school) == [-5, 4, 2]
+    expect school.margins() == [-5, 4, 2]
     school.head.send(Server.calendar.add(LostDays { ..holiday(13), last_period: 1 }))
-    expect margins(school) == [-6, 4, 2]
+    expect school.margins() == [-6, 4, 2]
   })
 }
 
@@ -209,7 +195,7 @@ test "a make-up day isn't added if it would give a teacher two classes" with sce
     school.make_up(like_tuesday(6, [school.class_a, school.class_b]))
     school.head.send(Server.calendar.add(LostDays { ..holiday(13), class_ids: [school.class_b] }))
     school.make_up(like_tuesday(13, [school.class_a]))
-    expect margins(school) == [-3, 6, 2]
+    expect school.margins() == [-3, 6, 2]
   })
 }
 
@@ -221,7 +207,7 @@ test "a make-up day that has been replaced isn't removed from a stale screen" wi
     school.head.send(removal(school))
     school.make_up(Details { date: march(13), follows: 3 })
     expect school.head.send(stale) fails _
-    expect margins(school) == [-5, 4, 3]
+    expect school.margins() == [-5, 4, 3]
   })
 }
 
@@ -314,10 +300,10 @@ test "the principal is warned before adding or removing one cancels a loan"
     expect listed(school).is_empty()
     tab.click("Add")
     tab.click("Go ahead")
-    expect margins(school) == [-4, 10, 3]
+    expect school.margins() == [-4, 10, 3]
 
     school.make_up(Details { date: march(6), follows: 5 })
-    school.ravi.send(Server.loans.accept(school.meera_asks(6)))
+    _ = school.meera_borrows(6)
     scenarios.wait(2s)
     for (answer, days_left) in [("Go back", 2), ("Go ahead", 1)] {
       tab.click("Remove the make-up day on Sat 6 Mar")
@@ -394,13 +380,12 @@ test "a period that's accepted as its make-up day is removed doesn't stay lent" 
   play(() => {
     school = school_behind()
     school.make_up(like_tuesday(13))
-    wish = school.wish(school.science, school.history, slot(13, 2))
-    accepting = Server.loans.accept(school.anjali.send(Server.loans.ask(wish, none)))
+    accepting = Server.loans.accept(school.ask(school.science, school.history, slot(13, 2)))
     sends = [(school.ravi, accepting), (school.head, removal(school))]
     simulate(only: [], () => {
       _ = refusals(sends)
       expect school.anjali.send(Server.loan_lists.mine()).map(it => it.stage) == [:cancelled]
-      expect margins(school) == [-5, 4, 2]
+      expect school.margins() == [-5, 4, 2]
     })
   })
 }

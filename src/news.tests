@@ -37,8 +37,7 @@ test "each teacher hears what concerns them, until the day is over" with scenari
 test "both teachers hear that a loan is off, though one dismissed an older notice" with scenarios {
   play(() => {
     school = school_in_need()
-    id = school.meera_asks(5)
-    school.ravi.send(Server.loans.accept(id))
+    id = school.meera_borrows(5)
     _ = school.head.send(Server.calendar.add(holiday(5)))
     school.meera.send(Server.news.dismiss(id, :accepted))
     off = "The loan of 9A on Fri 5 Mar, period 3 is off. That period is lost to Holiday."
@@ -61,8 +60,7 @@ test "a teacher reads why they were declined, and dismisses it" with scenarios, 
 test "a lender hears that a period is theirs again" with scenarios {
   play(() => {
     school = school_in_need()
-    id = school.meera_asks(5)
-    school.ravi.send(Server.loans.accept(id))
+    id = school.meera_borrows(5)
     school.meera.send(Server.loans.give_back(id))
     expect news_for(school.ravi) == ["Meera Iyer has given back 9A on Fri 5 Mar, period 3."]
     expect news_for(school.meera).is_empty()

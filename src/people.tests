@@ -8,8 +8,7 @@ import ./loans
 import ./main { play }
 import ./people
 import ./reset
-import ./subjects { Details }
-import ./testing/school { School, school_in_need, small_school }
+import ./testing/school { school_in_need, small_school }
 import ./testing/steps { cell_text, set_count }
 import ./testing/users { id_of, invited, mailed_code, principal, signed_in }
 
@@ -56,10 +55,6 @@ test "a principal can disable another, even the first, but not themselves" with 
 
 // ## Lending and borrowing while a teacher is disabled
 
-fn set_meera_disabled(school: School, is_disabled: Bool) {
-  school.head.send(Server.people.set_disabled(id_of(school.head, "Meera"), is_disabled))
-}
-
 const meera_cannot_borrow = "Meera Iyer's account is disabled, so they can't borrow a period."
 const meera_cannot_lend = "Meera Iyer's account is disabled, so they can't lend a period."
 
@@ -69,9 +64,9 @@ test "a disabled teacher's request can't be accepted until they're enabled again
     school = small_school()
     set_count(school.ravi, school.history, 8)
     waiting = school.meera_asks(5)
-    school.ravi.send(Server.loans.accept(school.meera_asks(12)))
+    _ = school.meera_borrows(12)
     (tab, accept) = (school.ravi.open_tab("/"), "Accept Meera Iyer for 9A on Fri 5 Mar, period 3")
-    set_meera_disabled(school, true)
+    school.set_disabled("Meera", true)
     expect school.ravi.send(Server.loans.accept(waiting)) fails e
       and e.message == meera_cannot_borrow
     wait(2s)
@@ -80,7 +75,7 @@ test "a disabled teacher's request can't be accepted until they're enabled again
     expect school.ravi.send(Server.loan_lists.mine()).map(it => it.stage) == [:waiting, :agreed]
     expect school.outlook(school.history).available == 11
 
-    set_meera_disabled(school, false)
+    school.set_disabled("Meera", false)
     wait(2s)
     tab.click(accept)
     expect school.outlook(school.history).available == 10
@@ -92,16 +87,15 @@ test "a disabled teacher's periods can't be asked for until they're handed over"
   play(() => {
     school = small_school()
     set_count(school.meera, school.maths, 5)
-    set_meera_disabled(school, true)
-    wish = school.wish(school.history, school.maths, slot(8, 1))
-    expect school.ravi.send(Server.loans.ask(wish, none)) fails e and e.message == meera_cannot_lend
+    school.set_disabled("Meera", true)
+    expect school.ask(school.history, school.maths, slot(8, 1)) fails e
+      and e.message == meera_cannot_lend
     tab = school.ravi.open_tab("/borrow/{school.history}?week=2027-03-08")
     expect cell_text(tab, 1, 1) == "Maths / Teacher's account is disabled"
     expect tab.count(css("button.open")) == 0
 
-    was = Details { name: "Maths", teacher_id: id_of(school.head, "Meera") }
-    handed_over = Details { ..was, teacher_id: invited("Priya Rao").1 }
-    _ = school.head.send(Server.subjects.update(school.maths, Edit.of(was, handed_over)))
+    _ = invited("Priya Rao")
+    school.hand_over(school.maths, "Priya")
     wait(2s)
     tab.click("Ask for Mon 8 Mar, period 1")
     tab.click("Send request")
@@ -116,9 +110,8 @@ test "a colleague can decline or withdraw a request that waits on a disabled tea
     set_count(school.meera, school.maths, 5)
     set_count(school.ravi, school.history, 8)
     _ = school.meera_asks(5)
-    wish = school.wish(school.history, school.maths, slot(8, 1))
-    _ = school.ravi.send(Server.loans.ask(wish, none))
-    set_meera_disabled(school, true)
+    _ = school.ask(school.history, school.maths, slot(8, 1))
+    school.set_disabled("Meera", true)
     tab = school.ravi.open_tab("/loans")
     expect tab.texts(css(".problem")) == [meera_cannot_borrow, meera_cannot_lend]
     tab.click("Withdraw 9A on Mon 8 Mar, period 1")

@@ -4,10 +4,8 @@ import ../share/lost_days { LostDays }
 import ../share/school_time { days_after, march }
 import ./account
 import ./calendar
-import ./loans
 import ./main { play }
 import ./people
-import ./subjects { Details }
 import ./term
 import ./testing/days { holiday }
 import ./testing/school { school_in_need, small_school }
@@ -157,17 +155,13 @@ test "every table fits in 1280 pixels, whatever the names in it" with scenarios,
     )
     set_count(school.meera, school.maths, 999)
     set_count(school.ravi, school.history, 1)
-    school.ravi.send(Server.loans.accept(school.meera_asks(5)))
+    _ = school.meera_borrows(5)
     for (teacher, name) in [(school.meera, "Meera Iyer"), (school.ravi, "Ravi Nair")] {
       _ = teacher.send(Server.account.rename(Edit.of(name, letters.repeat(10))))
     }
 
     _ = head.send(Server.classes.rename(school.class_a, Edit.of("9A", letters.repeat(2))))
-    for i, subject in head.send(Server.subjects.of_class(school.class_a)).subjects {
-      was = Details { name: subject.name, teacher_id: subject.teacher_id }
-      renamed = Details { ..was, name: "{letters.repeat(4).first_bytes(39)}{i}" }
-      _ = head.send(Server.subjects.update(subject.id, Edit.of(was, renamed)))
-    }
+    school.rename_subjects(letters.repeat(4).first_bytes(39))
 
     tab = head.open_tab(address)
     tab.resize(1280, 800)
@@ -200,9 +194,7 @@ test "the principal's first screen has who is behind, and the loans to come"
   play(() => {
     school = school_in_need()
     set_count(school.anjali, school.science_b, 11)
-    for day in [12, 5] {
-      school.ravi.send(Server.loans.accept(school.anjali_asks(day)))
-    }
+    for day in [12, 5] { _ = school.anjali_borrows(day) }
 
     skip_days(5)
     tab = school.head.open_tab("/")

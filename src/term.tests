@@ -54,10 +54,8 @@ test "the principal adds a period, whose bell has to come last" with scenarios, 
 test "a period that has begun stays begun when its bell is put back" with scenarios {
   play(() => {
     school = school_in_need()
-    lent = school.meera_asks(5)
-    school.ravi.send(Server.loans.accept(lent))
-    wish = school.wish(school.maths, school.history, slot(4, 2))
-    unanswered = school.meera.send(Server.loans.ask(wish, none))
+    lent = school.meera_borrows(5)
+    unanswered = school.ask(school.maths, school.history, slot(4, 2))
 
     // Each time, the day's lessons are over when the principal moves them all to the evening.
     (morning, evening) = (usual_bells, bells_at(["17:00", "17:40", "18:20"]))
@@ -98,7 +96,7 @@ fn set_next_exam(school: School) {
 }
 
 // What each subject needs, beginning with 9A's Maths and History.
-fn needs(school: School) -> List<Int?> {
+fn all_needs(school: School) -> List<Int?> {
   school.head.send(Server.progress.of_school()).map(it => it.outlook?.needed)
 }
 
@@ -109,20 +107,20 @@ test "in a new term, a subject can't lend until its teacher gives a new count" w
     set_next_exam(school)
     kill()
     start([])
-    expect needs(school) == [none, none, none, none, none]
+    expect all_needs(school) == [none, none, none, none, none]
     expect school.meera_asks(12) fails e
       and e.message == "Ravi Nair hasn't said how many periods History still needs."
 
     set_count(school.ravi, school.history, 8)
     expect school.outlook(school.history)
       == Outlook { needed: 8, available: 9, finish: :on(march(25)) }
-    school.ravi.send(Server.loans.accept(school.meera_asks(12)))
+    _ = school.meera_borrows(12)
     expect school.outlook(school.history)
       == Outlook { needed: 8, available: 8, finish: :on(march(26)) }
 
     // A closure in the last term puts nothing back.
     school.head.send(Server.calendar.add(holiday(2)))
-    expect needs(school) == [none, 8, none, none, none]
+    expect all_needs(school) == [none, 8, none, none, none]
   })
 }
 
@@ -135,7 +133,7 @@ test "nobody gives a count from the day the exams begin until the next date is s
     skip_days(days)
     expect set_count(school.ravi, school.history, 8) fails e and e.message == too_soon_to_count
     expect set_count(school.anjali, school.science, 8) fails e and e.message == too_soon_to_count
-    expect needs(school) == [2, 0, none, none, none]
+    expect all_needs(school) == [2, 0, none, none, none]
   })
 }
 
@@ -155,7 +153,7 @@ test "the principal is warned how many counts a new term clears, and can back ou
     expect tab.is_visible("This would clear 2 counts")
     tab.click("Go back")
     expect school.head.send(Server.term.current()).exam == march(8)
-    expect needs(school) == [2, 0, none, none, none]
+    expect all_needs(school) == [2, 0, none, none, none]
     expect tab.screen().contains("setting the next date starts a new term, and clears every count.")
 
     tab.click("Save exam date")
@@ -207,7 +205,8 @@ test "a count that's sent as the next date is set is either refused or kept" wit
       })
 
       expect statuses[0] < 500 and statuses[1] == 200
-      expect needs(school) == [none, none, if statuses[0] == 200 { 3 } else { none }, none, none]
+      expect all_needs(school)
+        == [none, none, if statuses[0] == 200 { 3 } else { none }, none, none]
     })
   })
 }

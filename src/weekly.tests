@@ -7,7 +7,6 @@ import ./subjects { Details }
 import ./term
 import ./testing/school { small_school }
 import ./testing/steps { assign }
-import ./testing/users { id_of }
 
 test "the principal picks a subject, and presses periods to place or clear it"
     with scenarios, test_tabs {
@@ -35,9 +34,7 @@ test "the timetable can't give a teacher two classes at once" with scenarios {
     expect assign(school.head, monday, school.maths_b) fails e
       and e.message == "That would give Meera Iyer both 9A and 9B on Monday in period 1."
 
-    was = Details { name: "History", teacher_id: id_of(school.head, "Ravi") }
-    handover = Edit.of(was, Details { ..was, teacher_id: id_of(school.head, "Anjali") })
-    expect school.head.send(Server.subjects.update(school.history, handover)) fails e
+    expect school.hand_over(school.history, "Anjali") fails e
       and e.message == "That would give Anjali Das both 9A and 9B on Thursday in period 2."
   })
 }

@@ -5,13 +5,12 @@ import ../share/lost_days { LostDays }
 import ../share/school_time { march, slot }
 import ./calendar
 import ./loan_lists
-import ./loans
 import ./main { play }
 import ./subjects { Details }
 import ./testing/days { holiday, like_tuesday }
 import ./testing/school { School, school_all_counted, school_in_need, small_school }
 import ./testing/steps { assign, cell_text, set_count, skip_days }
-import ./testing/users { id_of, invited }
+import ./testing/users { invited }
 import ./weekly { Cell }
 
 test "a class's week shows its lessons, lost periods and exams" with scenarios, test_tabs {
@@ -66,7 +65,7 @@ test "a screen that's left open overnight moves on to the new day" with scenario
 test "a loan that was held keeps its lender when the timetable changes" with scenarios {
   play(() => {
     school = school_in_need()
-    school.ravi.send(Server.loans.accept(school.meera_asks(5)))
+    _ = school.meera_borrows(5)
     skip_days(5)
     friday = Cell { class_id: school.class_a, weekday: 5, period: 3, subject_id: school.history }
     assign(school.head, friday, school.science)
@@ -79,9 +78,7 @@ test "a removed subject's loans are cancelled, and those that were held stay cou
     with scenarios {
   play(() => {
     school = school_in_need()
-    for day in [5, 12] {
-      school.ravi.send(Server.loans.accept(school.meera_asks(day)))
-    }
+    for day in [5, 12] { _ = school.meera_borrows(day) }
 
     skip_days(5)
     history = school.head.send(Server.subjects.of_class(school.class_a)).subjects[1]
@@ -168,7 +165,7 @@ test "a make-up day that's over shows a teacher one class, whatever the timetabl
 fn school_after_loan() -> School {
   school = small_school()
   set_count(school.ravi, school.history, 8)
-  school.ravi.send(Server.loans.accept(school.meera_asks(5)))
+  _ = school.meera_borrows(5)
   skip_days(7)
   friday = Cell { class_id: school.class_b, weekday: 5, period: 3, subject_id: none }
   assign(school.head, friday, school.maths_b)
@@ -208,17 +205,12 @@ test "a loan that was held stays in its borrower's week, whatever becomes of its
     with scenarios, test_tabs {
   play(() => {
     school = school_after_loan()
-    was = Details { name: "Maths", teacher_id: id_of(school.head, "Meera") }
-    handed_over = Details { ..was, teacher_id: id_of(school.head, "Ravi") }
-    _ = school.head.send(Server.subjects.update(school.maths, Edit.of(was, handed_over)))
+    school.hand_over(school.maths, "Ravi")
     expect cell_text(school.ravi.open_tab("/?week=2027-03-01"), 5, 3) == "9A / Lent to Meera Iyer"
     tab = school.meera.open_tab("/?week=2027-03-01")
     expect cell_text(tab, 5, 3) == "9A / Maths, from Ravi Nair"
 
-    for subject in school.head.send(Server.subjects.of_class(school.class_a)).subjects {
-      school.head.send(Server.subjects.remove(Seen.of(subject)))
-    }
-
+    school.remove_subjects(school.class_a)
     tab.reload()
     expect cell_text(tab, 5, 3) == "9A / a removed subject, from Ravi Nair"
   })
@@ -231,7 +223,7 @@ test "after a hand-over, the teachers' weeks name who borrowed, and the class's 
     with scenarios {
   play(() => {
     school = school_all_counted()
-    school.ravi.send(Server.loans.accept(school.meera_asks(5)))
+    _ = school.meera_borrows(5)
     skip_days(7)
     (kiran, _) = invited("Kiran Rao")
     school.hand_over(school.maths, "Kiran")
@@ -252,7 +244,7 @@ test "after a hand-over, the teachers' weeks name who borrowed, and the class's 
 test "a borrowed period that's lost afterward is one lost lesson in every week" with scenarios {
   play(() => {
     school = school_all_counted()
-    school.ravi.send(Server.loans.accept(school.meera_asks(5)))
+    _ = school.meera_borrows(5)
     skip_days(7)
     school.head.send(Server.calendar.add(LostDays { ..holiday(5), occasion: "Rain" }))
     for week in [

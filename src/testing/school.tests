@@ -8,20 +8,24 @@
 //     9A Science   Anjali    Wed 1                  4
 //     9B Maths     Meera     Tue 2                  4
 //     9B Science   Anjali    Tue 1, Thu 2           8
-import calls { Edit }
+import calls { Edit, Seen }
 import server/scenarios { TestClient }
+import ../../share/lost_days { LostDays }
 import ../../share/names { NoteText }
 import ../../share/outlook { Outlook }
 import ../../share/school_time { Period, Slot, Weekday, march, slot }
 import ../asking { Pick, Wish }
 import ../bundles
+import ../calendar
 import ../catch_up { Plan }
 import ../classes
 import ../loans
 import ../make_up_days
+import ../people
 import ../progress
 import ../subjects { Details }
 import ../term
+import ./days { holiday }
 import ./steps { add_subject, set_count }
 import ./users { id_of, invited, principal }
 
@@ -43,7 +47,7 @@ pub data School {
   science: Text,
   maths_b: Text,
   science_b: Text,
-  first_teachers: Map<Text, Text> = Map(),  // by subject id
+  first_teachers: Map<Text, (TestClient, Text)> = Map(),  // with their own ids, by subject id
 }
 
 pub fn small_school() -> School {
@@ -67,9 +71,12 @@ pub fn small_school() -> School {
     class_b,
   }
 
-  for id in [school.maths, school.maths_b] { school.first_teachers[id] = meera_id }
-  for id in [school.science, school.science_b] { school.first_teachers[id] = anjali_id }
-  school.first_teachers[school.history] = ravi_id
+  for id in [school.maths, school.maths_b] { school.first_teachers[id] = (school.meera, meera_id) }
+  for id in [school.science, school.science_b] {
+    school.first_teachers[id] = (school.anjali, anjali_id)
+  }
+
+  school.first_teachers[school.history] = (school.ravi, ravi_id)
   school
 }
 
@@ -109,28 +116,88 @@ pub fn School.hand_over(self, subject_id: Str, teacher: Str) {
   _ = @head.send(Server.subjects.update(subject_id, Edit.of(was, handed_over)))
 }
 
+// Gives each of 9A's subjects this name, followed by a digit.
+pub fn School.rename_subjects(self, name: Str) {
+  for number, subject in @head.send(Server.subjects.of_class(@class_a)).subjects {
+    was = Details { name: subject.name, teacher_id: subject.teacher_id }
+    renamed = Details { ..was, name: "{name}{number}" }
+    _ = @head.send(Server.subjects.update(subject.id, Edit.of(was, renamed)))
+  }
+}
+
+pub fn School.remove_subjects(self, class_id: Text) {
+  for subject in @head.send(Server.subjects.of_class(class_id)).subjects {
+    @head.send(Server.subjects.remove(Seen.of(subject)))
+  }
+}
+
+pub fn School.remove_class(self, class_id: Text) {
+  @remove_subjects(class_id)
+  @head.send(Server.classes.remove(class_id))
+}
+
+pub fn School.set_disabled(self, teacher: Str, is_disabled: Bool) {
+  @head.send(Server.people.set_disabled(id_of(@head, teacher), is_disabled))
+}
+
 pub fn School.make_up(self, details: make_up_days.Details) {
   @head.send(Server.make_up_days.add(details))
 }
 
 // ## Borrowing
+// These take subjects' ids, and act as the teachers that those began with.
 
-// It names the teacher that the lending subject began with.
-pub fn School.wish(self, borrower_id: Str, lender_id: Str, at: Slot) -> Wish {
-  teacher_id = @first_teachers.get(lender_id) else panic("no such subject")
-  Wish { borrower_id, lender_id, teacher_id, slot: at }
+fn School.first_teacher(self, subject_id: Str) -> (TestClient, Text) {
+  @first_teachers.get(subject_id) else panic("no such subject")
 }
 
-// Each of these asks for Ravi's third period on a Friday, and returns the request's id.
+pub fn School.wish(self, borrower_id: Str, lender_id: Str, at: Slot) -> Wish {
+  Wish { borrower_id, lender_id, teacher_id: @first_teacher(lender_id).1, slot: at }
+}
+
+// Returns the request's id.
+pub fn School.ask(
+  self,
+  borrower_id: Str,
+  lender_id: Str,
+  at: Slot,
+  note: NoteText? = none,
+) -> Text {
+  @first_teacher(borrower_id).0.send(Server.loans.ask(@wish(borrower_id, lender_id, at), note))
+}
+
+// Asks for a period, which its teacher accepts. Returns the loan's id.
+pub fn School.borrow(
+  self,
+  borrower_id: Str,
+  lender_id: Str,
+  at: Slot,
+  note: NoteText? = none,
+) -> Text {
+  id = @ask(borrower_id, lender_id, at, note: note)
+  @first_teacher(lender_id).0.send(Server.loans.accept(id))
+  id
+}
+
+// Each of these is for Ravi's third period on a Friday.
 
 pub fn School.meera_asks(self, day: Int, note: NoteText? = none) -> Text {
-  wish = @wish(@maths, @history, slot(day, 3))
-  @meera.send(Server.loans.ask(wish, note))
+  @ask(@maths, @history, slot(day, 3), note: note)
 }
 
-pub fn School.anjali_asks(self, day: Int) -> Text {
-  wish = @wish(@science, @history, slot(day, 3))
-  @anjali.send(Server.loans.ask(wish, none))
+pub fn School.meera_borrows(self, day: Int, note: NoteText? = none) -> Text {
+  @borrow(@maths, @history, slot(day, 3), note: note)
+}
+
+pub fn School.anjali_asks(self, day: Int) -> Text { @ask(@science, @history, slot(day, 3)) }
+pub fn School.anjali_borrows(self, day: Int) -> Text { @borrow(@science, @history, slot(day, 3)) }
+
+// 9B loses these days, and Meera borrows History's second period on the first. Returns their id.
+pub fn School.borrow_during_trip(self, first: Int, last: Int) -> Text {
+  trip = LostDays { ..holiday(first), last_day: march(last), class_ids: [@class_b] }
+  @head.send(Server.calendar.add(trip))
+  _ = @borrow(@maths, @history, slot(first, 2))
+  copy @head.send(Server.calendar.list())[0].id
 }
 
 // ## Catching up on 9A Maths
@@ -153,8 +220,7 @@ pub fn School.ask_around_the_plan(self) -> Text {
   rival = @anjali_asks(5)
   expect @planned() == ([4, 5, 11], [3, 10], 0)
   set_count(@anjali, @science_b, 6)
-  wish = @wish(@maths_b, @science_b, slot(4, 2))
-  _ = @meera.send(Server.loans.ask(wish, none))
+  _ = @ask(@maths_b, @science_b, slot(4, 2))
   rival
 }
 
@@ -176,4 +242,9 @@ pub fn School.outlook(self, subject_id: Str) -> Outlook {
 // How many periods 9A's Maths and History have before the exam.
 pub fn School.available(self) -> (Int, Int) {
   (@outlook(@maths).available, @outlook(@history).available)
+}
+
+// What 9A's Maths, History and Science have to spare.
+pub fn School.margins(self) -> List<Int> {
+  [@maths, @history, @science].map(id => @outlook(id).spare())
 }
