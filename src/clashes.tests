@@ -1,12 +1,10 @@
-import server/saved_state
 import ../share/lost_days { LostDays }
 import ../share/school_time { march, moment, monday_afternoon, slot }
 import ./calendar
-import ./roles { Role }
 import ./rows { MakeUpDay, Subject }
 import ./subjects
 import ./testing/days { holiday }
-import ./testing/saved_rows { put_loan, small_state }
+import ./testing/saved_rows { Situation, put_loan, rule_broken_between, small_state, tx_of }
 import ./weekly { Cell }
 
 // Sat 13 follows Tuesday for 9A, which has Meera in period 1 and Ravi in period 2.
@@ -50,10 +48,9 @@ test "a period of a make-up day stops holding up the timetable once it has begun
 
   // If the clock is then set back, other changes can still be saved.
   var after = copy late
-  var tx = saved_state.fake_tx("principal", moment(13, "08:00"), Role.principal.rank())
-  weekly.place(edit after, cell("9B", 1, 5), "9B Maths", tx.now)
-  saved_state.run_rules(late, after, edit tx)
-  expect tx.broken_rule is none
+  set_back = moment(13, "08:00")
+  weekly.place(edit after, cell("9B", 1, 5), "9B Maths", set_back)
+  expect rule_broken_between(late, after, tx_of("principal", set_back)) is none
 }
 
 test "a subject isn't handed to a teacher who has another class then on a make-up day" {
@@ -98,9 +95,6 @@ test "the rules refuse such a clash, whatever the change" {
     (monday_afternoon, "a make-up day gives no teacher two classes"),
     (moment(15, "08:00"), "removing lost days gives nobody two classes in the past"),
   )
-  var after = with_trip(), tx = saved_state.fake_tx("principal", now, Role.principal.rank())
-  before = copy after
-  after.lost_days.remove("trip")
-  saved_state.run_rules(before, after, edit tx)
-  expect tx.broken_rule?.text() == rule
+  on_trip = Situation { db: with_trip(), now }
+  expect on_trip.broken_rule("principal", db => db.lost_days.remove("trip")) == rule
 }

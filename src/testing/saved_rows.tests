@@ -1,9 +1,10 @@
 // The school of school.tests as saved rows, for a test that has no server. Its ids are "meera",
 // "9A", "9A Maths" and so on.
 import server/members { Members }
-import server/saved_state
+import server/saved_state { Tx }
 import ../../share/outlook { PeriodCount }
 import ../../share/school_time { Period, Slot, Weekday, march, moment, monday_afternoon, slot }
+import ../roles { Role }
 import ../rows { Count, Loan, Party, Subject }
 import ../state { State, database }
 import ./school
@@ -69,6 +70,28 @@ fn put_subject(
   id: Text = "{class_id} {name}"
   db.subjects.put(id, Subject { class_id, name, teacher_id, color: 0 })
   for (weekday, period) in weekly { db.timetable.put((weekday, period, class_id), id) }
+}
+
+// ## Trying a change against `State.rules`
+
+// The user "principal" has that role, and anyone else is a teacher.
+pub fn tx_of(user_id: Str, now: Moment) -> Tx {
+  role = if user_id == "principal" { Role.principal } else { Role.teacher }
+  saved_state.fake_tx(user_id, now, role.rank())
+}
+
+pub data Situation { db: State, now: Moment }
+
+// Returns the name of the rule that stops `user_id` from making this edit, or none.
+pub fn Situation.broken_rule(self, user_id: Str, make_edit: fn(edit State)) -> Text? {
+  var after = copy @db
+  make_edit(edit after)
+  rule_broken_between(@db, after, tx_of(user_id, @now))
+}
+
+pub fn rule_broken_between(before: State, after: State, take tx: Tx) -> Text? {
+  saved_state.run_rules(before, after, edit tx)
+  (tx.broken_rule?.text()).map(line => copy Str(line))
 }
 
 // ## Accounts
