@@ -24,7 +24,7 @@ fn slots_on(card: LoanCard) -> List<Slot> {
 
 fn waiting_days(teacher: TestClient) -> List<Int> { days_at(teacher, :waiting) }
 
-test "each lender is asked for their own periods, and nothing is held" with scenarios {
+test "a plan asks each lender for their own periods, and holds none of them" with scenarios {
   play(() => {
     school = school_behind()
     school.send_plan(note: "I was ill")
@@ -288,7 +288,8 @@ test "a plan that's sent as a day is lost is saved whole or not at all" with sce
   })
 }
 
-test "of two answers and a withdrawal at once, just one is saved, and whole" with scenarios {
+test "of two answers to a bundle and its withdrawal at once, just one is saved, and whole"
+    with scenarios {
   play(() => {
     school = school_behind()
     school.send_plan()

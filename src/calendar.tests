@@ -105,7 +105,8 @@ fn hand_maths_to_kiran(school: School) {
 
 type Afterward = handed_over | period_cleared | class_removed
 
-test "that's so whatever has since become of the subject or the period" with scenarios {
+test "a trip that freed a borrower isn't called off, whatever became of the subject or the period"
+    with scenarios {
   afterward = each(Afterward.handed_over, :period_cleared, :class_removed)
   play(() => {
     school = school_all_counted()

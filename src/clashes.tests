@@ -82,7 +82,7 @@ test "a loan frees its lender only once it has been held" {
   calendar.reopen_days(edit late, "trip", moment(13, "08:30"))
 }
 
-test "nor did whoever took a subject over have the make-up period that it borrowed" {
+test "whoever has taken a subject over didn't have the make-up period that it borrowed" {
   var db = with_trip()
   put_loan(edit db, "9A Maths", "9A Science", slot(13, 1))
   science = Subject { class_id: "9A", name: "Science", teacher_id: "meera", color: 0 }
@@ -90,7 +90,7 @@ test "nor did whoever took a subject over have the make-up period that it borrow
   calendar.reopen_days(edit db, "trip", moment(15, "08:00"))
 }
 
-test "the rules refuse such a clash, whatever the change" {
+test "the store's rules refuse any change that gives a teacher two classes on a make-up day" {
   (now, rule) = each(
     (monday_afternoon, "a make-up day gives no teacher two classes"),
     (moment(15, "08:00"), "removing lost days gives nobody two classes in the past"),

@@ -41,7 +41,8 @@ test "a lost day isn't saved while a class is only typed" with scenarios, test_t
   })
 }
 
-test "nor is a make-up day, even if another class is picked" with scenarios, test_tabs {
+test "a make-up day isn't saved while a class is only typed, even if another is picked"
+    with scenarios, test_tabs {
   play(() => {
     school = school_all_counted()
     tab = school.head.open_tab("/calendar")
@@ -89,7 +90,7 @@ fn make(tab: BrowserTab, gesture: Gesture) {
   }
 }
 
-test "whatever is done in the field, a day is saved for just the classes that the form shows" (
+test "whatever is done in the class picker, a day is saved for just the classes that it shows" (
   is_make_up: Bool,
   gestures: [Gesture; 5],
 ) with scenarios, test_tabs {

@@ -35,7 +35,7 @@ test "a request reaches its lender's open screen, who accepts it" with scenarios
   })
 }
 
-test "Earlier says how each request ended, latest first" with scenarios, test_tabs {
+test "the Earlier tab says how each request ended, latest first" with scenarios, test_tabs {
   play(() => {
     school = school_in_need()
     for day in [5, 19, 26] { _ = school.meera_asks(day) }

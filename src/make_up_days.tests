@@ -115,7 +115,7 @@ test "a new make-up day cancels just the loans whose period changes hands" with 
   })
 }
 
-test "lost days go by date, whatever timetable it follows" with scenarios {
+test "lost days go by date, whatever timetable a make-up day follows" with scenarios {
   play(() => {
     school = school_behind()
     school.make_up(like_tuesday(13))
@@ -289,7 +289,7 @@ test "the week's editor says which make-up day is in a period's way" with scenar
   })
 }
 
-test "the principal is warned before adding or removing one cancels a loan"
+test "the principal is warned before adding or removing a make-up day cancels a loan"
     with scenarios, test_tabs {
   play(() => {
     school = school_with_saturday_loans()

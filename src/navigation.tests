@@ -53,7 +53,8 @@ test "every link in the navigation opens its screen, from every screen" with sce
   })
 }
 
-test "each link opens by a press or by the keyboard, on a phone too" with scenarios, test_tabs {
+test "each link in the navigation opens by a press or by the keyboard, on a phone too"
+    with scenarios, test_tabs {
   set_time_limit(120s)
   width = each(1280, 390)
   play(() => {

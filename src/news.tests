@@ -104,7 +104,7 @@ test "a bundle takes one mail to ask, one to answer and one each to cancel" with
   })
 }
 
-test "one notice says which were lent and which declined, until it's dismissed or they're over"
+test "one notice says which of a bundle's periods were lent, until it's dismissed or they're over"
     with scenarios, test_tabs {
   is_dismissed = each(true, false)
   play(() => {
