@@ -14,7 +14,7 @@ import ./projection
 import ./rows { Loan }
 import ./state { State, database }
 import ./subjects
-import ./weeks { Lesson, Week }
+import ./weeks { Week }
 
 pub type Chance = open(spare: Int) | asked | lender_disabled | blocked(Obstacle)
 

@@ -1,4 +1,4 @@
-import calls { Edit, ExportCall }
+import calls
 import server/scenarios { TestClient }
 import ../share/lost_days { LostDays }
 import ../share/school_time { Slot, march, slot }

@@ -1,7 +1,7 @@
-import calls { Seen }
+import calls
 import test_tabs { css }
 import server/scenarios { wait }
-import ../share/school_time { march, slot }
+import ../share/school_time { march }
 import ./main { play }
 import ./testing/days { holiday }
 import ./testing/school { School, school_all_counted, school_in_need, small_school }

@@ -1,4 +1,4 @@
-import calls { Seen }
+import calls
 import test_tabs { css }
 import server/scenarios
 import ../share/lost_days { LostDays }

@@ -1,6 +1,6 @@
-import calls { ExportCall }
+import calls
 import tasks
-import server/scenarios { TestClient, kill, start }
+import server/scenarios { kill, start }
 import ../share/school_time { march, slot }
 import ./calendar
 import ./dry_runs

@@ -7,7 +7,7 @@ import ../share/school_time { april, march, slot }
 import ./calendar
 import ./classes
 import ./dry_runs
-import ./loan_lists { Stage }
+import ./loan_lists
 import ./loans
 import ./main { play }
 import ./testing/days { holiday, like_tuesday }

@@ -1,5 +1,5 @@
 import test_tabs { css }
-import server/scenarios { Checkpoint, TestClient, checkpoint, wait }
+import server/scenarios { checkpoint, wait }
 import ../share/lost_days { LostDays }
 import ../share/school_time { march }
 import ./bundles

@@ -1,7 +1,7 @@
-import calls { Edit }
+import calls
 import tasks
 import test_tabs { css }
-import server/scenarios { TestClient, anonymous, checkpoint, wait }
+import server/scenarios { anonymous, checkpoint, wait }
 import ../share/school_time { slot }
 import ./loan_lists
 import ./loans

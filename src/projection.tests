@@ -1,5 +1,5 @@
 import ../share/lost_days { LostDays }
-import ../share/school_time { april, march, moment, monday_afternoon, slot }
+import ../share/school_time { april, march, moment, monday_afternoon }
 import ./rows { MakeUpDay }
 import ./testing/days { holiday }
 import ./testing/saved_rows { counted, small_state }

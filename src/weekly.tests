@@ -3,7 +3,7 @@ import test_tabs { css }
 import server/scenarios
 import ../share/school_time { bells_at, usual_bells }
 import ./main { play }
-import ./subjects { Details }
+import ./subjects
 import ./term
 import ./testing/school { small_school }
 import ./testing/steps { assign }

@@ -1,4 +1,4 @@
-import calls { Edit, Seen }
+import calls { Seen }
 import test_tabs { BrowserTab, css }
 import server/scenarios { wait }
 import ../share/lost_days { LostDays }
@@ -6,7 +6,7 @@ import ../share/school_time { march, slot }
 import ./calendar
 import ./loan_lists
 import ./main { play }
-import ./subjects { Details }
+import ./subjects
 import ./testing/days { holiday, like_tuesday }
 import ./testing/school { School, school_all_counted, school_in_need, small_school }
 import ./testing/steps { assign, cell_text, set_count, skip_days }
