@@ -16,7 +16,7 @@ pub fn compare_all(edit played: Term) {
   check_for_harm(played)
   compare_figures(played)
   compare_lists(played)
-  for teacher_id in played.teacher_ids {
+  for teacher_id in played.teacher_ids + [played.newcomer_id] {
     for monday in 1..=played.model.today by 7 { compare_week(played, teacher_id, monday) }
   }
 }

@@ -13,20 +13,38 @@ import ../state { State }
 import ../testing/saved_rows { put_account, rule_broken_between, tx_of, with_disabled }
 
 pub const class_ids: [Str] = ["9A", "9B"]
-
 const teacher_names: [Str] = ["meera", "ravi", "anjali"]
 
-pub type Subject = Int where 0 <= it < 6
-pub type Ahead = Int where 0 <= it <= 14
-pub type Hour = Int where 1 <= it <= slow_model.max_hours
-pub type Spare = Int where -1 <= it <= 2
-pub type Weekday = Int where 1 <= it <= 6
-pub type Choice = Int where 0 <= it < 12
-pub type FromExam = Int where -2 <= it <= 2
+// Each class has three subjects, which begin with one teacher each.
+pub type Class = Int where 0 <= it < 2
 pub type Teacher = Int where 0 <= it < 3
-pub type Short = Int where 1 <= it <= 5
-pub type Saturday = Int where 0 <= it <= 2  // in weeks from this one
-pub type HalfHours = Int where 0 <= it <= 8
+pub type Subject = Int where 0 <= it < 6
+
+pub fn subject_of(class: Class, first_teacher: Teacher) -> Subject { 3 * class + first_teacher }
+fn first_teacher_of(subject: Subject) -> Teacher { subject % 3 }
+pub fn other_class(class: Class) -> Class { 1 - class }
+
+// The subject that began with the same teacher.
+pub fn in_other_class(subject: Subject) -> Subject {
+  subject_of(other_class(class_of(subject)), first_teacher_of(subject))
+}
+
+// The other two subjects of its class.
+pub fn classmates_of(subject: Subject) -> List<Subject> {
+  [1, 2].map(on => subject_of(class_of(subject), (first_teacher_of(subject) + on) % 3))
+}
+
+pub type Weekday = Int where 1 <= it <= 6
+pub type Hour = Int where 1 <= it <= slow_model.max_hours
+pub type Ahead = Int where 0 <= it <= 14  // in days from today
+
+// A place in a list, which may be past its end.
+pub type Place = Int where 0 <= it < 12
+
+// Counts round the list as often as it takes. It's none if the list is empty.
+pub fn item_at<T: Copy>(listed: [T], place: Place) -> T? {
+  if listed.is_empty() { none } else { copy listed[place % listed.size] }
+}
 
 // `warned` is how many loans the page would have said that the latest change cancels. `on_screen`
 // has the plan that was last looked at, which may be out of date by the time that it's sent.
@@ -35,6 +53,7 @@ pub data Term {
   accounts: Members,  // with nobody disabled
   model: Model,
   teacher_ids: List<Text>,
+  newcomer_id: Text,  // a fourth teacher, who begins with no subject
   subject_ids: List<Text>,
   changes: Int = 0,
   warned: Int = 0,
@@ -54,22 +73,30 @@ pub fn new_term() -> Term {
     teacher_ids.push(id)
   }
 
+  newcomer_id = put_account(edit accounts, "kiran")
+  db.names.put(newcomer_id, "kiran")
+
   for name in class_ids { db.classes.put(name, name) }
   for subject, id in subject_ids {
-    db.subjects.put(id, subject_row(subject, teacher_ids[subject % 3]))
-    model.teachers.push(teacher_ids[subject % 3])
+    teacher_id = teacher_ids[first_teacher_of(subject)]
+    db.subjects.put(id, subject_row(subject, teacher_id))
+    model.teachers.push(teacher_id)
   }
 
   for class in 0..2 {
     for Lesson { day, hour, .. } in lessons_of_days(class, 1, 6) {
-      if hour > 3 or (hour == 3 and day % 2 == class) { continue }
-      subject = 3 * class + (day + hour + class * (1 + day % 2)) % 3
+      has_third_hour = day % 2 != class
+      if hour > 3 or (hour == 3 and not has_third_hour) { continue }
+
+      // The teachers take turns, with 9B one or two turns ahead so that none has both classes.
+      turns_ahead = if class == 0 { 0 } else { 1 + day % 2 }
+      subject = subject_of(class, (day + hour + turns_ahead) % 3)
       db.timetable.put((day, hour, class_ids[class]), subject_ids[subject])
       model.weekly[(day, hour, class)] = subject
     }
   }
 
-  Term { db, accounts, model, teacher_ids, subject_ids }
+  Term { db, accounts, model, teacher_ids, newcomer_id, subject_ids }
 }
 
 pub fn subject_row(subject: Int, teacher_id: Str) -> rows.Subject {

@@ -1,6 +1,7 @@
 // What the principal does in a random term. Each step is taken on the app and on the model, and
 // expects the app to allow it just if the model does.
 import ../../share/lost_days { LostDays }
+import ../../share/scope { Scope }
 import ../calendar
 import ../make_up_days
 import ../slow_model { Closure, MakeUp, class_of, lessons_of_days }
@@ -8,24 +9,37 @@ import ../subjects
 import ../term
 import ../weekly { Cell }
 import ./played_term {
-  Ahead, Hour, Subject, Term, Weekday, bells_of, class_ids, date_of, subject_row,
+  Class, Hour, Place, Term, Weekday, bells_of, class_ids, date_of, item_at, other_class,
+  subject_row,
 }
 
-// It begins up to three days ago, and is for the whole school if it has no subject.
-pub data Closing { subject: Subject?, ahead: Ahead, is_two_days: Bool, hours: (Hour, Hour) }
+type DaysAgo = Int where 1 <= it <= 3
+type DaysAhead = Int where 1 <= it <= 11
+pub type Day = ago(DaysAgo) | today | ahead(DaysAhead)
+
+// It's for the whole school unless it's `only` for one class.
+pub data Closing { only: Class?, first_day: Day, is_two_days: Bool, hours: (Hour, Hour) }
+
+fn scope_of(only: Class?) -> Scope {
+  if only is some(class) { [class_ids[class]] } else { scope.whole_school }
+}
 
 pub fn lose(edit played: Term, closing: Closing) {
-  first = played.model.today + closing.ahead - 3
+  first = match closing.first_day {
+    :ago(days) => played.model.today - days
+    :today => played.model.today
+    :ahead(days) => played.model.today + days
+  }
+
   last = if closing.is_two_days { first + 1 } else { first }
   (a, b) = closing.hours
-  class = closing.subject.map(subject => class_of(subject))
   lost = LostDays {
     occasion: "Event",
     first_day: date_of(first),
     last_day: date_of(last),
     first_period: min(a, b),
     last_period: max(a, b),
-    class_ids: if class is some(only) { [class_ids[only]] } else { [] },
+    class_ids: scope_of(closing.only),
   }
 
   id: Text = "closure {played.changes}"
@@ -34,16 +48,16 @@ pub fn lose(edit played: Term, closing: Closing) {
   })
 
   lessons = (lessons_of_days(0, first, last) + lessons_of_days(1, first, last)).filter(lesson => {
-    min(a, b) <= lesson.hour <= max(a, b) and (class is none or class == lesson.class)
+    min(a, b) <= lesson.hour <= max(a, b) and (closing.only is none or closing.only == lesson.class)
   })
 
   played.model.closures.push(Closure { id, lessons })
 }
 
-pub fn reopen(edit played: Term, choice: Int) {
-  if played.model.closures.is_empty() { return }
+pub fn reopen(edit played: Term, place: Place) {
+  closure = item_at(played.model.closures, place) else return
   var reopened = copy played.model
-  closure = reopened.closures.remove(choice % reopened.closures.size)
+  reopened.closures.retain(other => other.id != closure.id)
   is_allowed =
     reopened.past_clashes() == played.model.past_clashes() and not reopened.has_make_up_clash()
   expect is_allowed == played.sets_up(:remove_lost_days(closure.id), (edit db, edit tx) => {
@@ -53,11 +67,13 @@ pub fn reopen(edit played: Term, choice: Int) {
   if is_allowed { played.model = reopened }
 }
 
+// With no weeks ahead, it's the Saturday of this week, which runs from Monday.
 pub fn saturday(played: Term, weeks_ahead: Int) -> Int {
-  (played.model.today - 1) / 7 * 7 + 6 + 7 * weeks_ahead
+  monday = played.model.today - (played.model.today - 1) % 7
+  monday + 5 + 7 * weeks_ahead
 }
 
-pub fn make_up(edit played: Term, day: Int, follows: Int, only: Int?) {
+pub fn make_up(edit played: Term, day: Int, follows: Int, only: Class?) {
   var added = copy played.model
   added.make_ups[day] = MakeUp {
     follows,
@@ -68,11 +84,7 @@ pub fn make_up(edit played: Term, day: Int, follows: Int, only: Int?) {
     and follows <= 5
     and not played.model.make_ups.has(day)
     and not added.has_make_up_clash()
-  details = make_up_days.Details {
-    date: date_of(day),
-    follows,
-    class_ids: if only is some(class) { [class_ids[class]] } else { [] },
-  }
+  details = make_up_days.Details { date: date_of(day), follows, class_ids: scope_of(only) }
 
   expect is_allowed == played.sets_up(:add_make_up_day(details), (edit db, edit tx) => {
     make_up_days.add_day(edit db, details, tx.now)
@@ -81,9 +93,8 @@ pub fn make_up(edit played: Term, day: Int, follows: Int, only: Int?) {
   if is_allowed { played.model = added }
 }
 
-pub fn remove_make_up(edit played: Term, choice: Int) {
-  if played.model.make_ups.is_empty() { return }
-  day = played.model.make_ups.keys()[choice % played.model.make_ups.size]
+pub fn remove_make_up(edit played: Term, place: Place) {
+  day = item_at(played.model.make_ups.keys(), place) else return
   is_allowed = day > played.model.today
   expect is_allowed == played.sets_up(:remove_make_up_day(date_of(day)), (edit db, edit tx) => {
     make_up_days.remove_day(edit db, date_of(day), tx.now)
@@ -92,8 +103,8 @@ pub fn remove_make_up(edit played: Term, choice: Int) {
   if is_allowed { _ = played.model.make_ups.swap_remove(day) }
 }
 
-pub fn place(edit played: Term, class: Int, weekday: Weekday, period: Hour, subject: Int?) {
-  other = played.model.weekly.get((weekday, period, 1 - class))
+pub fn assign(edit played: Term, class: Int, weekday: Weekday, period: Hour, subject: Int?) {
+  other = played.model.weekly.get((weekday, period, other_class(class)))
   would_clash =
     (subject, other) is (some(a), some(b)) and played.model.teachers[a] == played.model.teachers[b]
   var changed = copy played.model
@@ -117,7 +128,7 @@ pub fn hand_over(edit played: Term, subject: Int, teacher_id: Str) {
   changed.teachers[subject] = teacher_id
   would_clash = changed.has_make_up_clash()
     or played.model.weekly.any(((weekday, hour, class), owner) => {
-      other = played.model.weekly.get((weekday, hour, 1 - class))
+      other = played.model.weekly.get((weekday, hour, other_class(class)))
       owner == subject and other.map(it => played.model.teachers[it]) == teacher_id
     })
 

@@ -1,6 +1,7 @@
 // What teachers do in a random term. Each step is taken on the app and on the model, and expects
 // the app to allow it just if the model does.
 import calls { Edit }
+import sim { Sim }
 import server/backend
 import ../../share/outlook { PeriodCount }
 import ../asking { Pick, Wish }
@@ -12,16 +13,16 @@ import ../progress
 import ../slow_model { Deal, Lesson, Stage, class_of, lessons_of_days }
 import ../testing/saved_rows { with_disabled }
 import ./comparisons { outlook_in, settle }
-import ./played_term { Ahead, Choice, Subject, Term, slot_of }
+import ./played_term { Ahead, Place, Subject, Term, in_other_class, item_at, other_class, slot_of }
 
 pub type Action = accept | decline | withdraw | give_back
-
-// The periods to untick, by their place in the list. A place may be past its end.
-pub data Ticks { unticked: (Choice, Choice) }
 
 // With `is_chained`, the lender then tries to borrow the other class in the period that they lent.
 pub data Borrowing { borrower: Subject, ahead: Ahead, is_chained: Bool }
 
+// ## Counts
+
+// A count is given as how many it leaves spare, so that lenders are often close to their limit.
 pub fn count(edit played: Term, subject: Int, spare: Int) {
   needed = PeriodCount(max(0, played.model.coming(subject, played.model.exam).size - spare))
   (teacher_id, id) = (copy played.model.teachers[subject], copy played.subject_ids[subject])
@@ -116,31 +117,31 @@ fn act(edit played: Term, action: Action, position: Int) {
 }
 
 // Acts on a deal that's at the right stage, even if its period has begun, or now and then on any.
-pub fn act_on_one(edit played: Term, action: Action, choice: Int) {
+pub fn act_on_one(edit played: Term, action: Action, place: Place) {
+  takes_any = now_and_then()
   positions = List
     .filled_by(played.model.deals.size, i => i)
-    .filter(i => choice >= 10 or played.model.deals[i].stage == action.stages().0)
-  if not positions.is_empty() { act(edit played, action, positions[choice % positions.size]) }
+    .filter(i => takes_any or played.model.deals[i].stage == action.stages().0)
+  if item_at(positions, place) is some(position) { act(edit played, action, position) }
 }
+
+fn now_and_then() -> Bool { Sim.below(6) == 0 }
 
 pub fn borrow(edit played: Term, borrowing: Borrowing) {
   if not ask_from(edit played, borrowing.borrower, borrowing.ahead) { return }
   Deal { lesson, lender, .. } = copy played.model.deals[played.model.deals.size - 1]
   act(edit played, :accept, played.model.deals.size - 1)
-  if borrowing.is_chained
-      and ask(edit played, (lender + 3) % 6, Lesson { ..lesson, class: 1 - lesson.class }) {
+  same_time = Lesson { ..lesson, class: other_class(lesson.class) }
+  if borrowing.is_chained and ask(edit played, in_other_class(lender), same_time) {
     act(edit played, :accept, played.model.deals.size - 1)
   }
 }
 
 // ## Plans and bundles
 
-fn Ticks.of<T: Copy>(self, listed: [T]) -> List<T> {
-  places = List.filled_by(listed.size, i => i)
-  places.filter(i => i != @unticked.0 and i != @unticked.1).map(i => copy listed[i])
+fn without_places<T: Copy>(listed: [T], unticked: [Place]) -> List<T> {
+  List.filled_by(listed.size, i => i).filter(i => not unticked.has(i)).map(i => copy listed[i])
 }
-
-const all_ticked = Ticks { unticked: (11, 11) }
 
 // Puts a subject behind, and looks at its plan.
 pub fn plan(edit played: Term, subject: Int, short: Int) {
@@ -172,9 +173,9 @@ pub fn plan(edit played: Term, subject: Int, short: Int) {
   )
   for is_reversed in [false, true] {
     var tried = copy played
-    sent = send(edit tried, all_ticked)
+    sent = send(edit tried)
     for bundle in if is_reversed { sent.reversed() } else { sent } {
-      expect answer(edit tried, bundle, all_ticked)
+      expect answer(edit tried, bundle)
     }
 
     expect tried.model.spare(subject) == (played.model.spare(subject) else 0) + deals.size
@@ -186,9 +187,10 @@ pub fn plan(edit played: Term, subject: Int, short: Int) {
 }
 
 // Sends what's on the screen as its subject's present teacher, and returns the bundles' ids.
-pub fn send(edit played: Term, ticks: Ticks) -> List<Text> {
+pub fn send(edit played: Term, unticked: [Place] = []) -> List<Text> {
   borrower = played.on_screen.first()?.0.borrower else return []
-  (ticked, teacher_id) = (ticks.of(played.on_screen), copy played.model.teachers[borrower])
+  (ticked, teacher_id) =
+    (without_places(played.on_screen, unticked), copy played.model.teachers[borrower])
   deals = ticked.map(((deal, pick)) => Deal {
     ..deal,
     asked_by: teacher_id,
@@ -222,9 +224,10 @@ pub fn send(edit played: Term, ticks: Ticks) -> List<Text> {
 }
 
 // Returns whether the answer was saved.
-pub fn answer(edit played: Term, bundle: Str, ticks: Ticks) -> Bool {
+pub fn answer(edit played: Term, bundle: Str, unticked: [Place] = []) -> Bool {
   waiting = played.model.waiting_in(bundle).map(i => played.model.deals[i])
-  (ticked, lender) = (ticks.of(waiting), copy played.model.teachers[deal_in(played, bundle).lender])
+  (ticked, lender) =
+    (without_places(waiting, unticked), copy played.model.teachers[deal_in(played, bundle).lender])
   is_allowed = not waiting.is_empty() and played.model.may_all_go_ahead(ticked)
   expect is_allowed == played.saves(lender, (edit db, edit tx) => {
     bundles.answer(edit db, edit tx, bundle, ticked.reversed().map(deal => copy deal.id), none)
@@ -256,9 +259,8 @@ fn deal_in(played: Term, bundle: Str) -> Deal {
 }
 
 // Picks a bundle that's unanswered, even if its periods have begun, or now and then any.
-pub fn some_bundle(played: Term, choice: Int) -> Text? {
-  ids = played.model.deals
-    .filter(it => choice >= 10 or it.stage is :asked)
-    .filter_map(it => copy it.bundle)
-  if ids.is_empty() { none } else { ids[choice % ids.size] }
+pub fn some_bundle(played: Term, place: Place) -> Text? {
+  takes_any = now_and_then()
+  deals = played.model.deals.filter(it => takes_any or it.stage is :asked)
+  item_at(deals.filter_map(it => copy it.bundle), place)
 }
