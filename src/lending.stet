@@ -172,8 +172,8 @@ pub fn allowance(
 // Whether these requests could all be accepted now, counting one another. They have to be for
 // different periods of one class, so that all they compete for is their lenders' spare periods.
 pub fn can_lend_together(db: State, accounts: Members, requests: [Loan], now: Moment) -> Bool {
-  requests.all(it => conflict(db, it, now) is none)
-    and requests.all(it => disabled_party(accounts, it.lender, it.borrower) is none)
+  requests.all(it => disabled_party(accounts, it.lender, it.borrower) is none)
+    and requests.all(it => conflict(db, it, now) is none)
     and lenders_of(requests).all(id => {
       can_spare(db, id, requests.count(it => it.lender.subject_id == id), now)
     })
