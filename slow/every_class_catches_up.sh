@@ -1,5 +1,5 @@
 #!/bin/sh
-# Runs the large school with a catch-up in all 40 classes, which takes a minute and a half.
+# Runs the large school with a catch-up in all 40 classes, which takes about three minutes.
 # Run `stet build` first.
 top=$(cd "$(dirname "$0")/.." && pwd)
 folder=$(mktemp -d)
